@@ -1,0 +1,33 @@
+# Notes
+
+## Open questions
+- **Should a factor ever be more than a fraction?** Conventions also differ by i, π or √2. The brief says "a signed fraction", so those are refused, and the message says so.
+- **Should a held link be accepted by itself once its clash is gone?** The brief only says that the leader can retire a link. Here it is, oldest first, and the leader is shown that before they decide.
+- **May researchers take back their own links?** The brief gives retiring to the leader, so they may not. They can say what went wrong in the link's discussion.
+- **Who may read the reference?** Notes can describe unpublished work, so only people whom a leader has let in.
+
+## Rules that always hold
+Who may do what:
+- A visitor, or someone who has joined and is still waiting, sees nothing of the reference and changes nothing in it.
+- A researcher reads all of it, adds papers and quantities, writes down a paper's notation, records links and discusses them.
+- Only whoever added a paper or a quantity, or a leader, can edit or remove it.
+- Only a leader retires a link, lets people in, gives roles, or sees email addresses.
+- Nobody records a link, retires one or comments in someone else's name.
+
+Factors and links:
+- A factor is an exact fraction, and never zero. Nothing is rounded, however long the chain.
+- Converting there and back always gives one.
+- Accepted links never contradict each other, so every chain between two papers gives the same factor.
+- A link is held exactly when a chain of accepted links contradicts it. Of two clashing links that are sent at the same moment, one is accepted and the other is held.
+- No conversion uses a held or a retired link.
+- Every held link is shown with the whole loop that it fails to close.
+- An accepted link stays accepted until a leader retires it.
+- A link joins two different papers that exist, and has a note on how it was checked.
+- No link is ever edited or deleted, and a retired one stays retired, with who retired it and why.
+
+## Other rules
+- A factor is typed as a whole number or a fraction, with up to 12 digits above and below the line. A decimal is refused, since 0.333 is rarely what was meant.
+- A conversion goes by a chain with the fewest links.
+- A retirement is refused if the quantity's links have changed since the leader saw them.
+- No two papers have the same short name, and no two quantities the same name, whatever their case or spacing.
+- A paper or a quantity can't be removed once a link mentions it, even a retired link.
