@@ -1,0 +1,12 @@
+// The ways to change the reference. Each refuses, in words for the person, what the rules forbid.
+part of state
+
+// ## Papers
+
+pub fn State.put_paper(edit self, id: Str, take paper: Paper) {
+  if @papers.has_conflict(id, paper) {
+    fail calls.invalid("Another paper already has that short name.", field: "name")
+  }
+
+  @papers.put(id, paper)
+}
