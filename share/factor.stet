@@ -1,0 +1,101 @@
+// A factor is an exact fraction that isn't zero, of any size.
+import big { Integer, Nat }
+import ./ratio { Ratio }
+
+// The denominator is positive. Each factor is put in lowest terms, though no proof depends on that.
+pub type Factor { numerator: Integer, denominator: Integer }
+  claim @numerator.value() != 0 and @denominator.value() > 0
+
+// The fraction that this factor stands for, for claims.
+pub spec fn Factor.value(self) -> Ratio {
+  claim result.is_proper()
+
+  Ratio { top: @numerator.value(), bottom: @denominator.value() }
+}
+
+pub fn Factor.one() -> Factor {
+  claim result.value() == ratio.one()
+
+  Factor { numerator: Integer.from_int(1), denominator: Integer.from_int(1) }
+}
+
+pub fn Factor.times(self, other: Factor) -> Factor {
+  claim result.value().equals(@value().times(other.value()))
+
+  reduced(@numerator.mul(other.numerator), @denominator.mul(other.denominator))
+}
+
+pub fn Factor.inverse(self) -> Factor {
+  claim result.value().equals(@value().inverse())
+
+  if @is_negative() {
+    Factor { numerator: @denominator.neg(), denominator: @numerator.neg() }
+  } else {
+    Factor { numerator: @denominator, denominator: @numerator }
+  }
+}
+
+pub fn Factor.equals(self, other: Factor) -> Bool {
+  claim result == @value().equals(other.value())
+
+  @numerator.mul(other.denominator).compare(other.numerator.mul(@denominator)) == 0
+}
+
+pub fn Factor.is_one(self) -> Bool { @equals(Factor.one()) }
+pub fn Factor.is_negative(self) -> Bool { @numerator.negative }
+
+// The digits above the line, and those below it unless the factor is a whole number.
+pub fn Factor.digits(self) -> (Text, Text?) {
+  below = @denominator.decimal()
+  (@numerator.magnitude.decimal(), if below == "1" { none } else { below })
+}
+
+fn reduced(numerator: Integer, denominator: Integer) -> Factor {
+  proved require numerator.value() != 0 and denominator.value() > 0
+  claim result.value().equals(Ratio { top: numerator.value(), bottom: denominator.value() })
+
+  common = numerator.magnitude.gcd(denominator.magnitude).to_integer()
+  Factor {
+    numerator: divided_exactly(numerator, common),
+    denominator: divided_exactly(denominator, common),
+  }
+}
+
+fn divided_exactly(number: Integer, divisor: Integer) -> Integer {
+  claim result.value() * divisor.value() == number.value()
+
+  division = number.div_rem_truncated(divisor) else panic("a common divisor isn't zero")
+  if not division.remainder.is_zero() { panic("a common divisor leaves no remainder") }
+  division.quotient
+}
+
+// ## As text
+
+// A factor is saved and sent as text such as "-3/4".
+pub Factor is Shown, FromText {
+  fn text(self) -> Text {
+    (above, below) = @digits()
+    sign = if @is_negative() { "-" } else { "" }
+    if below is some(digits) { "{sign}{above}/{digits}" } else { "{sign}{above}" }
+  }
+
+  // A long chain's factor may have any number of digits. What people type goes through `parse`.
+  fn read(text: Str) -> Factor? { parse(text, max_digits: text.size) }
+}
+
+// Reads a whole number or a fraction, with any spaces, and with a minus sign copied from a PDF.
+pub fn parse(text: Str, max_digits: Size = 12) -> Factor? {
+  (above, below) = text.replace("−", "-").cut('/')
+  numerator = try parse_part(above, max_digits)
+  denominator = try parse_part(below else "1", max_digits)
+  if numerator.is_zero() or denominator.is_zero() or denominator.negative { return none }
+  reduced(numerator, denominator)
+}
+
+// A space between digits is refused, so that "1 1/2" isn't read as 11/2.
+fn parse_part(text: Str, max_digits: Size) -> Integer? {
+  trimmed = text.trim()
+  is_negative = trimmed.starts_with("-")
+  digits = trimmed.strip_prefix(if is_negative { "-" } else { "+" }) else trimmed
+  Integer.from_sign_and_magnitude(is_negative, try Nat.parse_decimal(digits.trim(), max_digits))
+}
