@@ -16,3 +16,15 @@ pub spec fn Ratio.times(self, other: Ratio) -> Ratio {
 }
 
 pub spec fn Ratio.inverse(self) -> Ratio { Ratio { top: @bottom, bottom: @top } }
+
+// ## The laws that the other proofs use
+
+pub proof fn equality_is_transitive(a: Ratio, b: Ratio, c: Ratio) {
+  require b.is_proper() and a.equals(b) and b.equals(c)
+  claim a.equals(c)
+}
+
+pub proof fn equals_multiply(a: Ratio, b: Ratio, c: Ratio, d: Ratio) {
+  require a.equals(b) and c.equals(d)
+  claim a.times(c).equals(b.times(d))
+}

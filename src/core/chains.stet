@@ -1,0 +1,157 @@
+// The links of one quantity, and the chains along them that lead from one paper to another.
+import /share/factor { Factor }
+import /share/ratio { Ratio }
+
+// Says that the quantity in the paper `left` equals `factor` times the quantity in `right`.
+pub data Comparison { left: Text, right: Text, factor: Factor } where left != right
+
+pub type Status = accepted | held | retired
+
+pub data Link { comparison: Comparison, status: Status }
+
+// The link at `index`, read in either direction: `from` equals `factor` times `to`.
+pub data Step { index: Size, from: Text, to: Text, factor: Factor }
+
+// The first step's paper equals `factor` times the last step's.
+pub data Chain { steps: List<Step>, factor: Factor }
+
+// ## What a chain is
+
+pub spec fn Step.follows(self, comparison: Comparison) -> Bool {
+  (@from == comparison.left
+      and @to == comparison.right
+      and @factor.value().equals(comparison.factor.value()))
+    or (@from == comparison.right
+      and @to == comparison.left
+      and @factor.value().equals(comparison.factor.value().inverse()))
+}
+
+pub spec fn Step.is_accepted(self, links: [Link]) -> Bool {
+  @index < links.size and links[@index].status is :accepted and @follows(links[@index].comparison)
+}
+
+// The steps go from `start` to `end`, each by an accepted link.
+pub spec fn leads(links: [Link], steps: [Step], start: Str, end: Str) -> Bool {
+  last = steps.last() else return start == end
+  last.to == end
+    and last.is_accepted(links)
+    and leads(links, steps[..steps.size - 1], start, last.from)
+}
+
+pub spec fn product(steps: [Step]) -> Ratio {
+  claim result.is_proper()
+
+  last = steps.last() else return ratio.one()
+  product(steps[..steps.size - 1]).times(last.factor.value())
+}
+
+pub spec fn Chain.joins(self, links: [Link], start: Str, end: Str) -> Bool {
+  leads(links, @steps, start, end) and @factor.value().equals(product(@steps))
+}
+
+// No accepted link leads out of these papers.
+pub spec fn is_closed(links: [Link], reached: Map<Text, Chain>) -> Bool {
+  every link in links {
+    if link.status is :accepted {
+      reached.has(link.comparison.left) == reached.has(link.comparison.right)
+    }
+  }
+}
+
+// ## Finding chains
+
+// Returns a shortest chain to each paper that accepted links connect to `start`, nearest first.
+pub fn all_from(links: [Link], start: Str) -> Map<Text, Chain> {
+  claim every end, chain in result { chain.joins(links, start, end) }
+  claim result.has(start) and is_closed(links, result)
+
+  var reached = Map<Text, Chain>()
+  reached[start] = Chain { steps: [], factor: Factor.one() }
+  loop {
+    invariant reached.has(start) and every end, chain in reached { chain.joins(links, start, end) }
+
+    steps = steps_out_of(links, reached)
+    if steps.is_empty() { return reached }
+    for step in steps {
+      invariant reached.has(start)
+        and every end, chain in reached { chain.joins(links, start, end) }
+
+      if not reached.has(step.to) and reached.get(step.from) is some(chain) {
+        reached[step.to] = chain.followed_by(step)
+      }
+    }
+  }
+}
+
+// The steps by accepted links from a paper that has been reached to one that hasn't.
+fn steps_out_of(links: [Link], reached: Map<Text, Chain>) -> List<Step> {
+  claim every step in result { step.is_accepted(links) }
+  claim if result.is_empty() { is_closed(links, reached) }
+
+  var steps = List<Step>()
+  for index, link in links {
+    invariant every step in steps { step.is_accepted(links) }
+    invariant if steps.is_empty() { is_closed(links[..index], reached) }
+
+    if link.status is not :accepted { continue }
+    Comparison { left, right, factor } = link.comparison
+    match (reached.has(left), reached.has(right)) {
+      (true, false) => steps.push(Step { index, from: left, to: right, factor })
+      (false, true) => steps.push(Step { index, from: right, to: left, factor: factor.inverse() })
+      else => {}
+    }
+  }
+
+  steps
+}
+
+fn Chain.followed_by(self, step: Step) -> Chain {
+  proved require @factor.value().equals(product(@steps))
+  claim result.steps == @steps + [step] and result.factor.value().equals(product(result.steps))
+
+  factor = @factor.times(step.factor)
+  proof ratio.equals_multiply(
+    @factor.value(),
+    product(@steps),
+    step.factor.value(),
+    step.factor.value(),
+  )
+  proof ratio.equality_is_transitive(
+    factor.value(),
+    @factor.value().times(step.factor.value()),
+    product(@steps).times(step.factor.value()),
+  )
+  Chain { steps: @steps + [step], factor }
+}
+
+// Returns a shortest chain between two papers, or none if accepted links don't connect them.
+pub fn between(links: [Link], start: Str, end: Str) -> Chain? {
+  claim if result is some(chain) { chain.joins(links, start, end) }
+  claim if result is none {
+    every steps: List<Step> { not leads(links, steps, start, end) }
+  }
+
+  reached = all_from(links, start)
+  prove every steps: List<Step> {
+    if leads(links, steps, start, end) { reached.has(end) }
+  } by {
+    stays_inside(links, reached, steps, start, end)
+  }
+
+  reached.get(end)
+}
+
+proof fn stays_inside(
+  links: [Link],
+  reached: Map<Text, Chain>,
+  steps: [Step],
+  start: Str,
+  end: Str,
+) {
+  require is_closed(links, reached) and reached.has(start) and leads(links, steps, start, end)
+  claim reached.has(end)
+
+  if steps.last() is some(last) {
+    stays_inside(links, reached, steps[..steps.size - 1], start, last.from)
+  }
+}
