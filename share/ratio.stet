@@ -28,3 +28,17 @@ pub proof fn equals_multiply(a: Ratio, b: Ratio, c: Ratio, d: Ratio) {
   require a.equals(b) and c.equals(d)
   claim a.times(c).equals(b.times(d))
 }
+
+pub proof fn cancel(a: Ratio, b: Ratio, c: Ratio) {
+  require c.is_proper() and a.times(c).equals(b.times(c))
+  claim a.equals(b)
+
+  prove (c.top * c.bottom) * (a.top * b.bottom - b.top * a.bottom) == 0
+}
+
+pub proof fn scale_both_sides(left: Ratio, factor: Ratio, right: Ratio, change: Ratio) {
+  require left.equals(factor.times(right))
+  claim left.times(change).equals(factor.times(right.times(change)))
+
+  equals_multiply(left, factor.times(right), change, change)
+}

@@ -127,31 +127,37 @@ fn Chain.followed_by(self, step: Step) -> Chain {
 // Returns a shortest chain between two papers, or none if accepted links don't connect them.
 pub fn between(links: [Link], start: Str, end: Str) -> Chain? {
   claim if result is some(chain) { chain.joins(links, start, end) }
-  claim if result is none {
-    every steps: List<Step> { not leads(links, steps, start, end) }
-  }
+  claim if result is none { are_apart(links, start, end) }
 
   reached = all_from(links, start)
-  prove every steps: List<Step> {
-    if leads(links, steps, start, end) { reached.has(end) }
-  } by {
-    stays_inside(links, reached, steps, start, end)
-  }
-
+  proof closed_sets_are_apart(links, reached, start, end)
   reached.get(end)
 }
 
-proof fn stays_inside(
-  links: [Link],
-  reached: Map<Text, Chain>,
-  steps: [Step],
-  start: Str,
-  end: Str,
-) {
-  require is_closed(links, reached) and reached.has(start) and leads(links, steps, start, end)
-  claim reached.has(end)
+// No accepted links lead from either paper to the other.
+pub spec fn are_apart(links: [Link], a: Str, b: Str) -> Bool {
+  every steps: List<Step> {
+    not leads(links, steps, a, b) and not leads(links, steps, b, a)
+  }
+}
+
+pub proof fn closed_sets_are_apart(links: [Link], reached: Map<Text, Chain>, a: Str, b: Str) {
+  require is_closed(links, reached)
+  claim if reached.has(a) != reached.has(b) { are_apart(links, a, b) }
+
+  prove every steps: List<Step> {
+    if leads(links, steps, a, b) or leads(links, steps, b, a) { reached.has(a) == reached.has(b) }
+  } by {
+    stays_inside(links, reached, steps, a, b)
+    stays_inside(links, reached, steps, b, a)
+  }
+}
+
+proof fn stays_inside(links: [Link], reached: Map<Text, Chain>, steps: [Step], a: Str, b: Str) {
+  require is_closed(links, reached)
+  claim if leads(links, steps, a, b) { reached.has(a) == reached.has(b) }
 
   if steps.last() is some(last) {
-    stays_inside(links, reached, steps[..steps.size - 1], start, last.from)
+    stays_inside(links, reached, steps[..steps.size - 1], a, last.from)
   }
 }
