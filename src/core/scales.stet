@@ -60,11 +60,17 @@ pub proof fn chain_follows_scales(scales: Scales, links: [Link], steps: [Step], 
     earlier = steps[..steps.size - 1]
     chain_follows_scales(scales, links, earlier, a, last.from)
     step_follows_scales(scales, last, links[last.index].comparison)
-    (so_far, middle, rest) =
-      (product(earlier), scales.of(last.from), last.factor.value().times(scales.of(b)))
-    ratio.equals_multiply(so_far, so_far, middle, rest)
-    ratio.equality_is_transitive(scales.of(a), so_far.times(middle), so_far.times(rest))
+    relations_compose(scales, a, product(earlier), last.from, last.factor.value(), b)
   }
+}
+
+pub proof fn relations_compose(scales: Scales, a: Str, first: Ratio, b: Str, second: Ratio, c: Str) {
+  require first.is_proper() and scales.relate(a, first, b) and scales.relate(b, second, c)
+  claim scales.relate(a, first.times(second), c)
+
+  rest = second.times(scales.of(c))
+  ratio.equals_multiply(first, first, scales.of(b), rest)
+  ratio.equality_is_transitive(scales.of(a), first.times(scales.of(b)), first.times(rest))
 }
 
 pub proof fn factor_is_unique(scales: Scales, a: Str, b: Str, first: Ratio, second: Ratio) {

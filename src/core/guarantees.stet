@@ -1,0 +1,155 @@
+// What follows from a Network's claims, in the terms of the people who rely on it, and then the
+// lemmas that network.stet uses.
+part of network
+
+// Every loop of accepted links multiplies to one, however long it is.
+pub proof fn loops_close(network: Network, steps: [Step], paper: Text) {
+  require leads(network.links, steps, paper, paper)
+  claim product(steps).equals(ratio.one())
+
+  prove every by_paper: Scales {
+    if by_paper.fit(network.links) { product(steps).equals(ratio.one()) }
+  } by {
+    scales.chain_follows_scales(by_paper, network.links, steps, paper, paper)
+    scales.factor_is_unique(by_paper, paper, paper, product(steps), ratio.one())
+  }
+}
+
+// A conversion never disagrees with any chain of accepted links, and so not with a direct one.
+pub proof fn the_way_makes_no_difference(
+  network: Network,
+  chain: Chain,
+  other: [Step],
+  a: Text,
+  b: Text,
+) {
+  require chain.joins(network.links, a, b) and leads(network.links, other, a, b)
+  claim chain.factor.value().equals(product(other))
+
+  prove every by_paper: Scales {
+    if by_paper.fit(network.links) { chain.factor.value().equals(product(other)) }
+  } by {
+    scales.chain_factor_follows_scales(by_paper, network.links, chain, a, b)
+    scales.chain_follows_scales(by_paper, network.links, other, a, b)
+    scales.factor_is_unique(by_paper, a, b, chain.factor.value(), product(other))
+  }
+}
+
+// Whatever converts one way converts back, and the two factors multiply to one.
+pub fn there_and_back_gives_one(network: Network, a: Str, b: Str) -> Bool {
+  claim result
+
+  match (network.convert(a, b), network.convert(b, a)) {
+    (some(there), some(back)) => {
+      proof chains_are_inverse(network.links, there, back, a, b)
+      round_trip = there.factor.times(back.factor)
+      proof ratio.equality_is_transitive(
+        round_trip.value(),
+        there.factor.value().times(back.factor.value()),
+        ratio.one(),
+      )
+      round_trip.is_one()
+    }
+    (none, none) => true
+    else => false
+  }
+}
+
+// ## Lemmas
+
+proof fn chains_are_inverse(links: [Link], there: Chain, back: Chain, a: Str, b: Str) {
+  require are_consistent(links) and there.joins(links, a, b) and back.joins(links, b, a)
+  claim there.factor.value().times(back.factor.value()).equals(ratio.one())
+
+  (out, home) = (there.factor.value(), back.factor.value())
+  prove every by_paper: Scales {
+    if by_paper.fit(links) { out.times(home).equals(ratio.one()) }
+  } by {
+    scales.chain_factor_follows_scales(by_paper, links, there, a, b)
+    scales.chain_factor_follows_scales(by_paper, links, back, b, a)
+    scales.relations_compose(by_paper, a, out, b, home, a)
+    scales.factor_is_unique(by_paper, a, a, out.times(home), ratio.one())
+  }
+}
+
+proof fn no_links_are_consistent() {
+  claim are_consistent([])
+
+  prove Scales { by_paper: SpecMap() }.fit([])
+}
+
+proof fn one_chain_decides(links: [Link], comparison: Comparison, reached: Map<Text, Chain>) {
+  require are_consistent(links)
+    and chains.is_closed(links, reached)
+    and reached.has(comparison.left)
+  require every end, chain in reached { chain.joins(links, comparison.left, end) }
+  claim if reached.get(comparison.right) is some(chain)
+      and not chain.factor.value().equals(comparison.factor.value()) {
+    is_contradicted(links, comparison)
+  } else {
+    can_accept(links, comparison) and not is_contradicted(links, comparison)
+  }
+
+  acceptable_is_uncontradicted(links, comparison)
+  if reached.get(comparison.right) is some(chain) {
+    scales.agreement_is_enough(links, comparison, chain)
+    if product(chain.steps).equals(comparison.factor.value()) {
+      ratio.equality_is_transitive(
+        chain.factor.value(),
+        product(chain.steps),
+        comparison.factor.value(),
+      )
+    }
+  } else {
+    scales.a_bridge_is_free(links, comparison, reached)
+  }
+}
+
+proof fn acceptable_is_uncontradicted(links: [Link], comparison: Comparison) {
+  claim not (can_accept(links, comparison) and is_contradicted(links, comparison))
+
+  Comparison { left, right, factor } = comparison
+  prove every by_paper: Scales {
+    every steps: List<Step> {
+      if by_paper.fit(links) and by_paper.satisfy(comparison) and leads(links, steps, left, right) {
+        product(steps).equals(factor.value())
+      }
+    }
+  } by {
+    scales.chain_follows_scales(by_paper, links, steps, left, right)
+    scales.factor_is_unique(by_paper, left, right, product(steps), factor.value())
+  }
+}
+
+spec fn keeps_accepted(before: [Link], after: [Link]) -> Bool {
+  before.size <= after.size and every i, link in before {
+    if link.status is :accepted { after[i] == link }
+  }
+}
+
+// Accepting more links never ends a contradiction.
+proof fn contradictions_last(before: [Link], after: [Link]) {
+  require keeps_accepted(before, after)
+  claim every comparison: Comparison {
+    if is_contradicted(before, comparison) { is_contradicted(after, comparison) }
+  }
+
+  prove every comparison: Comparison {
+    every steps: List<Step> {
+      if leads(before, steps, comparison.left, comparison.right) {
+        leads(after, steps, comparison.left, comparison.right)
+      }
+    }
+  } by {
+    chains_last(before, after, steps, comparison.left, comparison.right)
+  }
+}
+
+proof fn chains_last(before: [Link], after: [Link], steps: [Step], a: Str, b: Str) {
+  require keeps_accepted(before, after) and leads(before, steps, a, b)
+  claim leads(after, steps, a, b)
+
+  if steps.last() is some(last) {
+    chains_last(before, after, steps[..steps.size - 1], a, last.from)
+  }
+}

@@ -1,0 +1,110 @@
+// All the links of one quantity. Only this module can change them, and it's proved to keep the two
+// claims below, so no other code can accept a link that contradicts the rest.
+part guarantees
+
+import /share/factor { Factor }
+import /share/ratio
+import ./chains { Chain, Comparison, Link, Status, Step, are_apart, leads, product }
+import ./scales { Scales, are_consistent, can_accept }
+
+// The links are in the order that they were recorded, and each keeps its index for good.
+pub type Network { pub readonly links: List<Link> }
+  // Accepted links never contradict each other.
+  claim are_consistent(@links)
+  // No link is held without a reason.
+  claim every link in @links {
+    if link.status is :held { is_contradicted(@links, link.comparison) }
+  }
+
+// Some chain of accepted links between the same two papers multiplies to another factor.
+pub spec fn is_contradicted(links: [Link], comparison: Comparison) -> Bool {
+  any steps: List<Step> {
+    leads(links, steps, comparison.left, comparison.right)
+      and not product(steps).equals(comparison.factor.value())
+  }
+}
+
+pub fn Network.new() -> Network {
+  claim result.links.is_empty()
+
+  proof no_links_are_consistent()
+  Network { links: [] }
+}
+
+// Returns a chain for which the quantity in `from` equals its factor times the quantity in `to`.
+pub fn Network.convert(self, from: Str, to: Str) -> Chain? {
+  claim if result is some(chain) {
+    chain.joins(@links, from, to)
+  } else {
+    are_apart(@links, from, to)
+  }
+
+  chains.between(@links, from, to)
+}
+
+// Adds a link at the end, which is held if accepted links contradict it, and otherwise accepted.
+pub fn Network.record(edit self, comparison: Comparison) {
+  spec status = if is_contradicted(old @links, comparison) { Status.held } else { Status.accepted }
+  claim @links == old @links + [Link { comparison, status }]
+
+  is_held = contradiction(@links, comparison) is not none
+  @links.push(Link { comparison, status: if is_held { :held } else { :accepted } })
+  proof contradictions_last(old @links, @links)
+}
+
+// Returns a chain that disagrees with the comparison, if there's any.
+fn contradiction(links: [Link], comparison: Comparison) -> Chain? {
+  proved require are_consistent(links)
+  claim (result is not none) == is_contradicted(links, comparison)
+  claim if result is none { can_accept(links, comparison) }
+
+  reached = chains.all_from(links, comparison.left)
+  proof one_chain_decides(links, comparison, reached)
+  chain = try reached.get(comparison.right)
+  if chain.factor.equals(comparison.factor) { none } else { chain }
+}
+
+// Only the links are saved. A store whose links break the claims isn't loaded.
+pub Network is StandIn {
+  rejection = "must have accepted links that agree, and held links that don't"
+
+  fn stand_in(self) -> List<Link> { copy @links }
+
+  fn from_stand_in(take links: List<Link>) -> Network? {
+    if accepted_links_agree(links) and held_links_disagree(links) {
+      Network { links }
+    } else {
+      none
+    }
+  }
+}
+
+fn accepted_links_agree(links: [Link]) -> Bool {
+  claim if result { are_consistent(links) }
+
+  proof no_links_are_consistent()
+  for index, link in links {
+    invariant are_consistent(links[..index])
+
+    if link.status is :accepted and contradiction(links[..index], link.comparison) is not none {
+      return false
+    }
+  }
+
+  true
+}
+
+fn held_links_disagree(links: [Link]) -> Bool {
+  proved require are_consistent(links)
+  claim if result {
+    every link in links {
+      if link.status is :held { is_contradicted(links, link.comparison) }
+    }
+  }
+
+  for link in links {
+    if link.status is :held and contradiction(links, link.comparison) is none { return false }
+  }
+
+  true
+}
