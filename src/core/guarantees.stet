@@ -78,6 +78,11 @@ proof fn no_links_are_consistent() {
   prove Scales { by_paper: SpecMap() }.fit([])
 }
 
+proof fn fewer_links_are_consistent(before: [Link], after: [Link]) {
+  require are_consistent(before) and keeps_accepted(after, before)
+  claim are_consistent(after)
+}
+
 proof fn one_chain_decides(links: [Link], comparison: Comparison, reached: Map<Text, Chain>) {
   require are_consistent(links)
     and chains.is_closed(links, reached)

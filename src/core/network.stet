@@ -52,6 +52,43 @@ pub fn Network.record(edit self, comparison: Comparison) {
   proof contradictions_last(old @links, @links)
 }
 
+// Takes a link out for good. Held links that nothing contradicts any more are then accepted.
+// They're tried oldest first, since accepting one may give a reason to go on holding another.
+pub fn Network.retire(edit self, index: Size) {
+  require index < @links.size
+  claim only_retires(old @links, @links, index)
+
+  var links = copy @links
+  links[index].status = :retired
+  proof fewer_links_are_consistent(@links, links)
+  for at in 0..links.size {
+    invariant are_consistent(links) and only_retires(@links, links, index)
+    invariant every i in 0..at {
+      if links[i].status is :held { is_contradicted(links, links[i].comparison) }
+    }
+
+    spec before = links
+    if links[at].status is :held and contradiction(links, links[at].comparison) is none {
+      links[at].status = :accepted
+      proof contradictions_last(before, links)
+    }
+  }
+
+  @links = links
+}
+
+// The link at `index` is retired, and all that else has happened is that held links were accepted.
+pub spec fn only_retires(before: [Link], after: [Link], index: Int) -> Bool {
+  after.size == before.size and every i, link in before {
+    after[i].comparison == link.comparison
+      and if i == index {
+        after[i].status is :retired
+      } else {
+        after[i].status == link.status or (link.status is :held and after[i].status is :accepted)
+      }
+  }
+}
+
 // Returns a chain that disagrees with the comparison, if there's any.
 fn contradiction(links: [Link], comparison: Comparison) -> Chain? {
   proved require are_consistent(links)

@@ -38,3 +38,101 @@ test "a network is read back as it was saved, unless a status has been tampered 
   if each(true, false) { links[1].status = :accepted } else { links[0].status = :retired }
   expect Network.from_stand_in(links) is none
 }
+
+test "retiring a link in the loop lets the held one in" {
+  var network = network_of(["a = 2 b", "b = 2 c", "a = -4 c"])
+  network.retire(0)
+  expect statuses(network) == "retired accepted accepted" and factor_of(network, "a", "b") == "-2"
+}
+
+test "a link stays held while another chain contradicts it" {
+  var network = network_of(["a = 2 b", "b = 2 c", "a = -4 c", "a = 4 c"])
+  network.retire(0)
+  expect statuses(network) == "retired accepted held accepted"
+}
+
+test "of two held links that clash with each other, the older gets in" {
+  var network = network_of(["a = 1 b", "a = 2 b", "a = 3 b", "b = 1/2 a"])
+  network.retire(0)
+  expect statuses(network) == "retired accepted held accepted"
+}
+
+// ## Against a plain model
+// Its factors are a sign and a power of two, and it works out every pair's from scratch each time.
+
+type Paper = Int where 0 <= it <= 4
+type Exponent = Int where -1 <= it <= 1
+type Change = record(left: Paper, right: Paper, is_negative: Bool, exponent: Exponent) | retire(u8)
+
+data Power { is_negative: Bool, exponent: Int }
+data ModelLink { left: Int, right: Int, power: Power, status: Status }
+
+fn Power.text(self) -> Text {
+  sign = if @is_negative { "-" } else { "" }
+  if @exponent < 0 { "{sign}1/{1 << -@exponent}" } else { "{sign}{1 << @exponent}" }
+}
+
+fn all_pairs(links: [ModelLink]) -> Map<(Int, Int), Power> {
+  var known = Map<(Int, Int), Power>()
+  for paper in 0..5 {
+    known[(paper, paper)] = Power { is_negative: false, exponent: 0 }
+  }
+
+  for link in links.filter(it => it.status is :accepted) {
+    known[(link.left, link.right)] = link.power
+    known[(link.right, link.left)] = Power { ..link.power, exponent: -link.power.exponent }
+  }
+
+  for via in 0..5 {
+    for pair in 0..25 {
+      first = copy (known.get((pair / 5, via)) else continue)
+      second = copy (known.get((via, pair % 5)) else continue)
+      is_negative = first.is_negative != second.is_negative
+      known[(pair / 5, pair % 5)] = Power {
+        is_negative,
+        exponent: first.exponent + second.exponent,
+      }
+    }
+  }
+
+  known
+}
+
+fn accept_what_fits(edit links: List<ModelLink>) {
+  for i in 0..links.size {
+    link = copy links[i]
+    implied = copy (all_pairs(links).get((link.left, link.right)) else link.power)
+    if link.status is :held and implied == link.power { links[i].status = :accepted }
+  }
+}
+
+test "statuses and conversions match the model after any changes" (changes: List<Change>) {
+  var network = Network(), model = List<ModelLink>()
+  for change in changes[..min(changes.size, 16)] {
+    match change {
+      :record(left, right, is_negative, exponent) => {
+        if left == right { continue }
+        power = Power { is_negative, exponent }
+        network.record(comparison("{left} = {power.text()} {right}"))
+        model.push(ModelLink { left, right, power, status: :held })
+      }
+      :retire(choice) => {
+        if model.is_empty() { continue }
+        index = Int(choice) % model.size
+        network.retire(index)
+        model[index].status = :retired
+      }
+    }
+
+    accept_what_fits(edit model)
+    expect network.links.map(link => link.status) == model.map(link => link.status)
+  }
+
+  known = all_pairs(model)
+  for pair in 0..25 {
+    (from, to) = (pair / 5, pair % 5)
+    expect factor_of(network, "{from}", "{to}") == known.get((from, to)).map(power => power.text())
+  }
+
+  expect Network.from_stand_in(network.stand_in()) == network
+}
