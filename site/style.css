@@ -22,6 +22,12 @@ h2 { font-size: 1.35rem; letter-spacing: 0 }
 }
 .me { display: flex; align-items: center; gap: 0.5rem; color: inherit; text-decoration: none }
 
+/* Mathematics */
+.symbol { font: italic 1.25em / 1.2 var(--font-serif); white-space: nowrap }
+.symbol :is(sub, sup) { font-size: 0.68em; line-height: 0 }
+.symbol-field { display: grid; grid-template-columns: 1fr minmax(5rem, auto); gap: 1rem; align-items: end }
+.symbol-field output { min-height: 2rem; font-size: 1.2rem; text-align: center }
+
 /* Signing in */
 .doorstep { padding-top: 12vh }
 .sign-in { width: 100%; max-width: 24rem; margin-inline: auto }

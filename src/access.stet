@@ -19,3 +19,9 @@ pub fn member(user: User) -> Member {
 // ## Papers
 
 pub fn State.all_papers(self, _member: Member) -> Map<Text, Paper> { @papers.all().to_map() }
+
+// ## Quantities
+
+pub fn State.all_quantities(self, _member: Member) -> Map<Text, Quantity> {
+  @quantities.all().to_map()
+}

@@ -10,3 +10,13 @@ pub fn State.put_paper(edit self, id: Str, take paper: Paper) {
 
   @papers.put(id, paper)
 }
+
+// ## Quantities
+
+pub fn State.put_quantity(edit self, id: Str, take quantity: Quantity) {
+  if @quantities.has_conflict(id, quantity) {
+    fail calls.invalid("Another quantity already has that name.", field: "name")
+  }
+
+  @quantities.put(id, quantity)
+}

@@ -12,7 +12,7 @@ import server/members
 import server/saved_state
 import server/store
 import ./roles { Role }
-import ./words { Line, ShortName, UserName, WebAddress, Year }
+import ./words { Line, Paragraph, ShortName, Symbol, UserName, WebAddress, Year }
 
 // `name` is what the group calls the paper, such as "MTW".
 pub data Citation { name: ShortName, title: Line, authors: Line, year: Year?, url: WebAddress? }
@@ -27,6 +27,19 @@ pub PaperIndexes is store.Indexes<Text, Paper> {
   }
 }
 
+// `symbol` is in TeX.
+pub data Definition { name: ShortName, symbol: Symbol, description: Paragraph }
+
+pub data Quantity { definition: Definition, added_by: Text }
+
+pub data QuantityIndexes { name: store.Index<Text> }
+
+pub QuantityIndexes is store.Indexes<Text, Quantity> {
+  fn add_keys(edit self, _id: Text, quantity: Quantity) {
+    @name.add_unique(name_key(quantity.definition.name))
+  }
+}
+
 // Names that differ only in case or spacing have the same key.
 fn name_key(name: Str) -> Text { unicode.name_key(name.words().list().join(" ")) }
 
@@ -34,6 +47,8 @@ pub type State {
   // By user id. Show these to others, and not email addresses.
   pub names: store.Table<Text, UserName> = store.Table(),
   papers: store.Table<Text, Paper, store.InMemory, PaperIndexes> = store.Table(),  // by id
+  // by id
+  quantities: store.Table<Text, Quantity, store.InMemory, QuantityIndexes> = store.Table(),
 }
 
 pub State is store.Tables

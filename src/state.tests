@@ -5,10 +5,15 @@ fn paper_by(added_by: Str, name: ShortName) -> Paper {
   Paper { citation: Citation { name, title: "", authors: "", year: none, url: none }, added_by }
 }
 
+fn quantity_by(added_by: Str, name: ShortName) -> Quantity {
+  Quantity { definition: Definition { name, symbol: "R", description: "" }, added_by }
+}
+
 // Ann has added everything here.
 fn sample_state() -> State {
   var sample = State {}
   for id in ["a", "b", "c"] { sample.papers.insert(id, paper_by("ann", id)) }
+  sample.quantities.insert("q", quantity_by("ann", "q"))
   sample
 }
 
@@ -27,9 +32,17 @@ test "only a leader can set someone else's name" {
   expect broken_by("bo", :researcher, db => db.names.put("ann", "Ann")).contains("else's name")
 }
 
+// Adds a row in Bo's name.
+fn add_as_bo(edit db: State, kind: Str) {
+  match kind {
+    "paper" => db.papers.put("d", paper_by("bo", "d"))
+    else => db.quantities.put("new", quantity_by("bo", "new"))
+  }
+}
+
 test "only members add things, and in their own name" {
-  expect broken_by("bo", :researcher, db => db.papers.put("d", paper_by("bo", "d"))) == ""
-  (user_id, role) = each(("bo", Role.waiting), ("cy", Role.leader))
-  expect broken_by(user_id, role, db => db.papers.put("d", paper_by("bo", "d")))
-    .contains("own name")
+  kind = each("paper", "quantity")
+  expect broken_by("bo", :researcher, db => add_as_bo(edit db, kind)) == ""
+  expect broken_by("bo", :waiting, db => add_as_bo(edit db, kind)).contains("own name")
+  expect broken_by("cy", :leader, db => add_as_bo(edit db, kind)).contains("own name")
 }

@@ -8,6 +8,11 @@ pub type ShortName = Text
 
 pub type Line = Text where it.char_count() <= 300, "Keep this to 300 characters."
 
+pub type Paragraph = Text where it.char_count() <= 1_000, "Keep this to 1,000 characters."
+
+pub type Symbol = Text
+  where not it.is_blank() and it.char_count() <= 80, "Enter a symbol of up to 80 characters."
+
 pub type Year = Int where 1600 <= it <= 2999, "Enter a year with four digits, such as 1973."
 
 pub type WebAddress = Text

@@ -5,6 +5,7 @@ import ./layout { Doorstep, Shell }
 import ./account_screen
 import ./papers_screen
 import ./people_screen
+import ./quantities_screen
 import ./reset_screens
 import ./sign_in { SignInForm }
 

@@ -35,6 +35,9 @@ pub view Shell(children: view()) in Layout {
         <span class="mark" aria-hidden="true">"∓"</span>"Whose Minus Sign"
       </a>
       <nav>
+        <a href="/quantities" aria-current={current("quantities")}>
+          <Icon name={icons.sigma}/>"Quantities"
+        </a>
         <a href="/papers" aria-current={current("papers")}>
           <Icon name={icons.book_open}/>"Papers"
         </a>

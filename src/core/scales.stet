@@ -64,7 +64,14 @@ pub proof fn chain_follows_scales(scales: Scales, links: [Link], steps: [Step], 
   }
 }
 
-pub proof fn relations_compose(scales: Scales, a: Str, first: Ratio, b: Str, second: Ratio, c: Str) {
+pub proof fn relations_compose(
+  scales: Scales,
+  a: Str,
+  first: Ratio,
+  b: Str,
+  second: Ratio,
+  c: Str,
+) {
   require first.is_proper() and scales.relate(a, first, b) and scales.relate(b, second, c)
   claim scales.relate(a, first.times(second), c)
 
