@@ -20,8 +20,26 @@ pub fn member(user: User) -> Member {
 
 pub fn State.all_papers(self, _member: Member) -> Map<Text, Paper> { @papers.all().to_map() }
 
+pub fn State.paper(self, _member: Member, id: Str) -> Paper {
+  @papers.get(id) else fail calls.not_found("That paper isn't in the reference.")
+}
+
 // ## Quantities
 
 pub fn State.all_quantities(self, _member: Member) -> Map<Text, Quantity> {
   @quantities.all().to_map()
+}
+
+pub fn State.quantity(self, _member: Member, id: Str) -> Quantity {
+  @quantities.get(id) else fail calls.not_found("That quantity isn't in the reference.")
+}
+
+// ## Links
+
+pub fn State.network(self, _member: Member, quantity_id: Str) -> Network {
+  @networks.get(quantity_id) else Network()
+}
+
+pub fn State.evidence_for(self, _member: Member, quantity_id: Str, index: Size) -> Evidence {
+  @evidence.get((quantity_id, index)) else panic("an invariant says that every link has some")
 }

@@ -2,9 +2,11 @@ import server/access_test { Customer }
 import server/scenarios { anonymous }
 import server/two_worlds
 import ./account { joined }
+import ./links { Group, NewLink }
 import ./main { play }
 import ./papers { add_paper }
 import ./people { invited, leader, researcher }
+import ./quantities { add_quantity }
 
 // The whole group shares one reference, so this tests the roles. It finds each export by itself.
 test "each route refuses those who may not use it" with scenarios {
@@ -27,6 +29,19 @@ test "only a leader can tell what a member's email address is" with scenarios {
   })
 }
 
+test "someone who hasn't been let in can't tell what a link says" with scenarios {
+  set_time_limit(5m)
+  two_worlds.run(play, worlds => {
+    group = Group()
+    _ = worlds.secretly_either(
+      owner: group.ann,
+      outsiders: [joined("mal"), anonymous()],
+      () => group.ann.post_call(group.recording("A = 2 B")),
+      () => group.ann.post_call(group.recording("C = -3 D")),
+    )
+  })
+}
+
 // What a role may use is listed after `except`, so that a route that's added later is refused too.
 const only_for_members = """
   /_calls/* except /_calls/account/* /_calls/reset/* /_calls/session /_calls/sign_out
@@ -40,7 +55,19 @@ fn set_up_users(name: Str) -> Customer {
   expect signed_out.post("/_calls/sign_out", "").status() == 204
   (leaver, leaver_id) = invited("left-{name}")
   leader().send(Server.people.set_disabled(leaver_id, true))
-  _ = add_paper(member, "{name} 1999")
+  (left, right) = (add_paper(member, "{name} 1999"), add_paper(member, "{name} 2001"))
+  quantity = add_quantity(member, "{name}'s constant")
+  for factor in ["2", "-2"] {
+    _ = member.send(Server.links.record(NewLink {
+      quantity,
+      left,
+      factor,
+      right,
+      note: "By {name}.",
+    }))
+  }
+
+  _ = member.send(Server.links.outlook(quantity, left, right))
   Customer {
     people: [copy member],
     staff: [leader()],

@@ -20,3 +20,32 @@ pub fn State.put_quantity(edit self, id: Str, take quantity: Quantity) {
 
   @quantities.put(id, quantity)
 }
+
+// ## Links
+
+// Returns the new link's index.
+pub fn State.record_link(
+  edit self,
+  member: Member,
+  quantity_id: Str,
+  comparison: Comparison,
+  note: Note,
+  now: Moment,
+) -> Size {
+  // Each of these fails if its row is missing.
+  _ = @quantity(member, quantity_id)
+  _ = @paper(member, comparison.left)
+  _ = @paper(member, comparison.right)
+
+  var changed = @network(member, quantity_id)
+  index = changed.links.size
+  changed.record(comparison)
+  @networks.put(quantity_id, changed)
+  @evidence.insert((quantity_id, index), Evidence {
+    note,
+    recorded_by: member.id,
+    recorded_at: now,
+  })
+
+  index
+}

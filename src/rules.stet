@@ -9,7 +9,7 @@ pub State is saved_state.Stored {
 
   fn rules(before: State, after: State, edit tx: saved_state.Tx) {
     // A new table won't compile until it's listed here.
-    State { names, papers, quantities } = after
+    State { names, papers, quantities, networks, evidence } = after
     is_member = tx.role >= Role.researcher.rank()
     is_leader = tx.role >= Role.leader.rank()
 
@@ -19,7 +19,41 @@ pub State is saved_state.Stored {
     signer: Text? = if is_member { tx.user_id } else { none }
     are_signed = papers.all_new_values(before.papers, it => it.added_by, id => id == signer)
       and quantities.all_new_values(before.quantities, it => it.added_by, id => id == signer)
+      and evidence.all_new_values(before.evidence, it => it.recorded_by, id => id == signer)
     kept_signed = tx.keeps_rule("only members add things, and in their own name", are_signed)
     proved require kept_signed
+
+    links_last = networks.all_changes(before.networks, (_, was, now) => {
+      links_only_grow(links_in(was), links_in(now))
+    })
+
+    is_history_fixed = links_last and evidence.all_old_rows(before.evidence, _ => false)
+    kept_history = tx.keeps_rule("no link is ever edited or deleted", is_history_fixed)
+    proved require kept_history
+  }
+
+  // A release also tests these on all the rows that it starts with.
+  fn invariants(before: State, after: State, edit checks: saved_state.Checks) {
+    are_backed = after.networks.all_changes(before.networks, (id, was, now) => {
+      after.backs_links(id, links_in(now), from: links_in(was).size)
+    })
+
+    kept_backed = checks.keeps_rule("a link has a quantity, two papers and a note", are_backed)
+    proved require kept_backed
+  }
+}
+
+fn links_in(row: Network?) -> List<Link> { row?.links else [] }
+
+fn links_only_grow(before: [Link], after: [Link]) -> Bool {
+  before.size <= after.size and every i, link in before { after[i].comparison == link.comparison }
+}
+
+fn State.backs_links(self, quantity_id: Str, links: [Link], from: Size = 0) -> Bool {
+  every index in from..links.size {
+    @quantities.has(quantity_id)
+      and @papers.has(links[index].comparison.left)
+      and @papers.has(links[index].comparison.right)
+      and @evidence.has((quantity_id, index))
   }
 }

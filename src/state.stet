@@ -11,8 +11,10 @@ import server/backend { User }
 import server/members
 import server/saved_state
 import server/store
+import ./core/chains { Comparison, Link }
+import ./core/network { Network }
 import ./roles { Role }
-import ./words { Line, Paragraph, ShortName, Symbol, UserName, WebAddress, Year }
+import ./words { Line, Note, Paragraph, ShortName, Symbol, UserName, WebAddress, Year }
 
 // `name` is what the group calls the paper, such as "MTW".
 pub data Citation { name: ShortName, title: Line, authors: Line, year: Year?, url: WebAddress? }
@@ -43,12 +45,22 @@ pub QuantityIndexes is store.Indexes<Text, Quantity> {
 // Names that differ only in case or spacing have the same key.
 fn name_key(name: Str) -> Text { unicode.name_key(name.words().list().join(" ")) }
 
+// How a link was checked.
+pub data Evidence { note: Note, recorded_by: Text, recorded_at: Moment }
+
 pub type State {
   // By user id. Show these to others, and not email addresses.
   pub names: store.Table<Text, UserName> = store.Table(),
-  papers: store.Table<Text, Paper, store.InMemory, PaperIndexes> = store.Table(),  // by id
-  // by id
+
+  // By their ids.
+  papers: store.Table<Text, Paper, store.InMemory, PaperIndexes> = store.Table(),
   quantities: store.Table<Text, Quantity, store.InMemory, QuantityIndexes> = store.Table(),
+
+  // By quantity id. A quantity's links are one row, since they have to agree with each other.
+  networks: store.Table<Text, Network> = store.Table(),
+
+  // By quantity id and the link's index in its network.
+  evidence: store.Table<(Text, Int), Evidence> = store.Table(),
 }
 
 pub State is store.Tables

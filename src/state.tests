@@ -1,6 +1,9 @@
 // These tests break each rule on purpose. The mutations never do, so nothing else would notice if a
 // rule were weakened or removed.
 
+import ./core/chains { comparison }
+import ./core/network { network_of }
+
 fn paper_by(added_by: Str, name: ShortName) -> Paper {
   Paper { citation: Citation { name, title: "", authors: "", year: none, url: none }, added_by }
 }
@@ -9,11 +12,22 @@ fn quantity_by(added_by: Str, name: ShortName) -> Quantity {
   Quantity { definition: Definition { name, symbol: "R", description: "" }, added_by }
 }
 
-// Ann has added everything here.
+// Records a link without any of record_link's checks.
+fn force_link(edit db: State, text: Str, recorded_by: Str, quantity_id: Str = "q") {
+  var changed = db.networks.get(quantity_id) else Network()
+  evidence = Evidence { note: "By hand.", recorded_by, recorded_at: Moment.epoch() }
+  db.evidence.put((quantity_id, changed.links.size), evidence)
+  changed.record(comparison(text))
+  db.networks.put(quantity_id, changed)
+}
+
+// Ann has added everything here. Her first link is accepted, and her second is held.
 fn sample_state() -> State {
   var sample = State {}
   for id in ["a", "b", "c"] { sample.papers.insert(id, paper_by("ann", id)) }
   sample.quantities.insert("q", quantity_by("ann", "q"))
+  force_link(edit sample, "a = 2 b", "ann")
+  force_link(edit sample, "a = 3 b", "ann")
   sample
 }
 
@@ -36,13 +50,31 @@ test "only a leader can set someone else's name" {
 fn add_as_bo(edit db: State, kind: Str) {
   match kind {
     "paper" => db.papers.put("d", paper_by("bo", "d"))
+    "link" => force_link(edit db, "b = 2 c", "bo")
     else => db.quantities.put("new", quantity_by("bo", "new"))
   }
 }
 
 test "only members add things, and in their own name" {
-  kind = each("paper", "quantity")
+  kind = each("paper", "quantity", "link")
   expect broken_by("bo", :researcher, db => add_as_bo(edit db, kind)) == ""
   expect broken_by("bo", :waiting, db => add_as_bo(edit db, kind)).contains("own name")
   expect broken_by("cy", :leader, db => add_as_bo(edit db, kind)).contains("own name")
+}
+
+test "no link is ever edited or deleted" {
+  edited = each(network_of(["a = 2 b", "a = 4 b"]), network_of(["a = 2 b"]))
+  expect broken_by("bo", :leader, db => db.networks.put("q", edited)).contains("ever edited")
+  expect broken_by("bo", :leader, db => db.networks.remove("q")).contains("ever edited")
+  expect broken_by("ann", :leader, db => {
+    _ = db.evidence.update(("q", 0), it => { it.note = "Another note." })
+  }).contains("ever edited")
+}
+
+test "a link has a quantity, two papers and a note" {
+  (text, quantity_id) = each(("a = 2 z", "q"), ("z = 2 a", "q"), ("a = 2 b", "missing"))
+  expect broken_by("bo", :leader, db => force_link(edit db, text, "bo", quantity_id))
+    .contains("two papers")
+  unchecked = network_of(["a = 2 b", "a = 3 b", "b = 2 c"])
+  expect broken_by("bo", :leader, db => db.networks.put("q", unchecked)).contains("a note")
 }

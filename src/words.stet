@@ -10,6 +10,10 @@ pub type Line = Text where it.char_count() <= 300, "Keep this to 300 characters.
 
 pub type Paragraph = Text where it.char_count() <= 1_000, "Keep this to 1,000 characters."
 
+pub type Note = Text
+  where not it.is_blank() and it.char_count() <= 4_000,
+    "Write a few words, in up to 4,000 characters."
+
 pub type Symbol = Text
   where not it.is_blank() and it.char_count() <= 80, "Enter a symbol of up to 80 characters."
 

@@ -1,0 +1,85 @@
+// One quantity's entry in the reference, and the forms in which the page is sent its parts.
+import /share/factor { Factor }
+import ./account
+import ./core/chains { Chain, Status }
+import ./core/network { Network }
+import ./state { Definition, Member, State }
+
+// The quantity as one paper writes it.
+pub data Term { key paper_id: Text, paper: Text, symbol: Text }
+
+// `left` equals `factor` times `right`.
+pub data Equation { left: Term, factor: Factor, right: Term }
+
+pub data Link {
+  key number: Int,
+  equation: Equation,
+  status: Status,
+  note: Text,
+  author: Text,
+  recorded_at: Moment,
+}
+
+// A link in a chain. `equation` is read in the chain's direction, which may not be the link's own.
+pub data Step { link: Link, equation: Equation }
+
+// An equation, and the links that it follows from.
+pub data Derivation { equation: Equation, steps: List<Step> }
+
+pub type Entry {
+  db: read State,
+  member: read Member,
+  pub readonly id: Text,
+  pub readonly definition: Definition,
+  pub readonly network: Network,
+}
+
+// Fails if there's no such quantity.
+pub fn Entry.new(db: State, member: Member, id: Str) -> Entry {
+  Entry {
+    db,
+    member,
+    id,
+    definition: db.quantity(member, id).definition,
+    network: db.network(member, id),
+  }
+}
+
+// People count a quantity's links from 1, and a Network counts them from 0.
+pub fn number_of(index: Size) -> Int { index + 1 }
+
+pub fn Entry.term(self, paper_id: Str) -> Term {
+  Term { paper_id, paper: @db.paper(@member, paper_id).citation.name, symbol: @definition.symbol }
+}
+
+pub fn Entry.equation(self, left: Str, factor: Factor, right: Str) -> Equation {
+  Equation { left: @term(left), factor, right: @term(right) }
+}
+
+pub fn Entry.link(self, index: Size) -> Link {
+  chains.Link { comparison, status } = @network.links[index]
+  evidence = @db.evidence_for(@member, @id, index)
+  Link {
+    number: number_of(index),
+    equation: @equation(comparison.left, comparison.factor, comparison.right),
+    status,
+    note: evidence.note,
+    author: account.name_of(@db, evidence.recorded_by),
+    recorded_at: evidence.recorded_at,
+  }
+}
+
+pub fn Entry.links(self) -> List<Link> {
+  List.filled_by(@network.links.size, index => @link(index))
+}
+
+// Returns none if accepted links don't connect the two papers.
+pub fn Entry.derive(self, from: Str, to: Str) -> Derivation? {
+  chain = try @network.convert(from, to)
+  steps = chain.steps.map(step => Step {
+    link: @link(step.index),
+    equation: @equation(step.from, step.factor, step.to),
+  })
+
+  Derivation { equation: @equation(from, chain.factor, to), steps }
+}

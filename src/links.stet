@@ -1,0 +1,40 @@
+// Recording links.
+import calls
+import server/backend { Tx, User }
+import /share/factor
+import ./core/chains { Comparison }
+import ./entry { Derivation, Entry, Link, Term }
+import ./state { State }
+import ./words { Note }
+
+pub type TypedFactor = Text
+  where factor.parse(it) is not none,
+    "Enter a fraction that isn't zero, such as -1, 2 or -3/4, with up to 12 digits above and below. Decimals, π and i aren't fractions."
+
+// Says that the quantity in the paper `left` equals `factor` times the quantity in `right`.
+pub data NewLink { quantity: Text, left: Text, factor: TypedFactor, right: Text, note: Note }
+
+// Returns the link's number. Changes take effect one at a time, so each link is tested against all
+// that came before it, even by an instant.
+export mutation record(user: User, edit db: State, edit tx: Tx, link: NewLink) -> Int {
+  member = state.member(user)
+  NewLink { quantity, left, right, note, .. } = link
+  if left == right { fail calls.invalid("Choose two different papers.") }
+  exact = factor.parse(link.factor) else panic("its type says that it parses")
+  entry.number_of(
+    db.record_link(member, quantity, Comparison { left, right, factor: exact }, note, tx.now)
+  )
+}
+
+export query list(user: User, db: State, quantity: Text) -> List<Link> {
+  Entry(db, state.member(user), quantity).links()
+}
+
+// Two papers' symbols for a quantity, and what the accepted links already say about them.
+pub data Outlook { left: Term, right: Term, known: Derivation? }
+
+export query outlook(user: User, db: State, quantity: Text, left: Text, right: Text) -> Outlook {
+  member = state.member(user)
+  found = Entry(db, member, quantity)
+  Outlook { left: found.term(left), right: found.term(right), known: found.derive(left, right) }
+}

@@ -1,0 +1,114 @@
+import calls { ExportCall }
+import tasks
+import server/scenarios { TestClient, anonymous, kill, start }
+import ./account { joined }
+import ./main { play }
+import ./papers { add_paper }
+import ./people { researcher }
+import ./quantities { add_quantity }
+
+// A reference that Ann has started, with one quantity and the papers A to E.
+pub data Group { ann: TestClient, quantity: Text, papers: Map<Text, Text> }
+
+pub fn Group.new() -> Group {
+  ann = researcher("ann")
+  papers = Map.of(["A", "B", "C", "D", "E"], name => (Text(name), add_paper(ann, name)))
+  Group { quantity: add_quantity(ann, "Ricci scalar"), papers, ann }
+}
+
+// The call that records a link such as "A = -1/2 B".
+pub fn Group.recording(self, text: Str) -> ExportCall<Int> {
+  [left, "=", factor, right] = text.words().list() else panic("not a link")
+  (left_id, right_id) = (@papers.get(left) else "missing", @papers.get(right) else "missing")
+  link = NewLink {
+    quantity: @quantity,
+    left: left_id,
+    factor,
+    right: right_id,
+    note: "Checked {text}.",
+  }
+
+  Server.links.record(link)
+}
+
+pub fn Group.record(self, links: [Str]) {
+  for text in links { _ = @ann.send(@recording(text)) }
+}
+
+pub fn Group.statuses(self) -> Text {
+  @ann.send(Server.links.list(@quantity)).map(link => link.status.name).join(" ")
+}
+
+pub fn Group.factor(self, left: Str, right: Str) -> Text {
+  asking = Server.links.outlook(@quantity, @papers[left], @papers[right])
+  if @ann.send(asking).known is some(known) { "{known.equation.factor}" } else { "unknown" }
+}
+
+test "links multiply, and one that contradicts them is held out, even after a restart"
+    with scenarios {
+  play(() => {
+    group = Group()
+    group.record(["A = -1/2 B", "C = 3 B", "A = 1/6 C"])
+    kill()
+    start([])
+    expect group.statuses() == "accepted accepted held"
+    expect group.factor("A", "C") == "-1/6" and group.factor("C", "A") == "-6"
+    expect group.factor("A", "D") == "unknown"
+  })
+}
+
+test "links of different quantities have nothing to do with each other" with scenarios {
+  play(() => {
+    group = Group()
+    other = Group { ..group, quantity: add_quantity(group.ann, "Metric") }
+    group.record(["A = 2 B", "B = 2 C"])
+    other.record(["A = 3 B"])
+    expect other.statuses() == "accepted" and other.factor("A", "C") == "unknown"
+  })
+}
+
+test "of two clashing links that are sent at once, exactly one is accepted" with scenarios {
+  play(() => {
+    simulate(only: [], () => {
+      (group, senders) = (Group(), [researcher("bo"), researcher("cy")])
+      sent = ["A = 2 B", "B = 2 A"]
+      numbers = tasks.map_index(2, i => senders[i].send(group.recording(sent[i])))
+      expect numbers.sorted() == [1, 2] and group.statuses() == "accepted held"
+      expect group.factor("A", "B") == if numbers[0] == 1 { "2" } else { "1/2" }
+    })
+  })
+}
+
+test "of three links that only clash together, the last to arrive is held" with scenarios {
+  play(() => {
+    simulate(only: [], () => {
+      (group, senders) = (Group(), ["bo", "cy", "di"].map(name => researcher(name)))
+      sent = ["A = -1 B", "B = -1 C", "C = -1 A"]
+      _ = tasks.map_index(3, i => senders[i].send(group.recording(sent[i])))
+      expect group.statuses() == "accepted accepted held"
+    })
+  })
+}
+
+test "a link is saved once, even if the server crashes or its disk fails" with scenarios {
+  play(() => {
+    group = Group()
+    same_call = group.ann.with_header("idempotency-key", "first-link")
+    _ = simulate(() => same_call.post_call(group.recording("A = 2 B")))
+    expect same_call.send(group.recording("A = 2 B")) == 1 and group.statuses() == "accepted"
+  })
+}
+
+test "a link needs two different papers, a quantity and a member" with scenarios {
+  play(() => {
+    group = Group()
+    expect group.record(["A = 1 A"]) fails e and e.message == "Choose two different papers."
+    expect group.record([each("A = 1 Z", "Z = 1 A")]) fails e
+      and e.message == "That paper isn't in the reference."
+    expect Group { ..group, quantity: "missing" }.record(["A = 1 B"]) fails e
+      and e.kind is :not_found
+    expect joined("mal").send(group.recording("A = 1 B")) fails e and e.kind is :forbidden
+    expect anonymous().send(group.recording("A = 1 B")) fails e and e.kind is :signed_out
+    expect group.statuses() == ""
+  })
+}
