@@ -27,6 +27,24 @@ h2 { font-size: 1.35rem; letter-spacing: 0 }
 .symbol :is(sub, sup) { font-size: 0.68em; line-height: 0 }
 .symbol-field { display: grid; grid-template-columns: 1fr minmax(5rem, auto); gap: 1rem; align-items: end }
 .symbol-field output { min-height: 2rem; font-size: 1.2rem; text-align: center }
+.factor { display: inline-flex; align-items: center; gap: 0.1em; font: 600 1.15em / 1.1 var(--font-serif); vertical-align: middle; overflow-wrap: anywhere }
+.stacked { position: relative; display: inline-grid; font-size: 0.78em; text-align: center }
+.stacked > :last-child { border-top: 0.07em solid; padding-inline: 0.15em }
+.equation { display: inline-flex; flex-wrap: wrap; align-items: start; gap: 0.25em 0.6em }
+.term { display: inline-grid; justify-items: center }
+.term > .symbol, .product { min-height: 2.1em; white-space: normal }
+.term > .symbol { min-height: 0; line-height: 1.68 }
+.term > small { color: var(--muted-foreground); font-size: 0.75rem; line-height: 1.1; text-align: center }
+.product { display: inline-flex; align-items: center; gap: 0.45em; font-family: var(--font-serif) }
+.equation.large { font-size: 1.6rem }
+.equation.large small { font-size: 0.9rem }
+.blackboard { display: grid; justify-items: center; gap: 1rem; padding: 1.75rem 1rem; border-radius: var(--radius); background: var(--muted) }
+
+/* Links */
+.note { max-width: 44rem; white-space: pre-wrap; overflow-wrap: anywhere }
+.link-form { max-width: 52rem }
+.link-fields { display: grid; grid-template-columns: 1fr 9rem 1fr; gap: 1rem; align-items: start }
+@media (width < 40rem) { .link-fields { grid-template-columns: 1fr } }
 
 /* Signing in */
 .doorstep { padding-top: 12vh }

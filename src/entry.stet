@@ -1,4 +1,5 @@
 // One quantity's entry in the reference, and the forms in which the page is sent its parts.
+import calls
 import /share/factor { Factor }
 import ./account
 import ./core/chains { Chain, Status }
@@ -19,6 +20,8 @@ pub data Link {
   author: Text,
   recorded_at: Moment,
 }
+
+pub data Heading { id: Text, name: Text }
 
 // A link in a chain. `equation` is read in the chain's direction, which may not be the link's own.
 pub data Step { link: Link, equation: Equation }
@@ -47,6 +50,14 @@ pub fn Entry.new(db: State, member: Member, id: Str) -> Entry {
 
 // People count a quantity's links from 1, and a Network counts them from 0.
 pub fn number_of(index: Size) -> Int { index + 1 }
+
+// Fails if there's no link with that number.
+pub fn Entry.index_of(self, number: Int) -> Size {
+  if not (1 <= number <= @network.links.size) { fail calls.not_found("There's no such link.") }
+  number - 1
+}
+
+pub fn Entry.heading(self) -> Heading { Heading { id: @id, name: @definition.name } }
 
 pub fn Entry.term(self, paper_id: Str) -> Term {
   Term { paper_id, paper: @db.paper(@member, paper_id).citation.name, symbol: @definition.symbol }

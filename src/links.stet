@@ -1,9 +1,9 @@
-// Recording links.
+// Recording links, and reading them.
 import calls
 import server/backend { Tx, User }
 import /share/factor
 import ./core/chains { Comparison }
-import ./entry { Derivation, Entry, Link, Term }
+import ./entry { Derivation, Entry, Heading, Link, Term }
 import ./state { State }
 import ./words { Note }
 
@@ -28,6 +28,14 @@ export mutation record(user: User, edit db: State, edit tx: Tx, link: NewLink) -
 
 export query list(user: User, db: State, quantity: Text) -> List<Link> {
   Entry(db, state.member(user), quantity).links()
+}
+
+pub data LinkPage { quantity: Heading, link: Link }
+
+export query get(user: User, db: State, quantity: Text, number: Int) -> LinkPage {
+  member = state.member(user)
+  found = Entry(db, member, quantity)
+  LinkPage { quantity: found.heading(), link: found.link(found.index_of(number)) }
 }
 
 // Two papers' symbols for a quantity, and what the accepted links already say about them.

@@ -1,6 +1,7 @@
 import calls { ExportCall }
 import tasks
-import server/scenarios { TestClient, anonymous, kill, start }
+import test_tabs { BrowserTab, css }
+import server/scenarios { TestClient, anonymous, kill, start, wait }
 import ./account { joined }
 import ./main { play }
 import ./papers { add_paper }
@@ -110,5 +111,95 @@ test "a link needs two different papers, a quantity and a member" with scenarios
     expect joined("mal").send(group.recording("A = 1 B")) fails e and e.kind is :forbidden
     expect anonymous().send(group.recording("A = 1 B")) fails e and e.kind is :signed_out
     expect group.statuses() == ""
+  })
+}
+
+// ## Through the page
+
+pub fn pick(tab: BrowserTab, label: Str, option: Str) {
+  tab.type(label, option)
+  tab.press("enter")
+}
+
+// Like `texts`, but with each fraction in one piece, as in "−1/2".
+pub fn formulas(tab: BrowserTab, selector: Str) -> List<Text> {
+  tab.texts(css(selector)).map(text => text.replace(" / ", "/").replace("− ", "−"))
+}
+
+fn fill_in(tab: BrowserTab, left: Str, factor: Str, right: Str) {
+  pick(tab, "Quantity", "Ricci")
+  pick(tab, "In this paper", left)
+  tab.type("equals this factor", factor)
+  pick(tab, "times the one in", right)
+  tab.type("How did you check it?", "Compared the definitions.")
+}
+
+test "a researcher records a link, and sees it both ways first" with scenarios, test_tabs {
+  play(() => {
+    _ = Group()
+    tab = researcher("bo").open_tab("/record")
+    fill_in(tab, "A", "-2/4", "B")
+    expect formulas(tab, ".equation") == ["R A = −1/2 × R B", "R B = −2 × R A"]
+    expect tab.has_text(css(".alert"), "Nothing connects these two papers yet")
+    tab.click("Record link")
+    expect tab.texts(css("h1")) == ["Link 1 Accepted"]
+    expect formulas(tab, ".equation") == ["R A = −1/2 × R B"]
+    expect tab.is_visible("Compared the definitions.") and tab.has_text(css("hgroup"), "bo")
+  })
+}
+
+test "the form says whether a link agrees with the chain or will be held"
+    with scenarios, test_tabs {
+  play(() => {
+    group = Group()
+    group.record(["A = 2 B", "C = -3 B"])
+    tab = group.ann.open_tab("/record")
+    fill_in(tab, "A", "-2/3", "C")
+    expect tab.has_text(css(".alert"), "This agrees with the chain through B")
+    tab.type("equals this factor", "-3/2")
+    expect formulas(tab, ".alert")[0].starts_with("The chain through B gives −2/3")
+    tab.click("Record link")
+    expect tab.texts(css("h1")) == ["Link 3 Held"]
+  })
+}
+
+test "a mistake in the form is explained, and nothing is saved" with scenarios, test_tabs {
+  play(() => {
+    group = Group()
+    tab = group.ann.open_tab("/record")
+    (factor, right, reason) = each(
+      ("0.5", "B", "Enter a fraction"),
+      ("0", "B", "Enter a fraction"),
+      ("2", "A", "two different papers"),
+    )
+    fill_in(tab, "A", factor, right)
+    tab.click("Record link")
+    expect tab.has_text(css("form"), reason) and group.statuses() == ""
+    expect tab.value("How did you check it?") == "Compared the definitions."
+  })
+}
+
+test "a link is recorded once, whatever the network does" with scenarios, test_tabs {
+  play(() => {
+    group = Group()
+    tab = group.ann.open_tab("/record")
+    fill_in(tab, "A", "2", "B")
+    tab.set_network(each(:lost_request(1), :lost_reply(1), :repeat(5s)))
+    tab.click("Record link")
+    wait(45s)
+    expect group.statuses() == "accepted" and tab.texts(css("h1")) == ["Link 1 Accepted"]
+  })
+}
+
+test "a link that looked fine is held if a clashing one overtakes it" with scenarios, test_tabs {
+  play(() => {
+    group = Group()
+    tab = researcher("bo").open_tab("/record")
+    fill_in(tab, "A", "2", "B")
+    tab.set_network(:late_request(2s))
+    tab.click("Record link")
+    group.record(["A = -2 B"])
+    wait(20s)
+    expect tab.texts(css("h1")) == ["Link 2 Held"] and group.factor("A", "B") == "-2"
   })
 }

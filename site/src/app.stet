@@ -3,9 +3,11 @@ import calls { CallError }
 import site
 import ./layout { Doorstep, Shell }
 import ./account_screen
+import ./link_screen
 import ./papers_screen
 import ./people_screen
 import ./quantities_screen
+import ./record_screen
 import ./reset_screens
 import ./sign_in { SignInForm }
 

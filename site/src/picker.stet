@@ -1,0 +1,46 @@
+// A field for choosing a paper or a quantity by typing a part of its name.
+import text_search
+import widgets/combobox { Combobox, Option }
+import ../../src/papers { Paper }
+import ../../src/quantities { Summary }
+
+// `chosen` is an option's value, or "" for none.
+pub view Picker(label: Str, options: [Option], edit chosen: Text) {
+  // What the person is searching for. Otherwise the field shows what they chose.
+  var typed: Text? = none
+  live matches = options.filter(it => text_search.contains(it.label, @typed else ""))
+  live chosen_label = options.first_where(it => it.value == @chosen)?.label else ""
+
+  <div>
+    <label>
+      {label}
+      <Combobox
+        text={@typed else @chosen_label}
+        options={@matches}
+        mode={:auto_highlight}
+        no_options="Nothing has that name."
+        popup_label={label}
+        placeholder="Choose…"
+        required
+        data-never-store=""
+        on.input={@typed = value}
+        on.pick={(@chosen, @typed) = (value.value, none)}
+        on.blur={@typed = none}
+      >
+        view row(option) { {option.label} }
+      </Combobox>
+    </label>
+  </div>
+}
+
+pub fn paper_options(papers: [Paper]) -> List<Option> {
+  by_label(papers.map(it => Option { value: it.id, label: it.citation.name }))
+}
+
+pub fn quantity_options(quantities: [Summary]) -> List<Option> {
+  by_label(quantities.map(it => Option { value: it.id, label: it.definition.name }))
+}
+
+fn by_label(options: [Option]) -> List<Option> {
+  options.sorted_by(it => text_search.fold(it.label))
+}
