@@ -45,6 +45,25 @@ h2 { font-size: 1.35rem; letter-spacing: 0 }
 .link-form { max-width: 52rem }
 .link-fields { display: grid; grid-template-columns: 1fr 9rem 1fr; gap: 1rem; align-items: start }
 @media (width < 40rem) { .link-fields { grid-template-columns: 1fr } }
+.steps { display: grid; margin: 0; padding: 0; list-style: none }
+.steps > li {
+  position: relative; display: flex; flex-wrap: wrap; align-items: center; gap: 0.5rem 1.5rem;
+  padding: 0.75rem 0 0.75rem 1.25rem; margin-left: 0.3rem; border-left: 2px solid var(--primary);
+}
+.steps > li::before {
+  content: ""; position: absolute; left: -6px; top: 1.35rem; width: 10px; height: 10px;
+  border-radius: 50%; background: var(--primary);
+}
+.steps > li > .equation { flex: 0 1 19rem }
+.steps > li > div { flex: 1 1 16rem }
+
+/* Converting */
+.paper-pair { display: grid; grid-template-columns: 1fr auto 1fr; gap: 0.75rem; align-items: end }
+.conversion { border-bottom: 1px solid var(--border) }
+.conversion > summary { display: flex; flex-wrap: wrap; align-items: center; gap: 0.5rem 1rem; padding: 0.75rem 0; font-weight: 400 }
+.conversion > summary > :first-child { flex: 1 1 14rem }
+.conversion > summary > .equation { font-size: 1.25rem }
+.conversion[open] { padding-bottom: 1rem }
 
 /* Signing in */
 .doorstep { padding-top: 12vh }

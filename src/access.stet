@@ -20,6 +20,8 @@ pub fn member(user: User) -> Member {
 
 pub fn State.all_papers(self, _member: Member) -> Map<Text, Paper> { @papers.all().to_map() }
 
+pub fn State.has_paper(self, _member: Member, id: Str) -> Bool { @papers.has(id) }
+
 pub fn State.paper(self, _member: Member, id: Str) -> Paper {
   @papers.get(id) else fail calls.not_found("That paper isn't in the reference.")
 }
@@ -28,6 +30,11 @@ pub fn State.paper(self, _member: Member, id: Str) -> Paper {
 
 pub fn State.all_quantities(self, _member: Member) -> Map<Text, Quantity> {
   @quantities.all().to_map()
+}
+
+// In order of name.
+pub fn State.quantity_ids(self, _member: Member) -> List<Text> {
+  @quantities.all_by(it => it.name).keys()
 }
 
 pub fn State.quantity(self, _member: Member, id: Str) -> Quantity {

@@ -1,8 +1,9 @@
 // The page. Each screen is a view with an address, in one of the files that's imported here.
 import calls { CallError }
 import site
-import ./layout { Doorstep, Shell }
+import ./layout { Doorstep }
 import ./account_screen
+import ./convert_screen
 import ./link_screen
 import ./papers_screen
 import ./people_screen
@@ -12,8 +13,6 @@ import ./reset_screens
 import ./sign_in { SignInForm }
 
 const config = site.Config {}
-
-view Home() at "/" in Shell { <a href="/papers">"Start with the papers"</a> }
 
 // This takes a screen's place if there's no such address, or if a query that the screen awaits is
 // refused.

@@ -2,6 +2,7 @@
 import avatar { Avatar }
 import icons { Icon }
 import router
+import widgets/toasts
 import ../../src/account
 import ./sign_in { SignInAgain }
 
@@ -35,6 +36,7 @@ pub view Shell(children: view()) in Layout {
         <span class="mark" aria-hidden="true">"∓"</span>"Whose Minus Sign"
       </a>
       <nav>
+        <a href="/" aria-current={current("")}><Icon name={icons.arrow_left_right}/>"Convert"</a>
         <a href="/quantities" aria-current={current("quantities")}>
           <Icon name={icons.sigma}/>"Quantities"
         </a>
@@ -61,6 +63,7 @@ pub view Shell(children: view()) in Layout {
       </div>
     </header>
     <main class="flow">children()</main>
+    <toasts.ToastList/>
   </div>
 }
 

@@ -1,6 +1,7 @@
 // The parts of a link that several screens show.
 import ../../src/core/chains { Status }
-import ../../src/entry { Derivation }
+import ../../src/entry { Derivation, Step }
+import ./notation { EquationView }
 
 pub view StatusBadge(status: Status) {
   match status {
@@ -8,6 +9,29 @@ pub view StatusBadge(status: Status) {
     :held => <span class="badge danger">"Held"</span>
     :retired => <span class="badge">"Retired"</span>
   }
+}
+
+pub view StepList(quantity: Str, steps: [Step]) {
+  <ol class="steps">
+    for step in steps key step.link.number { <StepRow quantity={quantity} step={step}/> }
+  </ol>
+}
+
+pub view StepRow(quantity: Str, step: Step, children: view()) {
+  live link = step.link
+
+  <li>
+    <EquationView equation={step.equation}/>
+    <div>
+      <p class="note">{@link.note}</p>
+      <small class="byline">
+        <a href="/quantities/{quantity}/links/{@link.number}">"Link {@link.number}"</a>
+        ", by {@link.author}"
+        if step.equation != @link.equation { ", read backward" }
+      </small>
+    </div>
+    children()
+  </li>
 }
 
 // The names of the papers between a chain's two ends.

@@ -20,9 +20,10 @@ pub view Picker(label: Str, options: [Option], edit chosen: Text) {
         mode={:auto_highlight}
         no_options="Nothing has that name."
         popup_label={label}
-        placeholder="Choose…"
+        placeholder={if @chosen_label.is_empty() { "Choose…" } else { @chosen_label }}
         required
         data-never-store=""
+        on.click={@typed = @typed else ""}
         on.input={@typed = value}
         on.pick={(@chosen, @typed) = (value.value, none)}
         on.blur={@typed = none}

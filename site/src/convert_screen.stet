@@ -1,0 +1,117 @@
+// The first screen, which converts every quantity between two papers.
+import icons { Icon }
+import widgets/toasts
+import ../../src/conversions { Conversion, Dictionary }
+import ../../src/papers
+import ./latex
+import ./layout { Shell }
+import ./link_parts { StepList, papers_between }
+import ./notation { EquationView }
+import ./picker { Picker, paper_options }
+
+view ConvertScreen(edit from: Text = "", edit to: Text = "") at "/" in Shell {
+  live papers = await Server.papers.list()
+  live dictionary = await Server.conversions.between(@from, @to)
+
+  <title>"Convert"</title>
+  <header>
+    <hgroup>
+      <h1>"Convert"</h1>
+      <p>
+        "Take a formula from one paper, and substitute these to get it in the other's conventions."
+      </p>
+    </hgroup>
+    <a class="button primary" href="/record?left={@from}&right={@to}">
+      <Icon name={icons.plus}/>"Record a link"
+    </a>
+  </header>
+  <div class="card paper-pair">
+    <Picker label="From" options={paper_options(@papers)} chosen={edit @from}/>
+    <button
+      class="icon"
+      aria-label="Swap the papers"
+      title="Swap the papers"
+      on.click={(@from, @to) = (@to, @from)}
+    >
+      <Icon name={icons.arrow_left_right}/>
+    </button>
+    <Picker label="To" options={paper_options(@papers)} chosen={edit @to}/>
+  </div>
+  if @dictionary is some(found) {
+    <Conversions conversions={found.conversions}/>
+    <Unconnected dictionary={found} from={@from} to={@to}/>
+  } else {
+    <p class="empty">"Choose two different papers. Nobody needs to have compared them directly."</p>
+  }
+}
+
+view Conversions(conversions: [Conversion]) {
+  action copy_latex() {
+    skip if running
+
+    if await Clipboard.write(latex.aligned(conversions.map(it => copy it.derivation.equation))) {
+      toasts.show("Copied as LaTeX.", kind: :success)
+    } else {
+      toasts.show("This browser wouldn't copy it.", kind: :error)
+    }
+  }
+
+  if conversions.is_empty() {
+    <p class="empty">"No chain of accepted links connects these two papers yet."</p>
+    return
+  }
+
+  <section>
+    <header>
+      <h2>"{conversions.size.with_noun("quantity converts", "quantities convert")}"</h2>
+      <button class="ghost" on.click={copy_latex()}>
+        <Icon name={icons.clipboard_copy}/>"Copy as LaTeX"
+      </button>
+    </header>
+    <div class="conversions">
+      for conversion in conversions key conversion.quantity.id {
+        <ConversionRow conversion={conversion}/>
+      }
+    </div>
+  </section>
+}
+
+view ConversionRow(conversion: Conversion) {
+  live derivation = conversion.derivation
+
+  <details class="conversion">
+    <summary>
+      <span>
+        <strong>{conversion.quantity.name}</strong>
+        <small class="byline">
+          if @derivation.steps.size == 1 {
+            "Compared directly"
+          } else {
+            "Through {papers_between(@derivation)}"
+          }
+        </small>
+      </span>
+      <EquationView equation={@derivation.equation}/>
+    </summary>
+    <StepList quantity={conversion.quantity.id} steps={@derivation.steps}/>
+    <a href="/quantities/{conversion.quantity.id}">"All links for {conversion.quantity.name}"</a>
+  </details>
+}
+
+view Unconnected(dictionary: Dictionary, from: Str, to: Str) {
+  if dictionary.unconnected.is_empty() { return }
+
+  <section class="unconnected">
+    <h2>"Not connected yet"</h2>
+    <p class="muted">
+      "If you've compared one of these in the two papers, choose it to record the link."
+    </p>
+    <div class="row">
+      for quantity in dictionary.unconnected key quantity.id {
+        <a class="button small" href="/record?quantity={quantity.id}&left={from}&right={to}">
+          {quantity.name}
+        </a>
+      }
+    </div>
+  </section>
+}

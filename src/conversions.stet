@@ -1,0 +1,28 @@
+// Converting between two papers.
+import server/backend { User }
+import ./entry { Derivation, Entry, Heading }
+import ./state { State }
+
+// `derivation` gives the quantity in the first paper in terms of the second's.
+pub data Conversion { quantity: Heading, derivation: Derivation }
+
+// `unconnected` has the quantities for which no accepted links join the two papers.
+pub data Dictionary { conversions: List<Conversion> = [], unconnected: List<Heading> = [] }
+
+// Returns none until two different papers have been chosen.
+export query between(user: User, db: State, from: Text, to: Text) -> Dictionary? {
+  member = state.member(user)
+  if from == to or not db.has_paper(member, from) or not db.has_paper(member, to) { return none }
+
+  var dictionary = Dictionary {}
+  for id in db.quantity_ids(member) {
+    found = Entry(db, member, id)
+    match found.derive(from, to) {
+      some(derivation) =>
+        dictionary.conversions.push(Conversion { quantity: found.heading(), derivation })
+      none => dictionary.unconnected.push(found.heading())
+    }
+  }
+
+  dictionary
+}
