@@ -65,6 +65,16 @@ h2 { font-size: 1.35rem; letter-spacing: 0 }
 .conversion > summary > .equation { font-size: 1.25rem }
 .conversion[open] { padding-bottom: 1rem }
 
+/* Clashes */
+.loop { display: grid; gap: 1.25rem }
+.loop h3 { margin: 0.75rem 0 0.25rem; color: var(--muted-foreground); font: 600 0.75rem var(--font-sans); letter-spacing: 0.06em; text-transform: uppercase }
+.verdict { display: flex; flex-wrap: wrap; justify-content: space-evenly; gap: 1.5rem 2rem; font-size: 1.2rem }
+.verdict > div { display: grid; justify-items: center; align-content: start; gap: 0.5rem; text-align: center }
+.verdict > div > small { color: var(--muted-foreground); font-size: 0.85rem }
+.round-trip { font-family: var(--font-serif); line-height: 2.1 }
+.steps.held > li { border-left: 2px dashed var(--destructive) }
+.steps.held > li::before { background: var(--destructive) }
+
 /* Signing in */
 .doorstep { padding-top: 12vh }
 .sign-in { width: 100%; max-width: 24rem; margin-inline: auto }

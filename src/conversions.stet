@@ -3,8 +3,9 @@ import server/backend { User }
 import ./entry { Derivation, Entry, Heading }
 import ./state { State }
 
-// `derivation` gives the quantity in the first paper in terms of the second's.
-pub data Conversion { quantity: Heading, derivation: Derivation }
+// `derivation` gives the quantity in the first paper in terms of the second's. `disputed_by` has
+// the numbers of the held links whose loops share a link with it.
+pub data Conversion { quantity: Heading, derivation: Derivation, disputed_by: List<Int> }
 
 // `unconnected` has the quantities for which no accepted links join the two papers.
 pub data Dictionary { conversions: List<Conversion> = [], unconnected: List<Heading> = [] }
@@ -18,11 +19,20 @@ export query between(user: User, db: State, from: Text, to: Text) -> Dictionary?
   for id in db.quantity_ids(member) {
     found = Entry(db, member, id)
     match found.derive(from, to) {
-      some(derivation) =>
-        dictionary.conversions.push(Conversion { quantity: found.heading(), derivation })
+      some(derivation) => dictionary.conversions.push(conversion(found, derivation))
       none => dictionary.unconnected.push(found.heading())
     }
   }
 
   dictionary
+}
+
+fn conversion(found: Entry, derivation: Derivation) -> Conversion {
+  disputes =
+    found.clashes().filter(clash => derivation.steps.any(it => clash.involves(it.link.number)))
+  Conversion {
+    quantity: found.heading(),
+    derivation,
+    disputed_by: disputes.map(it => it.held.number),
+  }
 }

@@ -29,6 +29,14 @@ pub data Step { link: Link, equation: Equation }
 // An equation, and the links that it follows from.
 pub data Derivation { equation: Equation, steps: List<Step> }
 
+// `chain` goes between the held link's two papers, in the same direction. `round_trip` is the
+// product out along that and back by the held link, which would be one if they agreed.
+pub data Clash { quantity: Heading, held: Link, chain: Derivation, round_trip: Factor }
+
+pub fn Clash.involves(self, number: Int) -> Bool {
+  @held.number == number or @chain.steps.any(step => step.link.number == number)
+}
+
 pub type Entry {
   db: read State,
   member: read Member,
@@ -86,7 +94,23 @@ pub fn Entry.links(self) -> List<Link> {
 
 // Returns none if accepted links don't connect the two papers.
 pub fn Entry.derive(self, from: Str, to: Str) -> Derivation? {
-  chain = try @network.convert(from, to)
+  @derivation(from, try @network.convert(from, to), to)
+}
+
+pub fn Entry.clashes(self) -> List<Clash> {
+  @network.with_status(:held).map(index => {
+    chain = @network.objection_to(index) else panic("it's proved that a held link has one")
+    chains.Comparison { left, right, factor } = @network.links[index].comparison
+    Clash {
+      quantity: @heading(),
+      held: @link(index),
+      chain: @derivation(left, chain, right),
+      round_trip: chain.factor.times(factor.inverse()),
+    }
+  })
+}
+
+fn Entry.derivation(self, from: Str, chain: Chain, to: Str) -> Derivation {
   steps = chain.steps.map(step => Step {
     link: @link(step.index),
     equation: @equation(step.from, step.factor, step.to),

@@ -3,7 +3,7 @@ import calls
 import server/backend { Tx, User }
 import /share/factor
 import ./core/chains { Comparison }
-import ./entry { Derivation, Entry, Heading, Link, Term }
+import ./entry { Clash, Derivation, Entry, Heading, Link, Term }
 import ./state { State }
 import ./words { Note }
 
@@ -30,12 +30,17 @@ export query list(user: User, db: State, quantity: Text) -> List<Link> {
   Entry(db, state.member(user), quantity).links()
 }
 
-pub data LinkPage { quantity: Heading, link: Link }
+// `clashes` has those whose loops go through this link.
+pub data LinkPage { quantity: Heading, link: Link, clashes: List<Clash> }
 
 export query get(user: User, db: State, quantity: Text, number: Int) -> LinkPage {
   member = state.member(user)
   found = Entry(db, member, quantity)
-  LinkPage { quantity: found.heading(), link: found.link(found.index_of(number)) }
+  LinkPage {
+    quantity: found.heading(),
+    link: found.link(found.index_of(number)),
+    clashes: found.clashes().filter(clash => clash.involves(number)),
+  }
 }
 
 // Two papers' symbols for a quantity, and what the accepted links already say about them.

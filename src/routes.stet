@@ -3,6 +3,7 @@ import server/backend
 import server/http
 import ./account
 import ./account_mail
+import ./clashes
 import ./conversions
 import ./links
 import ./papers
@@ -21,6 +22,7 @@ pub fn config() -> http.Config {
 // A file's add_routes serves its queries and mutations.
 pub fn add(edit router: backend.Router) {
   account.add_routes(edit router)
+  clashes.add_routes(edit router)
   conversions.add_routes(edit router)
   links.add_routes(edit router)
   papers.add_routes(edit router)

@@ -3,6 +3,7 @@ import calls { CallError }
 import site
 import ./layout { Doorstep }
 import ./account_screen
+import ./clashes_screen
 import ./convert_screen
 import ./link_screen
 import ./papers_screen

@@ -83,6 +83,9 @@ view ConversionRow(conversion: Conversion) {
     <summary>
       <span>
         <strong>{conversion.quantity.name}</strong>
+        if not conversion.disputed_by.is_empty() {
+          " " <span class="badge warning">"Disputed"</span>
+        }
         <small class="byline">
           if @derivation.steps.size == 1 {
             "Compared directly"
@@ -93,6 +96,15 @@ view ConversionRow(conversion: Conversion) {
       </span>
       <EquationView equation={@derivation.equation}/>
     </summary>
+    for number in conversion.disputed_by {
+      <p class="alert warning">
+        <span>
+          "Part of this chain is in a loop that "
+          <a href="/quantities/{conversion.quantity.id}/links/{number}">"held link {number}"</a>
+          " fails to close. The factor may change when that's settled."
+        </span>
+      </p>
+    }
     <StepList quantity={conversion.quantity.id} steps={@derivation.steps}/>
     <a href="/quantities/{conversion.quantity.id}">"All links for {conversion.quantity.name}"</a>
   </details>

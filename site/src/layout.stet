@@ -4,6 +4,7 @@ import icons { Icon }
 import router
 import widgets/toasts
 import ../../src/account
+import ../../src/clashes
 import ./sign_in { SignInAgain }
 
 // Goes around every screen.
@@ -43,6 +44,11 @@ pub view Shell(children: view()) in Layout {
         <a href="/papers" aria-current={current("papers")}>
           <Icon name={icons.book_open}/>"Papers"
         </a>
+        <a href="/clashes" aria-current={current("clashes")}>
+          <Icon name={icons.equal_not}/>
+          "Clashes"
+          if @me.role is not :waiting { <ClashCount/> }
+        </a>
         if @me.role is :leader {
           <a href="/people" aria-current={current("people")}><Icon name={icons.users}/>"People"</a>
         }
@@ -65,6 +71,12 @@ pub view Shell(children: view()) in Layout {
     <main class="flow">children()</main>
     <toasts.ToastList/>
   </div>
+}
+
+view ClashCount() {
+  live held = Server.clashes.count()
+
+  if @held is some(count) and count > 0 { <span class="badge danger">"{count}"</span> }
 }
 
 // The `aria-current` of the link to the screens whose paths begin with `section`.

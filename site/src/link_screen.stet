@@ -3,6 +3,7 @@ import locale
 import ../../src/links
 import ./layout { Shell }
 import ./link_parts { StatusBadge }
+import ./loop_view { LoopView }
 import ./notation { EquationView }
 
 view LinkScreen(quantity: Text, number: Int) at "/quantities/{quantity}/links/{number}" in Shell {
@@ -20,4 +21,16 @@ view LinkScreen(quantity: Text, number: Int) at "/quantities/{quantity}/links/{n
     <h2>"How it was checked"</h2>
     <p class="note">{@link.note}</p>
   </section>
+  for clash in @shown.clashes key clash.held.number {
+    <section>
+      <h2>
+        if clash.held.number == number {
+          "Why it's held out of conversions"
+        } else {
+          "Link {clash.held.number} disputes it"
+        }
+      </h2>
+      <LoopView clash={clash}/>
+    </section>
+  }
 }

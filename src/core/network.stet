@@ -42,6 +42,37 @@ pub fn Network.convert(self, from: Str, to: Str) -> Chain? {
   chains.between(@links, from, to)
 }
 
+// The indexes of the links that have this status.
+pub fn Network.with_status(self, status: Status) -> List<Size> {
+  claim every index in result { index < @links.size and @links[index].status == status }
+  claim every index, link in @links {
+    if link.status == status { result.has(index) }
+  }
+
+  var indexes = List<Size>()
+  for index, link in @links {
+    if link.status == status { indexes.push(index) }
+  }
+
+  indexes
+}
+
+// Returns a chain that contradicts the link at `index`, and makes a loop with it. Every held link
+// has one.
+pub fn Network.objection_to(self, index: Size) -> Chain? {
+  require index < @links.size
+  spec link = @links[index]
+  claim if link.status is :held { result is not none }
+  claim if result is some(chain) { disagrees(@links, chain, link.comparison) }
+
+  contradiction(@links, @links[index].comparison)
+}
+
+pub spec fn disagrees(links: [Link], chain: Chain, comparison: Comparison) -> Bool {
+  chain.joins(links, comparison.left, comparison.right)
+    and not chain.factor.value().equals(comparison.factor.value())
+}
+
 // Adds a link at the end, which is held if accepted links contradict it, and otherwise accepted.
 pub fn Network.record(edit self, comparison: Comparison) {
   spec status = if is_contradicted(old @links, comparison) { Status.held } else { Status.accepted }
@@ -93,7 +124,11 @@ pub spec fn only_retires(before: [Link], after: [Link], index: Int) -> Bool {
 fn contradiction(links: [Link], comparison: Comparison) -> Chain? {
   proved require are_consistent(links)
   claim (result is not none) == is_contradicted(links, comparison)
-  claim if result is none { can_accept(links, comparison) }
+  claim if result is some(chain) {
+    disagrees(links, chain, comparison)
+  } else {
+    can_accept(links, comparison)
+  }
 
   reached = chains.all_from(links, comparison.left)
   proof one_chain_decides(links, comparison, reached)

@@ -1,0 +1,50 @@
+// A held link beside the chain that contradicts it, which together make a loop.
+import ../../src/entry { Clash, Step }
+import ./link_parts { StepRow, chain_name }
+import ./notation { EquationView, Fraction }
+
+pub view LoopView(clash: Clash) {
+  live quantity = clash.quantity.id
+
+  <div class="loop">
+    <div class="blackboard verdict">
+      <div>
+        <small>"The held link says"</small>
+        <EquationView class="danger" equation={clash.held.equation}/>
+      </div>
+      <div>
+        <small>"but the {chain_name(clash.chain)} says"</small>
+        <EquationView equation={clash.chain.equation}/>
+      </div>
+      <RoundTrip clash={clash}/>
+    </div>
+    <div>
+      <h3>"Held"</h3>
+      <ol class="steps held">
+        <StepRow
+          quantity={@quantity}
+          step={Step { link: clash.held, equation: clash.held.equation }}
+        />
+      </ol>
+      <h3>"Accepted"</h3>
+      <ol class="steps accepted">
+        for step in clash.chain.steps key step.link.number {
+          <StepRow quantity={@quantity} step={step}/>
+        }
+      </ol>
+    </div>
+  </div>
+}
+
+view RoundTrip(clash: Clash) {
+  <div>
+    <small>"Out along the chain and back by the held link"</small>
+    <span class="round-trip">
+      for step in clash.chain.steps key step.link.number {
+        <Fraction factor={step.equation.factor}/> " × "
+      }
+      <Fraction factor={clash.held.equation.factor.inverse()}/>
+      " = " <Fraction factor={clash.round_trip}/> " ≠ 1"
+    </span>
+  </div>
+}
