@@ -50,3 +50,27 @@ pub fn State.network(self, _member: Member, quantity_id: Str) -> Network {
 pub fn State.evidence_for(self, _member: Member, quantity_id: Str, index: Size) -> Evidence {
   @evidence.get((quantity_id, index)) else panic("an invariant says that every link has some")
 }
+
+// By the retired link's index.
+pub fn State.retirements_in(self, _member: Member, quantity_id: Str) -> List<(Int, Retirement)> {
+  @retirements.all().under(quantity_id).map(row => (row.key().1, row.value()))
+}
+
+// Returns why the member may not retire this link, or none if they may. The page is sent this
+// answer, so it offers only what the server would allow.
+pub fn Member.refusal_to_retire(self, link: Link) -> Str? {
+  if not @is_leader { return "Only a leader can retire a link." }
+  if link.status is :retired { "That link has already been retired." } else { none }
+}
+
+pub fn State.network_to_retire_from(
+  self,
+  member: Member,
+  quantity_id: Str,
+  index: Size,
+) -> Network {
+  found = @network(member, quantity_id)
+  link = found.links.get(index) else fail calls.not_found("There's no such link.")
+  if member.refusal_to_retire(link) is some(reason) { fail calls.forbidden(reason) }
+  found
+}

@@ -49,3 +49,24 @@ pub fn State.record_link(
 
   index
 }
+
+pub fn State.retire_link(
+  edit self,
+  member: Member,
+  quantity_id: Str,
+  index: Size,
+  reason: Note,
+  now: Moment,
+) {
+  before = @network_to_retire_from(member, quantity_id, index)
+  var after = copy before
+  after.retire(index)
+  released = after.released_since(before)
+  @networks.put(quantity_id, after)
+  @retirements.insert((quantity_id, index), Retirement {
+    reason,
+    retired_by: member.id,
+    retired_at: now,
+    released,
+  })
+}

@@ -19,6 +19,7 @@ pub data Link {
   note: Text,
   author: Text,
   recorded_at: Moment,
+  may_retire: Bool,
 }
 
 pub data Heading { id: Text, name: Text }
@@ -85,6 +86,7 @@ pub fn Entry.link(self, index: Size) -> Link {
     note: evidence.note,
     author: account.name_of(@db, evidence.recorded_by),
     recorded_at: evidence.recorded_at,
+    may_retire: @member.refusal_to_retire(@network.links[index]) is none,
   }
 }
 

@@ -2,6 +2,7 @@
 import calls
 import server/backend { Tx, User }
 import /share/factor
+import ./account
 import ./core/chains { Comparison }
 import ./entry { Clash, Derivation, Entry, Heading, Link, Term }
 import ./state { State }
@@ -30,17 +31,37 @@ export query list(user: User, db: State, quantity: Text) -> List<Link> {
   Entry(db, state.member(user), quantity).links()
 }
 
-// `clashes` has those whose loops go through this link.
-pub data LinkPage { quantity: Heading, link: Link, clashes: List<Clash> }
+pub data Retirement { leader: Text, reason: Text, retired_at: Moment }
+
+// `clashes` has those whose loops go through this link. If it was held at first, `released_by` is
+// the number of the link whose retirement let it in.
+pub data LinkPage {
+  quantity: Heading,
+  link: Link,
+  clashes: List<Clash>,
+  retirement: Retirement?,
+  released_by: Int?,
+}
 
 export query get(user: User, db: State, quantity: Text, number: Int) -> LinkPage {
   member = state.member(user)
   found = Entry(db, member, quantity)
+  index = found.index_of(number)
+  retirements = db.retirements_in(member, quantity)
   LinkPage {
     quantity: found.heading(),
-    link: found.link(found.index_of(number)),
+    link: found.link(index),
     clashes: found.clashes().filter(clash => clash.involves(number)),
+    retirement: retirements.first_where(it => it.0 == index).map(it => shown_retirement(db, it.1)),
+    released_by: retirements
+      .first_where(it => it.1.released.has(index))
+      .map(it => entry.number_of(it.0)),
   }
+}
+
+fn shown_retirement(db: State, saved: state.Retirement) -> Retirement {
+  leader = account.name_of(db, saved.retired_by)
+  Retirement { leader, reason: saved.reason, retired_at: saved.retired_at }
 }
 
 // Two papers' symbols for a quantity, and what the accepted links already say about them.

@@ -9,7 +9,7 @@ pub State is saved_state.Stored {
 
   fn rules(before: State, after: State, edit tx: saved_state.Tx) {
     // A new table won't compile until it's listed here.
-    State { names, papers, quantities, networks, evidence } = after
+    State { names, papers, quantities, networks, evidence, retirements } = after
     is_member = tx.role >= Role.researcher.rank()
     is_leader = tx.role >= Role.leader.rank()
 
@@ -20,6 +20,7 @@ pub State is saved_state.Stored {
     are_signed = papers.all_new_values(before.papers, it => it.added_by, id => id == signer)
       and quantities.all_new_values(before.quantities, it => it.added_by, id => id == signer)
       and evidence.all_new_values(before.evidence, it => it.recorded_by, id => id == signer)
+      and retirements.all_new_values(before.retirements, it => it.retired_by, id => id == signer)
     kept_signed = tx.keeps_rule("only members add things, and in their own name", are_signed)
     proved require kept_signed
 
@@ -27,9 +28,19 @@ pub State is saved_state.Stored {
       links_only_grow(links_in(was), links_in(now))
     })
 
-    is_history_fixed = links_last and evidence.all_old_rows(before.evidence, _ => false)
+    is_history_fixed = links_last
+      and evidence.all_old_rows(before.evidence, _ => false)
+      and retirements.all_old_rows(before.retirements, _ => false)
     kept_history = tx.keeps_rule("no link is ever edited or deleted", is_history_fixed)
     proved require kept_history
+
+    are_moves_fair = networks.all_changes(before.networks, (id, was, now) => {
+      after.allows_statuses(id, links_in(was), links_in(now), is_leader)
+    })
+
+    kept_statuses =
+      tx.keeps_rule("only a leader takes a link out, with a reason and for good", are_moves_fair)
+    proved require kept_statuses
   }
 
   // A release also tests these on all the rows that it starts with.
@@ -47,6 +58,31 @@ fn links_in(row: Network?) -> List<Link> { row?.links else [] }
 
 fn links_only_grow(before: [Link], after: [Link]) -> Bool {
   before.size <= after.size and every i, link in before { after[i].comparison == link.comparison }
+}
+
+fn State.allows_statuses(
+  self,
+  quantity_id: Str,
+  before: [Link],
+  after: [Link],
+  is_leader: Bool,
+) -> Bool {
+  every index, link in after {
+    may_become(
+      before.get(index)?.status else :held,
+      link.status,
+      is_leader and @retirements.has((quantity_id, index)),
+    )
+  }
+}
+
+// A new link counts as having been held.
+table may_become(was: Status, now: Status, is_retired_by_leader: Bool) -> Bool {
+  :held     | :held or :accepted | _    => true
+  :accepted | :accepted          | _    => true
+  :retired  | :retired           | _    => true
+  _         | :retired           | true => true
+  _         | _                  | _    => false
 }
 
 fn State.backs_links(self, quantity_id: Str, links: [Link], from: Size = 0) -> Bool {

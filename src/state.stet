@@ -11,7 +11,7 @@ import server/backend { User }
 import server/members
 import server/saved_state
 import server/store
-import ./core/chains { Comparison, Link }
+import ./core/chains { Comparison, Link, Status }
 import ./core/network { Network }
 import ./roles { Role }
 import ./words { Line, Note, Paragraph, ShortName, Symbol, UserName, WebAddress, Year }
@@ -48,6 +48,9 @@ fn name_key(name: Str) -> Text { unicode.name_key(name.words().list().join(" "))
 // How a link was checked.
 pub data Evidence { note: Note, recorded_by: Text, recorded_at: Moment }
 
+// `released` has the indexes of the held links that this let in.
+pub data Retirement { reason: Note, retired_by: Text, retired_at: Moment, released: List<Size> }
+
 pub type State {
   // By user id. Show these to others, and not email addresses.
   pub names: store.Table<Text, UserName> = store.Table(),
@@ -61,6 +64,7 @@ pub type State {
 
   // By quantity id and the link's index in its network.
   evidence: store.Table<(Text, Int), Evidence> = store.Table(),
+  retirements: store.Table<(Text, Int), Retirement> = store.Table(),
 }
 
 pub State is store.Tables

@@ -71,6 +71,29 @@ test "no link is ever edited or deleted" {
   }).contains("ever edited")
 }
 
+fn force_retirement(edit db: State, retired_by: Str?) {
+  _ = db.networks.update("q", it => it.retire(0))
+  leader = retired_by else return
+  retirement = Retirement {
+    reason: "Wrong.",
+    retired_by: leader,
+    retired_at: Moment.epoch(),
+    released: [1],
+  }
+
+  db.retirements.put(("q", 0), retirement)
+}
+
+test "only a leader takes a link out, with a reason and for good" {
+  expect broken_by("bo", :leader, db => force_retirement(edit db, "bo")) == ""
+  expect broken_by("bo", :leader, db => force_retirement(edit db, "cy")).contains("own name")
+  expect broken_by("bo", :leader, db => force_retirement(edit db, none)).contains("with a reason")
+  expect broken_by("ann", :researcher, db => force_retirement(edit db, "ann"))
+    .contains("only a leader")
+  expect not may_become(:retired, each(Status.accepted, Status.held), true)
+  expect not may_become(:accepted, :held, true)
+}
+
 test "a link has a quantity, two papers and a note" {
   (text, quantity_id) = each(("a = 2 z", "q"), ("z = 2 a", "q"), ("a = 2 b", "missing"))
   expect broken_by("bo", :leader, db => force_link(edit db, text, "bo", quantity_id))

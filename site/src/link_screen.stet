@@ -1,21 +1,26 @@
 // One link, and how it was checked.
 import locale
-import ../../src/links
+import ../../src/links { LinkPage }
 import ./layout { Shell }
 import ./link_parts { StatusBadge }
 import ./loop_view { LoopView }
 import ./notation { EquationView }
+import ./retire_dialog { RetireButton }
 
 view LinkScreen(quantity: Text, number: Int) at "/quantities/{quantity}/links/{number}" in Shell {
   live shown = await Server.links.get(quantity, number)
   live link = @shown.link
 
   <title>"{@shown.quantity.name}, link {number}"</title>
-  <hgroup>
-    <a href="/quantities/{quantity}">{@shown.quantity.name}</a>
-    <h1>"Link {number} " <StatusBadge status={@link.status}/></h1>
-    <p>"Recorded by {@link.author} on {locale.moment_date(@link.recorded_at)}"</p>
-  </hgroup>
+  <header>
+    <hgroup>
+      <a href="/quantities/{quantity}">{@shown.quantity.name}</a>
+      <h1>"Link {number} " <StatusBadge status={@link.status}/></h1>
+      <p>"Recorded by {@link.author} on {locale.moment_date(@link.recorded_at)}"</p>
+    </hgroup>
+    <RetireButton quantity={quantity} link={@link}/>
+  </header>
+  <History shown={@shown}/>
   <div class="blackboard"><EquationView class="large" equation={@link.equation}/></div>
   <section>
     <h2>"How it was checked"</h2>
@@ -32,5 +37,26 @@ view LinkScreen(quantity: Text, number: Int) at "/quantities/{quantity}/links/{n
       </h2>
       <LoopView clash={clash}/>
     </section>
+  }
+}
+
+view History(shown: LinkPage) {
+  if shown.retirement is some(retirement) {
+    <div class="alert warning">
+      <div>
+        <strong>
+          "{retirement.leader} retired this link on {locale.moment_date(retirement.retired_at)}. No conversion uses it."
+        </strong>
+        <p class="note">{retirement.reason}</p>
+      </div>
+    </div>
+  } else if shown.released_by is some(number) {
+    <p class="alert">
+      <span>
+        "This was held until "
+        <a href="/quantities/{shown.quantity.id}/links/{number}">"link {number}"</a>
+        " was retired."
+      </span>
+    </p>
   }
 }

@@ -2,6 +2,7 @@
 import ../../src/entry { Clash, Step }
 import ./link_parts { StepRow, chain_name }
 import ./notation { EquationView, Fraction }
+import ./retire_dialog { RetireButton }
 
 pub view LoopView(clash: Clash) {
   live quantity = clash.quantity.id
@@ -21,7 +22,7 @@ pub view LoopView(clash: Clash) {
     <div>
       <h3>"Held"</h3>
       <ol class="steps held">
-        <StepRow
+        <LoopStep
           quantity={@quantity}
           step={Step { link: clash.held, equation: clash.held.equation }}
         />
@@ -29,11 +30,17 @@ pub view LoopView(clash: Clash) {
       <h3>"Accepted"</h3>
       <ol class="steps accepted">
         for step in clash.chain.steps key step.link.number {
-          <StepRow quantity={@quantity} step={step}/>
+          <LoopStep quantity={@quantity} step={step}/>
         }
       </ol>
     </div>
   </div>
+}
+
+view LoopStep(quantity: Text, step: Step) {
+  <StepRow quantity={quantity} step={step}>
+    <RetireButton quantity={quantity} link={step.link}/>
+  </StepRow>
 }
 
 view RoundTrip(clash: Clash) {

@@ -57,6 +57,22 @@ pub fn Network.with_status(self, status: Status) -> List<Size> {
   indexes
 }
 
+// The indexes of the links that were held in `earlier`, and are accepted now.
+pub fn Network.released_since(self, earlier: Network) -> List<Size> {
+  earlier.with_status(:held).filter(index => @links.get(index)?.status == :accepted)
+}
+
+// The papers that any link mentions, in the order that they first appear.
+pub fn Network.papers(self) -> Set<Text> {
+  var papers = Set<Text>()
+  for link in @links {
+    papers.add(link.comparison.left)
+    papers.add(link.comparison.right)
+  }
+
+  papers
+}
+
 // Returns a chain that contradicts the link at `index`, and makes a loop with it. Every held link
 // has one.
 pub fn Network.objection_to(self, index: Size) -> Chain? {
