@@ -28,10 +28,6 @@ pub fn State.paper(self, _member: Member, id: Str) -> Paper {
 
 // ## Quantities
 
-pub fn State.all_quantities(self, _member: Member) -> Map<Text, Quantity> {
-  @quantities.all().to_map()
-}
-
 // In order of name.
 pub fn State.quantity_ids(self, _member: Member) -> List<Text> {
   @quantities.all_by(it => it.name).keys()

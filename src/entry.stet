@@ -1,5 +1,6 @@
 // One quantity's entry in the reference, and the forms in which the page is sent its parts.
 import calls
+import fields
 import /share/factor { Factor }
 import ./account
 import ./core/chains { Chain, Status }
@@ -21,6 +22,8 @@ pub data Link {
   recorded_at: Moment,
   may_retire: Bool,
 }
+
+pub Link is fields.Fields
 
 pub data Heading { id: Text, name: Text }
 

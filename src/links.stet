@@ -27,10 +27,6 @@ export mutation record(user: User, edit db: State, edit tx: Tx, link: NewLink) -
   )
 }
 
-export query list(user: User, db: State, quantity: Text) -> List<Link> {
-  Entry(db, state.member(user), quantity).links()
-}
-
 pub data Retirement { leader: Text, reason: Text, retired_at: Moment }
 
 // `clashes` has those whose loops go through this link. If it was held at first, `released_by` is

@@ -37,7 +37,7 @@ pub fn Group.record(self, links: [Str]) {
 }
 
 pub fn Group.statuses(self) -> Text {
-  @ann.send(Server.links.list(@quantity)).map(link => link.status.name).join(" ")
+  @ann.send(Server.quantities.get(@quantity, "")).links.map(link => link.status.name).join(" ")
 }
 
 pub fn Group.factor(self, left: Str, right: Str) -> Text {

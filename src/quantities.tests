@@ -1,7 +1,10 @@
 import test_tabs { css }
 import server/scenarios { TestClient }
+import ./clashes { group_with_clash }
+import ./links { formulas }
 import ./main { play }
-import ./people { researcher }
+import ./people { leader, researcher }
+import ./retiring { retirement }
 import ./words { ShortName }
 
 // Returns the id of a new quantity, whose symbol is R.
@@ -25,5 +28,40 @@ test "a researcher adds a quantity, and its symbol is typeset" with scenarios, t
     tab.click("Save")
     expect tab.texts(css("tbody .row-link")) == ["Metric", "Ricci scalar"]
     expect tab.texts(css("tbody .symbol")) == ["gμν", "R"]
+  })
+}
+
+test "each paper is given in terms of the one that's chosen" with scenarios, test_tabs {
+  play(() => {
+    group = group_with_clash()
+    leader().send(retirement(group.quantity, 5))
+    tab = group.ann.open_tab("/quantities")
+    expect tab.texts(css("tbody td")) == ["Ricci scalar", "R", "5", "3", "1"]
+
+    tab.click("Ricci scalar")
+    expect formulas(tab, ".conventions tbody tr") == [
+      "A R is the reference 0",
+      "B R = −2 × R 1",
+      "C R = −6 × R 2",
+      "D R = −15/2 × R 3",
+      "E R isn't connected to A",
+    ]
+
+    tab.type("In terms of", "C")
+    expect formulas(tab, ".conventions tbody tr")[..4]
+      == ["C R is the reference 0", "B R = 1/3 × R 1", "D R = 5/4 × R 1", "A R = −1/6 × R 2"]
+  })
+}
+
+test "a quantity's links are listed newest first, with their statuses" with scenarios, test_tabs {
+  play(() => {
+    group = group_with_clash()
+    leader().send(retirement(group.quantity, 5))
+    tab = group.ann.open_tab("/quantities/{group.quantity}")
+    expect tab.texts(css(".links tbody .badge"))
+      == ["Retired", "Held", "Accepted", "Accepted", "Accepted"]
+    expect formulas(tab, ".links .equation")[..2] == ["R E = 7 × R A", "R A = 2/5 × R D"]
+    tab.visit("/quantities/{add_quantity(group.ann, "Metric")}")
+    expect tab.is_visible("Nobody has compared this between two papers yet.")
   })
 }

@@ -9,6 +9,7 @@ import ./link_screen
 import ./papers_screen
 import ./people_screen
 import ./quantities_screen
+import ./quantity_screen
 import ./record_screen
 import ./reset_screens
 import ./sign_in { SignInForm }

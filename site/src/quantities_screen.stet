@@ -7,7 +7,16 @@ import ./layout { Shell }
 import ./notation { Symbol }
 import ./quantity_forms { NewQuantityDialog }
 
-data Row { id: Text, name: Text, symbol: Text, description: Text }
+data Row {
+  id: Text,
+  name: Text,
+  symbol: Text,
+  description: Text,
+  papers: Int,
+  accepted: Int,
+  held: Int,
+}
+
 Row is fields.Fields
 
 view QuantitiesScreen() at "/quantities" in Shell {
@@ -16,6 +25,9 @@ view QuantitiesScreen() at "/quantities" in Shell {
   live columns = [
     column("name", "Quantity", cell_class: "wrap", also_shows: ["description"]),
     column("symbol", "Symbol", sortable: false),
+    column("papers", "Papers"),
+    column("accepted", "Accepted links"),
+    column("held", "Held"),
   ]
   live table = data_table.table(@rows, row => row.id, @columns, default_sort: "name")
   var is_adding = false
@@ -42,6 +54,7 @@ view QuantitiesScreen() at "/quantities" in Shell {
           <small class="byline">{row.description}</small>
         </div>
         "symbol" => <Symbol source={row.symbol}/>
+        "held" if row.held > 0 => <span class="badge danger">"{row.held}"</span>
         else => "{@table.cell_text(row, field)}"
       }
     }
@@ -51,5 +64,13 @@ view QuantitiesScreen() at "/quantities" in Shell {
 
 fn row_for(summary: Summary) -> Row {
   quantities.Definition { name, symbol, description } = summary.definition
-  Row { id: summary.id, name, symbol, description }
+  Row {
+    id: summary.id,
+    name,
+    symbol,
+    description,
+    papers: summary.papers,
+    accepted: summary.accepted,
+    held: summary.held,
+  }
 }
