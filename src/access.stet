@@ -37,6 +37,10 @@ pub fn State.quantity(self, _member: Member, id: Str) -> Quantity {
   @quantities.get(id) else fail calls.not_found("That quantity isn't in the reference.")
 }
 
+pub fn State.notation(self, _member: Member, quantity_id: Str, paper_id: Str) -> Notation {
+  @notations.get((quantity_id, paper_id)) else Notation {}
+}
+
 // ## Links
 
 pub fn State.network(self, _member: Member, quantity_id: Str) -> Network {

@@ -21,6 +21,19 @@ pub fn State.put_quantity(edit self, id: Str, take quantity: Quantity) {
   @quantities.put(id, quantity)
 }
 
+pub fn State.put_notation(
+  edit self,
+  member: Member,
+  quantity_id: Str,
+  paper_id: Str,
+  take notation: Notation,
+) {
+  // Each of these fails if its row is missing.
+  _ = @quantity(member, quantity_id)
+  _ = @paper(member, paper_id)
+  @notations.put((quantity_id, paper_id), notation)
+}
+
 // ## Links
 
 // Returns the new link's index.

@@ -5,7 +5,7 @@ import /share/factor { Factor }
 import ./account
 import ./core/chains { Chain, Status }
 import ./core/network { Network }
-import ./state { Definition, Member, State }
+import ./state { Definition, Member, Notation, State }
 
 // The quantity as one paper writes it.
 pub data Term { key paper_id: Text, paper: Text, symbol: Text }
@@ -71,8 +71,11 @@ pub fn Entry.index_of(self, number: Int) -> Size {
 
 pub fn Entry.heading(self) -> Heading { Heading { id: @id, name: @definition.name } }
 
+pub fn Entry.notation(self, paper_id: Str) -> Notation { @db.notation(@member, @id, paper_id) }
+
 pub fn Entry.term(self, paper_id: Str) -> Term {
-  Term { paper_id, paper: @db.paper(@member, paper_id).citation.name, symbol: @definition.symbol }
+  symbol = @notation(paper_id).symbol else @definition.symbol
+  Term { paper_id, paper: @db.paper(@member, paper_id).citation.name, symbol }
 }
 
 pub fn Entry.equation(self, left: Str, factor: Factor, right: Str) -> Equation {

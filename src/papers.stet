@@ -1,8 +1,19 @@
 // The papers whose conventions the group compares.
+import calls { Edit }
+import fields
 import server/backend { Tx, User }
+import ./entry { Entry }
 import ./state { State }
+import ./words { Line, Symbol }
 
 pub type Citation = state.Citation
+
+// `symbol` is none if the paper uses the usual one.
+pub data Notation { symbol: Symbol? = none, place: Line = "" }
+
+fn Notation.new(saved: state.Notation) -> Notation {
+  Notation { symbol: saved.symbol, place: saved.place }
+}
 
 pub data Paper { key id: Text, citation: Citation }
 
@@ -10,9 +21,60 @@ export query list(user: User, db: State) -> List<Paper> {
   db.all_papers(state.member(user)).map((id, paper) => Paper { id, citation: paper.citation })
 }
 
+// One quantity in one paper. `accepted` counts the paper's accepted links for it.
+pub data Usage {
+  quantity_id: Text,
+  quantity: Text,
+  symbol: Text,
+  notation: Notation,
+  accepted: Int,
+}
+
+pub Usage is fields.Fields
+
+pub data PaperPage { citation: Citation, usages: List<Usage> }
+
+export query get(user: User, db: State, id: Text) -> PaperPage {
+  member = state.member(user)
+  citation = db.paper(member, id).citation
+  PaperPage {
+    citation,
+    usages: db.quantity_ids(member).map(it => usage(Entry(db, member, it), id)),
+  }
+}
+
+fn usage(found: Entry, paper_id: Str) -> Usage {
+  Usage {
+    quantity_id: found.id,
+    quantity: found.definition.name,
+    symbol: found.term(paper_id).symbol,
+    notation: Notation(found.notation(paper_id)),
+    accepted: found.network.links.count(
+      it => it.status is :accepted and it.comparison.mentions(paper_id)
+    ),
+  }
+}
+
 export mutation add(user: User, edit db: State, edit tx: Tx, citation: Citation) -> Text {
   member = state.member(user)
   id = tx.new_id()
   db.put_paper(id, state.Paper { citation, added_by: member.id })
   id
+}
+
+export mutation set_notation(
+  user: User,
+  edit db: State,
+  id: Text,
+  quantity: Text,
+  change: Edit<Notation>,
+) -> Notation {
+  member = state.member(user)
+  notation = change.over(Notation(db.notation(member, quantity, id)))
+  db.put_notation(member, quantity, id, state.Notation {
+    symbol: notation.symbol,
+    place: notation.place,
+  })
+
+  notation
 }

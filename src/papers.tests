@@ -1,5 +1,7 @@
 import test_tabs { css }
 import server/scenarios { TestClient }
+import ./clashes { group_with_clash }
+import ./links { Group, formulas }
 import ./main { play }
 import ./people { researcher }
 import ./words { ShortName }
@@ -38,5 +40,32 @@ test "two papers can't share a name, whatever its case or spacing" with scenario
     _ = add_paper(ann, "Birrell Davies")
     expect add_paper(ann, " birrell  DAVIES") fails e
       and e.message == "Another paper already has that short name."
+  })
+}
+
+test "a paper's own symbol is used in its equations" with scenarios, test_tabs {
+  play(() => {
+    group = group_with_clash()
+    tab = researcher("bo").open_tab("/papers/{group.papers["A"]}")
+    tab.click("Edit the notation for Ricci scalar")
+    tab.type("Its symbol, in TeX", `\rho`)
+    tab.type("Where it's defined", "Eq. (2.4)")
+    tab.click("Save")
+
+    // A's third link is held.
+    expect tab.texts(css("tbody td"))[..4] == ["Ricci scalar", "ρ", "Eq. (2.4)", "2"]
+    tab.visit("/quantities/{group.quantity}/links/5")
+    expect formulas(tab, ".equation") == ["R E = 7 × ρ A"]
+  })
+}
+
+test "a notation doesn't overwrite one that was saved meanwhile" with scenarios {
+  play(() => {
+    group = Group()
+    (first, second) = (Notation { symbol: "S" }, Notation { place: "p. 3" })
+    (paper, quantity) = (group.papers["A"], group.quantity)
+    _ = group.ann.send(Server.papers.set_notation(paper, quantity, Edit.of(Notation {}, first)))
+    late = Server.papers.set_notation(paper, quantity, Edit.of(Notation {}, second))
+    expect researcher("bo").send(late) fails e and e.code == "changed_elsewhere"
   })
 }

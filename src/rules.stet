@@ -9,7 +9,7 @@ pub State is saved_state.Stored {
 
   fn rules(before: State, after: State, edit tx: saved_state.Tx) {
     // A new table won't compile until it's listed here.
-    State { names, papers, quantities, networks, evidence, retirements } = after
+    State { names, papers, quantities, notations, networks, evidence, retirements } = after
     is_member = tx.role >= Role.researcher.rank()
     is_leader = tx.role >= Role.leader.rank()
 
@@ -23,6 +23,10 @@ pub State is saved_state.Stored {
       and retirements.all_new_values(before.retirements, it => it.retired_by, id => id == signer)
     kept_signed = tx.keeps_rule("only members add things, and in their own name", are_signed)
     proved require kept_signed
+
+    are_notations_kept = notations.all_changes(before.notations, (_, _, _) => is_member)
+    kept_notations = tx.keeps_rule("only members write down notations", are_notations_kept)
+    proved require kept_notations
 
     links_last = networks.all_changes(before.networks, (_, was, now) => {
       links_only_grow(links_in(was), links_in(now))

@@ -45,6 +45,9 @@ pub QuantityIndexes is store.Indexes<Text, Quantity> {
 // Names that differ only in case or spacing have the same key.
 fn name_key(name: Str) -> Text { unicode.name_key(name.words().list().join(" ")) }
 
+// How one paper writes a quantity. `symbol` is none if it uses the usual one.
+pub data Notation { symbol: Symbol? = none, place: Line = "" }
+
 // How a link was checked.
 pub data Evidence { note: Note, recorded_by: Text, recorded_at: Moment }
 
@@ -58,6 +61,9 @@ pub type State {
   // By their ids.
   papers: store.Table<Text, Paper, store.InMemory, PaperIndexes> = store.Table(),
   quantities: store.Table<Text, Quantity, store.InMemory, QuantityIndexes> = store.Table(),
+
+  // By quantity id and paper id.
+  notations: store.Table<(Text, Text), Notation> = store.Table(),
 
   // By quantity id. A quantity's links are one row, since they have to agree with each other.
   networks: store.Table<Text, Network> = store.Table(),

@@ -62,6 +62,12 @@ test "only members add things, and in their own name" {
   expect broken_by("cy", :leader, db => add_as_bo(edit db, kind)).contains("own name")
 }
 
+test "only members write down notations" {
+  expect broken_by("bo", :researcher, db => db.notations.put(("q", "a"), Notation {})) == ""
+  expect broken_by("bo", :waiting, db => db.notations.put(("q", "a"), Notation {}))
+    .contains("notations")
+}
+
 test "no link is ever edited or deleted" {
   edited = each(network_of(["a = 2 b", "a = 4 b"]), network_of(["a = 2 b"]))
   expect broken_by("bo", :leader, db => db.networks.put("q", edited)).contains("ever edited")

@@ -6,6 +6,7 @@ import ./account_screen
 import ./clashes_screen
 import ./convert_screen
 import ./link_screen
+import ./paper_screen
 import ./papers_screen
 import ./people_screen
 import ./quantities_screen

@@ -5,6 +5,8 @@ import /share/ratio { Ratio }
 // Says that the quantity in the paper `left` equals `factor` times the quantity in `right`.
 pub data Comparison { left: Text, right: Text, factor: Factor } where left != right
 
+pub fn Comparison.mentions(self, paper: Str) -> Bool { @left == paper or @right == paper }
+
 pub type Status = accepted | held | retired
 
 pub data Link { comparison: Comparison, status: Status }
