@@ -29,5 +29,6 @@ Factors and links:
 - A factor is typed as a whole number or a fraction, with up to 12 digits above and below the line. A decimal is refused, since 0.333 is rarely what was meant.
 - A conversion goes by a chain with the fewest links.
 - A retirement is refused if the quantity's links have changed since the leader saw them.
+- A leader can load a sample of textbooks, but only while there are no papers or quantities. Its links are in that leader's name, and one is wrong on purpose.
 - No two papers have the same short name, and no two quantities the same name, whatever their case or spacing.
 - A paper or a quantity can't be removed once a link mentions it, even a retired link.

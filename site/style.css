@@ -67,6 +67,10 @@ h2 { font-size: 1.35rem; letter-spacing: 0 }
 .conversion > summary > :first-child { flex: 1 1 14rem }
 .conversion > summary > .equation { font-size: 1.25rem }
 .conversion[open] { padding-bottom: 1rem }
+.recent { display: grid; grid-template-columns: repeat(auto-fill, minmax(min(19rem, 100%), 1fr)); gap: 1rem; padding: 0; list-style: none }
+.recent a { height: 100%; color: inherit; text-decoration: none }
+.recent a:hover { border-color: var(--primary) }
+.recent .equation { justify-content: center; font-size: 1.15rem }
 
 /* Clashes */
 .loop { display: grid; gap: 1.25rem }

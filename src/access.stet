@@ -16,6 +16,8 @@ pub fn member(user: User) -> Member {
   Member { id: user.id, is_leader: user.role >= Role.leader.rank() }
 }
 
+pub fn State.is_empty(self, _member: Member) -> Bool { @papers.size() + @quantities.size() == 0 }
+
 // ## Papers
 
 pub fn State.all_papers(self, _member: Member) -> Map<Text, Paper> { @papers.all().to_map() }
@@ -49,6 +51,11 @@ pub fn State.network(self, _member: Member, quantity_id: Str) -> Network {
 
 pub fn State.evidence_for(self, _member: Member, quantity_id: Str, index: Size) -> Evidence {
   @evidence.get((quantity_id, index)) else panic("an invariant says that every link has some")
+}
+
+// Each is a quantity's id and a link's index.
+pub fn State.newest_links(self, _member: Member, count: Int) -> List<(Text, Int)> {
+  @evidence.all_by(it => it.time).reversed().limit(count).keys()
 }
 
 // By the retired link's index.

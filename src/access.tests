@@ -47,7 +47,7 @@ const only_for_members = """
   /_calls/* except /_calls/account/* /_calls/reset/* /_calls/session /_calls/sign_out
   """
 
-const only_for_leaders = "/_calls/people/* /_calls/retiring/*"
+const only_for_leaders = "/_calls/people/* /_calls/retiring/* /_calls/sample/*"
 
 // This is called for each of two users, on one server.
 fn set_up_users(name: Str) -> Customer {
@@ -71,7 +71,7 @@ fn set_up_users(name: Str) -> Customer {
   Customer {
     people: [copy member],
     staff: [leader()],
-    staff_only: ["/_calls/people/*", "/_calls/retiring/*"],
+    staff_only: ["/_calls/people/*", "/_calls/retiring/*", "/_calls/sample/*"],
     refused: [
       (signed_out, "/_calls/account/me"),
       (leaver, only_for_members),

@@ -17,7 +17,7 @@ fn three_quantities() -> Group {
 test "two papers that nobody has compared are converted, there and back" with scenarios, test_tabs {
   play(() => {
     tab = three_quantities().ann.open_tab("/")
-    expect tab.has_text(css(".empty"), "Choose two different papers")
+    expect tab.has_text(css(".prompt"), "Choose two different papers")
     pick(tab, "From", "A")
     tab.click("To")
     tab.click(role(:option, "D"))

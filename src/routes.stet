@@ -6,11 +6,13 @@ import ./account_mail
 import ./clashes
 import ./conversions
 import ./links
+import ./overview
 import ./papers
 import ./people
 import ./quantities
 import ./reset
 import ./retiring
+import ./sample
 import ./state { database }
 
 // To keep one user from filling the server, add `calls_per_tenant` (`stet doc OVERLOAD`).
@@ -26,11 +28,13 @@ pub fn add(edit router: backend.Router) {
   clashes.add_routes(edit router)
   conversions.add_routes(edit router)
   links.add_routes(edit router)
+  overview.add_routes(edit router)
   papers.add_routes(edit router)
   people.add_routes(edit router)
   quantities.add_routes(edit router)
   reset.add_routes(edit router)
   retiring.add_routes(edit router)
+  sample.add_routes(edit router)
   backend.add_sign_out(edit router, database)
   router.background(() => account_mail.send_codes(database))
   router.background(() => account_mail.send_links(database))

@@ -51,6 +51,12 @@ pub data Notation { symbol: Symbol? = none, place: Line = "" }
 // How a link was checked.
 pub data Evidence { note: Note, recorded_by: Text, recorded_at: Moment }
 
+pub data EvidenceIndexes { time: store.Index<Moment> }
+
+pub EvidenceIndexes is store.Indexes<(Text, Int), Evidence> {
+  fn add_keys(edit self, _key: (Text, Int), evidence: Evidence) { @time.add(evidence.recorded_at) }
+}
+
 // `released` has the indexes of the held links that this let in.
 pub data Retirement { reason: Note, retired_by: Text, retired_at: Moment, released: List<Size> }
 
@@ -69,7 +75,7 @@ pub type State {
   networks: store.Table<Text, Network> = store.Table(),
 
   // By quantity id and the link's index in its network.
-  evidence: store.Table<(Text, Int), Evidence> = store.Table(),
+  evidence: store.Table<(Text, Int), Evidence, store.InMemory, EvidenceIndexes> = store.Table(),
   retirements: store.Table<(Text, Int), Retirement> = store.Table(),
 }
 

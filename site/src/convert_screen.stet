@@ -2,16 +2,19 @@
 import icons { Icon }
 import widgets/toasts
 import ../../src/conversions { Conversion, Dictionary }
+import ../../src/overview
 import ../../src/papers
 import ./latex
 import ./layout { Shell }
 import ./link_parts { StepList, papers_between }
 import ./notation { EquationView }
+import ./overview_view { OverviewView }
 import ./picker { Picker, paper_options }
 
 view ConvertScreen(edit from: Text = "", edit to: Text = "") at "/" in Shell {
   live papers = await Server.papers.list()
   live dictionary = await Server.conversions.between(@from, @to)
+  live overview = await Server.overview.get()
 
   <title>"Convert"</title>
   <header>
@@ -41,7 +44,10 @@ view ConvertScreen(edit from: Text = "", edit to: Text = "") at "/" in Shell {
     <Conversions conversions={found.conversions}/>
     <Unconnected dictionary={found} from={@from} to={@to}/>
   } else {
-    <p class="empty">"Choose two different papers. Nobody needs to have compared them directly."</p>
+    <p class="muted prompt">
+      "Choose two different papers. Nobody needs to have compared them directly."
+    </p>
+    <OverviewView shown={@overview}/>
   }
 }
 

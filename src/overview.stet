@@ -1,0 +1,20 @@
+// What the first screen shows before two papers have been chosen.
+import server/backend { User }
+import ./entry { Entry, Heading, Link }
+import ./state { State }
+
+pub data RecentLink { quantity: Heading, link: Link }
+
+pub data Overview { recent: List<RecentLink>, may_load_sample: Bool }
+
+const recent_count = 6
+
+export query get(user: User, db: State) -> Overview {
+  member = state.member(user)
+  recent = db.newest_links(member, recent_count).map(((quantity, index)) => {
+    found = Entry(db, member, quantity)
+    RecentLink { quantity: found.heading(), link: found.link(index) }
+  })
+
+  Overview { recent, may_load_sample: member.is_leader and db.is_empty(member) }
+}

@@ -1,0 +1,20 @@
+import test_tabs { css }
+import server/scenarios
+import ./links { Group, formulas }
+import ./main { play }
+import ./quantities { add_quantity }
+
+test "the first screen has the newest links of every quantity" with scenarios, test_tabs {
+  play(() => {
+    group = Group()
+    expect group.ann.open_tab("/").is_visible("There are no links yet")
+    metric = Group { ..group, quantity: add_quantity(group.ann, "Metric") }
+    group.record(["A = 2 B"])
+    metric.record(["A = 3 B"])
+    group.record(["A = 4 B"])
+    tab = group.ann.open_tab("/")
+    expect formulas(tab, ".recent .factor") == ["4", "3", "2"]
+    expect tab.texts(css(".recent strong")) == ["Ricci scalar", "Metric", "Ricci scalar"]
+    expect tab.texts(css(".recent .badge")) == ["Held", "Accepted", "Accepted"]
+  })
+}
