@@ -72,8 +72,25 @@ h2 { font-size: 1.35rem; letter-spacing: 0 }
 .recent a:hover { border-color: var(--primary) }
 .recent .equation { justify-content: center; font-size: 1.15rem }
 
+/* Maps */
+.map { display: block; width: 100%; margin: auto; font: 14px var(--font-sans); text-anchor: middle }
+.map-frame .map { min-height: 16rem; max-height: 28rem }
+.map .node circle { fill: var(--foreground); stroke: var(--card); stroke-width: 2 }
+.map .node text { fill: var(--foreground); stroke: var(--card); stroke-width: 4; stroke-linejoin: round; paint-order: stroke }
+.map .edge { color: var(--primary-text); text-decoration: none }
+.map .edge.held { color: var(--destructive) }
+.map .edge path { fill: none; stroke: currentColor; stroke-width: 1.75 }
+.map .edge.held path { stroke-dasharray: 6 4 }
+.map .edge:hover path { stroke-width: 3 }
+.map .edge rect { fill: var(--card); stroke: currentColor }
+.map .edge :is(text, polygon) { fill: currentColor; font: 700 15px var(--font-serif) }
+.map-frame .zoomable-frame { border: 1px solid var(--border); border-radius: var(--radius); background: var(--card) }
+
 /* Clashes */
-.loop { display: grid; gap: 1.25rem }
+.loop { display: flex; flex-wrap: wrap; align-items: center; gap: 1.25rem }
+.loop > .verdict { flex: 1 0 100% }
+.loop > .map { flex: 1 1 18rem; min-width: 0; max-height: 30rem }
+.loop-links { flex: 3 1 38rem; min-width: 0 }
 .loop h3 { margin: 0.75rem 0 0.25rem; color: var(--muted-foreground); font: 600 0.75rem var(--font-sans); letter-spacing: 0.06em; text-transform: uppercase }
 .verdict { display: flex; flex-wrap: wrap; justify-content: space-evenly; gap: 1.5rem 2rem; font-size: 1.2rem }
 .verdict > div { display: grid; justify-items: center; align-content: start; gap: 0.5rem; text-align: center }

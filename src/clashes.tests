@@ -22,6 +22,7 @@ test "the leader is shown the whole loop, and what it multiplies to" with scenar
       == ["R A = 2/5 × R D", "R A = −1/2 × R B", "R B = 1/3 × R C", "R C = 4/5 × R D"]
     expect tab.texts(css(".steps .byline"))
       == ["Link 4, by ann", "Link 1, by ann", "Link 2, by ann, read backward", "Link 3, by ann"]
+    expect tab.texts(css(".map .edge")) == ["−1/2", "1/3", "4/5", "2/5"]
     expect tab.texts(css(".steps .note"))[0] == "Checked A = 2/5 D."
   })
 }

@@ -65,3 +65,19 @@ test "a quantity's links are listed newest first, with their statuses" with scen
     expect tab.is_visible("Nobody has compared this between two papers yet.")
   })
 }
+
+test "the map has a line for each link that isn't retired" with scenarios, test_tabs {
+  play(() => {
+    group = group_with_clash()
+    leader().send(retirement(group.quantity, 5))
+    tab = group.ann.open_tab("/quantities/{group.quantity}")
+    expect tab.texts(css(".map .node")) == ["A", "B", "C", "D"]
+    expect tab.texts(css(".map .edge")) == ["−1/2", "3", "4/5", "2/5"]
+    expect tab.attribute(css(".map .held"), "aria-label") == "Link 4, held: A = 2/5 × D"
+
+    // Link 2 says that C = 3 B, so its arrow ends at B.
+    b = ["cx", "cy"].map(it => tab.attribute(css(".map > g:nth-of-type(2) circle"), it) else "?")
+    arrow = tab.attribute(css(".map > a:nth-of-type(2) polygon"), "transform") else ""
+    expect arrow.starts_with("translate({b.join(" ")})")
+  })
+}

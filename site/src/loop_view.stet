@@ -1,11 +1,13 @@
 // A held link beside the chain that contradicts it, which together make a loop.
 import ../../src/entry { Clash, Step }
+import ./link_map { LinkMap }
 import ./link_parts { StepRow, chain_name }
 import ./notation { EquationView, Fraction }
 import ./retire_dialog { RetireButton }
 
 pub view LoopView(clash: Clash) {
   live quantity = clash.quantity.id
+  live held = Step { link: clash.held, equation: clash.held.equation }
 
   <div class="loop">
     <div class="blackboard verdict">
@@ -19,13 +21,11 @@ pub view LoopView(clash: Clash) {
       </div>
       <RoundTrip clash={clash}/>
     </div>
-    <div>
+    <LinkMap quantity={@quantity} steps={clash.chain.steps + [@held]} label="The loop"/>
+    <div class="loop-links">
       <h3>"Held"</h3>
       <ol class="steps held">
-        <LoopStep
-          quantity={@quantity}
-          step={Step { link: clash.held, equation: clash.held.equation }}
-        />
+        <LoopStep quantity={@quantity} step={@held}/>
       </ol>
       <h3>"Accepted"</h3>
       <ol class="steps accepted">

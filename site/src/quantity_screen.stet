@@ -1,8 +1,11 @@
 // One quantity: every paper's convention for it, and the links that those come from.
 import icons { Icon }
+import extra/zoomable { Zoomable }
+import ../../src/entry { Link, Step }
 import ../../src/quantities
 import ./convention_table { ConventionTable }
 import ./layout { Shell }
+import ./link_map { LinkMap }
 import ./link_table { LinkTable }
 import ./notation { Symbol }
 
@@ -26,22 +29,42 @@ view QuantityScreen(id: Text, edit relative_to: Text = "") at "/quantities/{id}"
 
   reference = @shown.reference else return
 
-  <section class="conventions">
-    <header>
-      <h2>"Conventions"</h2>
-      <label class="inline-field">
-        "In terms of"
-        <select value={reference.paper_id} on.change={@relative_to = value}>
-          for term in @shown.conventions.map(it => copy it.term).sorted_by(it => copy it.paper) {
-            <option value={term.paper_id}>{term.paper}</option>
-          }
-        </select>
-      </label>
-    </header>
-    <ConventionTable conventions={@shown.conventions} reference={reference}/>
-  </section>
+  <div class="columns">
+    <MapSection quantity={id} links={@shown.links}/>
+    <section class="conventions">
+      <header>
+        <h2>"Conventions"</h2>
+        <label class="inline-field">
+          "In terms of"
+          <select value={reference.paper_id} on.change={@relative_to = value}>
+            for term in @shown.conventions.map(it => copy it.term).sorted_by(it => copy it.paper) {
+              <option value={term.paper_id}>{term.paper}</option>
+            }
+          </select>
+        </label>
+      </header>
+      <ConventionTable conventions={@shown.conventions} reference={reference}/>
+    </section>
+  </div>
   <section class="links">
     <h2>"Links"</h2>
     <LinkTable quantity={id} links={@shown.links}/>
+  </section>
+}
+
+view MapSection(quantity: Text, links: [Link]) {
+  live steps = links
+    .filter(it => it.status is not :retired)
+    .map(link => Step { link, equation: link.equation })
+
+  if @steps.is_empty() { return }
+  <section>
+    <h2>"Map"</h2>
+    <Zoomable label="Map of the links" class="map-frame">
+      <LinkMap quantity={quantity} steps={@steps} label="The accepted and held links"/>
+    </Zoomable>
+    <small class="muted">
+      "An arrow from A to B marked 2 says that A = 2 × B. A dashed red line is held."
+    </small>
   </section>
 }
