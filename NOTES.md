@@ -23,7 +23,7 @@ Factors and links:
 - Every held link is shown with the whole loop that it fails to close.
 - An accepted link stays accepted until a leader retires it.
 - A link joins two different papers that exist, and has a note on how it was checked.
-- No link is ever edited or deleted, and a retired one stays retired, with who retired it and why.
+- No link or comment is ever edited or deleted, and a retired link stays retired, with who retired it and why.
 
 ## Other rules
 - A factor is typed as a whole number or a fraction, with up to 12 digits above and below the line. A decimal is refused, since 0.333 is rarely what was meant.

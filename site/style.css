@@ -45,6 +45,9 @@ h2 { font-size: 1.35rem; letter-spacing: 0 }
 .excerpt { display: -webkit-box; -webkit-box-orient: vertical; -webkit-line-clamp: 2; margin: 0; overflow: hidden; overflow-wrap: anywhere }
 .relation { display: inline-flex; align-items: center; gap: 0.4em }
 .inline-field { display: flex; align-items: center; gap: 0.5rem; white-space: nowrap }
+.comment { display: flex; gap: 0.75rem }
+.comment .note { margin: 0.15rem 0 0 }
+.discussion form { max-width: 44rem }
 .link-form { max-width: 52rem }
 .link-fields { display: grid; grid-template-columns: 1fr 9rem 1fr; gap: 1rem; align-items: start }
 @media (width < 40rem) { .link-fields { grid-template-columns: 1fr } }

@@ -81,3 +81,9 @@ pub fn State.network_to_retire_from(
   if member.refusal_to_retire(link) is some(reason) { fail calls.forbidden(reason) }
   found
 }
+
+// ## Comments
+
+pub fn State.comments_on(self, _member: Member, quantity_id: Str, index: Size) -> List<Comment> {
+  @comments.all().under((quantity_id, Int(index))).values()
+}

@@ -83,3 +83,9 @@ pub fn State.retire_link(
     released,
   })
 }
+
+// ## Comments
+
+pub fn State.add_comment(edit self, quantity_id: Str, index: Size, id: Str, take comment: Comment) {
+  @comments.insert((quantity_id, index, id), comment)
+}

@@ -20,6 +20,7 @@ pub data Link {
   note: Text,
   author: Text,
   recorded_at: Moment,
+  comment_count: Int,
   may_retire: Bool,
 }
 
@@ -92,6 +93,7 @@ pub fn Entry.link(self, index: Size) -> Link {
     note: evidence.note,
     author: account.name_of(@db, evidence.recorded_by),
     recorded_at: evidence.recorded_at,
+    comment_count: @db.comments_on(@member, @id, index).size,
     may_retire: @member.refusal_to_retire(@network.links[index]) is none,
   }
 }

@@ -5,6 +5,7 @@ import ./account
 import ./account_mail
 import ./clashes
 import ./conversions
+import ./discussion
 import ./links
 import ./overview
 import ./papers
@@ -27,6 +28,7 @@ pub fn add(edit router: backend.Router) {
   account.add_routes(edit router)
   clashes.add_routes(edit router)
   conversions.add_routes(edit router)
+  discussion.add_routes(edit router)
   links.add_routes(edit router)
   overview.add_routes(edit router)
   papers.add_routes(edit router)

@@ -9,7 +9,8 @@ pub State is saved_state.Stored {
 
   fn rules(before: State, after: State, edit tx: saved_state.Tx) {
     // A new table won't compile until it's listed here.
-    State { names, papers, quantities, notations, networks, evidence, retirements } = after
+    State { names, papers, quantities, notations, networks, evidence, retirements, comments } =
+      after
     is_member = tx.role >= Role.researcher.rank()
     is_leader = tx.role >= Role.leader.rank()
 
@@ -21,6 +22,7 @@ pub State is saved_state.Stored {
       and quantities.all_new_values(before.quantities, it => it.added_by, id => id == signer)
       and evidence.all_new_values(before.evidence, it => it.recorded_by, id => id == signer)
       and retirements.all_new_values(before.retirements, it => it.retired_by, id => id == signer)
+      and comments.all_new_values(before.comments, it => it.written_by, id => id == signer)
     kept_signed = tx.keeps_rule("only members add things, and in their own name", are_signed)
     proved require kept_signed
 
@@ -35,7 +37,8 @@ pub State is saved_state.Stored {
     is_history_fixed = links_last
       and evidence.all_old_rows(before.evidence, _ => false)
       and retirements.all_old_rows(before.retirements, _ => false)
-    kept_history = tx.keeps_rule("no link is ever edited or deleted", is_history_fixed)
+      and comments.all_old_rows(before.comments, _ => false)
+    kept_history = tx.keeps_rule("no link or comment is ever edited or deleted", is_history_fixed)
     proved require kept_history
 
     are_moves_fair = networks.all_changes(before.networks, (id, was, now) => {

@@ -60,6 +60,8 @@ pub EvidenceIndexes is store.Indexes<(Text, Int), Evidence> {
 // `released` has the indexes of the held links that this let in.
 pub data Retirement { reason: Note, retired_by: Text, retired_at: Moment, released: List<Size> }
 
+pub data Comment { text: Note, written_by: Text, written_at: Moment }
+
 pub type State {
   // By user id. Show these to others, and not email addresses.
   pub names: store.Table<Text, UserName> = store.Table(),
@@ -77,6 +79,7 @@ pub type State {
   // By quantity id and the link's index in its network.
   evidence: store.Table<(Text, Int), Evidence, store.InMemory, EvidenceIndexes> = store.Table(),
   retirements: store.Table<(Text, Int), Retirement> = store.Table(),
+  comments: store.Table<(Text, Int, Text), Comment> = store.Table(),  // and then by id
 }
 
 pub State is store.Tables

@@ -12,6 +12,10 @@ fn quantity_by(added_by: Str, name: ShortName) -> Quantity {
   Quantity { definition: Definition { name, symbol: "R", description: "" }, added_by }
 }
 
+fn comment_by(written_by: Str) -> Comment {
+  Comment { text: "Agreed.", written_by, written_at: Moment.epoch() }
+}
+
 // Records a link without any of record_link's checks.
 fn force_link(edit db: State, text: Str, recorded_by: Str, quantity_id: Str = "q") {
   var changed = db.networks.get(quantity_id) else Network()
@@ -28,6 +32,7 @@ fn sample_state() -> State {
   sample.quantities.insert("q", quantity_by("ann", "q"))
   force_link(edit sample, "a = 2 b", "ann")
   force_link(edit sample, "a = 3 b", "ann")
+  sample.comments.insert(("q", 0, "1"), comment_by("ann"))
   sample
 }
 
@@ -51,12 +56,13 @@ fn add_as_bo(edit db: State, kind: Str) {
   match kind {
     "paper" => db.papers.put("d", paper_by("bo", "d"))
     "link" => force_link(edit db, "b = 2 c", "bo")
+    "comment" => db.comments.put(("q", 0, "2"), comment_by("bo"))
     else => db.quantities.put("new", quantity_by("bo", "new"))
   }
 }
 
 test "only members add things, and in their own name" {
-  kind = each("paper", "quantity", "link")
+  kind = each("paper", "quantity", "link", "comment")
   expect broken_by("bo", :researcher, db => add_as_bo(edit db, kind)) == ""
   expect broken_by("bo", :waiting, db => add_as_bo(edit db, kind)).contains("own name")
   expect broken_by("cy", :leader, db => add_as_bo(edit db, kind)).contains("own name")
@@ -68,7 +74,8 @@ test "only members write down notations" {
     .contains("notations")
 }
 
-test "no link is ever edited or deleted" {
+test "no link or comment is ever edited or deleted" {
+  expect broken_by("ann", :leader, db => db.comments.remove(("q", 0, "1"))).contains("ever edited")
   edited = each(network_of(["a = 2 b", "a = 4 b"]), network_of(["a = 2 b"]))
   expect broken_by("bo", :leader, db => db.networks.put("q", edited)).contains("ever edited")
   expect broken_by("bo", :leader, db => db.networks.remove("q")).contains("ever edited")

@@ -28,6 +28,7 @@ pub view StepRow(quantity: Str, step: Step, children: view()) {
         <a href="/quantities/{quantity}/links/{@link.number}">"Link {@link.number}"</a>
         ", by {@link.author}"
         if step.equation != @link.equation { ", read backward" }
+        if @link.comment_count > 0 { ", {@link.comment_count.with_noun("comment", "comments")}" }
       </small>
     </div>
     children()

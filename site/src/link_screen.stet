@@ -1,6 +1,8 @@
 // One link, and how it was checked.
 import locale
+import ../../src/discussion
 import ../../src/links { LinkPage }
+import ./discussion_view { Discussion }
 import ./layout { Shell }
 import ./link_parts { StatusBadge }
 import ./loop_view { LoopView }
@@ -9,6 +11,7 @@ import ./retire_dialog { RetireButton }
 
 view LinkScreen(quantity: Text, number: Int) at "/quantities/{quantity}/links/{number}" in Shell {
   live shown = await Server.links.get(quantity, number)
+  live comments = await Server.discussion.list(quantity, number)
   live link = @shown.link
 
   <title>"{@shown.quantity.name}, link {number}"</title>
@@ -38,6 +41,7 @@ view LinkScreen(quantity: Text, number: Int) at "/quantities/{quantity}/links/{n
       <LoopView clash={clash}/>
     </section>
   }
+  <Discussion quantity={quantity} number={number} comments={@comments}/>
 }
 
 view History(shown: LinkPage) {
