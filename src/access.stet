@@ -16,7 +16,21 @@ pub fn member(user: User) -> Member {
   Member { id: user.id, is_leader: user.role >= Role.leader.rank() }
 }
 
-pub fn State.is_empty(self, _member: Member) -> Bool { @papers.size() + @quantities.size() == 0 }
+// Whether the member may edit or remove a paper or a quantity.
+pub fn Member.may_change(self, added_by: Str) -> Bool { @is_leader or @id == added_by }
+
+fn Member.check_may_change(self, added_by: Str) {
+  if not @may_change(added_by) {
+    fail calls.forbidden("Only whoever added this, or a leader, can change it.")
+  }
+}
+
+// Returns why the member may not load the sample, or none if they may.
+pub fn State.refusal_to_load_sample(self, member: Member) -> Str? {
+  if not member.is_leader { return "Only a leader can load the sample." }
+  if @papers.size() + @quantities.size() == 0 { return none }
+  "The sample can only be loaded while there are no papers or quantities."
+}
 
 // ## Papers
 
@@ -28,6 +42,16 @@ pub fn State.paper(self, _member: Member, id: Str) -> Paper {
   @papers.get(id) else fail calls.not_found("That paper isn't in the reference.")
 }
 
+pub fn State.paper_to_change(self, member: Member, id: Str) -> Paper {
+  found = @paper(member, id)
+  member.check_may_change(found.added_by)
+  found
+}
+
+pub fn State.is_paper_linked(self, _member: Member, id: Str) -> Bool {
+  any_link_mentions(@networks, id)
+}
+
 // ## Quantities
 
 // In order of name.
@@ -37,6 +61,12 @@ pub fn State.quantity_ids(self, _member: Member) -> List<Text> {
 
 pub fn State.quantity(self, _member: Member, id: Str) -> Quantity {
   @quantities.get(id) else fail calls.not_found("That quantity isn't in the reference.")
+}
+
+pub fn State.quantity_to_change(self, member: Member, id: Str) -> Quantity {
+  found = @quantity(member, id)
+  member.check_may_change(found.added_by)
+  found
 }
 
 pub fn State.notation(self, _member: Member, quantity_id: Str, paper_id: Str) -> Notation {

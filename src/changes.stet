@@ -3,22 +3,62 @@ part of state
 
 // ## Papers
 
-pub fn State.put_paper(edit self, id: Str, take paper: Paper) {
+pub fn State.add_paper(edit self, member: Member, id: Str, citation: Citation) {
+  added = Paper { citation, added_by: member.id }
+  @check_paper_name(id, added)
+  @papers.insert(id, added)
+}
+
+pub fn State.set_citation(edit self, member: Member, id: Str, citation: Citation) {
+  changed = Paper { ..@paper_to_change(member, id), citation }
+  @check_paper_name(id, changed)
+  @papers.put(id, changed)
+}
+
+fn State.check_paper_name(self, id: Str, paper: Paper) {
   if @papers.has_conflict(id, paper) {
     fail calls.invalid("Another paper already has that short name.", field: "name")
   }
+}
 
-  @papers.put(id, paper)
+pub fn State.remove_paper(edit self, member: Member, id: Str) {
+  _ = @paper_to_change(member, id)
+  if @is_paper_linked(member, id) {
+    fail calls.invalid("A link mentions this paper, so it has to stay.")
+  }
+
+  for quantity_id in @quantities.all().keys() { @notations.remove((quantity_id, id)) }
+  @papers.remove(id)
 }
 
 // ## Quantities
 
-pub fn State.put_quantity(edit self, id: Str, take quantity: Quantity) {
+pub fn State.add_quantity(edit self, member: Member, id: Str, definition: Definition) {
+  added = Quantity { definition, added_by: member.id }
+  @check_quantity_name(id, added)
+  @quantities.insert(id, added)
+}
+
+pub fn State.set_definition(edit self, member: Member, id: Str, definition: Definition) {
+  changed = Quantity { ..@quantity_to_change(member, id), definition }
+  @check_quantity_name(id, changed)
+  @quantities.put(id, changed)
+}
+
+fn State.check_quantity_name(self, id: Str, quantity: Quantity) {
   if @quantities.has_conflict(id, quantity) {
     fail calls.invalid("Another quantity already has that name.", field: "name")
   }
+}
 
-  @quantities.put(id, quantity)
+pub fn State.remove_quantity(edit self, member: Member, id: Str) {
+  _ = @quantity_to_change(member, id)
+  if @networks.has(id) {
+    fail calls.invalid("This quantity has links, so it has to stay.")
+  }
+
+  for key in @notations.all().under(id).keys() { @notations.remove(key) }
+  @quantities.remove(id)
 }
 
 pub fn State.put_notation(

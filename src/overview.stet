@@ -16,5 +16,5 @@ export query get(user: User, db: State) -> Overview {
     RecentLink { quantity: found.heading(), link: found.link(index) }
   })
 
-  Overview { recent, may_load_sample: member.is_leader and db.is_empty(member) }
+  Overview { recent, may_load_sample: db.refusal_to_load_sample(member) is none }
 }

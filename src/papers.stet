@@ -1,5 +1,5 @@
 // The papers whose conventions the group compares.
-import calls { Edit }
+import calls { Edit, Seen }
 import fields
 import server/backend { Tx, User }
 import ./entry { Entry }
@@ -32,14 +32,17 @@ pub data Usage {
 
 pub Usage is fields.Fields
 
-pub data PaperPage { citation: Citation, usages: List<Usage> }
+pub data PaperPage { paper: Paper, usages: List<Usage>, may_edit: Bool, may_remove: Bool }
 
 export query get(user: User, db: State, id: Text) -> PaperPage {
   member = state.member(user)
-  citation = db.paper(member, id).citation
+  saved = db.paper(member, id)
+  may_edit = member.may_change(saved.added_by)
   PaperPage {
-    citation,
+    paper: Paper { id, citation: saved.citation },
     usages: db.quantity_ids(member).map(it => usage(Entry(db, member, it), id)),
+    may_edit,
+    may_remove: may_edit and not db.is_paper_linked(member, id),
   }
 }
 
@@ -58,8 +61,21 @@ fn usage(found: Entry, paper_id: Str) -> Usage {
 export mutation add(user: User, edit db: State, edit tx: Tx, citation: Citation) -> Text {
   member = state.member(user)
   id = tx.new_id()
-  db.put_paper(id, state.Paper { citation, added_by: member.id })
+  db.add_paper(member, id, citation)
   id
+}
+
+export mutation update(user: User, edit db: State, id: Text, change: Edit<Citation>) -> Citation {
+  member = state.member(user)
+  citation = change.over(db.paper_to_change(member, id).citation)
+  db.set_citation(member, id, citation)
+  citation
+}
+
+export mutation remove(user: User, edit db: State, seen: Seen<Paper>) {
+  (member, id) = (state.member(user), seen.value.id)
+  seen.check_unchanged(Paper { id, citation: db.paper_to_change(member, id).citation })
+  db.remove_paper(member, id)
 }
 
 export mutation set_notation(

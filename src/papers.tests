@@ -3,7 +3,8 @@ import server/scenarios { TestClient }
 import ./clashes { group_with_clash }
 import ./links { Group, formulas }
 import ./main { play }
-import ./people { researcher }
+import ./people { leader, researcher }
+import ./retiring { retirement }
 import ./words { ShortName }
 
 pub fn citation_of(name: ShortName) -> Citation {
@@ -67,5 +68,47 @@ test "a notation doesn't overwrite one that was saved meanwhile" with scenarios 
     _ = group.ann.send(Server.papers.set_notation(paper, quantity, Edit.of(Notation {}, first)))
     late = Server.papers.set_notation(paper, quantity, Edit.of(Notation {}, second))
     expect researcher("bo").send(late) fails e and e.code == "changed_elsewhere"
+  })
+}
+
+test "whoever added a paper, or a leader, corrects it and removes it" with scenarios, test_tabs {
+  play(() => {
+    group = Group()
+    editor = if each(true, false) { leader() } else { copy group.ann }
+    tab = editor.open_tab("/papers/{group.papers["E"]}")
+    tab.click("Edit")
+    tab.type("Short name", "Ellis")
+    tab.type("Web address", "https://arxiv.org/abs/hep-th/9711200")
+    tab.click("Save")
+    expect tab.texts(css("h1")) == ["Ellis"]
+    expect tab.attribute("Open the paper", "href") == "https://arxiv.org/abs/hep-th/9711200"
+    tab.click("Remove")
+    tab.click("Remove it")
+    expect tab.texts(css("tbody .row-link")) == ["A", "B", "C", "D"]
+  })
+}
+
+test "another researcher can't edit or remove a paper" with scenarios, test_tabs {
+  play(() => {
+    (id, bo) = (Group().papers["A"], researcher("bo"))
+    tab = bo.open_tab("/papers/{id}")
+    expect not tab.is_visible(css("main > header button"))
+    renaming = Server.papers.update(id, Edit.of(citation_of("A"), citation_of("Z")))
+    expect bo.send(renaming) fails e and e.message.starts_with("Only whoever added this")
+    removing = Server.papers.remove(Seen.of(Paper { id, citation: citation_of("A") }))
+    expect bo.send(removing) fails e and e.kind is :forbidden
+  })
+}
+
+test "a paper stays once a link mentions it, even a retired one" with scenarios, test_tabs {
+  play(() => {
+    group = Group()
+    group.record(["A = 2 B"])
+    leader().send(retirement(group.quantity, 1))
+    name = each("A", "B")
+    paper = Paper { id: group.papers[name], citation: citation_of(name) }
+    expect not group.ann.open_tab("/papers/{paper.id}").is_visible("Remove")
+    expect group.ann.send(Server.papers.remove(Seen.of(paper))) fails e
+      and e.message.contains("has to stay")
   })
 }

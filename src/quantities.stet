@@ -1,4 +1,5 @@
 // The quantities that papers define in different ways.
+import calls { Edit, Seen }
 import server/backend { Tx, User }
 import /share/factor { Factor }
 import ./core/chains
@@ -36,6 +37,8 @@ pub data QuantityPage {
   reference: Term?,
   conventions: List<Convention>,
   links: List<Link>,
+  may_edit: Bool,
+  may_remove: Bool,
 }
 
 // The reference is the paper `relative_to`, or else the first that was linked.
@@ -49,11 +52,14 @@ export query get(user: User, db: State, id: Text, relative_to: Text) -> Quantity
     found.network.links.first()?.comparison.left
   }
 
+  may_edit = member.may_change(db.quantity(member, id).added_by)
   QuantityPage {
     definition: found.definition,
     reference: reference.map(paper => found.term(paper)),
     conventions: if reference is some(paper) { conventions(found, paper) } else { [] },
     links: found.links(),
+    may_edit,
+    may_remove: may_edit and found.network.links.is_empty(),
   }
 }
 
@@ -72,6 +78,24 @@ fn conventions(found: Entry, reference: Str) -> List<Convention> {
 export mutation add(user: User, edit db: State, edit tx: Tx, definition: Definition) -> Text {
   member = state.member(user)
   id = tx.new_id()
-  db.put_quantity(id, state.Quantity { definition, added_by: member.id })
+  db.add_quantity(member, id, definition)
   id
+}
+
+export mutation update(
+  user: User,
+  edit db: State,
+  id: Text,
+  change: Edit<Definition>,
+) -> Definition {
+  member = state.member(user)
+  definition = change.over(db.quantity_to_change(member, id).definition)
+  db.set_definition(member, id, definition)
+  definition
+}
+
+export mutation remove(user: User, edit db: State, id: Text, seen: Seen<Definition>) {
+  member = state.member(user)
+  seen.check_unchanged(db.quantity_to_change(member, id).definition)
+  db.remove_quantity(member, id)
 }

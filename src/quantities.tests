@@ -81,3 +81,35 @@ test "the map has a line for each link that isn't retired" with scenarios, test_
     expect arrow.starts_with("translate({b.join(" ")})")
   })
 }
+
+test "whoever added a quantity corrects it, and removes it while it has no links"
+    with scenarios, test_tabs {
+  play(() => {
+    ann = researcher("ann")
+    tab = ann.open_tab("/quantities/{add_quantity(ann, "Metirc")}")
+    tab.click("Edit")
+    tab.type("Name", "Metric")
+    tab.click("Save")
+    expect tab.texts(css("h1")) == ["Metric R"]
+    tab.click("Remove")
+    tab.click("Remove it")
+    expect tab.has_text(css("main"), "No quantities yet")
+  })
+}
+
+test "a quantity isn't changed by another researcher, or removed with links"
+    with scenarios, test_tabs {
+  play(() => {
+    (group, bo) = (group_with_clash(), researcher("bo"))
+    saved = bo.send(Server.quantities.get(group.quantity, "")).definition
+    expect not bo.open_tab("/quantities/{group.quantity}").is_visible("Edit")
+    renaming =
+      Server.quantities.update(group.quantity, Edit.of(saved, Definition { ..saved, name: "Z" }))
+    expect bo.send(renaming) fails e and e.kind is :forbidden
+
+    removing = Server.quantities.remove(group.quantity, Seen.of(saved))
+    expect not group.ann.open_tab("/quantities/{group.quantity}").is_visible("Remove")
+    expect bo.send(removing) fails e and e.kind is :forbidden
+    expect group.ann.send(removing) fails e and e.message.contains("has to stay")
+  })
+}

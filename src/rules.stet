@@ -26,6 +26,11 @@ pub State is saved_state.Stored {
     kept_signed = tx.keeps_rule("only members add things, and in their own name", are_signed)
     proved require kept_signed
 
+    are_own = papers.all_old_rows(before.papers, it => is_leader or it.added_by == signer)
+      and quantities.all_old_rows(before.quantities, it => is_leader or it.added_by == signer)
+    kept_own = tx.keeps_rule("only whoever added something, or a leader, changes it", are_own)
+    proved require kept_own
+
     are_notations_kept = notations.all_changes(before.notations, (_, _, _) => is_member)
     kept_notations = tx.keeps_rule("only members write down notations", are_notations_kept)
     proved require kept_notations
@@ -58,10 +63,24 @@ pub State is saved_state.Stored {
 
     kept_backed = checks.keeps_rule("a link has a quantity, two papers and a note", are_backed)
     proved require kept_backed
+
+    are_needed_kept = after.papers.all_changes(before.papers, (id, _, now) => {
+      now is not none or not any_link_mentions(after.networks, id)
+    })
+      and after.quantities.all_changes(before.quantities, (id, _, now) => {
+        now is not none or not after.networks.has(id)
+      })
+
+    kept_needed = checks.keeps_rule("whatever a link mentions stays", are_needed_kept)
+    proved require kept_needed
   }
 }
 
 fn links_in(row: Network?) -> List<Link> { row?.links else [] }
+
+fn any_link_mentions(networks: store.Table<Text, Network>, paper_id: Str) -> Bool {
+  networks.all().values().any(it => it.links.any(link => link.comparison.mentions(paper_id)))
+}
 
 fn links_only_grow(before: [Link], after: [Link]) -> Bool {
   before.size <= after.size and every i, link in before { after[i].comparison == link.comparison }
@@ -74,7 +93,7 @@ fn State.allows_statuses(
   after: [Link],
   is_leader: Bool,
 ) -> Bool {
-  every index, link in after {
+  before.size <= after.size and every index, link in after {
     may_become(
       before.get(index)?.status else :held,
       link.status,

@@ -1,6 +1,6 @@
 // A few textbooks and their conventions, with which a leader can try the app out.
 import calls
-import server/backend { Staff, Tx, User }
+import server/backend { Tx, User }
 import /share/factor
 import ./core/chains { Comparison }
 import ./state { Citation, Definition, Notation, State }
@@ -56,26 +56,12 @@ const links: List<(Topic, Book, Text, Book, Text)> = [
   (:generator, :srednicki, "1", :peskin, "the trace of a square is 1/2 in both."),
 ]
 
-export mutation load(staff: Staff, edit db: State, edit tx: Tx) {
-  member = state.member(User.of_staff(staff))
-  if not db.is_empty(member) {
-    fail calls.invalid("The sample can only be loaded while there are no papers or quantities.")
-  }
+export mutation load(user: User, edit db: State, edit tx: Tx) {
+  member = state.member(user)
+  if db.refusal_to_load_sample(member) is some(reason) { fail calls.forbidden(reason) }
 
-  for book in Book.all {
-    db.put_paper(book.name, state.Paper { citation: book.citation(), added_by: member.id })
-  }
-
-  for topic in Topic.all {
-    definition = Definition {
-      name: topic.short,
-      symbol: topic.symbol,
-      description: topic.description,
-    }
-
-    db.put_quantity(topic.name, state.Quantity { definition, added_by: member.id })
-  }
-
+  for book in Book.all { db.add_paper(member, book.name, book.citation()) }
+  for topic in Topic.all { db.add_quantity(member, topic.name, topic.definition()) }
   db.put_notation(member, Topic.generator.name, Book.gell_mann.name, Notation {
     symbol: `\lambda_a`,
   })
@@ -90,4 +76,8 @@ export mutation load(staff: Staff, edit db: State, edit tx: Tx) {
 
 fn Book.citation(self) -> Citation {
   Citation { name: @short, title: @title, authors: @authors, year: @year, url: none }
+}
+
+fn Topic.definition(self) -> Definition {
+  Definition { name: @short, symbol: @symbol, description: @description }
 }

@@ -68,6 +68,22 @@ test "only members add things, and in their own name" {
   expect broken_by("cy", :leader, db => add_as_bo(edit db, kind)).contains("own name")
 }
 
+test "only whoever added something, or a leader, changes it" {
+  expect broken_by("ann", :researcher, db => db.papers.remove("c")) == ""
+  expect broken_by("bo", :leader, db => db.papers.remove("c")) == ""
+  expect broken_by("ann", :waiting, db => db.papers.remove("c")).contains("whoever added")
+  expect broken_by("bo", :researcher, db => db.papers.remove("c")).contains("whoever added")
+  renamed = quantity_by("ann", "renamed")
+  expect broken_by("bo", :researcher, db => db.quantities.put("q", renamed))
+    .contains("whoever added")
+}
+
+test "whatever a link mentions stays" {
+  id = each("a", "b")
+  expect broken_by("ann", :leader, db => db.papers.remove(id)).contains("stays")
+  expect broken_by("ann", :leader, db => db.quantities.remove("q")).contains("stays")
+}
+
 test "only members write down notations" {
   expect broken_by("bo", :researcher, db => db.notations.put(("q", "a"), Notation {})) == ""
   expect broken_by("bo", :waiting, db => db.notations.put(("q", "a"), Notation {}))

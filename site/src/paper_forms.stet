@@ -1,7 +1,7 @@
 // The forms for a paper's citation and its notations.
 import editing { Draft }
 import widgets/dialog { Dialog }
-import ../../src/papers { Citation, Usage }
+import ../../src/papers { Citation, Paper, Usage }
 import ./layout { Field, SaveOrCancel }
 import ./notation { Symbol }
 
@@ -15,6 +15,25 @@ pub view NewPaperDialog(on.close) {
       key={1}
       on.submit={
         _ = await Server.papers.add(form)
+        on.close()
+      }
+    >
+      <CitationFields draft={edit @draft}/>
+      <SaveOrCancel on.cancel={on.close()}/>
+    </form>
+  </Dialog>
+}
+
+pub view EditPaperDialog(paper: Paper, on.close) {
+  var draft = Draft.of(paper.citation)
+
+  <Dialog aria-label="Edit paper" on.close={on.close()}>
+    <h2>"Edit paper"</h2>
+    <form
+      edits={edit @draft}
+      key={paper.id}
+      on.submit={
+        await Server.papers.update(paper.id, form)
         on.close()
       }
     >

@@ -1,20 +1,24 @@
 // One paper, and how it writes each quantity.
+import calls
 import icons { Icon }
+import router
 import extra/data_table { DataTable, actions_column, column }
-import ../../src/papers { Citation, Usage }
+import widgets/dialog
+import ../../src/papers { Citation, PaperPage, Usage }
 import ./layout { Shell }
 import ./notation { Symbol }
-import ./paper_forms { NotationDialog }
+import ./paper_forms { EditPaperDialog, NotationDialog }
 
 view PaperScreen(id: Text) at "/papers/{id}" in Shell {
   live shown = await Server.papers.get(id)
 
-  <title>{@shown.citation.name}</title>
+  <title>{@shown.paper.citation.name}</title>
   <header>
     <hgroup>
-      <h1>{@shown.citation.name}</h1>
-      <CitationLine citation={@shown.citation}/>
+      <h1>{@shown.paper.citation.name}</h1>
+      <CitationLine citation={@shown.paper.citation}/>
     </hgroup>
+    <ChangeButtons shown={@shown}/>
     <a class="button primary" href="/?from={id}">
       <Icon name={icons.arrow_left_right}/>"Convert from this"
     </a>
@@ -23,6 +27,34 @@ view PaperScreen(id: Text) at "/papers/{id}" in Shell {
     <h2>"How it writes each quantity"</h2>
     <UsageTable paper={id} usages={@shown.usages}/>
   </section>
+}
+
+view ChangeButtons(shown: PaperPage) {
+  live decision = calls.deciding_on(shown.paper)
+  var is_editing = false
+
+  action remove() {
+    skip if running
+
+    if await dialog.confirm(
+      "Remove {shown.paper.citation.name}?",
+      accept: "Remove it",
+      is_destructive: true,
+    ) {
+      await Server.papers.remove(@decision.seen)
+      router.push("/papers")
+    }
+  }
+
+  if shown.may_remove {
+    <button class="ghost" on.click={remove()}>"Remove"</button>
+  }
+  if shown.may_edit {
+    <button class="ghost" on.click={@is_editing = true}>"Edit"</button>
+  }
+  if @is_editing {
+    <EditPaperDialog paper={shown.paper} on.close={@is_editing = false}/>
+  }
 }
 
 view CitationLine(citation: Citation) {

@@ -24,6 +24,25 @@ pub view NewQuantityDialog(on.close) {
   </Dialog>
 }
 
+pub view EditQuantityDialog(id: Text, definition: Definition, on.close) {
+  var draft = Draft.of(definition)
+
+  <Dialog aria-label="Edit quantity" on.close={on.close()}>
+    <h2>"Edit quantity"</h2>
+    <form
+      edits={edit @draft}
+      key={id}
+      on.submit={
+        await Server.quantities.update(id, form)
+        on.close()
+      }
+    >
+      <DefinitionFields draft={edit @draft}/>
+      <SaveOrCancel on.cancel={on.close()}/>
+    </form>
+  </Dialog>
+}
+
 view DefinitionFields(edit draft: Draft<Definition>) {
   <Field label="Name" value={edit @draft.name} placeholder="Ricci tensor" required autofocus/>
   <div class="symbol-field">

@@ -1,13 +1,17 @@
 // One quantity: every paper's convention for it, and the links that those come from.
+import calls
 import icons { Icon }
+import router
 import extra/zoomable { Zoomable }
+import widgets/dialog
 import ../../src/entry { Link, Step }
-import ../../src/quantities
+import ../../src/quantities { QuantityPage }
 import ./convention_table { ConventionTable }
 import ./layout { Shell }
 import ./link_map { LinkMap }
 import ./link_table { LinkTable }
 import ./notation { Symbol }
+import ./quantity_forms { EditQuantityDialog }
 
 view QuantityScreen(id: Text, edit relative_to: Text = "") at "/quantities/{id}" in Shell {
   live shown = await Server.quantities.get(id, @relative_to)
@@ -19,6 +23,7 @@ view QuantityScreen(id: Text, edit relative_to: Text = "") at "/quantities/{id}"
       <h1>"{@definition.name} " <Symbol source={@definition.symbol}/></h1>
       <p class="note">{@definition.description}</p>
     </hgroup>
+    <ChangeButtons id={id} shown={@shown}/>
     <a class="button primary" href="/record?quantity={id}">
       <Icon name={icons.plus}/>"Record a link"
     </a>
@@ -50,6 +55,34 @@ view QuantityScreen(id: Text, edit relative_to: Text = "") at "/quantities/{id}"
     <h2>"Links"</h2>
     <LinkTable quantity={id} links={@shown.links}/>
   </section>
+}
+
+view ChangeButtons(id: Text, shown: QuantityPage) {
+  live decision = calls.deciding_on(shown.definition)
+  var is_editing = false
+
+  action remove() {
+    skip if running
+
+    if await dialog.confirm(
+      "Remove {shown.definition.name}?",
+      accept: "Remove it",
+      is_destructive: true,
+    ) {
+      await Server.quantities.remove(id, @decision.seen)
+      router.push("/quantities")
+    }
+  }
+
+  if shown.may_remove {
+    <button class="ghost" on.click={remove()}>"Remove"</button>
+  }
+  if shown.may_edit {
+    <button class="ghost" on.click={@is_editing = true}>"Edit"</button>
+  }
+  if @is_editing {
+    <EditQuantityDialog id={id} definition={shown.definition} on.close={@is_editing = false}/>
+  }
 }
 
 view MapSection(quantity: Text, links: [Link]) {
