@@ -10,8 +10,12 @@
 }
 
 h1 { font-size: 2rem; letter-spacing: 0 }
-h2 { font-size: 1.35rem; letter-spacing: 0 }
+h2 { font-family: var(--font-heading); font-size: 1.4rem; letter-spacing: 0 }
+hgroup { overflow-wrap: anywhere }
+h1 .badge { font-family: var(--font-sans); vertical-align: middle }
 .reading-width { max-width: 30rem }
+.row-link { font-weight: 600 }
+.list > li { gap: 0.75rem }
 .byline { display: block; color: var(--muted-foreground) }
 
 /* The frame */
@@ -20,6 +24,7 @@ h2 { font-size: 1.35rem; letter-spacing: 0 }
   display: grid; place-items: center; width: 1.75rem; height: 1.75rem; border-radius: var(--radius);
   background: var(--primary); color: var(--primary-foreground); line-height: 1;
 }
+nav .badge { min-width: 1.25rem; border-radius: 1rem; background: var(--destructive); color: var(--background); font-weight: 700 }
 .me { display: flex; align-items: center; gap: 0.5rem; color: inherit; text-decoration: none }
 
 /* Mathematics */
@@ -27,7 +32,7 @@ h2 { font-size: 1.35rem; letter-spacing: 0 }
 .symbol :is(sub, sup) { font-size: 0.68em; line-height: 0 }
 .symbol-field { display: grid; grid-template-columns: 1fr minmax(5rem, auto); gap: 1rem; align-items: end }
 .symbol-field output { min-height: 2rem; font-size: 1.2rem; text-align: center }
-.factor { display: inline-flex; align-items: center; gap: 0.1em; font: 600 1.15em / 1.1 var(--font-serif); vertical-align: middle; overflow-wrap: anywhere }
+.factor { color: var(--primary-text); display: inline-flex; align-items: center; gap: 0.1em; font: 600 1.15em / 1.1 var(--font-serif); vertical-align: middle; overflow-wrap: anywhere }
 .stacked { position: relative; display: inline-grid; font-size: 0.78em; text-align: center }
 .stacked > :last-child { border-top: 0.07em solid; padding-inline: 0.15em }
 .equation { display: inline-flex; flex-wrap: wrap; align-items: start; gap: 0.25em 0.6em }
@@ -36,9 +41,19 @@ h2 { font-size: 1.35rem; letter-spacing: 0 }
 .term > .symbol { min-height: 0; line-height: 1.68 }
 .term > small { color: var(--muted-foreground); font-size: 0.75rem; line-height: 1.1; text-align: center }
 .product { display: inline-flex; align-items: center; gap: 0.45em; font-family: var(--font-serif) }
+.equation.danger .factor { color: inherit }
 .equation.large { font-size: 1.6rem }
 .equation.large small { font-size: 0.9rem }
 .blackboard { display: grid; justify-items: center; gap: 1rem; padding: 1.75rem 1rem; border-radius: var(--radius); background: var(--muted) }
+
+/* In a list, the equals signs line up. */
+:is(td, summary, .steps > li) > .equation {
+  display: inline-grid; grid-template-columns: 1fr auto 1fr; width: 22em; max-width: 100%;
+  > :first-child { justify-items: end; small { text-align: end } }
+  > .product { min-width: 4em; justify-content: space-between }
+  > :last-child { justify-items: start; small { text-align: start } }
+}
+@media (width < 48rem) { .links td > .equation { width: auto; white-space: normal } }
 
 /* Links */
 .note { max-width: 44rem; white-space: pre-wrap; overflow-wrap: anywhere }
@@ -49,6 +64,7 @@ h2 { font-size: 1.35rem; letter-spacing: 0 }
 .comment .note { margin: 0.15rem 0 0 }
 .discussion form { max-width: 44rem }
 .link-form { max-width: 52rem }
+.link-form .alert { max-width: none }
 .link-fields { display: grid; grid-template-columns: 1fr 9rem 1fr; gap: 1rem; align-items: start }
 @media (width < 40rem) { .link-fields { grid-template-columns: 1fr } }
 .steps { display: grid; margin: 0; padding: 0; list-style: none }
@@ -57,18 +73,21 @@ h2 { font-size: 1.35rem; letter-spacing: 0 }
   padding: 0.75rem 0 0.75rem 1.25rem; margin-left: 0.3rem; border-left: 2px solid var(--primary);
 }
 .steps > li::before {
-  content: ""; position: absolute; left: -6px; top: 1.35rem; width: 10px; height: 10px;
+  content: ""; position: absolute; left: -6px; top: calc(50% - 5px); width: 10px; height: 10px;
   border-radius: 50%; background: var(--primary);
 }
-.steps > li > .equation { flex: 0 1 19rem }
+.steps .note { margin: 0 0 0.15rem }
 .steps > li > div { flex: 1 1 16rem }
 
 /* Converting */
 .paper-pair { display: grid; grid-template-columns: 1fr auto 1fr; gap: 0.75rem; align-items: end }
+.paper-pair > button { margin-bottom: 0.3rem }
 .conversion { border-bottom: 1px solid var(--border) }
-.conversion > summary { display: flex; flex-wrap: wrap; align-items: center; gap: 0.5rem 1rem; padding: 0.75rem 0; font-weight: 400 }
-.conversion > summary > :first-child { flex: 1 1 14rem }
-.conversion > summary > .equation { font-size: 1.25rem }
+.conversion > summary::after { position: absolute; top: 1.5rem; right: 0.25rem }
+.conversion > summary { position: relative; display: flex; flex-wrap: wrap; align-items: center; gap: 0.5rem 1rem; padding: 0.75rem 0; font-weight: 400 }
+.conversion > summary > :first-child { flex: 0 1 21rem }
+.conversion > summary > .equation { margin-inline-end: auto; font-size: 1.3rem }
+.conversion > a { display: inline-block; margin-top: 0.75rem }
 .conversion[open] { padding-bottom: 1rem }
 .recent { display: grid; grid-template-columns: repeat(auto-fill, minmax(min(19rem, 100%), 1fr)); gap: 1rem; padding: 0; list-style: none }
 .recent a { height: 100%; color: inherit; text-decoration: none }
@@ -77,7 +96,7 @@ h2 { font-size: 1.35rem; letter-spacing: 0 }
 
 /* Maps */
 .map { display: block; width: 100%; margin: auto; font: 14px var(--font-sans); text-anchor: middle }
-.map-frame .map { min-height: 16rem; max-height: 28rem }
+.map-frame .map { min-height: 16rem; max-height: 30rem; padding-bottom: 2rem }
 .map .node circle { fill: var(--foreground); stroke: var(--card); stroke-width: 2 }
 .map .node text { fill: var(--foreground); stroke: var(--card); stroke-width: 4; stroke-linejoin: round; paint-order: stroke }
 .map .edge { color: var(--primary-text); text-decoration: none }
@@ -92,18 +111,26 @@ h2 { font-size: 1.35rem; letter-spacing: 0 }
 /* Clashes */
 .loop { display: flex; flex-wrap: wrap; align-items: center; gap: 1.25rem }
 .loop > .verdict { flex: 1 0 100% }
-.loop > .map { flex: 1 1 18rem; min-width: 0; max-height: 30rem }
+.loop > .map { flex: 1 1 20rem; min-width: 0; max-height: 30rem }
 .loop-links { flex: 3 1 38rem; min-width: 0 }
 .loop h3 { margin: 0.75rem 0 0.25rem; color: var(--muted-foreground); font: 600 0.75rem var(--font-sans); letter-spacing: 0.06em; text-transform: uppercase }
 .verdict { display: flex; flex-wrap: wrap; justify-content: space-evenly; gap: 1.5rem 2rem; font-size: 1.2rem }
 .verdict > div { display: grid; justify-items: center; align-content: start; gap: 0.5rem; text-align: center }
 .verdict > div > small { color: var(--muted-foreground); font-size: 0.85rem }
-.round-trip { font-family: var(--font-serif); line-height: 2.1 }
+.round-trip { font-family: var(--font-serif); line-height: 2.1; word-spacing: 0.15em }
 .steps.held > li { border-left: 2px dashed var(--destructive) }
 .steps.held > li::before { background: var(--destructive) }
 
 /* Signing in */
 .doorstep { padding-top: 12vh }
+.refusal { max-width: 36rem; margin: 10vh auto; h1 { font-size: 1.5rem } }
+.welcome {
+  display: flex; flex-wrap: wrap; place-content: center; align-items: center; gap: 2rem 4rem;
+  min-height: 90dvh; padding: 2rem 1rem;
+  > :first-child { flex: 0 1 28rem }
+  > .sign-in { margin: 0 }
+  h1 { font-size: 2.6rem }
+}
 .sign-in { width: 100%; max-width: 24rem; margin-inline: auto }
 .signed-out { visibility: hidden }
 .sign-in-again { width: 26rem; border: 0; background: none; box-shadow: none }

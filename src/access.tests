@@ -1,17 +1,22 @@
+import calls { Edit }
 import server/access_test { Customer }
 import server/scenarios { anonymous }
 import server/two_worlds
 import ./account { joined }
 import ./links { Group, NewLink }
 import ./main { play }
-import ./papers { add_paper }
+import ./papers { Citation, add_paper, citation_of }
 import ./people { invited, leader, researcher }
 import ./quantities { add_quantity }
 
 // The whole group shares one reference, so this tests the roles. It finds each export by itself.
 test "each route refuses those who may not use it" with scenarios {
   set_time_limit(5m)
-  access_test.run(play, set_up_users, [:shared("/*")])
+  access_test.run(play, set_up_users, [
+    :shared("/*"),
+    // It needs an empty reference, so sample.tests tries each role.
+    :untested("/_calls/sample/load"),
+  ])
 }
 
 // Each of these plays a scene twice, changing only a secret, and fails if any route then sends an
@@ -32,13 +37,16 @@ test "only a leader can tell what a member's email address is" with scenarios {
 test "someone who hasn't been let in can't tell what a link says" with scenarios {
   set_time_limit(5m)
   two_worlds.run(play, worlds => {
-    group = Group()
+    (group, mal) = (Group(), joined("mal"))
     _ = worlds.secretly_either(
       owner: group.ann,
-      outsiders: [joined("mal"), anonymous()],
+      outsiders: [copy mal, anonymous()],
       () => group.ann.post_call(group.recording("A = 2 B")),
       () => group.ann.post_call(group.recording("C = -3 D")),
     )
+    asking = Server.links.outlook(group.quantity, group.papers["A"], group.papers["B"])
+    expect mal.send(asking) fails e and e.kind is :forbidden
+    expect anonymous().send(asking) fails e and e.kind is :signed_out
   })
 }
 
@@ -47,7 +55,7 @@ const only_for_members = """
   /_calls/* except /_calls/account/* /_calls/reset/* /_calls/session /_calls/sign_out
   """
 
-const only_for_leaders = "/_calls/people/* /_calls/retiring/* /_calls/sample/*"
+const only_for_leaders = "/_calls/people/* /_calls/retiring/*"
 
 // This is called for each of two users, on one server.
 fn set_up_users(name: Str) -> Customer {
@@ -55,7 +63,9 @@ fn set_up_users(name: Str) -> Customer {
   expect signed_out.post("/_calls/sign_out", "").status() == 204
   (leaver, leaver_id) = invited("left-{name}")
   leader().send(Server.people.set_disabled(leaver_id, true))
-  (left, right) = (add_paper(member, "{name} 1999"), add_paper(member, "{name} 2001"))
+  dated = Citation { ..citation_of("{name} 1999"), year: 1999, url: "https://example.com/{name}" }
+  (left, right) = (member.send(Server.papers.add(dated)), add_paper(member, "{name} 2001"))
+  _ = member.send(Server.papers.update(left, Edit.of(dated, Citation { ..dated, year: 1998 })))
   quantity = add_quantity(member, "{name}'s constant")
   for factor in ["2", "-2"] {
     _ = member.send(Server.links.record(NewLink {
@@ -71,7 +81,7 @@ fn set_up_users(name: Str) -> Customer {
   Customer {
     people: [copy member],
     staff: [leader()],
-    staff_only: ["/_calls/people/*", "/_calls/retiring/*", "/_calls/sample/*"],
+    staff_only: ["/_calls/people/*", "/_calls/retiring/*"],
     refused: [
       (signed_out, "/_calls/account/me"),
       (leaver, only_for_members),

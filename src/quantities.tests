@@ -41,15 +41,19 @@ test "each paper is given in terms of the one that's chosen" with scenarios, tes
     tab.click("Ricci scalar")
     expect formulas(tab, ".conventions tbody tr") == [
       "A R is the reference 0",
-      "B R = −2 × R 1",
-      "C R = −6 × R 2",
-      "D R = −15/2 × R 3",
+      "B R = −2 × R in A 1",
+      "C R = −6 × R in A 2",
+      "D R = −15/2 × R in A 3",
       "E R isn't connected to A",
     ]
 
     tab.type("In terms of", "C")
-    expect formulas(tab, ".conventions tbody tr")[..4]
-      == ["C R is the reference 0", "B R = 1/3 × R 1", "D R = 5/4 × R 1", "A R = −1/6 × R 2"]
+    expect formulas(tab, ".conventions tbody tr")[..4] == [
+      "C R is the reference 0",
+      "B R = 1/3 × R in C 1",
+      "D R = 5/4 × R in C 1",
+      "A R = −1/6 × R in C 2",
+    ]
   })
 }
 
@@ -75,9 +79,9 @@ test "the map has a line for each link that isn't retired" with scenarios, test_
     expect tab.texts(css(".map .edge")) == ["−1/2", "3", "4/5", "2/5"]
     expect tab.attribute(css(".map .held"), "aria-label") == "Link 4, held: A = 2/5 × D"
 
-    // Link 2 says that C = 3 B, so its arrow ends at B.
-    b = ["cx", "cy"].map(it => tab.attribute(css(".map > g:nth-of-type(2) circle"), it) else "?")
-    arrow = tab.attribute(css(".map > a:nth-of-type(2) polygon"), "transform") else ""
+    // Link 2 says that C = 3 B, so its arrow ends at B, which is drawn after the four lines and A.
+    b = ["cx", "cy"].map(it => tab.attribute(css(".map > g:nth-of-type(6) circle"), it) else "?")
+    arrow = tab.attribute(css(".map > g:nth-of-type(2) polygon"), "transform") else ""
     expect arrow.starts_with("translate({b.join(" ")})")
   })
 }

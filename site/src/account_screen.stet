@@ -25,7 +25,12 @@ view NameForm(name: UserName) {
       toasts.show("Your name has been changed.", kind: :success)
     }
   >
-    <Field label="Your name, as it's shown on your links" value={edit @draft} required autocomplete="name"/>
+    <Field
+      label="Your name, as it's shown on your links"
+      value={edit @draft}
+      required
+      autocomplete="name"
+    />
     <button>"Change name"</button>
   </form>
 }

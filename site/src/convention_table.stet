@@ -20,12 +20,8 @@ pub view ConventionTable(conventions: [Convention], reference: Term) {
     column("relation", "Its quantity", has_data: false),
     column("distance", "Links away"),
   ]
-  live table = data_table.table(
-    @rows,
-    row => row.convention.term.paper_id,
-    @columns,
-    default_sort: "distance,paper",
-  )
+  live table =
+    data_table.table(@rows, row => row.convention.term.paper_id, @columns, default_sort: "distance")
 
   <data_table.Table table={@table} label="Conventions">
     view cell(row, field) {
@@ -50,6 +46,7 @@ view RelationCell(convention: Convention, reference: Term) {
         <Fraction factor={relation.factor}/>
         " × "
         <Symbol source={reference.symbol}/>
+        <small class="muted">" in {reference.paper}"</small>
       }
     }
   </span>

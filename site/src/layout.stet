@@ -9,7 +9,7 @@ import ../../src/clashes
 import ./sign_in { SignInAgain }
 
 // Goes around every screen.
-view Layout(children: view()) {
+pub view Layout(children: view()) {
   <title>"Whose Minus Sign"</title>
   if Server.session_ended { <SignInAgain/> }
 
@@ -37,7 +37,7 @@ pub view Shell(children: view()) in Layout {
       <a class="brand" href="/">
         <span class="mark" aria-hidden="true">"∓"</span>"Whose Minus Sign"
       </a>
-      <nav>
+      <nav hidden={@me.role is :waiting}>
         <a href="/" aria-current={current("")}><Icon name={icons.arrow_left_right}/>"Convert"</a>
         <a href="/quantities" aria-current={current("quantities")}>
           <Icon name={icons.sigma}/>"Quantities"

@@ -46,27 +46,30 @@ view Line(quantity: Text, edge: Edge) {
   live width = 14.0 + 8.0 * F64(@text.char_count())
   live bend = edge.middle.scaled(2.0).minus(edge.from.plus(edge.to).scaled(0.5))
 
-  <a
-    class="edge"
-    class.held={@link.status is :held}
-    href="/quantities/{quantity}/links/{@link.number}"
-    aria-label="Link {@link.number}, {@link.status.name}: {@equation.left.paper} = {plain(@equation.factor)} × {@equation.right.paper}"
-  >
-    <path d="M {edge.from.x} {edge.from.y} Q {@bend.x} {@bend.y} {edge.to.x} {edge.to.y}"/>
+  // An <a> that's a view's outermost element would be HTML's and not SVG's, and wouldn't be drawn.
+  <g>
+    <a
+      class="edge"
+      class.held={@link.status is :held}
+      href="/quantities/{quantity}/links/{@link.number}"
+      aria-label="Link {@link.number}, {@link.status.name}: {@equation.left.paper} = {plain(@equation.factor)} × {@equation.right.paper}"
+    >
+      <path d="M {edge.from.x} {edge.from.y} Q {@bend.x} {@bend.y} {edge.to.x} {edge.to.y}"/>
 
-    // A factor of 1 or -1 is the same in both directions.
-    if not @equation.factor.equals(@equation.factor.inverse()) {
-      <Arrowhead from={@bend} to={edge.to}/>
-    }
-    <rect
-      x={edge.middle.x - @width / 2.0}
-      y={edge.middle.y - 11.0}
-      width={@width}
-      height="22"
-      rx="11"
-    />
-    <text x={edge.middle.x} y={edge.middle.y + 5.0}>{@text}</text>
-  </a>
+      // A factor of 1 or -1 is the same in both directions.
+      if not @equation.factor.equals(@equation.factor.inverse()) {
+        <Arrowhead from={@bend} to={edge.to}/>
+      }
+      <rect
+        x={edge.middle.x - @width / 2.0}
+        y={edge.middle.y - 11.0}
+        width={@width}
+        height="22"
+        rx="11"
+      />
+      <text x={edge.middle.x} y={edge.middle.y + 5.0}>{@text}</text>
+    </a>
+  </g>
 }
 
 view Arrowhead(from: Point, to: Point) {
@@ -84,7 +87,8 @@ fn draw(steps: [Step]) -> Drawing {
   ends = steps.map(
     it => (position(ids, it.equation.left.paper_id), position(ids, it.equation.right.paper_id))
   )
-  points = map_layout.place(ids.size, ends).map(it => Point { x: it.x * unit.x, y: it.y * unit.y })
+  width = if ids.size == 2 { unit.x * 1.6 } else { unit.x }  // leaves room for two curved lines
+  points = map_layout.place(ids.size, ends).map(it => Point { x: it.x * width, y: it.y * unit.y })
   edges = List.filled_by(steps.size, i => {
     Edge {
       step: steps[i],

@@ -24,7 +24,10 @@ view PaperScreen(id: Text) at "/papers/{id}" in Shell {
     </a>
   </header>
   <section>
-    <h2>"How it writes each quantity"</h2>
+    <h2>"Its notation"</h2>
+    <p class="muted">
+      "A symbol in gray is the usual one. If this paper has its own, write that down, and equations will use it."
+    </p>
     <UsageTable paper={id} usages={@shown.usages}/>
   </section>
 }
@@ -77,12 +80,8 @@ view UsageTable(paper: Text, usages: List<Usage>) {
     column("accepted", "Accepted links"),
     actions_column("Edit"),
   ]
-  live table = data_table.table(
-    usages,
-    usage => usage.quantity_id,
-    @columns,
-    default_sort: "-accepted,quantity",
-  )
+  live table =
+    data_table.table(usages, usage => usage.quantity_id, @columns, default_sort: "-accepted")
   var editing_id = ""
 
   <DataTable table={@table} label="Quantities in this paper" empty="There are no quantities yet.">
@@ -91,7 +90,9 @@ view UsageTable(paper: Text, usages: List<Usage>) {
         "quantity" => <a href="/quantities/{usage.quantity_id}?relative_to={paper}">
           {usage.quantity}
         </a>
-        "symbol" => <Symbol source={usage.symbol}/>
+        "symbol" => <span class.muted={usage.notation.symbol is none}>
+          <Symbol source={usage.symbol}/>
+        </span>
         "actions" => <button
           class="ghost icon small"
           aria-label="Edit the notation for {usage.quantity}"

@@ -8,10 +8,7 @@ pub view SignInForm() {
   var is_joining = false
 
   <div class="card stack sign-in">
-    <hgroup>
-      <h1>"Whose Minus Sign"</h1>
-      <p>"How papers' conventions differ, and how to get from any one to another."</p>
-    </hgroup>
+    <h2>"Welcome"</h2>
     if @is_joining {
       <JoinForm/>
     } else {
