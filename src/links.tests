@@ -203,3 +203,31 @@ test "a link that looked fine is held if a clashing one overtakes it" with scena
     expect tab.texts(css("h1")) == ["Link 2 Held"] and group.factor("A", "B") == "-2"
   })
 }
+
+test "a paper that's missing is added without leaving the form" with scenarios, test_tabs {
+  play(() => {
+    tab = Group().ann.open_tab("/record")
+    fill_in(tab, "A", "3", "B")
+    tab.click("Add a paper")
+    tab.type("Short name", "Fock")
+    tab.click("Save")
+
+    // Moving on from a name chooses it, as Enter does.
+    tab.type("times the one in", "fock")
+    tab.press("tab")
+    tab.click("Record link")
+    expect tab.texts(css("h1")) == ["Link 1 Accepted"]
+      and formulas(tab, ".equation") == ["R A = 3 × R Fock"]
+  })
+}
+
+test "a mistyped name doesn't record the paper that was chosen before" with scenarios, test_tabs {
+  play(() => {
+    group = Group()
+    tab = group.ann.open_tab("/record")
+    fill_in(tab, "A", "3", "B")
+    tab.type("times the one in", "Nobody")
+    if each(true, false) { tab.press("enter") } else { tab.click("Record link") }
+    expect group.statuses() == "" and tab.count(css(".field-error, .form-error")) > 0
+  })
+}

@@ -39,6 +39,7 @@ test "each paper is given in terms of the one that's chosen" with scenarios, tes
     expect tab.texts(css("tbody td")) == ["Ricci scalar", "R", "5", "3", "1"]
 
     tab.click("Ricci scalar")
+    expect tab.has_text(css(".alert"), "1 held link contradicts")
     expect formulas(tab, ".conventions tbody tr") == [
       "A R is the reference 0",
       "B R = −2 × R in A 1",

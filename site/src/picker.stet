@@ -11,6 +11,17 @@ pub view Picker(label: Str, options: [Option], edit chosen: Text) {
   live matches = options.filter(it => text_search.contains(it.label, @typed else ""))
   live chosen_label = options.first_where(it => it.value == @chosen)?.label else ""
 
+  // Someone who types a name and moves on has chosen it, if there's no doubt which they meant.
+  fn finish() {
+    key = text_search.fold(@typed else "")
+    exact = @matches.filter(it => text_search.fold(it.label) == key)
+    if not key.is_empty() and (if exact.is_empty() { @matches } else { exact }) is [only] {
+      @chosen = only.value
+    }
+
+    @typed = none
+  }
+
   <div>
     <label>
       {label}
@@ -24,9 +35,9 @@ pub view Picker(label: Str, options: [Option], edit chosen: Text) {
         required
         data-never-store=""
         on.click={@typed = @typed else ""}
-        on.input={@typed = value}
+        on.input={(@chosen, @typed) = ("", value)}
         on.pick={(@chosen, @typed) = (value.value, none)}
-        on.blur={@typed = none}
+        on.blur={finish()}
       >
         view row(option) { {option.label} }
       </Combobox>

@@ -32,6 +32,17 @@ view QuantityScreen(id: Text, edit relative_to: Text = "") at "/quantities/{id}"
     <p class="empty">"Nobody has compared this between two papers yet."</p>
   }
 
+  held = @shown.links.count(it => it.status is :held)
+
+  if held > 0 {
+    <p class="alert warning">
+      <span>
+        "{held.with_noun("held link contradicts", "held links contradict")} some of the factors below. "
+        <a href="/clashes">"See the clashes"</a>
+      </span>
+    </p>
+  }
+
   reference = @shown.reference else return
 
   <div class="columns">

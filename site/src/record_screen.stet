@@ -7,9 +7,13 @@ import ../../src/words { Note }
 import ./layout { Field, Shell }
 import ./link_parts { chain_name }
 import ./notation { EquationView, Fraction }
+import ./paper_forms { NewPaperDialog }
 import ./picker { Picker, paper_options, quantity_options }
+import ./quantity_forms { NewQuantityDialog }
 import ../../src/papers
 import ../../src/quantities
+
+type Adding = nothing | paper | quantity
 
 view RecordScreen(
   edit quantity: Text = "",
@@ -19,6 +23,7 @@ view RecordScreen(
   live papers = await Server.papers.list()
   live quantities = await Server.quantities.list()
   var typed_factor = ""
+  var adding = Adding.nothing
 
   action record(factor: TypedFactor, note: Note) {
     skip if running
@@ -32,8 +37,9 @@ view RecordScreen(
   <hgroup>
     <h1>"Record a link"</h1>
     <p>
-      "Is something missing from the lists? Add the " <a href="/papers">"paper"</a> " or the "
-      <a href="/quantities">"quantity"</a> " first."
+      "Is something missing from the lists? "
+      <button class="link" on.click={@adding = :paper}>"Add a paper"</button> " or "
+      <button class="link" on.click={@adding = :quantity}>"add a quantity"</button> "."
     </p>
   </hgroup>
   <form class="card link-form" on.submit={record(form)}>
@@ -71,6 +77,8 @@ view RecordScreen(
       <span class="muted">"A link can't be edited afterward, only retired."</span>
     </footer>
   </form>
+  if @adding is :paper { <NewPaperDialog on.close={@adding = :nothing}/> }
+  if @adding is :quantity { <NewQuantityDialog on.close={@adding = :nothing}/> }
 }
 
 // Shows the link both ways round, since the usual slip is to enter a factor's inverse.

@@ -27,6 +27,8 @@ view RetireDialog(quantity: Text, link: Link, on.close) {
     <div class="blackboard"><EquationView equation={link.equation}/></div>
     if @consequences is some(found) {
       <RetireForm consequences={found} on.close={on.close()}/>
+    } else if @consequences.failure is some(failure) {
+      <p class="alert danger">{failure.message}</p>
     } else {
       <p class="muted" aria-busy="true">"Working out what would change…"</p>
     }
