@@ -1,5 +1,6 @@
 import calls { Edit }
 import server/access_test { Customer }
+import server/request_search
 import server/scenarios { anonymous }
 import server/two_worlds
 import ./account { joined }
@@ -89,4 +90,10 @@ fn set_up_users(name: Str) -> Customer {
       (member, only_for_leaders),
     ],
   }
+}
+
+test "no request breaks a rule, or makes the server panic" (seed: request_search.Seed)
+    with scenarios {
+  set_time_limit(10m)
+  request_search.run(play, seed, set_up_users)
 }
