@@ -39,6 +39,4 @@ pub proof fn cancel(a: Ratio, b: Ratio, c: Ratio) {
 pub proof fn scale_both_sides(left: Ratio, factor: Ratio, right: Ratio, change: Ratio) {
   require left.equals(factor.times(right))
   claim left.times(change).equals(factor.times(right.times(change)))
-
-  equals_multiply(left, factor.times(right), change, change)
 }

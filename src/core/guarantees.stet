@@ -29,7 +29,6 @@ pub proof fn the_way_makes_no_difference(
   prove every by_paper: Scales {
     if by_paper.fit(network.links) { chain.factor.value().equals(product(other)) }
   } by {
-    scales.chain_factor_follows_scales(by_paper, network.links, chain, a, b)
     scales.chain_follows_scales(by_paper, network.links, other, a, b)
     scales.factor_is_unique(by_paper, a, b, chain.factor.value(), product(other))
   }
@@ -43,11 +42,6 @@ pub fn there_and_back_gives_one(network: Network, a: Str, b: Str) -> Bool {
     (some(there), some(back)) => {
       proof chains_are_inverse(network.links, there, back, a, b)
       round_trip = there.factor.times(back.factor)
-      proof ratio.equality_is_transitive(
-        round_trip.value(),
-        there.factor.value().times(back.factor.value()),
-        ratio.one(),
-      )
       round_trip.is_one()
     }
     (none, none) => true
@@ -66,6 +60,8 @@ proof fn chains_are_inverse(links: [Link], there: Chain, back: Chain, a: Str, b:
     if by_paper.fit(links) { out.times(home).equals(ratio.one()) }
   } by {
     scales.chain_factor_follows_scales(by_paper, links, there, a, b)
+
+    // The way back follows the same scales, so the two together relate `a` to itself.
     scales.chain_factor_follows_scales(by_paper, links, back, b, a)
     scales.relations_compose(by_paper, a, out, b, home, a)
     scales.factor_is_unique(by_paper, a, a, out.times(home), ratio.one())
@@ -76,11 +72,6 @@ proof fn no_links_are_consistent() {
   claim are_consistent([])
 
   prove Scales { by_paper: SpecMap() }.fit([])
-}
-
-proof fn fewer_links_are_consistent(before: [Link], after: [Link]) {
-  require are_consistent(before) and keeps_accepted(after, before)
-  claim are_consistent(after)
 }
 
 proof fn one_chain_decides(links: [Link], comparison: Comparison, reached: Map<Text, Chain>) {
@@ -98,13 +89,6 @@ proof fn one_chain_decides(links: [Link], comparison: Comparison, reached: Map<T
   acceptable_is_uncontradicted(links, comparison)
   if reached.get(comparison.right) is some(chain) {
     scales.agreement_is_enough(links, comparison, chain)
-    if product(chain.steps).equals(comparison.factor.value()) {
-      ratio.equality_is_transitive(
-        chain.factor.value(),
-        product(chain.steps),
-        comparison.factor.value(),
-      )
-    }
   } else {
     scales.a_bridge_is_free(links, comparison, reached)
   }

@@ -107,9 +107,10 @@ pub fn Network.retire(edit self, index: Size) {
 
   var links = copy @links
   links[index].status = :retired
-  proof fewer_links_are_consistent(@links, links)
   for at in 0..links.size {
     invariant are_consistent(links) and only_retires(@links, links, index)
+
+    // One pass is enough, since accepting a later link can't end an earlier one's contradiction.
     invariant every i in 0..at {
       if links[i].status is :held { is_contradicted(links, links[i].comparison) }
     }
@@ -172,8 +173,6 @@ fn accepted_links_agree(links: [Link]) -> Bool {
 
   proof no_links_are_consistent()
   for index, link in links {
-    invariant are_consistent(links[..index])
-
     if link.status is :accepted and contradiction(links[..index], link.comparison) is not none {
       return false
     }

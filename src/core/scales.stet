@@ -76,7 +76,6 @@ pub proof fn relations_compose(
   claim scales.relate(a, first.times(second), c)
 
   rest = second.times(scales.of(c))
-  ratio.equals_multiply(first, first, scales.of(b), rest)
   ratio.equality_is_transitive(scales.of(a), first.times(scales.of(b)), first.times(rest))
 }
 
@@ -85,15 +84,7 @@ pub proof fn factor_is_unique(scales: Scales, a: Str, b: Str, first: Ratio, seco
   claim scales.relate(a, second, b) == first.equals(second)
 
   end = scales.of(b)
-  if scales.relate(a, second, b) {
-    ratio.equality_is_transitive(first.times(end), scales.of(a), second.times(end))
-    ratio.cancel(first, second, end)
-  }
-
-  if first.equals(second) {
-    ratio.equals_multiply(first, second, end, end)
-    ratio.equality_is_transitive(scales.of(a), first.times(end), second.times(end))
-  }
+  if scales.relate(a, second, b) { ratio.cancel(first, second, end) }
 }
 
 pub proof fn chain_factor_follows_scales(
@@ -170,8 +161,6 @@ proof fn rescale_to_fit(
       prove next.of(left) == scales.of(left) and next.of(right) == scales.of(right)
     }
   }
-
-  prove next.fit(links)
 }
 
 spec fn rescaled(scales: Scales, papers: [Text], change: Ratio) -> Scales {
