@@ -34,6 +34,8 @@ test "the leader retires a link in the loop, and the held one takes over"
     expect tab.is_visible("C uses the other signature.") and not tab.is_visible("Retire link 2")
     tab.visit("/quantities/{group.quantity}/links/4")
     expect tab.has_text(css(".alert"), "held until link 2 was retired")
+    tab.visit("/quantities/{group.quantity}/links/3")
+    expect tab.count(css(".alert")) == 0
   })
 }
 

@@ -130,3 +130,13 @@ test "a link has a quantity, two papers and a note" {
   unchecked = network_of(["a = 2 b", "a = 3 b", "b = 2 c"])
   expect broken_by("bo", :leader, db => db.networks.put("q", unchecked)).contains("a note")
 }
+
+test "a paper's or a quantity's notations are removed with it" {
+  var db = sample_state()
+  db.quantities.insert("r", quantity_by("ann", "r"))
+  for key in [("q", "a"), ("q", "c"), ("r", "a")] { db.notations.put(key, Notation {}) }
+  ann = Member { id: "ann", is_leader: false }
+  db.remove_paper(ann, "c")
+  db.remove_quantity(ann, "r")
+  expect db.notations.all().keys() == [("q", "a")]
+}

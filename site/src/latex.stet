@@ -35,3 +35,6 @@ fn escaped(name: Str) -> Text {
 }
 
 expect escaped(`P&S_2 ~{x}\`) == `P\&S\_2 \~{}\{x\}\textbackslash{}`
+
+expect ["1", "-1", "-12", "3/4"].filter_map(it => factor.parse(it)).map(coefficient)
+  == ["", "-", "-12", `\frac{3}{4}`]
