@@ -1,4 +1,6 @@
 // A factor is an exact fraction that isn't zero, of any size.
+part factor_text
+
 import big { Integer, Nat }
 import ./ratio { Ratio }
 
@@ -74,6 +76,8 @@ fn divided_exactly(number: Integer, divisor: Integer) -> Integer {
 // A factor is saved and sent as text such as "-3/4".
 pub Factor is Shown, FromText {
   fn text(self) -> Text {
+    claim spells(result, @value())
+
     (above, below) = @digits()
     sign = if @is_negative() { "-" } else { "" }
     if below is some(digits) { "{sign}{above}/{digits}" } else { "{sign}{above}" }
@@ -83,8 +87,28 @@ pub Factor is Shown, FromText {
   fn read(text: Str) -> Factor? { parse(text, max_digits: text.size) }
 }
 
+// The text is this fraction written plainly, such as "-3/4", "6/8" or "2".
+pub spec fn spells(text: [u8], fraction: Ratio) -> Bool {
+  Ratio { top, bottom } = fraction
+  text == signed_decimal(top) + "/" + signed_decimal(bottom)
+    or (bottom == 1 and text == signed_decimal(top))
+}
+
+pub spec fn has_few_digits(fraction: Ratio, max_digits: Int) -> Bool {
+  decimal(fraction.top.abs()).size <= max_digits
+    and decimal(fraction.bottom.abs()).size <= max_digits
+}
+
 // Reads a whole number or a fraction, with any spaces, and with a minus sign copied from a PDF.
 pub fn parse(text: Str, max_digits: Size = 12) -> Factor? {
+  claim every meant: Factor {
+    if spells(text, meant.value()) and has_few_digits(meant.value(), max_digits) {
+      result is some(parsed) and parsed.value().equals(meant.value())
+    }
+  } by {
+    splits_at_the_line(text, meant.value())
+  }
+
   (above, below) = text.replace("−", "-").cut('/')
   numerator = try parse_part(above, max_digits)
   denominator = try parse_part(below else "1", max_digits)
@@ -94,6 +118,15 @@ pub fn parse(text: Str, max_digits: Size = 12) -> Factor? {
 
 // A space between digits is refused, so that "1 1/2" isn't read as 11/2.
 fn parse_part(text: Str, max_digits: Size) -> Integer? {
+  claim every meant: Integer {
+    if text == signed_decimal(meant.value()) and decimal(meant.value().abs()).size <= max_digits {
+      result is some(parsed) and parsed.value() == meant.value()
+    }
+  } by {
+    has_no_spaces(meant.value())
+    has_no_spaces(meant.value().abs())
+  }
+
   trimmed = text.trim()
   is_negative = trimmed.starts_with("-")
   digits = trimmed.strip_prefix(if is_negative { "-" } else { "+" }) else trimmed

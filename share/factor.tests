@@ -33,3 +33,11 @@ test "products and inverses match small arithmetic" (a: i8, b: u8, c: i8, d: u8)
   expect first.inverse() == read("{Int(a) * b}/{Int(a) * a}")
   expect first.equals(second) == (Int(a) * d == Int(c) * b)
 }
+
+test "spaces, zeros and either minus sign leave a fraction's value alone" (above: u32, below: u32) {
+  if above == 0 or below == 0 { return }
+  (sign, plain_sign) = each(("", ""), ("+", ""), ("-", "-"), ("−", "-"))
+  (gap, zeros) = (each("", " ", "\t "), each("", "00"))
+  typed = "{gap}{sign}{gap}{zeros}{above}{gap}/{gap}{zeros}{below}{gap}"
+  expect read(typed) == read("{plain_sign}{above}/{below}") and reads_back(read(typed))
+}
