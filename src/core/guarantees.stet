@@ -49,7 +49,37 @@ pub fn there_and_back_gives_one(network: Network, a: Str, b: Str) -> Bool {
   }
 }
 
+// A retirement can only turn out one way, so one that's tried on a copy foretells the real one.
+pub proof fn retirement_has_one_outcome(before: [Link], one: [Link], other: [Link], index: Int) {
+  require is_retirement(before, one, index) and is_retirement(before, other, index)
+  claim one == other
+
+  retirements_agree_so_far(before, one, other, index, before.size)
+}
+
 // ## Lemmas
+
+proof fn retirements_agree_so_far(
+  before: [Link],
+  one: [Link],
+  other: [Link],
+  index: Int,
+  count: Int,
+) {
+  require is_retirement(before, one, index) and is_retirement(before, other, index)
+  require 0 <= count <= before.size
+  claim one[..count] == other[..count]
+
+  if count > 0 {
+    last = count - 1
+    retirements_agree_so_far(before, one, other, index, last)
+    prove one[index] == other[index]
+    prove partway(before, one, index, last) == partway(before, other, index, last)
+    prove is_tried_in_turn(before, one, index, last)
+      and is_tried_in_turn(before, other, index, last)
+    prove one[last] == other[last]
+  }
+}
 
 proof fn chains_are_inverse(links: [Link], there: Chain, back: Chain, a: Str, b: Str) {
   require are_consistent(links) and there.joins(links, a, b) and back.joins(links, b, a)

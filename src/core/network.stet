@@ -103,12 +103,15 @@ pub fn Network.record(edit self, comparison: Comparison) {
 // They're tried oldest first, since accepting one may give a reason to go on holding another.
 pub fn Network.retire(edit self, index: Size) {
   require index < @links.size
-  claim only_retires(old @links, @links, index)
+  claim is_retirement(old @links, @links, index)
 
   var links = copy @links
   links[index].status = :retired
   for at in 0..links.size {
     invariant are_consistent(links) and only_retires(@links, links, index)
+
+    invariant every i in at..links.size { i == index or links[i] == @links[i] }
+    invariant every i in 0..at { is_tried_in_turn(@links, links, index, i) }
 
     // One pass is enough, since accepting a later link can't end an earlier one's contradiction.
     invariant every i in 0..at {
@@ -116,13 +119,43 @@ pub fn Network.retire(edit self, index: Size) {
     }
 
     spec before = links
+    prove links == partway(@links, links, index, at)
     if links[at].status is :held and contradiction(links, links[at].comparison) is none {
       links[at].status = :accepted
       proof contradictions_last(before, links)
     }
+
+    prove every i in 0..=at {
+      partway(@links, links, index, i) == partway(@links, before, index, i)
+    }
   }
 
   @links = links
+}
+
+// `after` is what retiring the link at `index` makes of `before`.
+pub spec fn is_retirement(before: [Link], after: [Link], index: Int) -> Bool {
+  0 <= index < before.size
+    and only_retires(before, after, index)
+    and every i in 0..before.size { is_tried_in_turn(before, after, index, i) }
+}
+
+// If the link at `i` was held, it stays so exactly if it's contradicted when its turn comes. So an
+// older link that's let in can keep it out, and a newer one can't.
+pub spec fn is_tried_in_turn(before: [Link], after: [Link], index: Int, i: Int) -> Bool {
+  require after.size == before.size and 0 <= index < before.size and 0 <= i < before.size
+
+  if i != index and before[i].status is :held {
+    (after[i].status is :held)
+      == is_contradicted(partway(before, after, index, i), before[i].comparison)
+  }
+}
+
+// The links once the one at `index` has been retired, and only the oldest `count` have been tried.
+pub spec fn partway(before: [Link], after: [Link], index: Int, count: Int) -> [Link] {
+  require after.size == before.size and 0 <= index < before.size and 0 <= count <= before.size
+
+  after[..count] + before.with_item_at(index, after[index])[count..]
 }
 
 // The link at `index` is retired, and all that else has happened is that held links were accepted.
