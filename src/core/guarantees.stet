@@ -57,7 +57,112 @@ pub proof fn retirement_has_one_outcome(before: [Link], one: [Link], other: [Lin
   retirements_agree_so_far(before, one, other, index, before.size)
 }
 
+// Links that are saved and read back make a Network again, so the server can always restart. That
+// goes by each factor's value, which is what `factor.reads_back` says is kept.
+pub fn loads_again(saved: Network, loaded: List<Link>) -> Bool {
+  proved require say_the_same(saved.stand_in(), loaded)
+  claim result
+
+  proof same_links_are_in_order(saved.links, loaded)
+  Network.from_stand_in(loaded) is some(network) and network.links == loaded
+}
+
+pub spec fn say_the_same(some_links: [Link], others: [Link]) -> Bool {
+  some_links.size == others.size and every i, link in some_links {
+    others[i].status == link.status
+      and others[i].comparison.left == link.comparison.left
+      and others[i].comparison.right == link.comparison.right
+      and others[i].comparison.factor.value().equals(link.comparison.factor.value())
+  }
+}
+
 // ## Lemmas
+
+proof fn consistent_links_pass(links: [Link], index: Int) {
+  require 0 <= index < links.size
+  claim if are_consistent(links) and links[index].status is :accepted {
+    not is_contradicted(links[..index], links[index].comparison)
+  }
+
+  acceptable_is_uncontradicted(links[..index], links[index].comparison)
+  prove every by_paper: Scales {
+    if by_paper.fit(links) and links[index].status is :accepted {
+      by_paper.fit(links[..index]) and by_paper.satisfy(links[index].comparison)
+    }
+  }
+}
+
+proof fn same_links_are_in_order(saved: [Link], loaded: [Link]) {
+  require say_the_same(saved, loaded) and are_consistent(saved) and are_held_for_a_reason(saved)
+  claim are_consistent(loaded) and are_held_for_a_reason(loaded)
+
+  prove every by_paper: Scales {
+    if by_paper.fit(saved) { by_paper.fit(loaded) }
+  } by {
+    same_links_fit(by_paper, saved, loaded)
+  }
+
+  prove every i, link in loaded {
+    if link.status is :held { is_contradicted(loaded, link.comparison) }
+  } by {
+    same_contradiction(saved, loaded, i)
+  }
+}
+
+proof fn same_links_fit(by_paper: Scales, saved: [Link], loaded: [Link]) {
+  require say_the_same(saved, loaded) and by_paper.fit(saved)
+  claim by_paper.fit(loaded)
+
+  prove every i, link in loaded {
+    if link.status is :accepted { by_paper.satisfy(link.comparison) }
+  } by {
+    Comparison { left, right, factor } = link.comparison
+    prove by_paper.satisfy(saved[i].comparison)
+    scales.factor_is_unique(
+      by_paper,
+      left,
+      right,
+      saved[i].comparison.factor.value(),
+      factor.value(),
+    )
+  }
+}
+
+proof fn same_contradiction(saved: [Link], loaded: [Link], i: Int) {
+  require say_the_same(saved, loaded) and 0 <= i < saved.size
+  require is_contradicted(saved, saved[i].comparison)
+  claim is_contradicted(loaded, loaded[i].comparison)
+
+  Comparison { left, right, factor } = saved[i].comparison
+  reread = loaded[i].comparison.factor.value()
+  prove every steps: List<Step> {
+    if leads(saved, steps, left, right) and not product(steps).equals(factor.value()) {
+      leads(loaded, steps, left, right) and not product(steps).equals(reread)
+    }
+  } by {
+    same_chains(saved, loaded, steps, left, right)
+    if product(steps).equals(reread) {
+      ratio.equality_is_transitive(product(steps), reread, factor.value())
+    }
+  }
+}
+
+proof fn same_chains(saved: [Link], loaded: [Link], steps: [Step], a: Str, b: Str) {
+  require say_the_same(saved, loaded) and leads(saved, steps, a, b)
+  claim leads(loaded, steps, a, b)
+
+  if steps.last() is some(last) {
+    same_chains(saved, loaded, steps[..steps.size - 1], a, last.from)
+    was = saved[last.index].comparison.factor.value()
+    now = loaded[last.index].comparison.factor.value()
+    prove now.equals(was)
+    if last.from == saved[last.index].comparison.left {
+      ratio.equality_is_transitive(last.factor.value(), was, now)
+    } else {
+      ratio.equality_is_transitive(last.factor.value(), was.inverse(), now.inverse())
+    }
+  }
+}
 
 proof fn retirements_agree_so_far(
   before: [Link],

@@ -193,6 +193,9 @@ pub Network is StandIn {
   fn stand_in(self) -> List<Link> { copy @links }
 
   fn from_stand_in(take links: List<Link>) -> Network? {
+    claim (result is not none) == (are_consistent(old links) and are_held_for_a_reason(old links))
+    claim if result is some(network) { network.links == old links }
+
     if accepted_links_agree(links) and held_links_disagree(links) {
       Network { links }
     } else {
@@ -201,11 +204,18 @@ pub Network is StandIn {
   }
 }
 
+spec fn are_held_for_a_reason(links: [Link]) -> Bool {
+  every link in links {
+    if link.status is :held { is_contradicted(links, link.comparison) }
+  }
+}
+
 fn accepted_links_agree(links: [Link]) -> Bool {
-  claim if result { are_consistent(links) }
+  claim result == are_consistent(links)
 
   proof no_links_are_consistent()
   for index, link in links {
+    proof consistent_links_pass(links, index)
     if link.status is :accepted and contradiction(links[..index], link.comparison) is not none {
       return false
     }
@@ -216,11 +226,7 @@ fn accepted_links_agree(links: [Link]) -> Bool {
 
 fn held_links_disagree(links: [Link]) -> Bool {
   proved require are_consistent(links)
-  claim if result {
-    every link in links {
-      if link.status is :held { is_contradicted(links, link.comparison) }
-    }
-  }
+  claim result == are_held_for_a_reason(links)
 
   for link in links {
     if link.status is :held and contradiction(links, link.comparison) is none { return false }
