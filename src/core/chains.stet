@@ -51,6 +51,13 @@ pub spec fn Chain.joins(self, links: [Link], start: Str, end: Str) -> Bool {
   leads(links, @steps, start, end) and @factor.value().equals(product(@steps))
 }
 
+// No chain between the same two papers has fewer links.
+pub spec fn Chain.is_shortest(self, links: [Link], start: Str, end: Str) -> Bool {
+  every steps: List<Step> {
+    if leads(links, steps, start, end) { @steps.size <= steps.size }
+  }
+}
+
 // No accepted link leads out of these papers.
 pub spec fn is_closed(links: [Link], reached: Map<Text, Chain>) -> Bool {
   every link in links {
@@ -65,26 +72,53 @@ pub spec fn is_closed(links: [Link], reached: Map<Text, Chain>) -> Bool {
 // Returns a shortest chain to each paper that accepted links connect to `start`, nearest first.
 pub fn all_from(links: [Link], start: Str) -> Map<Text, Chain> {
   claim every end, chain in result { chain.joins(links, start, end) }
+  claim every end, chain in result { chain.is_shortest(links, start, end) }
   claim result.has(start) and is_closed(links, result)
 
   var reached = Map<Text, Chain>()
   reached[start] = Chain { steps: [], factor: Factor.one() }
+  spec var distance = 0
   loop {
     invariant reached.has(start) and every end, chain in reached { chain.joins(links, start, end) }
+    invariant distance >= 0 and has_all_within(links, reached, start, distance)
+    invariant every end, chain in reached {
+      chain.steps.size <= distance and chain.is_shortest(links, start, end)
+    }
 
     steps = steps_out_of(links, reached)
     if steps.is_empty() { return reached }
+    spec nearer = reached
     for step in steps {
+      invariant every end, chain in nearer { reached.get(end) == chain }
+      invariant every end, chain in reached {
+        chain.steps.size <= distance + 1 and chain.is_shortest(links, start, end)
+      }
+
       if not reached.has(step.to) and reached.get(step.from) is some(chain) {
+        prove nearer.get(step.from) == chain and not nearer.has(step.to)
+        prove chain.steps.size <= distance
         reached[step.to] = chain.followed_by(step)
       }
     }
+
+    prove every step in steps { reached.has(step.to) }
+    proof reaches_one_further(links, nearer, reached, start, distance)
+    spec distance += 1
   }
 }
 
 // The steps by accepted links from a paper that has been reached to one that hasn't.
 fn steps_out_of(links: [Link], reached: Map<Text, Chain>) -> List<Step> {
-  claim every step in result { step.is_accepted(links) }
+  claim every step in result { step.is_accepted(links) and reached.has(step.from) }
+  claim every link in links {
+    Comparison { left, right, .. } = link.comparison
+    if link.status is :accepted and reached.has(left) != reached.has(right) {
+      any step in result {
+        step.to == if reached.has(left) { right } else { left }
+      }
+    }
+  }
+
   claim if result.is_empty() { is_closed(links, reached) }
 
   var steps = List<Step>()
@@ -117,7 +151,10 @@ fn Chain.followed_by(self, step: Step) -> Chain {
 
 // Returns a shortest chain between two papers, or none if accepted links don't connect them.
 pub fn between(links: [Link], start: Str, end: Str) -> Chain? {
-  claim if result is some(chain) { chain.joins(links, start, end) }
+  claim if result is some(chain) {
+    chain.joins(links, start, end) and chain.is_shortest(links, start, end)
+  }
+
   claim if result is none { are_apart(links, start, end) }
 
   reached = all_from(links, start)
@@ -131,6 +168,8 @@ pub spec fn are_apart(links: [Link], a: Str, b: Str) -> Bool {
     not leads(links, steps, a, b) and not leads(links, steps, b, a)
   }
 }
+
+// ## Lemmas
 
 pub proof fn closed_sets_are_apart(links: [Link], reached: Map<Text, Chain>, a: Str, b: Str) {
   require is_closed(links, reached)
@@ -149,5 +188,48 @@ proof fn stays_inside(links: [Link], reached: Map<Text, Chain>, steps: [Step], a
 
   if steps.last() is some(last) {
     stays_inside(links, reached, steps[..steps.size - 1], a, last.from)
+  }
+}
+
+// Every paper that's at most `distance` links from `start` has been reached.
+spec fn has_all_within(
+  links: [Link],
+  reached: Map<Text, Chain>,
+  start: Str,
+  distance: Int,
+) -> Bool {
+  every end: Text {
+    every steps: List<Step> {
+      if leads(links, steps, start, end) and steps.size <= distance { reached.has(end) }
+    }
+  }
+}
+
+proof fn reaches_one_further(
+  links: [Link],
+  nearer: Map<Text, Chain>,
+  reached: Map<Text, Chain>,
+  start: Str,
+  distance: Int,
+) {
+  require has_all_within(links, nearer, start, distance) and reached.has(start)
+  require every link in links {
+    Comparison { left, right, .. } = link.comparison
+    if link.status is :accepted and (nearer.has(left) or nearer.has(right)) {
+      reached.has(left) and reached.has(right)
+    }
+  }
+
+  claim has_all_within(links, reached, start, distance + 1)
+
+  prove every end: Text {
+    every steps: List<Step> {
+      if leads(links, steps, start, end) and steps.size <= distance + 1 { reached.has(end) }
+    }
+  } by {
+    if steps.last() is some(last) {
+      prove leads(links, steps[..steps.size - 1], start, last.from)
+      prove nearer.has(last.from)
+    }
   }
 }

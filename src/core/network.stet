@@ -34,7 +34,7 @@ pub fn Network.new() -> Network {
 // Returns a chain for which the quantity in `from` equals its factor times the quantity in `to`.
 pub fn Network.convert(self, from: Str, to: Str) -> Chain? {
   claim if result is some(chain) {
-    chain.joins(@links, from, to)
+    chain.joins(@links, from, to) and chain.is_shortest(@links, from, to)
   } else {
     are_apart(@links, from, to)
   }
