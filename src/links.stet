@@ -3,9 +3,11 @@ import calls
 import server/backend { Tx, User }
 import /share/factor
 import ./account
-import ./core/chains { Comparison }
+import ./core/chains { Comparison, Status }
+import ./core/network { is_contradicted }
 import ./entry { Clash, Derivation, Entry, Heading, Link, Term }
-import ./state { State }
+import ./roles { Role }
+import ./state { Evidence, State }
 import ./words { Note }
 
 pub type TypedFactor = Text
@@ -18,6 +20,22 @@ pub data NewLink { quantity: Text, left: Text, factor: TypedFactor, right: Text,
 // Returns the link's number. Changes take effect one at a time, so each link is tested against all
 // that came before it, even by an instant.
 export mutation record(user: User, edit db: State, edit tx: Tx, link: NewLink) -> Int {
+  spec before = (old db).saved_links(link.quantity)
+  claim succeeds == (user.role >= Role.researcher.rank() and link.is_valid_in(old db))
+  claim if succeeds {
+    after = db.saved_links(link.quantity)
+    after.size == before.size + 1
+      and result == after.size
+      and before.is_prefix_of(after)
+      and link.is_saved_as(after[before.size], before)
+      and db.has_other_links_of(old db, link.quantity)
+  }
+
+  claim if succeeds {
+    db.saved_evidence(link.quantity, result - 1)
+      == Evidence { note: link.note, recorded_by: user.id, recorded_at: tx.now }
+  }
+
   member = state.member(user)
   NewLink { quantity, left, right, note, .. } = link
   if left == right { fail calls.invalid("Choose two different papers.") }
@@ -25,6 +43,23 @@ export mutation record(user: User, edit db: State, edit tx: Tx, link: NewLink) -
   entry.number_of(
     db.record_link(member, quantity, Comparison { left, right, factor: exact }, note, tx.now)
   )
+}
+
+spec fn NewLink.is_valid_in(self, db: State) -> Bool {
+  @left != @right
+    and db.saved_quantity(@quantity) is not none
+    and db.saved_paper(@left) is not none
+    and db.saved_paper(@right) is not none
+}
+
+// `saved` says what was sent, and is held exactly if the `earlier` links contradict it.
+spec fn NewLink.is_saved_as(self, saved: chains.Link, earlier: [chains.Link]) -> Bool {
+  Comparison { left, right, factor: exact } = saved.comparison
+  left == @left
+    and right == @right
+    and factor.parse(@factor) == exact
+    and saved.status
+      == if is_contradicted(earlier, saved.comparison) { Status.held } else { Status.accepted }
 }
 
 pub data Retirement { leader: Text, reason: Text, retired_at: Moment }

@@ -4,6 +4,7 @@
 part access
 part changes
 part rules
+part saved_rows
 
 import calls
 import unicode

@@ -1,0 +1,19 @@
+// What the private tables hold, for claims in other modules. None of this is compiled, so it shows
+// nothing to anyone. It reads the rows themselves, and so shares no slip with access.stet.
+part of state
+
+pub spec fn State.saved_paper(self, id: Str) -> Paper? { @papers.row(id) }
+pub spec fn State.saved_quantity(self, id: Str) -> Quantity? { @quantities.row(id) }
+
+pub spec fn State.saved_links(self, quantity_id: Str) -> [Link] {
+  if @networks.row(quantity_id) is some(network) { network.links } else { [] }
+}
+
+pub spec fn State.saved_evidence(self, quantity_id: Str, index: Size) -> Evidence? {
+  @evidence.row((quantity_id, index))
+}
+
+// No other quantity's links differ from those in `before`.
+pub spec fn State.has_other_links_of(self, before: State, quantity_id: Str) -> Bool {
+  every id: Text { id == quantity_id or @saved_links(id) == before.saved_links(id) }
+}
