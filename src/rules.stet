@@ -73,6 +73,7 @@ pub State is saved_state.Stored {
 
     kept_needed = checks.keeps_rule("whatever a link mentions stays", are_needed_kept)
     proved require kept_needed
+    proved require if before.is_valid() and checks.have_passed() { after.is_valid() }
   }
 }
 

@@ -15,5 +15,21 @@ pub spec fn State.saved_evidence(self, quantity_id: Str, index: Size) -> Evidenc
 
 // No other quantity's links differ from those in `before`.
 pub spec fn State.has_other_links_of(self, before: State, quantity_id: Str) -> Bool {
-  every id: Text { id == quantity_id or @saved_links(id) == before.saved_links(id) }
+  every id: Text {
+    id == quantity_id or @saved_links(id) == before.saved_links(id)
+  }
 }
+
+// Every link has its quantity, its two papers and a note. rules.stet proves that this always holds.
+pub spec fn State.is_valid(self) -> Bool {
+  every id: Text {
+    every index, link in @saved_links(id) {
+      @saved_quantity(id) is not none
+        and @saved_paper(link.comparison.left) is not none
+        and @saved_paper(link.comparison.right) is not none
+        and @saved_evidence(id, index) is not none
+    }
+  }
+}
+
+pub proof fn new_state_is_valid() { claim State {}.is_valid() }
