@@ -56,6 +56,8 @@ pub fn State.is_paper_linked(self, _member: Member, id: Str) -> Bool {
 
 // In order of name.
 pub fn State.quantity_ids(self, _member: Member) -> List<Text> {
+  claim every id: Text { result.has(id) == (@saved_quantity(id) is not none) }
+
   @quantities.all_by(it => it.name).keys()
 }
 

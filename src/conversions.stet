@@ -1,6 +1,7 @@
 // Converting between two papers.
 import server/backend { User }
 import ./entry { Derivation, Entry, Heading }
+import ./roles { Role }
 import ./state { State }
 
 // `derivation` gives the quantity in the first paper in terms of the second's. `disputed_by` has
@@ -12,6 +13,18 @@ pub data Dictionary { conversions: List<Conversion> = [], unconnected: List<Head
 
 // Returns none until two different papers have been chosen.
 export query between(user: User, db: State, from: Text, to: Text) -> Dictionary? {
+  claim if db.is_valid() { succeeds == (user.role >= Role.researcher.rank()) }
+  claim if succeeds {
+    (result is not none)
+      == (from != to and db.saved_paper(from) is not none and db.saved_paper(to) is not none)
+  }
+
+  claim if succeeds and result is some(dictionary) {
+    dictionary.is_right(db, from, to) and every id: Text {
+      if db.saved_quantity(id) is not none { dictionary.lists(id) }
+    }
+  }
+
   member = state.member(user)
   if from == to or not db.has_paper(member, from) or not db.has_paper(member, to) { return none }
 
@@ -25,6 +38,21 @@ export query between(user: User, db: State, from: Text, to: Text) -> Dictionary?
   }
 
   dictionary
+}
+
+spec fn Dictionary.is_right(self, db: State, from: Str, to: Str) -> Bool {
+  (every it in @conversions {
+    it.quantity.stands_for(db, it.quantity.id)
+      and entry.is_conversion(it.derivation, db, it.quantity.id, from, to)
+  })
+    and every it in @unconnected {
+      it.stands_for(db, it.id) and entry.is_conversion(none, db, it.id, from, to)
+    }
+}
+
+spec fn Dictionary.lists(self, quantity_id: Str) -> Bool {
+  @conversions.any(it => it.quantity.id == quantity_id)
+    or @unconnected.any(it => it.id == quantity_id)
 }
 
 fn conversion(found: Entry, derivation: Derivation) -> Conversion {

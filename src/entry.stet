@@ -1,10 +1,13 @@
 // One quantity's entry in the reference, and the forms in which the page is sent its parts.
+part entry_meaning
+
 import calls
 import fields
 import /share/factor { Factor }
 import ./account
-import ./core/chains { Chain, Status }
+import ./core/chains { Chain, Status, are_apart }
 import ./core/network { Network }
+import ./core/scales
 import ./state { Definition, Member, Notation, State }
 
 // The quantity as one paper writes it.
@@ -43,15 +46,20 @@ pub fn Clash.involves(self, number: Int) -> Bool {
 }
 
 pub type Entry {
-  db: read State,
+  pub readonly db: read State,
   member: read Member,
   pub readonly id: Text,
   pub readonly definition: Definition,
   pub readonly network: Network,
 }
+  claim @db.saved_quantity(@id)?.definition == @definition
+    and @network.links == @db.saved_links(@id)
 
 // Fails if there's no such quantity.
 pub fn Entry.new(db: State, member: Member, id: Str) -> Entry {
+  claim succeeds == (db.saved_quantity(id) is not none)
+  claim if succeeds { result.id == id and identical(result.db, db) }
+
   Entry {
     db,
     member,
@@ -75,6 +83,9 @@ pub fn Entry.heading(self) -> Heading { Heading { id: @id, name: @definition.nam
 pub fn Entry.notation(self, paper_id: Str) -> Notation { @db.notation(@member, @id, paper_id) }
 
 pub fn Entry.term(self, paper_id: Str) -> Term {
+  claim succeeds == (@db.saved_paper(paper_id) is not none)
+  claim if succeeds { result.stands_for(@db, @id, paper_id) }
+
   symbol = @notation(paper_id).symbol else @definition.symbol
   Term { paper_id, paper: @db.paper(@member, paper_id).citation.name, symbol }
 }
@@ -84,6 +95,9 @@ pub fn Entry.equation(self, left: Str, factor: Factor, right: Str) -> Equation {
 }
 
 pub fn Entry.link(self, index: Size) -> Link {
+  claim if @db.is_valid() { succeeds }
+  claim if succeeds { result.is_saved_at(@db, @id, index) }
+
   chains.Link { comparison, status } = @network.links[index]
   evidence = @db.evidence_for(@member, @id, index)
   Link {
@@ -104,7 +118,17 @@ pub fn Entry.links(self) -> List<Link> {
 
 // Returns none if accepted links don't connect the two papers.
 pub fn Entry.derive(self, from: Str, to: Str) -> Derivation? {
-  @derivation(from, try @network.convert(from, to), to)
+  claim if @db.is_valid()
+      and @db.saved_paper(from) is not none
+      and @db.saved_paper(to) is not none {
+    succeeds
+  }
+
+  claim if succeeds { is_conversion(result, @db, @id, from, to) }
+
+  chain = try @network.convert(from, to)
+  proof scales.chain_is_implied(@network.links, chain, from, to)
+  @derivation(from, chain, to)
 }
 
 pub fn Entry.clashes(self) -> List<Clash> {
@@ -121,6 +145,16 @@ pub fn Entry.clashes(self) -> List<Clash> {
 }
 
 fn Entry.derivation(self, from: Str, chain: Chain, to: Str) -> Derivation {
+  proved require chain.joins(@network.links, from, to)
+  claim if @db.is_valid()
+      and @db.saved_paper(from) is not none
+      and @db.saved_paper(to) is not none {
+    succeeds
+  }
+
+  claim if succeeds { result.shows(@db, @id, from, chain, to) }
+
+  proof chains.steps_are_accepted(@network.links, chain.steps, from, to)
   steps = chain.steps.map(step => Step {
     link: @link(step.index),
     equation: @equation(step.from, step.factor, step.to),

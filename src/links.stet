@@ -99,6 +99,12 @@ fn shown_retirement(db: State, saved: state.Retirement) -> Retirement {
 pub data Outlook { left: Term, right: Term, known: Derivation? }
 
 export query outlook(user: User, db: State, quantity: Text, left: Text, right: Text) -> Outlook {
+  claim if succeeds {
+    result.left.stands_for(db, quantity, left)
+      and result.right.stands_for(db, quantity, right)
+      and entry.is_conversion(result.known, db, quantity, left, right)
+  }
+
   member = state.member(user)
   found = Entry(db, member, quantity)
   Outlook { left: found.term(left), right: found.term(right), known: found.derive(left, right) }

@@ -5,6 +5,10 @@ part of state
 pub spec fn State.saved_paper(self, id: Str) -> Paper? { @papers.row(id) }
 pub spec fn State.saved_quantity(self, id: Str) -> Quantity? { @quantities.row(id) }
 
+pub spec fn State.saved_notation(self, quantity_id: Str, paper_id: Str) -> Notation? {
+  @notations.row((quantity_id, paper_id))
+}
+
 pub spec fn State.saved_links(self, quantity_id: Str) -> [Link] {
   if @networks.row(quantity_id) is some(network) { network.links } else { [] }
 }

@@ -233,3 +233,12 @@ proof fn reaches_one_further(
     }
   }
 }
+
+pub proof fn steps_are_accepted(links: [Link], steps: [Step], a: Str, b: Str) {
+  require leads(links, steps, a, b)
+  claim every step in steps { step.is_accepted(links) }
+
+  if steps.last() is some(last) {
+    steps_are_accepted(links, steps[..steps.size - 1], a, last.from)
+  }
+}

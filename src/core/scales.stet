@@ -36,6 +36,13 @@ pub spec fn can_accept(links: [Link], comparison: Comparison) -> Bool {
   any scales: Scales { scales.fit(links) and scales.satisfy(comparison) }
 }
 
+// `left` equals `factor` times `right` whenever the accepted links are all true.
+pub spec fn imply(links: [Link], left: Str, factor: Ratio, right: Str) -> Bool {
+  every scales: Scales {
+    if scales.fit(links) { scales.relate(left, factor, right) }
+  }
+}
+
 // ## A chain's factor depends only on its ends
 
 proof fn step_follows_scales(scales: Scales, step: Step, comparison: Comparison) {
@@ -99,6 +106,17 @@ pub proof fn chain_factor_follows_scales(
 
   chain_follows_scales(scales, links, chain.steps, a, b)
   factor_is_unique(scales, a, b, product(chain.steps), chain.factor.value())
+}
+
+pub proof fn chain_is_implied(links: [Link], chain: Chain, a: Str, b: Str) {
+  require chain.joins(links, a, b)
+  claim imply(links, a, chain.factor.value(), b)
+
+  prove every scales: Scales {
+    if scales.fit(links) { scales.relate(a, chain.factor.value(), b) }
+  } by {
+    chain_factor_follows_scales(scales, links, chain, a, b)
+  }
 }
 
 // ## When a comparison can be accepted
