@@ -37,6 +37,16 @@ pub fn Factor.inverse(self) -> Factor {
   }
 }
 
+pub fn Factor.divided_by(self, other: Factor) -> Factor {
+  claim result.value().times(other.value()).equals(@value())
+  claim result.value().equals(ratio.one()) == @value().equals(other.value())
+
+  inverse = other.inverse()
+  quotient = @times(inverse)
+  proof ratio.division_undoes(quotient.value(), @value(), inverse.value(), other.value())
+  quotient
+}
+
 pub fn Factor.equals(self, other: Factor) -> Bool {
   claim result == @value().equals(other.value())
 

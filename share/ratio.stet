@@ -40,3 +40,19 @@ pub proof fn scale_both_sides(left: Ratio, factor: Ratio, right: Ratio, change: 
   require left.equals(factor.times(right))
   claim left.times(change).equals(factor.times(right.times(change)))
 }
+
+pub proof fn division_undoes(quotient: Ratio, a: Ratio, inverse: Ratio, b: Ratio) {
+  require a.is_proper() and b.is_proper() and inverse.is_proper() and quotient.is_proper()
+  require inverse.equals(b.inverse()) and quotient.equals(a.times(inverse))
+  claim quotient.times(b).equals(a) and quotient.equals(one()) == a.equals(b)
+
+  equals_multiply(a, a, inverse, b.inverse())
+  equality_is_transitive(quotient, a.times(inverse), a.times(b.inverse()))
+  prove quotient.times(b).equals(a)
+  if a.equals(b) {
+    equality_is_transitive(quotient.times(b), a, b)
+    cancel(quotient, one(), b)
+  }
+
+  if quotient.equals(one()) { equality_is_transitive(a, quotient.times(b), b) }
+}

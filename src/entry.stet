@@ -4,9 +4,10 @@ part entry_meaning
 import calls
 import fields
 import /share/factor { Factor }
+import /share/ratio
 import ./account
 import ./core/chains { Chain, Status, are_apart }
-import ./core/network { Network }
+import ./core/network { Network, disagrees }
 import ./core/scales
 import ./state { Definition, Member, Notation, State }
 
@@ -132,16 +133,32 @@ pub fn Entry.derive(self, from: Str, to: Str) -> Derivation? {
 }
 
 pub fn Entry.clashes(self) -> List<Clash> {
-  @network.with_status(:held).map(index => {
-    chain = @network.objection_to(index) else panic("it's proved that a held link has one")
-    chains.Comparison { left, right, factor } = @network.links[index].comparison
-    Clash {
-      quantity: @heading(),
-      held: @link(index),
-      chain: @derivation(left, chain, right),
-      round_trip: chain.factor.times(factor.inverse()),
-    }
-  })
+  claim if @db.is_valid() { succeeds }
+  claim if succeeds {
+    every clash in result { clash.quantity.id == @id and clash.is_right(@db) }
+  }
+
+  claim if succeeds { has_all_clashes(result, @db, @id) }
+
+  @network.with_status(:held).map(index => @clash(index))
+}
+
+fn Entry.clash(self, index: Size) -> Clash {
+  proved require index < @network.links.size and @network.links[index].status is :held
+  claim if @db.is_valid() { succeeds }
+  claim if succeeds {
+    result.quantity.id == @id and result.held.number == index + 1 and result.is_right(@db)
+  }
+
+  chain = @network.objection_to(index) else panic("it's proved that a held link has one")
+  chains.Comparison { left, right, factor } = @network.links[index].comparison
+  proof scales.chain_is_implied(@network.links, chain, left, right)
+  Clash {
+    quantity: @heading(),
+    held: @link(index),
+    chain: @derivation(left, chain, right),
+    round_trip: chain.factor.divided_by(factor),
+  }
 }
 
 fn Entry.derivation(self, from: Str, chain: Chain, to: Str) -> Derivation {

@@ -84,3 +84,32 @@ pub spec fn is_conversion(
   derivation = found else return are_apart(links, from, to)
   derivation.converts(db, quantity_id, from, to) and derivation.equation.follows_from(links)
 }
+
+// This has a held link, and the whole of a chain of accepted links that contradicts it.
+pub spec fn Clash.is_right(self, db: State) -> Bool {
+  (id, index) = (@quantity.id, @held.number - 1)
+  links = db.saved_links(id)
+  if not @held.is_saved_at(db, id, index) { return false }
+  held = links[index].comparison
+  @quantity.stands_for(db, id)
+    and @held.status is :held
+    and @chain.equation.follows_from(links)
+    and (any chain: Chain {
+      disagrees(links, chain, held) and @chain.shows(db, id, held.left, chain, held.right)
+    })
+    and @round_trip.value().times(held.factor.value()).equals(@chain.equation.factor.value())
+    and not @round_trip.value().equals(ratio.one())
+}
+
+// The list has a clash for the link at `index`.
+pub spec fn has_clash(clashes: [Clash], quantity_id: Str, index: Int) -> Bool {
+  any clash in clashes {
+    clash.quantity.id == quantity_id and clash.held.number == index + 1
+  }
+}
+
+pub spec fn has_all_clashes(clashes: [Clash], db: State, quantity_id: Str) -> Bool {
+  every index, link in db.saved_links(quantity_id) {
+    if link.status is :held { has_clash(clashes, quantity_id, index) }
+  }
+}

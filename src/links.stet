@@ -75,6 +75,18 @@ pub data LinkPage {
 }
 
 export query get(user: User, db: State, quantity: Text, number: Int) -> LinkPage {
+  claim if succeeds {
+    result.quantity.stands_for(db, quantity) and result.link.is_saved_at(db, quantity, number - 1)
+  }
+
+  claim if succeeds {
+    every clash in result.clashes { clash.quantity.id == quantity and clash.is_right(db) }
+  }
+
+  claim if succeeds and result.link.status is :held {
+    entry.has_clash(result.clashes, quantity, number - 1)
+  }
+
   member = state.member(user)
   found = Entry(db, member, quantity)
   index = found.index_of(number)
