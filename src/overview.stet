@@ -10,6 +10,13 @@ pub data Overview { recent: List<RecentLink>, may_load_sample: Bool }
 const recent_count = 6
 
 export query get(user: User, db: State) -> Overview {
+  claim if succeeds {
+    every it in result.recent {
+      it.quantity.stands_for(db, it.quantity.id)
+        and it.link.is_saved_at(db, it.quantity.id, it.link.number - 1)
+    }
+  }
+
   member = state.member(user)
   recent = db.newest_links(member, recent_count).map(((quantity, index)) => {
     found = Entry(db, member, quantity)

@@ -2,8 +2,10 @@
 import calls { Edit, Seen }
 import server/backend { Tx, User }
 import /share/factor { Factor }
-import ./core/chains
+import ./core/chains { Chain, is_mentioned }
+import ./core/scales
 import ./entry { Entry, Link, Term }
+import ./roles { Role }
 import ./state { State }
 
 pub type Definition = state.Definition
@@ -43,6 +45,25 @@ pub data QuantityPage {
 
 // The reference is the paper `relative_to`, or else the first that was linked.
 export query get(user: User, db: State, id: Text, relative_to: Text) -> QuantityPage {
+  spec links = db.saved_links(id)
+  claim if db.is_valid() {
+    succeeds == (user.role >= Role.researcher.rank() and db.saved_quantity(id) is not none)
+  }
+
+  claim if succeeds {
+    result.links.size == links.size
+      and every index, link in result.links { link.is_saved_at(db, id, index) }
+  }
+
+  claim if succeeds {
+    match result.reference {
+      none => links.is_empty() and result.conventions.is_empty()
+      some(term) => term.stands_for(db, id, term.paper_id)
+        and (term.paper_id == relative_to) == is_mentioned(links, relative_to)
+        and are_conventions(result.conventions, db, id, term.paper_id)
+    }
+  }
+
   member = state.member(user)
   found = Entry(db, member, id)
   papers = found.network.papers()
@@ -64,15 +85,53 @@ export query get(user: User, db: State, id: Text, relative_to: Text) -> Quantity
 }
 
 fn conventions(found: Entry, reference: Str) -> List<Convention> {
+  claim if found.db.is_valid() { succeeds }
+  claim if succeeds { are_conventions(result, found.db, found.id, reference) }
+
   reached = chains.all_from(found.network.links, reference)
   var all = List<Convention>()
   for paper in found.network.papers() {
     relation = reached.get(paper)
       .map(it => Relation { factor: it.factor.inverse(), distance: it.steps.size })
-    all.push(Convention { term: found.term(paper), relation })
+    proof if reached.get(paper) is some(chain) and relation is some(backward) {
+      scales.backward_is_implied(
+        found.network.links,
+        chain,
+        reference,
+        paper,
+        backward.factor.value(),
+      )
+    } else {
+      chains.closed_sets_are_apart(found.network.links, reached, reference, paper)
+    }
+
+    row = Convention { term: found.term(paper), relation }
+    prove row.relates_to(found.network.links, reference)
+    all.push(row)
   }
 
   all
+}
+
+// There's a row for each paper that a link mentions, and each is right.
+spec fn are_conventions(rows: [Convention], db: State, id: Str, reference: Str) -> Bool {
+  links = db.saved_links(id)
+  (every row in rows {
+    row.term.stands_for(db, id, row.term.paper_id) and row.relates_to(links, reference)
+  })
+    and every paper: Text {
+      is_mentioned(links, paper) == rows.any(row => row.term.paper_id == paper)
+    }
+}
+
+spec fn Convention.relates_to(self, links: [chains.Link], reference: Str) -> Bool {
+  paper = @term.paper_id
+  relation = @relation else return chains.are_apart(links, reference, paper)
+  scales.imply(links, paper, relation.factor.value(), reference) and any chain: Chain {
+    chain.joins(links, reference, paper)
+      and chain.is_shortest(links, reference, paper)
+      and relation.distance == chain.steps.size
+  }
 }
 
 export mutation add(user: User, edit db: State, edit tx: Tx, definition: Definition) -> Text {

@@ -11,6 +11,12 @@ pub type Status = accepted | held | retired
 
 pub data Link { comparison: Comparison, status: Status }
 
+pub spec fn is_mentioned(links: [Link], paper: Str) -> Bool {
+  any link in links {
+    link.comparison.left == paper or link.comparison.right == paper
+  }
+}
+
 // The link at `index`, read in either direction: `from` equals `factor` times `to`.
 pub data Step { index: Size, from: Text, to: Text, factor: Factor }
 

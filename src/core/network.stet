@@ -64,6 +64,8 @@ pub fn Network.released_since(self, earlier: Network) -> List<Size> {
 
 // The papers that any link mentions, in the order that they first appear.
 pub fn Network.papers(self) -> Set<Text> {
+  claim every paper: Text { result.has(paper) == chains.is_mentioned(@links, paper) }
+
   var papers = Set<Text>()
   for link in @links {
     papers.add(link.comparison.left)

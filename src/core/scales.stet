@@ -119,6 +119,18 @@ pub proof fn chain_is_implied(links: [Link], chain: Chain, a: Str, b: Str) {
   }
 }
 
+pub proof fn backward_is_implied(links: [Link], chain: Chain, a: Str, b: Str, inverse: Ratio) {
+  require chain.joins(links, a, b) and inverse.equals(chain.factor.value().inverse())
+  claim imply(links, b, inverse, a)
+
+  prove every scales: Scales {
+    if scales.fit(links) { scales.relate(b, inverse, a) }
+  } by {
+    chain_factor_follows_scales(scales, links, chain, a, b)
+    factor_is_unique(scales, b, a, chain.factor.value().inverse(), inverse)
+  }
+}
+
 // ## When a comparison can be accepted
 
 // If one chain agrees with a comparison, it can be accepted.
