@@ -83,7 +83,7 @@ fn any_link_mentions(networks: store.Table<Text, Network>, paper_id: Str) -> Boo
   networks.all().values().any(it => it.links.any(link => link.comparison.mentions(paper_id)))
 }
 
-fn links_only_grow(before: [Link], after: [Link]) -> Bool {
+pub fn links_only_grow(before: [Link], after: [Link]) -> Bool {
   before.size <= after.size and every i, link in before { after[i].comparison == link.comparison }
 }
 

@@ -17,6 +17,10 @@ pub spec fn State.saved_evidence(self, quantity_id: Str, index: Size) -> Evidenc
   @evidence.row((quantity_id, index))
 }
 
+pub spec fn State.saved_retirement(self, quantity_id: Str, index: Size) -> Retirement? {
+  @retirements.row((quantity_id, index))
+}
+
 // No other quantity's links differ from those in `before`.
 pub spec fn State.has_other_links_of(self, before: State, quantity_id: Str) -> Bool {
   every id: Text {

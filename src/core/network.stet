@@ -59,7 +59,15 @@ pub fn Network.with_status(self, status: Status) -> List<Size> {
 
 // The indexes of the links that were held in `earlier`, and are accepted now.
 pub fn Network.released_since(self, earlier: Network) -> List<Size> {
+  claim every index: Size {
+    result.has(index) == is_released(earlier.links, @links, index)
+  }
+
   earlier.with_status(:held).filter(index => @links.get(index)?.status == :accepted)
+}
+
+pub spec fn is_released(before: [Link], after: [Link], index: Int) -> Bool {
+  before.get(index)?.status == :held and after.get(index)?.status == :accepted
 }
 
 // The papers that any link mentions, in the order that they first appear.
