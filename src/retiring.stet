@@ -1,7 +1,10 @@
 // A leader's decision to retire a link, and what it would do.
+part retiring_meaning
+
 import calls { Seen }
 import server/backend { Tx, User }
-import ./core/chains { Link, Status }
+import /share/ratio
+import ./core/chains { Chain, Link, Status }
 import ./core/network { Network, is_released, is_retirement }
 import ./entry { Entry, number_of }
 import ./roles { Role }
@@ -86,67 +89,42 @@ fn choice_in(found: Entry, number: Int) -> Choice {
 
 // Counts the pairs that convert by another factor afterward, and those that no longer convert.
 fn affected_pairs(before: Network, after: Network) -> (Int, Int) {
+  claim are_pair_counts(before.links, after.links, result.0, result.1)
+
+  papers = before.papers().into_list()
   var changed = 0, lost = 0
-  for from in before.papers() {
-    now = chains.all_from(after.links, from)
-    for to, was in chains.all_from(before.links, from) {
-      if to <= from { continue }
-      match now.get(to) {
-        none => lost += 1
-        some(chain) => if not chain.factor.equals(was.factor) { changed += 1 }
-      }
+  for done, from in papers {
+    invariant changed == papers[..done].sum(a => changed_from(before.links, after.links, a, papers))
+    invariant lost == papers[..done].sum(a => lost_from(before.links, after.links, a, papers))
+
+    row = affected_from(before, after, from, papers)
+    changed += row.0
+    lost += row.1
+  }
+
+  prove lists_papers(papers, before.links)
+  (changed, lost)
+}
+
+// The same, for the pairs of `from` and a paper whose id comes after its own.
+fn affected_from(before: Network, after: Network, from: Str, papers: [Text]) -> (Int, Int) {
+  claim result.0 == changed_from(before.links, after.links, from, papers)
+  claim result.1 == lost_from(before.links, after.links, from, papers)
+
+  (earlier, later) = (chains.all_from(before.links, from), chains.all_from(after.links, from))
+  var changed = 0, lost = 0
+  for done, to in papers {
+    invariant changed == changed_from(before.links, after.links, from, papers[..done])
+    invariant lost == lost_from(before.links, after.links, from, papers[..done])
+
+    if to <= from { continue }
+    proof two_chains_decide(before, after, earlier, later, from, to)
+    was = earlier.get(to) else continue
+    match later.get(to) {
+      none => lost += 1
+      some(chain) => if not chain.factor.equals(was.factor) { changed += 1 }
     }
   }
 
   (changed, lost)
-}
-
-// ## What's proved
-
-spec fn may_retire(user: User, db: State, quantity_id: Str, number: Int) -> Bool {
-  links = db.saved_links(quantity_id)
-  user.role >= Role.leader.rank()
-    and db.saved_quantity(quantity_id) is not none
-    and 1 <= number <= links.size
-    and links[number - 1].status is not :retired
-}
-
-spec fn Choice.is_current(self, db: State) -> Bool {
-  @statuses == db.saved_links(@quantity).map(link => link.status)
-}
-
-pub spec fn Consequences.describe(self, before: [Link], after: [Link]) -> Bool {
-  every number: Int {
-    @released.has(number) == is_released(before, after, number - 1)
-      and @still_held.has(number)
-        == (1 <= number <= after.size and after[number - 1].status is :held)
-  }
-}
-
-// What a leader was told is what their retirement does, whatever has happened since they looked.
-// rules.stet proves that every change meets the requirement.
-pub fn retirement_does_as_told(
-  leader: User,
-  as_shown: State,
-  edit db: State,
-  edit tx: Tx,
-  quantity: Text,
-  number: Int,
-  reason: Note,
-) -> ProofOnly<Bool> {
-  proved require state.links_only_grow(as_shown.saved_links(quantity), db.saved_links(quantity))
-  claim if succeeds { result }
-
-  told = consequences(leader, as_shown, quantity, number)
-  spec before = db.saved_links(quantity)
-  retire(leader, edit db, edit tx, Seen.of(told.choice), reason)
-  spec after = db.saved_links(quantity)
-  prove before == as_shown.saved_links(quantity)
-  prove every foretold: List<Link> {
-    if is_retirement(before, foretold, number - 1) { foretold == after }
-  } by {
-    network.retirement_has_one_outcome(before, foretold, after, number - 1)
-  }
-
-  proof_only(told.describe(before, after))
 }

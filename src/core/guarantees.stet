@@ -78,6 +78,14 @@ pub spec fn say_the_same(some_links: [Link], others: [Link]) -> Bool {
 
 // ## Lemmas
 
+pub proof fn chains_agree(network: Network, one: Chain, other: Chain, a: Str, b: Str) {
+  require one.joins(network.links, a, b) and other.joins(network.links, a, b)
+  claim one.factor.value().equals(other.factor.value())
+
+  the_way_makes_no_difference(network, one, other.steps, a, b)
+  ratio.equality_is_transitive(one.factor.value(), product(other.steps), other.factor.value())
+}
+
 proof fn consistent_links_pass(links: [Link], index: Int) {
   require 0 <= index < links.size
   claim if are_consistent(links) and links[index].status is :accepted {
