@@ -1,5 +1,4 @@
 import calls { ExportCall }
-import tasks
 import test_tabs { BrowserTab, css }
 import server/scenarios { TestClient, anonymous, kill, start, wait }
 import ./account { joined }
@@ -65,29 +64,6 @@ test "links of different quantities have nothing to do with each other" with sce
     group.record(["A = 2 B", "B = 2 C"])
     other.record(["A = 3 B"])
     expect other.statuses() == "accepted" and other.factor("A", "C") == "unknown"
-  })
-}
-
-test "of two clashing links that are sent at once, exactly one is accepted" with scenarios {
-  play(() => {
-    simulate(only: [], () => {
-      (group, senders) = (Group(), [researcher("bo"), researcher("cy")])
-      sent = ["A = 2 B", "B = 2 A"]
-      numbers = tasks.map_index(2, i => senders[i].send(group.recording(sent[i])))
-      expect numbers.sorted() == [1, 2] and group.statuses() == "accepted held"
-      expect group.factor("A", "B") == if numbers[0] == 1 { "2" } else { "1/2" }
-    })
-  })
-}
-
-test "of three links that only clash together, the last to arrive is held" with scenarios {
-  play(() => {
-    simulate(only: [], () => {
-      (group, senders) = (Group(), ["bo", "cy", "di"].map(name => researcher(name)))
-      sent = ["A = -1 B", "B = -1 C", "C = -1 A"]
-      _ = tasks.map_index(3, i => senders[i].send(group.recording(sent[i])))
-      expect group.statuses() == "accepted accepted held"
-    })
   })
 }
 

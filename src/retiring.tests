@@ -1,10 +1,9 @@
 import calls { ExportCall }
-import tasks
 import test_tabs { css }
 import server/scenarios { TestClient, kill, start, wait }
 import ./clashes { group_with_clash }
 import ./main { play }
-import ./people { invited, leader }
+import ./people { leader }
 
 // The call that retires a link, as a leader sees its quantity now.
 pub fn retirement(quantity: Str, number: Int) -> ExportCall<()> {
@@ -76,18 +75,6 @@ test "a leader is stopped once if a link arrives while they decide" with scenari
     expect tab.has_text(css(".consequences"), "Link 6 will still be held.")
     tab.click("Retire for good")
     expect group.statuses() == "accepted accepted accepted retired accepted held"
-  })
-}
-
-test "two leaders who settle a clash in different ways at once retire one link" with scenarios {
-  play(() => {
-    simulate(only: [], () => {
-      (group, leaders) = (group_with_clash(), [leader(), invited("bo", :leader).0])
-      chosen = [retirement(group.quantity, 2), retirement(group.quantity, 4)]
-      replies = tasks.map_index(2, i => leaders[i].post_call(chosen[i]))
-      expect replies.count(reply => reply.status() < 300) == 1
-      expect group.statuses().words().list().count(it => it == "retired") == 1
-    })
   })
 }
 

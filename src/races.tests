@@ -1,0 +1,148 @@
+// Calls that arrive at the same moment. One simulation of the whole server only gets through about
+// ten orders, so each race is simulated once for each seed, which sets how its calls are staggered.
+import calls { Seen }
+import random
+import sim { Seed }
+import tasks
+import server/scenarios { Reply, wait }
+import ./clashes { group_with_clash }
+import ./links { Group }
+import ./main { play }
+import ./papers { Paper, citation_of }
+import ./people { invited, leader, researcher }
+import ./retiring { retirement }
+import ./quantities
+import ./overview
+
+// Makes `count` calls together, each starting within 2 ms.
+fn race<T: Owned, E>(seed: Seed, count: Size, call: concurrent fn(Int) -> T fails E) -> List<T>
+    fails E {
+  var rng = random.new(seed)
+  delays = List.filled_by(count, _ => 1ms * rng.below(3))
+  simulate(only: [], () => tasks.map_index(count, i => {
+    wait(delays[i])
+    call(i)
+  }))
+}
+
+fn is_stale(reply: Reply) -> Bool {
+  reply.status() == 400 and reply.text_at("code") == "changed_elsewhere"
+}
+
+test "of two clashing links that are sent at once, exactly one is accepted" (seed: Seed)
+    with scenarios {
+  set_time_limit(2m)
+  (sent, factors) =
+    each((["A = 2 B", "B = 2 A"], ["2", "1/2"]), (["A = 1 B", "A = -1 B"], ["1", "-1"]))
+  play(() => {
+    (group, senders) = (Group(), [researcher("bo"), researcher("cy")])
+    numbers = race(seed, 2, i => senders[i].send(group.recording(sent[i])))
+    expect numbers.sorted() == [1, 2] and group.statuses() == "accepted held"
+
+    // These are separate so that the report says if either sender never came first.
+    if numbers[0] == 1 {
+      expect group.factor("A", "B") == factors[0]
+    } else {
+      expect group.factor("A", "B") == factors[1]
+    }
+  })
+}
+
+test "of three links that only clash together, the last to arrive is held" (seed: Seed)
+    with scenarios {
+  set_time_limit(2m)
+  play(() => {
+    (group, senders) = (Group(), ["bo", "cy", "di"].map(name => researcher(name)))
+    sent = [("A", "B"), ("B", "C"), ("C", "A")]
+    numbers = race(seed, 3, i => senders[i].send(group.recording("{sent[i].0} = -1 {sent[i].1}")))
+    expect numbers.sorted() == [1, 2, 3] and group.statuses() == "accepted accepted held"
+    for i, (left, right) in sent {
+      expect group.factor(left, right) == if numbers[i] == 3 { "1" } else { "-1" }
+    }
+  })
+}
+
+test "two leaders who settle a clash in different ways at once retire one link" (seed: Seed)
+    with scenarios {
+  set_time_limit(2m)
+  play(() => {
+    (group, leaders) = (group_with_clash(), [leader(), invited("bo", :leader).0])
+    chosen = [retirement(group.quantity, 2), retirement(group.quantity, 4)]
+    replies = race(seed, 2, i => leaders[i].post_call(chosen[i]))
+    if replies[0].status() < 300 {
+      expect is_stale(replies[1])
+        and group.statuses() == "accepted retired accepted accepted accepted"
+    } else {
+      expect is_stale(replies[0]) and replies[1].status() < 300
+      expect group.statuses() == "accepted accepted accepted retired accepted"
+    }
+  })
+}
+
+// Link 2 is held. Retiring link 1 lets it in, and that decides what becomes of the new link.
+test "a new link either stops a retirement, or is judged by what it left" (seed: Seed)
+    with scenarios {
+  set_time_limit(2m)
+  (sent, if_link_is_first, if_retirement_is_first) = each(
+    ("A = 2 B", "accepted held accepted", "retired accepted held"),
+    ("A = 3 B", "accepted held held", "retired accepted accepted"),
+  )
+
+  play(() => {
+    (group, boss) = (Group(), leader())
+    group.record(["A = 2 B", "A = 3 B"])
+    retiring_it = retirement(group.quantity, 1)
+    replies = race(seed, 2, i => {
+      if i == 0 { boss.post_call(retiring_it) } else { group.ann.post_call(group.recording(sent)) }
+    })
+
+    expect replies[1].body == "3"
+    if replies[0].status() < 300 {
+      expect group.statuses() == if_retirement_is_first and group.factor("A", "B") == "3"
+    } else {
+      expect is_stale(replies[0])
+      expect group.statuses() == if_link_is_first and group.factor("A", "B") == "2"
+    }
+  })
+}
+
+test "a new link either stops its paper or quantity being removed, or is refused" (seed: Seed)
+    with scenarios {
+  set_time_limit(2m)
+  play(() => {
+    (group, bo) = (Group(), researcher("bo"))
+    paper = Paper { id: group.papers["B"], citation: citation_of("B") }
+    definition = bo.send(Server.quantities.get(group.quantity, "")).definition
+    removing = if each(true, false) {
+      Server.papers.remove(Seen.of(paper))
+    } else {
+      Server.quantities.remove(group.quantity, Seen.of(definition))
+    }
+
+    replies = race(seed, 2, i => {
+      if i == 0 { group.ann.post_call(removing) } else { bo.post_call(group.recording("A = 2 B")) }
+    })
+
+    if replies[0].status() < 300 {
+      expect replies[1].status() == 404 and bo.send(Server.overview.get()).recent.is_empty()
+    } else {
+      expect replies[0].contains("has to stay") and group.factor("A", "B") == "2"
+    }
+  })
+}
+
+test "a retirement and the link that it lets in are saved together, whatever fails" with scenarios {
+  play(() => {
+    group = group_with_clash()
+    retiring_it = retirement(group.quantity, 2)
+    same_call = leader().with_header("idempotency-key", "retire-link-2")
+    reply = simulate(() => same_call.post_call(retiring_it))
+    (untouched, settled) =
+      ("accepted accepted accepted held accepted", "accepted retired accepted accepted accepted")
+    expect group.statuses() == settled
+      or (group.statuses() == untouched and reply.end is not :status(200..=299))
+    same_call.send(retiring_it)
+    expect group.statuses() == settled
+    expect group.ann.send(Server.links.get(group.quantity, 4)).released_by == 2
+  })
+}
