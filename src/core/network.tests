@@ -64,15 +64,15 @@ type Paper = Int where 0 <= it <= 4
 type Exponent = Int where -1 <= it <= 1
 type Change = record(left: Paper, right: Paper, is_negative: Bool, exponent: Exponent) | retire(u8)
 
-data Power { is_negative: Bool, exponent: Int }
-data ModelLink { left: Int, right: Int, power: Power, status: Status }
+pub data Power { is_negative: Bool, exponent: Int }
+pub data ModelLink { left: Int, right: Int, power: Power, status: Status }
 
-fn Power.text(self) -> Text {
+pub fn Power.text(self) -> Text {
   sign = if @is_negative { "-" } else { "" }
   if @exponent < 0 { "{sign}1/{1 << -@exponent}" } else { "{sign}{1 << @exponent}" }
 }
 
-fn all_pairs(links: [ModelLink]) -> Map<(Int, Int), Power> {
+pub fn all_pairs(links: [ModelLink]) -> Map<(Int, Int), Power> {
   var known = Map<(Int, Int), Power>()
   for paper in 0..5 {
     known[(paper, paper)] = Power { is_negative: false, exponent: 0 }
@@ -98,7 +98,7 @@ fn all_pairs(links: [ModelLink]) -> Map<(Int, Int), Power> {
   known
 }
 
-fn accept_what_fits(edit links: List<ModelLink>) {
+pub fn accept_what_fits(edit links: List<ModelLink>) {
   for i in 0..links.size {
     link = copy links[i]
     implied = copy (all_pairs(links).get((link.left, link.right)) else link.power)
