@@ -26,10 +26,10 @@ fn Member.check_may_change(self, added_by: Str) {
 }
 
 // Returns why the member may not load the sample, or none if they may.
-pub fn State.refusal_to_load_sample(self, member: Member) -> Str? {
-  if not member.is_leader { return "Only a leader can load the sample." }
+pub fn State.refusal_to_load_sample(self, member: Member) -> calls.CallError? {
+  if not member.is_leader { return calls.forbidden("Only a leader can load the sample.") }
   if @papers.size() + @quantities.size() == 0 { return none }
-  "The sample can only be loaded while there are no papers or quantities."
+  calls.invalid("The sample can only be loaded while there are no papers or quantities.")
 }
 
 // ## Papers

@@ -1,4 +1,4 @@
-import calls { Edit }
+import calls { Edit, Seen }
 import server/access_test { Customer }
 import server/request_search
 import server/scenarios { anonymous }
@@ -6,18 +6,16 @@ import server/two_worlds
 import ./account { joined }
 import ./links { Group, NewLink }
 import ./main { play }
-import ./papers { Citation, add_paper, citation_of }
+import ./papers { Citation, Paper, add_paper, citation_of }
 import ./people { invited, leader, researcher }
 import ./quantities { add_quantity }
+import ./retiring { retirement }
+import ./sample
 
 // The whole group shares one reference, so this tests the roles. It finds each export by itself.
 test "each route refuses those who may not use it" with scenarios {
   set_time_limit(5m)
-  access_test.run(play, set_up_users, [
-    :shared("/*"),
-    // It needs an empty reference, so sample.tests tries each role.
-    :untested("/_calls/sample/load"),
-  ])
+  access_test.run(play, set_up_reference, [:shared("/*")])
 }
 
 // Each of these plays a scene twice, changing only a secret, and fails if any route then sends an
@@ -32,6 +30,13 @@ test "only a leader can tell what a member's email address is" with scenarios {
       () => owner.post_call(Server.people.invite("Ann", "ann@example.com", :researcher)),
       () => owner.post_call(Server.people.invite("Ann", "amy@example.com", :researcher)),
     )
+
+    // The test can't try every argument of the first by itself, or get the second to work.
+    (quantity, left, right) = (add_quantity(bo, "Metric"), add_paper(bo, "A"), add_paper(bo, "B"))
+    for outsider in [bo, anonymous()] {
+      _ = outsider.post_call(Server.links.outlook(quantity, left, right))
+      _ = outsider.post_call(Server.sample.load())
+    }
   })
 }
 
@@ -56,19 +61,40 @@ const only_for_members = """
   /_calls/* except /_calls/account/* /_calls/reset/* /_calls/session /_calls/sign_out
   """
 
-const only_for_leaders = "/_calls/people/* /_calls/retiring/*"
+const only_for_leaders: List<Text> = ["/_calls/people/*", "/_calls/retiring/*", "/_calls/sample/*"]
 
-// This is called for each of two users, on one server.
-fn set_up_users(name: Str) -> Customer {
+// A set-up is called for each of two users, on one server. This one removes what it adds.
+fn set_up_empty(name: Str) -> Customer {
   (member, newcomer, signed_out) = (researcher(name), joined("new-{name}"), joined("old-{name}"))
   expect signed_out.post("/_calls/sign_out", "").status() == 204
   (leaver, leaver_id) = invited("left-{name}")
   leader().send(Server.people.set_disabled(leaver_id, true))
+  spare = add_quantity(member, "{name}'s spare")
+  definition = member.send(Server.quantities.get(spare, "")).definition
+  member.send(Server.quantities.remove(spare, Seen.of(definition)))
+  unused = Paper { id: add_paper(member, "{name} 2003"), citation: citation_of("{name} 2003") }
+  member.send(Server.papers.remove(Seen.of(unused)))
+  Customer {
+    people: [copy member],
+    staff: [leader()],
+    staff_only: only_for_leaders,
+    refused: [
+      (signed_out, "/_calls/account/me"),
+      (leaver, only_for_members),
+      (newcomer, only_for_members),
+      (member, only_for_leaders.join(" ")),
+    ],
+  }
+}
+
+fn set_up_reference(name: Str) -> Customer {
+  customer = set_up_empty(name)
+  member = customer.people[0]
   dated = Citation { ..citation_of("{name} 1999"), year: 1999, url: "https://example.com/{name}" }
   (left, right) = (member.send(Server.papers.add(dated)), add_paper(member, "{name} 2001"))
   _ = member.send(Server.papers.update(left, Edit.of(dated, Citation { ..dated, year: 1998 })))
   quantity = add_quantity(member, "{name}'s constant")
-  for factor in ["2", "-2"] {
+  for factor in ["2", "-2", "3"] {
     _ = member.send(Server.links.record(NewLink {
       quantity,
       left,
@@ -79,21 +105,38 @@ fn set_up_users(name: Str) -> Customer {
   }
 
   _ = member.send(Server.links.outlook(quantity, left, right))
-  Customer {
-    people: [copy member],
-    staff: [leader()],
-    staff_only: ["/_calls/people/*", "/_calls/retiring/*"],
-    refused: [
-      (signed_out, "/_calls/account/me"),
-      (leaver, only_for_members),
-      (newcomer, only_for_members),
-      (member, only_for_leaders),
-    ],
-  }
+  leader().send(retirement(quantity, 1))
+  customer
 }
+
+// The search can't follow a code in a mail or an invitation's id, so scenes cover these two.
+const out_of_reach: [Str] = ["POST /_calls/reset/set_password", "POST /_calls/people/withdraw"]
 
 test "no request breaks a rule, or makes the server panic" (seed: request_search.Seed)
     with scenarios {
   set_time_limit(10m)
-  request_search.run(play, seed, set_up_users)
+  request_search.run(
+    play,
+    seed,
+    set_up_reference,
+    except: out_of_reach + ["POST /_calls/sample/load"],
+  )
+}
+
+// The sample only loads into an empty reference. The search above covers the routes in `except`.
+test "no request breaks a rule, before or after the sample is loaded" with scenarios {
+  set_time_limit(10m)
+  request_search.run(
+    play,
+    u8(each(0..6)),
+    set_up_empty,
+    except: out_of_reach + [
+      "POST /_calls/discussion/add",
+      "POST /_calls/links/record",
+      "POST /_calls/retiring/retire",
+      "POST /_calls/papers/set_notation",
+      "POST /_calls/papers/update",
+      "POST /_calls/quantities/update",
+    ],
+  )
 }

@@ -1,8 +1,8 @@
 // A few textbooks and their conventions, with which a leader can try the app out.
-import calls
 import server/backend { Tx, User }
 import /share/factor
 import ./core/chains { Comparison }
+import ./roles { Role }
 import ./state { Citation, Definition, Notation, State }
 
 table Book  | short: Str           | year: Int | authors: Str                 | title: Str {
@@ -57,8 +57,14 @@ const links: List<(Topic, Book, Text, Book, Text)> = [
 ]
 
 export mutation load(user: User, edit db: State, edit tx: Tx) {
+  claim if succeeds {
+    user.role >= Role.leader.rank() and every id: Text {
+      (old db).saved_paper(id) is none and (old db).saved_quantity(id) is none
+    }
+  }
+
   member = state.member(user)
-  if db.refusal_to_load_sample(member) is some(reason) { fail calls.forbidden(reason) }
+  if db.refusal_to_load_sample(member) is some(refusal) { fail refusal }
 
   for book in Book.all { db.add_paper(member, book.name, book.citation()) }
   for topic in Topic.all { db.add_quantity(member, topic.name, topic.definition()) }

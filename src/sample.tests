@@ -26,7 +26,9 @@ test "only a leader loads the sample, and only into an empty reference" with sce
     expect joined("mal").send(Server.sample.load()) fails e and e.kind is :forbidden
     expect anonymous().send(Server.sample.load()) fails e and e.kind is :signed_out
     _ = Group()
-    expect leader().send(Server.sample.load()) fails e and e.message.contains("no papers")
+    expect leader().send(Server.sample.load()) fails e
+      and e.kind is :invalid
+      and e.message.contains("no papers")
   })
 }
 
