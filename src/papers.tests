@@ -39,7 +39,10 @@ test "two papers can't share a name, whatever its case or spacing" with scenario
   play(() => {
     ann = researcher("ann")
     _ = add_paper(ann, "Birrell Davies")
-    expect add_paper(ann, " birrell  DAVIES") fails e
+
+    // A name that's copied from a PDF may have a no-break space, or a thin one.
+    name = each(" birrell  DAVIES", "Birrell\u{a0}Davies", "Birrell \u{2009}Davies")
+    expect add_paper(ann, name) fails e
       and e.message == "Another paper already has that short name."
   })
 }

@@ -31,6 +31,15 @@ test "a researcher adds a quantity, and its symbol is typeset" with scenarios, t
   })
 }
 
+test "two quantities can't share a name, whatever its case or spacing" with scenarios {
+  play(() => {
+    ann = researcher("ann")
+    _ = add_quantity(ann, "Ricci scalar")
+    expect add_quantity(ann, each(" ricci  SCALAR", "Ricci\u{a0}scalar")) fails e
+      and e.message == "Another quantity already has that name."
+  })
+}
+
 test "each paper is given in terms of the one that's chosen" with scenarios, test_tabs {
   play(() => {
     group = group_with_clash()

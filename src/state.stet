@@ -44,7 +44,7 @@ pub QuantityIndexes is store.Indexes<Text, Quantity> {
 }
 
 // Names that differ only in case or spacing have the same key.
-fn name_key(name: Str) -> Text { unicode.name_key(name.words().list().join(" ")) }
+fn name_key(name: Str) -> Text { unicode.name_key(unicode.words(name).join(" ")) }
 
 // How one paper writes a quantity. `symbol` is none if it uses the usual one.
 pub data Notation { symbol: Symbol? = none, place: Line = "" }
