@@ -1,11 +1,13 @@
 #!/usr/bin/env python3
 """Runs the built server with a quantity far larger than a group's, and checks its answers against
-Python's own fractions: while links race each other, after a retirement, and after a restart."""
-import json, os, random, subprocess, time, urllib.request, uuid
+Python's own fractions: while links race each other, after a retirement, and after a restart. Then it
+races clashing links and retirements on real threads."""
+import json, os, random, subprocess, threading, time, urllib.error, urllib.request, uuid
 from concurrent.futures import ThreadPoolExecutor
 from fractions import Fraction
+from functools import partial
 
-PAPERS, EXTRA_LINKS, WRONG_LINKS = 120, 300, 10
+PAPERS, EXTRA_LINKS, WRONG_LINKS, RACES = 120, 300, 10, 200
 URL = os.environ["URL"]
 LOGIN = {"email": "leader@example.com", "password": "a-long-password"}
 browser = urllib.request.build_opener(urllib.request.ProxyHandler({}), urllib.request.HTTPCookieProcessor())
@@ -82,6 +84,46 @@ def build_web(rng):
     return quantity, value
 
 
+def at_once(*calls):
+    """Makes the calls from a thread each, and returns what each gave, or the code of its refusal."""
+    ready = threading.Barrier(len(calls))
+
+    def attempt(work):
+        ready.wait()
+        try:
+            return work()
+        except urllib.error.HTTPError as refusal:
+            return json.load(refusal)["code"]
+
+    with ThreadPoolExecutor(len(calls)) as pool:
+        return list(pool.map(attempt, calls))
+
+
+def race(name, a, b):
+    """Sends four links that all clash, and then retires the winner while a fifth is sent."""
+    quantity, factors = add_quantity(name), [2, 3, 5, 7]
+
+    def expect(statuses, factor):
+        assert [link["status"] for link in call("quantities/get", id=quantity, relative_to=a)["links"]] == statuses
+        known = call("links/outlook", quantity=quantity, left=a, right=b)["known"]
+        assert Fraction(known["equation"]["factor"]) == factor
+
+    numbers = at_once(*(partial(record, quantity, a, factor, b) for factor in factors))
+    assert sorted(numbers) == [1, 2, 3, 4]
+    first, second = factors[numbers.index(1)], factors[numbers.index(2)]
+    expect(["accepted", "held", "held", "held"], first)
+
+    seen = call("retiring/consequences", quantity=quantity, number=1)["choice"]
+    retire = partial(call, "retiring/retire", seen=seen, reason="In a race.")
+    refusal, number = at_once(retire, partial(record, quantity, a, first, b))
+    assert number == 5 and refusal in (None, "changed_elsewhere")
+    if refusal:
+        expect(["accepted", "held", "held", "held", "accepted"], first)
+    else:
+        expect(["retired", "accepted", "held", "held", "held"], second)
+    return refusal is None
+
+
 def check(first, last, product, value, held):
     assert factor_between(first, last) == product and factor_between(last, first) == 1 / product
     a, b = list(value)[-2:]
@@ -104,6 +146,9 @@ try:
     server.wait()
     server = timed("restart", start)
     check(*chain, value, WRONG_LINKS - 1)
+
+    retired = timed("races", lambda: sum(race(f"Race {n}", *chain[:2]) for n in range(RACES)))
+    print(f"the retirement came first in {retired} of {RACES}")
 finally:
     server.kill()
     server.wait()
