@@ -15,7 +15,9 @@ pub State is saved_state.Stored {
     is_leader = tx.role >= Role.leader.rank()
 
     only_own_name = names.all_changes(before.names, (id, _, _) => id == tx.user_id)
-    tx.guard_rule("only a leader can set someone else's name", only_own_name or is_leader)
+    kept_names =
+      tx.keeps_rule("only a leader can set someone else's name", only_own_name or is_leader)
+    proved require kept_names
 
     signer: Text? = if is_member { tx.user_id } else { none }
     are_signed = papers.all_new_values(before.papers, it => it.added_by, id => id == signer)
