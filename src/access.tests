@@ -18,6 +18,19 @@ test "each route refuses those who may not use it" with scenarios {
   access_test.run(play, set_up_reference, [:shared("/*")])
 }
 
+// Above, the sample is refused whoever asks, so a missing check of the role wouldn't fail the test.
+test "only a leader's request loads the sample into an empty reference" with scenarios {
+  set_time_limit(5m)
+  access_test.run(play, set_up_empty, [
+    :shared("/*"),
+    // The test above covers these, which fill the reference or need something in it.
+    :untested("/_calls/papers/add"),
+    :untested("/_calls/papers/update"),
+    :untested("/_calls/quantities/add"),
+    :untested("/_calls/retiring/*"),
+  ])
+}
+
 // Each of these plays a scene twice, changing only a secret, and fails if any route then sends an
 // outsider something different.
 test "only a leader can tell what a member's email address is" with scenarios {
