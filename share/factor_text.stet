@@ -1,4 +1,4 @@
-// Proves that a factor means the same after it has been saved or sent as text.
+// Proves that a factor means the same after it has been typed, saved or sent as text.
 part of factor
 
 // Whatever is saved or sent is read back as the same fraction, however many digits it has.
@@ -8,6 +8,14 @@ pub fn reads_back(saved: Factor) -> Bool {
   text = "{saved}"
   prove has_few_digits(saved.value(), text.size)
   Factor.read(text) is some(loaded) and loaded.equals(saved)
+}
+
+// The limit here is the one in NOTES.md, so this fails if `parse` is given a lower one.
+pub fn reads_as_typed(text: Str, meant: Factor) -> Bool {
+  proved require spells(text, meant.value()) and has_few_digits(meant.value(), 12)
+  claim result
+
+  parse(text) is some(typed) and typed.equals(meant)
 }
 
 // ## Lemmas
