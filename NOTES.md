@@ -22,6 +22,8 @@ Factors and links:
 - No conversion uses a held or a retired link.
 - Every held link is shown with the whole loop that it fails to close.
 - An accepted link stays accepted until a leader retires it.
+- After a retirement, held links are tried oldest first, and what the leader was told would happen is what happens.
+- A valid link is saved as it was sent, and every equation that's shown has its papers the right way round.
 - A link joins two different papers that exist, and has a note on how it was checked.
 - No link or comment is ever edited or deleted, and a retired link stays retired, with who retired it and why.
 
@@ -31,5 +33,5 @@ Factors and links:
 - A conversion is marked as disputed if its chain shares a link with the loop that's shown for a held link.
 - A retirement is refused if the quantity's links have changed since the leader saw them.
 - A leader can load a sample of textbooks, but only while there are no papers or quantities. Its links are in that leader's name, and one is wrong on purpose.
-- No two papers have the same short name, and no two quantities the same name, whatever their case or spacing.
+- No two papers have the same short name, and no two quantities the same name, whatever their case or spacing. A no-break or thin space counts as a space.
 - A paper or a quantity can't be removed once a link mentions it, even a retired link.

@@ -9,37 +9,61 @@ Open http://127.0.0.1:8081 and sign in with those, as the group's leader. The fi
 NOTES.md has the rules and the open questions.
 
 ## What's proved
-`stet prove --thorough` proves these for every input, of calls that return.
+`stet prove --thorough` proves these for every input, of calls that return. No proof rules out a panic, so that's only tested.
 
-About any quantity's links (src/core/ and share/factor.stet):
-- Multiplying and inverting factors is exact, at any size, and no factor is zero. That cancelling a common divisor leaves no remainder is checked on every call.
-- A conversion's factor is the product along a chain of accepted links, so it uses no held or retired one. There's a conversion whenever there's such a chain.
+About factors (share/):
+- Multiplying, dividing and inverting are exact, at any size, and no factor is zero. That cancelling a common divisor leaves no remainder is checked on every call.
+- A factor that's saved or sent as text is read back as the same fraction, however long it is.
+- One that's typed plainly, such as `2` or `-6/4`, with up to 12 digits above and below, is read as that fraction.
+
+About any quantity's links (src/core/):
+- A conversion's factor is the product along a chain of accepted links, so it uses no held or retired one. No chain has fewer links, and there's a conversion whenever there's a chain.
 - Every loop of accepted links multiplies to one, so every chain between two papers gives the same factor.
 - Whatever converts one way converts back, and the two factors multiply to one.
 - A new link is held if a chain of accepted links contradicts it, and otherwise it's accepted. Every held link has such a chain, also after a retirement, and one is always found.
-- Retiring a link changes nothing else, except that held links may be accepted.
+- Retiring a link changes nothing else, except that held links are tried, oldest first. Each is let in unless the links that are accepted by then contradict it.
+- Links that are read back with the same papers, fractions and statuses always pass the check that's made on loading.
 
-About every mutation (src/rules.stet):
-- Papers, quantities, links, retirements and comments are only added by people who have been let in, in their own name.
+About recording and retiring (src/links.stet and retiring.stet):
+- A link that has a readable factor and a note is refused only if its sender hasn't been let in, its papers are the same, or one of them or its quantity is missing. Otherwise it's added with the quantity, papers, factor and note that were sent, and no other link changes.
+- A link is retired exactly if a leader asks, it exists and isn't retired yet, and its quantity's links are as they saw them. The reason is saved, and no other quantity's links change.
+- What the leader is told is what then happens: which links are let in, which stay held, and how many pairs of papers change their factor or stop converting.
+
+About what a screen is sent (the queries' claims, in the terms of src/entry_meaning.stet):
+- Each conversion has the proved factor and every step of its chain, with the papers the right way round, under their saved names and symbols. Its equation is true whenever the accepted links are.
+- Between two papers, every quantity is either converted or listed as unconnected, and it's only unconnected if no chain joins them.
+- Every held link is in the list of clashes and has its clash on its own screen. Each clash has a held link, the whole of a chain that contradicts it, and their loop's product, which isn't one.
+- The table of conventions has a row for each paper that a link mentions. Its factor follows from the accepted links, and it only has none if the paper isn't connected.
+- Wherever a link is shown, its number, equation, status and note are the saved ones.
+- A member is never refused a conversion, the list of clashes or the screen of a quantity that exists.
+
+About every mutation (src/rules.stet), and also checked at each save:
+- Papers, quantities, links, retirements and comments are only added by people who have been let in, in their own name. Only they write down notations, and only a leader sets someone else's name.
 - Only whoever added a paper or a quantity, or a leader, edits or removes it.
 - No link, note, reason or comment is edited or deleted. An accepted link stays accepted until a leader retires it, with a reason, and then it stays retired.
 - Every link has a note, and its quantity and two different papers exist.
 
-These take the store's word that changes happen one at a time and are saved whole, which is what keeps out the second of two clashing links that are sent at once.
+It's also proved that the sample only loads for a leader, and into an empty reference.
+
+**Where the proofs stop.** They begin with an export's arguments, and end with its result and the store's tables. They take the library's word for who the caller is, for the JSON, and for the bytes on disk, and they leave out its limits on size and load. They also take its word that changes happen one at a time and are saved whole, which is what keeps out the second of two clashing links that are sent at once. Nothing is proved about what the page draws.
 
 ## What's only tested
 `stet test --thorough --scripts` runs all of this.
-- Reading a typed factor, printing one, and putting it in lowest terms.
-- That a chain has the fewest links, and that held links are let in oldest first.
-- All that lies between the proved core and the screen: which links a query loads, the order of an equation's sides, the "Disputed" flag, what the leader is told that a retirement would do, the maps and the LaTeX.
-- That outsiders see nothing. The tables are private to one module, whose reads take a value that only a member gets, and tests try each route as each role.
-- Races, stale screens, lost replies, crashes and restarts, in simulation. test/large.py also checks the built server against Python's fractions, with 240 papers and over 500 links.
+- That a factor is in lowest terms, that spaces, a plus sign or a PDF's minus sign are understood, and that anything else is refused.
+- The "Disputed" flag, the counts of links, the order of the clashes, which links are the newest, a link's author, and which loops and retirement an accepted or retired link's screen shows. src/model.tests compares the first three, and the proved answers as they arrive, with a plain model.
+- All that the page does, such as the side of an equation that each paper is drawn on, the form's preview, the wording of a retirement's consequences, the maps and the LaTeX.
+- That names are unique, which the store checks at each save, and what editing a paper, a quantity or a notation saves.
+- That outsiders see nothing, and only leaders see addresses or give roles. The tables are private to one module, whose reads take a value that only a member gets. Tests try each route as each role, and check that no reply to an outsider depends on a link or an address.
+- Races. src/races.tests runs each of five in 200 simulations or more: two clashing links, three that only clash together, two retirements, and a new link against a retirement or a removal. test/large.py races links and retirements 200 times on the built server, and checks it against Python's fractions with 240 papers and over 500 links.
+- Stale screens, lost replies, crashes and restarts, in simulation.
+- That no request panics or gets a 500, by a search that gets every change to the reference to save. It can't get a password reset or a withdrawn invitation to save, so scenes cover those.
 
 The sample's physics isn't checked by anything, so look in the books before you rely on it.
 
 ## Finding your way
-- share/factor.stet has the fractions. In src/core/, chains.stet finds chains, network.stet accepts and holds links, and guarantees.stet and scales.stet have the proofs.
+- share/factor.stet has the fractions, and factor_text.stet the proof that they're read back. In src/core/, chains.stet finds chains, network.stet accepts and holds links, and guarantees.stet and scales.stet have the proofs.
 - src/state.stet has the saved data, with who may read it in access.stet, the ways to change it in changes.stet, and rules.stet. The other files in src/ export what the screens in site/src/ call.
+- The exports' claims read the private tables through src/saved_rows.stet. entry_meaning.stet and retiring_meaning.stet define what they claim.
 - Of Stet's parts, the page uses the look, data_table, zoomable, combobox, dialog, toasts, relative_time, avatar and icons. There's none for a graph or for TeX, so site/src/link_map.stet and tex.stet are our own. A loop's small map isn't zoomable, since its links are listed beside it. Papers are picked with a plain `Combobox` and not a `SearchableSelect`, since the choice lives in the address and not in a form.
 - After changing a saved type, run `stet accept`.
 

@@ -11,6 +11,7 @@ export query list(user: User, db: State) -> List<Clash> {
     every clash in result { clash.is_right(db) }
   }
 
+  // No held link is left out.
   claim if succeeds and db.is_valid() {
     every id: Text { has_all_clashes(result, db, id) }
   }

@@ -19,6 +19,7 @@ export query between(user: User, db: State, from: Text, to: Text) -> Dictionary?
       == (from != to and db.saved_paper(from) is not none and db.saved_paper(to) is not none)
   }
 
+  // Every quantity is either converted or listed as unconnected, and rightly.
   claim if succeeds and result is some(dictionary) {
     dictionary.is_right(db, from, to) and every id: Text {
       if db.saved_quantity(id) is not none { dictionary.lists(id) }

@@ -53,7 +53,9 @@ pub type Entry {
   pub readonly definition: Definition,
   pub readonly network: Network,
 }
-  claim @db.saved_quantity(@id)?.definition == @definition
+  // These are the saved rows, which is what ties a screen's claims to the store.
+  claim @db.saved_quantity(@id) is some(saved)
+    and saved.definition == @definition
     and @network.links == @db.saved_links(@id)
 
 // Fails if there's no such quantity.

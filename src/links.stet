@@ -21,6 +21,8 @@ pub data NewLink { quantity: Text, left: Text, factor: TypedFactor, right: Text,
 // that came before it, even by an instant.
 export mutation record(user: User, edit db: State, edit tx: Tx, link: NewLink) -> Int {
   spec before = (old db).saved_links(link.quantity)
+
+  // A valid link is never refused, and is added as it was sent.
   claim succeeds == (user.role >= Role.researcher.rank() and link.is_valid_in(old db))
   claim if succeeds {
     after = db.saved_links(link.quantity)

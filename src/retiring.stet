@@ -27,11 +27,13 @@ pub data Consequences {
 export query consequences(user: User, db: State, quantity: Text, number: Int) -> Consequences {
   spec before = db.saved_links(quantity)
   claim succeeds == may_retire(user, db, quantity, number)
-  claim if succeeds { result.choice.is_current(db) }
   claim if succeeds {
-    result.choice.quantity == quantity and result.choice.number == number
+    result.choice.quantity == quantity
+      and result.choice.number == number
+      and result.choice.is_current(db)
   }
 
+  // retiring_meaning.stet goes on to prove that this is the outcome that `retire` has.
   claim if succeeds {
     any after: List<Link> {
       is_retirement(before, after, number - 1) and result.describe(before, after)
@@ -62,6 +64,7 @@ export mutation retire(user: User, edit db: State, edit tx: Tx, seen: Seen<Choic
       and db.has_other_links_of(old db, choice.quantity)
   }
 
+  // The record says who did it and why, and which links it let in.
   claim if succeeds {
     db.saved_retirement(choice.quantity, choice.number - 1) is some(saved)
       and saved.reason == reason
