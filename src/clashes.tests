@@ -47,6 +47,18 @@ test "a conversion is flagged only if it uses a link in a broken loop" with scen
   })
 }
 
+// Two chains join A and C, and the held link contradicts both, though only one is shown with it.
+test "a conversion is flagged whichever way round a held link's papers are chosen"
+    with scenarios, test_tabs {
+  play(() => {
+    group = Group()
+    group.record(["A = 1 B", "D = 1 C", "B = 1 C", "A = 1 D", "A = -1 C"])
+    (from, to) = each(("A", "C"), ("C", "A"))
+    tab = group.ann.open_tab("/?from={group.papers[from]}&to={group.papers[to]}")
+    expect tab.count(css("summary .badge", text: "Disputed")) == 1
+  })
+}
+
 test "each link in a loop shows that loop on its own screen" with scenarios, test_tabs {
   play(() => {
     group = group_with_clash()
