@@ -6,7 +6,7 @@ import server/scenarios { kill, start }
 import ./clashes
 import ./conversions
 import ./core/chains { Status }
-import ./core/network { ModelLink, Power, accept_what_fits, all_pairs }
+import ./core/network { ModelLink, Power, accept_what_fits, all_pairs, pairs_at_stake }
 import ./links { Group }
 import ./main { play }
 import ./people { leader }
@@ -116,7 +116,8 @@ fn check_quantity(group: Group, model: [ModelLink]) {
 }
 
 fn check_conversions(group: Group, model: [ModelLink]) {
-  (known, loops) = (all_pairs(model), group.ann.send(Server.clashes.list()))
+  known = all_pairs(model)
+  at_stake = Map.of(numbers_with(model, :held), n => (n, pairs_at_stake(model, n - 1)))
   for from in 0..4 {
     for to in 0..4 {
       if from == to { continue }
@@ -125,9 +126,7 @@ fn check_conversions(group: Group, model: [ModelLink]) {
       expect dictionary.conversions.first().map(it => "{it.derivation.equation.factor}")
         == known.get((from, to)).map(it => it.text())
       conversion = dictionary.conversions.first() else continue
-      used = conversion.derivation.steps.map(step => step.link.number)
-      disputes = loops.filter(it => it.chain.steps.any(step => used.has(step.link.number)))
-      expect conversion.disputed_by == disputes.map(it => it.held.number)
+      expect conversion.disputed_by == at_stake.keys().filter(n => at_stake[n].has((from, to)))
     }
   }
 }

@@ -106,6 +106,37 @@ pub fn accept_what_fits(edit links: List<ModelLink>) {
   }
 }
 
+// The pairs whose factor could change if the held link turns out to be right. To let it in, a
+// leader has to split the papers in two, by retiring every link between its left side and its
+// right.
+pub fn pairs_at_stake(model: [ModelLink], held: Size) -> Set<(Int, Int)> {
+  known = all_pairs(model)
+  var pairs = Set<(Int, Int)>()
+  for sides in 0..32 {
+    if not crosses(model[held], sides) { continue }
+    var settled: List<ModelLink> = copy model
+    for edit link in settled {
+      if crosses(link, sides) { link.status = :retired }
+    }
+
+    settled[held].status = :accepted
+    now = all_pairs(settled)
+
+    // If some papers no longer convert, more was retired than had to be.
+    if now.size < known.size { continue }
+    for pair, power in known {
+      if now[pair] != power { pairs.add(pair) }
+    }
+  }
+
+  pairs
+}
+
+// Each bit of `sides` says which side a paper is on.
+fn crosses(link: ModelLink, sides: Int) -> Bool {
+  ((sides >> link.left) & 1) != ((sides >> link.right) & 1)
+}
+
 test "statuses and conversions match the model after any changes" (changes: List<Change>) {
   var network = Network(), model = List<ModelLink>()
   for change in changes[..min(changes.size, 16)] {
