@@ -30,7 +30,8 @@ Factors and links:
 ## Other rules
 - A factor is typed as a whole number or a fraction, with up to 12 digits above and below the line. A decimal is refused, since 0.333 is rarely what was meant.
 - A conversion goes by a chain with the fewest links.
-- A conversion is marked as disputed if its chain shares a link with the loop that's shown for a held link.
+- A conversion is marked as disputed if letting a held link in could change its factor. That's when its chain shares a link with any loop through the held link, and not only the one that's shown.
+- An accepted link's screen has only the clashes whose shown loop it's in.
 - A retirement is refused if the quantity's links have changed since the leader saw them.
 - A leader can load a sample of textbooks, but only while there are no papers or quantities. Its links are in that leader's name, and one is wrong on purpose.
 - No two papers have the same short name, and no two quantities the same name, whatever their case or spacing. A no-break or thin space counts as a space.

@@ -5,7 +5,7 @@ import ./roles { Role }
 import ./state { State }
 
 // `derivation` gives the quantity in the first paper in terms of the second's. `disputed_by` has
-// the numbers of the held links whose loops share a link with it.
+// the numbers of the held links that could change its factor, if they were let in.
 pub data Conversion { quantity: Heading, derivation: Derivation, disputed_by: List<Int> }
 
 // `unconnected` has the quantities for which no accepted links join the two papers.
@@ -57,11 +57,10 @@ spec fn Dictionary.lists(self, quantity_id: Str) -> Bool {
 }
 
 fn conversion(found: Entry, derivation: Derivation) -> Conversion {
-  disputes =
-    found.clashes().filter(clash => derivation.steps.any(it => clash.involves(it.link.number)))
+  used = derivation.steps.map(step => Size(step.link.number - 1))
   Conversion {
     quantity: found.heading(),
     derivation,
-    disputed_by: disputes.map(it => it.held.number),
+    disputed_by: found.network.disputes_of(used).map(entry.number_of),
   }
 }

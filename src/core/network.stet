@@ -5,6 +5,7 @@ part guarantees
 import /share/factor { Factor }
 import /share/ratio
 import ./chains { Chain, Comparison, Link, Status, Step, are_apart, leads, product }
+import ./disputes
 import ./scales { Scales, are_consistent, can_accept }
 
 // The links are in the order that they were recorded, and each keeps its index for good.
@@ -97,6 +98,15 @@ pub fn Network.objection_to(self, index: Size) -> Chain? {
 pub spec fn disagrees(links: [Link], chain: Chain, comparison: Comparison) -> Bool {
   chain.joins(links, comparison.left, comparison.right)
     and not chain.factor.value().equals(comparison.factor.value())
+}
+
+// The indexes of the held links that are in a loop with any of the links at `used`. Letting one in
+// could change the factor of a chain that goes by those.
+pub fn Network.disputes_of(self, used: [Size]) -> List<Size> {
+  @with_status(:held).filter(held => {
+    in_doubt = disputes.links_in_doubt(@links, held)
+    used.any(index => in_doubt.has(index))
+  })
 }
 
 // Adds a link at the end, which is held if accepted links contradict it, and otherwise accepted.

@@ -167,3 +167,23 @@ test "statuses and conversions match the model after any changes" (changes: List
 
   expect Network.from_stand_in(network.stand_in()) == network
 }
+
+// Links that all agree, with loops of any shape, and then one with the opposite sign.
+test "a chain is disputed exactly if its factor is at stake" (pairs: List<(Paper, Paper)>) {
+  var network = Network(), model = List<ModelLink>()
+  joined = pairs.filter(it => it.0 != it.1)
+  for i, (left, right) in joined {
+    power = Power { is_negative: i == joined.size - 1, exponent: 0 }
+    network.record(comparison("{left} = {power.text()} {right}"))
+    model.push(ModelLink { left, right, power, status: network.links[i].status })
+  }
+
+  [held] = network.with_status(:held) else return
+  at_stake = pairs_at_stake(model, held)
+  for pair in 0..25 {
+    (from, to) = (pair / 5, pair % 5)
+    chain = network.convert("{from}", "{to}") else continue
+    expect network.disputes_of(chain.steps.map(it => it.index)).has(held)
+      == at_stake.has((from, to))
+  }
+}
