@@ -207,3 +207,14 @@ test "a mistyped name doesn't record the paper that was chosen before" with scen
     expect group.statuses() == "" and tab.count(css(".field-error, .form-error")) > 0
   })
 }
+
+test "a paper's whole name chooses it, even if another name contains it" with scenarios, test_tabs {
+  play(() => {
+    group = Group()
+    for name in ["Iyer & Wald", "Wald"] { _ = add_paper(group.ann, name) }
+    tab = group.ann.open_tab("/record")
+    fill_in(tab, "A", "3", "Wald")
+    tab.click("Record link")
+    expect formulas(tab, ".equation") == ["R A = 3 × R Wald"]
+  })
+}
