@@ -8,15 +8,18 @@ import ../../src/quantities { Summary }
 pub view Picker(label: Str, options: [Option], edit chosen: Text) {
   // What the person is searching for. Otherwise the field shows what they chose.
   var typed: Text? = none
-  live matches = options.filter(it => text_search.contains(it.label, @typed else ""))
+
+  // The closest comes first, since that's the one that Enter picks.
+  live matches = options
+    .filter(it => text_search.contains(it.label, @typed else ""))
+    .sorted_by(it => distance(it, @typed else ""))
   live chosen_label = options.first_where(it => it.value == @chosen)?.label else ""
 
   // Someone who types a name and moves on has chosen it, if there's no doubt which they meant.
   fn finish() {
-    key = text_search.fold(@typed else "")
-    exact = @matches.filter(it => text_search.fold(it.label) == key)
-    if not key.is_empty() and (if exact.is_empty() { @matches } else { exact }) is [only] {
-      @chosen = only.value
+    if @typed is some(name) and not name.is_blank() {
+      least = @matches.first().map(it => distance(it, name))
+      if @matches.filter(it => distance(it, name) == least) is [only] { @chosen = only.value }
     }
 
     @typed = none
@@ -43,6 +46,13 @@ pub view Picker(label: Str, options: [Option], edit chosen: Text) {
       </Combobox>
     </label>
   </div>
+}
+
+// This is 0 if `typed` is the option's whole name, 1 if it is apart from accents, and otherwise 2.
+fn distance(option: Option, typed: Str) -> Int {
+  (label, name) = (option.label.trim(), typed.trim())
+  if label.equals_no_case_ascii(name) { return 0 }
+  if text_search.fold(label) == text_search.fold(name) { 1 } else { 2 }
 }
 
 pub fn paper_options(papers: [Paper]) -> List<Option> {
