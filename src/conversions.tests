@@ -5,7 +5,7 @@ import ./links { Group, formulas, pick }
 import ./main { play }
 import ./papers { add_paper }
 import ./people { researcher }
-import ./quantities { add_quantity }
+import ./quantities { Definition, add_quantity }
 
 // The Ricci scalar connects A to D through B and C, with a held link from A to D. The metric
 // connects them directly, and the coupling doesn't.
@@ -53,6 +53,23 @@ test "the conversions are copied as LaTeX" with scenarios, test_tabs {
       `  \left.R\right|_{\text{A}} &= -\frac{2}{15}\left.R\right|_{\text{D}}`,
       `\end{align*}`,
     ]
+  })
+}
+
+test "a factor multiplies the whole of a symbol that's a sum or begins with a number"
+    with scenarios, test_tabs {
+  play(() => {
+    group = Group()
+    (symbol, drawn) = each((`8\pi G`, "8πG"), ("n - 1", "n-1"))
+    quantity =
+      group.ann.send(Server.quantities.add(Definition { name: "Q", symbol, description: "" }))
+    Group { ..group, quantity }.record(["A = 2 B"])
+    tab = group.ann.open_tab("/?from={group.papers["A"]}&to={group.papers["B"]}")
+    tab.click("Copy as LaTeX")
+    expect (tab.copied() else "").contains(`&= 2\left.(` + symbol + `)\right|`)
+    expect formulas(tab, "summary .equation") == ["({drawn}) A = 2 × ({drawn}) B"]
+    tab.visit("/quantities/{quantity}")
+    expect formulas(tab, ".relation")[1] == "{drawn} = 1/2 × ({drawn}) in A"
   })
 }
 
