@@ -4,6 +4,7 @@ import extra/data_table { column }
 import ../../src/entry { Term }
 import ../../src/quantities { Convention }
 import ./notation { Fraction, Symbol }
+import ./tex
 
 data Row { paper: Text, distance: Int?, convention: Convention }
 Row is fields.Fields
@@ -45,7 +46,7 @@ view RelationCell(convention: Convention, reference: Term) {
         " = "
         <Fraction factor={relation.factor}/>
         " × "
-        <Symbol source={reference.symbol}/>
+        <Symbol source={tex.as_one_term(reference.symbol)}/>
         <small class="muted">" in {reference.paper}"</small>
       }
     }

@@ -1,6 +1,7 @@
 // Equations as LaTeX, to paste into a draft.
 import /share/factor { Factor }
 import ../../src/entry { Equation, Term }
+import ./tex
 
 pub fn aligned(equations: [Equation]) -> Text {
   lines = equations.map(it => "  {term(it.left)} &= {coefficient(it.factor)}{term(it.right)}")
@@ -9,7 +10,7 @@ pub fn aligned(equations: [Equation]) -> Text {
 
 // The paper's name goes on a bar, since the symbol may have indices of its own.
 fn term(shown: Term) -> Text {
-  "\\left.{shown.symbol.replace("$", "")}\\right|_\{\\text\{{escaped(shown.paper)}}}"
+  "\\left.{tex.as_one_term(shown.symbol).replace("$", "")}\\right|_\{\\text\{{escaped(shown.paper)}}}"
 }
 
 fn coefficient(factor: Factor) -> Text {

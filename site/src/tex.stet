@@ -52,6 +52,16 @@ pub fn pieces(symbol: Str) -> List<Piece> {
   found
 }
 
+// The symbol, in brackets if a factor before it would run into it or seem to multiply only a part.
+// A command that isn't known could be a sign or a fraction, so that gets them too.
+pub fn as_one_term(symbol: Str) -> Text {
+  found = pieces(symbol)
+  begins_plainly =
+    found.first() is some(first) and first.level is :base and not first.text[0].is_digit()
+  has_sign = found.any(it => it.level is :base and it.text.chars.any(c => "+-−–±∓\\".chars.has(c)))
+  if begins_plainly and not has_sign { symbol } else { "({symbol})" }
+}
+
 fn add(edit found: List<Piece>, level: Level, text: Str) {
   if found.last()?.level == level {
     found[found.size - 1].text.add(text)

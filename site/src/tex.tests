@@ -16,6 +16,14 @@ expect drawn(`g_{\hat{a}b}x`) == "g[a\u{302}b]x"
 expect drawn(`λ_4`) == "λ[4]"
 expect drawn(`\unknown x`) == `\unknownx`
 
+test "only a symbol that a factor could be misread with gets brackets" {
+  plain = each(`R^\rho{}_{\sigma\mu\nu}`, `\epsilon^{0123}`, `g^{-1}`, `\bar\psi\psi`, `|V_{cb}|`)
+  expect as_one_term(plain) == plain
+  unclear = each(`16\pi G`, `{}^4R`, `n_s - 1`, `a \pm b`, `a \mp b`, `\frac12 m`)
+  expect as_one_term(unclear) == "({unclear})"
+}
+
 test "any text can be drawn" (symbol: Text) {
   expect pieces(symbol).all(it => not it.text.is_empty())
+  expect as_one_term(symbol).contains(symbol)
 }
