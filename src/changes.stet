@@ -16,7 +16,8 @@ pub fn State.set_citation(edit self, member: Member, id: Str, citation: Citation
 }
 
 fn State.check_paper_name(self, id: Str, paper: Paper) {
-  if @papers.has_conflict(id, paper) {
+  namesakes = @papers.all_with_key(it => it.name, name_key(paper.citation.name)).keys()
+  if namesakes.any(other => other != id) {
     fail calls.invalid("Another paper already has that short name.", field: "name")
   }
 }
@@ -46,7 +47,8 @@ pub fn State.set_definition(edit self, member: Member, id: Str, definition: Defi
 }
 
 fn State.check_quantity_name(self, id: Str, quantity: Quantity) {
-  if @quantities.has_conflict(id, quantity) {
+  namesakes = @quantities.all_with_key(it => it.name, name_key(quantity.definition.name)).keys()
+  if namesakes.any(other => other != id) {
     fail calls.invalid("Another quantity already has that name.", field: "name")
   }
 }

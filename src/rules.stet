@@ -33,6 +33,18 @@ pub State is saved_state.Stored {
     kept_own = tx.keeps_rule("only whoever added something, or a leader, changes it", are_own)
     proved require kept_own
 
+    are_names_free = papers.all_new_values(
+      before.papers,
+      it => name_key(it.citation.name),
+      key => papers.count_by(it => it.name, key) == 1,
+    )
+      and quantities.all_new_values(
+        before.quantities,
+        it => name_key(it.definition.name),
+        key => quantities.count_by(it => it.name, key) == 1,
+      )
+    tx.guard_rule("no paper or quantity is given another's name", are_names_free)
+
     are_notations_kept = notations.all_changes(before.notations, (_, _, _) => is_member)
     kept_notations = tx.keeps_rule("only members write down notations", are_notations_kept)
     proved require kept_notations

@@ -25,9 +25,7 @@ pub data Paper { citation: Citation, added_by: Text }
 pub data PaperIndexes { name: store.Index<Text> }
 
 pub PaperIndexes is store.Indexes<Text, Paper> {
-  fn add_keys(edit self, _id: Text, paper: Paper) {
-    @name.add_unique(name_key(paper.citation.name))
-  }
+  fn add_keys(edit self, _id: Text, paper: Paper) { @name.add(name_key(paper.citation.name)) }
 }
 
 // `symbol` is in TeX.
@@ -39,11 +37,12 @@ pub data QuantityIndexes { name: store.Index<Text> }
 
 pub QuantityIndexes is store.Indexes<Text, Quantity> {
   fn add_keys(edit self, _id: Text, quantity: Quantity) {
-    @name.add_unique(name_key(quantity.definition.name))
+    @name.add(name_key(quantity.definition.name))
   }
 }
 
-// Names that differ only in case or spacing have the same key.
+// Names that differ only in case or spacing have the same key. A rule keeps them apart, and not a
+// unique index, which would stop the server from starting if an earlier release had let a pair in.
 fn name_key(name: Str) -> Text { unicode.name_key(unicode.words(name).join(" ")) }
 
 // How one paper writes a quantity. `symbol` is none if it uses the usual one.

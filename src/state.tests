@@ -84,6 +84,30 @@ test "whatever a link mentions stays" {
   expect broken_by("ann", :leader, db => db.quantities.remove("q")).contains("stays")
 }
 
+test "no paper or quantity is given another's name" {
+  paper = paper_by("ann", "A")
+  expect broken_by("ann", :researcher, db => db.papers.put("a", paper)) == ""
+  id = each("b", "new")
+  expect broken_by("ann", :researcher, db => db.papers.put(id, paper)).contains("another's name")
+  expect broken_by("ann", :researcher, db => db.quantities.put(id, quantity_by("ann", "Q")))
+    .contains("another's name")
+}
+
+test "two papers that an earlier release gave one name stop nothing, and can be told apart" {
+  var before = sample_state()
+  before.papers.insert("twin", paper_by("ann", "A"))
+  var after = copy before, tx = saved_state.fake_tx("ann", Moment.epoch(), Role.researcher.rank())
+  if each(true, false) {
+    force_link(edit after, "a = 2 c", "ann")
+  } else {
+    ann = Member { id: "ann", is_leader: false }
+    after.set_citation(ann, "twin", paper_by("ann", "A, second edition").citation)
+  }
+
+  saved_state.run_rules(before, after, edit tx)
+  expect tx.broken_rule is none
+}
+
 test "only members write down notations" {
   expect broken_by("bo", :researcher, db => db.notations.put(("q", "a"), Notation {})) == ""
   expect broken_by("bo", :waiting, db => db.notations.put(("q", "a"), Notation {}))
