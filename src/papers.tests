@@ -4,6 +4,7 @@ import ./clashes { group_with_clash }
 import ./links { Group, formulas }
 import ./main { play }
 import ./people { leader, researcher }
+import ./quantities { add_quantity }
 import ./retiring { retirement }
 import ./words { ShortName }
 
@@ -44,6 +45,18 @@ test "two papers can't share a name, whatever its case or spacing" with scenario
     name = each(" birrell  DAVIES", "Birrell\u{a0}Davies", "Birrell \u{2009}Davies")
     expect add_paper(ann, name) fails e
       and e.message == "Another paper already has that short name."
+  })
+}
+
+test "a character that can't be seen doesn't make a name a new one" with scenarios {
+  play(() => {
+    ann = researcher("ann")
+    _ = (add_paper(ann, "Weinberg"), add_quantity(ann, "Weinberg"))
+
+    // Copying can bring along a soft hyphen, a zero-width space or a mark of the text's direction.
+    name = each("Wein\u{ad}berg", "Weinberg \u{200b}", "\u{200e}Weinberg")
+    expect add_paper(ann, name) fails e and e.field == "name"
+    expect add_quantity(ann, name) fails e and e.field == "name"
   })
 }
 
