@@ -36,5 +36,5 @@ Factors and links:
 - An accepted link's screen has only the clashes whose shown loop it's in.
 - A retirement is refused if the quantity's links have changed since the leader saw them.
 - A leader can load a sample of textbooks, but only while there are no papers or quantities. Its links are in that leader's name, and one is wrong on purpose.
-- No two papers have the same short name, and no two quantities the same name, whatever their case or spacing. A no-break or thin space counts as a space.
+- No two papers have the same short name, and no two quantities the same name, whatever their case or spacing. A no-break or thin space counts as a space, and an invisible character, such as a soft hyphen, counts as nothing. If an earlier release let such a pair in, both stay, and editing either means renaming it.
 - A paper or a quantity can't be removed once a link mentions it, even a retired link.

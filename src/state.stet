@@ -41,9 +41,17 @@ pub QuantityIndexes is store.Indexes<Text, Quantity> {
   }
 }
 
-// Names that differ only in case or spacing have the same key. A rule keeps them apart, and not a
-// unique index, which would stop the server from starting if an earlier release had let a pair in.
-fn name_key(name: Str) -> Text { unicode.name_key(unicode.words(name).join(" ")) }
+// Names that differ only in case, spacing or invisible characters have the same key. A rule keeps
+// them apart, since a unique index would stop the server from starting if an earlier release had
+// let a pair in.
+fn name_key(name: Str) -> Text {
+  var visible = ""
+  for char in name.chars {
+    if not unicode.is_default_ignorable(char) { visible.push_char(char) }
+  }
+
+  unicode.name_key(unicode.words(visible).join(" "))
+}
 
 // How one paper writes a quantity. `symbol` is none if it uses the usual one.
 pub data Notation { symbol: Symbol? = none, place: Line = "" }
