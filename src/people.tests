@@ -17,7 +17,7 @@ pub fn invited(name: Str, role: Role = :researcher) -> (TestClient, Text) {
 pub fn leader() -> TestClient { signed_in("admin") }
 pub fn researcher(name: Str) -> TestClient { invited(name).0 }
 
-fn id_of(staff: TestClient, name: Str) -> Text {
+pub fn id_of(staff: TestClient, name: Str) -> Text {
   everyone = staff.send(Server.people.list())
   copy (everyone.first_where(it => it.email == "{name}@example.com") else panic("not listed")).id
 }
@@ -59,6 +59,29 @@ test "a leader can disable another, even the first, but not themselves" with sce
     ann.send(Server.people.set_disabled(id_of(ann, "admin"), true))
     expect first.send(Server.people.list()) fails e and e.kind is :signed_out
     expect ann.send(Server.people.set_disabled(ann_id, true)) fails e and e.kind is :forbidden
+  })
+}
+
+test "a withdrawn invitation lets nobody in, and frees its address" with scenarios, test_tabs {
+  play(() => {
+    (boss, since) = (leader(), checkpoint())
+    boss.send(Server.people.invite("ann", "ann@example.com", :leader))
+    code = mailed_code("ann", since)
+    boss.open_tab("/people").click("Delete ann@example.com")
+    expect boss.send(Server.people.list()).map(it => it.email) == ["admin@example.com"]
+    expect anonymous().send(Server.reset.set_password(code, "a-password")) fails e
+      and e.kind is :invalid
+    expect joined("ann").send(Server.account.me()).role is :waiting
+  })
+}
+
+test "only a leader withdraws an invitation, and not once it's accepted" with scenarios {
+  play(() => {
+    (ann, ann_id) = invited("ann")
+    leader().send(Server.people.invite("bo", "bo@example.com", :researcher))
+    expect ann.send(Server.people.withdraw(id_of(leader(), "bo"))) fails e and e.kind is :forbidden
+    expect leader().send(Server.people.withdraw(ann_id)) fails e and e.code == "in_use"
+    expect leader().send(Server.people.list()).map(it => it.name) == ["Group leader", "ann", "bo"]
   })
 }
 

@@ -9,7 +9,7 @@ import ./clashes { group_with_clash }
 import ./links { Group }
 import ./main { play }
 import ./papers { Paper, citation_of }
-import ./people { invited, leader, researcher }
+import ./people { id_of, invited, leader, researcher }
 import ./retiring { retirement }
 import ./quantities
 import ./overview
@@ -128,6 +128,27 @@ test "a new link either stops its paper or quantity being removed, or is refused
     } else {
       expect replies[0].contains("has to stay") and group.factor("A", "B") == "2"
     }
+  })
+}
+
+test "of two leaders who remove each other at once, one is left" (seed: Seed) with scenarios {
+  set_time_limit(2m)
+  is_demoted = each(true, false)
+  play(() => {
+    leaders = [leader(), invited("bo", :leader).0]
+    targets = [id_of(leaders[0], "bo"), id_of(leaders[0], "admin")]
+    succeeded = race(seed, 2, i => {
+      removal = if is_demoted {
+        Server.people.set_role(targets[i], :researcher)
+      } else {
+        Server.people.set_disabled(targets[i], true)
+      }
+
+      leaders[i].post_call(removal).status() == 200
+    })
+
+    expect succeeded[0] != succeeded[1]
+    expect leaders.map(it => it.post_call(Server.people.list()).status() == 200) == succeeded
   })
 }
 
