@@ -32,7 +32,9 @@ pub spec fn Link.is_saved_at(self, db: State, quantity_id: Str, index: Int) -> B
   @number == index + 1
     and @equation.says(db, quantity_id, left, factor, right)
     and @status == links[index].status
-    and db.saved_evidence(quantity_id, index)?.note == @note
+    and db.saved_evidence(quantity_id, index) is some(evidence)
+    and @note == evidence.note
+    and @author == (db.names.row(evidence.recorded_by) else "")
 }
 
 // This has the chain's factor and each of its steps, in order.

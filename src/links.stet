@@ -77,6 +77,11 @@ pub data LinkPage {
 }
 
 export query get(user: User, db: State, quantity: Text, number: Int) -> LinkPage {
+  claim if db.is_valid() {
+    succeeds
+      == (user.role >= Role.researcher.rank() and 1 <= number <= db.saved_links(quantity).size)
+  }
+
   claim if succeeds {
     result.quantity.stands_for(db, quantity) and result.link.is_saved_at(db, quantity, number - 1)
   }

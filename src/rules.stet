@@ -67,6 +67,14 @@ pub State is saved_state.Stored {
     kept_statuses =
       tx.keeps_rule("only a leader takes a link out, with a reason and for good", are_moves_fair)
     proved require kept_statuses
+
+    // A link's screen goes by this row when it says that no conversion uses the link.
+    are_reasons_true = retirements.all_changes(before.retirements, ((id, index), _, _) => {
+      is_leader and links_in(networks.get(id)).get(index)?.status == :retired
+    })
+
+    kept_reasons = tx.keeps_rule("a retirement is only noted for a retired link", are_reasons_true)
+    proved require kept_reasons
   }
 
   // A release also tests these on all the rows that it starts with.

@@ -147,6 +147,18 @@ test "only a leader takes a link out, with a reason and for good" {
   expect not may_become(:accepted, :held, true)
 }
 
+test "a retirement is only noted for a retired link" {
+  noted = Retirement {
+    reason: "Wrong.",
+    retired_by: "bo",
+    retired_at: Moment.epoch(),
+    released: [],
+  }
+
+  (index, role) = (each(0, 1, 2), each(Role.researcher, Role.leader))
+  expect broken_by("bo", role, db => db.retirements.put(("q", index), noted)).contains("only noted")
+}
+
 test "a link has a quantity, two papers and a note" {
   (text, quantity_id) = each(("a = 2 z", "q"), ("z = 2 a", "q"), ("a = 2 b", "missing"))
   expect broken_by("bo", :leader, db => force_link(edit db, text, "bo", quantity_id))

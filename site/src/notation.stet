@@ -35,7 +35,9 @@ pub view Fraction(factor: Factor) {
 
 // A symbol, with the name of its paper underneath.
 pub view TermView(term: Term) {
-  <span class="term"><Symbol source={tex.as_one_term(term.symbol)}/> " " <small>{term.paper}</small></span>
+  <span class="term">
+    <Symbol source={tex.as_one_term(term.symbol)}/> " " <small>{term.paper}</small>
+  </span>
 }
 
 pub view EquationView(equation: Equation, ...span) {
