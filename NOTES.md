@@ -1,6 +1,9 @@
 # Notes
 
 ## Open questions
+- **May two accounts have the same name?** They may, and anyone can change theirs, so a researcher who takes a colleague's name records links and comments that look like the colleague's. Only a leader's People screen shows that two accounts share it. Refusing a name that's taken would turn away true namesakes, and tell outsiders who is in the group. Or only leaders could change names.
+- **May a paper or a quantity be edited once it has links?** Whoever added it still may, and no history is kept. So swapping two papers' names, or redefining a quantity, changes what other people's links appear to say. The alternative is to leave such edits to a leader.
+- **How large can one quantity get?** There's no limit, and the work grows faster than the links do, as README.md's figures show. A member could slow every save by adding hundreds of links, which can't be deleted. A limit would stop that, and a group that needs such sizes would need a faster search.
 - **Should a factor ever be more than a fraction?** Conventions also differ by i, π or √2. The brief says "a signed fraction", so those are refused, and the message says so.
 - **Should a held link be accepted by itself once its clash is gone?** The brief only says that the leader can retire a link. Here it is, oldest first, and the leader is shown that before they decide.
 - **May researchers take back their own links?** The brief gives retiring to the leader, so they may not. They can say what went wrong in the link's discussion.
@@ -12,7 +15,7 @@ Who may do what:
 - A researcher reads all of it, adds papers and quantities, writes down a paper's notation, records links and discusses them.
 - Only whoever added a paper or a quantity, or a leader, can edit or remove it.
 - Only a leader retires a link, lets people in, gives roles, or sees email addresses.
-- Nobody records a link, retires one or comments in someone else's name.
+- Nobody records a link, retires one or comments from someone else's account.
 
 Factors and links:
 - A factor is an exact fraction, and never zero. Nothing is rounded, however long the chain.

@@ -34,13 +34,13 @@ About what a screen is sent (the queries' claims, in the terms of src/entry_mean
 - Between two papers, every quantity is either converted or listed as unconnected, and it's only unconnected if no chain joins them.
 - Every held link is in the list of clashes and has its clash on its own screen. Each clash has a held link, the whole of a chain that contradicts it, and their loop's product, which isn't one.
 - The table of conventions has a row for each paper that a link mentions. Its factor follows from the accepted links, and it only has none if the paper isn't connected.
-- Wherever a link is shown, its number, equation, status and note are the saved ones.
-- A member is never refused a conversion, the list of clashes or the screen of a quantity that exists.
+- Wherever a link is shown, its number, equation, status and note are the saved ones, and its author is the present name of the account that recorded it.
+- A member is never refused a conversion, the list of clashes or the screen of a quantity or a link that exists.
 
 About every mutation (src/rules.stet), and also checked at each save:
-- Papers, quantities, links, retirements and comments are only added by people who have been let in, in their own name. Only they write down notations, and only a leader sets someone else's name.
+- Papers, quantities, links, retirements and comments are only added by people who have been let in, under their own account. Only they write down notations, and only a leader sets someone else's name. Nothing stops two accounts from having the same name.
 - Only whoever added a paper or a quantity, or a leader, edits or removes it.
-- No link, note, reason or comment is edited or deleted. An accepted link stays accepted until a leader retires it, with a reason, and then it stays retired.
+- No link, note, reason or comment is edited or deleted. An accepted link stays accepted until a leader retires it, with a reason, and then it stays retired. Only a retired link has a reason saved. A paper's name or a quantity's definition can still be edited.
 - Every link has a note, and its quantity and two different papers exist.
 
 It's also proved that the sample only loads for a leader, and into an empty reference.
@@ -50,18 +50,27 @@ It's also proved that the sample only loads for a leader, and into an empty refe
 ## What's only tested
 `stet test --thorough --scripts` runs all of this.
 - That a factor is in lowest terms, that spaces, a plus sign or a PDF's minus sign are understood, and that anything else is refused.
-- The "Disputed" flag, the counts of links, the order of the clashes, which links are the newest, a link's author, and which loops and retirement an accepted or retired link's screen shows. src/model.tests compares the first three, and the proved answers as they arrive, with a plain model.
-- All that the page does, such as the side of an equation that each paper is drawn on, the form's preview, the wording of a retirement's consequences, the maps and the LaTeX.
-- That names are unique, which the store checks at each save, and what editing a paper, a quantity or a notation saves.
+- The "Disputed" flag, the counts of links, the order of the clashes, which links are the newest, and which loops and retirement an accepted or retired link's screen shows. src/model.tests compares the first three, and the proved answers as they arrive, with a plain model. For the flag, the model tries each way of letting a held link in, and sees which factors change.
+- All that the page does, such as the side of an equation that each paper is drawn on, which paper a typed name chooses, the form's preview, the wording of a retirement's consequences, the maps and the LaTeX.
+- That no paper or quantity is given another's name, which is also checked at each save, and what editing a paper, a quantity or a notation saves.
 - That outsiders see nothing, and only leaders see addresses or give roles. The tables are private to one module, whose reads take a value that only a member gets. Tests try each route as each role, and check that no reply to an outsider depends on a link or an address.
-- Races. src/races.tests runs each of five in 200 simulations or more: two clashing links, three that only clash together, two retirements, and a new link against a retirement or a removal. test/large.py races links and retirements 200 times on the built server, and checks it against Python's fractions with 240 papers and over 500 links.
+- Races. src/races.tests runs each of six in 200 simulations or more: two clashing links, three that only clash together, two retirements, a new link against a retirement or a removal, and two leaders who remove each other. test/large.py races links and retirements 200 times on the built server, and checks it against Python's fractions with 240 papers and over 500 links.
 - Stale screens, lost replies, crashes and restarts, in simulation.
 - That no request panics or gets a 500, by a search that gets every change to the reference to save. It can't get a password reset or a withdrawn invitation to save, so scenes cover those.
 
 The sample's physics isn't checked by anything, so look in the books before you rely on it.
 
+## How large it can get
+These were measured on the built server, for one quantity. Other saves wait while a link is being saved.
+
+| Its links | Saving a link | Working out a retirement | Starting the server |
+|-|-|-|-|
+| 120 papers in one chain | 0.02 s | 0.1 s | 0.2 s |
+| 300 papers, with 930 links at random | 0.1 s | 0.1 s | 3 s |
+| 480 papers in one chain | 2 s | 14 s | 3 s |
+
 ## Finding your way
-- share/factor.stet has the fractions, and factor_text.stet the proof that they're read back. In src/core/, chains.stet finds chains, network.stet accepts and holds links, and guarantees.stet and scales.stet have the proofs.
+- share/factor.stet has the fractions, and factor_text.stet the proof that they're read back. In src/core/, chains.stet finds chains, network.stet accepts and holds links, disputes.stet finds what a held link puts in doubt, and guarantees.stet and scales.stet have the proofs.
 - src/state.stet has the saved data, with who may read it in access.stet, the ways to change it in changes.stet, and rules.stet. The other files in src/ export what the screens in site/src/ call.
 - The exports' claims read the private tables through src/saved_rows.stet. entry_meaning.stet and retiring_meaning.stet define what they claim.
 - Of Stet's parts, the page uses the look, data_table, zoomable, combobox, dialog, toasts, relative_time, avatar and icons. There's none for a graph or for TeX, so site/src/link_map.stet and tex.stet are our own. A loop's small map isn't zoomable, since its links are listed beside it. Papers are picked with a plain `Combobox` and not a `SearchableSelect`, since the choice lives in the address and not in a form.
