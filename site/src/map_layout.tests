@@ -11,3 +11,16 @@ test "no two nodes are drawn on top of each other" (edges: List<(Node, Node)>) {
     for other in points[..a] { expect point.minus(other).length() > 0.2 }
   }
 }
+
+fn least_gap(points: [Point]) -> F64 {
+  gaps = List.filled_by(points.size, a => points[..a].map(it => it.minus(points[a]).length()))
+  gaps.flat_map(row => copy row).min() else panic("there's only one point")
+}
+
+test "eight papers with many links between them are kept apart" {
+  edges: List<(Int, Int)> = [
+    (0, 4), (6, 4), (2, 1), (0, 6), (3, 0), (2, 0), (7, 4), (1, 3), (6, 1), (6, 7), (2, 4), (7, 5),
+    (5, 0), (5, 3), (6, 3), (2, 3), (6, 2), (2, 7), (2, 5),
+  ]
+  expect least_gap(place(8, edges)) > 0.2
+}
