@@ -24,3 +24,21 @@ test "eight papers with many links between them are kept apart" {
   ]
   expect least_gap(place(8, edges)) > 0.2
 }
+
+type PaperCount = Int where 2 <= it <= 40
+type Percent = Int where 0 <= it <= 100
+
+test "nodes are kept apart however crowded the map is" (
+  count: PaperCount,
+  linked: Percent,
+  seed: u64,
+) {
+  var edges = List<(Int, Int)>(), rng = random.new(seed)
+  for a in 0..count {
+    for b in 0..a {
+      if rng.below(100) < linked { edges.push((a, b)) }
+    }
+  }
+
+  expect least_gap(place(count, edges)) > 0.2
+}
