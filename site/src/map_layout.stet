@@ -12,6 +12,7 @@ pub fn Point.scaled(self, by: F64) -> Point { Point { x: @x * by, y: @y * by } }
 pub fn Point.length(self) -> F64 { (@x * @x + @y * @y).sqrt() }
 
 const rounds = 40
+const closest = 0.3
 
 // An edge comes out about one unit long. The same graph always gets the same places.
 pub fn place(count: Size, edges: [(Int, Int)]) -> List<Point> {
@@ -29,7 +30,20 @@ pub fn place(count: Size, edges: [(Int, Int)]) -> List<Point> {
     }
   }
 
-  laid_flat(points)
+  spread_out(laid_flat(points))
+}
+
+// Moves each point away from the center until it's clear of those before it.
+fn spread_out(points: [Point]) -> List<Point> {
+  var placed = List<Point>()
+  for point in points {
+    outward = on_circle(point.y.atan2(point.x)).scaled(closest / 4.0)
+    var at = point
+    while placed.any(other => other.minus(at).length() < closest) { at = at.plus(outward) }
+    placed.push(at)
+  }
+
+  placed
 }
 
 fn on_circle(angle: F64) -> Point { Point { x: angle.cos(), y: angle.sin() } }
