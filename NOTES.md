@@ -3,18 +3,14 @@
 ## Open questions
 - **May two accounts have the same name?** They may, and anyone can change theirs, so a researcher who takes a colleague's name records links and comments that look like the colleague's. Only a leader's People screen shows that two accounts share it. Refusing a name that's taken would turn away true namesakes, and tell outsiders who is in the group. Or only leaders could change names.
 - **May a paper or a quantity be edited once it has links?** Whoever added it still may, and no history is kept. So swapping two papers' names, or redefining a quantity, changes what other people's links appear to say. The alternative is to leave such edits to a leader.
-- **How large can one quantity get?** There's no limit, and the work grows faster than the links do, as README.md's figures show. A member could slow every save by adding hundreds of links, which can't be deleted. A limit would stop that, and a group that needs such sizes would need a faster search.
-- **Should a factor ever be more than a fraction?** Conventions also differ by i, π or √2. The brief says "a signed fraction", so those are refused, and the message says so.
-- **Should a held link be accepted by itself once its clash is gone?** The brief only says that the leader can retire a link. Here it is, oldest first, and the leader is shown that before they decide.
-- **May researchers take back their own links?** The brief gives retiring to the leader, so they may not. They can say what went wrong in the link's discussion.
-- **Who may read the reference?** Notes can describe unpublished work, so only people whom a leader has let in.
 
 ## Rules that always hold
 Who may do what:
-- A visitor, or someone who has joined and is still waiting, sees nothing of the reference and changes nothing in it.
+- Only people who have been let in read the reference, since notes can describe unpublished work. A visitor, or someone who has joined and is still waiting, sees nothing of it and changes nothing in it.
 - A researcher reads all of it, adds papers and quantities, writes down a paper's notation, records links and discusses them.
 - Only whoever added a paper or a quantity, or a leader, can edit or remove it.
-- Only a leader retires a link, lets people in, gives roles, or sees email addresses.
+- Only a leader retires a link. A researcher can't take back their own, but can say what went wrong in its discussion.
+- Only a leader lets people in, gives roles, or sees email addresses.
 - Nobody records a link, retires one or comments from someone else's account.
 
 Factors and links:
@@ -25,12 +21,14 @@ Factors and links:
 - No conversion uses a held or a retired link.
 - Every held link is shown with the whole loop that it fails to close.
 - An accepted link stays accepted until a leader retires it.
-- After a retirement, held links are tried oldest first, and what the leader was told would happen is what happens.
+- After a retirement, held links that no longer clash are let in by themselves, oldest first, and what the leader was told would happen is what happens.
 - A valid link is saved as it was sent, and every equation that's shown has its papers the right way round.
 - A link joins two different papers that exist, and has a note on how it was checked.
 - No link or comment is ever edited or deleted, and a retired link stays retired, with who retired it and why.
 
 ## Other rules
+- A quantity has no size limit. The work grows faster than its links do, and README.md has the figures.
+- Factors are fractions only, so i, π and √2 are refused.
 - A factor is typed as a whole number or a fraction, with up to 12 digits above and below the line. A decimal is refused, since 0.333 is rarely what was meant.
 - Typing the whole name of a paper or a quantity chooses it, even if another name contains it.
 - In an equation, a symbol such as `n - 1` or `8\pi G` is put in brackets, so that the factor is read as multiplying all of it.
