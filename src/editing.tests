@@ -1,0 +1,93 @@
+// Editing a paper or a quantity that links mention.
+import calls { Edit }
+import test_tabs { css }
+import server/scenarios { Reply, TestClient, kill, start, wait }
+import ./links { Group, formulas }
+import ./main { play }
+import ./papers { Citation, Notation, citation_of }
+import ./people { leader, researcher }
+import ./quantities { Definition }
+import ./retiring { retirement }
+import ./words { ShortName }
+
+pub const locked = "Others have linked this, so only a leader can edit it."
+
+// `target` is one of the group's papers, or "quantity".
+pub fn rename(editor: TestClient, group: Group, target: Str, name: ShortName) -> Reply {
+  if group.papers.get(target) is some(id) {
+    saved = editor.send(Server.papers.get(id)).paper.citation
+    editor.post_call(Server.papers.update(id, Edit.of(saved, Citation { ..saved, name })))
+  } else {
+    saved = editor.send(Server.quantities.get(group.quantity, "")).definition
+    change = Edit.of(saved, Definition { ..saved, name })
+    editor.post_call(Server.quantities.update(group.quantity, change))
+  }
+}
+
+fn screen_of(group: Group, target: Str) -> Text {
+  if group.papers.get(target) is some(id) { "/papers/{id}" } else { "/quantities/{group.quantity}" }
+}
+
+pub fn is_locked_out(reply: Reply) -> Bool { reply.status() == 403 and reply.contains(locked) }
+
+test "once a colleague has linked something, only a leader edits it" with scenarios, test_tabs {
+  play(() => {
+    group = Group()
+    _ = researcher("bo").send(group.recording("A = 2 B"))
+    for target in ["A", "B", "quantity"] {
+      expect is_locked_out(rename(group.ann, group, target, "Torsion"))
+      hers = group.ann.open_tab(screen_of(group, target))
+      expect hers.is_visible(locked) and not hers.is_visible("Edit")
+    }
+
+    dating = Edit.of(citation_of("B"), Citation { ..citation_of("B"), year: 1973 })
+    expect is_locked_out(group.ann.post_call(Server.papers.update(group.papers["B"], dating)))
+    expect rename(group.ann, group, "C", "Carroll").status() == 200
+    noting = Edit.of(Notation {}, Notation { symbol: "g" })
+    _ = group.ann.send(Server.papers.set_notation(group.papers["A"], group.quantity, noting))
+
+    tab = leader().open_tab(screen_of(group, "A"))
+    expect not tab.is_visible(locked)
+    tab.click("Edit")
+    tab.type("Short name", "A 1973")
+    tab.click("Save")
+    tab.visit("/quantities/{group.quantity}/links/1")
+    expect formulas(tab, ".equation") == ["g A 1973 = 2 × R B"]
+  })
+}
+
+test "your own link locks nothing, but another's does, even held or retired" with scenarios {
+  play(() => {
+    (group, targets) = (Group(), ["A", "B", "quantity"])
+    group.record(["A = 2 B"])
+    for it in targets {
+      expect rename(group.ann, group, it, "New {it}").status() == 200
+    }
+
+    _ = researcher("bo").send(group.recording("A = -2 B"))
+    expect group.statuses() == "accepted held"
+    for it in targets { expect is_locked_out(rename(group.ann, group, it, "Z")) }
+    leader().send(retirement(group.quantity, 2))
+    for it in targets { expect is_locked_out(rename(group.ann, group, it, "Z")) }
+    kill()
+    start([])
+    for it in targets { expect is_locked_out(rename(group.ann, group, it, "Z")) }
+  })
+}
+
+test "a form that was open before the link is refused, with the reason" with scenarios, test_tabs {
+  (target, field, heading) = each(("A", "Short name", "A"), ("quantity", "Name", "Ricci scalar R"))
+  play(() => {
+    (group, bo) = (Group(), researcher("bo"))
+    tab = group.ann.open_tab(screen_of(group, target))
+    expect not tab.is_visible(locked)
+    tab.click("Edit")
+    tab.type(field, "Z")
+    _ = bo.send(group.recording("A = 2 B"))
+    wait(each(0s, 15s))  // By the later time, the screen behind the form has heard of the link.
+    tab.click("Save")
+    expect tab.has_text(css("form"), locked)
+    tab.reload()
+    expect tab.texts(css("h1")) == [heading]
+  })
+}
