@@ -33,6 +33,13 @@ pub State is saved_state.Stored {
     kept_own = tx.keeps_rule("only whoever added something, or a leader, changes it", are_own)
     proved require kept_own
 
+    // Nothing that a researcher does makes someone else's link say something new.
+    if not tx.skips_proof {
+      proved require if before.is_valid() and not is_leader {
+        after.keeps_others_links_of(before, tx.user_id)
+      }
+    }
+
     are_names_free = papers.all_new_values(
       before.papers,
       it => name_key(it.citation.name),

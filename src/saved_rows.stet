@@ -28,6 +28,20 @@ pub spec fn State.has_other_links_of(self, before: State, quantity_id: Str) -> B
   }
 }
 
+// Each link in `before` by anyone but this user still has its quantity and papers as they were.
+spec fn State.keeps_others_links_of(self, before: State, user_id: Str) -> Bool {
+  every id: Text {
+    every index, link in before.saved_links(id) {
+      (left, right) = (link.comparison.left, link.comparison.right)
+      if before.saved_evidence(id, index)?.recorded_by != user_id {
+        @saved_quantity(id) == before.saved_quantity(id)
+          and @saved_paper(left) == before.saved_paper(left)
+          and @saved_paper(right) == before.saved_paper(right)
+      }
+    }
+  }
+}
+
 // Every link has its quantity, its two papers and a note. rules.stet proves that this always holds.
 pub spec fn State.is_valid(self) -> Bool {
   every id: Text {
