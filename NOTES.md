@@ -2,13 +2,13 @@
 
 ## Open questions
 - **May two accounts have the same name?** They may, and anyone can change theirs, so a researcher who takes a colleague's name records links and comments that look like the colleague's. Only a leader's People screen shows that two accounts share it. Refusing a name that's taken would turn away true namesakes, and tell outsiders who is in the group. Or only leaders could change names.
-- **May a paper or a quantity be edited once it has links?** Whoever added it still may, and no history is kept. So swapping two papers' names, or redefining a quantity, changes what other people's links appear to say. The alternative is to leave such edits to a leader.
 
 ## Rules that always hold
 Who may do what:
 - Only people who have been let in read the reference, since notes can describe unpublished work. A visitor, or someone who has joined and is still waiting, sees nothing of it and changes nothing in it.
 - A researcher reads all of it, adds papers and quantities, writes down a paper's notation, records links and discusses them.
 - Only whoever added a paper or a quantity, or a leader, can edit or remove it.
+- No researcher can edit a paper or a quantity that someone else's link mentions, even a held or a retired link. An edit that's sent at the same moment as such a link is saved before it, or not at all. Any member may still write down a paper's notation.
 - Only a leader retires a link. A researcher can't take back their own, but can say what went wrong in its discussion.
 - Only a leader lets people in, gives roles, or sees email addresses.
 - Nobody records a link, retires one or comments from someone else's account.
@@ -39,3 +39,4 @@ Factors and links:
 - A leader can load a sample of textbooks, but only while there are no papers or quantities. Its links are in that leader's name, and one is wrong on purpose.
 - No two papers have the same short name, and no two quantities the same name, whatever their case or spacing. A no-break or thin space counts as a space, and an invisible character, such as a soft hyphen, counts as nothing. If an earlier release let such a pair in, both stay, and editing either means renaming it.
 - A paper or a quantity can't be removed once a link mentions it, even a retired link.
+- Once others' links stop whoever added a paper or a quantity from editing it, their screen says so in place of the Edit button, and a form that was already open is refused in the same words. Other researchers never could edit it, and aren't told.

@@ -16,7 +16,7 @@ pub fn member(user: User) -> Member {
   Member { id: user.id, is_leader: user.role >= Role.leader.rank() }
 }
 
-// Whether the member may edit or remove a paper or a quantity.
+// Whether the member may edit or remove a paper or a quantity, unless its links prevent that.
 pub fn Member.may_change(self, added_by: Str) -> Bool { @is_leader or @id == added_by }
 
 fn Member.check_may_change(self, added_by: Str) {
@@ -24,6 +24,8 @@ fn Member.check_may_change(self, added_by: Str) {
     fail calls.forbidden("Only whoever added this, or a leader, can change it.")
   }
 }
+
+const linked_by_others = "Others have linked this, so only a leader can edit it."
 
 // Returns why the member may not load the sample, or none if they may.
 pub fn State.refusal_to_load_sample(self, member: Member) -> calls.CallError? {
@@ -48,6 +50,17 @@ pub fn State.paper_to_change(self, member: Member, id: Str) -> Paper {
   found
 }
 
+// If other people's links are what stops the member editing the paper, returns what to tell them.
+pub fn State.paper_lock(self, member: Member, id: Str) -> Text? {
+  if member.is_leader or @papers.get(id)?.added_by != member.id { return none }
+  if @others_have_linked_paper(member.id, id) { linked_by_others } else { none }
+}
+
+pub fn State.paper_to_edit(self, member: Member, id: Str) -> Paper {
+  if @paper_lock(member, id) is some(reason) { fail calls.forbidden(reason) }
+  @paper_to_change(member, id)
+}
+
 pub fn State.is_paper_linked(self, _member: Member, id: Str) -> Bool {
   any_link_mentions(@networks, id)
 }
@@ -69,6 +82,17 @@ pub fn State.quantity_to_change(self, member: Member, id: Str) -> Quantity {
   found = @quantity(member, id)
   member.check_may_change(found.added_by)
   found
+}
+
+// The same as paper_lock, for a quantity.
+pub fn State.quantity_lock(self, member: Member, id: Str) -> Text? {
+  if member.is_leader or @quantities.get(id)?.added_by != member.id { return none }
+  if @others_have_linked_quantity(member.id, id) { linked_by_others } else { none }
+}
+
+pub fn State.quantity_to_edit(self, member: Member, id: Str) -> Quantity {
+  if @quantity_lock(member, id) is some(reason) { fail calls.forbidden(reason) }
+  @quantity_to_change(member, id)
 }
 
 pub fn State.notation(self, _member: Member, quantity_id: Str, paper_id: Str) -> Notation {

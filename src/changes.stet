@@ -10,7 +10,7 @@ pub fn State.add_paper(edit self, member: Member, id: Str, citation: Citation) {
 }
 
 pub fn State.set_citation(edit self, member: Member, id: Str, citation: Citation) {
-  changed = Paper { ..@paper_to_change(member, id), citation }
+  changed = Paper { ..@paper_to_edit(member, id), citation }
   @check_paper_name(id, changed)
   @papers.put(id, changed)
 }
@@ -41,7 +41,7 @@ pub fn State.add_quantity(edit self, member: Member, id: Str, definition: Defini
 }
 
 pub fn State.set_definition(edit self, member: Member, id: Str, definition: Definition) {
-  changed = Quantity { ..@quantity_to_change(member, id), definition }
+  changed = Quantity { ..@quantity_to_edit(member, id), definition }
   @check_quantity_name(id, changed)
   @quantities.put(id, changed)
 }

@@ -6,7 +6,7 @@ import ./links { Group, formulas }
 import ./main { play }
 import ./papers { Citation, Notation, citation_of }
 import ./people { leader, researcher }
-import ./quantities { Definition }
+import ./quantities { Definition, add_quantity }
 import ./retiring { retirement }
 import ./words { ShortName }
 
@@ -37,7 +37,7 @@ test "once a colleague has linked something, only a leader edits it" with scenar
     for target in ["A", "B", "quantity"] {
       expect is_locked_out(rename(group.ann, group, target, "Torsion"))
       hers = group.ann.open_tab(screen_of(group, target))
-      expect hers.is_visible(locked) and not hers.is_visible("Edit")
+      expect hers.is_visible(locked) and not hers.is_visible(css("main > header button"))
     }
 
     dating = Edit.of(citation_of("B"), Citation { ..citation_of("B"), year: 1973 })
@@ -72,6 +72,22 @@ test "your own link locks nothing, but another's does, even held or retired" wit
     kill()
     start([])
     for it in targets { expect is_locked_out(rename(group.ann, group, it, "Z")) }
+  })
+}
+
+test "a leader's link locks just what it mentions, and only Ann is told" with scenarios, test_tabs {
+  play(() => {
+    group = Group()
+    metric = Group { ..group, quantity: add_quantity(group.ann, "Metric") }
+    group.record(["A = 2 B"])
+    metric.record(["A = 2 B"])
+    _ = leader().send(metric.recording("B = 3 C"))
+    for it in ["B", "C", "quantity"] { expect is_locked_out(rename(group.ann, metric, it, "Z")) }
+    for it in ["A", "quantity"] { expect rename(group.ann, group, it, "Z").status() == 200 }
+    bo = researcher("bo")
+    for it in ["B", "quantity"] {
+      expect not bo.open_tab(screen_of(metric, it)).is_visible(locked)
+    }
   })
 }
 

@@ -32,15 +32,24 @@ pub data Usage {
 
 pub Usage is fields.Fields
 
-pub data PaperPage { paper: Paper, usages: List<Usage>, may_edit: Bool, may_remove: Bool }
+// `lock` tells whoever added the paper why they can no longer edit it.
+pub data PaperPage {
+  paper: Paper,
+  usages: List<Usage>,
+  lock: Text?,
+  may_edit: Bool,
+  may_remove: Bool,
+}
 
 export query get(user: User, db: State, id: Text) -> PaperPage {
   member = state.member(user)
   saved = db.paper(member, id)
-  may_edit = member.may_change(saved.added_by)
+  lock = db.paper_lock(member, id)
+  may_edit = member.may_change(saved.added_by) and lock is none
   PaperPage {
     paper: Paper { id, citation: saved.citation },
     usages: db.quantity_ids(member).map(it => usage(Entry(db, member, it), id)),
+    lock,
     may_edit,
     may_remove: may_edit and not db.is_paper_linked(member, id),
   }
@@ -67,7 +76,7 @@ export mutation add(user: User, edit db: State, edit tx: Tx, citation: Citation)
 
 export mutation update(user: User, edit db: State, id: Text, change: Edit<Citation>) -> Citation {
   member = state.member(user)
-  citation = change.over(db.paper_to_change(member, id).citation)
+  citation = change.over(db.paper_to_edit(member, id).citation)
   db.set_citation(member, id, citation)
   citation
 }

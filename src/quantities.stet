@@ -33,12 +33,14 @@ pub data Relation { factor: Factor, distance: Int }
 // `relation` is none if no accepted links connect the paper to the reference.
 pub data Convention { term: Term, relation: Relation? }
 
-// `reference` is none until there's a link.
+// `reference` is none until there's a link. `lock` tells whoever added the quantity why they can no
+// longer edit it.
 pub data QuantityPage {
   definition: Definition,
   reference: Term?,
   conventions: List<Convention>,
   links: List<Link>,
+  lock: Text?,
   may_edit: Bool,
   may_remove: Bool,
 }
@@ -73,12 +75,14 @@ export query get(user: User, db: State, id: Text, relative_to: Text) -> Quantity
     found.network.links.first()?.comparison.left
   }
 
-  may_edit = member.may_change(db.quantity(member, id).added_by)
+  lock = db.quantity_lock(member, id)
+  may_edit = member.may_change(db.quantity(member, id).added_by) and lock is none
   QuantityPage {
     definition: found.definition,
     reference: reference.map(paper => found.term(paper)),
     conventions: if reference is some(paper) { conventions(found, paper) } else { [] },
     links: found.links(),
+    lock,
     may_edit,
     may_remove: may_edit and found.network.links.is_empty(),
   }
@@ -148,7 +152,7 @@ export mutation update(
   change: Edit<Definition>,
 ) -> Definition {
   member = state.member(user)
-  definition = change.over(db.quantity_to_change(member, id).definition)
+  definition = change.over(db.quantity_to_edit(member, id).definition)
   db.set_definition(member, id, definition)
   definition
 }

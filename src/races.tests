@@ -1,17 +1,18 @@
 // Calls that arrive at the same moment. One simulation of the whole server only gets through about
 // ten orders, so each race is simulated once for each seed, which sets how its calls are staggered.
-import calls { Seen }
+import calls { Edit, Seen }
 import random
 import sim { Seed }
 import tasks
 import server/scenarios { Reply, wait }
 import ./clashes { group_with_clash }
+import ./editing { is_locked_out }
 import ./links { Group }
 import ./main { play }
 import ./papers { Paper, citation_of }
 import ./people { id_of, invited, leader, researcher }
 import ./retiring { retirement }
-import ./quantities
+import ./quantities { Definition }
 import ./overview
 
 // Makes `count` calls together, each starting within 2 ms.
@@ -129,6 +130,50 @@ test "a new link either stops its paper or quantity being removed, or is refused
       expect replies[0].contains("has to stay") and group.factor("A", "B") == "2"
     }
   })
+}
+
+test "an edit that's sent with a colleague's link is saved before it, or not at all" (seed: Seed)
+    with scenarios {
+  set_time_limit(2m)
+  play(() => {
+    (group, bo) = (Group(), researcher("bo"))
+    was = bo.send(Server.quantities.get(group.quantity, "")).definition
+    (is_paper, if_edited) = each((true, "Ricci scalar in Z"), (false, "Z in A"))
+    outcomes = race(seed, 2, i => {
+      if i == 1 {
+        _ = bo.send(group.recording("A = 2 B"))
+        return first_subject(group)
+      }
+
+      reply = if is_paper {
+        group.ann.post_call(
+          Server.papers.update(group.papers["A"], Edit.of(citation_of("A"), citation_of("Z")))
+        )
+      } else {
+        group.ann.post_call(Server.quantities.update(group.quantity, Edit.of(was, Definition {
+          ..was,
+          name: "Z",
+        })))
+      }
+
+      expect reply.status() == 200 or is_locked_out(reply)
+      if reply.status() == 200 { "saved" } else { "refused" }
+    })
+
+    // The link still reads as it did just after it was saved.
+    expect first_subject(group) == outcomes[1]
+    if outcomes[0] == "saved" {
+      expect outcomes[1] == if_edited
+    } else {
+      expect outcomes[1] == "Ricci scalar in A"
+    }
+  })
+}
+
+// What the left side of the group's first link is about.
+fn first_subject(group: Group) -> Text {
+  shown = group.ann.send(Server.links.get(group.quantity, 1))
+  "{shown.quantity.name} in {shown.link.equation.left.paper}"
 }
 
 test "of two leaders who remove each other at once, one is left" (seed: Seed) with scenarios {

@@ -33,7 +33,18 @@ pub State is saved_state.Stored {
     kept_own = tx.keeps_rule("only whoever added something, or a leader, changes it", are_own)
     proved require kept_own
 
-    // Nothing that a researcher does makes someone else's link say something new.
+    are_unlocked = is_leader
+      or (papers.all_changes(before.papers, (id, was, _) => {
+        was is none or not before.others_have_linked_paper(tx.user_id, id)
+      })
+        and quantities.all_changes(before.quantities, (id, was, _) => {
+          was is none or not before.others_have_linked_quantity(tx.user_id, id)
+        }))
+
+    kept_locked = tx.keeps_rule("only a leader edits what others have linked", are_unlocked)
+    proved require kept_locked
+
+    // This is what that rule is for. It reads the rows itself, so it shares no slip with the rule.
     if not tx.skips_proof {
       proved require if before.is_valid() and not is_leader {
         after.keeps_others_links_of(before, tx.user_id)
@@ -110,6 +121,36 @@ fn links_in(row: Network?) -> List<Link> { row?.links else [] }
 
 fn any_link_mentions(networks: store.Table<Text, Network>, paper_id: Str) -> Bool {
   networks.all().values().any(it => it.links.any(link => link.comparison.mentions(paper_id)))
+}
+
+// "Others" are all the accounts but this user's. Held and retired links count.
+fn State.others_have_linked_paper(self, user_id: Str, paper_id: Str) -> Bool {
+  claim result == any id: Text { @has_others_link_to(user_id, id, paper_id) }
+
+  ids = @networks.all().keys()
+  prove every id: Text {
+    if @has_others_link_to(user_id, id, paper_id) { ids.has(id) }
+  }
+
+  for at, id in ids {
+    invariant every i in 0..at { not @has_others_link_to(user_id, ids[i], paper_id) }
+
+    for index, link in links_in(@networks.get(id)) {
+      if link.comparison.mentions(paper_id) and @author_of(id, index) != user_id { return true }
+    }
+  }
+
+  false
+}
+
+fn State.others_have_linked_quantity(self, user_id: Str, quantity_id: Str) -> Bool {
+  any index in 0..links_in(@networks.get(quantity_id)).size {
+    @author_of(quantity_id, index) != user_id
+  }
+}
+
+fn State.author_of(self, quantity_id: Str, index: Int) -> Text? {
+  @evidence.get((quantity_id, index))?.recorded_by
 }
 
 pub fn links_only_grow(before: [Link], after: [Link]) -> Bool {

@@ -28,6 +28,14 @@ pub spec fn State.has_other_links_of(self, before: State, quantity_id: Str) -> B
   }
 }
 
+// One of the quantity's links mentions the paper, and wasn't recorded by this user.
+spec fn State.has_others_link_to(self, user_id: Str, quantity_id: Str, paper_id: Str) -> Bool {
+  any index, link in @saved_links(quantity_id) {
+    (link.comparison.left == paper_id or link.comparison.right == paper_id)
+      and @saved_evidence(quantity_id, index)?.recorded_by != user_id
+  }
+}
+
 // Each link in `before` by anyone but this user still has its quantity and papers as they were.
 spec fn State.keeps_others_links_of(self, before: State, user_id: Str) -> Bool {
   every id: Text {

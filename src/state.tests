@@ -78,6 +78,22 @@ test "only whoever added something, or a leader, changes it" {
     .contains("whoever added")
 }
 
+test "only a leader edits what others have linked" {
+  var before = sample_state()
+  before.quantities.insert("r", quantity_by("ann", "r"))
+  force_link(edit before, "b = 2 c", "bo", "r")
+  (id, role) = (each("a", "b", "c", "q", "r"), each(Role.researcher, Role.leader))
+  var after = copy before, tx = saved_state.fake_tx("ann", Moment.epoch(), role.rank())
+  _ = after.papers.update(id, it => { it.citation.year = 1973 })
+  _ = after.quantities.update(id, it => { it.definition.symbol = "-R" })
+  saved_state.run_rules(before, after, edit tx)
+  if role is :researcher and id is "b" | "c" | "r" {
+    expect tx.broken_rule is some(rule) and "{rule}".contains("others have linked")
+  } else {
+    expect tx.broken_rule is none
+  }
+}
+
 test "whatever a link mentions stays" {
   id = each("a", "b")
   expect broken_by("ann", :leader, db => db.papers.remove(id)).contains("stays")

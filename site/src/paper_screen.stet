@@ -55,6 +55,9 @@ view ChangeButtons(shown: PaperPage) {
   if shown.may_edit {
     <button class="ghost" on.click={@is_editing = true}>"Edit"</button>
   }
+  if shown.lock is some(reason) {
+    <small class="muted">{reason}</small>
+  }
   if @is_editing {
     <EditPaperDialog paper={shown.paper} on.close={@is_editing = false}/>
   }

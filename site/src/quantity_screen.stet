@@ -91,6 +91,9 @@ view ChangeButtons(id: Text, shown: QuantityPage) {
   if shown.may_edit {
     <button class="ghost" on.click={@is_editing = true}>"Edit"</button>
   }
+  if shown.lock is some(reason) {
+    <small class="muted">{reason}</small>
+  }
   if @is_editing {
     <EditQuantityDialog id={id} definition={shown.definition} on.close={@is_editing = false}/>
   }
