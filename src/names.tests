@@ -4,7 +4,8 @@ import test_tabs { css }
 import server/scenarios { TestClient }
 import ./links { Group }
 import ./main { play }
-import ./people { id_of, leader, researcher }
+import ./people { id_of, invited, leader, researcher }
+import ./roles { Role }
 import ./words { UserName }
 import ./account
 
@@ -39,5 +40,76 @@ test "the form says that a name is taken" with scenarios, test_tabs {
     tab.type("Your name, as it's shown on your links", "Ann")
     tab.click("Change name")
     expect tab.is_visible(taken) and tab.has_text(css("header .me"), "bo")
+  })
+}
+
+// ## Against a model
+
+// The model compares these cases, so it doesn't share the server's way of comparing text.
+table Name | text: Str {
+  jo_ann   | "Jo Ann"
+  joann    | "Joann"
+  emile    | "Émile"
+}
+
+type Spelling = plain | lower | spaced | invisible
+data Typed { name: Name, spelling: Spelling }
+
+fn Typed.text(self) -> UserName {
+  match @spelling {
+    :plain => @name.text
+    :lower => @name.text.lower_ascii().replace("É", "é")
+    :spaced => " {@name.text.replace(" ", "\u{a0} ")} "
+    :invisible => "\u{200b}{@name.text}\u{ad}"
+  }
+}
+
+data Account { typed: Typed, role: Role, is_only_invited: Bool, is_disabled: Bool }
+type Accounts = List<Account> where it.size <= 3
+type Renames = List<Typed> where 1 <= it.size <= 4
+
+// Whoever is still waiting can choose any name, which is how namesakes get in.
+fn let_in(handle: Str, typed: Typed, role: Role) -> TestClient {
+  (person, id) = invited(handle, :waiting)
+  _ = rename(person, typed.text())
+  leader().send(Server.people.set_role(id, role))
+  person
+}
+
+fn add_account(handle: Str, added: Account) {
+  boss = leader()
+  if added.is_only_invited {
+    boss.send(Server.people.invite(added.typed.text(), "{handle}@example.com", added.role))
+  } else {
+    _ = let_in(handle, added.typed, added.role)
+  }
+
+  if added.is_disabled {
+    boss.send(Server.people.set_disabled(id_of(boss, handle), true))
+  }
+}
+
+test "a name is refused exactly if it would make two members namesakes" (
+  others: Accounts,
+  role: Role,
+  first: Typed,
+  renames: Renames,
+) with scenarios {
+  set_time_limit(2m)
+  play(() => {
+    for i, other in others { add_account("other{i}", other) }
+    person = let_in("me", first, role)
+    var current = first
+    for wanted in renames {
+      is_a_members = others.any(it => it.role is not :waiting and it.typed.name == wanted.name)
+      if role is not :waiting and wanted.name != current.name and is_a_members {
+        expect rename(person, wanted.text()) fails e and e.message == taken
+      } else {
+        expect rename(person, wanted.text()) == wanted.text()
+        current = wanted
+      }
+
+      expect person.send(Server.account.me()).name == current.text()
+    }
   })
 }
