@@ -1,7 +1,7 @@
 # Notes
 
 ## Open questions
-- **May two accounts have the same name?** They may, and anyone can change theirs, so a researcher who takes a colleague's name records links and comments that look like the colleague's. Only a leader's People screen shows that two accounts share it. Refusing a name that's taken would turn away true namesakes, and tell outsiders who is in the group. Or only leaders could change names.
+There are none.
 
 ## Rules that always hold
 Who may do what:
@@ -12,6 +12,9 @@ Who may do what:
 - Only a leader retires a link. A researcher can't take back their own, but can say what went wrong in its discussion.
 - Only a leader lets people in, gives roles, or sees email addresses.
 - Nobody records a link, retires one or comments from someone else's account.
+- A researcher or a leader can't change their name to one that another researcher or leader has, even one who's disabled or only invited.
+- No reply to a visitor or a waiting person depends on the members' names. So joining, and renaming while waiting, take any name.
+- Saved data opens even if two accounts in it share a name.
 
 Factors and links:
 - A factor is an exact fraction, and never zero. Nothing is rounded, however long the chain.
@@ -40,3 +43,5 @@ Factors and links:
 - No two papers have the same short name, and no two quantities the same name, whatever their case or spacing. A no-break or thin space counts as a space, and an invisible character, such as a soft hyphen, counts as nothing. If an earlier release let such a pair in, both stay, and editing either means renaming it.
 - A paper or a quantity can't be removed once a link mentions it, even a retired link.
 - Once others' links stop whoever added a paper or a quantity from editing it, their screen says so in place of the Edit button, and a form that was already open is refused in the same words. Other researchers never could edit it, and aren't told.
+- People's names are compared as papers' short names are. Changing only the case or spacing of your own is always allowed, even if you have a namesake. Splitting a word or joining two makes a new name, or else "A nn" could become "Ann".
+- A leader can invite someone under any name.

@@ -38,7 +38,7 @@ About what a screen is sent (the queries' claims, in the terms of src/entry_mean
 - A member is never refused a conversion, the list of clashes or the screen of a quantity or a link that exists.
 
 About every mutation (src/rules.stet), and also checked at each save:
-- Papers, quantities, links, retirements and comments are only added by people who have been let in, under their own account. Only they write down notations, and only a leader sets someone else's name. Nothing stops two accounts from having the same name.
+- Papers, quantities, links, retirements and comments are only added by people who have been let in, under their own account. Only they write down notations, and only a leader sets someone else's name.
 - Only whoever added a paper or a quantity, or a leader, edits or removes it. Once someone else's link mentions it, whatever that link's status, only a leader changes it.
 - No link, note, reason or comment is edited or deleted. An accepted link stays accepted until a leader retires it, with a reason, and then it stays retired. Only a retired link has a reason saved. A leader can still edit the papers and the quantity that a link mentions, and any member the papers' notations.
 - Every link has a note, and its quantity and two different papers exist.
@@ -53,8 +53,9 @@ It's also proved that the sample only loads for a leader, and into an empty refe
 - The "Disputed" flag, the counts of links, the order of the clashes, which links are the newest, and which loops and retirement an accepted or retired link's screen shows. src/model.tests compares the first three, and the proved answers as they arrive, with a plain model. For the flag, the model tries each way of letting a held link in, and sees which factors change.
 - All that the page does, such as the side of an equation that each paper is drawn on, which paper a typed name chooses, the form's preview, the wording of a retirement's consequences, the maps and the LaTeX.
 - That no paper or quantity is given another's name, which is also checked at each save, and what editing a paper, a quantity or a notation saves. Also that whoever added one can edit it until others link it, and what they're told then.
-- That outsiders see nothing, and only leaders see addresses or give roles. The tables are private to one module, whose reads take a value that only a member gets. Tests try each route as each role, and check that no reply to an outsider depends on a link or an address.
-- Races. src/races.tests runs each of seven in 200 simulations or more: two clashing links, three that only clash together, two retirements, a new link against a retirement, a removal or an edit, and two leaders who remove each other. test/large.py races links and retirements 200 times on the built server, and checks it against Python's fractions with 240 papers and over 500 links.
+- That no researcher or leader takes another's name, which is also checked at each save, and that any other name is saved. src/names.tests compares both with a model.
+- That outsiders see nothing, and only leaders see addresses or give roles. The tables are private to one module, whose reads take a value that only a member gets. Tests try each route as each role, and check that no reply to an outsider depends on a link, an address or a member's name.
+- Races. src/races.tests runs each of eight in 200 simulations or more: two clashing links, three that only clash together, two retirements, a new link against a retirement, a removal or an edit, two researchers who choose one name, and two leaders who remove each other. test/large.py races links and retirements 200 times on the built server, and checks it against Python's fractions with 240 papers and over 500 links.
 - Stale screens, lost replies, crashes and restarts, in simulation.
 - That no request panics or gets a 500, by a search that gets every change to the reference to save. It can't get a password reset or a withdrawn invitation to save, so scenes cover those.
 

@@ -6,10 +6,12 @@ part of state
 // query can't skip the check.
 pub check Member { pub readonly id: Text, pub readonly is_leader: Bool }
 
+fn is_let_in(rank: Int) -> Bool { rank >= Role.researcher.rank() }
+
 pub fn member(user: User) -> Member {
   claim succeeds == (user.role >= Role.researcher.rank())
 
-  if user.role < Role.researcher.rank() {
+  if not is_let_in(user.role) {
     fail calls.forbidden("The group's leader hasn't let you in yet.").with_code("waiting")
   }
 

@@ -6,6 +6,7 @@ import server/two_worlds
 import ./account { joined }
 import ./links { Group, NewLink }
 import ./main { play }
+import ./names { renaming }
 import ./papers { Citation, Paper, add_paper, citation_of }
 import ./people { invited, leader, researcher }
 import ./quantities { add_quantity }
@@ -66,6 +67,25 @@ test "someone who hasn't been let in can't tell what a link says" with scenarios
     asking = Server.links.outlook(group.quantity, group.papers["A"], group.papers["B"])
     expect mal.send(asking) fails e and e.kind is :forbidden
     expect anonymous().send(asking) fails e and e.kind is :signed_out
+  })
+}
+
+test "someone who hasn't been let in can't tell what a member's name is" with scenarios {
+  set_time_limit(5m)
+  two_worlds.run(play, worlds => {
+    (group, mal) = (Group(), joined("mal"))
+    _ = worlds.secretly_either(
+      owner: group.ann,
+      outsiders: [copy mal, anonymous()],
+      () => group.ann.post_call(renaming(group.ann, "Emmy")),
+      () => group.ann.post_call(renaming(group.ann, "Lise")),
+    )
+
+    // The test wouldn't guess the name by itself.
+    expect mal.send(renaming(mal, "Emmy")) == "Emmy"
+    expect joined("Emmy").send(Server.account.me()).name == "Emmy"
+    asking = Server.links.outlook(group.quantity, group.papers["A"], group.papers["B"])
+    for outsider in [mal, anonymous()] { _ = outsider.post_call(asking) }
   })
 }
 

@@ -1,6 +1,6 @@
 // Joining, signing in, and a user's own account.
 import calls { Edit }
-import server/backend { Password, Session, User }
+import server/backend { Password, Session, Tx, User }
 import ../share/joining { anyone_may_join }
 import ./account_mail
 import ./roles { Role }
@@ -22,9 +22,14 @@ export query me(user: User, db: State) -> Me {
   Me { name: own_name(db, user), role: roles.with_rank(user.role) }
 }
 
-export mutation rename(user: User, edit db: State, change: Edit<UserName>) -> UserName {
+export mutation rename(
+  user: User,
+  edit db: State,
+  edit tx: Tx,
+  change: Edit<UserName>,
+) -> UserName {
   name = change.over(own_name(db, user))
-  db.names.put(user.id, name)
+  db.set_own_name(user, tx.members, name)
   name
 }
 

@@ -1,6 +1,17 @@
 // The ways to change the reference. Each refuses, in words for the person, what the rules forbid.
 part of state
 
+// ## People
+
+// Someone who is still waiting is never refused, since that would tell them who is in the group.
+pub fn State.set_own_name(edit self, user: User, accounts: members.Members, name: UserName) {
+  if is_let_in(user.role) and @would_take_name(accounts, user.id, name) {
+    fail calls.invalid("Someone in the group already has that name.")
+  }
+
+  @names.put(user.id, name)
+}
+
 // ## Papers
 
 pub fn State.add_paper(edit self, member: Member, id: Str, citation: Citation) {

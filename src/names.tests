@@ -1,7 +1,7 @@
 // The names that people go by.
 import calls { Edit, ExportCall }
 import test_tabs { css }
-import server/scenarios { TestClient }
+import server/scenarios { TestClient, kill, start }
 import ./links { Group }
 import ./main { play }
 import ./people { id_of, invited, leader, researcher }
@@ -40,6 +40,25 @@ test "the form says that a name is taken" with scenarios, test_tabs {
     tab.type("Your name, as it's shown on your links", "Ann")
     tab.click("Change name")
     expect tab.is_visible(taken) and tab.has_text(css("header .me"), "bo")
+  })
+}
+
+test "a namesake can be invited or added as a leader, and the server still starts" with scenarios {
+  play(() => {
+    _ = researcher("ann")
+    leader().send(Server.people.invite("ann", "other@example.com", :researcher))
+    kill()
+    start(["ADMIN_EMAIL=next@example.com"])
+    expect leader().send(Server.people.list()).map(it => it.name)
+      == ["Group leader", "ann", "ann", "Group leader"]
+  })
+}
+
+test "a leader can't take a name by inviting themselves" with scenarios {
+  play(() => {
+    _ = researcher("ann")
+    expect leader().send(Server.people.invite("ann", "admin@example.com", :leader)) fails _
+    expect leader().send(Server.account.me()).name == "Group leader"
   })
 }
 

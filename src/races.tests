@@ -9,6 +9,7 @@ import ./clashes { group_with_clash }
 import ./editing { is_locked_out }
 import ./links { Group }
 import ./main { play }
+import ./names { renaming, taken }
 import ./papers { Paper, citation_of }
 import ./people { id_of, invited, leader, researcher }
 import ./retiring { retirement }
@@ -174,6 +175,21 @@ test "an edit that's sent with a colleague's link is saved before it, or not at 
 fn first_subject(group: Group) -> Text {
   shown = group.ann.send(Server.links.get(group.quantity, 1))
   "{shown.quantity.name} in {shown.link.equation.left.paper}"
+}
+
+test "of two researchers who choose one name at once, one gets it" (seed: Seed) with scenarios {
+  set_time_limit(2m)
+  play(() => {
+    senders = [researcher("ann"), researcher("bo")]
+    sent = [renaming(senders[0], "Emmy"), renaming(senders[1], "EMMY")]
+    replies = race(seed, 2, i => senders[i].post_call(sent[i]))
+    saved = leader().send(Server.people.list())[1..].map(it => copy it.name)
+    if replies[0].status() == 200 {
+      expect replies[1].contains(taken) and saved == ["Emmy", "bo"]
+    } else {
+      expect replies[0].contains(taken) and saved == ["ann", "EMMY"]
+    }
+  })
 }
 
 test "of two leaders who remove each other at once, one is left" (seed: Seed) with scenarios {

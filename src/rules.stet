@@ -19,6 +19,14 @@ pub State is saved_state.Stored {
       tx.keeps_rule("only a leader can set someone else's name", only_own_name or is_leader)
     proved require kept_names
 
+    // This is about renaming, so namesakes can still be let in, and those who are saved can stay.
+    is_name_free = names.all_changes(before.names, (id, was, now) => {
+      is_renaming = is_member and id == tx.user_id and was is not none
+      not (is_renaming and now is some(name) and before.would_take_name(tx.members, id, name))
+    })
+
+    tx.guard_rule("no member takes another's name", is_name_free)
+
     signer: Text? = if is_member { tx.user_id } else { none }
     are_signed = papers.all_new_values(before.papers, it => it.added_by, id => id == signer)
       and quantities.all_new_values(before.quantities, it => it.added_by, id => id == signer)
@@ -115,6 +123,17 @@ pub State is saved_state.Stored {
     proved require kept_needed
     proved require if before.is_valid() and checks.have_passed() { after.is_valid() }
   }
+}
+
+// Whether the name is a change from the user's own, and a researcher or a leader has it.
+fn State.would_take_name(self, accounts: members.Members, user_id: Str, name: Str) -> Bool {
+  key = name_key(name)
+  not @has_name(user_id, key)
+    and accounts.list().items.any(other => is_let_in(other.role) and @has_name(other.id, key))
+}
+
+fn State.has_name(self, user_id: Str, key: Str) -> Bool {
+  @names.get(user_id) is some(name) and name_key(name) == key
 }
 
 fn links_in(row: Network?) -> List<Link> { row?.links else [] }

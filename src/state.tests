@@ -51,6 +51,23 @@ test "only a leader can set someone else's name" {
   expect broken_by("bo", :researcher, db => db.names.put("ann", "Ann")).contains("else's name")
 }
 
+test "no member takes another's name" {
+  (role, was) = (each(Role.waiting, Role.researcher, Role.leader), each("Bo", "ANN"))
+  var before = State {}, tx = saved_state.fake_tx("bo", Moment.epoch(), role.rank())
+  ann = members.add_account(edit tx, "ann", members.no_password(), database)
+  members.set_role(edit tx, ann.id, Role.researcher.rank(), members.allowed_by_app(), database)
+  before.names.put(ann.id, "Ann")
+  before.names.put("bo", was)
+  var after = copy before
+  after.names.put("bo", "ann")
+  saved_state.run_rules(before, after, edit tx)
+  if role is not :waiting and was == "Bo" {
+    expect tx.broken_rule is some(rule) and "{rule}".contains("takes another's name")
+  } else {
+    expect tx.broken_rule is none
+  }
+}
+
 // Adds a row in Bo's name.
 fn add_as_bo(edit db: State, kind: Str) {
   match kind {
