@@ -45,3 +45,4 @@ Factors and links:
 - Once others' links stop whoever added a paper or a quantity from editing it, their screen says so in place of the Edit button, and a form that was already open is refused in the same words. Other researchers never could edit it, and aren't told.
 - People's names are compared as papers' short names are. Changing only the case or spacing of your own is always allowed, even if you have a namesake. Splitting a word or joining two makes a new name, or else "A nn" could become "Ann".
 - A leader can invite someone under any name.
+- People marks each account whose name another has with "Shared name", whether it's waiting, invited, disabled or in the group.

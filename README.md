@@ -6,6 +6,8 @@ A theory group's reference of how papers' conventions differ. Researchers record
 
 Open http://127.0.0.1:8081 and sign in with those, as the group's leader. The first screen offers a sample of textbooks, with one clash to settle. Anyone can make an account, with a code that's mailed to them (`stet run` prints the mail), and then waits until a leader lets them in at People. Leaders can also invite people, and can demote or disable each other. With no settings the server still starts, but has no leader. The tests and `--watch` need Node 22.15 or later.
 
+A researcher or a leader can't take another's name, but a leader can still let namesakes in, and their links then show the same author. People marks each of them "Shared name", so look there before you let someone in.
+
 NOTES.md has the rules and the open questions.
 
 ## What's proved

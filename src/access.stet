@@ -36,6 +36,19 @@ pub fn State.refusal_to_load_sample(self, member: Member) -> calls.CallError? {
   calls.invalid("The sample can only be loaded while there are no papers or quantities.")
 }
 
+// ## People
+
+// The ids of the accounts whose name another of them has.
+pub fn State.namesakes_among(self, accounts: [members.Member]) -> Set<Text> {
+  var by_name = Map<Text, List<Text>>()
+  for account in accounts {
+    name = @names.get(account.id) else panic("every account is made with a name")
+    by_name.get_or_insert(name_key(name), []).push(account.id)
+  }
+
+  Set.of(by_name.values().filter(ids => ids.size > 1).flat_map(ids => ids))
+}
+
 // ## Papers
 
 pub fn State.all_papers(self, _member: Member) -> Map<Text, Paper> { @papers.all().to_map() }

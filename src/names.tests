@@ -7,7 +7,7 @@ import ./main { play }
 import ./people { id_of, invited, leader, researcher }
 import ./roles { Role }
 import ./words { UserName }
-import ./account
+import ./account { joined }
 
 pub const taken = "Someone in the group already has that name."
 
@@ -40,6 +40,35 @@ test "the form says that a name is taken" with scenarios, test_tabs {
     tab.type("Your name, as it's shown on your links", "Ann")
     tab.click("Change name")
     expect tab.is_visible(taken) and tab.has_text(css("header .me"), "bo")
+  })
+}
+
+// Whom People marks, by the part of their address before the @.
+fn marked() -> List<Text> {
+  rows = leader().open_tab("/people").texts(css("ul.list > li"))
+  rows.filter_map(row => Text((try row.cut_text("Shared name").1).cut('@').0.trim())).sorted()
+}
+
+test "People marks namesakes, before and after one is let in" with scenarios, test_tabs {
+  play(() => {
+    (ann, _, cy) = (researcher("ann"), researcher("bo"), joined("cy"))
+    expect rename(ann, "Ann") == "Ann" and marked().is_empty()
+    expect rename(cy, "Ann") == "Ann" and marked() == ["ann", "cy"]
+    leader().open_tab("/people").click("Let cy@example.com in")
+    expect rename(cy, "ANN") == "ANN" and marked() == ["ann", "cy"]
+    expect rename(cy, "Ann K") == "Ann K" and marked().is_empty()
+    expect rename(cy, "Ann") fails e and e.message == taken
+  })
+}
+
+test "a stranger can't reserve a name, but People marks both who have it"
+    with scenarios, test_tabs {
+  play(() => {
+    (_, bo) = (joined("Robert"), researcher("bo"))
+    expect rename(bo, "Robert") == "Robert" and marked() == ["Robert", "bo"]
+    leader().send(Server.people.set_disabled(id_of(leader(), "bo"), true))
+    leader().send(Server.people.invite("Ro\u{ad}bert ", "di@example.com", :researcher))
+    expect marked() == ["Robert", "bo", "di"]
   })
 }
 

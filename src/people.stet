@@ -32,17 +32,21 @@ pub data Person {
   role: Role,
   is_invited: Bool,
   is_disabled: Bool,
+  is_name_shared: Bool,
   may_change: Bool,
 }
 
 export query list(staff: Staff) -> List<Person> {
-  database.members().list().items.map(member => Person {
+  (accounts, db) = (database.members().list().items, database.state())
+  namesakes = db.namesakes_among(accounts)
+  accounts.map(member => Person {
     id: member.id,
-    name: account.name_of(database.state(), member.id),
+    name: account.name_of(db, member.id),
     email: member.name,
     role: roles.with_rank(member.role),
     is_invited: member.invited,
     is_disabled: member.disabled,
+    is_name_shared: namesakes.has(member.id),
     may_change: member.id != staff.id,
   })
 }

@@ -55,6 +55,7 @@ view PersonRow(person: Person) {
     <Avatar name={person.name}/>
     <div>
       {person.name}
+      if person.is_name_shared { " " <span class="badge warning">"Shared name"</span> }
       <small>
         "{person.email} · {person.role.name}"
         if person.is_invited { ", invited" }
