@@ -16,6 +16,16 @@ expect drawn(`g_{\hat{a}b}x`) == "g[a\u{302}b]x"
 expect drawn(`λ_4`) == "λ[4]"
 expect drawn(`\unknown x`) == `\unknownx`
 
+test "a command that isn't known keeps the braces of the groups that follow it" {
+  for typed in [`\sqrt{-g}`, `\sqrt{2}G`, `\sqrt{2G}`] { expect drawn(typed) == typed }
+  expect drawn(`\frac{\lambda}{4!}`) == `\frac{λ}{4!}`
+  expect drawn(`\sqrt{\frac{\pi}{2}}`) == `\sqrt{\frac{π}{2}}`
+  expect drawn(`T_{\mathfrak{g}}x`) == `T[\mathfrak{g}]x`
+  expect drawn(`T_\mathfrak{g}x`) == `T[\mathfrak{g}]x`
+  expect drawn(`\frac {\hat{a}} {b^2}c{d}`) == "\\frac\{a\u{302}}\{b<2>}cd"
+  expect drawn(`M_{\mathrm{Pl}}`) == "M[Pl]"
+}
+
 test "only a symbol that a factor could be misread with gets brackets" {
   plain = each(`R^\rho{}_{\sigma\mu\nu}`, `\epsilon^{0123}`, `g^{-1}`, `\bar\psi\psi`, `|V_{cb}|`)
   expect as_one_term(plain) == plain
