@@ -37,3 +37,51 @@ test "any text can be drawn" (symbol: Text) {
   expect pieces(symbol).all(it => not it.text.is_empty())
   expect as_one_term(symbol).contains(symbol)
 }
+
+// ## Symbols that are built from their parts
+
+type Part =
+  | letter
+  | greek
+  | roman(List<Part>)
+  | unknown(List<List<Part>>)
+  | superscript(List<Part>)
+  | subscript(Part)
+
+fn source_of(parts: [Part]) -> Text {
+  parts
+    .map(part => match part {
+      :letter => "x"
+      :greek => `\pi `
+      :roman(inner) => "\\mathrm\{{source_of(inner)}}"
+      :unknown(groups) => "\\odd {groups.map(it => "\{{source_of(it)}}").join("")}"
+      :superscript(inner) => "T^\{{source_of(inner)}}"
+      :subscript(inner) if is_indexed(inner) => "T_\{{source_of([inner])}}"
+      :subscript(inner) => "T_{source_of([inner])}"
+    })
+    .join("")
+}
+
+// Such a part needs braces to be an index itself.
+fn is_indexed(part: Part) -> Bool { part is :superscript(_) | :subscript(_) }
+
+fn at_level(level: Level, text: Str) -> List<(Level, Char)> { text.chars.map(it => (level, it)) }
+
+// An index inside another stays at the outer one's level.
+fn meant(parts: [Part], level: Level) -> List<(Level, Char)> {
+  parts.flat_map(part => match part {
+    :letter => at_level(level, "x")
+    :greek => at_level(level, "π")
+    :roman(inner) => meant(inner, level)
+    :unknown(groups) => at_level(level, `\odd`)
+      + groups.flat_map(it => at_level(level, `{`) + meant(it, level) + at_level(level, `}`))
+    :superscript(inner) =>
+      at_level(level, "T") + meant(inner, if level is :base { :sup } else { level })
+    :subscript(inner) =>
+      at_level(level, "T") + meant([inner], if level is :base { :sub } else { level })
+  })
+}
+
+test "each character of a symbol is shown at its level, however it's nested" (parts: List<Part>) {
+  expect pieces(source_of(parts)).flat_map(it => at_level(it.level, it.text)) == meant(parts, :base)
+}
