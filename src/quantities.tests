@@ -31,6 +31,18 @@ test "a researcher adds a quantity, and its symbol is typeset" with scenarios, t
   })
 }
 
+test "a command that the page doesn't know is shown with its braces" with scenarios, test_tabs {
+  play(() => {
+    tab = researcher("ann").open_tab("/quantities")
+    tab.click("Add a quantity")
+    tab.type("Name", "Generator")
+    tab.type("Usual symbol, in TeX", `\sqrt{2\pi}T_{\mathfrak{g}}x`)
+    tab.click("Save")
+    expect tab.texts(css("tbody .symbol")) == [`\sqrt{2π}T\mathfrak{g}x`]
+    expect tab.texts(css("tbody sub")) == [`\mathfrak{g}`]
+  })
+}
+
 test "two quantities can't share a name, whatever its case or spacing" with scenarios {
   play(() => {
     ann = researcher("ann")

@@ -27,25 +27,43 @@ table accent_named(name: Str) -> Str? {
 const ignored: List<Text> = ["mathrm", "mathcal", "mathbf", "text", "rm", "cal", ",", ";", "!"]
 
 // Splits a symbol into runs of text at each level. A command that isn't known is shown as typed.
-pub fn pieces(symbol: Str) -> List<Piece> {
+// With `keeps_arguments`, so are the braces of the groups that directly follow it, which stay at
+// its level.
+pub fn pieces(symbol: Str, keeps_arguments: Bool = true) -> List<Piece> {
+  all = tokens(symbol)
   var found = List<Piece>(), level = Level.base, index_depth = 0, accent = ""
-  for token in tokens(symbol) {
+
+  // For each group that's open, the level of its braces, or none if they aren't shown.
+  var groups = List<Level?>(), is_argument_next = false
+  for at, token in all {
     command = token.strip_prefix("\\")
+    is_group_next = keeps_arguments and all.get(at + 1) == "\{"
     if token is "_" | "^" {
       if level is :base {
         level = if token == "_" { :sub } else { :sup }
       }
     } else if token == "\{" {
+      if is_argument_next { add(edit found, level, token) }
+      groups.push(if is_argument_next { level } else { none })
+      is_argument_next = false
       if level is not :base { index_depth += 1 }
     } else if token == "}" {
+      if groups.pop() is some(some(opened_at)) {
+        level = opened_at
+        add(edit found, level, token)
+        is_argument_next = is_group_next
+      }
+
       index_depth = max(0, index_depth - 1)
-      if index_depth == 0 { level = :base }
+      if index_depth == 0 and not is_argument_next { level = :base }
     } else if command is some(name) and accent_named(name) is some(mark) {
       accent = mark
     } else if not ignored.has(command else "") {
-      add(edit found, level, "{character_named(command else "") else token}{accent}")
+      character = character_named(command else "")
+      add(edit found, level, "{character else token}{accent}")
       accent = ""
-      if index_depth == 0 { level = :base }
+      is_argument_next = is_group_next and command is not none and character is none
+      if index_depth == 0 and not is_argument_next { level = :base }
     }
   }
 
@@ -55,7 +73,8 @@ pub fn pieces(symbol: Str) -> List<Piece> {
 // The symbol, in brackets if a factor before it would run into it or seem to multiply only a part.
 // A command that isn't known could be a sign or a fraction, so that gets them too.
 pub fn as_one_term(symbol: Str) -> Text {
-  found = pieces(symbol)
+  // Such a command may take no argument, so a sign in a group after it may be outside its index.
+  found = pieces(symbol, keeps_arguments: false)
   begins_plainly =
     found.first() is some(first) and first.level is :base and not first.text[0].is_digit()
   has_sign = found.any(it => it.level is :base and it.text.chars.any(c => "+-−–±∓\\".chars.has(c)))

@@ -33,6 +33,10 @@ test "only a symbol that a factor could be misread with gets brackets" {
   expect as_one_term(unclear) == "({unclear})"
 }
 
+expect as_one_term(`\sqrt{-g}`) == `(\sqrt{-g})`
+expect as_one_term(`e^\sqrt{-g}`) == `(e^\sqrt{-g})`
+expect as_one_term(`T_{\mathfrak{g}}`) == `T_{\mathfrak{g}}`
+
 test "any text can be drawn" (symbol: Text) {
   expect pieces(symbol).all(it => not it.text.is_empty())
   expect as_one_term(symbol).contains(symbol)
