@@ -1,24 +1,27 @@
 // What the private tables hold, for claims in other modules. None of this is compiled, so it shows
 // nothing to anyone. It reads the rows themselves, and so shares no slip with access.stet.
+//
+// These use `get` and not `row`, since the prover doesn't know that `row` returns, and would have
+// to assume that for a claim on a type, such as Entry's.
 part of state
 
-pub spec fn State.saved_paper(self, id: Str) -> Paper? { @papers.row(id) }
-pub spec fn State.saved_quantity(self, id: Str) -> Quantity? { @quantities.row(id) }
+pub spec fn State.saved_paper(self, id: Str) -> Paper? { @papers.get(id) }
+pub spec fn State.saved_quantity(self, id: Str) -> Quantity? { @quantities.get(id) }
 
 pub spec fn State.saved_notation(self, quantity_id: Str, paper_id: Str) -> Notation? {
-  @notations.row((quantity_id, paper_id))
+  @notations.get((quantity_id, paper_id))
 }
 
 pub spec fn State.saved_links(self, quantity_id: Str) -> [Link] {
-  if @networks.row(quantity_id) is some(network) { network.links } else { [] }
+  if @networks.get(quantity_id) is some(network) { network.links } else { [] }
 }
 
 pub spec fn State.saved_evidence(self, quantity_id: Str, index: Size) -> Evidence? {
-  @evidence.row((quantity_id, index))
+  @evidence.get((quantity_id, index))
 }
 
 pub spec fn State.saved_retirement(self, quantity_id: Str, index: Size) -> Retirement? {
-  @retirements.row((quantity_id, index))
+  @retirements.get((quantity_id, index))
 }
 
 // No other quantity's links differ from those in `before`.
