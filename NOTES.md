@@ -1,7 +1,9 @@
 # Notes
 
 ## Open questions
-There are none.
+- **Should a notation be left to the leaders too, once others have linked it?** Any member may write one down, as the owner asked, and no history is kept. But links are shown in its symbols, so changing a paper's `g` to `-g` changes the sign that a colleague's link appears to give.
+- **Should a link be refused if its papers or its quantity were edited while its form was open?** It isn't, since an edit may be saved before a link. So if nobody else has linked two papers yet, their names can be swapped while a colleague is writing the note.
+- **Should any other braces be shown?** Only those that directly follow an unknown command are. So `\sqrt[3]{2}G` looks like `\sqrt[3]{2G}`, and `e^{x^2}` like `e^{x2}`. The copied LaTeX tells them apart.
 
 ## Rules that always hold
 Who may do what:
@@ -44,6 +46,6 @@ Factors and links:
 - No two papers have the same short name, and no two quantities the same name, whatever their case or spacing. A no-break or thin space counts as a space, and an invisible character, such as a soft hyphen, counts as nothing. If an earlier release let such a pair in, both stay, and editing either means renaming it.
 - A paper or a quantity can't be removed once a link mentions it, even a retired link.
 - Once others' links stop whoever added a paper or a quantity from editing it, their screen says so in place of the Edit button, and a form that was already open is refused in the same words. Other researchers never could edit it, and aren't told.
-- People's names are compared as papers' short names are. Changing only the case or spacing of your own is always allowed, even if you have a namesake. Splitting a word or joining two makes a new name, or else "A nn" could become "Ann".
+- People's names are compared as papers' short names are. Changing only the case or spacing of your own is always allowed, even if you have a namesake. Splitting a word or joining two makes a new name, or else "A nn" could become "Ann". Letters that only look alike, such as a Latin and a Cyrillic A, count as different.
 - A leader can invite someone under any name.
 - People marks each account whose name another has with "Shared name", whether it's waiting, invited, disabled or in the group.
