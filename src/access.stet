@@ -42,7 +42,7 @@ pub fn State.refusal_to_load_sample(self, member: Member) -> calls.CallError? {
 pub fn State.namesakes_among(self, accounts: [members.Member]) -> Set<Text> {
   var by_name = Map<Text, List<Text>>()
   for account in accounts {
-    name = @names.get(account.id) else panic("every account is made with a name")
+    name = @names.get(account.id) else continue  // It may have been withdrawn since it was read.
     by_name.get_or_insert(name_key(name), []).push(account.id)
   }
 
