@@ -1,19 +1,19 @@
 # Notes
 
 ## Open questions
-- **Should a notation be left to the leaders too, once others have linked it?** Any member may write one down, as the owner asked, and no history is kept. But links are shown in its symbols, so changing a paper's `g` to `-g` changes the sign that a colleague's link appears to give.
-- **Should a link be refused if its papers or its quantity were edited while its form was open?** It isn't, since an edit may be saved before a link. So if nobody else has linked two papers yet, their names can be swapped while a colleague is writing the note.
-- **Should any other braces be shown?** Only those that directly follow an unknown command are. So `\sqrt[3]{2}G` looks like `\sqrt[3]{2G}`, and `e^{x^2}` like `e^{x2}`. The copied LaTeX tells them apart.
+None.
 
 ## Rules that always hold
 Who may do what:
 - Only people who have been let in read the reference, since notes can describe unpublished work. A visitor, or someone who has joined and is still waiting, sees nothing of it and changes nothing in it.
-- A researcher reads all of it, adds papers and quantities, writes down a paper's notation, records links and discusses them.
+- A researcher reads all of it, adds papers and quantities, writes down a paper's notation, records links and discusses them, and adds formulas.
 - Only whoever added a paper or a quantity, or a leader, can edit or remove it.
-- No researcher can edit a paper or a quantity that someone else's link mentions, even a held or a retired link. An edit that's sent at the same moment as such a link is saved before it, or not at all. Any member may still write down a paper's notation.
+- No researcher can edit a paper or a quantity that someone else's link or formula mentions, even a held or a retired link. An edit that's sent at the same moment as such a link or formula is saved before it, or not at all.
+- Any member may change a paper's notation, whatever links and formulas use it.
+- Only a formula's author, or a leader, removes it.
 - Only a leader retires a link. A researcher can't take back their own, but can say what went wrong in its discussion.
 - Only a leader lets people in, gives roles, or sees email addresses.
-- Nobody records a link, retires one or comments from someone else's account.
+- Nobody records a link, retires one, adds a formula or comments from someone else's account.
 - A researcher or a leader can't change their name to one that another researcher or leader has, even one who's disabled or only invited.
 - No reply to a visitor or a waiting person depends on the members' names. So joining, and renaming while waiting, take any name.
 - Saved data opens even if two accounts in it share a name.
@@ -31,21 +31,37 @@ Factors and links:
 - A link joins two different papers that exist, and has a note on how it was checked.
 - No link or comment is ever edited or deleted, and a retired link stays retired, with who retired it and why.
 
+Formulas:
+- A converted formula is exact, uses only accepted links, and converts back to the formula as recorded. Its terms keep their sides and order, and nothing is merged or rescaled.
+- If any of a formula's quantities doesn't convert, no converted formula is shown.
+- A formula is on Clashes exactly when it fails between some two papers. It fails between two if it's ticked "Holds in every paper", all its quantities convert between them, and its terms aren't all multiplied by the same number. Neither paper need be its source.
+- No formula changes a link's status or a quantity's factor.
+- A formula is never edited, and its paper and quantities can't be removed while it exists. Of a formula and such a removal that are sent at the same moment, exactly one is saved.
+- The formulas that a leader was told would begin or stop failing are the ones that do.
+
 ## Other rules
 - A quantity has no size limit. The work grows faster than its links do, and README.md has the figures.
 - Factors are fractions only, so i, π and √2 are refused.
 - A factor is typed as a whole number or a fraction, with up to 12 digits above and below the line. A decimal is refused, since 0.333 is rarely what was meant.
 - Typing the whole name of a paper or a quantity chooses it, even if another name contains it.
 - In an equation, a symbol such as `n - 1` or `8\pi G` is put in brackets, so that the factor is read as multiplying all of it.
-- A TeX command that the page doesn't know is shown as typed, with the braces of each group that directly follows it, also when it's nested or in an index. What's inside them is shown as usual, as in `\frac{λ}{4!}`.
+- A TeX command that the page doesn't know is shown as typed, with the braces of each group that directly follows it, also when it's nested or in an index. What's inside them is shown as usual, as in `\frac{λ}{4!}`. No other braces are shown.
+- A link isn't refused because its papers or its quantity were edited while its form was open, and nor is a formula.
 - A conversion goes by a chain with the fewest links.
-- A conversion is marked as disputed if letting a held link in could change its factor. That's when its chain shares a link with any loop through the held link, and not only the one that's shown.
+- A conversion is marked as disputed if letting a held link in could change its factor. That's when its chain shares a link with any loop through the held link, and not only the one that's shown. It's also disputed if a formula that has its quantity fails between those two papers, and it names that formula.
 - An accepted link's screen has only the clashes whose shown loop it's in.
-- A retirement is refused if the quantity's links have changed since the leader saw them.
+- A retirement is refused if the quantity's links have changed since the leader saw them, or if the formulas that would begin or stop failing aren't those that they were told of. One that would only fail between other papers than before neither begins nor stops.
 - A leader can load a sample of textbooks, but only while there are no papers or quantities. Its links are in that leader's name, and one is wrong on purpose.
-- No two papers have the same short name, and no two quantities the same name, whatever their case or spacing. A no-break or thin space counts as a space, and an invisible character, such as a soft hyphen, counts as nothing. If an earlier release let such a pair in, both stay, and editing either means renaming it.
+- No two papers have the same short name, and no two quantities or formulas the same name, whatever their case or spacing. A no-break or thin space counts as a space, and an invisible character, such as a soft hyphen, counts as nothing. If an earlier release let such a pair in, both stay, and editing either means renaming it.
 - A paper or a quantity can't be removed once a link mentions it, even a retired link.
-- Once others' links stop whoever added a paper or a quantity from editing it, their screen says so in place of the Edit button, and a form that was already open is refused in the same words. Other researchers never could edit it, and aren't told.
+- Once others' links or formulas stop whoever added a paper or a quantity from editing it, their screen says so in place of the Edit button, and a form that was already open is refused in the same words. Other researchers never could edit it, and aren't told.
 - People's names are compared as papers' short names are. Changing only the case or spacing of your own is always allowed, even if you have a namesake. Splitting a word or joining two makes a new name, or else "A nn" could become "Ann". Letters that only look alike, such as a Latin and a Cyrillic A, count as different.
 - A leader can invite someone under any name.
 - People marks each account whose name another has with "Shared name", whether it's waiting, invited, disabled or in the group.
+- A formula has a name, a paper, a note and two sides of up to six terms, with at least one quantity among them. An empty side is 0, and has no term to be multiplied.
+- A term has a coefficient that's typed as a factor is, optional fixed TeX, and up to four different quantities, each with a whole power from -9 to 9 that isn't 0. A formula's name, note and fixed TeX may be as long as a quantity's name, a link's note and a symbol.
+- Where a quantity in a formula's source is f times the chosen paper's, its term's coefficient is multiplied by f to its power. A coefficient that changed is highlighted with its sign, so a first term that has become plain P is shown as +P.
+- In a formula, a symbol or fixed TeX gets the brackets that it would in an equation, and also if it has a slash. A symbol with a power gets them unless it's a single letter.
+- Clashes lists each failing formula once, after the held links, by name, and its badge counts both. It shows the alphabetically first pair of papers that the formula fails between. That order ignores case and accents.
+- A converted formula is disputed if any of its quantities' conversions is. Its LaTeX, and Convert's, begins with a line `% Disputed: NAME` for each disputed quantity, by name.
+- With 150 papers, 9,000 links and 50 formulas, each screen answers within a second.

@@ -8,7 +8,12 @@ Open http://127.0.0.1:8081 and sign in with those, as the group's leader. The fi
 
 A researcher or a leader can't take another's name, but a leader can still let namesakes in, and their links then show the same author. People marks each of them "Shared name", so look there before you let someone in.
 
-NOTES.md has the rules and the open questions.
+A link or a formula can still be misread in three ways:
+- Any member may change a paper's notation, and no history is kept. So changing its `g` to `-g` changes the sign that a colleague's link or formula appears to give.
+- An edit doesn't refuse a link or a formula whose form was open. So if nobody else has used two papers yet, their names can be swapped while a colleague is writing the note.
+- Only the braces that directly follow an unknown TeX command are shown. So `\sqrt[3]{2}G` looks like `\sqrt[3]{2G}`, and `e^{x^2}` like `e^{x2}`. The copied LaTeX tells them apart.
+
+NOTES.md has the rules.
 
 ## What's proved
 `stet prove --thorough` proves these for every input, of calls that return. No proof rules out a panic, so that's only tested.
