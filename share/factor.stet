@@ -47,6 +47,13 @@ pub fn Factor.divided_by(self, other: Factor) -> Factor {
   quotient
 }
 
+// A power of a fraction in lowest terms has nothing to cancel.
+pub fn Factor.power(self, exponent: Int) -> Factor {
+  count = exponent.abs()
+  raised = Factor { numerator: @numerator.pow(count), denominator: @denominator.pow(count) }
+  if exponent < 0 { raised.inverse() } else { raised }
+}
+
 pub fn Factor.equals(self, other: Factor) -> Bool {
   claim result == @value().equals(other.value())
 

@@ -41,3 +41,12 @@ test "spaces, zeros and either minus sign leave a fraction's value alone" (above
   typed = "{gap}{sign}{gap}{zeros}{above}{gap}/{gap}{zeros}{below}{gap}"
   expect read(typed) == read("{plain_sign}{above}/{below}") and reads_back(read(typed))
 }
+
+test "a power is a repeated product, of the inverse if it's negative" (above: i8, below: u8) {
+  base = parse("{above}/{below}") else return
+  var product = Factor.one()
+  for count in 0..=9 {
+    expect base.power(count) == product and base.power(-count) == product.inverse()
+    product = product.times(base)
+  }
+}
