@@ -27,6 +27,12 @@ pub type Factors = Map<Text, Factor>
 
 pub fn Formula.terms(self) -> List<Term> { @left + @right }
 
+pub fn Formula.has_quantity(self, id: Str) -> Bool {
+  @left.any(term => term.has_quantity(id)) or @right.any(term => term.has_quantity(id))
+}
+
+pub fn Term.has_quantity(self, id: Str) -> Bool { @powers.any(power => power.quantity == id) }
+
 // Their ids, in the order that they first appear.
 pub fn Formula.quantities(self) -> Set<Text> {
   var ids = Set<Text>()

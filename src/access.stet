@@ -18,7 +18,8 @@ pub fn member(user: User) -> Member {
   Member { id: user.id, is_leader: user.role >= Role.leader.rank() }
 }
 
-// Whether the member may edit or remove a paper or a quantity, unless its links prevent that.
+// Whether the member may remove a formula. Also whether they may edit or remove a paper or a
+// quantity, unless its links or formulas prevent that.
 pub fn Member.may_change(self, added_by: Str) -> Bool { @is_leader or @id == added_by }
 
 fn Member.check_may_change(self, added_by: Str) {
@@ -80,6 +81,8 @@ pub fn State.is_paper_linked(self, _member: Member, id: Str) -> Bool {
   any_link_mentions(@networks, id)
 }
 
+pub fn State.is_paper_a_source(self, _member: Member, id: Str) -> Bool { @any_formula_is_from(id) }
+
 // ## Quantities
 
 // In order of name.
@@ -109,6 +112,8 @@ pub fn State.quantity_to_edit(self, member: Member, id: Str) -> Quantity {
   if @quantity_lock(member, id) is some(reason) { fail calls.forbidden(reason) }
   @quantity_to_change(member, id)
 }
+
+pub fn State.is_quantity_in_formula(self, _member: Member, id: Str) -> Bool { @any_formula_has(id) }
 
 pub fn State.notation(self, _member: Member, quantity_id: Str, paper_id: Str) -> Notation {
   @notations.get((quantity_id, paper_id)) else Notation {}
@@ -157,4 +162,15 @@ pub fn State.network_to_retire_from(
 
 pub fn State.comments_on(self, _member: Member, quantity_id: Str, index: Size) -> List<Comment> {
   @comments.all().under((quantity_id, Int(index))).values()
+}
+
+// ## Formulas
+
+// In order of name.
+pub fn State.formula_ids(self, _member: Member) -> List<Text> {
+  @formulas.all_by(it => it.name).keys()
+}
+
+pub fn State.formula(self, _member: Member, id: Str) -> RecordedFormula {
+  @formulas.get(id) else fail calls.not_found("That formula isn't in the reference.")
 }

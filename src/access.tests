@@ -4,6 +4,7 @@ import server/request_search
 import server/scenarios { anonymous }
 import server/two_worlds
 import ./account { joined }
+import ./formulas { new_formula }
 import ./links { Group, NewLink }
 import ./main { play }
 import ./names { renaming }
@@ -25,6 +26,7 @@ test "only a leader's request loads the sample into an empty reference" with sce
   access_test.run(play, set_up_empty, [
     :shared("/*"),
     // The test above covers these, which fill the reference or need something in it.
+    :untested("/_calls/formulas/add"),
     :untested("/_calls/papers/add"),
     :untested("/_calls/papers/update"),
     :untested("/_calls/quantities/add"),
@@ -139,6 +141,10 @@ fn set_up_reference(name: Str) -> Customer {
 
   _ = member.send(Server.links.outlook(quantity, left, right))
   leader().send(retirement(quantity, 1))
+  both = "2 {quantity}^2 {add_quantity(member, "{name}'s field")} = 1"
+  square = new_formula("{name}'s square", left, both, holds_everywhere: true)
+  member.send(Server.formulas.remove(member.send(Server.formulas.add(square))))
+  _ = member.send(Server.formulas.add(square))
   customer
 }
 
@@ -165,6 +171,8 @@ test "no request breaks a rule, before or after the sample is loaded" with scena
     set_up_empty,
     except: out_of_reach + [
       "POST /_calls/discussion/add",
+      "POST /_calls/formulas/add",
+      "POST /_calls/formulas/remove",
       "POST /_calls/links/record",
       "POST /_calls/retiring/retire",
       "POST /_calls/papers/set_notation",

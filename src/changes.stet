@@ -39,6 +39,10 @@ pub fn State.remove_paper(edit self, member: Member, id: Str) {
     fail calls.invalid("A link mentions this paper, so it has to stay.")
   }
 
+  if @is_paper_a_source(member, id) {
+    fail calls.invalid("A formula is from this paper, so it has to stay.")
+  }
+
   for quantity_id in @quantities.all().keys() { @notations.remove((quantity_id, id)) }
   @papers.remove(id)
 }
@@ -68,6 +72,10 @@ pub fn State.remove_quantity(edit self, member: Member, id: Str) {
   _ = @quantity_to_change(member, id)
   if @networks.has(id) {
     fail calls.invalid("This quantity has links, so it has to stay.")
+  }
+
+  if @is_quantity_in_formula(member, id) {
+    fail calls.invalid("A formula uses this quantity, so it has to stay.")
   }
 
   for key in @notations.all().under(id).keys() { @notations.remove(key) }
@@ -141,4 +149,26 @@ pub fn State.retire_link(
 
 pub fn State.add_comment(edit self, quantity_id: Str, index: Size, id: Str, take comment: Comment) {
   @comments.insert((quantity_id, index, id), comment)
+}
+
+// ## Formulas
+
+pub fn State.add_formula(edit self, member: Member, id: Str, take added: RecordedFormula) {
+  quantity_ids = added.formula.quantities()
+  if quantity_ids.is_empty() { fail calls.invalid("A formula needs at least one quantity.") }
+
+  // Each of these fails if its row is missing.
+  _ = @paper(member, added.paper)
+  for quantity_id in quantity_ids { _ = @quantity(member, quantity_id) }
+
+  if @formulas.count_by(it => it.name, name_key(added.name)) > 0 {
+    fail calls.invalid("Another formula already has that name.", field: "name")
+  }
+
+  @formulas.insert(id, added)
+}
+
+pub fn State.remove_formula(edit self, member: Member, id: Str) {
+  member.check_may_change(@formula(member, id).added_by)
+  @formulas.remove(id)
 }

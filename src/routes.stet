@@ -6,6 +6,7 @@ import ./account_mail
 import ./clashes
 import ./conversions
 import ./discussion
+import ./formulas
 import ./links
 import ./overview
 import ./papers
@@ -29,6 +30,7 @@ pub fn add(edit router: backend.Router) {
   clashes.add_routes(edit router)
   conversions.add_routes(edit router)
   discussion.add_routes(edit router)
+  formulas.add_routes(edit router)
   links.add_routes(edit router)
   overview.add_routes(edit router)
   papers.add_routes(edit router)

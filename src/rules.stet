@@ -9,8 +9,18 @@ pub State is saved_state.Stored {
 
   fn rules(before: State, after: State, edit tx: saved_state.Tx) {
     // A new table won't compile until it's listed here.
-    State { names, papers, quantities, notations, networks, evidence, retirements, comments } =
-      after
+    State {
+      names,
+      papers,
+      quantities,
+      formulas,
+      notations,
+      networks,
+      evidence,
+      retirements,
+      comments,
+    } = after
+
     is_member = tx.role >= Role.researcher.rank()
     is_leader = tx.role >= Role.leader.rank()
 
@@ -31,6 +41,7 @@ pub State is saved_state.Stored {
     are_signed = papers.all_new_values(before.papers, it => it.added_by, id => id == signer)
       and quantities.all_new_values(before.quantities, it => it.added_by, id => id == signer)
       and evidence.all_new_values(before.evidence, it => it.recorded_by, id => id == signer)
+      and formulas.all_new_values(before.formulas, it => it.added_by, id => id == signer)
       and retirements.all_new_values(before.retirements, it => it.retired_by, id => id == signer)
       and comments.all_new_values(before.comments, it => it.written_by, id => id == signer)
     kept_signed = tx.keeps_rule("only members add things, and in their own name", are_signed)
@@ -38,6 +49,7 @@ pub State is saved_state.Stored {
 
     are_own = papers.all_old_rows(before.papers, it => is_leader or it.added_by == signer)
       and quantities.all_old_rows(before.quantities, it => is_leader or it.added_by == signer)
+      and formulas.all_old_rows(before.formulas, it => is_leader or it.added_by == signer)
     kept_own = tx.keeps_rule("only whoever added something, or a leader, changes it", are_own)
     proved require kept_own
 
@@ -70,6 +82,18 @@ pub State is saved_state.Stored {
         key => quantities.count_by(it => it.name, key) == 1,
       )
     tx.guard_rule("no paper or quantity is given another's name", are_names_free)
+
+    are_formula_names_free = formulas.all_new_values(
+      before.formulas,
+      it => name_key(it.name),
+      key => formulas.count_by(it => it.name, key) == 1,
+    )
+    tx.guard_rule("no formula is given another's name", are_formula_names_free)
+
+    are_formulas_fixed =
+      formulas.all_changes(before.formulas, (_, was, now) => was is none or now is none)
+    kept_formulas = tx.keeps_rule("a formula is never edited", are_formulas_fixed)
+    proved require kept_formulas
 
     are_notations_kept = notations.all_changes(before.notations, (_, _, _) => is_member)
     kept_notations = tx.keeps_rule("only members write down notations", are_notations_kept)
@@ -121,6 +145,23 @@ pub State is saved_state.Stored {
 
     kept_needed = checks.keeps_rule("whatever a link mentions stays", are_needed_kept)
     proved require kept_needed
+
+    are_grounded = after.formulas.all_changes(before.formulas, (_, _, now) => {
+      if now is some(added) { after.backs_formula(added) } else { true }
+    })
+
+    kept_grounded = checks.keeps_rule("a formula has a paper and quantities", are_grounded)
+    proved require kept_grounded
+
+    are_used_kept = after.papers.all_changes(before.papers, (id, _, now) => {
+      now is not none or not after.any_formula_is_from(id)
+    })
+      and after.quantities.all_changes(before.quantities, (id, _, now) => {
+        now is not none or not after.any_formula_has(id)
+      })
+
+    kept_used = checks.keeps_rule("whatever a formula mentions stays", are_used_kept)
+    proved require kept_used
     proved require if before.is_valid() and checks.have_passed() { after.is_valid() }
   }
 }
@@ -140,6 +181,14 @@ fn links_in(row: Network?) -> List<Link> { row?.links else [] }
 
 fn any_link_mentions(networks: store.Table<Text, Network>, paper_id: Str) -> Bool {
   networks.all().values().any(it => it.links.any(link => link.comparison.mentions(paper_id)))
+}
+
+fn State.any_formula_is_from(self, paper_id: Str) -> Bool {
+  @formulas.all().values().any(it => it.paper == paper_id)
+}
+
+fn State.any_formula_has(self, quantity_id: Str) -> Bool {
+  @formulas.all().values().any(it => it.formula.has_quantity(quantity_id))
 }
 
 // "Others" are all the accounts but this user's. Held and retired links count.
@@ -208,4 +257,9 @@ fn State.backs_links(self, quantity_id: Str, links: [Link], from: Size = 0) -> B
       and @papers.has(links[index].comparison.right)
       and @evidence.has((quantity_id, index))
   }
+}
+
+fn State.backs_formula(self, recorded: RecordedFormula) -> Bool {
+  ids = recorded.formula.quantities()
+  @papers.has(recorded.paper) and not ids.is_empty() and ids.all(id => @quantities.has(id))
 }

@@ -12,6 +12,7 @@ import server/backend { User }
 import server/members
 import server/saved_state
 import server/store
+import /share/formula { Formula }
 import ./core/chains { Comparison, Link, Status }
 import ./core/network { Network }
 import ./roles { Role }
@@ -70,6 +71,24 @@ pub data Retirement { reason: Note, retired_by: Text, retired_at: Moment, releas
 
 pub data Comment { text: Note, written_by: Text, written_at: Moment }
 
+// `paper` is the id of the one that it's from.
+pub data RecordedFormula {
+  name: ShortName,
+  paper: Text,
+  note: Note,
+  formula: Formula,
+  holds_everywhere: Bool,
+  added_by: Text,
+}
+
+pub data FormulaIndexes { name: store.Index<Text> }
+
+pub FormulaIndexes is store.Indexes<Text, RecordedFormula> {
+  fn add_keys(edit self, _id: Text, recorded: RecordedFormula) {
+    @name.add(name_key(recorded.name))
+  }
+}
+
 pub type State {
   // By user id. Show these to others, and not email addresses.
   pub names: store.Table<Text, UserName> = store.Table(),
@@ -77,6 +96,7 @@ pub type State {
   // By their ids.
   papers: store.Table<Text, Paper, store.InMemory, PaperIndexes> = store.Table(),
   quantities: store.Table<Text, Quantity, store.InMemory, QuantityIndexes> = store.Table(),
+  formulas: store.Table<Text, RecordedFormula, store.InMemory, FormulaIndexes> = store.Table(),
 
   // By quantity id and paper id.
   notations: store.Table<(Text, Text), Notation> = store.Table(),

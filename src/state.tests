@@ -1,6 +1,7 @@
 // These tests break each rule on purpose. The mutations never do, so nothing else would notice if a
 // rule were weakened or removed.
 
+import /share/formula { formula_of }
 import ./core/chains { comparison }
 import ./core/network { network_of }
 
@@ -14,6 +15,16 @@ fn quantity_by(added_by: Str, name: ShortName) -> Quantity {
 
 fn comment_by(written_by: Str) -> Comment {
   Comment { text: "Agreed.", written_by, written_at: Moment.epoch() }
+}
+
+fn formula_by(
+  added_by: Str,
+  name: ShortName,
+  paper: Str = "a",
+  text: Str = "1 q = 1",
+) -> RecordedFormula {
+  formula = formula_of(text)
+  RecordedFormula { name, paper, note: "Eq. 1.", formula, holds_everywhere: false, added_by }
 }
 
 // Records a link without any of record_link's checks.
@@ -33,6 +44,9 @@ fn sample_state() -> State {
   force_link(edit sample, "a = 2 b", "ann")
   force_link(edit sample, "a = 3 b", "ann")
   sample.comments.insert(("q", 0, "1"), comment_by("ann"))
+  sample.papers.insert("source", paper_by("ann", "source"))
+  sample.quantities.insert("used", quantity_by("ann", "used"))
+  sample.formulas.insert("f", formula_by("ann", "f", paper: "source", text: "1 = 1 used"))
   sample
 }
 
@@ -74,12 +88,13 @@ fn add_as_bo(edit db: State, kind: Str) {
     "paper" => db.papers.put("d", paper_by("bo", "d"))
     "link" => force_link(edit db, "b = 2 c", "bo")
     "comment" => db.comments.put(("q", 0, "2"), comment_by("bo"))
+    "formula" => db.formulas.put("new", formula_by("bo", "new"))
     else => db.quantities.put("new", quantity_by("bo", "new"))
   }
 }
 
 test "only members add things, and in their own name" {
-  kind = each("paper", "quantity", "link", "comment")
+  kind = each("paper", "quantity", "link", "comment", "formula")
   expect broken_by("bo", :researcher, db => add_as_bo(edit db, kind)) == ""
   expect broken_by("bo", :waiting, db => add_as_bo(edit db, kind)).contains("own name")
   expect broken_by("cy", :leader, db => add_as_bo(edit db, kind)).contains("own name")
@@ -208,4 +223,26 @@ test "a paper's or a quantity's notations are removed with it" {
   db.remove_paper(ann, "c")
   db.remove_quantity(ann, "r")
   expect db.notations.all().keys() == [("q", "a")]
+}
+
+test "only its author or a leader removes a formula, and nobody edits one" {
+  expect broken_by("ann", :researcher, db => db.formulas.remove("f")) == ""
+  expect broken_by("bo", :leader, db => db.formulas.remove("f")) == ""
+  expect broken_by("bo", :researcher, db => db.formulas.remove("f")).contains("whoever added")
+  edited = formula_by("ann", "f")
+  expect broken_by("ann", :leader, db => db.formulas.put("f", edited)).contains("never edited")
+}
+
+test "no formula is given another's name" {
+  expect broken_by("bo", :leader, db => db.formulas.put("new", formula_by("bo", "Q"))) == ""
+  expect broken_by("bo", :leader, db => db.formulas.put("new", formula_by("bo", " F")))
+    .contains("another's name")
+}
+
+test "a formula has a paper and quantities, which stay" {
+  (paper, text) = each(("z", "1 q = 1"), ("a", "1 q = 1 z"), ("a", "1 = 1"))
+  added = formula_by("bo", "new", paper: paper, text: text)
+  expect broken_by("bo", :leader, db => db.formulas.put("new", added)).contains("has a paper")
+  expect broken_by("ann", :leader, db => db.papers.remove("source")).contains("formula mentions")
+  expect broken_by("ann", :leader, db => db.quantities.remove("used")).contains("formula mentions")
 }
