@@ -29,6 +29,7 @@ fn Member.check_may_change(self, added_by: Str) {
 }
 
 const linked_by_others = "Others have linked this, so only a leader can edit it."
+const used_by_others = "Someone else's formula uses this, so only a leader can edit it."
 
 // Returns why the member may not load the sample, or none if they may.
 pub fn State.refusal_to_load_sample(self, member: Member) -> calls.CallError? {
@@ -66,10 +67,12 @@ pub fn State.paper_to_change(self, member: Member, id: Str) -> Paper {
   found
 }
 
-// If other people's links are what stops the member editing the paper, returns what to tell them.
+// If others' links or formulas are what stops the member editing the paper, returns what to tell
+// them.
 pub fn State.paper_lock(self, member: Member, id: Str) -> Text? {
   if member.is_leader or @papers.get(id)?.added_by != member.id { return none }
-  if @others_have_linked_paper(member.id, id) { linked_by_others } else { none }
+  if @others_have_linked_paper(member.id, id) { return linked_by_others }
+  if @others_formula_is_from(member.id, id) { used_by_others } else { none }
 }
 
 pub fn State.paper_to_edit(self, member: Member, id: Str) -> Paper {
@@ -105,7 +108,8 @@ pub fn State.quantity_to_change(self, member: Member, id: Str) -> Quantity {
 // The same as paper_lock, for a quantity.
 pub fn State.quantity_lock(self, member: Member, id: Str) -> Text? {
   if member.is_leader or @quantities.get(id)?.added_by != member.id { return none }
-  if @others_have_linked_quantity(member.id, id) { linked_by_others } else { none }
+  if @others_have_linked_quantity(member.id, id) { return linked_by_others }
+  if @others_formula_has(member.id, id) { used_by_others } else { none }
 }
 
 pub fn State.quantity_to_edit(self, member: Member, id: Str) -> Quantity {

@@ -141,8 +141,8 @@ fn set_up_reference(name: Str) -> Customer {
 
   _ = member.send(Server.links.outlook(quantity, left, right))
   leader().send(retirement(quantity, 1))
-  both = "2 {quantity}^2 {add_quantity(member, "{name}'s field")} = 1"
-  square = new_formula("{name}'s square", left, both, holds_everywhere: true)
+  both = "2 {quantity}^2 {add_quantity(member, "{name}'s field")}"
+  square = new_formula("{name}'s square", left, "{both} = {both}", holds_everywhere: true)
   member.send(Server.formulas.remove(member.send(Server.formulas.add(square))))
   _ = member.send(Server.formulas.add(square))
   customer

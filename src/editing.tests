@@ -1,8 +1,9 @@
-// Editing a paper or a quantity that links mention.
+// Editing a paper or a quantity that links or formulas mention.
 import calls { Edit }
 import test_tabs { css }
 import server/scenarios { Reply, TestClient, kill, start, wait }
-import ./links { Group, formulas }
+import ./formulas { Shelf }
+import ./links { Group }
 import ./main { play }
 import ./papers { Citation, Notation, citation_of }
 import ./people { leader, researcher }
@@ -52,7 +53,7 @@ test "once a colleague has linked something, only a leader edits it" with scenar
     tab.type("Short name", "A 1973")
     tab.click("Save")
     tab.visit("/quantities/{group.quantity}/links/1")
-    expect formulas(tab, ".equation") == ["g A 1973 = 2 × R B"]
+    expect links.formulas(tab, ".equation") == ["g A 1973 = 2 × R B"]
   })
 }
 
@@ -105,5 +106,31 @@ test "a form that was open before the link is refused, with the reason" with sce
     expect tab.has_text(css("form"), locked)
     tab.reload()
     expect tab.texts(css("h1")) == [heading]
+  })
+}
+
+pub const in_use = "Someone else's formula uses this, so only a leader can edit it."
+
+test "a colleague's formula locks its paper and quantities until it's removed"
+    with scenarios, test_tabs {
+  play(() => {
+    (shelf, bo) = (Shelf(), researcher("bo"))
+    (ann, metric) = (shelf.ann, shelf.group("g"))
+    _ = shelf.add("Her own", "B", "1 x = 1 g")
+    id = bo.send(shelf.adding("Unit", "A", "1 g^2 = 1"))
+    for target in ["A", "quantity"] {
+      reply = rename(ann, metric, target, "Z")
+      expect reply.status() == 403 and reply.contains(in_use)
+      hers = ann.open_tab(screen_of(metric, target))
+      expect hers.is_visible(in_use) and not hers.is_visible(css("main > header button"))
+      expect rename(leader(), metric, target, "Renamed").status() == 200
+    }
+
+    for it in ["B", "quantity"] {
+      expect rename(ann, shelf.group("x"), it, "Y").status() == 200
+    }
+
+    bo.send(Server.formulas.remove(id))
+    for it in ["A", "quantity"] { expect rename(ann, metric, it, "Z").status() == 200 }
   })
 }

@@ -6,7 +6,8 @@ import sim { Seed }
 import tasks
 import server/scenarios { Reply, wait }
 import ./clashes { group_with_clash }
-import ./editing { is_locked_out }
+import ./editing { in_use, is_locked_out }
+import ./formulas { Shelf }
 import ./links { Group }
 import ./main { play }
 import ./names { renaming, taken }
@@ -15,6 +16,7 @@ import ./people { id_of, invited, leader, researcher }
 import ./retiring { retirement }
 import ./quantities { Definition }
 import ./overview
+import ./words { ShortName }
 
 // Makes `count` calls together, each starting within 2 ms.
 fn race<T: Owned, E>(seed: Seed, count: Size, call: concurrent fn(Int) -> T fails E) -> List<T>
@@ -175,6 +177,68 @@ test "an edit that's sent with a colleague's link is saved before it, or not at 
 fn first_subject(group: Group) -> Text {
   shown = group.ann.send(Server.links.get(group.quantity, 1))
   "{shown.quantity.name} in {shown.link.equation.left.paper}"
+}
+
+test "of a formula and the removal of what it uses, exactly one is saved" (seed: Seed)
+    with scenarios {
+  set_time_limit(2m)
+  play(() => {
+    (shelf, bo) = (Shelf(), researcher("bo"))
+    removing = if each(true, false) {
+      shelf.removing_quantity("T")
+    } else {
+      shelf.removing_paper("A")
+    }
+
+    replies = race(seed, 2, i => {
+      if i == 0 {
+        shelf.ann.post_call(removing)
+      } else {
+        bo.post_call(shelf.adding("Dust", "A", "1 T = 0"))
+      }
+    })
+
+    if replies[0].status() < 300 {
+      expect replies[1].status() == 404 and shelf.names().is_empty()
+    } else {
+      expect replies[0].contains("has to stay") and shelf.names() == ["Dust"]
+    }
+  })
+}
+
+test "an edit that's sent with a colleague's formula is saved before it, or not at all" (seed: Seed)
+    with scenarios {
+  set_time_limit(2m)
+  play(() => {
+    (shelf, bo) = (Shelf(), researcher("bo"))
+    renaming_it =
+      Server.papers.update(shelf.papers["A"], Edit.of(citation_of("A"), citation_of("Z")))
+    names = race(seed, 2, i => {
+      if i == 1 {
+        _ = bo.send(shelf.adding("Dust", "A", "1 T = 0"))
+        return copy bo.send(Server.formulas.list())[0].recorded.paper.name
+      }
+
+      reply = shelf.ann.post_call(renaming_it)
+      expect reply.status() == 200 or reply.contains(in_use)
+      if reply.status() == 200 { "Z" } else { "A" }
+    })
+
+    expect names[0] == names[1]
+  })
+}
+
+test "of two formulas that are given one name at once, one is saved" (seed: Seed) with scenarios {
+  set_time_limit(2m)
+  play(() => {
+    (shelf, sent) = (Shelf(), [ShortName("Dust"), ShortName("DUST")])
+    replies = race(seed, 2, i => shelf.ann.post_call(shelf.adding(sent[i], "A", "1 T = 0")))
+    if replies[0].status() == 200 {
+      expect replies[1].contains("already has that name") and shelf.names() == ["Dust"]
+    } else {
+      expect replies[0].contains("already has that name") and shelf.names() == ["DUST"]
+    }
+  })
 }
 
 test "of two researchers who choose one name at once, one gets it" (seed: Seed) with scenarios {

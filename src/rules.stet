@@ -64,10 +64,22 @@ pub State is saved_state.Stored {
     kept_locked = tx.keeps_rule("only a leader edits what others have linked", are_unlocked)
     proved require kept_locked
 
-    // This is what that rule is for. It reads the rows itself, so it shares no slip with the rule.
+    are_unused = is_leader
+      or (papers.all_changes(before.papers, (id, was, _) => {
+        was is none or not before.others_formula_is_from(tx.user_id, id)
+      })
+        and quantities.all_changes(before.quantities, (id, was, _) => {
+          was is none or not before.others_formula_has(tx.user_id, id)
+        }))
+
+    kept_unused = tx.keeps_rule("only a leader edits what others' formulas use", are_unused)
+    proved require kept_unused
+
+    // This is what those rules are for. It reads the rows itself, so it shares no slip with them.
     if not tx.skips_proof {
       proved require if before.is_valid() and not is_leader {
         after.keeps_others_links_of(before, tx.user_id)
+          and after.keeps_others_formulas_of(before, tx.user_id)
       }
     }
 
@@ -215,6 +227,16 @@ fn State.others_have_linked_quantity(self, user_id: Str, quantity_id: Str) -> Bo
   any index in 0..links_in(@networks.get(quantity_id)).size {
     @author_of(quantity_id, index) != user_id
   }
+}
+
+fn State.others_formula_is_from(self, user_id: Str, paper_id: Str) -> Bool {
+  @formulas.all().values().any(it => it.added_by != user_id and it.paper == paper_id)
+}
+
+fn State.others_formula_has(self, user_id: Str, quantity_id: Str) -> Bool {
+  @formulas.all()
+    .values()
+    .any(it => it.added_by != user_id and it.formula.has_quantity(quantity_id))
 }
 
 fn State.author_of(self, quantity_id: Str, index: Int) -> Text? {

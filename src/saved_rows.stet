@@ -7,6 +7,7 @@ part of state
 
 pub spec fn State.saved_paper(self, id: Str) -> Paper? { @papers.get(id) }
 pub spec fn State.saved_quantity(self, id: Str) -> Quantity? { @quantities.get(id) }
+pub spec fn State.saved_formula(self, id: Str) -> RecordedFormula? { @formulas.get(id) }
 
 pub spec fn State.saved_notation(self, quantity_id: Str, paper_id: Str) -> Notation? {
   @notations.get((quantity_id, paper_id))
@@ -53,8 +54,35 @@ spec fn State.keeps_others_links_of(self, before: State, user_id: Str) -> Bool {
   }
 }
 
-// Every link has its quantity, its two papers and a note. rules.stet proves that this always holds.
-pub spec fn State.is_valid(self) -> Bool {
+// The same, for each formula in `before` by anyone but this user.
+spec fn State.keeps_others_formulas_of(self, before: State, user_id: Str) -> Bool {
+  every id: Text {
+    if before.saved_formula(id) is some(saved) and saved.added_by != user_id {
+      @saved_paper(saved.paper) == before.saved_paper(saved.paper) and every quantity: Text {
+        if saved.formula.has_quantity(quantity) {
+          @saved_quantity(quantity) == before.saved_quantity(quantity)
+        }
+      }
+    }
+  }
+}
+
+// rules.stet proves that this always holds.
+pub spec fn State.is_valid(self) -> Bool { @has_valid_links() and @has_valid_formulas() }
+
+// Every formula has its paper and its quantities.
+spec fn State.has_valid_formulas(self) -> Bool {
+  every id: Text {
+    if @saved_formula(id) is some(saved) {
+      @saved_paper(saved.paper) is not none and every quantity: Text {
+        if saved.formula.has_quantity(quantity) { @saved_quantity(quantity) is not none }
+      }
+    }
+  }
+}
+
+// Every link has its quantity, its two papers and a note.
+spec fn State.has_valid_links(self) -> Bool {
   every id: Text {
     every index, link in @saved_links(id) {
       @saved_quantity(id) is not none

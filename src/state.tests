@@ -246,3 +246,18 @@ test "a formula has a paper and quantities, which stay" {
   expect broken_by("ann", :leader, db => db.papers.remove("source")).contains("formula mentions")
   expect broken_by("ann", :leader, db => db.quantities.remove("used")).contains("formula mentions")
 }
+
+test "only a leader edits what others' formulas use" {
+  var before = sample_state()
+  before.formulas.insert("bo's", formula_by("bo", "bo's", paper: "c", text: "1 = 1 q"))
+  (id, role) = (each("c", "q", "source", "used"), each(Role.researcher, Role.leader))
+  var after = copy before, tx = saved_state.fake_tx("ann", Moment.epoch(), role.rank())
+  _ = after.papers.update(id, it => { it.citation.year = 1973 })
+  _ = after.quantities.update(id, it => { it.definition.symbol = "-R" })
+  saved_state.run_rules(before, after, edit tx)
+  if role is :researcher and id is "c" | "q" {
+    expect tx.broken_rule is some(rule) and "{rule}".contains("others' formulas")
+  } else {
+    expect tx.broken_rule is none
+  }
+}
