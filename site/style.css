@@ -94,6 +94,15 @@ nav .badge { min-width: 1.25rem; border-radius: 1rem; background: var(--destruct
 .recent a:hover { border-color: var(--primary) }
 .recent .equation { justify-content: center; font-size: 1.15rem }
 
+/* Formulas */
+.formula { font-family: var(--font-serif); line-height: 2; white-space: normal }
+.formula.large { font-size: 1.6rem; text-align: center }
+.formula .summand { display: inline-block; max-width: 100% }
+.formula .symbol { white-space: normal; overflow-wrap: anywhere }
+.formula .exponent { font-size: 0.85em; line-height: 0 }
+.formula .coefficient { color: var(--primary-text); font-weight: 600 }
+.legend { display: flex; flex-wrap: wrap; justify-content: center; gap: 0.25rem 1.5rem; margin: 0; padding: 0; list-style: none }
+
 /* Maps */
 .map { display: block; width: 100%; margin: auto; font: 14px var(--font-sans); text-anchor: middle }
 .map-frame .map { min-height: 16rem; max-height: 30rem; padding-bottom: 2rem }

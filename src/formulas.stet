@@ -84,3 +84,18 @@ export query list(user: User, db: State) -> List<Summary> {
   member = state.member(user)
   db.formula_ids(member).map(id => summary(db, member, id))
 }
+
+// `quantities` is in order of name.
+pub data FormulaPage { summary: Summary, note: Text, quantities: List<Heading>, may_remove: Bool }
+
+export query get(user: User, db: State, id: Text) -> FormulaPage {
+  member = state.member(user)
+  saved = db.formula(member, id)
+  used = db.quantity_ids(member).filter(it => saved.formula.has_quantity(it))
+  FormulaPage {
+    summary: summary(db, member, id),
+    note: saved.note,
+    quantities: used.map(it => Heading { id: it, name: db.quantity(member, it).definition.name }),
+    may_remove: member.may_change(saved.added_by),
+  }
+}

@@ -1,11 +1,11 @@
-import calls { ExportCall, Seen }
-import json
+import calls { Edit, ExportCall, Seen }
+import test_tabs { BrowserTab, css }
 import server/scenarios { TestClient, anonymous, kill, start }
 import /share/formula { formula_of }
 import ./account { joined }
 import ./links { Group }
 import ./main { play }
-import ./papers { Paper, add_paper, citation_of }
+import ./papers { Notation, Paper, add_paper, citation_of }
 import ./people { leader, researcher }
 import ./quantities { Definition }
 
@@ -79,6 +79,11 @@ pub fn Shelf.adding(
 
 pub fn Shelf.add(self, name: ShortName, paper: Str, text: Str, is_ticked: Bool = false) -> Text {
   @ann.send(@adding(name, paper, text, is_ticked: is_ticked))
+}
+
+pub fn Shelf.set_symbol(self, paper: Str, usual: Str, symbol: Symbol) {
+  change = Edit.of(Notation {}, Notation { symbol })
+  _ = @ann.send(Server.papers.set_notation(@papers[paper], @quantities[usual], change))
 }
 
 pub fn Shelf.names(self) -> List<Text> { @ann.send(Server.formulas.list()).map(it => copy it.name) }
@@ -156,6 +161,7 @@ test "a visitor or a waiting person can't read, add or remove a formula" with sc
     id = shelf.add("Einstein", "A", einstein)
     for (outsider, status) in [(anonymous(), 401), (joined("mal"), 403)] {
       expect outsider.post_call(Server.formulas.list()).status() == status
+      expect outsider.post_call(Server.formulas.get(id)).status() == status
       expect outsider.post_call(shelf.adding("New", "A", "1 g = 0")).status() == status
       expect outsider.post_call(Server.formulas.remove(id)).status() == status
     }
@@ -182,5 +188,50 @@ test "a formula's paper and quantities stay until its author or a leader removes
     (if each(true, false) { bo } else { leader() }).send(Server.formulas.remove(id))
     for it in removals { shelf.ann.send(it) }
     expect shelf.names().is_empty()
+  })
+}
+
+// ## Through the page
+
+// What's drawn, without any spaces. An index or an exponent follows its symbol.
+pub fn printed(tab: BrowserTab, selector: Str) -> List<Text> {
+  tab.texts(css(selector)).map(text => text.replace(" ", ""))
+}
+
+test "formulas are listed by name, as their papers write them" with scenarios, test_tabs {
+  play(() => {
+    shelf = Shelf()
+    tab = shelf.ann.open_tab("/")
+    tab.click("Formulas")
+    expect tab.has_text(css("main"), "No formulas yet")
+    shelf.set_symbol("C", "x", "h^a")
+    shelf.set_symbol("C", "T", "t - 1")
+    _ = shelf.add("Trace", "C", "1 R = 1 g^-1 P", is_ticked: true)
+    _ = shelf.add("Einstein", "A", einstein)
+    _ = shelf.add("Quadratic", "C", "-1 x^2, -3/4 x^-1 T, -1, 1 = 0")
+    tab.reload()
+    expect tab.texts(css("tbody .row-link")) == ["Einstein", "Quadratic", "Trace"]
+    expect printed(tab, "tbody .formula")
+      == ["P−1/2gR=8πGT", "−(ha)2−3/4(ha)−1(t-1)−1+1=0", "R=g−1P"]
+    expect tab.texts(css("tbody .exponent")) == ["2", "−1", "−1"]
+    expect tab.count(css("tbody .byline", text: "Holds in every paper")) == 1
+  })
+}
+
+test "a formula's screen has its author and note, and only they or a leader can remove it"
+    with scenarios, test_tabs {
+  play(() => {
+    shelf = Shelf()
+    address = "/formulas/{shelf.add("Einstein", "A", einstein)}"
+    theirs = researcher("bo").open_tab(address)
+    expect theirs.texts(css("hgroup p")) == ["From A, added by ann"]
+    expect theirs.is_visible("From equation 1.") and not theirs.is_visible("Remove")
+    expect printed(theirs, ".formula") == ["P−1/2gR=8πGT"]
+    expect printed(theirs, ".legend li") == ["gMetric", "RRicciscalar", "PRiccitensor", "TStress"]
+
+    tab = (if each(true, false) { shelf.ann } else { leader() }).open_tab(address)
+    tab.click("Remove")
+    tab.click("Remove it")
+    expect tab.has_text(css("main"), "No formulas yet") and shelf.names().is_empty()
   })
 }

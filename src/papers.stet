@@ -51,7 +51,9 @@ export query get(user: User, db: State, id: Text) -> PaperPage {
     usages: db.quantity_ids(member).map(it => usage(Entry(db, member, it), id)),
     lock,
     may_edit,
-    may_remove: may_edit and not db.is_paper_linked(member, id) and not db.is_paper_a_source(member, id),
+    may_remove: may_edit
+      and not db.is_paper_linked(member, id)
+      and not db.is_paper_a_source(member, id),
   }
 }
 

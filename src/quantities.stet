@@ -84,7 +84,9 @@ export query get(user: User, db: State, id: Text, relative_to: Text) -> Quantity
     links: found.links(),
     lock,
     may_edit,
-    may_remove: may_edit and found.network.links.is_empty() and not db.is_quantity_in_formula(member, id),
+    may_remove: may_edit
+      and found.network.links.is_empty()
+      and not db.is_quantity_in_formula(member, id),
   }
 }
 

@@ -5,6 +5,8 @@ import ./layout { Layout }
 import ./account_screen
 import ./clashes_screen
 import ./convert_screen
+import ./formula_screen
+import ./formulas_screen
 import ./link_screen
 import ./paper_screen
 import ./papers_screen

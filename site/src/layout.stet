@@ -39,6 +39,9 @@ pub view Shell(children: view()) in Layout {
       </a>
       <nav hidden={@me.role is :waiting}>
         <a href="/" aria-current={current("")}><Icon name={icons.arrow_left_right}/>"Convert"</a>
+        <a href="/formulas" aria-current={current("formulas")}>
+          <Icon name={icons.radical}/>"Formulas"
+        </a>
         <a href="/quantities" aria-current={current("quantities")}>
           <Icon name={icons.sigma}/>"Quantities"
         </a>

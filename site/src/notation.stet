@@ -16,11 +16,11 @@ pub view Symbol(source: Str) {
 }
 
 // The slash is only for screen readers and for text that's copied.
-pub view Fraction(factor: Factor) {
+pub view Fraction(factor: Factor, has_sign: Bool = true) {
   live digits = factor.digits()
 
   <span class="factor" class.negative={factor.is_negative()}>
-    if factor.is_negative() { "−" }
+    if has_sign and factor.is_negative() { "−" }
     if @digits.1 is some(below) {
       <span class="stacked">
         <span>{@digits.0}</span>

@@ -81,6 +81,19 @@ pub fn as_one_term(symbol: Str) -> Text {
   if begins_plainly and not has_sign { symbol } else { "({symbol})" }
 }
 
+// The symbol as it's written in a product, before its exponent. A slash would seem to divide by
+// what follows too, and an exponent could be taken for an index, or for the last letter's alone.
+pub fn in_product(symbol: Str, exponent: Int) -> Text {
+  found = pieces(symbol, keeps_arguments: false)
+  has_slash = found.any(it => it.level is :base and it.text.has('/'))
+  is_one_letter = found is [only] and only.text.char_count() == 1 and not symbol.has('^')
+  if has_slash or (exponent != 1 and not is_one_letter) {
+    "({symbol})"
+  } else {
+    as_one_term(symbol)
+  }
+}
+
 fn add(edit found: List<Piece>, level: Level, text: Str) {
   if found.last()?.level == level {
     found[found.size - 1].text.add(text)

@@ -1,0 +1,52 @@
+// Draws a whole formula as it would be printed.
+import /share/formula { Formula, Term }
+import ./notation { Fraction, Symbol }
+import ./tex
+
+// `symbols` is by quantity id.
+pub view FormulaView(shown: Formula, symbols: Map<Text, Text>, ...span) {
+  <span class="formula" ...>
+    <SideView terms={shown.left} symbols={symbols}/>
+    " = "
+    <SideView terms={shown.right} symbols={symbols}/>
+  </span>
+}
+
+view SideView(terms: [Term], symbols: Map<Text, Text>) {
+  if terms.is_empty() { "0" }
+  for i, term in terms key i {
+    if i > 0 { " " }
+    <span class="summand">
+      <span class="coefficient"><Coefficient term={term} is_first={i == 0}/></span>
+      for at, (source, exponent) in parts_of(term, symbols) key at {
+        if at > 0 or shows_number(term) { " " }
+        <Symbol source={source}/>
+        if exponent != 1 {
+          <sup class="exponent">{"{exponent}".replace("-", "−")}</sup>
+        }
+      }
+    </span>
+  }
+}
+
+view Coefficient(term: Term, is_first: Bool) {
+  if term.coefficient.is_negative() { "−" } else if not is_first { "+" }
+  if not is_first { " " }
+  if shows_number(term) { <Fraction factor={term.coefficient} has_sign={false}/> }
+}
+
+// A coefficient of 1 or -1 is only a sign, unless it's the whole term.
+pub fn shows_number(term: Term) -> Bool {
+  term.coefficient.digits() != ("1", none) or (term.fixed is none and term.powers.is_empty())
+}
+
+// The TeX and the exponent of each thing that follows the term's coefficient.
+pub fn parts_of(term: Term, symbols: Map<Text, Text>) -> List<(Text, Int)> {
+  var parts = List<(Text, Int)>()
+  if term.fixed is some(fixed) { parts.push((tex.in_product(fixed, 1), 1)) }
+  for power in term.powers {
+    parts.push((tex.in_product(symbols[power.quantity], power.exponent), power.exponent))
+  }
+
+  parts
+}
