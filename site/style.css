@@ -101,6 +101,16 @@ nav .badge { min-width: 1.25rem; border-radius: 1rem; background: var(--destruct
 .formula .symbol { white-space: normal; overflow-wrap: anywhere }
 .formula .exponent { font-size: 0.85em; line-height: 0 }
 .formula .coefficient { color: var(--primary-text); font-weight: 600 }
+.formula-form { max-width: 60rem }
+.term-fields { display: grid; grid-template-columns: 8rem 11rem 1fr auto; gap: 0.75rem; align-items: start; padding-bottom: 0.75rem; border-bottom: 1px solid var(--border) }
+.term-fields .powers { display: grid; gap: 0.5rem; min-width: 0; margin: 0; padding: 0; border: 0 }
+.power-fields { display: grid; grid-template-columns: 1fr 5rem auto; gap: 0.5rem; align-items: start }
+:is(.term-fields, .power-fields) > button, .powers > .row:first-child { margin-top: 1.6rem }
+@media (width < 48rem) {
+  .term-fields { grid-template-columns: 1fr 1fr auto }
+  .term-fields .powers { grid-area: 2 / 1 / 3 / -1 }
+  .powers > .row:first-child { margin-top: 0 }
+}
 .legend { display: flex; flex-wrap: wrap; justify-content: center; gap: 0.25rem 1.5rem; margin: 0; padding: 0; list-style: none }
 
 /* Maps */

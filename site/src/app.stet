@@ -8,6 +8,7 @@ import ./convert_screen
 import ./formula_screen
 import ./formulas_screen
 import ./link_screen
+import ./new_formula_screen
 import ./paper_screen
 import ./papers_screen
 import ./people_screen

@@ -1,5 +1,6 @@
 // The list of formulas.
 import fields
+import icons { Icon }
 import extra/data_table { DataTable, column }
 import ../../src/formulas
 import ./formula_view { FormulaView }
@@ -32,6 +33,7 @@ view FormulasScreen() at "/formulas" in Shell {
       <h1>"Formulas"</h1>
       <p>"Each is as its own paper has it. Open one to get it in another's conventions."</p>
     </hgroup>
+    <a class="button primary" href="/formulas/new"><Icon name={icons.plus}/>"Add a formula"</a>
   </header>
   <DataTable
     table={@table}
