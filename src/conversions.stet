@@ -1,8 +1,9 @@
 // Converting between two papers.
 import server/backend { User }
+import /share/formula { Factors }
 import ./entry { Derivation, Entry, Heading }
 import ./roles { Role }
-import ./state { State }
+import ./state { Member, State }
 
 // `derivation` gives the quantity in the first paper in terms of the second's. `disputed_by` has
 // the numbers of the held links that could change its factor, if they were let in.
@@ -28,7 +29,11 @@ export query between(user: User, db: State, from: Text, to: Text) -> Dictionary?
 
   member = state.member(user)
   if from == to or not db.has_paper(member, from) or not db.has_paper(member, to) { return none }
+  dictionary_for(db, member, from, to)
+}
 
+// The two papers may be the same, and then every factor is one.
+pub fn dictionary_for(db: State, member: Member, from: Str, to: Str) -> Dictionary {
   var dictionary = Dictionary {}
   for id in db.quantity_ids(member) {
     found = Entry(db, member, id)
@@ -39,6 +44,10 @@ export query between(user: User, db: State, from: Text, to: Text) -> Dictionary?
   }
 
   dictionary
+}
+
+pub fn Dictionary.factors(self) -> Factors {
+  Map.of(@conversions, it => (it.quantity.id, it.derivation.equation.factor))
 }
 
 spec fn Dictionary.is_right(self, db: State, from: Str, to: Str) -> Bool {

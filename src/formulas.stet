@@ -1,8 +1,9 @@
-// Recording whole formulas, and reading them.
+// Recording whole formulas, reading them and converting them.
 import server/backend { Tx, User }
 import /share/factor
 import /share/formula { Formula, Powers, Term, max_terms }
 import ./account
+import ./conversions { Dictionary }
 import ./entry { Heading }
 import ./links { TypedFactor }
 import ./state { Member, RecordedFormula, State }
@@ -97,5 +98,26 @@ export query get(user: User, db: State, id: Text) -> FormulaPage {
     note: saved.note,
     quantities: used.map(it => Heading { id: it, name: db.quantity(member, it).definition.name }),
     may_remove: member.may_change(saved.added_by),
+  }
+}
+
+// `dictionary` has just the formula's quantities, from its source to the chosen paper. `written` is
+// none if any of them is unconnected.
+pub data Converted { written: Written?, dictionary: Dictionary }
+
+// Returns none until a paper has been chosen.
+export query convert(user: User, db: State, id: Text, to: Text) -> Converted? {
+  member = state.member(user)
+  saved = db.formula(member, id)
+  if not db.has_paper(member, to) { return none }
+
+  // Whether a quantity is disputed depends on others that this formula may not have.
+  whole = conversions.dictionary_for(db, member, saved.paper, to)
+  Converted {
+    written: saved.formula.converted(whole.factors()).map(it => written_in(db, member, to, it)),
+    dictionary: Dictionary {
+      conversions: whole.conversions.filter(it => saved.formula.has_quantity(it.quantity.id)),
+      unconnected: whole.unconnected.filter(it => saved.formula.has_quantity(it.id)),
+    },
   }
 }

@@ -162,6 +162,7 @@ test "a visitor or a waiting person can't read, add or remove a formula" with sc
     for (outsider, status) in [(anonymous(), 401), (joined("mal"), 403)] {
       expect outsider.post_call(Server.formulas.list()).status() == status
       expect outsider.post_call(Server.formulas.get(id)).status() == status
+      expect outsider.post_call(Server.formulas.convert(id, shelf.papers["A"])).status() == status
       expect outsider.post_call(shelf.adding("New", "A", "1 g = 0")).status() == status
       expect outsider.post_call(Server.formulas.remove(id)).status() == status
     }

@@ -1,13 +1,12 @@
 // The first screen, which converts every quantity between two papers.
 import icons { Icon }
 import widgets/toasts
-import ../../src/conversions { Conversion, Dictionary }
+import ../../src/conversions { Conversion }
 import ../../src/overview
 import ../../src/papers
+import ./conversion_parts { ConversionList, Unconnected }
 import ./latex
 import ./layout { Shell }
-import ./link_parts { StepList, papers_between }
-import ./notation { EquationView }
 import ./overview_view { OverviewView }
 import ./picker { Picker, paper_options }
 
@@ -74,62 +73,6 @@ view Conversions(conversions: [Conversion]) {
         <Icon name={icons.clipboard_copy}/>"Copy as LaTeX"
       </button>
     </header>
-    <div class="conversions">
-      for conversion in conversions key conversion.quantity.id {
-        <ConversionRow conversion={conversion}/>
-      }
-    </div>
-  </section>
-}
-
-view ConversionRow(conversion: Conversion) {
-  live derivation = conversion.derivation
-
-  <details class="conversion">
-    <summary>
-      <span>
-        <strong>{conversion.quantity.name}</strong>
-        if not conversion.disputed_by.is_empty() {
-          " " <span class="badge warning">"Disputed"</span>
-        }
-        <small class="byline">
-          if @derivation.steps.size == 1 {
-            "Compared directly"
-          } else {
-            "Through {papers_between(@derivation)}"
-          }
-        </small>
-      </span>
-      <EquationView equation={@derivation.equation}/>
-    </summary>
-    for number in conversion.disputed_by {
-      <p class="alert warning">
-        <span>
-          "Part of this chain is in a loop that "
-          <a href="/quantities/{conversion.quantity.id}/links/{number}">"held link {number}"</a>
-          " fails to close. The factor may change when that's settled."
-        </span>
-      </p>
-    }
-    <StepList quantity={conversion.quantity.id} steps={@derivation.steps}/>
-    <a href="/quantities/{conversion.quantity.id}">"All links for {conversion.quantity.name}"</a>
-  </details>
-}
-
-view Unconnected(dictionary: Dictionary, from: Str, to: Str) {
-  if dictionary.unconnected.is_empty() { return }
-
-  <section class="unconnected">
-    <h2>"Not connected yet"</h2>
-    <p class="muted">
-      "If you've compared one of these in the two papers, choose it to record the link."
-    </p>
-    <div class="row">
-      for quantity in dictionary.unconnected key quantity.id {
-        <a class="button small" href="/record?quantity={quantity.id}&left={from}&right={to}">
-          {quantity.name}
-        </a>
-      }
-    </div>
+    <ConversionList conversions={conversions}/>
   </section>
 }

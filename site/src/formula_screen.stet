@@ -1,14 +1,19 @@
-// One formula, as it was recorded.
+// One formula, as it was recorded and in the paper that's chosen.
 import router
 import widgets/dialog
 import ../../src/entry { Heading }
-import ../../src/formulas { Summary }
+import ../../src/formulas { Converted, Summary, Written }
+import ../../src/papers
+import ./conversion_parts { ConversionList, Unconnected }
 import ./formula_view { FormulaView }
 import ./layout { Shell }
 import ./notation { Symbol }
+import ./picker { Picker, paper_options }
 
-view FormulaScreen(id: Text) at "/formulas/{id}" in Shell {
+view FormulaScreen(id: Text, edit to: Text = "") at "/formulas/{id}" in Shell {
   live shown = await Server.formulas.get(id)
+  live papers = await Server.papers.list()
+  live converted = await Server.formulas.convert(id, @to)
   live summary = @shown.summary
   live recorded = @summary.recorded
 
@@ -29,6 +34,36 @@ view FormulaScreen(id: Text) at "/formulas/{id}" in Shell {
     <Legend quantities={@shown.quantities} symbols={@recorded.symbols}/>
   </div>
   <p class="note">{@shown.note}</p>
+  <div class="card">
+    <Picker label="Show it in" options={paper_options(@papers)} chosen={edit @to}/>
+  </div>
+  if @converted is some(found) {
+    <ConvertedView recorded={@recorded} converted={found}/>
+    <Unconnected dictionary={found.dictionary} from={@recorded.paper.id} to={@to}/>
+  }
+}
+
+view ConvertedView(recorded: Written, converted: Converted) {
+  if converted.written is none {
+    <p class="empty">"This can't be converted until each of its quantities is connected."</p>
+  }
+
+  written = converted.written else return
+
+  <section class="converted">
+    <header><h2>"In {written.paper.name}"</h2></header>
+    <div class="blackboard">
+      <FormulaView
+        class="large"
+        shown={written.formula}
+        symbols={written.symbols}
+        recorded={copy recorded.formula}
+      />
+    </div>
+    if written.paper.id != recorded.paper.id {
+      <ConversionList conversions={converted.dictionary.conversions}/>
+    }
+  </section>
 }
 
 view RemoveButton(summary: Summary) {

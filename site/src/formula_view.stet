@@ -3,21 +3,30 @@ import /share/formula { Formula, Term }
 import ./notation { Fraction, Symbol }
 import ./tex
 
-// `symbols` is by quantity id.
-pub view FormulaView(shown: Formula, symbols: Map<Text, Text>, ...span) {
+// `symbols` is by quantity id. The coefficients that aren't as in `recorded` are highlighted.
+pub view FormulaView(shown: Formula, symbols: Map<Text, Text>, recorded: Formula? = none, ...span) {
   <span class="formula" ...>
-    <SideView terms={shown.left} symbols={symbols}/>
+    <SideView terms={shown.left} symbols={symbols} recorded={recorded?.left else []}/>
     " = "
-    <SideView terms={shown.right} symbols={symbols}/>
+    <SideView terms={shown.right} symbols={symbols} recorded={recorded?.right else []}/>
   </span>
 }
 
-view SideView(terms: [Term], symbols: Map<Text, Text>) {
+view SideView(terms: [Term], symbols: Map<Text, Text>, recorded: [Term]) {
   if terms.is_empty() { "0" }
   for i, term in terms key i {
     if i > 0 { " " }
     <span class="summand">
-      <span class="coefficient"><Coefficient term={term} is_first={i == 0}/></span>
+      if recorded.get(i) is some(was) and not was.coefficient.equals(term.coefficient) {
+        // A first term that has lost its minus sign needs something to highlight.
+        <mark class="coefficient">
+          <Coefficient term={term} is_first={i == 0} shows_plus={i > 0 or not shows_number(term)}/>
+        </mark>
+      } else {
+        <span class="coefficient">
+          <Coefficient term={term} is_first={i == 0} shows_plus={i > 0}/>
+        </span>
+      }
       for at, (source, exponent) in parts_of(term, symbols) key at {
         if at > 0 or shows_number(term) { " " }
         <Symbol source={source}/>
@@ -29,8 +38,8 @@ view SideView(terms: [Term], symbols: Map<Text, Text>) {
   }
 }
 
-view Coefficient(term: Term, is_first: Bool) {
-  if term.coefficient.is_negative() { "−" } else if not is_first { "+" }
+view Coefficient(term: Term, is_first: Bool, shows_plus: Bool) {
+  if term.coefficient.is_negative() { "−" } else if shows_plus { "+" }
   if not is_first { " " }
   if shows_number(term) { <Fraction factor={term.coefficient} has_sign={false}/> }
 }

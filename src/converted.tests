@@ -1,0 +1,100 @@
+// A formula in another paper's conventions.
+import test_tabs { BrowserTab, css }
+import server/scenarios { kill, start }
+import ./formulas { Shelf, einstein, printed }
+import ./links { pick }
+import ./main { play }
+
+// Ann's tab, with the formula shown in the paper that has this name.
+pub fn open_in(shelf: Shelf, id: Str, paper: Str) -> BrowserTab {
+  shelf.ann.open_tab("/formulas/{id}?to={shelf.papers[paper]}")
+}
+
+// Returns the formula's id.
+fn with_einstein(shelf: Shelf) -> Text {
+  shelf.record("g T", "A = 1 B")
+  shelf.record("P R", "A = -1 B")
+  shelf.add("Einstein", "A", einstein)
+}
+
+test "a formula is shown in the chosen paper, also after a reload and a restart"
+    with scenarios, test_tabs {
+  play(() => {
+    shelf = Shelf()
+    tab = shelf.ann.open_tab("/formulas/{with_einstein(shelf)}")
+    expect tab.count(css(".converted, .empty")) == 0
+    pick(tab, "Show it in", "B")
+    for round in 0..3 {
+      if round == 2 {
+        kill()
+        start([])
+      }
+
+      if round > 0 { tab.reload() }
+      expect printed(tab, ".formula") == ["P−1/2gR=8πGT", "−P+1/2gR=8πGT"]
+      expect printed(tab, "mark") == ["−", "+1/2"] and tab.value("Show it in") == "B"
+    }
+
+    expect tab.texts(css("summary strong")) == ["Metric", "Ricci scalar", "Ricci tensor", "Stress"]
+    expect printed(tab, "summary .equation") == ["gA=1×gB", "RA=−1×RB", "PA=−1×PB", "TA=1×TB"]
+    pick(tab, "Show it in", "A")
+    expect printed(tab, ".converted .formula") == ["P−1/2gR=8πGT"] and tab.count(css("mark")) == 0
+    tab.visit("/clashes")
+    expect tab.count(css(".empty")) == 1 and tab.count(css("nav .badge")) == 0
+  })
+}
+
+test "the quantities that don't convert are listed in place of the formula"
+    with scenarios, test_tabs {
+  play(() => {
+    shelf = Shelf()
+    tab = open_in(shelf, with_einstein(shelf), "C")
+    expect tab.texts(css(".unconnected a")) == ["Metric", "Ricci scalar", "Ricci tensor", "Stress"]
+    expect tab.count(css(".formula")) == 1
+    shelf.record("g P R", "B = 1 C")
+    tab.reload()
+    expect tab.texts(css(".unconnected a")) == ["Stress"] and tab.count(css(".formula")) == 1
+    tab.click(css(".unconnected a"))
+    expect ["Quantity", "In this paper", "times the one in"].map(it => tab.value(it))
+      == ["Stress", "A", "C"]
+  })
+}
+
+test "powers and chains multiply, in the chosen paper's symbols, and convert back"
+    with scenarios, test_tabs {
+  play(() => {
+    shelf = Shelf()
+    shelf.record("x", "A = 1/2 B")
+    shelf.record("x", "B = 1/3 C")
+    shelf.record("x", "A = 7 C")  // This one is held.
+    shelf.set_symbol("C", "x", "h^a")
+    there = open_in(shelf, shelf.add("There", "A", "18 x^2, -3/4 x^-1, 5 = 0"), "C")
+    expect printed(there, ".formula") == ["18x2−3/4x−1+5=0", "1/2(ha)2−9/2(ha)−1+5=0"]
+    expect printed(there, "mark") == ["1/2", "−9/2"]
+    expect there.texts(css("summary .byline")) == ["Through B"]
+    there.click(css("summary strong"))
+    expect printed(there, ".steps .equation") == ["xA=1/2×xB", "xB=1/3×haC"]
+
+    back = open_in(shelf, shelf.add("Back", "C", "1/2 x^2, -9/2 x^-1, 5 = 0"), "A")
+    expect printed(back, ".converted .formula") == ["18x2−3/4x−1+5=0"]
+  })
+}
+
+// Python gives this for 999999999999 ** 9.
+const ninth_power = "999999999991000000000035999999999916000000000125999999999874000000000083999999999964000000000008999999999999"
+
+test "a coefficient keeps all its digits, and one that becomes 1 is still highlighted"
+    with scenarios, test_tabs {
+  (link, recorded, converted, highlighted) = each(
+    ("A = 999999999999 B", "1 T^9 = 1", "{ninth_power}T9=1", ninth_power),
+    ("A = -1 B", "-1 T = 1 T^2", "+T=T2", "+"),
+  )
+
+  play(() => {
+    shelf = Shelf()
+    shelf.record("T", link)
+    tab = open_in(shelf, shelf.add("Power", "A", recorded), "B")
+    expect printed(tab, ".converted .formula") == [converted]
+      and printed(tab, "mark") == [highlighted]
+  })
+}
