@@ -12,7 +12,7 @@
 h1 { font-size: 2rem; letter-spacing: 0 }
 h2 { font-family: var(--font-heading); font-size: 1.4rem; letter-spacing: 0 }
 hgroup { overflow-wrap: anywhere }
-h1 .badge { font-family: var(--font-sans); vertical-align: middle }
+:is(h1, h2) .badge { font-family: var(--font-sans); vertical-align: middle }
 .reading-width { max-width: 30rem }
 .row-link { font-weight: 600 }
 .list > li { gap: 0.75rem }

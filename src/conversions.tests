@@ -48,6 +48,7 @@ test "the conversions are copied as LaTeX" with scenarios, test_tabs {
     tab = group.ann.open_tab("/?from={group.papers["A"]}&to={group.papers["D"]}")
     tab.click("Copy as LaTeX")
     expect (tab.copied() else "").lines() == [
+      "% Disputed: Ricci scalar",
       `\begin{align*}`,
       `  \left.R\right|_{\text{A}} &= -\left.R\right|_{\text{D}} \\`,
       `  \left.R\right|_{\text{A}} &= -\frac{2}{15}\left.R\right|_{\text{D}}`,

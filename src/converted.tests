@@ -98,3 +98,25 @@ test "a coefficient keeps all its digits, and one that becomes 1 is still highli
       and printed(tab, "mark") == [highlighted]
   })
 }
+
+test "a converted formula is copied as LaTeX, after the quantities that are disputed"
+    with scenarios, test_tabs {
+  play(() => {
+    shelf = Shelf()
+    tab = open_in(shelf, with_einstein(shelf), "B")
+    shelf.record("x", "A = 1 B")
+    shelf.record("x", "A = 2 B")  // This is held, but the formula has no coupling.
+    tab.reload()
+    tab.click("Copy as LaTeX")
+    copied = "\\begin\{equation*}\n  -P + \\frac\{1}\{2} g R = 8 \\pi G T\n\\end\{equation*}"
+    expect tab.copied() == copied and tab.texts(css(".converted h2")) == ["In B"]
+
+    shelf.record("T P", "A = 2 B")
+    tab.reload()
+    tab.click("Copy as LaTeX")
+    expect tab.copied() == "% Disputed: Ricci tensor\n% Disputed: Stress\n{copied}"
+    expect tab.texts(css(".converted h2")) == ["In B Disputed"]
+    pick(tab, "Show it in", "A")
+    expect tab.texts(css(".converted h2")) == ["In A"]
+  })
+}

@@ -1,7 +1,30 @@
 // How each quantity converts between two papers, for Convert and for a formula's screen.
+import icons { Icon }
+import widgets/toasts
 import ../../src/conversions { Conversion, Dictionary }
+import ./latex
 import ./link_parts { StepList, papers_between }
 import ./notation { EquationView }
+
+pub fn is_disputed(conversion: Conversion) -> Bool { not conversion.disputed_by.is_empty() }
+
+// `source` is LaTeX that rests on these conversions.
+pub view CopyButton(source: Text, conversions: [Conversion]) {
+  action copy_latex() {
+    skip if running
+
+    disputed = conversions.filter(is_disputed).map(it => copy it.quantity.name)
+    if await Clipboard.write(latex.disputed_lines(disputed) + source) {
+      toasts.show("Copied as LaTeX.", kind: :success)
+    } else {
+      toasts.show("This browser wouldn't copy it.", kind: :error)
+    }
+  }
+
+  <button class="ghost" on.click={copy_latex()}>
+    <Icon name={icons.clipboard_copy}/>"Copy as LaTeX"
+  </button>
+}
 
 pub view ConversionList(conversions: [Conversion]) {
   <div class="conversions">
@@ -18,7 +41,7 @@ view ConversionRow(conversion: Conversion) {
     <summary>
       <span>
         <strong>{conversion.quantity.name}</strong>
-        if not conversion.disputed_by.is_empty() {
+        if is_disputed(conversion) {
           " " <span class="badge warning">"Disputed"</span>
         }
         <small class="byline">

@@ -1,10 +1,9 @@
 // The first screen, which converts every quantity between two papers.
 import icons { Icon }
-import widgets/toasts
 import ../../src/conversions { Conversion }
 import ../../src/overview
 import ../../src/papers
-import ./conversion_parts { ConversionList, Unconnected }
+import ./conversion_parts { ConversionList, CopyButton, Unconnected }
 import ./latex
 import ./layout { Shell }
 import ./overview_view { OverviewView }
@@ -51,16 +50,6 @@ view ConvertScreen(edit from: Text = "", edit to: Text = "") at "/" in Shell {
 }
 
 view Conversions(conversions: [Conversion]) {
-  action copy_latex() {
-    skip if running
-
-    if await Clipboard.write(latex.aligned(conversions.map(it => copy it.derivation.equation))) {
-      toasts.show("Copied as LaTeX.", kind: :success)
-    } else {
-      toasts.show("This browser wouldn't copy it.", kind: :error)
-    }
-  }
-
   if conversions.is_empty() {
     <p class="empty">"No chain of accepted links connects these two papers yet."</p>
     return
@@ -69,9 +58,10 @@ view Conversions(conversions: [Conversion]) {
   <section>
     <header>
       <h2>"{conversions.size.with_noun("quantity converts", "quantities convert")}"</h2>
-      <button class="ghost" on.click={copy_latex()}>
-        <Icon name={icons.clipboard_copy}/>"Copy as LaTeX"
-      </button>
+      <CopyButton
+        source={latex.aligned(conversions.map(it => copy it.derivation.equation))}
+        conversions={conversions}
+      />
     </header>
     <ConversionList conversions={conversions}/>
   </section>

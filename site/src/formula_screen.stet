@@ -4,8 +4,9 @@ import widgets/dialog
 import ../../src/entry { Heading }
 import ../../src/formulas { Converted, Summary, Written }
 import ../../src/papers
-import ./conversion_parts { ConversionList, Unconnected }
+import ./conversion_parts { ConversionList, CopyButton, Unconnected, is_disputed }
 import ./formula_view { FormulaView }
+import ./latex
 import ./layout { Shell }
 import ./notation { Symbol }
 import ./picker { Picker, paper_options }
@@ -51,7 +52,18 @@ view ConvertedView(recorded: Written, converted: Converted) {
   written = converted.written else return
 
   <section class="converted">
-    <header><h2>"In {written.paper.name}"</h2></header>
+    <header>
+      <h2>
+        "In {written.paper.name}"
+        if converted.dictionary.conversions.any(is_disputed) {
+          " " <span class="badge warning">"Disputed"</span>
+        }
+      </h2>
+      <CopyButton
+        source={latex.displayed(written.formula, written.symbols)}
+        conversions={converted.dictionary.conversions}
+      />
+    </header>
     <div class="blackboard">
       <FormulaView
         class="large"

@@ -1,11 +1,47 @@
-// Equations as LaTeX, to paste into a draft.
+// Equations and formulas as LaTeX, to paste into a draft.
 import /share/factor { Factor }
+import /share/formula { Formula }
 import ../../src/entry { Equation, Term }
+import ./formula_view { parts_of, shows_number }
 import ./tex
 
 pub fn aligned(equations: [Equation]) -> Text {
   lines = equations.map(it => "  {term(it.left)} &= {coefficient(it.factor)}{term(it.right)}")
   "\\begin\{align*}\n{lines.join(" \\\\\n")}\n\\end\{align*}"
+}
+
+// `symbols` is by quantity id.
+pub fn displayed(shown: Formula, symbols: Map<Text, Text>) -> Text {
+  "\\begin\{equation*}\n  {side(shown.left, symbols)} = {side(shown.right, symbols)}\n\\end\{equation*}"
+}
+
+fn side(terms: [formula.Term], symbols: Map<Text, Text>) -> Text {
+  if terms.is_empty() { return "0" }
+  var text = ""
+  for i, it in terms {
+    is_negative = it.coefficient.is_negative()
+    if i > 0 {
+      text.add(if is_negative { " - " } else { " + " })
+    } else if is_negative {
+      text.add("-")
+    }
+
+    var words = List<Text>()
+    if shows_number(it) { words.push(magnitude(it.coefficient)) }
+    for (source, exponent) in parts_of(it, symbols) {
+      plain = source.replace("$", "")
+      words.push(if exponent == 1 { plain } else { "{plain}^\{{exponent}}" })
+    }
+
+    text.add(words.join(" "))
+  }
+
+  text
+}
+
+// A comment for each of these quantities. A line break in a name would end its comment.
+pub fn disputed_lines(names: [Text]) -> Text {
+  names.map(name => "% Disputed: {name.replace("\r", " ").replace("\n", " ")}\n").join("")
 }
 
 // The paper's name goes on a bar, since the symbol may have indices of its own.
@@ -15,9 +51,14 @@ fn term(shown: Term) -> Text {
 
 fn coefficient(factor: Factor) -> Text {
   sign = if factor.is_negative() { "-" } else { "" }
+  size = magnitude(factor)
+  if size == "1" { sign } else { "{sign}{size}" }
+}
+
+fn magnitude(factor: Factor) -> Text {
   match factor.digits() {
-    (above, some(below)) => "{sign}\\frac\{{above}}\{{below}}"
-    (whole, none) => if whole == "1" { sign } else { "{sign}{whole}" }
+    (above, some(below)) => "\\frac\{{above}}\{{below}}"
+    (whole, none) => whole
   }
 }
 

@@ -1,3 +1,5 @@
+import /share/formula { formula_of }
+
 // One part of a sum, such as "-3x".
 data Summand { is_negative: Bool, multiple: u8? }
 type Sum = List<Summand> where 1 <= it.size <= 3
@@ -50,3 +52,17 @@ test "once it's typeset, an equation has the factor times the symbol" (times: i8
   printed = right_side.replace(`\left.`, "").replace(`\right|_{\text{P}}`, "")
   expect value_of(printed) == Int(times) * value_of(symbol)
 }
+
+test "a formula keeps its terms' signs, order and powers" {
+  symbols = Map.of([("x", "h^a"), ("y", `$\mu$`), ("z", "n - 1")], it => (Text(it.0), Text(it.1)))
+  (typed, expected) = each(
+    (`-1 y, 1/2 y z = 8 \pi~G x`, `-\mu + \frac{1}{2} \mu (n - 1) = 8 \pi G h^a`),
+    ("1/2 x^2, -9/2 x^-1, 5 = 0", `\frac{1}{2} (h^a)^{2} - \frac{9}{2} (h^a)^{-1} + 5 = 0`),
+    (`0 = -1, 1, -1 \pi/2 y^-9`, `0 = -1 + 1 - (\pi/2) \mu^{-9}`),
+  )
+
+  expect displayed(formula_of(typed), symbols).lines()
+    == [`\begin{equation*}`, "  {expected}", `\end{equation*}`]
+}
+
+expect disputed_lines(["A\nB", "C"]) == "% Disputed: A B\n% Disputed: C\n"
