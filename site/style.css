@@ -137,6 +137,8 @@ nav .badge { min-width: 1.25rem; border-radius: 1rem; background: var(--destruct
 .verdict { display: flex; flex-wrap: wrap; justify-content: space-evenly; gap: 1.5rem 2rem; font-size: 1.2rem }
 .verdict > div { display: grid; justify-items: center; align-content: start; gap: 0.5rem; text-align: center }
 .verdict > div > small { color: var(--muted-foreground); font-size: 0.85rem }
+.failure .verdict { width: 100% }
+.failure section > header { gap: 0.5rem 2rem; h3 { margin: 0 } }
 .round-trip { font-family: var(--font-serif); line-height: 2.1; word-spacing: 0.15em }
 .steps.held > li { border-left: 2px dashed var(--destructive) }
 .steps.held > li::before { background: var(--destructive) }

@@ -55,6 +55,11 @@ pub fn State.namesakes_among(self, accounts: [members.Member]) -> Set<Text> {
 
 pub fn State.all_papers(self, _member: Member) -> Map<Text, Paper> { @papers.all().to_map() }
 
+// In alphabetical order.
+pub fn State.paper_ids(self, _member: Member) -> List<Text> {
+  in_alphabetical_order(@papers.all().map(row => (row.key(), Text(row.value().citation.name))))
+}
+
 pub fn State.has_paper(self, _member: Member, id: Str) -> Bool { @papers.has(id) }
 
 pub fn State.paper(self, _member: Member, id: Str) -> Paper {
@@ -170,9 +175,9 @@ pub fn State.comments_on(self, _member: Member, quantity_id: Str, index: Size) -
 
 // ## Formulas
 
-// In order of name.
+// In alphabetical order.
 pub fn State.formula_ids(self, _member: Member) -> List<Text> {
-  @formulas.all_by(it => it.name).keys()
+  in_alphabetical_order(@formulas.all().map(row => (row.key(), Text(row.value().name))))
 }
 
 pub fn State.formula(self, _member: Member, id: Str) -> RecordedFormula {

@@ -3,6 +3,7 @@ import server/backend { Tx, User }
 import /share/factor
 import /share/formula { Formula, Powers, Term, max_terms }
 import ./account
+import ./checking { Checker }
 import ./conversions { Dictionary }
 import ./entry { Heading }
 import ./links { TypedFactor }
@@ -58,9 +59,11 @@ fn written_in(db: State, member: Member, paper_id: Str, take sides: Formula) -> 
       db.notation(member, id, paper_id).symbol else db.quantity(member, id).definition.symbol
   }
 
-  paper = Heading { id: paper_id, name: db.paper(member, paper_id).citation.name }
+  paper = Heading { id: paper_id, name: paper_name(db, member, paper_id) }
   Written { paper, formula: sides, symbols }
 }
+
+pub fn paper_name(db: State, member: Member, id: Str) -> Text { db.paper(member, id).citation.name }
 
 pub data Summary {
   key id: Text,
@@ -86,17 +89,26 @@ export query list(user: User, db: State) -> List<Summary> {
   db.formula_ids(member).map(id => summary(db, member, id))
 }
 
-// `quantities` is in order of name.
-pub data FormulaPage { summary: Summary, note: Text, quantities: List<Heading>, may_remove: Bool }
+// `quantities` is in order of name. `fails_between` has the names of the papers that Clashes shows.
+pub data FormulaPage {
+  summary: Summary,
+  note: Text,
+  quantities: List<Heading>,
+  fails_between: (Text, Text)?,
+  may_remove: Bool,
+}
 
 export query get(user: User, db: State, id: Text) -> FormulaPage {
   member = state.member(user)
   saved = db.formula(member, id)
   used = db.quantity_ids(member).filter(it => saved.formula.has_quantity(it))
+  var checker = Checker(db, member)
   FormulaPage {
     summary: summary(db, member, id),
     note: saved.note,
     quantities: used.map(it => Heading { id: it, name: db.quantity(member, it).definition.name }),
+    fails_between: checker.failure_of(saved)
+      .map(pair => (paper_name(db, member, pair.from), paper_name(db, member, pair.to))),
     may_remove: member.may_change(saved.added_by),
   }
 }

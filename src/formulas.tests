@@ -8,6 +8,7 @@ import ./main { play }
 import ./papers { Notation, Paper, add_paper, citation_of }
 import ./people { leader, researcher }
 import ./quantities { Definition }
+import ./clashes
 
 // `text` is as formula_of reads it, with quantities' ids.
 pub fn new_formula(name: ShortName, paper: Str, text: Str, holds_everywhere: Bool) -> NewFormula {
@@ -162,6 +163,7 @@ test "a visitor or a waiting person can't read, add or remove a formula" with sc
     for (outsider, status) in [(anonymous(), 401), (joined("mal"), 403)] {
       expect outsider.post_call(Server.formulas.list()).status() == status
       expect outsider.post_call(Server.formulas.get(id)).status() == status
+      expect outsider.post_call(Server.clashes.failing()).status() == status
       expect outsider.post_call(Server.formulas.convert(id, shelf.papers["A"])).status() == status
       expect outsider.post_call(shelf.adding("New", "A", "1 g = 0")).status() == status
       expect outsider.post_call(Server.formulas.remove(id)).status() == status

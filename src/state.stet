@@ -7,6 +7,7 @@ part rules
 part saved_rows
 
 import calls
+import text_search
 import unicode
 import server/backend { User }
 import server/members
@@ -52,6 +53,12 @@ fn name_key(name: Str) -> Text {
   }
 
   unicode.name_key(unicode.words(visible).join(" "))
+}
+
+// Takes ids with their names, and returns the ids. A name's key alone would put "É" after "Z".
+fn in_alphabetical_order(named: [(Text, Text)]) -> List<Text> {
+  keyed = named.map(((id, name)) => (text_search.fold(name_key(name)), name_key(name), copy id))
+  keyed.sorted().map(it => copy it.2)
 }
 
 // How one paper writes a quantity. `symbol` is none if it uses the usual one.

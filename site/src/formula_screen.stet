@@ -30,6 +30,14 @@ view FormulaScreen(id: Text, edit to: Text = "") at "/formulas/{id}" in Shell {
     </hgroup>
     if @shown.may_remove { <RemoveButton summary={@summary}/> }
   </header>
+  if @shown.fails_between is some((from, to)) {
+    <p class="alert danger">
+      <span>
+        "This fails between {from} and {to}, so either it or a link is wrong. "
+        <a href="/clashes">"See the clashes"</a>
+      </span>
+    </p>
+  }
   <div class="blackboard recorded">
     <FormulaView class="large" shown={@recorded.formula} symbols={@recorded.symbols}/>
     <Legend quantities={@shown.quantities} symbols={@recorded.symbols}/>

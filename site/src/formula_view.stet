@@ -12,7 +12,7 @@ pub view FormulaView(shown: Formula, symbols: Map<Text, Text>, recorded: Formula
   </span>
 }
 
-view SideView(terms: [Term], symbols: Map<Text, Text>, recorded: [Term]) {
+pub view SideView(terms: [Term], symbols: Map<Text, Text>, recorded: [Term] = []) {
   if terms.is_empty() { "0" }
   for i, term in terms key i {
     if i > 0 { " " }

@@ -79,9 +79,9 @@ pub view Shell(children: view()) in Layout {
 }
 
 view ClashCount() {
-  live held = Server.clashes.count()
+  live open = Server.clashes.count()
 
-  if @held is some(count) and count > 0 { <span class="badge danger">"{count}"</span> }
+  if @open is some(count) and count > 0 { <span class="badge danger">"{count}"</span> }
 }
 
 // The `aria-current` of the link to the screens whose paths begin with `section`.

@@ -1,0 +1,38 @@
+// Checks the links against the formulas that are meant to hold in every paper.
+import ./core/charts { Chart }
+import ./core/failures { Charts }
+import ./state { Member, RecordedFormula, State }
+
+// The ids of the alphabetically first two papers between which a formula fails.
+pub data Pair { from: Text, to: Text }
+
+// Charts each quantity once, however many formulas have it.
+pub type Checker { db: read State, member: read Member, papers: List<Text>, atlas: Charts }
+
+pub fn Checker.new(db: State, member: Member) -> Checker {
+  Checker { db, member, papers: db.paper_ids(member), atlas: Charts() }
+}
+
+// Returns none if the formula doesn't fail between any two papers.
+pub fn Checker.failure_of(edit self, recorded: RecordedFormula) -> Pair? {
+  if not recorded.holds_everywhere { return none }
+  for id in recorded.formula.quantities() {
+    if not @atlas.has(id) { @atlas[id] = Chart(@db.network(@member, id)) }
+  }
+
+  (first, second) = try failures.first_pair(recorded.formula, @atlas, @papers)
+  Pair { from: @papers[first], to: @papers[second] }
+}
+
+pub data Failure { formula_id: Text, pair: Pair }
+
+// In order of name.
+pub fn all_failures(db: State, member: Member) -> List<Failure> {
+  var checker = Checker(db, member), found = List<Failure>()
+  for formula_id in db.formula_ids(member) {
+    pair = checker.failure_of(db.formula(member, formula_id)) else continue
+    found.push(Failure { formula_id, pair })
+  }
+
+  found
+}
