@@ -54,9 +54,20 @@ pub fn Term.multiplier(self, factors: Factors) -> Factor {
   product
 }
 
+pub fn Formula.converts_by(self, factors: Factors) -> Bool {
+  @quantities().all(id => factors.has(id))
+}
+
+// Whether all its quantities convert, and its terms aren't all multiplied by the same number.
+pub fn Formula.fails_by(self, factors: Factors) -> Bool {
+  if not @converts_by(factors) { return false }
+  multipliers = @terms().map(term => term.multiplier(factors))
+  multipliers.any(it => not it.equals(multipliers[0]))
+}
+
 // Returns none if any of its quantities has no factor.
 pub fn Formula.converted(self, factors: Factors) -> Formula? {
-  if @quantities().any(id => not factors.has(id)) { return none }
+  if not @converts_by(factors) { return none }
   Formula {
     left: @left.map(term => term.converted(factors)),
     right: @right.map(term => term.converted(factors)),

@@ -1,5 +1,6 @@
 import test_tabs { BrowserTab, css }
 import server/scenarios { becomes_true }
+import ./converted { open_in }
 import ./formulas { Shelf, printed }
 import ./main { play }
 import ./papers { add_paper }
@@ -79,5 +80,58 @@ test "the pair that's shown is the alphabetically first, with its whole chain"
     tab = shelf.ann.open_tab("/clashes")
     expect pairs_shown(tab) == ["dirac to Émile"] and printed(tab, ".multiplier") == ["4", "1"]
     expect printed(tab, ".steps .equation") == ["xdirac=2×xZee", "xZee=−1×xÉmile"]
+  })
+}
+
+// ## Doubt
+
+pub fn open_convert(shelf: Shelf, from: Str, to: Str) -> BrowserTab {
+  shelf.ann.open_tab("/?from={shelf.papers[from]}&to={shelf.papers[to]}")
+}
+
+fn copied_comments(tab: BrowserTab) -> List<Text> {
+  tab.click("Copy as LaTeX")
+  (tab.copied() else "").cut_text(`\begin`).0.lines().map(it => Text(it))
+}
+
+test "a failing formula's quantities keep their factors, but are disputed and name it"
+    with scenarios, test_tabs {
+  play(() => {
+    shelf = Shelf()
+    id = with_failing_trace(shelf)
+    shelf.record("T", "A = 2 B")
+    tab = open_convert(shelf, "A", "B")
+    factors: List<Text> = ["gA=−1×gB", "RA=−1×RB", "PA=−1×PB", "TA=2×TB"]
+    expect printed(tab, "summary .equation") == factors
+    expect tab.count(css("summary .badge", text: "Disputed")) == 3
+    for name in ["Metric", "Ricci scalar", "Ricci tensor", "Stress"] {
+      tab.click(css("summary strong", text: name))
+    }
+
+    expect tab.texts(css(".alert a")) == ["Trace", "Trace", "Trace"]
+    expect copied_comments(tab)
+      == ["% Disputed: Metric", "% Disputed: Ricci scalar", "% Disputed: Ricci tensor"]
+
+    shelf.ann.send(Server.formulas.remove(id))
+    tab.reload()
+    expect printed(tab, "summary .equation") == factors and tab.count(css("summary .badge")) == 0
+    expect copied_comments(tab).is_empty()
+  })
+}
+
+test "a converted formula is disputed by another that fails between the same papers"
+    with scenarios, test_tabs {
+  play(() => {
+    shelf = Shelf()
+    _ = with_failing_trace(shelf)
+    shelf.record("P", "B = -1 C")
+    square = shelf.add("Square", "A", "3 P^2 = 1")
+    tab = open_in(shelf, square, "B")
+    expect printed(tab, ".converted .formula") == ["3P2=1"] and tab.count(css("mark")) == 0
+    expect tab.texts(css(".converted h2")) == ["In B Disputed"]
+    expect copied_comments(tab) == ["% Disputed: Ricci tensor"]
+
+    // The chain to C has a link that's in doubt, but Trace itself doesn't convert that far.
+    expect open_in(shelf, square, "C").texts(css(".converted h2")) == ["In C"]
   })
 }

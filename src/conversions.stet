@@ -6,8 +6,14 @@ import ./roles { Role }
 import ./state { Member, State }
 
 // `derivation` gives the quantity in the first paper in terms of the second's. `disputed_by` has
-// the numbers of the held links that could change its factor, if they were let in.
-pub data Conversion { quantity: Heading, derivation: Derivation, disputed_by: List<Int> }
+// the numbers of the held links that could change its factor, if they were let in. `failing` has
+// the quantity's formulas that fail between the two papers.
+pub data Conversion {
+  quantity: Heading,
+  derivation: Derivation,
+  disputed_by: List<Int>,
+  failing: List<Heading> = [],
+}
 
 // `unconnected` has the quantities for which no accepted links join the two papers.
 pub data Dictionary { conversions: List<Conversion> = [], unconnected: List<Heading> = [] }
@@ -43,7 +49,21 @@ pub fn dictionary_for(db: State, member: Member, from: Str, to: Str) -> Dictiona
     }
   }
 
+  name_failing_formulas(db, member, edit dictionary)
   dictionary
+}
+
+fn name_failing_formulas(db: State, member: Member, edit dictionary: Dictionary) {
+  factors = dictionary.factors()
+  for id in db.formula_ids(member) {
+    saved = db.formula(member, id)
+    if not (saved.holds_everywhere and saved.formula.fails_by(factors)) { continue }
+    for edit it in dictionary.conversions {
+      if saved.formula.has_quantity(it.quantity.id) {
+        it.failing.push(Heading { id, name: saved.name })
+      }
+    }
+  }
 }
 
 pub fn Dictionary.factors(self) -> Factors {

@@ -6,7 +6,9 @@ import ./latex
 import ./link_parts { StepList, papers_between }
 import ./notation { EquationView }
 
-pub fn is_disputed(conversion: Conversion) -> Bool { not conversion.disputed_by.is_empty() }
+pub fn is_disputed(conversion: Conversion) -> Bool {
+  not (conversion.disputed_by.is_empty() and conversion.failing.is_empty())
+}
 
 // `source` is LaTeX that rests on these conversions.
 pub view CopyButton(source: Text, conversions: [Conversion]) {
@@ -60,6 +62,14 @@ view ConversionRow(conversion: Conversion) {
           "Part of this chain is in a loop that "
           <a href="/quantities/{conversion.quantity.id}/links/{number}">"held link {number}"</a>
           " fails to close. The factor may change when that's settled."
+        </span>
+      </p>
+    }
+    for formula in conversion.failing key formula.id {
+      <p class="alert warning">
+        <span>
+          "The formula " <a href="/formulas/{formula.id}">{formula.name}</a>
+          " fails between these two papers. The factor may change when that's settled."
         </span>
       </p>
     }
