@@ -1,6 +1,7 @@
 // Checks the links against the formulas that are meant to hold in every paper.
 import ./core/charts { Chart }
 import ./core/failures { Charts }
+import ./entry { Heading }
 import ./state { Member, RecordedFormula, State }
 
 // The ids of the alphabetically first two papers between which a formula fails.
@@ -32,6 +33,34 @@ pub fn all_failures(db: State, member: Member) -> List<Failure> {
   for formula_id in db.formula_ids(member) {
     pair = checker.failure_of(db.formula(member, formula_id)) else continue
     found.push(Failure { formula_id, pair })
+  }
+
+  found
+}
+
+// The formulas that a retirement would change. Each set is in order of name.
+pub data Forecast { begin_failing: Set<Heading> = Set(), stop_failing: Set<Heading> = Set() }
+
+// What would follow from retiring the quantity's link at `index`.
+pub fn forecast(db: State, member: Member, quantity_id: Str, index: Size) -> Forecast {
+  var found = Forecast {}
+  at_stake = db.formula_ids(member).filter(id => {
+    saved = db.formula(member, id)
+    saved.holds_everywhere and saved.formula.has_quantity(quantity_id)
+  })
+
+  if at_stake.is_empty() { return found }
+  var retired = db.network(member, quantity_id)
+  retired.retire(index)
+  var now = Checker(db, member), afterward = Checker(db, member)
+  afterward.atlas[quantity_id] = Chart(retired)
+  for id in at_stake {
+    saved = db.formula(member, id)
+    match (now.failure_of(saved), afterward.failure_of(saved)) {
+      (none, some(_)) => found.begin_failing.add(Heading { id, name: saved.name })
+      (some(_), none) => found.stop_failing.add(Heading { id, name: saved.name })
+      else => {}
+    }
   }
 
   found

@@ -5,6 +5,7 @@ import random
 import sim { Seed }
 import tasks
 import server/scenarios { Reply, wait }
+import ./checking { with_failing_trace }
 import ./clashes { group_with_clash }
 import ./editing { in_use, is_locked_out }
 import ./formulas { Shelf }
@@ -107,6 +108,35 @@ test "a new link either stops a retirement, or is judged by what it left" (seed:
       expect is_stale(replies[0])
       expect group.statuses() == if_link_is_first and group.factor("A", "B") == "2"
     }
+  })
+}
+
+// The new link would leave Trace failing from B to C, and the leader was told that it would stop.
+test "another quantity's link either stops a retirement, or comes after it" (seed: Seed)
+    with scenarios {
+  set_time_limit(2m)
+  play(() => {
+    (shelf, boss) = (Shelf(), leader())
+    _ = with_failing_trace(shelf)
+    shelf.record("P g", "B = -1 C")
+    retiring_it = retirement(shelf.quantities["P"], 1)
+    seen = race(seed, 2, i => {
+      if i == 0 {
+        return if is_stale(boss.post_call(retiring_it)) { "refused" } else { "saved" }
+      }
+
+      shelf.record("R", "B = -1 C")
+      shelf.group("P").statuses()
+    })
+
+    // The link's sender looks just after it's saved, and a retirement can't come any later.
+    if seen[0] == "saved" {
+      expect seen[1] == "retired accepted"
+    } else {
+      expect seen[1] == "accepted accepted"
+    }
+
+    expect shelf.group("P").statuses() == seen[1]
   })
 }
 

@@ -4,6 +4,7 @@ part retiring_meaning
 import calls { Seen }
 import server/backend { Tx, User }
 import /share/ratio
+import ./checking { Forecast }
 import ./core/chains { Chain, Link, Status }
 import ./core/network { Network, is_released, is_retirement }
 import ./entry { Entry, number_of }
@@ -11,8 +12,9 @@ import ./roles { Role }
 import ./state { State }
 import ./words { Note }
 
-// Links are never edited, so their statuses are all that can change under a leader who's deciding.
-pub data Choice { quantity: Text, number: Int, statuses: List<Status> }
+// What can change under a leader who's deciding. Links are never edited, so their statuses are all
+// that can, in this quantity. Other quantities only matter through `formulas`.
+pub data Choice { quantity: Text, number: Int, statuses: List<Status>, formulas: Forecast }
 
 // `released` and `still_held` are link numbers. `changed` counts the pairs of papers whose factor
 // would change, and `lost` those that would no longer convert.
@@ -46,7 +48,12 @@ export query consequences(user: User, db: State, quantity: Text, number: Int) ->
   after.retire(found.index_of(number))
   (changed, lost) = affected_pairs(found.network, after)
   Consequences {
-    choice: choice_in(found, number),
+    choice: Choice {
+      quantity,
+      number,
+      statuses: statuses_in(found),
+      formulas: checking.forecast(db, member, quantity, found.index_of(number)),
+    },
     released: after.released_since(found.network).map(number_of),
     still_held: after.with_status(:held).map(number_of),
     changed,
@@ -77,18 +84,20 @@ export mutation retire(user: User, edit db: State, edit tx: Tx, seen: Seen<Choic
   member = state.member(user)
   Choice { quantity, number, .. } = seen.value
   found = Entry(db, member, quantity)
-  (index, current) = (found.index_of(number), choice_in(found, number))
+  index = found.index_of(number)
   _ = db.network_to_retire_from(member, quantity, index)
   seen.check_unchanged(
-    current,
+    Choice { ..seen.value, statuses: statuses_in(found) },
     message: "This quantity's links have changed since you looked. Check again what retiring would do.",
+  )
+  seen.check_unchanged(
+    Choice { ..seen.value, formulas: checking.forecast(db, member, quantity, index) },
+    message: "The formulas that would begin or stop failing have changed since you looked. Check again what retiring would do.",
   )
   db.retire_link(member, quantity, index, reason, tx.now)
 }
 
-fn choice_in(found: Entry, number: Int) -> Choice {
-  Choice { quantity: found.id, number, statuses: found.network.links.map(link => link.status) }
-}
+fn statuses_in(found: Entry) -> List<Status> { found.network.links.map(link => link.status) }
 
 // Counts the pairs that convert by another factor afterward, and those that no longer convert.
 fn affected_pairs(before: Network, after: Network) -> (Int, Int) {

@@ -1,9 +1,13 @@
 import calls { ExportCall }
-import test_tabs { css }
+import test_tabs { BrowserTab, css }
 import server/scenarios { TestClient, kill, start, wait }
+import ./checking { open_convert, pairs_shown, with_failing_trace }
 import ./clashes { group_with_clash }
+import ./converted { open_in }
+import ./formulas { Shelf, new_formula, printed }
 import ./main { play }
-import ./people { leader }
+import ./people { leader, researcher }
+import ./sample
 
 // The call that retires a link, as a leader sees its quantity now.
 pub fn retirement(quantity: Str, number: Int) -> ExportCall<()> {
@@ -85,5 +89,107 @@ test "a link that's retired or missing can't be retired" with scenarios {
     leader().send(retiring_it)
     expect leader().send(retiring_it) fails e and e.message == "That link has already been retired."
     expect retirement(group.quantity, each(0, 6, Int.min_value())) fails e and e.kind is :not_found
+  })
+}
+
+// ## Formulas
+
+fn told(tab: BrowserTab) -> List<Text> { tab.texts(css(".consequences li")) }
+
+fn confirm(tab: BrowserTab) {
+  tab.type("Why is it being retired?", "A sign slipped.")
+  tab.click("Retire for good")
+}
+
+test "the leader is told that a formula will stop failing, and then it does"
+    with scenarios, test_tabs {
+  play(() => {
+    shelf = Shelf()
+    _ = with_failing_trace(shelf)
+    square = shelf.add("Square", "A", "3 P^2 = 1")
+    shelf.record("P", "A = 1 B")
+    tab = leader().open_tab("/clashes")
+    expect shelf.group("P").statuses() == "accepted held" and tab.texts(css("nav .badge")) == ["2"]
+    tab.click(css(".failure [aria-label='Ricci tensor'] button"))
+    expect told(tab) == [
+      "Link 2 will be accepted.",
+      "1 pair of papers will convert by a different factor.",
+      "The formula Trace will stop failing.",
+    ]
+
+    confirm(tab)
+    expect tab.count(css(".empty")) == 1 and tab.count(css("article, nav .badge")) == 0
+    hers = open_in(shelf, square, "B")
+    expect printed(hers, ".converted .formula") == ["3P2=1"] and hers.count(css(".badge")) == 0
+  })
+}
+
+test "a retirement is refused if what was said of the formulas is no longer true"
+    with scenarios, test_tabs {
+  play(() => {
+    shelf = Shelf()
+    _ = with_failing_trace(shelf)
+    shelf.record("P", "B = -1 C")
+    tab = leader().open_tab("/clashes")
+    tab.click(css(".failure [aria-label='Ricci tensor'] button"))
+    lost = "2 pairs of papers will no longer convert."
+    expect told(tab) == [lost, "The formula Trace will stop failing."]
+    stale = retirement(shelf.quantities["P"], 1)
+
+    shelf.record("g R", "B = 1 C")
+    expect leader().send(stale) fails e and e.code == "changed_elsewhere"
+    wait(each(0s, 15s))
+    confirm(tab)
+    expect tab.has_text(css("dialog"), "changed since")
+    expect shelf.group("P").statuses() == "accepted accepted"
+    expect open_convert(shelf, "A", "C").count(css("summary .badge")) == 0
+
+    // A link that changes nothing that the leader was told doesn't stop them.
+    expect told(tab) == [lost]
+    _ = researcher("cy").send(shelf.group("T").recording("A = 2 B"))
+    wait(each(0s, 15s))
+    tab.click("Retire for good")
+    expect shelf.group("P").statuses() == "retired accepted"
+    expect pairs_shown(tab) == ["B to C"] and printed(tab, ".multiplier") == ["1", "−1"]
+  })
+}
+
+test "adding or removing a formula stops a retirement only if it changes what was said"
+    with scenarios {
+  play(() => {
+    shelf = Shelf()
+    id = with_failing_trace(shelf)
+    retiring_it = retirement(shelf.quantities["P"], 1)
+    (change, is_refused) = each(("1 P^2 = 1", false), ("1 P = 1", true), ("remove", true))
+    if change == "remove" {
+      shelf.ann.send(Server.formulas.remove(id))
+    } else {
+      _ = shelf.add("New", "A", change, is_ticked: true)
+    }
+
+    expect leader().post_call(retiring_it).contains("would begin or stop failing") == is_refused
+    expect shelf.group("P").statuses() == if is_refused { "accepted" } else { "retired" }
+  })
+}
+
+test "settling the sample's clash the wrong way makes a formula begin failing"
+    with scenarios, test_tabs {
+  play(() => {
+    leader().send(Server.sample.load())
+    typed =
+      new_formula("Contraction", "mtw", "1 ricci = 1 metric^-1 riemann", holds_everywhere: true)
+    _ = leader().send(Server.formulas.add(typed))
+    tab = leader().open_tab("/clashes")
+    expect tab.texts(css("nav .badge")) == ["1"]
+    tab.click("Retire link 6")
+    expect told(tab) == ["Every factor stays as it is."]
+    tab.click("Keep it")
+    tab.click("Retire link 4")
+    expect told(tab).first() == "Link 6 will be accepted."
+    expect told(tab).last() == "The formula Contraction will begin failing."
+    confirm(tab)
+    expect tab.texts(css("nav .badge")) == ["1"] and tab.texts(css("article h2")) == ["Contraction"]
+    expect pairs_shown(tab) == ["Birrell & Davies to Carroll"]
+    expect printed(tab, ".multiplier") == ["−1", "1"]
   })
 }

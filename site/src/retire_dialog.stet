@@ -67,6 +67,9 @@ fn sentences(consequences: Consequences) -> List<Text> {
 
   if lost > 0 { found.push("{pairs(lost)} will no longer convert.") }
   if changed + lost == 0 { found.push("Every factor stays as it is.") }
+  formulas = consequences.choice.formulas
+  for it in formulas.begin_failing { found.push("The formula {it.name} will begin failing.") }
+  for it in formulas.stop_failing { found.push("The formula {it.name} will stop failing.") }
   found
 }
 
