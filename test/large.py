@@ -2,46 +2,14 @@
 """Runs the built server with a quantity far larger than a group's, and checks its answers against
 Python's own fractions: while links race each other, after a retirement, and after a restart. Then it
 races clashing links and retirements on real threads."""
-import json, os, random, subprocess, threading, time, urllib.error, urllib.request, uuid
+import json, random, threading, urllib.error
 from concurrent.futures import ThreadPoolExecutor
 from fractions import Fraction
 from functools import partial
 
+from harness import LOGIN, add_quantity, call, record, start, timed
+
 PAPERS, EXTRA_LINKS, WRONG_LINKS, RACES = 120, 300, 10, 200
-URL = os.environ["URL"]
-LOGIN = {"email": "leader@example.com", "password": "a-long-password"}
-browser = urllib.request.build_opener(urllib.request.ProxyHandler({}), urllib.request.HTTPCookieProcessor())
-
-
-def start():
-    settings = {"ADMIN_EMAIL": LOGIN["email"], "ADMIN_PASSWORD": LOGIN["password"]}
-    server = subprocess.Popen([os.environ["PROGRAM"]], env=os.environ | settings, stderr=subprocess.DEVNULL)
-    for _ in range(1200):
-        try:
-            browser.open(f"{URL}/healthz")
-            return server
-        except OSError:
-            time.sleep(0.05)
-    server.kill()
-    raise SystemExit("the server didn't start")
-
-
-def call(name, **arguments):
-    headers = {"content-type": "application/json", "origin": URL, "idempotency-key": str(uuid.uuid4())}
-    request = urllib.request.Request(f"{URL}/_calls/{name}", json.dumps(arguments).encode(), headers)
-    return json.loads(browser.open(request).read() or "null")
-
-
-def timed(label, work):
-    began = time.monotonic()
-    result = work()
-    print(f"{label}: {time.monotonic() - began:.2f} s")
-    return result
-
-
-def record(quantity, left, factor, right):
-    link = {"quantity": quantity, "left": left, "factor": str(factor), "right": right, "note": "By script."}
-    return call("links/record", link=link)
 
 
 def factor_between(left, right):
@@ -52,10 +20,6 @@ def factor_between(left, right):
 def add_papers(prefix):
     citations = ({"name": f"{prefix} {n}", "title": "", "authors": ""} for n in range(PAPERS))
     return [call("papers/add", citation=citation) for citation in citations]
-
-
-def add_quantity(name):
-    return call("quantities/add", definition={"name": name, "symbol": "x", "description": ""})
 
 
 def build_long_chain(rng):
