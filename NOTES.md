@@ -63,5 +63,6 @@ Formulas:
 - Where a quantity in a formula's source is f times the chosen paper's, its term's coefficient is multiplied by f to its power. A coefficient that changed is highlighted with its sign, so a first term that has become plain P is shown as +P.
 - In a formula, a symbol or fixed TeX gets the brackets that it would in an equation, and also if it has a slash. A symbol with a power gets them unless it's a single letter.
 - Clashes lists each failing formula once, after the held links, by name, and its badge counts both. It shows the alphabetically first pair of papers that the formula fails between. That order ignores case and accents.
+- Once Clashes has shown 500 links in formulas' chains, each later formula has a button that shows its own, so that the screen opens quickly.
 - A converted formula is disputed if any of its quantities' conversions is. Its LaTeX, and Convert's, begins with a line `% Disputed: NAME` for each disputed quantity, by name.
 - With 150 papers, 9,000 links and 50 formulas, each screen answers within a second.

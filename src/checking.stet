@@ -1,11 +1,13 @@
 // Checks the links against the formulas that are meant to hold in every paper.
+import /share/formula { Factors }
 import ./core/charts { Chart }
 import ./core/failures { Charts }
 import ./entry { Heading }
 import ./state { Member, RecordedFormula, State }
 
-// The ids of the alphabetically first two papers between which a formula fails.
-pub data Pair { from: Text, to: Text }
+// The ids of the alphabetically first two papers between which a formula fails, and its
+// quantities' factors between them.
+pub data Pair { from: Text, to: Text, factors: Factors }
 
 // Charts each quantity once, however many formulas have it.
 pub type Checker { db: read State, member: read Member, papers: List<Text>, atlas: Charts }
@@ -22,7 +24,8 @@ pub fn Checker.failure_of(edit self, recorded: RecordedFormula) -> Pair? {
   }
 
   (first, second) = try failures.first_pair(recorded.formula, @atlas, @papers)
-  Pair { from: @papers[first], to: @papers[second] }
+  (from, to) = (@papers[first], @papers[second])
+  Pair { from, to, factors: failures.factors_between(recorded.formula, @atlas, from, to) }
 }
 
 pub data Failure { formula_id: Text, pair: Pair }

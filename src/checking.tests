@@ -83,6 +83,33 @@ test "the pair that's shown is the alphabetically first, with its whole chain"
   })
 }
 
+// Each formula has five chains of ten links.
+test "after 500 links, a formula's chains are shown when they're asked for"
+    with scenarios, test_tabs {
+  set_time_limit(2m)
+  play(() => {
+    var shelf = Shelf()
+    way = ["A", "D", "E", "F", "G", "H", "I", "J", "K", "L", "B"]
+    for name in way[1..10] { shelf.papers[name] = add_paper(shelf.ann, ShortName(name)) }
+    for i in 0..10 { shelf.record("g P R T x", "{way[i]} = 2 {way[i + 1]}") }
+    for i in 0..10 {
+      _ = shelf.add("F{i}", "A", "1 g P R T = 1 x", is_ticked: true)
+    }
+
+    _ = shelf.add("Last", "A", "1 T = 1 x^2", is_ticked: true)
+    tab = leader().open_tab("/clashes")
+    expect pairs_shown(tab) == List.filled(11, "A to B") and tab.count(css(".steps li")) == 500
+    last = "article:last-of-type"
+    expect printed(tab, "{last} .multiplier") == ["1024", "1048576"]
+
+    tab.click("Show the chains of Last")
+    expect tab.texts(css("{last} h3")) == ["Coupling", "Stress"]
+    expect printed(tab, "{last} .steps .equation")
+      == ["x", "T"].flat_map(it => List.filled_by(10, i => "{it}{way[i]}=2×{it}{way[i + 1]}"))
+    expect tab.count(css("{last} .steps button")) == 20
+  })
+}
+
 // ## Doubt
 
 pub fn open_convert(shelf: Shelf, from: Str, to: Str) -> BrowserTab {

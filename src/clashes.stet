@@ -1,8 +1,8 @@
 // The held links, each with the loop that it fails to close, and the formulas that fail.
 import server/backend { User }
 import /share/factor { Factor }
-import /share/formula { Factors }
-import ./checking { Failure }
+import /share/formula { Formula }
+import ./checking { Failure, Pair }
 import ./entry { Clash, Derivation, Entry, Heading, has_all_clashes }
 import ./formulas { Summary }
 import ./roles { Role }
@@ -38,41 +38,61 @@ export query list(user: User, db: State) -> List<Clash> {
 
 pub data QuantityChain { quantity: Heading, derivation: Derivation }
 
-// `from` and `to` are two papers' names. There's a multiplier between those for each term, and a
-// chain for each quantity.
+// There's a multiplier from `from` to `to` for each term, and a chain for each quantity. If
+// `chains` is none, the page asks conversions.between for them when they're wanted.
 pub data FailingFormula {
   summary: Summary,
-  from: Text,
-  to: Text,
+  from: Heading,
+  to: Heading,
   multipliers: List<Factor>,
-  chains: List<QuantityChain>,
+  chains: List<QuantityChain>?,
 }
+
+// Fifty formulas can have 50,000 links in their chains, which take a browser half a minute to draw.
+// So once this many have been sent, the later formulas go without.
+const links_at_once = 500
 
 // In order of name.
 export query failing(user: User, db: State) -> List<FailingFormula> {
   member = state.member(user)
-  checking.all_failures(db, member).map(it => explained(db, member, it))
+  var found = List<FailingFormula>(), links_sent = 0
+  for failure in checking.all_failures(db, member) {
+    shown = explained(db, member, failure, has_chains: links_sent < links_at_once)
+    if shown.chains is some(chains) { links_sent += chains.sum(it => it.derivation.steps.size) }
+    found.push(shown)
+  }
+
+  found
 }
 
-fn explained(db: State, member: Member, failure: Failure) -> FailingFormula {
-  checking.Pair { from, to } = failure.pair
-  summary = formulas.summary(db, member, failure.formula_id)
-  checked = summary.recorded.formula
-  var chains = List<QuantityChain>(), factors = Factors()
-  for id in db.quantity_ids(member).filter(it => checked.has_quantity(it)) {
+fn explained(db: State, member: Member, failure: Failure, has_chains: Bool) -> FailingFormula {
+  Pair { from, to, factors } = failure.pair
+  checked = db.formula(member, failure.formula_id).formula
+  FailingFormula {
+    summary: formulas.summary(db, member, failure.formula_id),
+    from: formulas.paper_heading(db, member, from),
+    to: formulas.paper_heading(db, member, to),
+    multipliers: checked.terms().map(term => term.multiplier(factors)),
+    chains: if has_chains { chains_of(db, member, checked, from, to) } else { none },
+  }
+}
+
+fn chains_of(
+  db: State,
+  member: Member,
+  checked: Formula,
+  from: Str,
+  to: Str,
+) -> List<QuantityChain> {
+  var chains = List<QuantityChain>()
+  for id in db.quantity_ids(member) {
+    if not checked.has_quantity(id) { continue }
     found = Entry(db, member, id)
     derivation = found.derive(from, to) else panic("a formula only fails where it converts")
-    factors[id] = derivation.equation.factor
     chains.push(QuantityChain { quantity: found.heading(), derivation })
   }
 
-  FailingFormula {
-    summary,
-    from: formulas.paper_name(db, member, from),
-    to: formulas.paper_name(db, member, to),
-    multipliers: checked.terms().map(term => term.multiplier(factors)),
-    chains,
-  }
+  chains
 }
 
 export query count(user: User, db: State) -> Int {

@@ -59,11 +59,12 @@ fn written_in(db: State, member: Member, paper_id: Str, take sides: Formula) -> 
       db.notation(member, id, paper_id).symbol else db.quantity(member, id).definition.symbol
   }
 
-  paper = Heading { id: paper_id, name: paper_name(db, member, paper_id) }
-  Written { paper, formula: sides, symbols }
+  Written { paper: paper_heading(db, member, paper_id), formula: sides, symbols }
 }
 
-pub fn paper_name(db: State, member: Member, id: Str) -> Text { db.paper(member, id).citation.name }
+pub fn paper_heading(db: State, member: Member, id: Str) -> Heading {
+  Heading { id, name: db.paper(member, id).citation.name }
+}
 
 pub data Summary {
   key id: Text,
@@ -89,12 +90,12 @@ export query list(user: User, db: State) -> List<Summary> {
   db.formula_ids(member).map(id => summary(db, member, id))
 }
 
-// `quantities` is in order of name. `fails_between` has the names of the papers that Clashes shows.
+// `quantities` is in order of name. `fails_between` has the papers that Clashes shows.
 pub data FormulaPage {
   summary: Summary,
   note: Text,
   quantities: List<Heading>,
-  fails_between: (Text, Text)?,
+  fails_between: (Heading, Heading)?,
   may_remove: Bool,
 }
 
@@ -108,7 +109,7 @@ export query get(user: User, db: State, id: Text) -> FormulaPage {
     note: saved.note,
     quantities: used.map(it => Heading { id: it, name: db.quantity(member, it).definition.name }),
     fails_between: checker.failure_of(saved)
-      .map(pair => (paper_name(db, member, pair.from), paper_name(db, member, pair.to))),
+      .map(pair => (paper_heading(db, member, pair.from), paper_heading(db, member, pair.to))),
     may_remove: member.may_change(saved.added_by),
   }
 }

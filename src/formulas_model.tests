@@ -111,7 +111,7 @@ fn check_clashes(shelf: Shelf, model: Model) {
   expect listed.map(it => copy it.summary.name) == expected.map(it => copy it.name)
   for i, checked in expected {
     pair = failing_pairs(checked.terms, known)[0]
-    expect listed[i].from == names[pair.0] and listed[i].to == names[pair.1]
+    expect listed[i].from.name == names[pair.0] and listed[i].to.name == names[pair.1]
     multipliers = failing_multipliers(checked.terms, known, pair) else panic("it fails there")
     expect listed[i].multipliers.map(it => "{it}") == multipliers.map(it => it.text())
   }

@@ -71,7 +71,7 @@ def check(papers, values, formulas):
     for it, terms in zip(listed, map(formulas.get, failing)):
         pairs = itertools.combinations(range(PAPERS), 2)
         a, b = next(p for p in pairs if len(set(multipliers(terms, values, papers[p[0]], papers[p[1]]))) > 1)
-        assert (it["from"], it["to"]) == (f"Paper {a:03}", f"Paper {b:03}")
+        assert (it["from"]["id"], it["to"]["id"]) == (papers[a], papers[b])
         assert list(map(Fraction, it["multipliers"])) == multipliers(terms, values, papers[a], papers[b])
 
     source = screen("Formulas", ("formulas/list", {}))[1]["recorded"]["paper"]["id"]

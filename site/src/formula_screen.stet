@@ -33,7 +33,7 @@ view FormulaScreen(id: Text, edit to: Text = "") at "/formulas/{id}" in Shell {
   if @shown.fails_between is some((from, to)) {
     <p class="alert danger">
       <span>
-        "This fails between {from} and {to}, so either it or a link is wrong. "
+        "This fails between {from.name} and {to.name}, so either it or a link is wrong. "
         <a href="/clashes">"See the clashes"</a>
       </span>
     </p>

@@ -28,6 +28,16 @@ pub fn first_pair(checked: Formula, atlas: Charts, papers: [Text]) -> (Size, Siz
   none
 }
 
+// The factors between two papers that are in the same group.
+pub fn factors_between(checked: Formula, atlas: Charts, from: Str, to: Str) -> Factors {
+  var factors = Factors()
+  for id in checked.quantities() {
+    factors[id] = atlas[id].place_of(to).factor.divided_by(atlas[id].place_of(from).factor)
+  }
+
+  factors
+}
+
 // Each quantity's factor from its own root to the paper.
 fn factors_to(paper: Str, ids: [Text], atlas: Charts) -> Factors {
   var factors = Factors()
