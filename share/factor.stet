@@ -88,6 +88,30 @@ fn divided_exactly(number: Integer, divisor: Integer) -> Integer {
   division.quotient
 }
 
+// ## Products
+
+// A fraction that isn't in lowest terms yet. Cancelling takes far longer than multiplying, and two
+// products can be compared without it.
+pub type Product { uncancelled: Factor }
+
+pub fn Product.one() -> Product { Product { uncancelled: Factor.one() } }
+
+pub fn Product.times(self, other: Factor) -> Product {
+  Product {
+    uncancelled: Factor {
+      numerator: @uncancelled.numerator.mul(other.numerator),
+      denominator: @uncancelled.denominator.mul(other.denominator),
+    },
+  }
+}
+
+pub fn Product.divided_by(self, other: Product) -> Product { @times(other.uncancelled.inverse()) }
+pub fn Product.equals(self, other: Product) -> Bool { @uncancelled.equals(other.uncancelled) }
+
+pub fn Product.to_factor(self) -> Factor {
+  reduced(@uncancelled.numerator, @uncancelled.denominator)
+}
+
 // ## As text
 
 // A factor is saved and sent as text such as "-3/4".

@@ -1,5 +1,5 @@
 // A formula's two sides, and what becomes of them in another paper's conventions.
-import ./factor { Factor }
+import ./factor { Factor, Product }
 
 pub const max_terms = 6
 pub const max_quantities = 4
@@ -45,8 +45,8 @@ pub fn Formula.quantities(self) -> Set<Text> {
 
 // What the term's coefficient is multiplied by. There has to be a factor for each of its
 // quantities.
-pub fn Term.multiplier(self, factors: Factors) -> Factor {
-  var product = Factor.one()
+pub fn Term.multiplier(self, factors: Factors) -> Product {
+  var product = Product.one()
   for power in @powers {
     product = product.times(factors[power.quantity].power(power.exponent))
   }
@@ -75,5 +75,5 @@ pub fn Formula.converted(self, factors: Factors) -> Formula? {
 }
 
 fn Term.converted(self, factors: Factors) -> Term {
-  Term { ..self, coefficient: @coefficient.times(@multiplier(factors)) }
+  Term { ..self, coefficient: @multiplier(factors).times(@coefficient).to_factor() }
 }

@@ -72,7 +72,7 @@ fn explained(db: State, member: Member, failure: Failure, has_chains: Bool) -> F
     summary: formulas.summary(db, member, failure.formula_id),
     from: formulas.paper_heading(db, member, from),
     to: formulas.paper_heading(db, member, to),
-    multipliers: checked.terms().map(term => term.multiplier(factors)),
+    multipliers: checked.terms().map(term => term.multiplier(factors).to_factor()),
     chains: if has_chains { chains_of(db, member, checked, from, to) } else { none },
   }
 }

@@ -3,7 +3,7 @@
 // Papers that have the same roots make a group, inside which all the formula's quantities convert.
 // If the formula holds from a group's first paper to two others, it holds between those. So each
 // paper only has to be compared with the first in its group.
-import /share/factor { Factor }
+import /share/factor { Product }
 import /share/formula { Factors, Formula }
 import ./charts { Chart }
 
@@ -46,7 +46,7 @@ fn factors_to(paper: Str, ids: [Text], atlas: Charts) -> Factors {
 }
 
 // Each term's multiplier, divided by the first term's.
-fn proportions(checked: Formula, factors: Factors) -> List<Factor> {
+fn proportions(checked: Formula, factors: Factors) -> List<Product> {
   multipliers = checked.terms().map(term => term.multiplier(factors))
   multipliers.map(it => it.divided_by(multipliers[0]))
 }
