@@ -101,7 +101,8 @@ nav .badge { min-width: 1.25rem; border-radius: 1rem; background: var(--destruct
 .formula .symbol { white-space: normal; overflow-wrap: anywhere }
 .formula .exponent { font-size: 0.85em; line-height: 0 }
 .formula .coefficient { color: var(--primary-text); font-weight: 600 }
-.formula mark.coefficient { padding: 0.35em 0.2em; border-radius: var(--radius); background: color-mix(in oklab, gold 45%, transparent) }
+.formula .factor:not(:has(.stacked)) { vertical-align: baseline }
+.formula mark.coefficient { display: inline-block; padding: 0 0.2em; border-radius: var(--radius); background: color-mix(in oklab, gold 45%, transparent) }
 .formula-form { max-width: 60rem }
 .term-fields { display: grid; grid-template-columns: 8rem 11rem 1fr auto; gap: 0.75rem; align-items: start; padding-bottom: 0.75rem; border-bottom: 1px solid var(--border) }
 .term-fields .powers { display: grid; gap: 0.5rem; min-width: 0; margin: 0; padding: 0; border: 0 }
@@ -140,6 +141,7 @@ main > article.card { content-visibility: auto; contain-intrinsic-height: auto 4
 .verdict > div { display: grid; justify-items: center; align-content: start; gap: 0.5rem; text-align: center }
 .verdict > div > small { color: var(--muted-foreground); font-size: 0.85rem }
 .failure .verdict { width: 100% }
+.failure section { border-top: 1px solid var(--border) }
 .failure section > header { gap: 0.5rem 2rem; h3 { margin: 0 } }
 .round-trip { font-family: var(--font-serif); line-height: 2.1; word-spacing: 0.15em }
 .steps.held > li { border-left: 2px dashed var(--destructive) }

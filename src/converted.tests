@@ -120,3 +120,25 @@ test "a converted formula is copied as LaTeX, after the quantities that are disp
     expect tab.texts(css(".converted h2")) == ["In A"]
   })
 }
+
+// This one needs a layout, so it runs in a real browser.
+test "a long formula fits a phone, on every screen that shows it" with scenarios, test_tabs {
+  set_time_limit(2m)
+  play(() => {
+    shelf = Shelf()
+    shelf.record("g P R T", "A = 999999999999/7 B")
+    side = List.filled(6, `-1/2 \pi~G g^-9 P^2 R T`).join(", ")
+    id = shelf.add("Long", "A", "1 T^9 = {side}", is_ticked: true)
+    tab = shelf.ann.open_tab("/")
+    tab.resize(390, 800)
+    for address in [
+      "/formulas",
+      "/formulas/{id}?to={shelf.papers["B"]}",
+      "/clashes",
+      "/formulas/new",
+    ] {
+      tab.visit(address)
+      expect not tab.overflows_horizontally(css("html, td, article, .blackboard"))
+    }
+  })
+}

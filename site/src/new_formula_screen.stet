@@ -154,7 +154,9 @@ view TermFields(label: Str, side: Literal, options: [Option], edit term: TypedTe
           <RemoveRow
             label="{label}: remove quantity {i + 1}"
             on.click={@term.powers.retain(it => it.id != power.id)}
-          />
+          >
+            <Icon name={icons.x}/>
+          </RemoveRow>
         </div>
       }
       <div class="row">
@@ -172,13 +174,15 @@ view TermFields(label: Str, side: Literal, options: [Option], edit term: TypedTe
         }
       </div>
     </fieldset>
-    <RemoveRow label="{label}: remove" on.click={on.remove()}/>
+    <RemoveRow label="{label}: remove" on.click={on.remove()}>
+      <Icon name={icons.trash_2}/>
+    </RemoveRow>
   </div>
 }
 
-view RemoveRow(label: Str, on.click) {
+view RemoveRow(label: Str, children: view(), on.click) {
   <button type="button" class="ghost icon" aria-label={label} title={label} on.click={on.click()}>
-    <Icon name={icons.x}/>
+    children()
   </button>
 }
 
