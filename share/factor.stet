@@ -49,10 +49,17 @@ pub fn Factor.divided_by(self, other: Factor) -> Factor {
 
 // A power of a fraction in lowest terms has nothing to cancel.
 pub fn Factor.power(self, exponent: Int) -> Factor {
+  claim result.value().equals(@value().power(exponent))
+
   count = exponent.abs()
+  proof powers_agree(@numerator.value(), count)
+  proof powers_agree(@denominator.value(), count)
+  proof ratio.has_no_zero_power(@numerator.value(), count)
   raised = Factor { numerator: @numerator.pow(count), denominator: @denominator.pow(count) }
   if exponent < 0 { raised.inverse() } else { raised }
 }
+
+proof fn powers_agree(base: Int, count: Int) { claim big.power(base, count) == base.power(count) }
 
 pub fn Factor.equals(self, other: Factor) -> Bool {
   claim result == @value().equals(other.value())
@@ -94,9 +101,17 @@ fn divided_exactly(number: Integer, divisor: Integer) -> Integer {
 // products can be compared without it.
 pub type Product { uncancelled: Factor }
 
+pub spec fn Product.value(self) -> Ratio {
+  claim result.is_proper()
+
+  @uncancelled.value()
+}
+
 pub fn Product.one() -> Product { Product { uncancelled: Factor.one() } }
 
 pub fn Product.times(self, other: Factor) -> Product {
+  claim result.value() == @value().times(other.value())
+
   Product {
     uncancelled: Factor {
       numerator: @uncancelled.numerator.mul(other.numerator),
@@ -105,7 +120,12 @@ pub fn Product.times(self, other: Factor) -> Product {
   }
 }
 
-pub fn Product.divided_by(self, other: Product) -> Product { @times(other.uncancelled.inverse()) }
+pub fn Product.divided_by(self, other: Product) -> Product {
+  claim result.value().equals(@value().times(other.value().inverse()))
+
+  @times(other.uncancelled.inverse())
+}
+
 pub fn Product.equals(self, other: Product) -> Bool { @uncancelled.equals(other.uncancelled) }
 
 pub fn Product.to_factor(self) -> Factor {

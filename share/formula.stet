@@ -1,5 +1,8 @@
 // A formula's two sides, and what becomes of them in another paper's conventions.
+part formula_meaning
+
 import ./factor { Factor, Product }
+import ./ratio { Ratio }
 
 pub const max_terms = 6
 pub const max_quantities = 4
@@ -35,9 +38,21 @@ pub fn Term.has_quantity(self, id: Str) -> Bool { @powers.any(power => power.qua
 
 // Their ids, in the order that they first appear.
 pub fn Formula.quantities(self) -> Set<Text> {
+  claim every id: Text { result.has(id) == @has_quantity(id) }
+
   var ids = Set<Text>()
-  for term in @terms() {
-    for power in term.powers { ids.add(power.quantity) }
+  terms = @terms()
+  for done, term in terms {
+    invariant every id: Text { ids.has(id) == terms[..done].any(it => it.has_quantity(id)) }
+
+    spec before = ids
+    for at, power in term.powers {
+      invariant every id: Text {
+        ids.has(id) == (before.has(id) or term.powers[..at].any(it => it.quantity == id))
+      }
+
+      ids.add(power.quantity)
+    }
   }
 
   ids
@@ -46,15 +61,30 @@ pub fn Formula.quantities(self) -> Set<Text> {
 // What the term's coefficient is multiplied by. There has to be a factor for each of its
 // quantities.
 pub fn Term.multiplier(self, factors: Factors) -> Product {
+  claim result.value().equals(multiplier_of(@powers, factors))
+
   var product = Product.one()
-  for power in @powers {
-    product = product.times(factors[power.quantity].power(power.exponent))
+  for done, power in @powers {
+    invariant product.value().equals(multiplier_of(@powers[..done], factors))
+
+    raised = factors[power.quantity].power(power.exponent)
+    proof ratio.equals_multiply(
+      product.value(),
+      multiplier_of(@powers[..done], factors),
+      raised.value(),
+      factor_in(factors, power.quantity).power(power.exponent),
+    )
+    product = product.times(raised)
   }
 
   product
 }
 
 pub fn Formula.converts_by(self, factors: Factors) -> Bool {
+  claim result == every id: Text {
+    if @has_quantity(id) { factors.has(id) }
+  }
+
   @quantities().all(id => factors.has(id))
 }
 
@@ -67,6 +97,12 @@ pub fn Formula.fails_by(self, factors: Factors) -> Bool {
 
 // Returns none if any of its quantities has no factor.
 pub fn Formula.converted(self, factors: Factors) -> Formula? {
+  claim (result is not none) == every id: Text {
+    if @has_quantity(id) { factors.has(id) }
+  }
+
+  claim if result is some(found) { found.is_converted_from(self, factors) }
+
   if not @converts_by(factors) { return none }
   Formula {
     left: @left.map(term => term.converted(factors)),
@@ -75,5 +111,17 @@ pub fn Formula.converted(self, factors: Factors) -> Formula? {
 }
 
 fn Term.converted(self, factors: Factors) -> Term {
-  Term { ..self, coefficient: @multiplier(factors).times(@coefficient).to_factor() }
+  claim result.is_converted_from(self, factors)
+
+  multiplier = @multiplier(factors)
+  product = multiplier.times(@coefficient)
+  coefficient = product.to_factor()
+  spec was = @coefficient.value()
+  proof ratio.equals_multiply(multiplier.value(), multiplier_of(@powers, factors), was, was)
+  proof ratio.equality_is_transitive(
+    coefficient.value(),
+    product.value(),
+    multiplier_of(@powers, factors).times(was),
+  )
+  Term { ..self, coefficient }
 }

@@ -17,6 +17,16 @@ pub spec fn Ratio.times(self, other: Ratio) -> Ratio {
 
 pub spec fn Ratio.inverse(self) -> Ratio { Ratio { top: @bottom, bottom: @top } }
 
+pub spec fn Ratio.power(self, exponent: Int) -> Ratio {
+  claim if @is_proper() { result.is_proper() } by {
+    has_no_zero_power(@top, exponent.abs())
+    has_no_zero_power(@bottom, exponent.abs())
+  }
+
+  raised = Ratio { top: @top.power(exponent.abs()), bottom: @bottom.power(exponent.abs()) }
+  if exponent < 0 { raised.inverse() } else { raised }
+}
+
 // ## The laws that the other proofs use
 
 pub proof fn equality_is_transitive(a: Ratio, b: Ratio, c: Ratio) {
@@ -55,4 +65,28 @@ pub proof fn division_undoes(quotient: Ratio, a: Ratio, inverse: Ratio, b: Ratio
   }
 
   if quotient.equals(one()) { equality_is_transitive(a, quotient.times(b), b) }
+}
+
+pub proof fn has_no_zero_power(base: Int, count: Int) {
+  claim if base != 0 { base.power(count) != 0 }
+}
+
+pub proof fn one_stays_one(count: Int) { claim Int(1).power(count) == 1 }
+
+pub proof fn powers_multiply(whole: Ratio, a: Ratio, b: Ratio, exponent: Int) {
+  require whole.equals(a.times(b))
+  claim whole.power(exponent).equals(a.power(exponent).times(b.power(exponent)))
+
+  count = exponent.abs()
+  power_of_product(a.top, b.top, count)
+  power_of_product(a.bottom, b.bottom, count)
+  power_of_product(whole.top, a.bottom * b.bottom, count)
+  power_of_product(a.top * b.top, whole.bottom, count)
+}
+
+pub proof fn products_regroup(x: Ratio, a: Ratio, b: Ratio, y: Ratio, c: Ratio, d: Ratio) {
+  require x.equals(a.times(b)) and y.equals(c.times(d))
+  claim x.times(y).equals(a.times(c).times(b.times(d)))
+
+  equals_multiply(x, a.times(b), y, c.times(d))
 }
