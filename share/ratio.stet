@@ -90,3 +90,21 @@ pub proof fn products_regroup(x: Ratio, a: Ratio, b: Ratio, y: Ratio, c: Ratio, 
 
   equals_multiply(x, a.times(b), y, c.times(d))
 }
+
+pub proof fn multiplier_is_unique(whole: Ratio, part: Ratio, first: Ratio, second: Ratio) {
+  require whole.is_proper()
+    and part.is_proper()
+    and first.is_proper()
+    and whole.equals(part.times(first))
+  claim whole.equals(part.times(second)) == first.equals(second)
+
+  if whole.equals(part.times(second)) {
+    equality_is_transitive(part.times(first), whole, part.times(second))
+    cancel(first, second, part)
+  }
+
+  if first.equals(second) {
+    equals_multiply(part, part, first, second)
+    equality_is_transitive(whole, part.times(first), part.times(second))
+  }
+}
