@@ -126,7 +126,11 @@ pub fn Product.divided_by(self, other: Product) -> Product {
   @times(other.uncancelled.inverse())
 }
 
-pub fn Product.equals(self, other: Product) -> Bool { @uncancelled.equals(other.uncancelled) }
+pub fn Product.equals(self, other: Product) -> Bool {
+  claim result == @value().equals(other.value())
+
+  @uncancelled.equals(other.uncancelled)
+}
 
 pub fn Product.to_factor(self) -> Factor {
   reduced(@uncancelled.numerator, @uncancelled.denominator)

@@ -34,6 +34,26 @@ pub proof fn equality_is_transitive(a: Ratio, b: Ratio, c: Ratio) {
   claim a.equals(c)
 }
 
+pub proof fn equals_compare_alike(a: Ratio, b: Ratio, c: Ratio, d: Ratio) {
+  require a.is_proper()
+    and b.is_proper()
+    and c.is_proper()
+    and d.is_proper()
+    and a.equals(b)
+    and c.equals(d)
+  claim a.equals(c) == b.equals(d)
+
+  if a.equals(c) {
+    equality_is_transitive(b, a, c)
+    equality_is_transitive(b, c, d)
+  }
+
+  if b.equals(d) {
+    equality_is_transitive(a, b, d)
+    equality_is_transitive(a, d, c)
+  }
+}
+
 pub proof fn equals_multiply(a: Ratio, b: Ratio, c: Ratio, d: Ratio) {
   require a.equals(b) and c.equals(d)
   claim a.times(c).equals(b.times(d))

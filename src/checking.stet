@@ -1,13 +1,8 @@
 // Checks the links against the formulas that are meant to hold in every paper.
-import /share/formula { Factors }
 import ./core/charts { Chart }
-import ./core/failures { Charts }
+import ./core/failures { Charts, Pair }
 import ./entry { Heading }
 import ./state { Member, RecordedFormula, State }
-
-// The ids of the alphabetically first two papers between which a formula fails, and its
-// quantities' factors between them.
-pub data Pair { from: Text, to: Text, factors: Factors }
 
 // Charts each quantity once, however many formulas have it.
 pub type Checker { db: read State, member: read Member, papers: List<Text>, atlas: Charts }
@@ -16,16 +11,14 @@ pub fn Checker.new(db: State, member: Member) -> Checker {
   Checker { db, member, papers: db.paper_ids(member), atlas: Charts() }
 }
 
-// Returns none if the formula doesn't fail between any two papers.
+// Returns the alphabetically first two papers between which the formula fails, if there are any.
 pub fn Checker.failure_of(edit self, recorded: RecordedFormula) -> Pair? {
   if not recorded.holds_everywhere { return none }
   for id in recorded.formula.quantities() {
     if not @atlas.has(id) { @atlas[id] = Chart(@db.network(@member, id)) }
   }
 
-  (first, second) = try failures.first_pair(recorded.formula, @atlas, @papers)
-  (from, to) = (@papers[first], @papers[second])
-  Pair { from, to, factors: failures.factors_between(recorded.formula, @atlas, from, to) }
+  failures.first_pair(recorded.formula, @atlas, @papers)
 }
 
 pub data Failure { formula_id: Text, pair: Pair }

@@ -2,7 +2,8 @@
 import server/backend { User }
 import /share/factor { Factor }
 import /share/formula { Formula }
-import ./checking { Failure, Pair }
+import ./checking { Failure }
+import ./core/failures { Pair }
 import ./entry { Clash, Derivation, Entry, Heading, has_all_clashes }
 import ./formulas { Summary }
 import ./roles { Role }

@@ -6,8 +6,8 @@ import ./network { ModelLink, Network, Power, all_pairs, network_of }
 fn pair_for(text: Str, links: [(Str, Str)]) -> Text {
   atlas = Map.of(links, it => (Text(it.0), Chart(network_of(it.1.split(',').list()))))
   papers: List<Text> = ["a", "b", "c", "d"]
-  (first, second) = first_pair(formula_of(text), atlas, papers) else return "none"
-  "{papers[first]}{papers[second]}"
+  pair = first_pair(formula_of(text), atlas, papers) else return "none"
+  "{pair.from}{pair.to}"
 }
 
 test "a formula fails where all its quantities convert, and its terms' multipliers differ" {
@@ -97,6 +97,6 @@ test "the search finds the same first pair as trying them all" (
   checked = formula_of("{texts[0]} = {texts[1..].join(",")}")
   atlas = Map.of([0, 1, 2], q => ("q{q}", Chart(networks[q])))
   found = first_pair(checked, atlas, List.filled_by(5, paper => "{paper}"))
-  expect found.map(it => (Int(it.0), Int(it.1)))
-    == failing_pairs(terms, models.map(it => all_pairs(it))).first()
+  expect found.map(it => "{it.from}{it.to}")
+    == failing_pairs(terms, models.map(it => all_pairs(it))).first().map(it => "{it.0}{it.1}")
 }
