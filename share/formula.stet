@@ -30,6 +30,10 @@ pub type Factors = Map<Text, Factor>
 
 pub fn Formula.terms(self) -> List<Term> { @left + @right }
 
+pub fn Formula.has_any_quantity(self) -> Bool {
+  @left.any(term => not term.powers.is_empty()) or @right.any(term => not term.powers.is_empty())
+}
+
 pub fn Formula.has_quantity(self, id: Str) -> Bool {
   @left.any(term => term.has_quantity(id)) or @right.any(term => term.has_quantity(id))
 }

@@ -57,6 +57,8 @@ pub fn State.all_papers(self, _member: Member) -> Map<Text, Paper> { @papers.all
 
 // In alphabetical order.
 pub fn State.paper_ids(self, _member: Member) -> List<Text> {
+  claim every id: Text { result.has(id) == (@saved_paper(id) is not none) }
+
   in_alphabetical_order(@papers.all().map(row => (row.key(), Text(row.value().citation.name))))
 }
 
@@ -177,6 +179,8 @@ pub fn State.comments_on(self, _member: Member, quantity_id: Str, index: Size) -
 
 // In alphabetical order.
 pub fn State.formula_ids(self, _member: Member) -> List<Text> {
+  claim every id: Text { result.has(id) == (@saved_formula(id) is not none) }
+
   in_alphabetical_order(@formulas.all().map(row => (row.key(), Text(row.value().name))))
 }
 

@@ -154,12 +154,18 @@ pub fn State.add_comment(edit self, quantity_id: Str, index: Size, id: Str, take
 // ## Formulas
 
 pub fn State.add_formula(edit self, member: Member, id: Str, take added: RecordedFormula) {
-  quantity_ids = added.formula.quantities()
-  if quantity_ids.is_empty() { fail calls.invalid("A formula needs at least one quantity.") }
+  if not added.formula.has_any_quantity() {
+    fail calls.invalid("A formula needs at least one quantity.")
+  }
 
   // Each of these fails if its row is missing.
   _ = @paper(member, added.paper)
-  for quantity_id in quantity_ids { _ = @quantity(member, quantity_id) }
+  for quantity_id in added.formula.quantities() { _ = @quantity(member, quantity_id) }
+  prove every it: Text {
+    if added.formula.has_quantity(it) { @quantities.has(it) }
+  }
+
+  prove @backs_formula(added)
 
   if @formulas.count_by(it => it.name, name_key(added.name)) > 0 {
     fail calls.invalid("Another formula already has that name.", field: "name")

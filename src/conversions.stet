@@ -40,6 +40,16 @@ export query between(user: User, db: State, from: Text, to: Text) -> Dictionary?
 
 // The two papers may be the same, and then every factor is one.
 pub fn dictionary_for(db: State, member: Member, from: Str, to: Str) -> Dictionary {
+  claim if db.is_valid() and db.saved_paper(from) is not none and db.saved_paper(to) is not none {
+    succeeds
+  }
+
+  claim if succeeds {
+    result.is_right(db, from, to) and every id: Text {
+      if db.saved_quantity(id) is not none { result.lists(id) }
+    }
+  }
+
   var dictionary = Dictionary {}
   for id in db.quantity_ids(member) {
     found = Entry(db, member, id)
@@ -54,8 +64,12 @@ pub fn dictionary_for(db: State, member: Member, from: Str, to: Str) -> Dictiona
 }
 
 fn name_failing_formulas(db: State, member: Member, edit dictionary: Dictionary) {
+  claim succeeds and dictionary.has_the_factors_of(old dictionary)
+
   factors = dictionary.factors()
   for id in db.formula_ids(member) {
+    invariant dictionary.has_the_factors_of(old dictionary)
+
     saved = db.formula(member, id)
     if not (saved.holds_everywhere and saved.formula.fails_by(factors)) { continue }
     for edit it in dictionary.conversions {
@@ -67,10 +81,18 @@ fn name_failing_formulas(db: State, member: Member, edit dictionary: Dictionary)
 }
 
 pub fn Dictionary.factors(self) -> Factors {
+  claim every id: Text {
+    match result.get(id) {
+      some(found) =>
+        @conversions.any(it => it.quantity.id == id and it.derivation.equation.factor == found)
+      none => not @conversions.any(it => it.quantity.id == id)
+    }
+  }
+
   Map.of(@conversions, it => (it.quantity.id, it.derivation.equation.factor))
 }
 
-spec fn Dictionary.is_right(self, db: State, from: Str, to: Str) -> Bool {
+pub spec fn Dictionary.is_right(self, db: State, from: Str, to: Str) -> Bool {
   (every it in @conversions {
     it.quantity.stands_for(db, it.quantity.id)
       and entry.is_conversion(it.derivation, db, it.quantity.id, from, to)
@@ -80,7 +102,16 @@ spec fn Dictionary.is_right(self, db: State, from: Str, to: Str) -> Bool {
     }
 }
 
-spec fn Dictionary.lists(self, quantity_id: Str) -> Bool {
+spec fn Dictionary.has_the_factors_of(self, other: Dictionary) -> Bool {
+  @unconnected == other.unconnected
+    and @conversions.size == other.conversions.size
+    and every i, it in @conversions {
+      it.quantity == other.conversions[i].quantity
+        and it.derivation == other.conversions[i].derivation
+    }
+}
+
+pub spec fn Dictionary.lists(self, quantity_id: Str) -> Bool {
   @conversions.any(it => it.quantity.id == quantity_id)
     or @unconnected.any(it => it.id == quantity_id)
 }

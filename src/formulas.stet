@@ -1,12 +1,18 @@
 // Recording whole formulas, reading them and converting them.
+part formulas_meaning
+
 import server/backend { Tx, User }
 import /share/factor
-import /share/formula { Formula, Powers, Term, max_terms }
+import /share/formula { Factors, Formula, Powers, Term, max_terms }
 import ./account
 import ./checking { Checker }
 import ./conversions { Dictionary }
+import ./core/chains { Chain }
+import ./core/charts
+import ./core/converting { are_factors, is_conversion }
 import ./entry { Heading }
 import ./links { TypedFactor }
+import ./roles { Role }
 import ./state { Member, RecordedFormula, State }
 import ./words { Note, ShortName, Symbol }
 
@@ -25,9 +31,18 @@ pub data NewFormula {
 
 // Returns the formula's id.
 export mutation add(user: User, edit db: State, edit tx: Tx, typed: NewFormula) -> Text {
+  claim if succeeds {
+    db.saved_formula(result) is some(saved)
+      and typed.is_saved_as(saved)
+      and saved.added_by == user.id
+  }
+
+  // No formula changes a link's status or a quantity's factor.
+  claim every id: Text { db.saved_links(id) == (old db).saved_links(id) }
+
   member = state.member(user)
-  id = tx.new_id()
-  db.add_formula(member, id, RecordedFormula {
+  new_id = tx.new_id()
+  db.add_formula(member, new_id, RecordedFormula {
     name: typed.name,
     paper: typed.paper,
     note: typed.note,
@@ -36,7 +51,7 @@ export mutation add(user: User, edit db: State, edit tx: Tx, typed: NewFormula) 
     added_by: member.id,
   })
 
-  id
+  new_id
 }
 
 fn exact(typed: NewTerm) -> Term {
@@ -46,6 +61,13 @@ fn exact(typed: NewTerm) -> Term {
 
 // A formula is never edited, so its id says all that the person saw.
 export mutation remove(user: User, edit db: State, id: Text) {
+  claim succeeds
+    == ((old db).saved_formula(id) is some(saved)
+      and (user.role >= Role.leader.rank()
+        or (user.role >= Role.researcher.rank() and saved.added_by == user.id)))
+  claim if succeeds { db.saved_formula(id) is none }
+  claim every quantity: Text { db.saved_links(quantity) == (old db).saved_links(quantity) }
+
   db.remove_formula(state.member(user), id)
 }
 
@@ -53,10 +75,15 @@ export mutation remove(user: User, edit db: State, id: Text) {
 pub data Written { paper: Heading, formula: Formula, symbols: Map<Text, Text> }
 
 fn written_in(db: State, member: Member, paper_id: Str, take sides: Formula) -> Written {
+  claim if db.saved_paper(paper_id) is not none and has_quantities(db, old sides) { succeeds }
+  claim if succeeds {
+    result.formula == old sides and result.is_written_in(db, paper_id)
+  }
+
   var symbols = Map<Text, Text>()
   for id in sides.quantities() {
-    symbols[id] =
-      db.notation(member, id, paper_id).symbol else db.quantity(member, id).definition.symbol
+    usual = db.quantity(member, id).definition.symbol
+    symbols[id] = db.notation(member, id, paper_id).symbol else usual
   }
 
   Written { paper: paper_heading(db, member, paper_id), formula: sides, symbols }
@@ -75,6 +102,9 @@ pub data Summary {
 }
 
 pub fn summary(db: State, member: Member, id: Str) -> Summary {
+  claim if db.is_valid() and db.saved_formula(id) is not none { succeeds }
+  claim if succeeds { result.id == id and result.is_right(db) }
+
   saved = db.formula(member, id)
   Summary {
     id,
@@ -86,6 +116,13 @@ pub fn summary(db: State, member: Member, id: Str) -> Summary {
 }
 
 export query list(user: User, db: State) -> List<Summary> {
+  claim if db.is_valid() { succeeds == (user.role >= Role.researcher.rank()) }
+  claim if succeeds {
+    (every it in result { it.is_right(db) }) and every id: Text {
+      if db.saved_formula(id) is not none { result.any(it => it.id == id) }
+    }
+  }
+
   member = state.member(user)
   db.formula_ids(member).map(id => summary(db, member, id))
 }
@@ -120,14 +157,26 @@ pub data Converted { written: Written?, dictionary: Dictionary }
 
 // Returns none until a paper has been chosen.
 export query convert(user: User, db: State, id: Text, to: Text) -> Converted? {
+  claim if db.is_valid() {
+    succeeds == (user.role >= Role.researcher.rank() and db.saved_formula(id) is not none)
+  }
+
+  claim if succeeds { (result is not none) == (db.saved_paper(to) is not none) }
+  claim if succeeds and db.is_valid() and result is some(found) {
+    db.saved_formula(id) is some(saved) and found.is_right(db, saved, to)
+  }
+
   member = state.member(user)
   saved = db.formula(member, id)
   if not db.has_paper(member, to) { return none }
 
   // Whether a quantity is disputed depends on others that this formula may not have.
   whole = conversions.dictionary_for(db, member, saved.paper, to)
+  factors = whole.factors()
+  converted = saved.formula.converted(factors)
+  proof if converted is some(it) { shown_factors_convert(db, whole, factors, saved, to, it) }
   Converted {
-    written: saved.formula.converted(whole.factors()).map(it => written_in(db, member, to, it)),
+    written: converted.map(it => written_in(db, member, to, it)),
     dictionary: Dictionary {
       conversions: whole.conversions.filter(it => saved.formula.has_quantity(it.quantity.id)),
       unconnected: whole.unconnected.filter(it => saved.formula.has_quantity(it.id)),

@@ -282,6 +282,13 @@ fn State.backs_links(self, quantity_id: Str, links: [Link], from: Size = 0) -> B
 }
 
 fn State.backs_formula(self, recorded: RecordedFormula) -> Bool {
-  ids = recorded.formula.quantities()
-  @papers.has(recorded.paper) and not ids.is_empty() and ids.all(id => @quantities.has(id))
+  Formula { left, right } = recorded.formula
+  @papers.has(recorded.paper)
+    and recorded.formula.has_any_quantity()
+    and @backs_terms(left)
+    and @backs_terms(right)
+}
+
+fn State.backs_terms(self, terms: [Term]) -> Bool {
+  terms.all(term => term.powers.all(power => @quantities.has(power.quantity)))
 }

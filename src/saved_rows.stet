@@ -17,6 +17,12 @@ pub spec fn State.saved_links(self, quantity_id: Str) -> [Link] {
   if @networks.get(quantity_id) is some(network) { network.links } else { [] }
 }
 
+pub spec fn State.saved_networks(self) -> SpecMap<Text, Network> {
+  claim every id: Text { converting.links_in(result, id) == @saved_links(id) }
+
+  @networks.contents()
+}
+
 pub spec fn State.saved_evidence(self, quantity_id: Str, index: Size) -> Evidence? {
   @evidence.get((quantity_id, index))
 }

@@ -13,8 +13,9 @@ import server/backend { User }
 import server/members
 import server/saved_state
 import server/store
-import /share/formula { Formula }
+import /share/formula { Formula, Term }
 import ./core/chains { Comparison, Link, Status }
+import ./core/converting
 import ./core/network { Network }
 import ./roles { Role }
 import ./words { Line, Note, Paragraph, ShortName, Symbol, UserName, WebAddress, Year }
@@ -57,6 +58,8 @@ fn name_key(name: Str) -> Text {
 
 // Takes ids with their names, and returns the ids. A name's key alone would put "É" after "Z".
 fn in_alphabetical_order(named: [(Text, Text)]) -> List<Text> {
+  claim every id: Text { result.has(id) == named.any(it => it.0 == id) }
+
   keyed = named.map(((id, name)) => (text_search.fold(name_key(name)), name_key(name), copy id))
   keyed.sorted().map(it => copy it.2)
 }

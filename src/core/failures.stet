@@ -8,8 +8,8 @@ part failures_meaning
 import /share/factor { Product }
 import /share/formula { Factors, Formula, Term, factor_in, multiplier_of }
 import /share/ratio { Ratio }
-import ./chains { Link }
-import ./charts { Chart, converts_by }
+import ./charts { Chart }
+import ./converting { are_factors }
 import ./network { Network }
 
 // By quantity id.

@@ -2,26 +2,6 @@
 // compiled.
 part of failures
 
-// By quantity id. A quantity that has no links may be missing.
-pub spec fn links_in(networks: SpecMap<Text, Network>, id: Str) -> [Link] {
-  if networks.get(id) is some(network) { network.links } else { [] }
-}
-
-// Each of the formula's quantities has a chain of accepted links from `a` to `b`, with its factor.
-pub spec fn are_factors(
-  factors: Factors,
-  checked: Formula,
-  networks: SpecMap<Text, Network>,
-  a: Str,
-  b: Str,
-) -> Bool {
-  every id: Text {
-    if checked.has_quantity(id) {
-      factors.get(id) is some(found) and converts_by(links_in(networks, id), a, found.value(), b)
-    }
-  }
-}
-
 // All its quantities convert between the two papers, and its terms aren't all multiplied by the
 // same number.
 pub spec fn fails_between(
