@@ -84,6 +84,22 @@ pub fn Term.multiplier(self, factors: Factors) -> Product {
   product
 }
 
+// There's one for each term, in order.
+pub fn Formula.multipliers(self, factors: Factors) -> List<Factor> {
+  claim @has_multipliers(result, factors)
+
+  @terms().map(term => {
+    product = term.multiplier(factors)
+    multiplier = product.to_factor()
+    proof ratio.equality_is_transitive(
+      multiplier.value(),
+      product.value(),
+      multiplier_of(term.powers, factors),
+    )
+    multiplier
+  })
+}
+
 pub fn Formula.converts_by(self, factors: Factors) -> Bool {
   claim result == every id: Text {
     if @has_quantity(id) { factors.has(id) }

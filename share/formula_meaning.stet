@@ -32,6 +32,12 @@ pub spec fn Formula.is_converted_from(self, was: Formula, factors: Factors) -> B
     and every i, term in @right { term.is_converted_from(was.right[i], factors) }
 }
 
+pub spec fn Formula.has_multipliers(self, multipliers: [Factor], factors: Factors) -> Bool {
+  terms = @left + @right
+  multipliers.size == terms.size
+    and every i, it in multipliers { it.value().equals(multiplier_of(terms[i].powers, factors)) }
+}
+
 // Its terms aren't all multiplied by the same number.
 pub spec fn Formula.is_uneven(self, factors: Factors) -> Bool {
   terms = @left + @right

@@ -59,7 +59,8 @@ pub fn State.all_papers(self, _member: Member) -> Map<Text, Paper> { @papers.all
 pub fn State.paper_ids(self, _member: Member) -> List<Text> {
   claim every id: Text { result.has(id) == (@saved_paper(id) is not none) }
 
-  in_alphabetical_order(@papers.all().map(row => (row.key(), Text(row.value().citation.name))))
+  keys = Map.of(@papers.all().to_list(), it => (it.0, alphabetical_key(it.1.citation.name)))
+  @papers.all().keys().sorted_by(id => copy keys[id])
 }
 
 pub fn State.has_paper(self, _member: Member, id: Str) -> Bool { @papers.has(id) }
@@ -181,7 +182,8 @@ pub fn State.comments_on(self, _member: Member, quantity_id: Str, index: Size) -
 pub fn State.formula_ids(self, _member: Member) -> List<Text> {
   claim every id: Text { result.has(id) == (@saved_formula(id) is not none) }
 
-  in_alphabetical_order(@formulas.all().map(row => (row.key(), Text(row.value().name))))
+  keys = Map.of(@formulas.all().to_list(), it => (it.0, alphabetical_key(it.1.name)))
+  @formulas.all().keys().sorted_by(id => copy keys[id])
 }
 
 pub fn State.formula(self, _member: Member, id: Str) -> RecordedFormula {

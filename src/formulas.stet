@@ -137,6 +137,17 @@ pub data FormulaPage {
 }
 
 export query get(user: User, db: State, id: Text) -> FormulaPage {
+  claim if db.is_valid() {
+    succeeds == (user.role >= Role.researcher.rank() and db.saved_formula(id) is not none)
+  }
+
+  claim if succeeds {
+    result.summary.id == id
+      and result.summary.is_right(db)
+      and db.saved_formula(id)?.note == result.note
+      and (result.fails_between is not none) == checking.is_failing(db, db.saved_networks(), id)
+  }
+
   member = state.member(user)
   saved = db.formula(member, id)
   used = db.quantity_ids(member).filter(it => saved.formula.has_quantity(it))

@@ -52,7 +52,7 @@ export query consequences(user: User, db: State, quantity: Text, number: Int) ->
       quantity,
       number,
       statuses: statuses_in(found),
-      formulas: checking.forecast(db, member, quantity, found.index_of(number)),
+      formulas: checking.forecast(db, member, quantity, after),
     },
     released: after.released_since(found.network).map(number_of),
     still_held: after.with_status(:held).map(number_of),
@@ -71,6 +71,9 @@ export mutation retire(user: User, edit db: State, edit tx: Tx, seen: Seen<Choic
       and db.has_other_links_of(old db, choice.quantity)
   }
 
+  // The formulas that begin or stop failing are just those that the leader was told of.
+  claim if succeeds { choice.formulas.foretells(old db, db.saved_networks()) }
+
   // The record says who did it and why, and which links it let in.
   claim if succeeds {
     db.saved_retirement(choice.quantity, choice.number - 1) is some(saved)
@@ -85,16 +88,26 @@ export mutation retire(user: User, edit db: State, edit tx: Tx, seen: Seen<Choic
   Choice { quantity, number, .. } = seen.value
   found = Entry(db, member, quantity)
   index = found.index_of(number)
-  _ = db.network_to_retire_from(member, quantity, index)
+  var after = db.network_to_retire_from(member, quantity, index)
   seen.check_unchanged(
     Choice { ..seen.value, statuses: statuses_in(found) },
     message: "This quantity's links have changed since you looked. Check again what retiring would do.",
   )
+  after.retire(index)
+  formulas = checking.forecast(db, member, quantity, after)
+  proof a_forecast_decides(db, choice, after, formulas)
   seen.check_unchanged(
-    Choice { ..seen.value, formulas: checking.forecast(db, member, quantity, index) },
+    Choice { ..seen.value, formulas },
     message: "The formulas that would begin or stop failing have changed since you looked. Check again what retiring would do.",
   )
   db.retire_link(member, quantity, index, reason, tx.now)
+  proof network.retirement_has_one_outcome(before, after.links, db.saved_links(quantity), index)
+  proof checking.same_links_are_foretold(
+    choice.formulas,
+    old db,
+    (old db).saved_networks().with_entry(quantity, after),
+    db.saved_networks(),
+  )
 }
 
 fn statuses_in(found: Entry) -> List<Status> { found.network.links.map(link => link.status) }

@@ -10,7 +10,14 @@ spec fn may_retire(user: User, db: State, quantity_id: Str, number: Int) -> Bool
 }
 
 spec fn Choice.is_current(self, db: State) -> Bool {
-  @statuses == db.saved_links(@quantity).map(link => link.status)
+  @statuses == db.saved_links(@quantity).map(link => link.status) and @has_true_forecast(db)
+}
+
+spec fn Choice.has_true_forecast(self, db: State) -> Bool {
+  any after: Network {
+    is_retirement(db.saved_links(@quantity), after.links, @number - 1)
+      and @formulas.foretells(db, db.saved_networks().with_entry(@quantity, after))
+  }
 }
 
 pub spec fn Consequences.describe(self, before: [Link], after: [Link]) -> Bool {
@@ -120,5 +127,22 @@ proof fn two_chains_decide(
       ratio.equality_is_transitive(other.factor.value(), now.factor.value(), was.factor.value())
       ratio.equality_is_transitive(other.factor.value(), was.factor.value(), one.factor.value())
     }
+  }
+}
+
+proof fn a_forecast_decides(db: State, choice: Choice, after: Network, formulas: Forecast) {
+  spec before = db.saved_links(choice.quantity)
+  spec later = db.saved_networks().with_entry(choice.quantity, after)
+
+  require is_retirement(before, after.links, choice.number - 1) and formulas.foretells(db, later)
+
+  claim choice.has_true_forecast(db) == (choice.formulas == formulas)
+  claim choice.has_true_forecast(db) == choice.formulas.foretells(db, later)
+
+  checking.there_is_one_forecast(formulas, choice.formulas, db, later)
+  prove every other: Network {
+    if is_retirement(before, other.links, choice.number - 1) { other == after }
+  } by {
+    network.retirement_has_one_outcome(before, other.links, after.links, choice.number - 1)
   }
 }

@@ -56,12 +56,9 @@ fn name_key(name: Str) -> Text {
   unicode.name_key(unicode.words(visible).join(" "))
 }
 
-// Takes ids with their names, and returns the ids. A name's key alone would put "É" after "Z".
-fn in_alphabetical_order(named: [(Text, Text)]) -> List<Text> {
-  claim every id: Text { result.has(id) == named.any(it => it.0 == id) }
-
-  keyed = named.map(((id, name)) => (text_search.fold(name_key(name)), name_key(name), copy id))
-  keyed.sorted().map(it => copy it.2)
+// A name's key alone would put "É" after "Z".
+fn alphabetical_key(name: Str) -> (Text, Text) {
+  (text_search.fold(name_key(name)), name_key(name))
 }
 
 // How one paper writes a quantity. `symbol` is none if it uses the usual one.
