@@ -4,7 +4,7 @@ import server/request_search
 import server/scenarios { anonymous }
 import server/two_worlds
 import ./account { joined }
-import ./formulas { new_formula }
+import ./formulas { Shelf, new_formula }
 import ./links { Group, NewLink }
 import ./main { play }
 import ./names { renaming }
@@ -13,6 +13,7 @@ import ./people { invited, leader, researcher }
 import ./quantities { add_quantity }
 import ./retiring { retirement }
 import ./sample
+import ./conversions
 
 // The whole group shares one reference, so this tests the roles. It finds each export by itself.
 test "each route refuses those who may not use it" with scenarios {
@@ -69,6 +70,30 @@ test "someone who hasn't been let in can't tell what a link says" with scenarios
     asking = Server.links.outlook(group.quantity, group.papers["A"], group.papers["B"])
     expect mal.send(asking) fails e and e.kind is :forbidden
     expect anonymous().send(asking) fails e and e.kind is :signed_out
+  })
+}
+
+test "someone who hasn't been let in can't tell what a formula says" with scenarios {
+  set_time_limit(5m)
+  two_worlds.run(play, worlds => {
+    (shelf, mal) = (Shelf(), joined("mal"))
+    shelf.record("g", "A = 2 B")
+    _ = worlds.secretly_either(
+      owner: shelf.ann,
+      outsiders: [copy mal, anonymous()],
+      () => shelf.ann.post_call(shelf.adding("Unit", "A", "1 g^2 = 1", is_ticked: true)),
+      () => shelf.ann.post_call(shelf.adding("Dust", "C", "1 T = 0")),
+    )
+
+    // The test can't try every argument of these by itself.
+    (metric, a, b) = (shelf.quantities["g"], shelf.papers["A"], shelf.papers["B"])
+    id = copy shelf.ann.send(Server.formulas.list())[0].id
+    for outsider in [mal, anonymous()] {
+      _ = outsider.post_call(Server.formulas.convert(id, b))
+      _ = outsider.post_call(Server.conversions.between(a, b))
+      _ = outsider.post_call(Server.links.outlook(metric, a, b))
+      _ = outsider.post_call(Server.quantities.get(metric, a))
+    }
   })
 }
 

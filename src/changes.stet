@@ -154,6 +154,8 @@ pub fn State.add_comment(edit self, quantity_id: Str, index: Size, id: Str, take
 // ## Formulas
 
 pub fn State.add_formula(edit self, member: Member, id: Str, take added: RecordedFormula) {
+  claim if succeeds { @backs_formula(old added) }
+
   if not added.formula.has_any_quantity() {
     fail calls.invalid("A formula needs at least one quantity.")
   }
