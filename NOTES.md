@@ -1,7 +1,7 @@
 # Notes
 
 ## Open questions
-None.
+- **Should Clashes draw every failing formula's chains at once, however many there are?** The ticket asks for each whole chain, and also for a screen within a second. Fifty long formulas can have tens of thousands of links in their chains, which took a browser up to 27 s. So after the first 500 links, each later formula has a button that shows its chains.
 
 ## Rules that always hold
 Who may do what:

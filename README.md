@@ -2,6 +2,8 @@
 
 A theory group's reference of how papers' conventions differ. Researchers record that a quantity in one paper equals a signed fraction times its counterpart in another, with a note on how they checked. The app multiplies along those links to convert between any two papers, and copies the result as LaTeX. A link that disagrees with an existing chain is held out of every conversion, and the leader is shown the whole loop, and what retiring each link in it would change.
 
+Whole formulas convert too, term by term. One that's ticked "Holds in every paper", such as a definition, also checks the links. If its terms aren't all multiplied by the same number between some two papers, it's listed on Clashes, and its quantities' conversions between those papers are marked "Disputed".
+
     ADMIN_EMAIL=you@example.com ADMIN_PASSWORD=a-long-password stet run --watch
 
 Open http://127.0.0.1:8081 and sign in with those, as the group's leader. The first screen offers a sample of textbooks, with one clash to settle. Anyone can make an account, with a code that's mailed to them (`stet run` prints the mail), and then waits until a leader lets them in at People. Leaders can also invite people, and can demote or disable each other. With no settings the server still starts, but has no leader. The tests and `--watch` need Node 22.15 or later.
@@ -13,13 +15,13 @@ A link or a formula can still be misread in three ways:
 - An edit doesn't refuse a link or a formula whose form was open. So if nobody else has used two papers yet, their names can be swapped while a colleague is writing the note.
 - Only the braces that directly follow an unknown TeX command are shown. So `\sqrt[3]{2}G` looks like `\sqrt[3]{2G}`, and `e^{x^2}` like `e^{x2}`. The copied LaTeX tells them apart.
 
-NOTES.md has the rules.
+NOTES.md has the rules and the open questions.
 
 ## What's proved
 `stet prove --thorough` proves these for every input, of calls that return. No proof rules out a panic, so that's only tested.
 
 About factors (share/):
-- Multiplying, dividing and inverting are exact, at any size, and no factor is zero. That cancelling a common divisor leaves no remainder is checked on every call.
+- Multiplying, dividing, inverting and raising to a power are exact, at any size, and no factor is zero. That cancelling a common divisor leaves no remainder is checked on every call.
 - A factor that's saved or sent as text is read back as the same fraction, however long it is.
 - One that's typed plainly, such as `2` or `-6/4`, with up to 12 digits above and below, is read as that fraction.
 
@@ -33,8 +35,8 @@ About any quantity's links (src/core/):
 
 About recording and retiring (src/links.stet and retiring.stet):
 - A link that has a readable factor and a note is refused only if its sender hasn't been let in, its papers are the same, or one of them or its quantity is missing. Otherwise it's added with the quantity, papers, factor and note that were sent, and no other link changes.
-- A link is retired exactly if a leader asks, it exists and isn't retired yet, and its quantity's links are as they saw them. The reason is saved, and no other quantity's links change.
-- What the leader is told is what then happens: which links are let in, which stay held, and how many pairs of papers change their factor or stop converting.
+- A link is retired exactly if a leader asks, it exists and isn't retired yet, its quantity's links are as they saw them, and what they were told of the formulas is still true. The reason is saved, and no other quantity's links change.
+- What the leader is told is what then happens: which links are let in, which stay held, how many pairs of papers change their factor or stop converting, and which formulas begin or stop failing.
 
 About what a screen is sent (the queries' claims, in the terms of src/entry_meaning.stet):
 - Each conversion has the proved factor and every step of its chain, with the papers the right way round, under their saved names and symbols. Its equation is true whenever the accepted links are.
@@ -44,11 +46,21 @@ About what a screen is sent (the queries' claims, in the terms of src/entry_mean
 - Wherever a link is shown, its number, equation, status and note are the saved ones, and its author is the present name of the account that recorded it.
 - A member is never refused a conversion, the list of clashes or the screen of a quantity or a link that exists.
 
+About formulas (src/formulas.stet, checking.stet and clashes.stet):
+- A formula that's added is saved as it was sent. It's removed exactly if its author, while still a member, or a leader asks. Neither changes any link, and a link's status and a quantity's factor depend on the links alone.
+- Every formula is listed, and is sent as it was recorded, with its paper's symbols.
+- In a converted formula, each coefficient is the recorded one times each quantity's factor to its power, and each factor is the product along a chain of accepted links. The terms keep their sides, order, powers and fixed TeX, and have the chosen paper's symbols.
+- Each converted term has the same value as the recorded one, whatever values its quantities have. Converting the result back gives the recorded formula.
+- Each of its quantities has its chain or is listed as unconnected, and the converted formula is only missing if one is unconnected.
+- A formula is in the list of clashes, and its own screen is told that it fails, exactly when it's ticked and fails between some two papers. It does fail between the two that Clashes shows, with the multipliers that are shown. If its chains are sent with it, there's one for each quantity.
+- A member is never refused the list of formulas, those that fail, or one that exists.
+
 About every mutation (src/rules.stet), and also checked at each save:
-- Papers, quantities, links, retirements and comments are only added by people who have been let in, under their own account. Only they write down notations, and only a leader sets someone else's name.
-- Only whoever added a paper or a quantity, or a leader, edits or removes it. Once someone else's link mentions it, whatever that link's status, only a leader changes it.
+- Papers, quantities, formulas, links, retirements and comments are only added by people who have been let in, under their own account. Only they write down notations, and only a leader sets someone else's name.
+- Only whoever added a paper or a quantity, or a leader, edits or removes it. Once someone else's link mentions it, whatever that link's status, or while someone else's formula does, only a leader changes it.
 - No link, note, reason or comment is edited or deleted. An accepted link stays accepted until a leader retires it, with a reason, and then it stays retired. Only a retired link has a reason saved. A leader can still edit the papers and the quantity that a link mentions, and any member the papers' notations.
 - Every link has a note, and its quantity and two different papers exist.
+- No formula is edited, and only its author or a leader removes it. It has a quantity, and its paper and quantities exist.
 
 It's also proved that the sample only loads for a leader, and into an empty reference.
 
@@ -58,11 +70,13 @@ It's also proved that the sample only loads for a leader, and into an empty refe
 `stet test --thorough --scripts` runs all of this.
 - That a factor is in lowest terms, that spaces, a plus sign or a PDF's minus sign are understood, and that anything else is refused.
 - The "Disputed" flag, the counts of links, the order of the clashes, which links are the newest, and which loops and retirement an accepted or retired link's screen shows. src/model.tests compares the first three, and the proved answers as they arrive, with a plain model. For the flag, the model tries each way of letting a held link in, and sees which factors change.
-- All that the page does, such as the side of an equation that each paper is drawn on, which paper a typed name chooses, the form's preview, the wording of a retirement's consequences, the maps and the LaTeX.
-- That no paper or quantity is given another's name, which is also checked at each save, and what editing a paper, a quantity or a notation saves. Also that whoever added one can edit it until others link it, and what they're told then.
+- Which formulas a conversion is disputed by, the badge's count, that each failing formula is listed once and in order, and that its pair of papers is the alphabetically first. src/formulas_model.tests compares these with a model that tries every pair. Also that a valid formula is never refused, and the reasons for refusing one.
+- All that the page does, such as the side of an equation that each paper is drawn on, which paper a typed name chooses, the form's preview, the wording of a retirement's consequences, a formula's brackets and highlights, the maps and the LaTeX.
+- That no paper, quantity or formula is given another's name, which is also checked at each save, and what editing a paper, a quantity or a notation saves. Also that whoever added one can edit it until others link it or use it in a formula, and what they're told then.
 - That no researcher or leader takes another's name, which is also checked at each save, and that any other name is saved. src/names.tests compares both with a model.
-- That outsiders see nothing, and only leaders see addresses or give roles. The tables are private to one module, whose reads take a value that only a member gets. Tests try each route as each role, and check that no reply to an outsider depends on a link, an address or a member's name.
-- Races. src/races.tests runs each of eight in 200 simulations or more: two clashing links, three that only clash together, two retirements, a new link against a retirement, a removal or an edit, two researchers who choose one name, and two leaders who remove each other. test/large.py races links and retirements 200 times on the built server, and checks it against Python's fractions with 240 papers and over 500 links.
+- That outsiders see nothing, and only leaders see addresses or give roles. The tables are private to one module, whose reads take a value that only a member gets. Tests try each route as each role, and check that no reply to an outsider depends on a link, a formula, an address or a member's name.
+- Races. src/races.tests runs each of twelve in 200 simulations or more: two clashing links, three that only clash together, two retirements, a new link against a retirement, a removal or an edit, a retirement against another quantity's link, a new formula against a removal, an edit or another of the same name, two researchers who choose one name, and two leaders who remove each other. test/large.py races links and retirements 200 times on the built server, and checks it against Python's fractions with 240 papers and over 500 links.
+- Formulas at their full size. test/large_formulas.py checks the built server against Python's fractions with 150 papers, 9,000 links and 50 formulas.
 - Stale screens, lost replies, crashes and restarts, in simulation.
 - That no request panics or gets a 500, by a search that gets every change to the reference to save. It can't get a password reset or a withdrawn invitation to save, so scenes cover those.
 
@@ -77,12 +91,24 @@ These were measured on the built server, for one quantity. Other saves wait whil
 | 300 papers, with 930 links at random | 0.1 s | 0.1 s | 3 s |
 | 480 papers in one chain | 2 s | 14 s | 3 s |
 
+These are with 150 papers, 9,000 links and 50 ticked formulas of 12 terms. test/large_formulas.py prints the server's times, though it doesn't fail on one.
+
+| The links | Clashes | Convert, or a formula | Working out a retirement |
+|-|-|-|-|
+| 50 quantities at random, with 100 held | 0.1 s | 0.03 s | 0.2 s |
+| 10 quantities at random, with 450 held | 0.2 s | 0.1 s | 0.1 s |
+| 60 quantities in one chain each, with 60 held | 0.2 s | 0.1 s | 0.4 s |
+| 60 chains of 12-digit factors, with formulas of three terms | 1 s | 0.2 s | 0.8 s |
+
+For the first and third rows, Chromium drew each of those screens in 0.5 s or less, except that Clashes took 2 s to draw the third row's 60 long loops and their maps.
+
 ## Finding your way
 - share/factor.stet has the fractions, and factor_text.stet the proof that they're read back. In src/core/, chains.stet finds chains, network.stet accepts and holds links, disputes.stet finds what a held link puts in doubt, and guarantees.stet and scales.stet have the proofs.
+- share/formula.stet converts a formula. In src/core/, charts.stet and failures.stet find two papers between which one fails, and converting.stet proves that it converts back. src/checking.stet applies those to the saved formulas.
 - src/state.stet has the saved data, with who may read it in access.stet, the ways to change it in changes.stet, and rules.stet. The other files in src/ export what the screens in site/src/ call.
-- The exports' claims read the private tables through src/saved_rows.stet. entry_meaning.stet and retiring_meaning.stet define what they claim.
-- Of Stet's parts, the page uses the look, data_table, zoomable, combobox, dialog, toasts, relative_time, avatar and icons. There's none for a graph or for TeX, so site/src/link_map.stet and tex.stet are our own. A loop's small map isn't zoomable, since its links are listed beside it. Papers are picked with a plain `Combobox` and not a `SearchableSelect`, since the choice lives in the address and not in a form.
-- After changing a saved type, run `stet accept`.
+- The exports' claims read the private tables through src/saved_rows.stet. The files that end in _meaning.stet define what they claim.
+- Of Stet's parts, the page uses the look, data_table, zoomable, combobox, dialog, toasts, relative_time, avatar and icons. There's none for a graph or for TeX, so site/src/link_map.stet and tex.stet are our own. A loop's small map isn't zoomable, since its links are listed beside it. Papers are picked with a plain `Combobox` and not a `SearchableSelect`, since the choice lives in the address and not in a form. A formula's form uses the same picker, whose choices its preview reads.
+- After changing a saved type, run `stet accept`. A release from before formulas may refuse the data that this one has saved.
 
 ## Putting it online
 Stet's pages are experimental, and `stet doc KNOWN.pages` lists their known bugs.

@@ -50,7 +50,7 @@ pub data FailingFormula {
   chains: List<QuantityChain>?,
 }
 
-// Fifty formulas can have 50,000 links in their chains, which take a browser half a minute to draw.
+// Long formulas can have 40,000 links in their chains, which take a browser half a minute to draw.
 // So once this many have been sent, the later formulas go without.
 const links_at_once = 500
 
