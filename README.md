@@ -100,7 +100,7 @@ These are with 150 papers, 9,000 links and 50 ticked formulas of 12 terms. test/
 | 60 quantities in one chain each, with 60 held | 0.2 s | 0.1 s | 0.4 s |
 | 60 chains of 12-digit factors, with formulas of three terms | 1 s | 0.2 s | 0.8 s |
 
-For the first and third rows, Chromium drew each of those screens in 0.5 s or less, except that Clashes took 2 s to draw the third row's 60 long loops and their maps.
+For the first and third rows, Chromium drew each of those screens in about a second or less, except that Clashes took 2 to 3 s to draw the third row's 60 long loops and their maps.
 
 ## Finding your way
 - share/factor.stet has the fractions, and factor_text.stet the proof that they're read back. In src/core/, chains.stet finds chains, network.stet accepts and holds links, disputes.stet finds what a held link puts in doubt, and guarantees.stet and scales.stet have the proofs.

@@ -130,8 +130,8 @@ nav .badge { min-width: 1.25rem; border-radius: 1rem; background: var(--destruct
 .map-frame .zoomable-frame { border: 1px solid var(--border); border-radius: var(--radius); background: var(--card) }
 
 /* Clashes */
-/* There may be thousands of links, so only those in view are laid out. */
-main > article.card { content-visibility: auto; contain-intrinsic-height: auto 40rem }
+/* There may be thousands of links, so a later card is only laid out when it comes into view. */
+main > article.card:nth-of-type(n + 6) { content-visibility: auto; contain-intrinsic-height: auto 40rem }
 .loop { display: flex; flex-wrap: wrap; align-items: center; gap: 1.25rem }
 .loop > .verdict { flex: 1 0 100% }
 .loop > .map { flex: 1 1 20rem; min-width: 0; max-height: 30rem }
