@@ -1,7 +1,7 @@
 # Notes
 
 ## Open questions
-- **Should Clashes draw every failing formula's chains at once, however many there are?** The ticket asks for each whole chain, and also for a screen within a second. Fifty long formulas can have tens of thousands of links in their chains, which took a browser up to 27 s. So after the first 500 links, each later formula has a button that shows its chains.
+- **Should someone who is disabled, or has been put back to waiting, be mailed when their link is retired?** The ticket says to mail its author and everyone who commented. But the mail gives the link and the reason, and only people who are in the group may read those. So they aren't mailed, even if they were only shut out while the mail was waiting.
 
 ## Rules that always hold
 Who may do what:
@@ -39,6 +39,11 @@ Formulas:
 - A formula is never edited, and its paper and quantities can't be removed while it exists. Of a formula and such a removal that are sent at the same moment, exactly one is saved.
 - The formulas that a leader was told would begin or stop failing are the ones that do.
 
+Mail:
+- A retirement that isn't saved mails nobody.
+- Whether mail can be sent never changes whether a retirement is saved, or what it does.
+- Nothing of the reference is mailed to someone who is disabled or waiting.
+
 ## Other rules
 - A quantity has no size limit. The work grows faster than its links do, and README.md has the figures.
 - Factors are fractions only, so i, π and √2 are refused.
@@ -51,6 +56,9 @@ Formulas:
 - A conversion is marked as disputed if letting a held link in could change its factor. That's when its chain shares a link with any loop through the held link, and not only the one that's shown. It's also disputed if a formula that has its quantity fails between those two papers, and it names that formula.
 - An accepted link's screen has only the clashes whose shown loop it's in.
 - A retirement is refused if the quantity's links have changed since the leader saw them, or if the formulas that would begin or stop failing aren't those that they were told of. One that would only fail between other papers than before neither begins nor stops.
+- Retiring a link, accepted or held, mails its author and everyone who had commented on it by then, once each, but not the leader who retired it. Nothing else that happens to a link mails anyone, and nor do retirements from before there was such mail.
+- That mail's subject is `Retired: QUANTITY, link NUMBER`. It's plain text, with the link as it was recorded (`PAPER = FACTOR × PAPER`, in lowest terms), the leader's name, their whole reason and the address of the link's screen. Its names are those at the time of sending, as on that screen.
+- Retiring doesn't wait for the mail. That's tried until the mail server takes it, also after a restart, and waits if the mail settings are missing. Where other mails are printed in place of being sent, so is this one.
 - A leader can load a sample of textbooks, but only while there are no papers or quantities. Its links are in that leader's name, and one is wrong on purpose.
 - No two papers have the same short name, and no two quantities or formulas the same name, whatever their case or spacing. A no-break or thin space counts as a space, and an invisible character, such as a soft hyphen, counts as nothing. If an earlier release let such a pair in, both stay, and editing either means renaming it.
 - A paper or a quantity can't be removed once a link mentions it, even a retired link.
