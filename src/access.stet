@@ -2,8 +2,8 @@
 // test the caller themselves.
 part of state
 
-// A caller who has been let into the group. Only `member` makes one, and every read takes one, so a
-// query can't skip the check.
+// Someone who has been let into the group. Only `member` and `member_to_mail` make one, and every
+// read takes one, so a query or a mail can't skip the check.
 pub check Member { pub readonly id: Text, pub readonly is_leader: Bool }
 
 fn is_let_in(rank: Int) -> Bool { rank >= Role.researcher.rank() }
@@ -16,6 +16,14 @@ pub fn member(user: User) -> Member {
   }
 
   Member { id: user.id, is_leader: user.role >= Role.leader.rank() }
+}
+
+// Returns the account as a reader, and its address, unless they couldn't sign in and read the
+// reference for themselves.
+pub fn member_to_mail(accounts: members.Members, id: Str) -> (Member, Text)? {
+  account = try accounts.get(id)
+  if account.disabled or not is_let_in(account.role) { return none }
+  (Member { id, is_leader: account.role >= Role.leader.rank() }, account.name)
 }
 
 // Whether the member may remove a formula. Also whether they may edit or remove a paper or a
@@ -149,6 +157,10 @@ pub fn State.newest_links(self, _member: Member, count: Int) -> List<(Text, Int)
 // By the retired link's index.
 pub fn State.retirements_in(self, _member: Member, quantity_id: Str) -> List<(Int, Retirement)> {
   @retirements.all().under(quantity_id).map(row => (row.key().1, row.value()))
+}
+
+pub fn State.retirement_of(self, _member: Member, quantity_id: Str, index: Size) -> Retirement? {
+  @retirements.get((quantity_id, index))
 }
 
 // Returns why the member may not retire this link, or none if they may. The page is sent this

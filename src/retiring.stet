@@ -8,6 +8,7 @@ import ./checking { Forecast }
 import ./core/chains { Chain, Link, Status }
 import ./core/network { Network, is_released, is_retirement }
 import ./entry { Entry, number_of }
+import ./retirement_mail
 import ./roles { Role }
 import ./state { State }
 import ./words { Note }
@@ -101,6 +102,7 @@ export mutation retire(user: User, edit db: State, edit tx: Tx, seen: Seen<Choic
     message: "The formulas that would begin or stop failing have changed since you looked. Check again what retiring would do.",
   )
   db.retire_link(member, quantity, index, reason, tx.now)
+  retirement_mail.queue(db, edit tx, member, quantity, index)
   proof network.retirement_has_one_outcome(before, after.links, db.saved_links(quantity), index)
   proof checking.same_links_are_foretold(
     choice.formulas,

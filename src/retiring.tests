@@ -10,9 +10,9 @@ import ./people { leader, researcher }
 import ./sample
 
 // The call that retires a link, as a leader sees its quantity now.
-pub fn retirement(quantity: Str, number: Int) -> ExportCall<()> {
+pub fn retirement(quantity: Str, number: Int, reason: Note = "It was misread.") -> ExportCall<()> {
   choice = leader().send(Server.retiring.consequences(quantity, number)).choice
-  Server.retiring.retire(Seen.of(choice), "It was misread.")
+  Server.retiring.retire(Seen.of(choice), reason)
 }
 
 test "the leader retires a link in the loop, and the held one takes over"

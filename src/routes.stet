@@ -13,6 +13,7 @@ import ./papers
 import ./people
 import ./quantities
 import ./reset
+import ./retirement_mail
 import ./retiring
 import ./sample
 import ./state { database }
@@ -42,6 +43,7 @@ pub fn add(edit router: backend.Router) {
   backend.add_sign_out(edit router, database)
   router.background(() => account_mail.send_codes(database))
   router.background(() => account_mail.send_links(database))
+  router.background(() => retirement_mail.send_notices())
 }
 
 // Says who sent each request.

@@ -1,0 +1,196 @@
+import calls { Edit }
+import test_tabs { css, open_tab }
+import server/scenarios { Checkpoint, OutgoingCall, TestClient, checkpoint, wait }
+import ./account { sign_in_by_form }
+import ./discussion
+import ./links { Group }
+import ./main { play }
+import ./names { renaming }
+import ./papers { add_paper, citation_of }
+import ./people { id_of, invited, leader, researcher }
+import ./quantities { Definition, add_quantity }
+import ./retiring { retirement }
+import ./words { ShortName }
+
+// A reference with the papers A and B and the quantity Metric, in which Ann has recorded `links`.
+fn metric_with(links: [Str]) -> Group {
+  ann = researcher("ann")
+  papers = Map.of(["A", "B"], name => (Text(name), add_paper(ann, name)))
+  group = Group { quantity: add_quantity(ann, "Metric"), papers, ann }
+  group.record(links)
+  group
+}
+
+fn comment(person: TestClient, group: Group, number: Int) {
+  person.send(Server.discussion.add(group.quantity, number, "I get the same."))
+}
+
+// Waits for any mail that's on its way, and returns a name for each one, such as "ann ann bo".
+pub fn mailed(since: Checkpoint) -> Text {
+  wait(5s)
+  since.outgoing_calls("MAIL")
+    .map(it => Text(it.text.cut('@').0.replace("MAIL ", "")))
+    .sorted()
+    .join(" ")
+}
+
+// The mail that went to this person, when nobody else got any.
+fn only_mail(since: Checkpoint, name: Str) -> OutgoingCall {
+  expect mailed(since) == name
+  since.outgoing_calls("MAIL")[0]
+}
+
+test "the author is told what was retired, by whom and why, and where to look"
+    with scenarios, test_tabs {
+  play(() => {
+    (group, since) = (metric_with(["A = -2/4 B"]), checkpoint())
+    leader().send(retirement(group.quantity, 1, reason: "The trace was taken twice."))
+    hers = only_mail(since, "ann")
+    path = "/quantities/{group.quantity}/links/1"
+    expect hers.header("subject") == "Retired: Metric, link 1"
+    expect hers.header("content-type").starts_with("text/plain")
+    expect hers.body.lines() == [
+      "Group leader retired a link that you recorded or commented on:",
+      "",
+      "A = -1/2 × B",
+      "https://app.example{path}",
+      "",
+      "Their reason:",
+      "The trace was taken twice.",
+    ]
+
+    // She may well open it in a browser where she isn't signed in.
+    tab = open_tab(path)
+    sign_in_by_form(tab, "ann", "a-password")
+    expect tab.texts(css("h1")) == ["Link 1 Retired"]
+  })
+}
+
+test "everyone who had commented gets one mail, except the leader" with scenarios {
+  play(() => {
+    (group, bo, cy) = (metric_with([]), researcher("bo"), researcher("cy"))
+    since = checkpoint()
+    group.record(["A = 1 B", "A = 1 B"])
+    for person in [bo, bo, group.ann, leader()] { comment(person, group, 1) }
+    comment(cy, group, 2)
+    expect mailed(since) == ""
+    leader().send(retirement(group.quantity, 1))
+    expect mailed(since) == "ann bo"
+    comment(cy, group, 1)
+    expect mailed(since) == "ann bo"
+  })
+}
+
+test "a held link is mailed about when it's retired, but not when it's let in" with scenarios {
+  play(() => {
+    group = metric_with(["A = 1 B"])
+    _ = researcher("bo").send(group.recording("B = -1 A"))
+    _ = researcher("cy").send(group.recording("A = 2 B"))
+    for (number, statuses, author, equation) in [
+      (1, "retired accepted held", "ann", "A = 1 × B"),
+      (3, "retired accepted retired", "cy", "A = 2 × B"),
+      (2, "retired retired retired", "bo", "B = -1 × A"),
+    ] {
+      since = checkpoint()
+      leader().send(retirement(group.quantity, number))
+      theirs = only_mail(since, author)
+      expect group.statuses() == statuses and theirs.body.lines().has(equation)
+      expect theirs.header("subject") == "Retired: Metric, link {number}"
+    }
+  })
+}
+
+test "a leader is only mailed about their link if another leader retires it" with scenarios {
+  play(() => {
+    (group, lea) = (metric_with([]), invited("lea", :leader).0)
+    _ = lea.send(renaming(lea, "Lea"))
+    for _ in 0..2 { _ = leader().send(group.recording("A = 1 B")) }
+    since = checkpoint()
+    leader().send(retirement(group.quantity, 1))
+    expect mailed(since) == ""
+    lea.send(retirement(group.quantity, 2))
+    expect only_mail(since, "admin").body.starts_with("Lea retired")
+  })
+}
+
+test "a refused retirement mails nobody, and one that's sent twice mails once"
+    with scenarios, test_tabs {
+  play(() => {
+    (group, bo, cy) = (metric_with(["A = 1 B"]), researcher("bo"), researcher("cy"))
+    since = checkpoint()
+    expect bo.send(retirement(group.quantity, 1)) fails e and e.kind is :forbidden
+    choice = leader().post_call(Server.retiring.consequences(group.quantity, 1)).json_at("choice")
+    blank = `{"reason": " ", "seen": ` + choice + "}"
+    expect leader().post("/_calls/retiring/retire", blank).contains("Write a few words")
+    stale = retirement(group.quantity, 1)
+    _ = cy.send(group.recording("A = 1 B"))
+    expect leader().send(stale) fails e and e.code == "changed_elsewhere"
+    expect mailed(since) == "" and group.statuses() == "accepted accepted"
+
+    tab = leader().open_tab("/quantities/{group.quantity}/links/1")
+    tab.click("Retire link 1")
+    tab.type("Why is it being retired?", "A slip.")
+    tab.set_network(:lost_reply(1))
+    tab.click("Retire for good")
+    wait(45s)
+    expect tab.texts(css("h1")) == ["Link 1 Retired"] and mailed(since) == "ann"
+  })
+}
+
+fn rename_metric(group: Group, name: ShortName) {
+  was = group.ann.send(Server.quantities.get(group.quantity, "")).definition
+  _ = leader()
+    .send(Server.quantities.update(group.quantity, Edit.of(was, Definition { ..was, name })))
+}
+
+test "names and a long reason arrive as they were typed" with scenarios {
+  play(() => {
+    group = metric_with(["A = 999999999999/7 B"])
+    for (was, name) in [("A", "Birrell & Davies"), ("B", "Gödel")] {
+      change = Edit.of(citation_of(was), citation_of(name))
+      _ = leader().send(Server.papers.update(group.papers[was], change))
+    }
+
+    rename_metric(group, "Coupling λ")
+    start = "λ < 0 & φ⁴\n\n.\n..two dots, =3D and a space \n\tFrom here: "
+    (reason, since) = (start + "φ".repeat(4_000 - start.char_count()), checkpoint())
+    leader().send(retirement(group.quantity, 1, reason: reason))
+    hers = only_mail(since, "ann")
+    expect hers.header("subject") == "Retired: Coupling λ, link 1"
+    expect hers.body.lines().has("Birrell & Davies = 142857142857 × Gödel")
+    expect hers.body.replace("\r\n", "\n").ends_with("\n{reason}\n")
+  })
+}
+
+test "a line break in a quantity's name neither stops the mail nor adds a header" with scenarios {
+  play(() => {
+    (group, since) = (metric_with(["A = 1 B"]), checkpoint())
+    rename_metric(group, "g\nBcc: mal@example.com")
+    leader().send(retirement(group.quantity, 1))
+    expect only_mail(since, "ann").header("subject") == "Retired: g Bcc: mal@example.com, link 1"
+  })
+}
+
+// Disables them, or puts them back to waiting.
+fn shut_out(name: Str, is_disabled: Bool) {
+  id = id_of(leader(), name)
+  leader().send(
+    if is_disabled {
+      Server.people.set_disabled(id, true)
+    } else {
+      Server.people.set_role(id, :waiting)
+    }
+  )
+}
+
+test "someone who can no longer read the reference isn't mailed any of it" with scenarios {
+  play(() => {
+    group = metric_with(["A = 1 B"])
+    comment(researcher("bo"), group, 1)
+    (gone, other) = each(("ann", "bo"), ("bo", "ann"))
+    shut_out(gone, each(true, false))
+    since = checkpoint()
+    leader().send(retirement(group.quantity, 1))
+    expect mailed(since) == other
+  })
+}
