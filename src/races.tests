@@ -4,9 +4,10 @@ import calls { Edit, Seen }
 import random
 import sim { Seed }
 import tasks
-import server/scenarios { Reply, wait }
+import server/scenarios { Reply, checkpoint, wait }
 import ./checking { with_failing_trace }
 import ./clashes { group_with_clash }
+import ./discussion
 import ./editing { in_use, is_locked_out }
 import ./formulas { Shelf }
 import ./links { Group }
@@ -14,6 +15,7 @@ import ./main { play }
 import ./names { renaming, taken }
 import ./papers { Paper, citation_of }
 import ./people { id_of, invited, leader, researcher }
+import ./retirement_mail { mailed }
 import ./retiring { retirement }
 import ./quantities { Definition }
 import ./overview
@@ -320,5 +322,32 @@ test "a retirement and the link that it lets in are saved together, whatever fai
     same_call.send(retiring_it)
     expect group.statuses() == settled
     expect group.ann.send(Server.links.get(group.quantity, 4)).released_by == 2
+  })
+}
+
+test "two leaders who retire one link at once mail once, as does a comment that beats them" (
+  seed: Seed,
+) with scenarios {
+  set_time_limit(2m)
+  play(() => {
+    (group, bo) = (Group(), researcher("bo"))
+    leaders = [leader(), invited("lea", :leader).0]
+    group.record(["A = 1 B"])
+    (retiring_it, since) = (retirement(group.quantity, 1), checkpoint())
+    are_saved = race(seed, 3, i => {
+      if i < 2 { return leaders[i].post_call(retiring_it).status() < 300 }
+      bo.post_call(Server.discussion.add(group.quantity, 1, "I agree.")).status() < 300
+    })
+
+    expect are_saved[0] != are_saved[1] and are_saved[2]
+    retired = bo.send(Server.links.get(group.quantity, 1)).retirement else panic("it was saved")
+    written_at = bo.send(Server.discussion.list(group.quantity, 1))[0].written_at
+    if written_at < retired.retired_at {
+      expect mailed(since) == "ann bo"
+    } else if written_at > retired.retired_at {
+      expect mailed(since) == "ann"
+    } else {
+      expect mailed(since) is "ann" | "ann bo"  // Within one instant, either may have been first.
+    }
   })
 }

@@ -59,7 +59,7 @@ fn send(mailer: Mailer, site_url: Href, job: jobs.Job<Notice>) {
     sender: smtp.Mailbox { name: "", address: mailer.sender },
     to: [smtp.Mailbox { name: "", address }],
     subject,
-    text,
+    text: mail_settings.fitted_to_relay(text),
   }
 
   // With the key, a mailbox can hide a second copy, as when the relay's answer was lost.

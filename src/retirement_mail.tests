@@ -1,6 +1,9 @@
 import calls { Edit }
 import test_tabs { css, open_tab }
-import server/scenarios { Checkpoint, OutgoingCall, TestClient, checkpoint, wait }
+import server/scenarios {
+  Checkpoint, OutgoingCall, PeerResponse, TestClient, checkpoint, day, power_loss, set_disk_fault,
+  set_peer, start, wait,
+}
 import ./account { sign_in_by_form }
 import ./discussion
 import ./links { Group }
@@ -152,8 +155,8 @@ test "names and a long reason arrive as they were typed" with scenarios {
     }
 
     rename_metric(group, "Coupling λ")
-    start = "λ < 0 & φ⁴\n\n.\n..two dots, =3D and a space \n\tFrom here: "
-    (reason, since) = (start + "φ".repeat(4_000 - start.char_count()), checkpoint())
+    opening = "λ < 0 & φ⁴\n\n.\n..two dots, =3D and a space \n\tFrom here: "
+    (reason, since) = (opening + "φ".repeat(4_000 - opening.char_count()), checkpoint())
     leader().send(retirement(group.quantity, 1, reason: reason))
     hers = only_mail(since, "ann")
     expect hers.header("subject") == "Retired: Coupling λ, link 1"
@@ -192,5 +195,115 @@ test "someone who can no longer read the reference isn't mailed any of it" with 
     since = checkpoint()
     leader().send(retirement(group.quantity, 1))
     expect mailed(since) == other
+  })
+}
+
+// ## When something goes wrong
+
+test "a retirement doesn't wait for a mail server that's down, and its mail comes after a restart"
+    with scenarios, test_tabs {
+  set_time_limit(2m)
+  (fault, outage) =
+    each<(PeerResponse, Duration)>((:down, 10m), (:stall, 10m), (:drop, 10m), (:down, day * 4))
+  play(() => {
+    group = metric_with(["A = 1 B", "A = 2 B"])
+    tab = leader().open_tab("/quantities/{group.quantity}/links/1")
+    set_peer("smtp", fault)
+    tab.click(css("main > header button"))
+    tab.type("Why is it being retired?", "A slip.")
+    tab.click("Retire for good")
+    expect tab.texts(css("h1")) == ["Link 1 Retired"] and group.statuses() == "retired accepted"
+    tab.close()
+
+    power_loss()
+    start([])
+    wait(outage)
+    since = checkpoint()
+    set_peer("smtp", :ok)
+    wait(5m)
+    expect mailed(since) == "ann"
+    start([])
+    wait(5m)
+    expect mailed(since) == "ann"
+  })
+}
+
+test "who is mailed is settled at the retirement, but anyone who is then shut out gets nothing"
+    with scenarios {
+  play(() => {
+    (group, bo, cy) = (metric_with(["A = 1 B"]), researcher("bo"), researcher("cy"))
+    comment(bo, group, 1)
+    since = checkpoint()
+    set_peer("smtp", :down)
+    leader().send(retirement(group.quantity, 1))
+    wait(5s)
+    comment(cy, group, 1)
+    shut_out("bo", each(true, false))
+    set_peer("smtp", :ok)
+    wait(5m)
+    expect mailed(since) == "ann"
+  })
+}
+
+test "with wrong mail settings a link is still retired, and its mail waits for better ones"
+    with scenarios {
+  (wrong, right) =
+    each(("MAIL_FROM=", "MAIL_FROM=app@example.com"), ("SITE_URL=", "SITE_URL=https://app.example"))
+
+  play(() => {
+    (group, since) = (metric_with(["A = 1 B", "A = 2 B"]), checkpoint())
+    start([wrong])
+    leader().send(retirement(group.quantity, 1))
+    expect group.statuses() == "retired accepted" and mailed(since) == ""
+    start([right])
+    expect mailed(since) == "ann"
+  })
+}
+
+test "where mail is printed in place of being sent, so is this" with scenarios {
+  play(() => {
+    (group, since) = (metric_with(["A = -2/4 B"]), checkpoint())
+    start(["SMTP=log"])
+    leader().send(retirement(group.quantity, 1, reason: "⁴".repeat(4_000)))
+    expect mailed(since) == ""
+    for text in ["ann@example.com", "Retired: Metric, link 1", "A = -1/2 × B"] {
+      expect since.was_logged(text)
+    }
+
+    expect since.log_lines().sum(line => line.split_text("⁴").list().size - 1) == 4_000
+  })
+}
+
+test "a retirement that the disk has no room for mails nobody" with scenarios {
+  play(() => {
+    (group, boss, since) = (metric_with(["A = 1 B"]), leader(), checkpoint())
+    retiring_it = retirement(group.quantity, 1)
+    set_disk_fault(:full)
+    expect boss.post_call(retiring_it).status() == 507 and mailed(since) == ""
+    set_disk_fault(:ok)
+    expect mailed(since) == "" and group.statuses() == "accepted"
+  })
+}
+
+test "whatever fails, people are mailed exactly if the retirement was saved" with scenarios {
+  set_time_limit(5m)
+  play(() => {
+    (group, boss) = (metric_with(["A = 1 B"]), leader())
+    comment(researcher("bo"), group, 1)
+    (retiring_it, since) = (retirement(group.quantity, 1), checkpoint())
+    simulate(() => {
+      _ = boss.post_call(retiring_it)
+      wait(1s)
+    })
+
+    // A fault can make the relay get a mail again, but with the id by which a mailbox hides it.
+    wait(15m, jumps: 30)
+    ids = ["ann", "bo", "admin"].map(name => {
+      Set.of(since.outgoing_calls("MAIL {name}@example.com").map(it => it.header("message-id")))
+    })
+
+    expect ids.map(it => it.size)
+      == if group.statuses() == "retired" { [1, 1, 0] } else { [0, 0, 0] }
+    expect ids[0].all(id => not ids[1].has(id))
   })
 }
