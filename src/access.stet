@@ -21,6 +21,13 @@ pub fn member(user: User) -> Member {
 // Returns the account as a reader, and its address, unless they couldn't sign in and read the
 // reference for themselves.
 pub fn member_to_mail(accounts: members.Members, id: Str) -> (Member, Text)? {
+  claim match accounts.get(id) {
+    some(it) if it.role >= Role.researcher.rank() and not it.disabled => {
+      result is some((reader, address)) and reader.id == id and address == it.name
+    }
+    else => result is none
+  }
+
   account = try accounts.get(id)
   if account.disabled or not is_let_in(account.role) { return none }
   (Member { id, is_leader: account.role >= Role.leader.rank() }, account.name)
@@ -185,7 +192,14 @@ pub fn State.network_to_retire_from(
 // ## Comments
 
 pub fn State.comments_on(self, _member: Member, quantity_id: Str, index: Size) -> List<Comment> {
-  @comments.all().under((quantity_id, Int(index))).values()
+  claim every id: Text {
+    result.any(it => it.written_by == id) == @has_comment_by(id, quantity_id, index)
+  }
+
+  rows = @comments.all().under((quantity_id, Int(index))).to_list()
+  prove every row in rows { @comments.get((quantity_id, index, row.0.2)) == row.1 }
+  prove every row in rows { @has_comment_by(row.1.written_by, quantity_id, index) }
+  rows.map(row => row.1)
 }
 
 // ## Formulas

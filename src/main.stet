@@ -12,8 +12,13 @@ import server/earlier_pages
 import server/http
 import server/saved_state
 import ./people
+import ./retirement_mail
+import ./retiring
 import ./routes
 import ./state { database }
+
+// Nothing but a retirement queues the mail about one.
+claim never uses retirement_mail.queue except [retiring.retire]
 
 fn main() {
   system.private_file_modes()  // so that this machine's other users can't read what it saves

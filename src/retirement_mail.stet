@@ -6,6 +6,7 @@ import server/backend { Tx }
 import server/jobs
 import server/mail
 import ./account
+import ./core/chains
 import ./entry { Entry, Equation }
 import ./mail_settings { Mailer }
 import ./state { Member, State, database }
@@ -22,14 +23,40 @@ Notices is jobs.Queue {
   Value = Notice
 }
 
+// The user recorded the link or has commented on it, and isn't the leader who is retiring it.
+spec fn is_owed_mail(db: State, user_id: Str, leader_id: Str, quantity: Str, index: Size) -> Bool {
+  user_id != leader_id
+    and (db.saved_evidence(quantity, index)?.recorded_by == user_id
+      or db.has_comment_by(user_id, quantity, index))
+}
+
 // Call this in the change that retires the link, so that both are saved or neither is.
 pub fn queue(db: State, edit tx: Tx, leader: Member, quantity: Str, index: Size) {
+  claim before add_notice(_, notice) {
+    notice.quantity == quantity
+      and notice.index == index
+      and is_owed_mail(db, notice.recipient, leader.id, quantity, index)
+      and not add_notice(_, notice) called
+  }
+
+  claim every id: Text {
+    if is_owed_mail(db, id, leader.id, quantity, index) {
+      any add_notice(_, notice) returned _ { notice.recipient == id }
+    }
+  }
+
   for recipient in recipients(db, leader, quantity, index) {
-    Notices {}.add(edit tx, recipient, Notice { recipient, quantity, index })
+    add_notice(edit tx, Notice { recipient, quantity, index })
   }
 }
 
+fn add_notice(edit tx: Tx, notice: Notice) { Notices {}.add(edit tx, notice.recipient, notice) }
+
 fn recipients(db: State, leader: Member, quantity: Str, index: Size) -> Set<Text> {
+  claim every id: Text {
+    result.has(id) == is_owed_mail(db, id, leader.id, quantity, index)
+  }
+
   var found = Set.of(db.comments_on(leader, quantity, index).map(it => it.written_by))
   found.add(db.evidence_for(leader, quantity, index).recorded_by)
   _ = found.swap_remove(leader.id)
@@ -48,6 +75,14 @@ pub fn send_notices() {
 
 // If this fails, it's called again later.
 fn send(mailer: Mailer, site_url: Href, job: jobs.Job<Notice>) {
+  claim before mail.try_send_smtp(_, _, message) {
+    last state.member_to_mail(_, job.value.recipient) returned some((_, email))
+      and message.to.size == 1
+      and smtp.Address.parse_international(email) == message.to[0].address
+      and message.cc.is_empty()
+      and message.bcc.is_empty()
+  }
+
   (reader, email) = state.member_to_mail(database.members(), job.value.recipient) else return
   address = smtp.Address.parse_international(email)
     else fail jobs.give_up(error.other("the account's name isn't an email address"))
@@ -69,6 +104,9 @@ fn send(mailer: Mailer, site_url: Href, job: jobs.Job<Notice>) {
 data Letter { subject: Text, text: Text }
 
 fn letter(db: State, reader: Member, site_url: Href, notice: Notice) -> Letter {
+  claim if db.is_valid() and notice.index < db.saved_links(notice.quantity).size { succeeds }
+  claim if succeeds { result.tells_of(db, notice.quantity, notice.index) }
+
   found = Entry(db, reader, notice.quantity)
   link = found.link(notice.index)
   Equation { left, factor, right } = link.equation
@@ -78,9 +116,9 @@ fn letter(db: State, reader: Member, site_url: Href, notice: Notice) -> Letter {
   Letter {
     subject: "Retired: {found.definition.name}, link {link.number}",
     text: """
-      {account.name_of(db, retirement.retired_by)} retired a link that you recorded or commented on:
-
       {left.paper} = {factor} × {right.paper}
+
+      {account.name_of(db, retirement.retired_by)} retired this link, which you recorded or commented on:
       {screen}
 
       Their reason:
@@ -88,4 +126,18 @@ fn letter(db: State, reader: Member, site_url: Href, notice: Notice) -> Letter {
 
       """,
   }
+}
+
+// It names the saved link, begins with it the way round that it was recorded, and ends with the
+// whole of the saved reason.
+spec fn Letter.tells_of(self, db: State, quantity_id: Str, index: Size) -> Bool {
+  link = db.saved_links(quantity_id).get(index) else return false
+  chains.Comparison { left, right, factor } = link.comparison
+  db.saved_quantity(quantity_id) is some(quantity)
+    and @subject == "Retired: {quantity.definition.name}, link {index + 1}"
+    and db.saved_paper(left) is some(first)
+    and db.saved_paper(right) is some(second)
+    and @text.starts_with("{first.citation.name} = {factor} × {second.citation.name}\n")
+    and db.saved_retirement(quantity_id, index) is some(retirement)
+    and @text.ends_with("{retirement.reason}\n")
 }

@@ -53,9 +53,9 @@ test "the author is told what was retired, by whom and why, and where to look"
     expect hers.header("subject") == "Retired: Metric, link 1"
     expect hers.header("content-type").starts_with("text/plain")
     expect hers.body.lines() == [
-      "Group leader retired a link that you recorded or commented on:",
-      "",
       "A = -1/2 × B",
+      "",
+      "Group leader retired this link, which you recorded or commented on:",
       "https://app.example{path}",
       "",
       "Their reason:",
@@ -112,7 +112,7 @@ test "a leader is only mailed about their link if another leader retires it" wit
     leader().send(retirement(group.quantity, 1))
     expect mailed(since) == ""
     lea.send(retirement(group.quantity, 2))
-    expect only_mail(since, "admin").body.starts_with("Lea retired")
+    expect only_mail(since, "admin").body.contains("\nLea retired")
   })
 }
 

@@ -85,6 +85,12 @@ export mutation retire(user: User, edit db: State, edit tx: Tx, seen: Seen<Choic
       }
   }
 
+  // Its mail is queued once, in this change, and only when nothing is left that could refuse it.
+  claim retirement_mail.queue.calls.size == if succeeds { 1 } else { 0 }
+  claim before retirement_mail.queue(_, _, leader, quantity_id, at) {
+    leader.id == user.id and quantity_id == choice.quantity and at == choice.number - 1
+  }
+
   member = state.member(user)
   Choice { quantity, number, .. } = seen.value
   found = Entry(db, member, quantity)

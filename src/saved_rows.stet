@@ -31,6 +31,12 @@ pub spec fn State.saved_retirement(self, quantity_id: Str, index: Size) -> Retir
   @retirements.get((quantity_id, index))
 }
 
+pub spec fn State.has_comment_by(self, user_id: Str, quantity_id: Str, index: Size) -> Bool {
+  any id: Text {
+    @comments.get((quantity_id, index, id))?.written_by == user_id
+  }
+}
+
 // No other quantity's links differ from those in `before`.
 pub spec fn State.has_other_links_of(self, before: State, quantity_id: Str) -> Bool {
   every id: Text {
