@@ -1,6 +1,6 @@
 # Whose Minus Sign
 
-A theory group's reference of how papers' conventions differ. Researchers record that a quantity in one paper equals a signed fraction times its counterpart in another, with a note on how they checked. The app multiplies along those links to convert between any two papers, and copies the result as LaTeX. A link that disagrees with an existing chain is held out of every conversion, and the leader is shown the whole loop, and what retiring each link in it would change.
+A theory group's reference of how papers' conventions differ. Researchers record that a quantity in one paper equals a signed fraction times its counterpart in another, with a note on how they checked. The app multiplies along those links to convert between any two papers, and copies the result as LaTeX. A link that disagrees with an existing chain is held out of every conversion, and the leader is shown the whole loop, and what retiring each link in it would change. When a link is retired, its author and everyone who had commented on it are told by email.
 
 Whole formulas convert too, term by term. One that's ticked "Holds in every paper", such as a definition, also checks the links. If its terms aren't all multiplied by the same number between some two papers, it's listed on Clashes, and its quantities' conversions between those papers are marked "Disputed".
 
@@ -38,6 +38,11 @@ About recording and retiring (src/links.stet and retiring.stet):
 - A link is retired exactly if a leader asks, it exists and isn't retired yet, its quantity's links are as they saw them, and what they were told of the formulas is still true. The reason is saved, and no other quantity's links change.
 - What the leader is told is what then happens: which links are let in, which stay held, how many pairs of papers change their factor or stop converting, and which formulas begin or stop failing.
 
+About a retirement's mail (src/retirement_mail.stet):
+- Only a retirement that isn't refused queues any. It queues just one for the link's author and for each person who has commented on it, and none for the leader who retires it or anyone else. The conditions above for retiring a link don't depend on mail.
+- Each try sends it to that account's address alone, and only if the account has been let in and isn't disabled when the try begins.
+- As it's composed, its subject has the quantity's saved name and the link's number, and its text begins with the saved link the way round that it was recorded, and ends with the whole reason. The leader's name, the web address and the delivery are only tested.
+
 About what a screen is sent (the queries' claims, in the terms of src/entry_meaning.stet):
 - Each conversion has the proved factor and every step of its chain, with the papers the right way round, under their saved names and symbols. Its equation is true whenever the accepted links are.
 - Between two papers, every quantity is either converted or listed as unconnected, and it's only unconnected if no chain joins them.
@@ -64,7 +69,7 @@ About every mutation (src/rules.stet), and also checked at each save:
 
 It's also proved that the sample only loads for a leader, and into an empty reference.
 
-**Where the proofs stop.** They begin with an export's arguments, and end with its result and the store's tables. They take the library's word for who the caller is, for the JSON, and for the bytes on disk, and they leave out its limits on size and load. They also take its word that changes happen one at a time and are saved whole, which is what keeps out the second of two clashing links that are sent at once. Nothing is proved about what the page draws.
+**Where the proofs stop.** They begin with an export's arguments, and end with its result and the store's tables. They take the library's word for who the caller is, for the JSON, and for the bytes on disk, and they leave out its limits on size and load. They also take its word that changes happen one at a time and are saved whole, which is what keeps out the second of two clashing links that are sent at once, and what saves a retirement and its mail together or not at all. Nothing is proved about what the page draws.
 
 ## What's only tested
 `stet test --thorough --scripts` runs all of this.
@@ -75,8 +80,9 @@ It's also proved that the sample only loads for a leader, and into an empty refe
 - That no paper, quantity or formula is given another's name, which is also checked at each save, and what editing a paper, a quantity or a notation saves. Also that whoever added one can edit it until others link it or use it in a formula, and what they're told then.
 - That no researcher or leader takes another's name, which is also checked at each save, and that any other name is saved. src/names.tests compares both with a model.
 - That outsiders see nothing, and only leaders see addresses or give roles. The tables are private to one module, whose reads take a value that only a member gets. Tests try each route as each role, and check that no reply to an outsider depends on a link, a formula, an address or a member's name.
-- Races. src/races.tests runs each of twelve in 200 simulations or more: two clashing links, three that only clash together, two retirements, a new link against a retirement, a removal or an edit, a retirement against another quantity's link, a new formula against a removal, an edit or another of the same name, two researchers who choose one name, and two leaders who remove each other. test/large.py races links and retirements 200 times on the built server, and checks it against Python's fractions with 240 papers and over 500 links.
+- Races. src/races.tests runs each of thirteen in 200 simulations or more: two clashing links, three that only clash together, two retirements, two of the same link against a comment, a new link against a retirement, a removal or an edit, a retirement against another quantity's link, a new formula against a removal, an edit or another of the same name, two researchers who choose one name, and two leaders who remove each other. test/large.py races links and retirements 200 times on the built server, and checks it against Python's fractions with 240 papers and over 500 links.
 - Formulas at their full size. test/large_formulas.py checks the built server against Python's fractions with 150 papers, 9,000 links and 50 formulas.
+- That a retirement's mail arrives, or is printed, also after a crash, wrong settings or four days without a mail server, and that nobody is mailed if the disk didn't save the retirement.
 - Stale screens, lost replies, crashes and restarts, in simulation.
 - That no request panics or gets a 500, by a search that gets every change to the reference to save. It can't get a password reset or a withdrawn invitation to save, so scenes cover those.
 
@@ -102,10 +108,12 @@ These are with 150 papers, 9,000 links and 50 ticked formulas of 12 terms. test/
 
 For the first and third rows, Chromium drew each of those screens in about a second or less, except that Clashes took 2 to 3 s to draw the third row's 60 long loops and their maps.
 
+With 900 links in a quantity, retiring one with 1,000 comments by 50 people took 0.07 s, and a relay on the same machine had their mails 0.1 s later.
+
 ## Finding your way
 - share/factor.stet has the fractions, and factor_text.stet the proof that they're read back. In src/core/, chains.stet finds chains, network.stet accepts and holds links, disputes.stet finds what a held link puts in doubt, and guarantees.stet and scales.stet have the proofs.
 - share/formula.stet converts a formula. In src/core/, charts.stet and failures.stet find two papers between which one fails, and converting.stet proves that it converts back. src/checking.stet applies those to the saved formulas.
-- src/state.stet has the saved data, with who may read it in access.stet, the ways to change it in changes.stet, and rules.stet. The other files in src/ export what the screens in site/src/ call.
+- src/state.stet has the saved data, with who may read it in access.stet, the ways to change it in changes.stet, and rules.stet. retirement_mail.stet and account_mail.stet send the mail. Most other files in src/ export what the screens in site/src/ call.
 - The exports' claims read the private tables through src/saved_rows.stet. The files that end in _meaning.stet define what they claim.
 - Of Stet's parts, the page uses the look, data_table, zoomable, combobox, dialog, toasts, relative_time, avatar and icons. There's none for a graph or for TeX, so site/src/link_map.stet and tex.stet are our own. A loop's small map isn't zoomable, since its links are listed beside it. Papers are picked with a plain `Combobox` and not a `SearchableSelect`, since the choice lives in the address and not in a form. A formula's form uses the same picker, whose choices its preview reads.
 - After changing a saved type, run `stet accept`. A release from before formulas may refuse the data that this one has saved.
@@ -119,3 +127,4 @@ For a hosting service, run `stet release --verify --target x86_64-linux-gnu` and
 - DATA is the folder that it saves in, which has to be on a disk that lasts. After the first start, set DATA_THERE=1, so that it won't start empty if that disk is missing. Back it up with `out/backup --from FOLDER --to NEW_FOLDER`, and never with cp.
 - ADMIN_EMAIL and ADMIN_PASSWORD add a leader. Use an address that's yours, since its mail can reset the password. If no leader can sign in, a new address adds another.
 - SMTP is the mail relay's HOST:PORT, and SMTP_LOGIN is user:password@HOST if it needs a login. MAIL_FROM is the sender's address, and SITE_URL is where a mail's links lead.
+- A retirement's mail is kept until the relay takes it, so it goes out late if the relay was down or these settings were wrong. One that the relay refuses is tried again every few minutes, until its recipient is disabled. If the server is killed just as the relay takes a mail, that's sent again with the same Message-ID, by which many mailboxes hide the second copy.
