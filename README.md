@@ -18,7 +18,7 @@ A link or a formula can still be misread in three ways:
 NOTES.md has the rules and the open questions.
 
 ## What's proved
-`stet prove --thorough` proves these for every input, of calls that return. No proof rules out a panic, so that's only tested.
+`stet prove --thorough` proves these for every input. They're about what the server saves and sends, so nothing is proved of what the page draws or copies as LaTeX. No proof rules out a panic or a call that takes too long, so those are only tested.
 
 About factors (share/):
 - Multiplying, dividing, inverting and raising to a power are exact, at any size, and no factor is zero. That cancelling a common divisor leaves no remainder is checked on every call.
@@ -35,41 +35,43 @@ About any quantity's links (src/core/):
 
 About recording and retiring (src/links.stet and retiring.stet):
 - A link that has a readable factor and a note is refused only if its sender hasn't been let in, its papers are the same, or one of them or its quantity is missing. Otherwise it's added with the quantity, papers, factor and note that were sent, and no other link changes.
-- A link is retired exactly if a leader asks, it exists and isn't retired yet, its quantity's links are as they saw them, and what they were told of the formulas is still true. The reason is saved, and no other quantity's links change.
+- Only a leader retires a link, with a reason, which is saved. They're refused exactly if the link is missing or already retired, its quantity's links have changed since they looked, or what they were told of the formulas is no longer true. So mail never decides it. No other quantity's links change.
 - What the leader is told is what then happens: which links are let in, which stay held, how many pairs of papers change their factor or stop converting, and which formulas begin or stop failing.
 
 About a retirement's mail (src/retirement_mail.stet):
-- Only a retirement that isn't refused queues any. It queues just one for the link's author and for each person who has commented on it, and none for the leader who retires it or anyone else. The conditions above for retiring a link don't depend on mail.
-- Each try sends it to that account's address alone, and only if the account has been let in and isn't disabled when the try begins.
-- As it's composed, its subject has the quantity's saved name and the link's number, and its text begins with the saved link the way round that it was recorded, and ends with the whole reason. The leader's name, the web address and the delivery are only tested.
+- The people who are picked to be mailed are just the link's author and its commenters, once each, and never the leader who retires it. A refused retirement picks nobody.
+- A mail goes only to its recipient's address, and only if they've been let in and aren't disabled when it's tried.
+- The mail is written with the quantity's name and the link's number in its subject. Its text begins with the link, the way round that it was recorded, and ends with the whole reason.
+- The steps between those are only tested: that each of those people has a mail queued about that link, and that it's sent as it was written and arrives. So are the leader's name and the web address in it.
 
 About what a screen is sent (the queries' claims, in the terms of src/entry_meaning.stet):
 - Each conversion has the proved factor and every step of its chain, with the papers the right way round, under their saved names and symbols. Its equation is true whenever the accepted links are.
 - Between two papers, every quantity is either converted or listed as unconnected, and it's only unconnected if no chain joins them.
 - Every held link is in the list of clashes and has its clash on its own screen. Each clash has a held link, the whole of a chain that contradicts it, and their loop's product, which isn't one.
 - The table of conventions has a row for each paper that a link mentions. Its factor follows from the accepted links, and it only has none if the paper isn't connected.
-- Wherever a link is shown, its number, equation, status and note are the saved ones, and its author is the present name of the account that recorded it.
-- A member is never refused a conversion, the list of clashes or the screen of a quantity or a link that exists.
+- Wherever a link is sent, its number, equation, status and note are the saved ones, and its author is the present name of the account that recorded it.
+- A member is never refused a conversion, the list of clashes, or a quantity or a link that exists.
 
 About formulas (src/formulas.stet, checking.stet and clashes.stet):
 - A formula that's added is saved as it was sent. It's removed exactly if its author, while still a member, or a leader asks. Neither changes any link, and a link's status and a quantity's factor depend on the links alone.
 - Every formula is listed, and is sent as it was recorded, with its paper's symbols.
 - In a converted formula, each coefficient is the recorded one times each quantity's factor to its power, and each factor is the product along a chain of accepted links. The terms keep their sides, order, powers and fixed TeX, and have the chosen paper's symbols.
-- Each converted term has the same value as the recorded one, whatever values its quantities have. Converting the result back gives the recorded formula.
-- Each of its quantities has its chain or is listed as unconnected, and the converted formula is only missing if one is unconnected.
-- A formula is in the list of clashes, and its own screen is told that it fails, exactly when it's ticked and fails between some two papers. It does fail between the two that Clashes shows, with the multipliers that are shown. If its chains are sent with it, there's one for each quantity.
+- Each converted term has the same value as the recorded one, taking its fixed TeX to mean the same in both papers. Converting the result back gives the recorded formula.
+- Each of a formula's quantities has its chain or is listed as unconnected, and the converted formula is only missing if one is unconnected.
+- A formula fails between two papers if all its quantities convert between them, and its terms aren't all multiplied by the same number. It's on Clashes, and its own screen is told so, exactly when it's ticked "Holds in every paper" and fails between some two.
+- A formula on Clashes does fail between the two papers that are named, with the multipliers that are given there. If its chains are sent with it, there's one for each quantity.
 - A member is never refused the list of formulas, those that fail, or one that exists.
 
 About every mutation (src/rules.stet), and also checked at each save:
 - Papers, quantities, formulas, links, retirements and comments are only added by people who have been let in, under their own account. Only they write down notations, and only a leader sets someone else's name.
 - Only whoever added a paper or a quantity, or a leader, edits or removes it. Once someone else's link mentions it, whatever that link's status, or while someone else's formula does, only a leader changes it.
-- No link, note, reason or comment is edited or deleted. An accepted link stays accepted until a leader retires it, with a reason, and then it stays retired. Only a retired link has a reason saved. A leader can still edit the papers and the quantity that a link mentions, and any member the papers' notations.
+- No link is edited or deleted, and nor is its note, a comment on it or the reason that it was retired. An accepted link stays accepted until a leader retires it, with a reason, and then it stays retired. Only a retired link has a reason saved. A leader can still edit the papers and the quantity that a link mentions, and any member the papers' notations.
 - Every link has a note, and its quantity and two different papers exist.
 - No formula is edited, and only its author or a leader removes it. It has a quantity, and its paper and quantities exist.
 
 It's also proved that the sample only loads for a leader, and into an empty reference.
 
-**Where the proofs stop.** They begin with an export's arguments, and end with its result and the store's tables. They take the library's word for who the caller is, for the JSON, and for the bytes on disk, and they leave out its limits on size and load. They also take its word that changes happen one at a time and are saved whole, which is what keeps out the second of two clashing links that are sent at once, and what saves a retirement and its mail together or not at all. Nothing is proved about what the page draws.
+**Where the proofs stop.** They begin with an export's arguments, and end with its result and the store's tables. They take the library's word for who the caller is, for the JSON, and for the bytes on disk, and they leave out its limits on size and load. They also take its word that changes happen one at a time and are saved whole, which is what keeps out the second of two clashing links that are sent at once, and what saves a retirement and its mail together or not at all.
 
 ## What's only tested
 `stet test --thorough --scripts` runs all of this.
@@ -79,6 +81,7 @@ It's also proved that the sample only loads for a leader, and into an empty refe
 - All that the page does, such as the side of an equation that each paper is drawn on, which paper a typed name chooses, the form's preview, the wording of a retirement's consequences, a formula's brackets and highlights, the maps and the LaTeX.
 - That no paper, quantity or formula is given another's name, which is also checked at each save, and what editing a paper, a quantity or a notation saves. Also that whoever added one can edit it until others link it or use it in a formula, and what they're told then.
 - That no researcher or leader takes another's name, which is also checked at each save, and that any other name is saved. src/names.tests compares both with a model.
+- That a comment is saved as it was typed, and shown under its own link with its author's name.
 - That outsiders see nothing, and only leaders see addresses or give roles. The tables are private to one module, whose reads take a value that only a member gets. Tests try each route as each role, and check that no reply to an outsider depends on a link, a formula, an address or a member's name.
 - Races. src/races.tests runs each of thirteen in 200 simulations or more: two clashing links, three that only clash together, two retirements, two of the same link against a comment, a new link against a retirement, a removal or an edit, a retirement against another quantity's link, a new formula against a removal, an edit or another of the same name, two researchers who choose one name, and two leaders who remove each other. test/large.py races links and retirements 200 times on the built server, and checks it against Python's fractions with 240 papers and over 500 links.
 - Formulas at their full size. test/large_formulas.py checks the built server against Python's fractions with 150 papers, 9,000 links and 50 formulas.
