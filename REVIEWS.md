@@ -46,3 +46,42 @@ Named there already:
 - **A name can be imitated.** Ann became "Bо", with a Cyrillic о, and People marked neither her nor Bo.
 - **A link that's in doubt may show no clash.** With A–B–C and A–D–C both against a held link, the screens of the two links through D showed none.
 - **A quantity has no size limit.** With 480 papers in one chain, a retirement took 14 s. With ten quantities of 900 links, a restart took 7 s.
+
+## 2027-01-09, of b4ee1b5
+The code is the same as above, so those four bugs stand. I found four more, all in the page. The server gave no wrong answer, and I found no leak and no bug in the mail.
+
+### What I tried
+I looked where the review above didn't, on the built server with Chromium and a local mail relay.
+- **How it looks:** pictures of maps, tables and a phone's screen with long names and factors, and 38 ways of writing a symbol.
+- **The page:** double clicks on People, a slow or lost network, a Retire dialog left open through a restart, unsent text turning up in another link's form, being let in or disabled with a screen open, signing out in a second tab, odd addresses, and six random formulas whose rows were added and removed before saving.
+- **Saved data:** upgrades from 7261607 and 754b01f, a link sent again after a kill, a second server on the same folder, and a folder behind a symbolic link. A journal that's cut short, emptied or has a bit flipped is refused at the start.
+- **Mail and accounts:** missing settings that are then mended, five forms of SITE_URL, a relay that hangs on one recipient, a reason that looks like SMTP, the mail's address opened while signed out, and a reset link used twice.
+- **Size:** 150 papers, with 9,000 notes of 4,000 characters, with 20 long chains, and with up to 2,500 links in a quantity.
+
+### Bugs, worst first
+1. **A quantity's map hides a minus sign, and so shows the wrong factor.**
+   - Input: load the sample, add a quantity, and record in this order MTW = -1 Wald, MTW = -1 Weinberg, MTW = -1 Carroll, Wald = 1 Weinberg, Wald = 1 Carroll and Weinberg = 1 Carroll. All six are accepted. Open the quantity.
+   - Right: the line from MTW to Weinberg is marked −1. The map's caption says that a line's mark is its factor.
+   - Seen: the only mark on that line is `1`. It's link 5's, which lies on top of link 2's where the lines cross, and clicking there opens link 5. A held link's −1 was hidden in the same way. The tables are right.
+   - A name can do it too. With A = 1 B, B = 1 C, C = 1 D, A = -1/2 D and D = 2 A, where D is "Mukhanov, Feldman & Brandenberger", that name covers the sign, and the mark reads `1/2`.
+2. **The table of links breaks a factor over several lines, so that it reads as another number.**
+   - Input: links between "Mukhanov, Feldman & Brandenberger" and "Bardeen, Steinhardt & Turner", with the factors -120, 1000 and -1/100000000000. The last had "Kodama & Sasaki" as its other paper. Open their quantity in a window 1,280 pixels wide.
+   - Right: each number on one line, as it is with shorter names. The column has room to spare.
+   - Seen: −120 is `−12` with a `0` under it, stacked like the fractions in the next rows, and 1000 is `100` over `0`. The fraction is `1` over `10`, followed by five lines of `00`.
+3. **A TeX command that the page doesn't know is joined to the letter after it, and can become another command.**
+   - Input: the symbols `\sin h`, `\ln a` and `\det g`, or a term whose fixed TeX is `\cos h`.
+   - Right: `\sin h` and `\cos h`. NOTES.md says that such a command is shown as typed.
+   - Seen: `\sinh`, `\lna`, `\detg` and `\cosh`. The formulas with `\cos h` and with `\cosh` have the same right side on the screen. This is the drawing, where bug 3 above is the copied LaTeX. A line in tex.tests expects it, for `\unknown x`.
+4. **A wrong link's own screen is slow too when it keeps many others held,** and not just Clashes, as in bug 4 above.
+   - Input: one quantity built as in that bug, but with 1,800 links, which left 662 held. There were 150 papers and 6,752 links in all. Open link 3, which has the wrong sign.
+   - Right: within a second, as NOTES.md says.
+   - Seen: Chromium took 6 s, in one try. The quantity's screen and Convert took a second or less. Few groups would get here.
+
+### For the owner to decide
+I saw each of these happen, and none is in README.md or NOTES.md.
+- **A disabled leader's invitations still work.** Lea invited a spare address as a leader, and was then disabled. The invitation was accepted afterward, and that account signed in as a leader. So whoever removes a leader has to look for their invitations on People too.
+- **Removing a paper deletes colleagues' notations, with no warning.** Bo saved a symbol and where it's defined while Ann's "Remove Draft?" was open. She confirmed, and wasn't told of it.
+- **A paper that's missing is taken for one whose name contains it.** With only "Gibbons & Hawking 1977" saved, typing `Hawking 1977` in "Record a link" and pressing Tab fills that in.
+- **Clicking a picker that's filled in, and pressing Enter, changes its paper** to the alphabetically first. In "Record a link", Wald became Birrell & Davies.
+- **The map cuts names short,** so "Arkani-Hamed, Dimopoulos & Dvali 1998a" and its "1998b" have the same label.
+- **A SITE_URL with a query,** such as `https://x.example.com/?a=1`, isn't refused, and a retirement's mail then has `about:invalid` as its address.
