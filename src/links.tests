@@ -10,9 +10,13 @@ import ./quantities { add_quantity }
 // A reference that Ann has started, with one quantity and the papers A to E.
 pub data Group { ann: TestClient, quantity: Text, papers: Map<Text, Text> }
 
-pub fn Group.new() -> Group {
+pub fn Group.new() -> Group { Group.named(["A", "B", "C", "D", "E"]) }
+
+// The papers have these names, and the tests still call them A, B and so on.
+pub fn Group.named(names: [Str]) -> Group {
   ann = researcher("ann")
-  papers = Map.of(["A", "B", "C", "D", "E"], name => (Text(name), add_paper(ann, name)))
+  var papers = Map<Text, Text>()
+  for i, name in names { papers["{Char(u8(65 + i))}"] = add_paper(ann, name) }
   Group { quantity: add_quantity(ann, "Ricci scalar"), papers, ann }
 }
 
