@@ -13,7 +13,7 @@ pub data Group { ann: TestClient, quantity: Text, papers: Map<Text, Text> }
 pub fn Group.new() -> Group { Group.named(["A", "B", "C", "D", "E"]) }
 
 // The papers have these names, and the tests still call them A, B and so on.
-pub fn Group.named(names: [Str]) -> Group {
+pub fn Group.named(names: [Text]) -> Group {
   ann = researcher("ann")
   var papers = Map<Text, Text>()
   for i, name in names { papers["{Char(u8(65 + i))}"] = add_paper(ann, name) }
