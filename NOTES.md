@@ -21,6 +21,7 @@ Who may do what:
 Factors and links:
 - A factor is an exact fraction, and never zero. Nothing is rounded, however long the chain.
 - Converting there and back always gives one.
+- A factor on the screen never reads as another number.
 - Accepted links never contradict each other, so every chain between two papers gives the same factor.
 - A link is held exactly when a chain of accepted links contradicts it. Of two clashing links that are sent at the same moment, one is accepted and the other is held.
 - No conversion uses a held or a retired link.
@@ -54,6 +55,7 @@ Mail:
 - A link isn't refused because its papers or its quantity were edited while its form was open, and nor is a formula.
 - A conversion goes by a chain with the fewest links.
 - A conversion is marked as disputed if letting a held link in could change its factor. That's when its chain shares a link with any loop through the held link, and not only the one that's shown. It's also disputed if a formula that has its quantity fails between those two papers, and it names that formula.
+- On every map, a mark is whole and centered on its own line, and no other line, mark or name touches it. A mark that has no such place is left out, the map says so, and the line still opens its link. A long factor or name ends in "…".
 - An accepted link's screen has only the clashes whose shown loop it's in.
 - A retirement is refused if the quantity's links have changed since the leader saw them, or if the formulas that would begin or stop failing aren't those that they were told of. One that would only fail between other papers than before neither begins nor stops.
 - Retiring a link, accepted or held, mails its author and everyone who had commented on it by then, once each, but not the leader who retired it. Nothing else that happens to a link mails anyone, and nor do retirements from before there was such mail.

@@ -15,6 +15,8 @@ A link or a formula can still be misread in three ways:
 - An edit doesn't refuse a link or a formula whose form was open. So if nobody else has used two papers yet, their names can be swapped while a colleague is writing the note.
 - Only the braces that directly follow an unknown TeX command are shown. So `\sqrt[3]{2}G` looks like `\sqrt[3]{2G}`, and `e^{x^2}` like `e^{x2}`. The copied LaTeX tells them apart.
 
+A crowded map has no room for every line's mark. It leaves those marks out, says so underneath, and their lines can still be clicked. The table of links has every factor. That can begin at about six papers that are all linked to each other, or sooner if the factors are long.
+
 NOTES.md has the rules and the open questions.
 
 ## What's proved
@@ -118,7 +120,7 @@ With 900 links in a quantity, retiring one with 1,000 comments by 50 people took
 - share/formula.stet converts a formula. In src/core/, charts.stet and failures.stet find two papers between which one fails, and converting.stet proves that it converts back. src/checking.stet applies those to the saved formulas.
 - src/state.stet has the saved data, with who may read it in access.stet, the ways to change it in changes.stet, and rules.stet. retirement_mail.stet and account_mail.stet send the mail. Most other files in src/ export what the screens in site/src/ call.
 - The exports' claims read the private tables through src/saved_rows.stet. The files that end in _meaning.stet define what they claim.
-- Of Stet's parts, the page uses the look, data_table, zoomable, combobox, dialog, toasts, relative_time, avatar and icons. There's none for a graph or for TeX, so site/src/link_map.stet and tex.stet are our own. A loop's small map isn't zoomable, since its links are listed beside it. Papers are picked with a plain `Combobox` and not a `SearchableSelect`, since the choice lives in the address and not in a form. A formula's form uses the same picker, whose choices its preview reads.
+- Of Stet's parts, the page uses the look, data_table, zoomable, combobox, dialog, toasts, relative_time, avatar and icons. There's none for a graph or for TeX, so site/src/link_map.stet and tex.stet are our own, and map_labels.stet finds room for a map's marks and names. A loop's small map isn't zoomable, since its links are listed beside it. Papers are picked with a plain `Combobox` and not a `SearchableSelect`, since the choice lives in the address and not in a form. A formula's form uses the same picker, whose choices its preview reads.
 - After changing a saved type, run `stet accept`. A release from before formulas may refuse the data that this one has saved.
 
 ## Putting it online

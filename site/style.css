@@ -117,13 +117,16 @@ nav .badge { min-width: 1.25rem; border-radius: 1rem; background: var(--destruct
 
 /* Maps */
 .map { display: block; width: 100%; margin: auto; font: 14px var(--font-sans); text-anchor: middle }
-.map-frame .map { min-height: 16rem; max-height: 30rem; padding-bottom: 2rem }
+.map-frame .map { min-height: 16rem; max-height: 30rem; padding-bottom: 2.5rem }
+.map .node { pointer-events: none }
 .map .node circle { fill: var(--foreground); stroke: var(--card); stroke-width: 2 }
 .map .node text { fill: var(--foreground); stroke: var(--card); stroke-width: 4; stroke-linejoin: round; paint-order: stroke }
+.map .band path { fill: none; stroke: transparent; stroke-width: 10 }
 .map .edge { color: var(--primary-text); text-decoration: none }
 .map .edge.held { color: var(--destructive) }
 .map .edge path { fill: none; stroke: currentColor; stroke-width: 1.75 }
 .map .edge.held path { stroke-dasharray: 6 4 }
+.map .edge.held .gaps { stroke: transparent; stroke-dasharray: none }
 .map .edge:hover path { stroke-width: 3 }
 .map .edge rect { fill: var(--card); stroke: currentColor }
 .map .edge :is(text, polygon) { fill: currentColor; font: 700 15px var(--font-serif) }
@@ -134,7 +137,7 @@ nav .badge { min-width: 1.25rem; border-radius: 1rem; background: var(--destruct
 main > article.card:nth-of-type(n + 6) { content-visibility: auto; contain-intrinsic-height: auto 40rem }
 .loop { display: flex; flex-wrap: wrap; align-items: center; gap: 1.25rem }
 .loop > .verdict { flex: 1 0 100% }
-.loop > .map { flex: 1 1 20rem; min-width: 0; max-height: 30rem }
+.loop-map { flex: 1 1 20rem; min-width: 0; > .map { max-height: 30rem } }
 .loop-links { flex: 3 1 38rem; min-width: 0 }
 .loop h3 { margin: 0.75rem 0 0.25rem; color: var(--muted-foreground); font: 600 0.75rem var(--font-sans); letter-spacing: 0.06em; text-transform: uppercase }
 .verdict { display: flex; flex-wrap: wrap; justify-content: space-evenly; gap: 1.5rem 2rem; font-size: 1.2rem }

@@ -67,7 +67,8 @@ fn numbers(tab: BrowserTab, selector: Str, attributes: [Str]) -> List<F64> {
 
 // Points all along a line, as boxes of its thickness, in the map's own coordinates.
 fn points_on(tab: BrowserTab, line: Str) -> List<BoundingBox> {
-  [x0, y0, x1, y1, x2, y2] = numbers(tab, "{line} path", ["d"]) else panic("not a curve")
+  [x0, y0, x1, y1, x2, y2] =
+    numbers(tab, "{line} path:first-child", ["d"]) else panic("not a curve")
   List.filled_by(201, i => {
     (t, u) = (F64(i) / 200.0, 1.0 - F64(i) / 200.0)
     x = u * u * x0 + 2.0 * u * t * x1 + t * t * x2
@@ -143,6 +144,36 @@ test "on any map, a mark is whole and on its own line alone, or is said to be le
     // The later cards aren't laid out until they come into view.
     for n in 1..=min(5, tab.count(css("article"))) {
       expect_readable(tab, "article:nth-of-type({n})")
+    }
+  })
+}
+
+test "a crowded map says that it leaves marks out, and those links' lines still open them"
+    with scenarios, test_tabs {
+  set_time_limit(3m)
+  play(() => {
+    group = Group.named(List.filled_by(8, i => "Paper {i}"))
+    letters = group.papers.keys()
+    for i, left in letters {
+      for right in letters[..i] { group.record(["{left} = -120 {right}"]) }
+    }
+
+    tab = group.ann.open_tab("/quantities/{group.quantity}")
+    expect_readable(tab, "section:has(.map)")
+    expect tab.has_text(css("section:has(.map)"), "Some marks are left out")
+
+    lines = lines_in(tab, "section:has(.map)")
+    points = lines.map(it => points_on(tab, it))
+    for i, line in lines {
+      if tab.count(css("{line} text")) > 0 { continue }
+      others = (points[..i] + points[i + 1..]).flat_map(it => copy it)
+      spot = points[i][30..170].first_where(it => not others.any(other => other.overlaps(it)))
+        else panic("a line is hidden by others")
+      tab.point_at(css(".map"), spot.x + 1.0, spot.y + 1.0)
+      tab.pointer_down()
+      tab.pointer_up()
+      expect tab.address().ends_with("/links/{i + 1}")
+      tab.back()
     }
   })
 }

@@ -1,6 +1,6 @@
 // A held link beside the chain that contradicts it, which together make a loop.
 import ../../src/entry { Clash, Step }
-import ./link_map { LinkMap }
+import ./link_map { LinkMap, MissingMarks }
 import ./link_parts { StepRow, chain_name }
 import ./notation { EquationView, Fraction }
 import ./retire_dialog { RetireButton }
@@ -8,6 +8,7 @@ import ./retire_dialog { RetireButton }
 pub view LoopView(clash: Clash) {
   live quantity = clash.quantity.id
   live held = Step { link: clash.held, equation: clash.held.equation }
+  live drawing = link_map.draw(clash.chain.steps + [@held])
 
   <div class="loop">
     <div class="blackboard verdict">
@@ -21,7 +22,10 @@ pub view LoopView(clash: Clash) {
       </div>
       <RoundTrip clash={clash}/>
     </div>
-    <LinkMap quantity={@quantity} steps={clash.chain.steps + [@held]} label="The loop"/>
+    <div class="loop-map">
+      <LinkMap quantity={@quantity} drawing={@drawing} label="The loop"/>
+      <MissingMarks drawing={@drawing}/>
+    </div>
     <div class="loop-links">
       <h3>"Held"</h3>
       <ol class="steps held">
