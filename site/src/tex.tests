@@ -16,6 +16,19 @@ expect drawn(`g_{\hat{a}b}x`) == "g[a\u{302}b]x"
 expect drawn(`λ_4`) == "λ[4]"
 expect drawn(`\unknown x`) == `\unknownx`
 
+test "an accent that can't be drawn over just its own letter is shown as typed" {
+  for typed in [`\overline{ab}`, `\bar{}x`, `x\dot`, `\dot{ā}`, `\hat{\mathfrak{g}}`, `\ddot a`] {
+    expect drawn(typed) == typed
+  }
+
+  expect drawn(`\dot{\phi_0}`) == `\dot{ϕ[0]}`
+  expect drawn(`\dot\overline{ab}`) == `\dot{\overline{ab}}`
+  expect drawn(`\overline{\hat{a}b}`) == "\\overline\{a\u{302}b}"
+  expect drawn(`T_\bar{ab}c`) == `T[\bar{ab}]c`
+  expect drawn("\\dot x\u{304}") == "\\dot x\u{304}"
+  expect drawn(as_one_term(`a+\bar`)) == `(a+\bar)`
+}
+
 test "a command that isn't known keeps the braces of the groups that follow it" {
   for typed in [`\sqrt{-g}`, `\sqrt{2}G`, `\sqrt{2G}`] { expect drawn(typed) == typed }
   expect drawn(`\frac{\lambda}{4!}`) == `\frac{λ}{4!}`

@@ -1,0 +1,47 @@
+// How symbols and fixed TeX look on the screen. These need a layout, so they run in a real browser.
+import test_tabs { BrowserTab, css }
+import server/scenarios
+import ./formulas { Shelf, printed }
+import ./main { play }
+import ./people { researcher }
+
+// A tab with the form for a new quantity, whose `output` previews this symbol.
+fn previewing(symbol: Str) -> BrowserTab {
+  tab = researcher("ann").open_tab("/quantities")
+  tab.click("Add a quantity")
+  tab.type("Usual symbol, in TeX", symbol)
+  tab
+}
+
+test "a barred field and its time derivative are told apart in a formula"
+    with scenarios, test_tabs {
+  play(() => {
+    shelf = Shelf()
+    for (usual, symbol) in [("g", "H"), ("P", `\bar\phi`), ("R", `\dot{\bar\phi}`)] {
+      for paper in ["A", "B"] { shelf.set_symbol(paper, usual, symbol) }
+    }
+
+    shelf.record("g P R", "A = 1 B")
+    var typed = shelf.typed("Slow roll", "A", "3 g R = -1 P", false)
+    typed.right[0].fixed = "m^2"
+    id = shelf.ann.send(Server.formulas.add(typed))
+    tab = shelf.ann.open_tab("/formulas/{id}?to={shelf.papers["B"]}")
+    shown = "3Hϕ\u{304}\u{307}=−m2ϕ\u{304}"
+    expect printed(tab, ".formula") == [shown, shown]
+    expect printed(tab, ".legend .symbol") == ["H", "ϕ\u{304}\u{307}", "ϕ\u{304}"]
+    tab.click("Copy as LaTeX")
+    expect (tab.copied() else "").contains(`3 H \dot{\bar\phi} = -m^2 \bar\phi`)
+  })
+}
+
+test "each accent is over just what it was typed over" with scenarios, test_tabs {
+  (typed, shown) = each(
+    (`\dot{\vec{x}}`, "x\u{20d7}\u{307}"),
+    (`\bar{\dot\phi}`, "ϕ\u{307}\u{304}"),
+    (`\overline{\psi\chi}`, `\overline{ψχ}`),
+    (`\bar\psi\chi`, "ψ\u{304}χ"),
+    (`g_{\hat{a}b}`, "ga\u{302}b"),
+  )
+
+  play(() => { expect printed(previewing(typed), "output") == [shown] })
+}
