@@ -14,7 +14,7 @@ expect drawn(`M_\mathrm{Pl}^2`) == "M[Pl]<2>"
 expect drawn(`\bar\psi\,\gamma_5 \psi`) == "ψ\u{304}γ[5]ψ"
 expect drawn(`g_{\hat{a}b}x`) == "g[a\u{302}b]x"
 expect drawn(`λ_4`) == "λ[4]"
-expect drawn(`\unknown x`) == `\unknownx`
+expect drawn(`\unknown x`) == `\unknown x`
 
 test "an accent that can't be drawn over just its own letter is shown as typed" {
   for typed in [`\overline{ab}`, `\bar{}x`, `x\dot`, `\dot{ā}`, `\hat{\mathfrak{g}}`, `\ddot a`] {
@@ -85,6 +85,17 @@ type Part =
   | unknown(List<List<Part>>)
   | superscript(List<Part>)
   | subscript(Part)
+  | accented(TypedAccent, List<Part>)
+  | accented_without_braces(TypedAccent, Part)
+
+table TypedAccent | mark: Char {
+  bar             | '\u{304}'
+  overline        | '\u{304}'
+  hat             | '\u{302}'
+  widetilde       | '\u{303}'
+  dot             | '\u{307}'
+  vec             | '\u{20d7}'
+}
 
 fn source_of(parts: [Part]) -> Text {
   parts
@@ -96,6 +107,10 @@ fn source_of(parts: [Part]) -> Text {
       :superscript(inner) => "T^\{{source_of(inner)}}"
       :subscript(inner) if is_indexed(inner) => "T_\{{source_of([inner])}}"
       :subscript(inner) => "T_{source_of([inner])}"
+      :accented(accent, inner) => "\\{accent.name}\{{source_of(inner)}}"
+      :accented_without_braces(accent, inner) if is_indexed(inner) =>
+        source_of([:accented(accent, [inner])])
+      :accented_without_braces(accent, inner) => "\\{accent.name} {source_of([inner])}"
     })
     .join("")
 }
@@ -117,9 +132,37 @@ fn meant(parts: [Part], level: Level) -> List<(Level, Char)> {
       at_level(level, "T") + meant(inner, if level is :base { :sup } else { level })
     :subscript(inner) =>
       at_level(level, "T") + meant([inner], if level is :base { :sub } else { level })
+    :accented(accent, inner) => with_accent(accent, meant(inner, level), level)
+    :accented_without_braces(accent, inner) => with_accent(accent, meant([inner], level), level)
   })
 }
 
-test "each character of a symbol is shown at its level, however it's nested" (parts: List<Part>) {
-  expect pieces(source_of(parts)).flat_map(it => at_level(it.level, it.text)) == meant(parts, :base)
+// A letter's marks follow it, from the lowest to the highest.
+fn with_accent(accent: TypedAccent, inner: [(Level, Char)], level: Level) -> List<(Level, Char)> {
+  if inner.count(((_, char)) => not TypedAccent.all.any(it => it.mark == char)) == 1 {
+    inner + [(level, accent.mark)]
+  } else {
+    at_level(level, "\\{accent.name}\{") + inner + at_level(level, "}")
+  }
+}
+
+// A command doesn't run into the letter after it.
+fn with_spaces(shown: [(Level, Char)]) -> List<(Level, Char)> {
+  var spaced = List<(Level, Char)>()
+  for at, (level, char) in shown {
+    if char is 'x' | 'T' and at >= 4 and shown[at - 4..at] == at_level(level, `\odd`) {
+      spaced.push((level, ' '))
+    }
+
+    spaced.push((level, char))
+  }
+
+  spaced
+}
+
+test "each character of a symbol is shown at its level with its accents, however it's nested" (
+  parts: List<Part>,
+) {
+  expect pieces(source_of(parts)).flat_map(it => at_level(it.level, it.text))
+    == with_spaces(meant(parts, :base))
 }
