@@ -32,6 +32,9 @@ Factors and links:
 - A link joins two different papers that exist, and has a note on how it was checked.
 - No link or comment is ever edited or deleted, and a retired link stays retired, with who retired it and why.
 
+Symbols:
+- No accent vanishes from a symbol or moves to another letter.
+
 Formulas:
 - A converted formula is exact, uses only accepted links, and converts back to the formula as recorded. Its terms keep their sides and order, and nothing is merged or rescaled.
 - If any of a formula's quantities doesn't convert, no converted formula is shown.
@@ -51,7 +54,8 @@ Mail:
 - A factor is typed as a whole number or a fraction, with up to 12 digits above and below the line. A decimal is refused, since 0.333 is rarely what was meant.
 - Typing the whole name of a paper or a quantity chooses it, even if another name contains it.
 - In an equation, a symbol such as `n - 1` or `8\pi G` is put in brackets, so that the factor is read as multiplying all of it.
-- A TeX command that the page doesn't know is shown as typed, with the braces of each group that directly follows it, also when it's nested or in an index. What's inside them is shown as usual, as in `\frac{λ}{4!}`. No other braces are shown.
+- A TeX command that the page doesn't know is shown as typed, with the braces of each group that directly follows it, also when it's nested or in an index. What's inside them is shown as usual, as in `\frac{λ}{4!}`, and a space keeps it apart from a Latin letter after it, as in `\ddot a`. The only other braces that are shown are those of an accent that can't be drawn.
+- An accent is drawn if it's over one letter, and an outer one goes above an inner one. Over anything else, such as several letters, a letter with an index or one that was typed as "ā", it's shown as its command, with braces round what it's over. That doesn't change the symbol's brackets.
 - A link isn't refused because its papers or its quantity were edited while its form was open, and nor is a formula.
 - A conversion goes by a chain with the fewest links.
 - A conversion is marked as disputed if letting a held link in could change its factor. That's when its chain shares a link with any loop through the held link, and not only the one that's shown. It's also disputed if a formula that has its quantity fails between those two papers, and it names that formula.

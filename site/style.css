@@ -30,6 +30,16 @@ nav .badge { min-width: 1.25rem; border-radius: 1rem; background: var(--destruct
 /* Mathematics */
 .symbol { font: italic 1.25em / 1.2 var(--font-serif); white-space: nowrap }
 .symbol :is(sub, sup) { font-size: 0.68em; line-height: 0 }
+/* The accents take no width, and are centered on their letter, a little along its slant. */
+.accented {
+  display: inline-block; margin-inline: 0.07em; white-space: nowrap;
+  > svg {
+    display: inline; position: relative; left: calc(50% - 0.17em); width: 0.5em; max-width: none; margin-right: -0.5em; vertical-align: 0.54em;
+    fill: none; stroke: currentColor; stroke-width: 6; stroke-linecap: round; stroke-linejoin: round;
+  }
+  &.tall > svg { left: calc(50% - 0.12em); vertical-align: 0.78em }
+  > .marks { font-size: 0 }
+}
 .symbol-field { display: grid; grid-template-columns: 1fr minmax(5rem, auto); gap: 1rem; align-items: end }
 .symbol-field output { min-height: 2rem; font-size: 1.2rem; text-align: center }
 .factor { color: var(--primary-text); display: inline-flex; align-items: center; gap: 0.1em; font: 600 1.15em / 1.1 var(--font-serif); vertical-align: middle; overflow-wrap: anywhere }

@@ -45,3 +45,23 @@ test "each accent is over just what it was typed over" with scenarios, test_tabs
 
   play(() => { expect printed(previewing(typed), "output") == [shown] })
 }
+
+test "an outer accent is drawn above an inner one, and both over their letter"
+    with scenarios, test_tabs {
+  (typed, outer, inner) = each(
+    (`\dot{\bar\phi}x`, "dot", "bar"),
+    (`\bar{\dot\phi}x`, "bar", "dot"),
+    (`g_{\dot{\vec{x}}b}`, "dot", "arrow"),
+  )
+
+  play(() => {
+    tab = previewing(typed)
+    [upper, lower] = [outer, inner].map(it => tab.bounding_box(css("output .{it}-accent")))
+      else panic("there are two")
+    letter = tab.bounding_box(css("output .accented"))
+    expect upper.y + upper.height < lower.y
+    for it in [upper, lower] {
+      expect letter.x < it.x + it.width / 2.0 < letter.x + letter.width
+    }
+  })
+}

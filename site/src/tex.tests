@@ -25,9 +25,14 @@ test "an accent that can't be drawn over just its own letter is shown as typed" 
   expect drawn(`\dot\overline{ab}`) == `\dot{\overline{ab}}`
   expect drawn(`\overline{\hat{a}b}`) == "\\overline\{a\u{302}b}"
   expect drawn(`T_\bar{ab}c`) == `T[\bar{ab}]c`
-  expect drawn("\\dot x\u{304}") == "\\dot x\u{304}"
+  expect drawn("\\dot x\u{304}") == "\\dot\{x\u{304}}"
   expect drawn(as_one_term(`a+\bar`)) == `(a+\bar)`
 }
+
+// A font is trusted with one accent, unless that would look like the letter's own dot.
+expect pieces(`\bar x\hat i\dot{\bar x}\dot i\dot j`).map(it => it.stack.size) == [0, 2, 1, 1]
+
+expect drawn("\{".repeat(5_000)) == "\{".repeat(5_000)
 
 test "a command that isn't known keeps the braces of the groups that follow it" {
   for typed in [`\sqrt{-g}`, `\sqrt{2}G`, `\sqrt{2G}`] { expect drawn(typed) == typed }
