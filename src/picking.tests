@@ -1,9 +1,13 @@
 // Choosing a paper or a quantity by typing its name.
 import test_tabs { BrowserTab, css }
-import server/scenarios
+import unicode
+import server/scenarios { TestClient }
 import ./links { Group, formulas }
 import ./main { play }
+import ./papers { add_paper }
+import ./people { researcher }
 import ./quantities { add_quantity }
+import ./words { ShortName }
 
 // What the field shows afterward, with its spaces as they were saved.
 fn chosen_by(tab: BrowserTab, field: Str, typed: Str, key: Str) -> Text {
@@ -57,4 +61,58 @@ test "the paper that a quantity is given in terms of is chosen by its whole name
       expect formulas(tab, ".conventions tbody tr")[0] == "{name} R is the reference 0"
     }
   })
+}
+
+// Names made of these contain each other, or differ only by an accent.
+table Word | spelling: Str {
+  ost      | "Ost"
+  oest     | "Öst"
+  hawking  | "Hawking"
+  sisyphus | "Σίσυφος"
+}
+
+table Spacing | lead: Str | gap: Str {
+  single      | ""        | " "
+  double      | " "       | "  "
+  no_break    | ""        | "\u{a0}"
+  invisible   | "\u{ad}"  | "\u{200b}\u{2009}"
+}
+
+type Form = as_spelled | lower | upper | decomposed
+data Style { spacing: Spacing, form: Form }
+type Words = List<Word> where 1 <= it.size <= 3
+
+fn written(words: Words, style: Style) -> Text {
+  text = "{style.spacing.lead}{words.map(it => it.spelling).join(style.spacing.gap)}"
+  match style.form {
+    :as_spelled => text
+    :lower => unicode.lower(text)
+    :upper => unicode.upper(text)
+    :decomposed => unicode.nfd(text)
+  }
+}
+
+data Named { words: Words, saved: Style, typed: Style }
+type Names = List<Named> where 2 <= it.size <= 6
+
+test "whatever would be refused as a name's duplicate offers that name first, and chooses it" (
+  names: Names,
+  is_quantity: Bool,
+) with scenarios, test_tabs {
+  set_time_limit(2m)
+  play(() => {
+    ann = researcher("ann")
+    distinct = Map.of(names, it => (it.words.map(word => word.name).join(" "), it)).values()
+    for it in distinct { add(ann, is_quantity, written(it.words, it.saved)) }
+    (tab, field) = (ann.open_tab("/record"), if is_quantity { "Quantity" } else { "In this paper" })
+    for it in distinct {
+      (saved, typed) = (written(it.words, it.saved), written(it.words, it.typed))
+      expect add(ann, is_quantity, typed) fails e and e.message.contains("already has that")
+      for key in ["tab", "enter"] { expect chosen_by(tab, field, typed, key) == saved }
+    }
+  })
+}
+
+fn add(member: TestClient, is_quantity: Bool, name: ShortName) {
+  _ = if is_quantity { add_quantity(member, name) } else { add_paper(member, name) }
 }
