@@ -32,7 +32,8 @@ Factors and links:
 - A link joins two different papers that exist, and has a note on how it was checked.
 - No link or comment is ever edited or deleted, and a retired link stays retired, with who retired it and why.
 
-Symbols:
+Names and symbols:
+- Typing a whole name never chooses a paper or a quantity that has a different name.
 - No accent vanishes from a symbol or moves to another letter.
 
 Formulas:
@@ -52,7 +53,8 @@ Mail:
 - A quantity has no size limit. The work grows faster than its links do, and README.md has the figures.
 - Factors are fractions only, so i, π and √2 are refused.
 - A factor is typed as a whole number or a fraction, with up to 12 digits above and below the line. A decimal is refused, since 0.333 is rarely what was meant.
-- Typing the whole name of a paper or a quantity chooses it, even if another name contains it.
+- In every field that picks a paper or a quantity, text that would be refused as a duplicate of its name offers it first, and Tab or Enter chooses it, even if another name contains it. If old data has two with that name, both are offered, with an exact match first. Where neither is closer, Enter chooses the first and Tab neither.
+- A quantity's "In terms of" is such a field. It keeps its paper until another is chosen.
 - In an equation, a symbol such as `n - 1` or `8\pi G` is put in brackets, so that the factor is read as multiplying all of it.
 - A TeX command that the page doesn't know is shown as typed, with the braces of each group that directly follows it, also when it's nested or in an index. What's inside them is shown as usual, as in `\frac{λ}{4!}`, and a space keeps it apart from a Latin letter after it, as in `\ddot a`. The only other braces that are shown are those of an accent that can't be drawn.
 - An accent is drawn if it's over one letter, and an outer one goes above an inner one. Over anything else, such as several letters, a letter with an index or one that was typed as "ā", it's shown as its command, with braces round what it's over. That doesn't change the symbol's brackets.

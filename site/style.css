@@ -69,7 +69,7 @@ nav .badge { min-width: 1.25rem; border-radius: 1rem; background: var(--destruct
 .note { max-width: 44rem; white-space: pre-wrap; overflow-wrap: anywhere }
 .excerpt { display: -webkit-box; -webkit-box-orient: vertical; -webkit-line-clamp: 2; margin: 0; overflow: hidden; overflow-wrap: anywhere }
 .relation { display: inline-flex; align-items: center; gap: 0.4em }
-.inline-field { display: flex; align-items: center; gap: 0.5rem; white-space: nowrap }
+.conventions > header label { display: flex; align-items: center; gap: 0.5rem; white-space: nowrap }
 .comment { display: flex; gap: 0.75rem }
 .comment .note { margin: 0.15rem 0 0 }
 .discussion form { max-width: 44rem }

@@ -60,6 +60,8 @@ test "the paper that a quantity is given in terms of is chosen by its whole name
       expect chosen_by(tab, "In terms of", typed, key) == name
       expect formulas(tab, ".conventions tbody tr")[0] == "{name} R is the reference 0"
     }
+
+    expect chosen_by(tab, "In terms of", "Nobody", "tab") == "Ost"
   })
 }
 

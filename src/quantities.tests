@@ -1,7 +1,7 @@
 import test_tabs { css }
 import server/scenarios { TestClient }
 import ./clashes { group_with_clash }
-import ./links { formulas }
+import ./links { formulas, pick }
 import ./main { play }
 import ./people { leader, researcher }
 import ./retiring { retirement }
@@ -69,7 +69,7 @@ test "each paper is given in terms of the one that's chosen" with scenarios, tes
       "E R isn't connected to A",
     ]
 
-    tab.type("In terms of", "C")
+    pick(tab, "In terms of", "C")
     expect formulas(tab, ".conventions tbody tr")[..4] == [
       "C R is the reference 0",
       "B R = 1/3 × R in C 1",

@@ -8,12 +8,12 @@ part saved_rows
 
 import calls
 import text_search
-import unicode
 import server/backend { User }
 import server/members
 import server/saved_state
 import server/store
 import /share/formula { Formula, Term }
+import /share/naming { name_key }
 import ./core/chains { Comparison, Link, Status }
 import ./core/converting
 import ./core/network { Network }
@@ -25,6 +25,8 @@ pub data Citation { name: ShortName, title: Line, authors: Line, year: Year?, ur
 
 pub data Paper { citation: Citation, added_by: Text }
 
+// A rule keeps names with the same key apart, since a unique index would stop the server from
+// starting if an earlier release had let a pair in.
 pub data PaperIndexes { name: store.Index<Text> }
 
 pub PaperIndexes is store.Indexes<Text, Paper> {
@@ -42,18 +44,6 @@ pub QuantityIndexes is store.Indexes<Text, Quantity> {
   fn add_keys(edit self, _id: Text, quantity: Quantity) {
     @name.add(name_key(quantity.definition.name))
   }
-}
-
-// Names that differ only in case, spacing or invisible characters have the same key. A rule keeps
-// them apart, since a unique index would stop the server from starting if an earlier release had
-// let a pair in.
-fn name_key(name: Str) -> Text {
-  var visible = ""
-  for char in name.chars {
-    if not unicode.is_default_ignorable(char) { visible.push_char(char) }
-  }
-
-  unicode.name_key(unicode.words(visible).join(" "))
 }
 
 // A name's key alone would put "É" after "Z".

@@ -1,25 +1,26 @@
 // A field for choosing a paper or a quantity by typing a part of its name.
 import text_search
 import widgets/combobox { Combobox, Option }
+import /share/naming { name_key }
+import ../../src/entry { Term }
 import ../../src/papers { Paper }
 import ../../src/quantities { Summary }
 
-// `chosen` is an option's value, or "" for none.
-pub view Picker(label: Str, options: [Option], edit chosen: Text) {
+// `chosen` is an option's value, or "" for none. If one has to be in force at all times, `usual` is
+// the one that is until another is chosen, and typing doesn't take a choice back.
+pub view Picker(label: Str, options: [Option], edit chosen: Text, usual: Text? = none) {
   // What the person is searching for. Otherwise the field shows what they chose.
   var typed: Text? = none
 
-  // The closest comes first, since that's the one that Enter picks.
-  live matches = options
-    .filter(it => text_search.contains(it.label, @typed else ""))
-    .sorted_by(it => distance(it, @typed else ""))
-  live chosen_label = options.first_where(it => it.value == @chosen)?.label else ""
+  live matches = offered(options, @typed else "")
+  live chosen_label = (options.first_where(it => it.value == @chosen)
+      else options.first_where(it => it.value == usual))?.label
+    else ""
 
   // Someone who types a name and moves on has chosen it, if there's no doubt which they meant.
   fn finish() {
     if @typed is some(name) and not name.is_blank() {
-      least = @matches.first().map(it => distance(it, name))
-      if @matches.filter(it => distance(it, name) == least) is [only] { @chosen = only.value }
+      if closest(@matches, name) is some(only) { @chosen = only.value }
     }
 
     @typed = none
@@ -38,7 +39,10 @@ pub view Picker(label: Str, options: [Option], edit chosen: Text) {
         required
         data-never-store=""
         on.click={@typed = @typed else ""}
-        on.input={(@chosen, @typed) = ("", value)}
+        on.input={
+          @typed = value
+          if usual is none { @chosen = "" }
+        }
         on.pick={(@chosen, @typed) = (value.value, none)}
         on.blur={finish()}
       >
@@ -48,15 +52,40 @@ pub view Picker(label: Str, options: [Option], edit chosen: Text) {
   </div>
 }
 
-// This is 0 if `typed` is the option's whole name, 1 if it is apart from accents, and otherwise 2.
+// The closest comes first, since that's the one that Enter picks.
+fn offered(options: [Option], typed: Str) -> List<Option> {
+  if typed.is_empty() { return options }
+  key = name_key(typed)
+  options
+    .filter(it => text_search.contains(it.label, typed) or name_key(it.label) == key)
+    .sorted_by(it => distance(it, typed))
+}
+
+// The one of those that's closer than all the others.
+fn closest(offered: [Option], typed: Str) -> Option? {
+  first = try offered.first()
+  if offered.get(1) is some(second) and distance(second, typed) == distance(first, typed) {
+    none
+  } else {
+    first
+  }
+}
+
+// Up to 2, `typed` is the option's whole name, and only old data has two such options.
 fn distance(option: Option, typed: Str) -> Int {
+  if option.label == typed { return 0 }
   (label, name) = (option.label.trim(), typed.trim())
-  if label.equals_no_case_ascii(name) { return 0 }
-  if text_search.fold(label) == text_search.fold(name) { 1 } else { 2 }
+  if label.equals_no_case_ascii(name) { return 1 }
+  if name_key(label) == name_key(name) { return 2 }
+  if text_search.fold(label) == text_search.fold(name) { 3 } else { 4 }
 }
 
 pub fn paper_options(papers: [Paper]) -> List<Option> {
   by_label(papers.map(it => Option { value: it.id, label: it.citation.name }))
+}
+
+pub fn term_options(terms: [Term]) -> List<Option> {
+  by_label(terms.map(it => Option { value: it.paper_id, label: it.paper }))
 }
 
 pub fn quantity_options(quantities: [Summary]) -> List<Option> {

@@ -11,6 +11,7 @@ import ./layout { Shell }
 import ./link_map { LinkMap, MissingMarks }
 import ./link_table { LinkTable }
 import ./notation { Symbol }
+import ./picker { Picker, term_options }
 import ./quantity_forms { EditQuantityDialog }
 
 view QuantityScreen(id: Text, edit relative_to: Text = "") at "/quantities/{id}" in Shell {
@@ -50,14 +51,12 @@ view QuantityScreen(id: Text, edit relative_to: Text = "") at "/quantities/{id}"
     <section class="conventions">
       <header>
         <h2>"Conventions"</h2>
-        <label class="inline-field">
-          "In terms of"
-          <select value={reference.paper_id} on.change={@relative_to = value}>
-            for term in @shown.conventions.map(it => copy it.term).sorted_by(it => copy it.paper) {
-              <option value={term.paper_id}>{term.paper}</option>
-            }
-          </select>
-        </label>
+        <Picker
+          label="In terms of"
+          options={term_options(@shown.conventions.map(it => copy it.term))}
+          chosen={edit @relative_to}
+          usual={reference.paper_id}
+        />
       </header>
       <ConventionTable conventions={@shown.conventions} reference={reference}/>
     </section>
