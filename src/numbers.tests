@@ -1,7 +1,8 @@
 // How numbers are laid out. These need a layout, so they run in a real browser.
 import test_tabs { BrowserTab, css }
 import server/scenarios
-import ./links { Group, formulas }
+import ./formulas { new_formula }
+import ./links { Group }
 import ./main { play }
 
 // Each whole number, and each half of a fraction, has to be on one line and in the window.
@@ -31,11 +32,66 @@ test "a factor between long names stays on one line" with scenarios, test_tabs {
     address = "/quantities/{group.quantity}"
     tab = group.ann.open_tab(address)
     tab.resize(width, 900)
-    expect formulas(tab, ".links .factor") == ["−1/100000000000", "1000", "−120"]
+    expect links.formulas(tab, ".links .factor") == ["−1/100000000000", "1000", "−120"]
     expect_whole_numbers(tab, width)
     for other in ["{address}/links/1", "{address}/links/2", "{address}/links/3", "/clashes"] {
       tab.visit(other)
       expect_whole_numbers(tab, width)
+    }
+  })
+}
+
+table Name | spelling: Str {
+  short    | "MTW"
+  long     | "Mukhanov, Feldman & Brandenberger"
+  unbroken | "SchwarzschildEinsteinHilbertBrandenbergerMukhanovFeldman"
+}
+
+type Digits = Int where 1 <= it <= 12
+data Typed { is_negative: Bool, above: Digits, below: Digits? }
+
+// Nothing cancels, so each half keeps its digits.
+fn Typed.text(self) -> Text {
+  below = @below.map(it => "/1{"0".repeat(it - 1)}") else ""
+  "{if @is_negative { "-" } else { "" }}{"9".repeat(@above)}{below}"
+}
+
+type Width = Int where 390 <= it <= 1280
+
+test "on every screen, numbers are whole and clear of the names, whatever the window and names" (
+  names: [Name; 3],
+  factors: [Typed; 4],
+  width: Width,
+) with scenarios, test_tabs {
+  set_time_limit(3m)
+  play(() => {
+    group = Group.named(List.filled_by(3, i => "{names[i].spelling} {i}"))
+    (a, b, c) = (factors[0].text(), factors[1].text(), factors[2].text())
+    group.record(["A = {a} B", "B = {b} C", "A = {c} C", "A = 7 B"])
+    (from, to, quantity) = (group.papers["A"], group.papers["C"], group.quantity)
+    formula = new_formula("F", from, "{factors[3].text()} {quantity} = -7 {quantity}^-1", true)
+    id = group.ann.send(Server.formulas.add(formula))
+    tab = group.ann.open_tab("/")
+    tab.resize(width, 900)
+    for address in [
+      "/",
+      "/?from={from}&to={to}",
+      "/quantities/{quantity}",
+      "/quantities/{quantity}/links/1",
+      "/clashes",
+      "/formulas",
+      "/formulas/{id}?to={to}",
+    ] {
+      tab.visit(address)
+      expect_whole_numbers(tab, width)
+      if tab.count(css(".term")) > 0 {
+        terms = tab.bounding_boxes(css(".term > *"))
+        expect not tab.bounding_boxes(css(".product > .factor"))
+          .any(it => terms.any(term => term.overlaps(it)))
+      }
+
+      // A number that has to be scrolled to may be seen in part.
+      expect not tab.overflows_horizontally(css("main, .data-table"))
     }
   })
 }
