@@ -61,6 +61,7 @@ Mail:
 - A link isn't refused because its papers or its quantity were edited while its form was open, and nor is a formula.
 - A conversion goes by a chain with the fewest links.
 - A conversion is marked as disputed if letting a held link in could change its factor. That's when its chain shares a link with any loop through the held link, and not only the one that's shown. It's also disputed if a formula that has its quantity fails between those two papers, and it names that formula.
+- In a window from 390 pixels wide, a number of up to 12 digits stays on one line, with its sign beside it. That goes for each half of a fraction, and for a number in a symbol or fixed TeX. Names wrap to make room, and a longer number may wrap too.
 - On every map, a mark is whole and centered on its own line, and no other line, mark or name touches it. A mark that has no such place is left out, the map says so, and the line still opens its link. A long factor or name ends in "…".
 - An accepted link's screen has only the clashes whose shown loop it's in.
 - A retirement is refused if the quantity's links have changed since the leader saw them, or if the formulas that would begin or stop failing aren't those that they were told of. One that would only fail between other papers than before neither begins nor stops.

@@ -11,7 +11,8 @@
 
 h1 { font-size: 2rem; letter-spacing: 0 }
 h2 { font-family: var(--font-heading); font-size: 1.4rem; letter-spacing: 0 }
-hgroup { overflow-wrap: anywhere }
+/* A long name breaks, so that it doesn't push a factor out of the window. */
+hgroup, h2, h3, strong, .byline, .alert, .verdict small, .legend, .conversion > a { overflow-wrap: anywhere }
 :is(h1, h2) .badge { font-family: var(--font-sans); vertical-align: middle }
 .reading-width { max-width: 30rem }
 .row-link { font-weight: 600 }
@@ -42,25 +43,27 @@ nav .badge { min-width: 1.25rem; border-radius: 1rem; background: var(--destruct
 }
 .symbol-field { display: grid; grid-template-columns: 1fr minmax(5rem, auto); gap: 1rem; align-items: end }
 .symbol-field output { min-height: 2rem; font-size: 1.2rem; text-align: center }
-.factor { color: var(--primary-text); display: inline-flex; align-items: center; gap: 0.1em; font: 600 1.15em / 1.1 var(--font-serif); vertical-align: middle; overflow-wrap: anywhere }
+.factor { color: var(--primary-text); display: inline-flex; align-items: center; gap: 0.1em; font: 600 1.15em / 1.1 var(--font-serif); vertical-align: middle; white-space: nowrap }
+.factor .long { white-space: normal; overflow-wrap: anywhere }
+.unbroken { white-space: nowrap }
 .stacked { position: relative; display: inline-grid; font-size: 0.78em; text-align: center }
 .stacked > :last-child { border-top: 0.07em solid; padding-inline: 0.15em }
 .equation { display: inline-flex; flex-wrap: wrap; align-items: start; gap: 0.25em 0.6em }
 .term { display: inline-grid; justify-items: center }
 .term > .symbol, .product { min-height: 2.1em; white-space: normal }
 .term > .symbol { min-height: 0; line-height: 1.68 }
-.term > small { color: var(--muted-foreground); font-size: 0.75rem; line-height: 1.1; text-align: center }
+.term > small { color: var(--muted-foreground); font-size: 0.75rem; line-height: 1.1; text-align: center; white-space: normal; overflow-wrap: anywhere }
 .product { display: inline-flex; align-items: center; gap: 0.45em; font-family: var(--font-serif) }
 .equation.danger .factor { color: inherit }
 .equation.large { font-size: 1.6rem }
 .equation.large small { font-size: 0.9rem }
 .blackboard { display: grid; justify-items: center; gap: 1rem; padding: 1.75rem 1rem; border-radius: var(--radius); background: var(--muted) }
 
-/* In a list, the equals signs line up. */
+/* In a list, the equals signs line up. The names wrap to make room for the factor. */
 :is(td, summary, .steps > li) > .equation {
-  display: inline-grid; grid-template-columns: 1fr auto 1fr; width: 22em; max-width: 100%;
+  display: inline-grid; grid-template-columns: 1fr fit-content(60%) 1fr; width: 22em; max-width: 100%;
   > :first-child { justify-items: end; small { text-align: end } }
-  > .product { min-width: 4em; justify-content: space-between }
+  > .product > .factor { flex-grow: 1; justify-content: center; min-width: 1.7em }
   > :last-child { justify-items: start; small { text-align: start } }
 }
 @media (width < 48rem) { .links td > .equation { width: auto; white-space: normal } }
@@ -68,8 +71,13 @@ nav .badge { min-width: 1.25rem; border-radius: 1rem; background: var(--destruct
 /* Links */
 .note { max-width: 44rem; white-space: pre-wrap; overflow-wrap: anywhere }
 .excerpt { display: -webkit-box; -webkit-box-orient: vertical; -webkit-line-clamp: 2; margin: 0; overflow: hidden; overflow-wrap: anywhere }
-.relation { display: inline-flex; align-items: center; gap: 0.4em }
-.conventions > header label { display: flex; align-items: center; gap: 0.5rem; white-space: nowrap }
+.relation { display: inline-flex; flex-wrap: wrap; align-items: center; gap: 0 0.4em }
+/* A table that scrolled sideways could show only part of a factor. */
+.conventions td { white-space: normal; overflow-wrap: anywhere }
+.conventions > header > div {
+  flex: 0 1 21rem; min-width: 0;
+  label { display: flex; align-items: center; gap: 0.5rem; white-space: nowrap }
+}
 .comment { display: flex; gap: 0.75rem }
 .comment .note { margin: 0.15rem 0 0 }
 .discussion form { max-width: 44rem }
@@ -109,10 +117,11 @@ nav .badge { min-width: 1.25rem; border-radius: 1rem; background: var(--destruct
 .formula.large { font-size: 1.6rem; text-align: center }
 .formula .summand { display: inline-block; max-width: 100% }
 .formula .symbol { white-space: normal; overflow-wrap: anywhere }
-.formula .exponent { font-size: 0.85em; line-height: 0 }
-.formula .coefficient { color: var(--primary-text); font-weight: 600 }
+.formula .exponent { font-size: 0.85em; line-height: 0; white-space: nowrap }
+.formula .coefficient { color: var(--primary-text); font-weight: 600; white-space: nowrap }
 .formula .factor:not(:has(.stacked)) { vertical-align: baseline }
 .formula mark.coefficient { display: inline-block; padding: 0 0.2em; border-radius: var(--radius); background: color-mix(in oklab, gold 45%, transparent) }
+.formula .coefficient:has(.long) { display: inline-flex; align-items: center; gap: 0.25em; vertical-align: middle }
 .formula-form { max-width: 60rem }
 .term-fields { display: grid; grid-template-columns: 8rem 11rem 1fr auto; gap: 0.75rem; align-items: start; padding-bottom: 0.75rem; border-bottom: 1px solid var(--border) }
 .term-fields .powers { display: grid; gap: 0.5rem; min-width: 0; margin: 0; padding: 0; border: 0 }

@@ -1,9 +1,10 @@
 // How numbers are laid out. These need a layout, so they run in a real browser.
 import test_tabs { BrowserTab, css }
 import server/scenarios
-import ./formulas { new_formula }
+import ./formulas { Shelf, new_formula }
 import ./links { Group }
 import ./main { play }
+import ./quantities { add_quantity }
 
 // Each whole number, and each half of a fraction, has to be on one line and in the window.
 fn expect_whole_numbers(tab: BrowserTab, width: Int) {
@@ -41,6 +42,28 @@ test "a factor between long names stays on one line" with scenarios, test_tabs {
   })
 }
 
+test "a formula that wraps keeps each number with its sign, also in its fixed TeX"
+    with scenarios, test_tabs {
+  set_time_limit(2m)
+  play(() => {
+    shelf = Shelf()
+    shelf.record("g", "A = 999999999998 B")
+    fixed = `\pi~abcdefghijklmnopq-123456789012rstuvwxyz987654321098`
+    id = shelf.add("Long", "A", "-999999999999 {fixed} R, -1 g^-9 = -1/999999999999 g")
+    shelf.record("R", "A = -1 B")
+    tab = shelf.ann.open_tab("/formulas/{id}?to={shelf.papers["B"]}")
+    tab.resize(390, 900)
+    expect_whole_numbers(tab, 390)
+    expect tab.texts(css(".recorded .unbroken")) == ["-123456789012", "987654321098"]
+    expect tab.bounding_boxes(css(".unbroken")).all(it => it.width > 3.6 * it.height)
+
+    // The second term's denominator has 108 digits, so its sign could be left on a line above.
+    sign_and_number = tab.bounding_boxes(css(".converted mark"))[1]
+    number = tab.bounding_boxes(css(".converted mark .factor"))[1]
+    expect number.x > sign_and_number.x + 10.0 and number.y < sign_and_number.y + 10.0
+  })
+}
+
 table Name | spelling: Str {
   short    | "MTW"
   long     | "Mukhanov, Feldman & Brandenberger"
@@ -59,13 +82,14 @@ fn Typed.text(self) -> Text {
 type Width = Int where 390 <= it <= 1280
 
 test "on every screen, numbers are whole and clear of the names, whatever the window and names" (
-  names: [Name; 3],
+  names: [Name; 4],
   factors: [Typed; 4],
   width: Width,
 ) with scenarios, test_tabs {
   set_time_limit(3m)
   play(() => {
-    group = Group.named(List.filled_by(3, i => "{names[i].spelling} {i}"))
+    var group = Group.named(List.filled_by(3, i => "{names[i].spelling} {i}"))
+    group.quantity = add_quantity(group.ann, names[3].spelling)
     (a, b, c) = (factors[0].text(), factors[1].text(), factors[2].text())
     group.record(["A = {a} B", "B = {b} C", "A = {c} C", "A = 7 B"])
     (from, to, quantity) = (group.papers["A"], group.papers["C"], group.quantity)
@@ -90,8 +114,8 @@ test "on every screen, numbers are whole and clear of the names, whatever the wi
           .any(it => terms.any(term => term.overlaps(it)))
       }
 
-      // A number that has to be scrolled to may be seen in part.
-      expect not tab.overflows_horizontally(css("main, .data-table"))
+      // A number that has to be scrolled to may be seen in part. On Formulas, only names do.
+      expect not tab.overflows_horizontally(css("main, section .data-table"))
     }
   })
 }

@@ -16,8 +16,36 @@ pub view Symbol(source: Str) {
 }
 
 view Letters(piece: Piece) {
-  if piece.stack.is_empty() { {piece.text} } else { <Accented piece={piece}/> }
+  if not piece.stack.is_empty() {
+    <Accented piece={piece}/>
+    return
+  }
+
+  for i, run in split_at_numbers(piece.text) key i {
+    digits = run.bytes.count(it => it.is_digit())
+    if run.size > 1 and 1 <= digits <= most_unbroken_digits {
+      <span class="unbroken">{run}</span>
+    } else {
+      {run}
+    }
+  }
 }
+
+// Each number, with its sign and its point, is a run of its own.
+fn split_at_numbers(text: Str) -> List<Text> {
+  var runs = List<Text>(), was_numeric = false
+  for char in text.chars {
+    is_sign = char is '-' | '−' | '+'
+    is_numeric = is_sign or char is '0'..='9' | '.'
+    if runs.is_empty() or is_sign or is_numeric != was_numeric { runs.push("") }
+    runs[runs.size - 1].push_char(char)
+    was_numeric = is_numeric
+  }
+
+  runs
+}
+
+expect split_at_numbers("16πG-0.25+x") == ["16", "πG", "-0.25", "+", "x"]
 
 // The others have an ascender, or are as tall as one.
 const short_letters = "acegmnopqrsuvwxyzαγϵεηικμνπρστυφχω"
@@ -59,14 +87,21 @@ pub view Fraction(factor: Factor, has_sign: Bool = true) {
     if has_sign and factor.is_negative() { "−" }
     if @digits.1 is some(below) {
       <span class="stacked">
-        <span>{@digits.0}</span>
+        <Number digits={@digits.0}/>
         <span class="sr-only">"/"</span>
-        <span>{below}</span>
+        <Number digits={below}/>
       </span>
     } else {
-      <span>{@digits.0}</span>
+      <Number digits={@digits.0}/>
     }
   </span>
+}
+
+// A number that's broken reads as two, or as a fraction. Only a longer one than this may wrap.
+const most_unbroken_digits = 12
+
+view Number(digits: Str) {
+  <span class.long={digits.size > most_unbroken_digits}>{digits}</span>
 }
 
 // A symbol, with the name of its paper underneath.
