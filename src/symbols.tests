@@ -65,3 +65,36 @@ test "an outer accent is drawn above an inner one, and both over their letter"
     }
   })
 }
+
+test "a script H and a plain one are told apart in a formula" with scenarios, test_tabs {
+  play(() => {
+    shelf = Shelf()
+    for (usual, symbol) in [("g", `\mathcal{H}`), ("P", "H")] {
+      shelf.set_symbol("A", usual, symbol)
+    }
+
+    var typed = shelf.typed("Conformal rate", "A", "1 g = 1 P", false)
+    typed.right[0].fixed = "a"
+    id = shelf.ann.send(Server.formulas.add(typed))
+    tab = shelf.ann.open_tab("/formulas/{id}?to={shelf.papers["A"]}")
+    expect printed(tab, ".formula") == ["ℋ=aH", "ℋ=aH"]
+    expect printed(tab, ".legend .symbol") == ["ℋ", "H"]
+    tab.click("Copy as LaTeX")
+    expect (tab.copied() else "").contains(`\mathcal{H} = a H`)
+  })
+}
+
+test "a font is on just what it was typed on" with scenarios, test_tabs {
+  (typed, shown, bold) = each<(Str, Str, List<Text>)>(
+    (`{\cal H}H`, "ℋH", []),
+    (`\mathbf{p}p`, "pp", ["p"]),
+    (`\dot{\mathcal{H}}`, "ℋ\u{307}", []),
+    (`M_{\mathrm{Pl}}`, "MPl", []),
+    (`\mathcal{\phi}`, `\mathcal{ϕ}`, []),
+  )
+
+  play(() => {
+    tab = previewing(typed)
+    expect printed(tab, "output") == [shown] and printed(tab, "output b") == bold
+  })
+}

@@ -65,4 +65,11 @@ test "a formula keeps its terms' signs, order and powers" {
     == [`\begin{equation*}`, "  {expected}", `\end{equation*}`]
 }
 
+test "a font that one symbol switches on doesn't run on into the rest of a formula" {
+  symbols =
+    Map.of([("x", `\cal H`), ("y", `$\bf p$q`), ("z", `{\cal L}`)], it => (Text(it.0), Text(it.1)))
+  expect displayed(formula_of("1 x = 1 y z"), symbols).lines()[1]
+    == `  {\cal H} = {\bf p}q {\cal L}`
+}
+
 expect disputed_lines(["A\nB", "C"]) == "% Disputed: A B\n% Disputed: C\n"
