@@ -171,3 +171,39 @@ test "each character of a symbol is shown at its level with its accents, however
   expect pieces(source_of(parts)).flat_map(it => at_level(it.level, it.text))
     == with_spaces(meant(parts, :base))
 }
+
+table TypedFont  | opening: Str | closing: Str {
+  mathcal        | `\mathcal{`  | `}`
+  cal            | `{\cal `     | `}`
+  cal_in_dollars | `$\cal `     | `$`
+  mathbf         | `\mathbf{`   | `}`
+  bf             | `{\bf `      | `}`
+}
+
+// A piece for each character, with all that decides how it looks.
+fn one_by_one(symbol: Str) -> List<Piece> {
+  pieces(symbol).flat_map(piece => piece.text.chars.map(it => Piece { ..piece, text: "{it}" }))
+}
+
+test "a font changes each letter that it's on, or else is shown as typed, and changes no other" (
+  before: List<Part>,
+  font: TypedFont,
+  inner: List<Part>,
+  after: List<Part>,
+) {
+  (start, middle, end) = ("{source_of(before)}(", source_of(inner), "){source_of(after)}")
+  all = one_by_one("{start}{font.opening}{middle}{font.closing}{end}")
+  (from, to) = (one_by_one(start).size, all.size - one_by_one(end).size)
+  expect all[..from] == one_by_one(start) and all[to..] == one_by_one(end)
+
+  (shown, plain) = (all[from..to], one_by_one(middle))
+  text = shown.map(it => copy it.text).join("")
+  if not (text.contains(`cal`) or text.contains(`bf`)) {
+    expect shown != plain
+
+    // What's in \mathrm keeps its own font.
+    if not middle.contains("mathrm") {
+      expect not shown.any(it => it.text is "x" | "T" | "π" and plain.has(it))
+    }
+  }
+}
