@@ -34,7 +34,7 @@ Factors and links:
 
 Names and symbols:
 - Typing a whole name never chooses a paper or a quantity that has a different name.
-- No accent vanishes from a symbol or moves to another letter.
+- No accent, and no script or bold font, vanishes from a symbol or moves to another letter.
 
 Formulas:
 - A converted formula is exact, uses only accepted links, and converts back to the formula as recorded. Its terms keep their sides and order, and nothing is merged or rescaled.
@@ -56,8 +56,9 @@ Mail:
 - In every field that picks a paper or a quantity, text that would be refused as a duplicate of its name offers it first, and Tab or Enter chooses it, even if another name contains it. If old data has two with that name, both are offered, with an exact match first. Where neither is closer, Enter chooses the first and Tab neither.
 - A quantity's "In terms of" is such a field. It keeps its paper until another is chosen.
 - In an equation, a symbol such as `n - 1` or `8\pi G` is put in brackets, so that the factor is read as multiplying all of it.
-- A TeX command that the page doesn't know is shown as typed, with the braces of each group that directly follows it, also when it's nested or in an index. What's inside them is shown as usual, as in `\frac{λ}{4!}`, and a space keeps it apart from a Latin letter after it, as in `\ddot a`. The only other braces that are shown are those of an accent that can't be drawn.
+- A TeX command that the page doesn't know is shown as typed, with the braces of each group that directly follows it, also when it's nested or in an index. What's inside them is shown as usual, as in `\frac{λ}{4!}`, and a space keeps it apart from a Latin letter after it, as in `\ddot a`. The only other braces that are shown are those of an accent or a font that can't be drawn.
 - An accent is drawn if it's over one letter, and an outer one goes above an inner one. Over anything else, such as several letters, a letter with an index or one that was typed as "ā", it's shown as its command, with braces round what it's over. That doesn't change the symbol's brackets.
+- `\mathcal` and `\cal` are drawn as script, and `\mathbf` and `\bf` as upright bold. As in TeX, an inner font wins, even `\mathrm`, and `\cal` and `\bf` last until their group or their dollar signs end. The copied LaTeX has braces added where they'd otherwise run on. Only Latin letters come in script, so over a digit or a Greek letter the command is shown as typed, as is a font that would show on no letter.
 - A link isn't refused because its papers or its quantity were edited while its form was open, and nor is a formula.
 - A conversion goes by a chain with the fewest links.
 - A conversion is marked as disputed if letting a held link in could change its factor. That's when its chain shares a link with any loop through the held link, and not only the one that's shown. It's also disputed if a formula that has its quantity fails between those two papers, and it names that formula.

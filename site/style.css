@@ -31,6 +31,9 @@ nav .badge { min-width: 1.25rem; border-radius: 1rem; background: var(--destruct
 /* Mathematics */
 .symbol { font: italic 1.25em / 1.2 var(--font-serif); white-space: nowrap }
 .symbol :is(sub, sup) { font-size: 0.68em; line-height: 0 }
+/* A font for mathematics has very tall lines, so a script letter doesn't set its line's height. */
+.symbol .script { font: normal 1em / 0 "STIX Two Math", "Cambria Math", "DejaVu Math TeX Gyre", math, serif }
+.symbol b { font-style: normal; font-weight: 700 }
 /* The accents take no width, and are centered on their letter, a little along its slant. */
 .accented {
   display: inline-block; margin-inline: 0.07em; white-space: nowrap;

@@ -29,7 +29,7 @@ fn side(terms: [formula.Term], symbols: Map<Text, Text>) -> Text {
     var words = List<Text>()
     if shows_number(it) { words.push(magnitude(it.coefficient)) }
     for (source, exponent) in parts_of(it, symbols) {
-      plain = source.replace("$", "")
+      plain = tex.with_fonts_ended(source, is_followed: true).replace("$", "")
       words.push(if exponent == 1 { plain } else { "{plain}^\{{exponent}}" })
     }
 
@@ -46,7 +46,8 @@ pub fn disputed_lines(names: [Text]) -> Text {
 
 // The paper's name goes on a bar, since the symbol may have indices of its own.
 fn term(shown: Term) -> Text {
-  "\\left.{tex.as_one_term(shown.symbol).replace("$", "")}\\right|_\{\\text\{{escaped(shown.paper)}}}"
+  symbol = tex.with_fonts_ended(tex.as_one_term(shown.symbol)).replace("$", "")
+  "\\left.{symbol}\\right|_\{\\text\{{escaped(shown.paper)}}}"
 }
 
 fn coefficient(factor: Factor) -> Text {

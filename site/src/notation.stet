@@ -1,12 +1,17 @@
 // Draws symbols, factors and equations as they'd be printed.
 import /share/factor { Factor }
 import ../../src/entry { Equation, Term }
-import ./tex { Accent, Piece }
+import ./tex { Accent, Font, Piece }
 
 pub view Symbol(source: Str) {
   <span class="symbol">
     for i, piece in tex.pieces(source) key i {
+      // A screen may have thousands of symbols, and most of their pieces need no view of their own.
+      is_plain = piece.font is :roman and piece.stack.is_empty() and not has_digit(piece.text)
       match piece.level {
+        :base if is_plain => "{piece.text}"
+        :sub if is_plain => <sub>{piece.text}</sub>
+        :sup if is_plain => <sup>{piece.text}</sup>
         :base => <Letters piece={piece}/>
         :sub => <sub><Letters piece={piece}/></sub>
         :sup => <sup><Letters piece={piece}/></sup>
@@ -16,20 +21,32 @@ pub view Symbol(source: Str) {
 }
 
 view Letters(piece: Piece) {
-  if not piece.stack.is_empty() {
+  if piece.stack.is_empty() {
+    <InFont font={piece.font} text={piece.text}/>
+  } else {
     <Accented piece={piece}/>
-    return
   }
+}
 
-  for i, run in split_at_numbers(piece.text) key i {
-    digits = run.bytes.count(it => it.is_digit())
-    if run.size > 1 and 1 <= digits <= most_unbroken_digits {
+view InFont(font: Font, text: Str) {
+  match font {
+    :roman => <WithWholeNumbers text={text}/>
+    :script => <span class="script">{text}</span>
+    :bold => <b><WithWholeNumbers text={text}/></b>
+  }
+}
+
+view WithWholeNumbers(text: Str) {
+  for i, run in split_at_numbers(text) key i {
+    if run.size > 1 and has_digit(run) and not may_wrap(run) {
       <span class="unbroken">{run}</span>
     } else {
       {run}
     }
   }
 }
+
+fn has_digit(text: Str) -> Bool { text.bytes.any(it => it.is_digit()) }
 
 // Each number, with its sign and its point, is a run of its own.
 fn split_at_numbers(text: Str) -> List<Text> {
@@ -65,7 +82,7 @@ view Accented(piece: Piece) {
         />
       }
     </svg>
-    "{@letter}"
+    <InFont font={piece.font} text="{@letter}"/>
     <span class="marks">{piece.text["{@letter}".size..]}</span>
   </span>
 }
@@ -87,22 +104,18 @@ pub view Fraction(factor: Factor, has_sign: Bool = true) {
     if has_sign and factor.is_negative() { "−" }
     if @digits.1 is some(below) {
       <span class="stacked">
-        <Number digits={@digits.0}/>
+        <span class.long={may_wrap(@digits.0)}>{@digits.0}</span>
         <span class="sr-only">"/"</span>
-        <Number digits={below}/>
+        <span class.long={may_wrap(below)}>{below}</span>
       </span>
     } else {
-      <Number digits={@digits.0}/>
+      <span class.long={may_wrap(@digits.0)}>{@digits.0}</span>
     }
   </span>
 }
 
-// A number that's broken reads as two, or as a fraction. Only a longer one than this may wrap.
-const most_unbroken_digits = 12
-
-view Number(digits: Str) {
-  <span class.long={digits.size > most_unbroken_digits}>{digits}</span>
-}
+// A number that's broken reads as two, or as a fraction, so only a very long one may be.
+fn may_wrap(number: Str) -> Bool { number.bytes.count(it => it.is_digit()) > 12 }
 
 // A symbol, with the name of its paper underneath.
 pub view TermView(term: Term) {

@@ -1,4 +1,5 @@
-// Enough TeX for a symbol, such as `R^\rho{}_{\sigma\mu\nu}`: Greek letters, accents and indices.
+// Enough TeX for a symbol, such as `R^\rho{}_{\sigma\mu\nu}`: Greek letters, accents, fonts and
+// indices.
 import unicode
 
 pub type Level = base | sub | sup
@@ -11,9 +12,12 @@ pub table Accent | mark: Char {
   arrow          | '\u{20d7}'
 }
 
+// Roman looks just as a letter with no font does.
+pub type Font = roman | script | bold
+
 // In `text`, each letter is followed by its accents' marks, from the lowest up. If `stack` isn't
 // empty, the text is one letter, and the page has to draw those accents since a font may not.
-pub data Piece { level: Level, text: Text, stack: List<Accent> = [] }
+pub data Piece { level: Level, text: Text, font: Font = :roman, stack: List<Accent> = [] }
 
 const names = """
   alpha α beta β gamma γ delta δ epsilon ϵ varepsilon ε zeta ζ eta η theta θ vartheta ϑ iota ι
@@ -22,9 +26,7 @@ const names = """
   hbar ħ ell ℓ partial ∂ nabla ∇ Box □ dagger † prime ′ star ⋆ pm ± infty ∞ langle ⟨ rangle ⟩
   """
 
-fn character_named(name: Str) -> Text? {
-  Text((try names.words().list().chunks(2).list().first_where(pair => pair[0] == name))[1])
-}
+const characters = Map.of(names.words().list().chunks(2).list(), it => (Text(it[0]), Text(it[1])))
 
 table accent_named(name: Str) -> Accent? {
   "bar" or "overline"    => :bar
@@ -35,29 +37,45 @@ table accent_named(name: Str) -> Accent? {
   else                   => none
 }
 
-// These only choose a font or a space, so the symbol still reads well without them.
-const ignored: List<Text> = ["mathrm", "mathcal", "mathbf", "text", "rm", "cal", ",", ";", "!"]
+table font_named(name: Str) -> Font? {
+  "mathrm" or "text" or "rm" => :roman
+  "mathcal" or "cal"         => :script
+  "mathbf" or "bf"           => :bold
+  else                       => none
+}
 
-// Splits a symbol into runs of text at each level. A command that isn't known is shown as typed,
-// with the braces of the groups that directly follow it. So is an accent that isn't on one letter.
+// These take no argument, and last until their group ends.
+fn is_switch(token: Str) -> Bool { token is `\rm` | `\cal` | `\bf` }
+
+const latin_letters = "ABCDEFGHIJKLMNOPQRSTUVWXYZabcdefghijklmnopqrstuvwxyz"
+const script_letters = "𝒜ℬ𝒞𝒟ℰℱ𝒢ℋℐ𝒥𝒦ℒℳ𝒩𝒪𝒫𝒬ℛ𝒮𝒯𝒰𝒱𝒲𝒳𝒴𝒵𝒶𝒷𝒸𝒹ℯ𝒻ℊ𝒽𝒾𝒿𝓀𝓁𝓂𝓃ℴ𝓅𝓆𝓇𝓈𝓉𝓊𝓋𝓌𝓍𝓎𝓏"
+
+fn in_script(letter: Str) -> Char? {
+  if letter.size != 1 { return none }
+  script_letters.chars.get(try latin_letters.find(letter[0]))
+}
+
+// Splits a symbol into runs of text at each level and in each font. A command that isn't known is
+// shown as typed, with the braces of the groups that directly follow it. So is an accent that isn't
+// on one letter, and a font that its letters don't come in.
 pub fn pieces(symbol: Str) -> List<Piece> {
   all = glyphs(symbol, keeps_arguments: true)
   var found = List<Piece>()
   for at, glyph in all {
-    var text = "{glyph.text}{glyph.accents.map(it => "{it.mark}").join("")}"
-    if all.get(at + 1) is some(next) and glyph.runs_into(next) { text.add(" ") }
-    stack = if glyph.needs_stack() { copy glyph.accents } else { [] }
-    if found.last() is some(last)
-        and last.level == glyph.level
-        and last.stack.is_empty()
-        and stack.is_empty() {
-      found[found.size - 1].text.add(text)
+    var piece = glyph.piece()
+    if all.get(at + 1) is some(next) and glyph.runs_into(next) { piece.text.add(" ") }
+    if found.last() is some(last) and last.continues_with(piece) {
+      found[found.size - 1].text.add(piece.text)
     } else {
-      found.push(Piece { level: glyph.level, text, stack })
+      found.push(piece)
     }
   }
 
   found
+}
+
+fn Piece.continues_with(self, next: Piece) -> Bool {
+  @level == next.level and @font == next.font and @stack.is_empty() and next.stack.is_empty()
 }
 
 // The symbol, in brackets if a factor before it would run into it or seem to multiply only a part.
@@ -92,15 +110,57 @@ fn contents(symbol: Str) -> List<Glyph> {
   glyphs(symbol, keeps_arguments: false).filter(it => not it.is_markup)
 }
 
+// Dollar signs aren't shown or copied, so this adds braces where one ends a script or a bold that
+// was switched on. With `is_followed`, they also keep that font from whatever comes after the
+// symbol.
+pub fn with_fonts_ended(symbol: Str, is_followed: Bool = false) -> Text {
+  parts = symbol.split('$').list()
+  List
+    .filled_by(parts.size, i => {
+      is_ended = is_followed or i < parts.size - 1
+      if is_ended and leaves_a_font_on(parts[i]) { "\{{parts[i]}}" } else { Text(parts[i]) }
+    })
+    .join("$")
+}
+
+fn leaves_a_font_on(part: Str) -> Bool {
+  var depth = 0, is_on = false
+  for token in tokens(part) {
+    if token == "\{" { depth += 1 } else if token == "}" { depth -= 1 }
+    if depth < 0 { return false }
+    if depth == 0 and token is `\cal` | `\bf` { is_on = true }
+  }
+
+  is_on and depth == 0
+}
+
 // ## Reading a symbol
 
 // A character, or a command as it was typed. It's markup if it's a known command that couldn't be
 // drawn, or one of that command's braces.
-data Glyph { level: Level, text: Text, accents: List<Accent> = [], is_markup: Bool = false }
+data Glyph {
+  level: Level,
+  text: Text,
+  accents: List<Accent> = [],
+  font: Font? = none,
+  is_markup: Bool = false,
+}
 
-// A font may draw two accents on top of each other, and puts a dot in place of an i's own.
-fn Glyph.needs_stack(self) -> Bool {
-  @accents.size > 1 or (@accents is [:dot] and @text is "i" | "j")
+fn Glyph.piece(self) -> Piece {
+  script = if @font == :script { in_script(@text) } else { none }
+  var text = if script is some(letter) { "{letter}" } else { Text(@text) }
+  for accent in @accents { text.push_char(accent.mark) }
+
+  // A font may draw two accents on top of each other, put a dot in place of an i's own, or have no
+  // accents for its script letters.
+  needs_stack =
+    @accents.size > 1 or (@accents is [:dot] and @text is "i" | "j") or script is not none
+  Piece {
+    level: @level,
+    text,
+    font: @font else :roman,
+    stack: if needs_stack { @accents } else { [] },
+  }
 }
 
 // Whether the two would read as one longer command.
@@ -117,7 +177,8 @@ fn is_latin(char: Char) -> Bool { char is 'a'..='z' | 'A'..='Z' }
 type Reader { tokens: List<Text>, keeps_arguments: Bool, at: Size = 0 }
 
 fn glyphs(symbol: Str, keeps_arguments: Bool) -> List<Glyph> {
-  var reader = Reader { tokens: tokens(symbol), keeps_arguments }, found = List<Glyph>()
+  var reader = Reader { tokens: tokens(with_fonts_ended(symbol)), keeps_arguments }
+  var found = List<Glyph>()
   loop {
     // A saved symbol is too short to be this deep, but one that's being previewed may not be.
     found += reader.rest_of_group(:base) catch _ { return [Glyph { level: :base, text: symbol }] }
@@ -135,39 +196,53 @@ fn Reader.skip(edit self, token: Str) -> Bool {
 
 fn Reader.rest_of_group(edit self, level: Level) -> List<Glyph> {
   var found = List<Glyph>()
-  while @next() is not "" | "}" { found += @item(level) }
+  while @next() is not "" | "}" { found += @item(level, is_argument: false) }
   found
 }
 
 // Reads what TeX would take as one argument, such as a letter, a group or an accented letter.
-fn Reader.item(edit self, level: Level) -> List<Glyph> {
+fn Reader.item(edit self, level: Level, is_argument: Bool = true) -> List<Glyph> {
   max_depth 200
 
   token = Text(@next())
   if token is "" | "}" { return [] }
   @at += 1
-  command = token.strip_prefix(`\`) else ""
   if token == "\{" {
     inner = @rest_of_group(level)
     _ = @skip("}")
-    inner
-  } else if token is "_" | "^" {
-    @item(if level is not :base { level } else if token == "_" { :sub } else { :sup })
-  } else if ignored.has(command) {
-    @item(level)
-  } else if accent_named(command) is some(accent) {
-    @accented(token, accent, level)
-  } else if token.starts_with(`\`) and character_named(command) is none {
-    @unknown(token, level)
-  } else {
-    var text = character_named(command) else token
-    while @next().chars.first() is some('\u{300}'..='\u{36f}' | '\u{20d0}'..='\u{20ff}') {
-      text.add(@tokens[@at])
-      @at += 1
-    }
-
-    [Glyph { level, text }]
+    return inner
   }
+
+  if token is "_" | "^" {
+    return @item(if level is not :base { level } else if token == "_" { :sub } else { :sup })
+  }
+
+  name = token.strip_prefix(`\`) else return [@character(token, level)]
+  if name is "," | ";" | "!" {
+    @item(level, is_argument: is_argument)  // The symbol still reads well without its spaces.
+  } else if accent_named(name) is some(accent) {
+    @accented(token, accent, level)
+  } else if font_named(name) is some(font) {
+    if is_switch(token) and not is_argument {
+      @switched(token, font, level)
+    } else {
+      @in_font(token, font, level)
+    }
+  } else if characters.get(name) is some(text) {
+    [@character(text, level)]
+  } else {
+    @unknown(token, level)
+  }
+}
+
+// Any marks that were typed after the character belong to it.
+fn Reader.character(edit self, take text: Text, level: Level) -> Glyph {
+  while @next().chars.first() is some('\u{300}'..='\u{36f}' | '\u{20d0}'..='\u{20ff}') {
+    text.add(@tokens[@at])
+    @at += 1
+  }
+
+  Glyph { level, text }
 }
 
 fn Reader.accented(edit self, command: Str, accent: Accent, level: Level) -> List<Glyph> {
@@ -184,10 +259,44 @@ fn Reader.accented(edit self, command: Str, accent: Accent, level: Level) -> Lis
   }
 }
 
-fn as_typed(command: Str, inner: [Glyph], level: Level, has_braces: Bool) -> List<Glyph> {
-  opening = Glyph { level, text: if has_braces { "{command}\{" } else { command }, is_markup: true }
-  [opening] + inner + if has_braces { [Glyph { level, text: "}", is_markup: true }] } else { [] }
+fn Reader.in_font(edit self, command: Str, font: Font, level: Level) -> List<Glyph> {
+  start = @at
+  inner = @item(level)
+  with_font(inner, font) else as_typed(command, inner, level, has_braces: @at > start)
 }
+
+fn Reader.switched(edit self, command: Str, font: Font, level: Level) -> List<Glyph> {
+  inner = @rest_of_group(level)
+  if with_font(inner, font) is some(drawn) { return drawn }
+  typed = [markup(command, level)] + inner
+  if @next() == "}" { [markup("\{", level)] + typed + [markup("}", level)] } else { typed }
+}
+
+// As in TeX, an inner font wins. This is none if the font couldn't be seen on any of the glyphs, or
+// if it's script and one of them is neither a Latin letter nor punctuation.
+fn with_font(glyphs: [Glyph], font: Font) -> List<Glyph>? {
+  var found = List<Glyph>()
+  for glyph in glyphs {
+    is_punctuation =
+      glyph.text.size == 1 and not is_latin(Char(glyph.text[0])) and not glyph.text[0].is_digit()
+    if glyph.is_markup or glyph.font is not none or (font is :script and is_punctuation) {
+      found.push(glyph)
+    } else if font is :script and in_script(glyph.text) is none {
+      return none
+    } else {
+      found.push(Glyph { ..glyph, font })
+    }
+  }
+
+  if font is :roman or found.any(it => it.font == font) { found } else { none }
+}
+
+fn as_typed(command: Str, inner: [Glyph], level: Level, has_braces: Bool) -> List<Glyph> {
+  if not has_braces { return [markup(command, level)] }
+  [markup("{command}\{", level)] + inner + [markup("}", level)]
+}
+
+fn markup(text: Str, level: Level) -> Glyph { Glyph { level, text, is_markup: true } }
 
 fn Reader.unknown(edit self, command: Str, level: Level) -> List<Glyph> {
   var found: List<Glyph> = [Glyph { level, text: command }]

@@ -1,11 +1,15 @@
 fn drawn(symbol: Str) -> Text {
   pieces(symbol)
     .map(piece => match piece.level {
-      :base => piece.text
-      :sub => "[{piece.text}]"
-      :sup => "<{piece.text}>"
+      :base => starred(piece)
+      :sub => "[{starred(piece)}]"
+      :sup => "<{starred(piece)}>"
     })
     .join("")
+}
+
+fn starred(piece: Piece) -> Text {
+  if piece.font is :bold { "*{piece.text}*" } else { piece.text }
 }
 
 expect drawn(`R^\rho{}_{\sigma\mu\nu}`) == "R<ρ>[σμν]"
@@ -31,6 +35,27 @@ test "an accent that can't be drawn over just its own letter is shown as typed" 
 
 // A font is trusted with one accent, unless that would look like the letter's own dot.
 expect pieces(`\bar x\hat i\dot{\bar x}\dot i\dot j`).map(it => it.stack.size) == [0, 2, 1, 1]
+
+test drawn {
+  `\mathcal{L}_\mathrm{int}`  => "ℒ[int]"
+  `{\cal L_{\rm int}}x`       => "ℒ[int]x"
+  `\mathcal O(\mathcal{PT}')` => "𝒪(𝒫𝒯')"
+  `\mathcal{H'_{\mathbf k}}`  => "ℋ'[*k*]"
+  `$\cal N$=4x`               => "𝒩=4x"
+  `M_\rm{Pl}x`                => "M[Pl]x"
+  `\mathbf{\hat p\sigma_1}p`  => "*p\u{302}σ*[*1*]p"
+  `\mathcal{H_0}`             => `\mathcal{H[0]}`
+  `{\cal H\phi}H`             => `{\cal Hϕ}H`
+  `\mathbf{\mathrm{p}}`       => `\mathbf{p}`
+  `\mathbf{\mathcal{H}}`      => `\mathbf{ℋ}`
+}
+
+test "each Latin letter has its own script letter" {
+  for letter in latin_letters.chars {
+    script = drawn("\\mathcal {letter}")
+    expect script != "{letter}" and unicode.nfkd(script) == "{letter}"
+  }
+}
 
 expect drawn("\{".repeat(5_000)) == "\{".repeat(5_000)
 
