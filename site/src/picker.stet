@@ -13,9 +13,7 @@ pub view Picker(label: Str, options: [Option], edit chosen: Text, usual: Text? =
   var typed: Text? = none
 
   live matches = offered(options, @typed else "")
-  live chosen_label = (options.first_where(it => it.value == @chosen)
-      else options.first_where(it => it.value == usual))?.label
-    else ""
+  live chosen_label = label_of(options, @chosen) else label_of(options, usual else "") else ""
 
   // Someone who types a name and moves on has chosen it, if there's no doubt which they meant.
   fn finish() {
@@ -52,6 +50,10 @@ pub view Picker(label: Str, options: [Option], edit chosen: Text, usual: Text? =
   </div>
 }
 
+fn label_of(options: [Option], value: Str) -> Text? {
+  options.first_where(it => it.value == value)?.label
+}
+
 // The closest comes first, since that's the one that Enter picks.
 fn offered(options: [Option], typed: Str) -> List<Option> {
   if typed.is_empty() { return options }
@@ -61,10 +63,10 @@ fn offered(options: [Option], typed: Str) -> List<Option> {
     .sorted_by(it => distance(it, typed))
 }
 
-// The one of those that's closer than all the others.
-fn closest(offered: [Option], typed: Str) -> Option? {
-  first = try offered.first()
-  if offered.get(1) is some(second) and distance(second, typed) == distance(first, typed) {
+// The first of the matches, if it's closer than all the others.
+fn closest(matches: [Option], typed: Str) -> Option? {
+  first = try matches.first()
+  if matches.get(1) is some(second) and distance(second, typed) == distance(first, typed) {
     none
   } else {
     first
