@@ -1,7 +1,7 @@
 # Notes
 
 ## Open questions
-- **Should someone who is disabled, or has been put back to waiting, be mailed when their link is retired?** The ticket says to mail its author and everyone who commented. But the mail gives the link and the reason, and only people who are in the group may read those. So they aren't mailed, even if they were only shut out while the mail was waiting.
+There are none.
 
 ## Rules that always hold
 Who may do what:
@@ -67,6 +67,7 @@ Mail:
 - An accepted link's screen has only the clashes whose shown loop it's in.
 - A retirement is refused if the quantity's links have changed since the leader saw them, or if the formulas that would begin or stop failing aren't those that they were told of. One that would only fail between other papers than before neither begins nor stops.
 - Retiring a link, accepted or held, mails its author and everyone who had commented on it by then, once each, but not the leader who retired it. Nothing else that happens to a link mails anyone, and nor do retirements from before there was such mail.
+- Someone who is disabled or waiting when that mail is tried isn't mailed, nor later if they're let in again.
 - That mail's subject is `Retired: QUANTITY, link NUMBER`. It's plain text, with the link as it was recorded (`PAPER = FACTOR × PAPER`, in lowest terms), the leader's name, their whole reason and the address of the link's screen. Its names are those at the time of sending, as on that screen.
 - Retiring doesn't wait for the mail. That's tried until the mail server takes it, also after a restart, and waits if the mail settings are missing. Where other mails are printed in place of being sent, so is this one.
 - A leader can load a sample of textbooks, but only while there are no papers or quantities. Its links are in that leader's name, and one is wrong on purpose.

@@ -198,6 +198,28 @@ test "someone who can no longer read the reference isn't mailed any of it" with 
   })
 }
 
+test "someone who was shut out at the retirement isn't mailed once they're let in again"
+    with scenarios {
+  is_disabled = each(true, false)
+  play(() => {
+    group = metric_with(["A = 1 B"])
+    shut_out("ann", is_disabled)
+    since = checkpoint()
+    leader().send(retirement(group.quantity, 1))
+    wait(5s)
+    id = id_of(leader(), "ann")
+    leader().send(
+      if is_disabled {
+        Server.people.set_disabled(id, false)
+      } else {
+        Server.people.set_role(id, :researcher)
+      }
+    )
+    wait(day)
+    expect mailed(since) == ""
+  })
+}
+
 // ## When something goes wrong
 
 test "a retirement doesn't wait for a mail server that's down, and its mail comes after a restart"
