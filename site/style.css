@@ -80,6 +80,7 @@ nav .badge { min-width: 1.25rem; border-radius: 1rem; background: var(--destruct
 .conventions > header > div {
   flex: 0 1 21rem; min-width: 0;
   label { display: flex; align-items: center; gap: 0.5rem; white-space: nowrap }
+  input { flex: 1 }
 }
 .comment { display: flex; gap: 0.75rem }
 .comment .note { margin: 0.15rem 0 0 }
@@ -135,7 +136,7 @@ nav .badge { min-width: 1.25rem; border-radius: 1rem; background: var(--destruct
   .term-fields .powers { grid-area: 2 / 1 / 3 / -1 }
   .powers > .row:first-child { margin-top: 0 }
 }
-.legend { display: flex; flex-wrap: wrap; justify-content: center; gap: 0.25rem 1.5rem; margin: 0; padding: 0; list-style: none }
+.legend { display: flex; flex-wrap: wrap; align-items: baseline; justify-content: center; gap: 0.25rem 1.5rem; margin: 0; padding: 0; list-style: none }
 
 /* Maps */
 .map { display: block; width: 100%; margin: auto; font: 14px var(--font-sans); text-anchor: middle }
