@@ -6,16 +6,16 @@ Whole formulas convert too, term by term. One that's ticked "Holds in every pape
 
     ADMIN_EMAIL=you@example.com ADMIN_PASSWORD=a-long-password stet run --watch
 
-Open http://127.0.0.1:8081 and sign in with those, as the group's leader. The first screen offers a sample of textbooks, with one clash to settle. Anyone can make an account, with a code that's mailed to them (`stet run` prints the mail), and then waits until a leader lets them in at People. Leaders can also invite people, and can demote or disable each other. With no settings the server still starts, but has no leader. The tests and `--watch` need Node 22.15 or later.
+Open http://127.0.0.1:8081 and sign in with those, as the group's leader. The first screen offers a sample of textbooks, with one clash to settle. Anyone can make an account, with a code that's mailed to them (`stet run` prints the mail), and then waits until a leader lets them in at People. Leaders can also invite people, and can demote or disable each other. With no settings the server still starts, but has no leader. The tests and `--watch` need Node 22.15 or later, and the tests of layout need Chromium.
 
 A researcher or a leader can't take another's name, but a leader can still let namesakes in, and their links then show the same author. People marks each of them "Shared name", so look there before you let someone in.
 
 A link or a formula can still be misread in three ways:
 - Any member may change a paper's notation, and no history is kept. So changing its `g` to `-g` changes the sign that a colleague's link or formula appears to give.
 - An edit doesn't refuse a link or a formula whose form was open. So if nobody else has used two papers yet, their names can be swapped while a colleague is writing the note.
-- Only the braces that directly follow an unknown TeX command are shown. So `\sqrt[3]{2}G` looks like `\sqrt[3]{2G}`, and `e^{x^2}` like `e^{x2}`. The copied LaTeX tells them apart.
+- A TeX command that isn't drawn only shows the braces that directly follow it. So `\sqrt[3]{2}G` looks like `\sqrt[3]{2G}`, and `e^{x^2}` like `e^{x2}`. The copied LaTeX tells them apart.
 
-A crowded map has no room for every line's mark. It leaves those marks out, says so underneath, and their lines can still be clicked. The table of links has every factor. That can begin at about six papers that are all linked to each other, or sooner if the factors are long.
+A crowded map has no room for every line's mark. It leaves those marks out, says so underneath, and their lines can still be clicked. The table of links has every factor. That begins at about seven papers that are all linked to each other, or sooner if the factors are long. With 150 papers, a map of 180 links had room for 103 marks, and one of 900 for none.
 
 NOTES.md has the rules and the open questions.
 
@@ -81,6 +81,8 @@ It's also proved that the sample only loads for a leader, and into an empty refe
 - The "Disputed" flag, the counts of links, the order of the clashes, which links are the newest, and which loops and retirement an accepted or retired link's screen shows. src/model.tests compares the first three, and the proved answers as they arrive, with a plain model. For the flag, the model tries each way of letting a held link in, and sees which factors change.
 - Which formulas a conversion is disputed by, the badge's count, that each failing formula is listed once and in order, and that its pair of papers is the alphabetically first. src/formulas_model.tests compares these with a model that tries every pair. Also that a valid formula is never refused, and the reasons for refusing one.
 - All that the page does, such as the side of an equation that each paper is drawn on, which paper a typed name chooses, the form's preview, the wording of a retirement's consequences, a formula's brackets and highlights, the maps and the LaTeX.
+- That a map's marks are whole and on their own lines, and that numbers stay on one line. src/maps.tests and numbers.tests measure generated screens in Chromium, with the fonts that the machine has. The room for a name on a map is estimated for a wide font.
+- That each accent and font stays on its letters, for generated symbols (site/src/tex.tests), and that text which the server would refuse as a duplicate chooses that paper or quantity (src/picking.tests).
 - That no paper, quantity or formula is given another's name, which is also checked at each save, and what editing a paper, a quantity or a notation saves. Also that whoever added one can edit it until others link it or use it in a formula, and what they're told then.
 - That no researcher or leader takes another's name, which is also checked at each save, and that any other name is saved. src/names.tests compares both with a model.
 - That a comment is saved as it was typed, and shown under its own link with its author's name.
@@ -118,6 +120,7 @@ With 900 links in a quantity, retiring one with 1,000 comments by 50 people took
 ## Finding your way
 - share/factor.stet has the fractions, and factor_text.stet the proof that they're read back. In src/core/, chains.stet finds chains, network.stet accepts and holds links, disputes.stet finds what a held link puts in doubt, and guarantees.stet and scales.stet have the proofs.
 - share/formula.stet converts a formula. In src/core/, charts.stet and failures.stet find two papers between which one fails, and converting.stet proves that it converts back. src/checking.stet applies those to the saved formulas.
+- share/naming.stet says when two names are the same, for the server and for the pickers.
 - src/state.stet has the saved data, with who may read it in access.stet, the ways to change it in changes.stet, and rules.stet. retirement_mail.stet and account_mail.stet send the mail. Most other files in src/ export what the screens in site/src/ call.
 - The exports' claims read the private tables through src/saved_rows.stet. The files that end in _meaning.stet define what they claim.
 - Of Stet's parts, the page uses the look, data_table, zoomable, combobox, dialog, toasts, relative_time, avatar and icons. There's none for a graph or for TeX, so site/src/link_map.stet and tex.stet are our own, and map_labels.stet finds room for a map's marks and names. A loop's small map isn't zoomable, since its links are listed beside it. Papers are picked with a plain `Combobox` and not a `SearchableSelect`, since the choice lives in the address and not in a form. A formula's form uses the same picker, whose choices its preview reads.
