@@ -5,15 +5,15 @@ import server/scenarios { anonymous }
 import server/two_worlds
 import ./account { joined }
 import ./formulas { Shelf, new_formula }
-import ./links { Group, NewLink }
+import ./group { Group, add_paper, add_quantity, citation_of, retirement }
+import ./links { NewLink }
 import ./main { play }
 import ./names { renaming }
-import ./papers { Citation, Paper, add_paper, citation_of }
+import ./papers { Citation, Paper }
 import ./people { invited, leader, researcher }
-import ./quantities { add_quantity }
-import ./retiring { retirement }
 import ./sample
 import ./conversions
+import ./quantities
 
 // The whole group shares one reference, so this tests the roles. It finds each export by itself.
 test "each route refuses those who may not use it" with scenarios {

@@ -2,8 +2,8 @@ import test_tabs { BrowserTab, css }
 import server/scenarios { becomes_true }
 import ./converted { open_in }
 import ./formulas { Shelf, printed }
+import ./group { add_paper }
 import ./main { play }
-import ./papers { add_paper }
 import ./people { leader, researcher }
 import ./words { ShortName }
 import ./clashes

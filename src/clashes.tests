@@ -1,20 +1,13 @@
 import test_tabs { css }
 import server/scenarios { becomes_true }
-import ./links { Group, formulas }
+import ./group { Group, add_quantity }
+import ./links { formulas }
 import ./main { play }
 import ./people { leader }
-import ./quantities { add_quantity }
-
-// Link 4 is held, since the first three give A = -2/15 D. Link 5 is outside the loop.
-pub fn group_with_clash() -> Group {
-  group = Group()
-  group.record(["A = -1/2 B", "C = 3 B", "C = 4/5 D", "A = 2/5 D", "E = 7 A"])
-  group
-}
 
 test "the leader is shown the whole loop, and what it multiplies to" with scenarios, test_tabs {
   play(() => {
-    _ = group_with_clash()
+    _ = Group.with_clash()
     tab = leader().open_tab("/clashes")
     expect formulas(tab, ".verdict .equation") == ["R A = 2/5 × R D", "R A = −2/15 × R D"]
     expect formulas(tab, ".round-trip") == ["−1/2 × 1/3 × 4/5 × 5/2 = −1/3 ≠ 1"]
@@ -32,7 +25,7 @@ test "new clashes reach the leader's open screen, oldest first" with scenarios, 
     (group, tab) = (Group(), leader().open_tab("/clashes"))
     expect tab.has_text(css(".empty"), "No link is held.") and tab.count(css("nav .badge")) == 0
     group.record(["A = 2 B", "B = 2 A", "B = 1/2 A"])
-    Group { ..group, quantity: add_quantity(group.ann, "Metric") }.record(["A = 1 B", "A = -1 B"])
+    group.about_new("Metric").record(["A = 1 B", "A = -1 B"])
     expect becomes_true(15s, () => tab.texts(css("nav .badge")) == ["2"])
     expect tab.texts(css("article h2")) == ["Ricci scalar", "Metric"]
   })
@@ -40,7 +33,7 @@ test "new clashes reach the leader's open screen, oldest first" with scenarios, 
 
 test "a conversion is flagged only if it uses a link in a broken loop" with scenarios, test_tabs {
   play(() => {
-    group = group_with_clash()
+    group = Group.with_clash()
     (to, flags) = each(("A", 0), ("B", 1))
     tab = group.ann.open_tab("/?from={group.papers["E"]}&to={group.papers[to]}")
     expect tab.count(css("summary .badge", text: "Disputed")) == flags
@@ -61,7 +54,7 @@ test "a conversion is flagged whichever way round a held link's papers are chose
 
 test "each link in a loop shows that loop on its own screen" with scenarios, test_tabs {
   play(() => {
-    group = group_with_clash()
+    group = Group.with_clash()
     (number, loops) = each((4, 1), (2, 1), (5, 0))
     tab = group.ann.open_tab("/quantities/{group.quantity}/links/{number}")
     expect tab.count(css(".round-trip")) == loops

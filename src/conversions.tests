@@ -1,19 +1,18 @@
 import test_tabs { css, role }
 import unicode
 import server/scenarios
-import ./links { Group, formulas, pick }
+import ./group { Group, add_paper, add_quantity }
+import ./links { formulas, pick }
 import ./main { play }
-import ./papers { add_paper }
 import ./people { researcher }
-import ./quantities { Definition, add_quantity }
 
 // The Ricci scalar connects A to D through B and C, with a held link from A to D. The metric
 // connects them directly, and the coupling doesn't.
 fn three_quantities() -> Group {
   group = Group()
   group.record(["A = -1/2 B", "C = 3 B", "C = 4/5 D", "A = 7 D"])
-  Group { ..group, quantity: add_quantity(group.ann, "Metric") }.record(["D = -1 A"])
-  Group { ..group, quantity: add_quantity(group.ann, "Coupling") }.record(["A = 6 B"])
+  group.about_new("Metric").record(["D = -1 A"])
+  group.about_new("Coupling").record(["A = 6 B"])
   group
 }
 
@@ -60,16 +59,14 @@ test "the conversions are copied as LaTeX" with scenarios, test_tabs {
 test "a factor multiplies the whole of a symbol that's a sum or begins with a number"
     with scenarios, test_tabs {
   play(() => {
-    group = Group()
     (symbol, drawn) = each((`8\pi G`, "8πG"), ("n - 1", "n-1"))
-    quantity =
-      group.ann.send(Server.quantities.add(Definition { name: "Q", symbol, description: "" }))
-    Group { ..group, quantity }.record(["A = 2 B"])
+    group = Group().about_new("Q", symbol: symbol)
+    group.record(["A = 2 B"])
     tab = group.ann.open_tab("/?from={group.papers["A"]}&to={group.papers["B"]}")
     tab.click("Copy as LaTeX")
     expect (tab.copied() else "").contains(`&= 2\left.(` + symbol + `)\right|`)
     expect formulas(tab, "summary .equation") == ["({drawn}) A = 2 × ({drawn}) B"]
-    tab.visit("/quantities/{quantity}")
+    tab.visit("/quantities/{group.quantity}")
     expect formulas(tab, ".relation")[1] == "{drawn} = 1/2 × ({drawn}) in A"
   })
 }

@@ -1,12 +1,12 @@
 import test_tabs { css }
 import server/scenarios { becomes_true }
-import ./clashes { group_with_clash }
+import ./group { Group }
 import ./main { play }
 import ./people { leader, researcher }
 
 test "comments show under their own link, and are counted in the loop" with scenarios, test_tabs {
   play(() => {
-    group = group_with_clash()
+    group = Group.with_clash()
     group.ann.send(Server.discussion.add(group.quantity, 2, "This one is solid."))
     tab = researcher("bo").open_tab("/quantities/{group.quantity}/links/4")
     expect tab.is_visible("Nobody has commented on this link.")
@@ -29,7 +29,7 @@ test "comments show under their own link, and are counted in the loop" with scen
 
 test "a comment needs a link" with scenarios {
   play(() => {
-    group = group_with_clash()
+    group = Group.with_clash()
     expect group.ann.send(Server.discussion.add(group.quantity, 6, "Hello.")) fails e
       and e.message == "There's no such link."
   })

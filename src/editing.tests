@@ -3,13 +3,13 @@ import calls { Edit }
 import test_tabs { css }
 import server/scenarios { Reply, TestClient, kill, start, wait }
 import ./formulas { Shelf }
-import ./links { Group }
+import ./group { Group, add_quantity, citation_of, retirement }
 import ./main { play }
-import ./papers { Citation, Notation, citation_of }
+import ./papers { Citation, Notation }
 import ./people { leader, researcher }
-import ./quantities { Definition, add_quantity }
-import ./retiring { retirement }
+import ./quantities { Definition }
 import ./words { ShortName }
+import ./links
 
 pub const locked = "Others have linked this, so only a leader can edit it."
 
@@ -79,7 +79,7 @@ test "your own link locks nothing, but another's does, even held or retired" wit
 test "a leader's link locks just what it mentions, and only Ann is told" with scenarios, test_tabs {
   play(() => {
     group = Group()
-    metric = Group { ..group, quantity: add_quantity(group.ann, "Metric") }
+    metric = group.about_new("Metric")
     group.record(["A = 2 B"])
     metric.record(["A = 2 B"])
     _ = leader().send(metric.recording("B = 3 C"))

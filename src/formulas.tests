@@ -3,9 +3,9 @@ import test_tabs { BrowserTab, css }
 import server/scenarios { TestClient, anonymous, kill, start }
 import /share/formula { formula_of }
 import ./account { joined }
-import ./links { Group }
+import ./group { Group, add_paper, citation_of }
 import ./main { play }
-import ./papers { Notation, Paper, add_paper, citation_of }
+import ./papers { Notation, Paper }
 import ./people { leader, researcher }
 import ./quantities { Definition }
 import ./clashes

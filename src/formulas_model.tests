@@ -6,8 +6,8 @@ import ./clashes
 import ./core/failures { ModelTerm, failing_multipliers, failing_pairs, multiplier_in }
 import ./core/network { ModelLink, Power, accept_what_fits, all_pairs }
 import ./formulas { Shelf }
+import ./group { add_paper }
 import ./main { play }
-import ./papers { add_paper }
 import ./people { leader }
 import ./retiring
 import ./words { ShortName }

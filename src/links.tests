@@ -1,52 +1,9 @@
-import calls { ExportCall }
 import test_tabs { BrowserTab, css }
 import server/scenarios { TestClient, anonymous, kill, start, wait }
 import ./account { joined }
+import ./group { Group, add_paper, add_quantity }
 import ./main { play }
-import ./papers { add_paper }
 import ./people { researcher }
-import ./quantities { add_quantity }
-
-// A reference that Ann has started, with one quantity and the papers A to E.
-pub data Group { ann: TestClient, quantity: Text, papers: Map<Text, Text> }
-
-pub fn Group.new() -> Group { Group.named(["A", "B", "C", "D", "E"]) }
-
-// The papers have these names, and the tests still call them A, B and so on.
-pub fn Group.named(names: [Text]) -> Group {
-  ann = researcher("ann")
-  var papers = Map<Text, Text>()
-  for i, name in names { papers["{Char(u8(65 + i))}"] = add_paper(ann, name) }
-  Group { quantity: add_quantity(ann, "Ricci scalar"), papers, ann }
-}
-
-// The call that records a link such as "A = -1/2 B".
-pub fn Group.recording(self, text: Str) -> ExportCall<Int> {
-  [left, "=", factor, right] = text.words().list() else panic("not a link")
-  (left_id, right_id) = (@papers.get(left) else "missing", @papers.get(right) else "missing")
-  link = NewLink {
-    quantity: @quantity,
-    left: left_id,
-    factor,
-    right: right_id,
-    note: "Checked {text}.",
-  }
-
-  Server.links.record(link)
-}
-
-pub fn Group.record(self, links: [Str]) {
-  for text in links { _ = @ann.send(@recording(text)) }
-}
-
-pub fn Group.statuses(self) -> Text {
-  @ann.send(Server.quantities.get(@quantity, "")).links.map(link => link.status.name).join(" ")
-}
-
-pub fn Group.factor(self, left: Str, right: Str) -> Text {
-  asking = Server.links.outlook(@quantity, @papers[left], @papers[right])
-  if @ann.send(asking).known is some(known) { "{known.equation.factor}" } else { "unknown" }
-}
 
 test "links multiply, and one that contradicts them is held out, even after a restart"
     with scenarios {
@@ -64,7 +21,7 @@ test "links multiply, and one that contradicts them is held out, even after a re
 test "links of different quantities have nothing to do with each other" with scenarios {
   play(() => {
     group = Group()
-    other = Group { ..group, quantity: add_quantity(group.ann, "Metric") }
+    other = group.about_new("Metric")
     group.record(["A = 2 B", "B = 2 C"])
     other.record(["A = 3 B"])
     expect other.statuses() == "accepted" and other.factor("A", "C") == "unknown"

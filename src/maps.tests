@@ -1,10 +1,9 @@
 // What the maps look like. These need a layout, so they run in a real browser.
 import test_tabs { BoundingBox, BrowserTab, css }
 import server/scenarios
-import ./links { Group }
+import ./group { Group, add_quantity }
 import ./main { play }
 import ./people { leader }
-import ./quantities { add_quantity }
 import ./sample
 import ./papers
 
@@ -41,7 +40,7 @@ test "four papers that are all linked show their six marks" with scenarios, test
 test "a long name covers no mark, on a quantity's map or a loop's" with scenarios, test_tabs {
   set_time_limit(2m)
   play(() => {
-    group = Group.named(["A", "B", "C", "Mukhanov, Feldman & Brandenberger"])
+    group = Group(names: ["A", "B", "C", "Mukhanov, Feldman & Brandenberger"])
     group.record(["A = 1 B", "B = 1 C", "C = 1 D", "A = -1/2 D", "D = 2 A"])
     tab = group.ann.open_tab("/quantities/{group.quantity}")
     tab.resize(each(1280, 390), 900)
@@ -127,7 +126,7 @@ test "on any map, a mark is whole and on its own line alone, or is said to be le
 ) with scenarios, test_tabs {
   set_time_limit(3m)
   play(() => {
-    group = Group.named(List.filled_by(7, i => "{i} {names[i].spelling}"))
+    group = Group(names: List.filled_by(7, i => "{i} {names[i].spelling}"))
     letters = group.papers.keys()
     group.record(["A = -1/2 B"])
     for (left, ratio, right) in links {
@@ -152,7 +151,7 @@ test "a crowded map says that it leaves marks out, and those links' lines still 
     with scenarios, test_tabs {
   set_time_limit(3m)
   play(() => {
-    group = Group.named(List.filled_by(8, i => "Paper {i}"))
+    group = Group(names: List.filled_by(8, i => "Paper {i}"))
     letters = group.papers.keys()
     for i, left in letters {
       for right in letters[..i] { group.record(["{left} = -120 {right}"]) }

@@ -7,7 +7,7 @@ import ./clashes
 import ./conversions
 import ./core/chains { Status }
 import ./core/network { ModelLink, Power, accept_what_fits, all_pairs, pairs_at_stake }
-import ./links { Group }
+import ./group { Group }
 import ./main { play }
 import ./people { leader }
 import ./quantities

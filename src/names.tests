@@ -2,12 +2,13 @@
 import calls { Edit, ExportCall }
 import test_tabs { css }
 import server/scenarios { TestClient, kill, start }
-import ./links { Group }
+import ./group { Group }
 import ./main { play }
 import ./people { id_of, invited, leader, researcher }
 import ./roles { Role }
 import ./words { UserName }
 import ./account { joined }
+import ./links
 
 pub const taken = "Someone in the group already has that name."
 

@@ -2,9 +2,9 @@
 import test_tabs { BrowserTab, css }
 import server/scenarios
 import ./formulas { Shelf, new_formula }
-import ./links { Group }
+import ./group { Group, add_quantity }
 import ./main { play }
-import ./quantities { add_quantity }
+import ./links
 
 // Each whole number, and each half of a fraction, has to be on one line and in the window.
 fn expect_whole_numbers(tab: BrowserTab, width: Int) {
@@ -24,7 +24,7 @@ test "a factor between long names stays on one line" with scenarios, test_tabs {
   set_time_limit(2m)
   width = each(1280, 390)
   play(() => {
-    group = Group.named([
+    group = Group(names: [
       "Mukhanov, Feldman & Brandenberger",
       "Bardeen, Steinhardt & Turner",
       "Kodama & Sasaki",
@@ -88,8 +88,8 @@ test "on every screen, numbers are whole and clear of the names, whatever the wi
 ) with scenarios, test_tabs {
   set_time_limit(3m)
   play(() => {
-    var group = Group.named(List.filled_by(3, i => "{names[i].spelling} {i}"))
-    group.quantity = add_quantity(group.ann, names[3].spelling)
+    group =
+      Group(names: List.filled_by(3, i => "{names[i].spelling} {i}")).about_new(names[3].spelling)
     (a, b, c) = (factors[0].text(), factors[1].text(), factors[2].text())
     group.record(["A = {a} B", "B = {b} C", "A = {c} C", "A = 7 B"])
     (from, to, quantity) = (group.papers["A"], group.papers["C"], group.quantity)

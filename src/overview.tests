@@ -1,14 +1,14 @@
 import test_tabs { css }
 import server/scenarios
-import ./links { Group, formulas }
+import ./group { Group, add_quantity }
+import ./links { formulas }
 import ./main { play }
-import ./quantities { add_quantity }
 
 test "the first screen has the newest links of every quantity" with scenarios, test_tabs {
   play(() => {
     group = Group()
     expect group.ann.open_tab("/").is_visible("There are no links yet")
-    metric = Group { ..group, quantity: add_quantity(group.ann, "Metric") }
+    metric = group.about_new("Metric")
     group.record(["A = 2 B"])
     metric.record(["A = 3 B"])
     group.record(["A = 4 B"])

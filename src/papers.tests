@@ -1,21 +1,9 @@
 import test_tabs { css }
 import server/scenarios { TestClient }
-import ./clashes { group_with_clash }
-import ./links { Group, formulas }
+import ./group { Group, add_paper, add_quantity, citation_of, retirement }
+import ./links { formulas }
 import ./main { play }
 import ./people { leader, researcher }
-import ./quantities { add_quantity }
-import ./retiring { retirement }
-import ./words { ShortName }
-
-pub fn citation_of(name: ShortName) -> Citation {
-  Citation { name, title: "", authors: "", year: none, url: none }
-}
-
-// Returns the new paper's id.
-pub fn add_paper(member: TestClient, name: ShortName) -> Text {
-  member.send(Server.papers.add(citation_of(name)))
-}
 
 test "a researcher adds a paper, and it's listed in order of name" with scenarios, test_tabs {
   play(() => {
@@ -62,7 +50,7 @@ test "a character that can't be seen doesn't make a name a new one" with scenari
 
 test "a paper's own symbol is used in its equations" with scenarios, test_tabs {
   play(() => {
-    group = group_with_clash()
+    group = Group.with_clash()
     tab = researcher("bo").open_tab("/papers/{group.papers["A"]}")
     tab.click("Edit the notation for Ricci scalar")
     tab.type("Its symbol, in TeX", `\rho`)

@@ -2,11 +2,10 @@
 import test_tabs { BrowserTab, css }
 import unicode
 import server/scenarios { TestClient }
-import ./links { Group, formulas }
+import ./group { Group, add_paper, add_quantity }
+import ./links { formulas }
 import ./main { play }
-import ./papers { add_paper }
 import ./people { researcher }
-import ./quantities { add_quantity }
 import ./words { ShortName }
 
 // What the field shows afterward, with its spaces as they were saved.
@@ -19,7 +18,7 @@ fn chosen_by(tab: BrowserTab, field: Str, typed: Str, key: Str) -> Text {
 test "a paper's whole name chooses it, however its spaces were saved" with scenarios, test_tabs {
   (typed, key) = (each("Hawking 1975", "HAWKING 1975"), each("tab", "enter"))
   play(() => {
-    group = Group.named(["A", "Gibbons & Hawking 1975", "Hawking  1975"])
+    group = Group(names: ["A", "Gibbons & Hawking 1975", "Hawking  1975"])
     tab = group.ann.open_tab("/record?quantity={group.quantity}&right={group.papers["A"]}")
     expect chosen_by(tab, "In this paper", "gibb", key) == "Gibbons & Hawking 1975"
     expect chosen_by(tab, "In this paper", typed, key) == "Hawking  1975"
@@ -39,7 +38,7 @@ test "an accent tells two names apart in any case, and a quantity is chosen as a
     with scenarios, test_tabs {
   key = each("tab", "enter")
   play(() => {
-    group = Group.named(["Ost", "Öst"])
+    group = Group(names: ["Ost", "Öst"])
     for name in ["Conformal Ricci tensor", "Ricci  tensor"] { _ = add_quantity(group.ann, name) }
     tab = group.ann.open_tab("/record")
     expect chosen_by(tab, "In this paper", "öst", key) == "Öst"
@@ -52,7 +51,7 @@ test "the paper that a quantity is given in terms of is chosen by its whole name
     with scenarios, test_tabs {
   key = each("tab", "enter")
   play(() => {
-    group = Group.named(["Adams", "Ost", "Öst"])
+    group = Group(names: ["Adams", "Ost", "Öst"])
     group.record(["A = 2 B", "A = 3 C"])
     tab = group.ann.open_tab("/quantities/{group.quantity}")
     expect tab.value("In terms of") == "Adams"

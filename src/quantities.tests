@@ -1,16 +1,9 @@
 import test_tabs { css }
 import server/scenarios { TestClient }
-import ./clashes { group_with_clash }
+import ./group { Group, add_quantity, retirement }
 import ./links { formulas, pick }
 import ./main { play }
 import ./people { leader, researcher }
-import ./retiring { retirement }
-import ./words { ShortName }
-
-// Returns the id of a new quantity, whose symbol is R.
-pub fn add_quantity(member: TestClient, name: ShortName) -> Text {
-  member.send(Server.quantities.add(Definition { name, symbol: "R", description: "" }))
-}
 
 test "a researcher adds a quantity, and its symbol is typeset" with scenarios, test_tabs {
   play(() => {
@@ -54,7 +47,7 @@ test "two quantities can't share a name, whatever its case or spacing" with scen
 
 test "each paper is given in terms of the one that's chosen" with scenarios, test_tabs {
   play(() => {
-    group = group_with_clash()
+    group = Group.with_clash()
     leader().send(retirement(group.quantity, 5))
     tab = group.ann.open_tab("/quantities")
     expect tab.texts(css("tbody td")) == ["Ricci scalar", "R", "5", "3", "1"]
@@ -81,7 +74,7 @@ test "each paper is given in terms of the one that's chosen" with scenarios, tes
 
 test "a quantity's links are listed newest first, with their statuses" with scenarios, test_tabs {
   play(() => {
-    group = group_with_clash()
+    group = Group.with_clash()
     leader().send(retirement(group.quantity, 5))
     tab = group.ann.open_tab("/quantities/{group.quantity}")
     expect tab.texts(css(".links tbody .badge"))
@@ -94,7 +87,7 @@ test "a quantity's links are listed newest first, with their statuses" with scen
 
 test "the map has a line for each link that isn't retired" with scenarios, test_tabs {
   play(() => {
-    group = group_with_clash()
+    group = Group.with_clash()
     leader().send(retirement(group.quantity, 5))
     tab = group.ann.open_tab("/quantities/{group.quantity}")
     expect tab.texts(css(".map .node")) == ["A", "B", "C", "D"]
@@ -126,7 +119,7 @@ test "whoever added a quantity corrects it, and removes it while it has no links
 test "a quantity isn't changed by another researcher, or removed with links"
     with scenarios, test_tabs {
   play(() => {
-    (group, bo) = (group_with_clash(), researcher("bo"))
+    (group, bo) = (Group.with_clash(), researcher("bo"))
     saved = bo.send(Server.quantities.get(group.quantity, "")).definition
     expect not bo.open_tab("/quantities/{group.quantity}").is_visible("Edit")
     renaming =

@@ -6,20 +6,19 @@ import sim { Seed }
 import tasks
 import server/scenarios { Reply, checkpoint, wait }
 import ./checking { with_failing_trace }
-import ./clashes { group_with_clash }
 import ./discussion
 import ./editing { in_use, is_locked_out }
 import ./formulas { Shelf }
-import ./links { Group }
+import ./group { Group, citation_of, retirement }
 import ./main { play }
 import ./names { renaming, taken }
-import ./papers { Paper, citation_of }
+import ./papers { Paper }
 import ./people { id_of, invited, leader, researcher }
 import ./retirement_mail { mailed }
-import ./retiring { retirement }
 import ./quantities { Definition }
 import ./overview
 import ./words { ShortName }
+import ./links
 
 // Makes `count` calls together, each starting within 2 ms.
 fn race<T: Owned, E>(seed: Seed, count: Size, call: concurrent fn(Int) -> T fails E) -> List<T>
@@ -73,7 +72,7 @@ test "two leaders who settle a clash in different ways at once retire one link" 
     with scenarios {
   set_time_limit(2m)
   play(() => {
-    (group, leaders) = (group_with_clash(), [leader(), invited("bo", :leader).0])
+    (group, leaders) = (Group.with_clash(), [leader(), invited("bo", :leader).0])
     chosen = [retirement(group.quantity, 2), retirement(group.quantity, 4)]
     replies = race(seed, 2, i => leaders[i].post_call(chosen[i]))
     if replies[0].status() < 300 {
@@ -311,7 +310,7 @@ test "of two leaders who remove each other at once, one is left" (seed: Seed) wi
 
 test "a retirement and the link that it lets in are saved together, whatever fails" with scenarios {
   play(() => {
-    group = group_with_clash()
+    group = Group.with_clash()
     retiring_it = retirement(group.quantity, 2)
     same_call = leader().with_header("idempotency-key", "retire-link-2")
     reply = simulate(() => same_call.post_call(retiring_it))

@@ -6,23 +6,14 @@ import server/scenarios {
 }
 import ./account { sign_in_by_form }
 import ./discussion
-import ./links { Group }
+import ./group { Group, add_paper, add_quantity, citation_of, retirement }
 import ./main { play }
 import ./names { renaming }
-import ./papers { add_paper, citation_of }
 import ./people { id_of, invited, leader, researcher }
-import ./quantities { Definition, add_quantity }
-import ./retiring { retirement }
+import ./quantities { Definition }
 import ./words { ShortName }
-
-// A reference with the papers A and B and the quantity Metric, in which Ann has recorded `links`.
-fn metric_with(links: [Str]) -> Group {
-  ann = researcher("ann")
-  papers = Map.of(["A", "B"], name => (Text(name), add_paper(ann, name)))
-  group = Group { quantity: add_quantity(ann, "Metric"), papers, ann }
-  group.record(links)
-  group
-}
+import ./retiring
+import ./papers
 
 fn comment(person: TestClient, group: Group, number: Int) {
   person.send(Server.discussion.add(group.quantity, number, "I get the same."))
@@ -46,7 +37,7 @@ fn only_mail(since: Checkpoint, name: Str) -> OutgoingCall {
 test "the author is told what was retired, by whom and why, and where to look"
     with scenarios, test_tabs {
   play(() => {
-    (group, since) = (metric_with(["A = -2/4 B"]), checkpoint())
+    (group, since) = (Group(symbols: "g", links: ["A = -2/4 B"]), checkpoint())
     leader().send(retirement(group.quantity, 1, reason: "The trace was taken twice."))
     hers = only_mail(since, "ann")
     path = "/quantities/{group.quantity}/links/1"
@@ -71,7 +62,7 @@ test "the author is told what was retired, by whom and why, and where to look"
 
 test "everyone who had commented gets one mail, except the leader" with scenarios {
   play(() => {
-    (group, bo, cy) = (metric_with([]), researcher("bo"), researcher("cy"))
+    (group, bo, cy) = (Group(symbols: "g"), researcher("bo"), researcher("cy"))
     since = checkpoint()
     group.record(["A = 1 B", "A = 1 B"])
     for person in [bo, bo, group.ann, leader()] { comment(person, group, 1) }
@@ -86,7 +77,7 @@ test "everyone who had commented gets one mail, except the leader" with scenario
 
 test "a held link is mailed about when it's retired, but not when it's let in" with scenarios {
   play(() => {
-    group = metric_with(["A = 1 B"])
+    group = Group(symbols: "g", links: ["A = 1 B"])
     _ = researcher("bo").send(group.recording("B = -1 A"))
     _ = researcher("cy").send(group.recording("A = 2 B"))
     for (number, statuses, author, equation) in [
@@ -105,7 +96,7 @@ test "a held link is mailed about when it's retired, but not when it's let in" w
 
 test "a leader is only mailed about their link if another leader retires it" with scenarios {
   play(() => {
-    (group, lea) = (metric_with([]), invited("lea", :leader).0)
+    (group, lea) = (Group(symbols: "g"), invited("lea", :leader).0)
     _ = lea.send(renaming(lea, "Lea"))
     for _ in 0..2 { _ = leader().send(group.recording("A = 1 B")) }
     since = checkpoint()
@@ -119,7 +110,7 @@ test "a leader is only mailed about their link if another leader retires it" wit
 test "a refused retirement mails nobody, and one that's sent twice mails once"
     with scenarios, test_tabs {
   play(() => {
-    (group, bo, cy) = (metric_with(["A = 1 B"]), researcher("bo"), researcher("cy"))
+    (group, bo, cy) = (Group(symbols: "g", links: ["A = 1 B"]), researcher("bo"), researcher("cy"))
     since = checkpoint()
     expect bo.send(retirement(group.quantity, 1)) fails e and e.kind is :forbidden
     choice = leader().post_call(Server.retiring.consequences(group.quantity, 1)).json_at("choice")
@@ -148,7 +139,7 @@ fn rename_metric(group: Group, name: ShortName) {
 
 test "names and a long reason arrive as they were typed" with scenarios {
   play(() => {
-    group = metric_with(["A = 999999999999/7 B"])
+    group = Group(symbols: "g", links: ["A = 999999999999/7 B"])
     for (was, name) in [("A", "Birrell & Davies"), ("B", "Gödel")] {
       change = Edit.of(citation_of(was), citation_of(name))
       _ = leader().send(Server.papers.update(group.papers[was], change))
@@ -167,7 +158,7 @@ test "names and a long reason arrive as they were typed" with scenarios {
 
 test "a line break in a quantity's name neither stops the mail nor adds a header" with scenarios {
   play(() => {
-    (group, since) = (metric_with(["A = 1 B"]), checkpoint())
+    (group, since) = (Group(symbols: "g", links: ["A = 1 B"]), checkpoint())
     rename_metric(group, "g\nBcc: mal@example.com")
     leader().send(retirement(group.quantity, 1))
     expect only_mail(since, "ann").header("subject") == "Retired: g Bcc: mal@example.com, link 1"
@@ -188,7 +179,7 @@ fn shut_out(name: Str, is_disabled: Bool) {
 
 test "someone who can no longer read the reference isn't mailed any of it" with scenarios {
   play(() => {
-    group = metric_with(["A = 1 B"])
+    group = Group(symbols: "g", links: ["A = 1 B"])
     comment(researcher("bo"), group, 1)
     (gone, other) = each(("ann", "bo"), ("bo", "ann"))
     shut_out(gone, each(true, false))
@@ -202,7 +193,7 @@ test "someone who was shut out at the retirement isn't mailed once they're let i
     with scenarios {
   is_disabled = each(true, false)
   play(() => {
-    group = metric_with(["A = 1 B"])
+    group = Group(symbols: "g", links: ["A = 1 B"])
     shut_out("ann", is_disabled)
     since = checkpoint()
     leader().send(retirement(group.quantity, 1))
@@ -228,7 +219,7 @@ test "a retirement doesn't wait for a mail server that's down, and its mail come
   (fault, outage) =
     each<(PeerResponse, Duration)>((:down, 10m), (:stall, 10m), (:drop, 10m), (:down, day * 4))
   play(() => {
-    group = metric_with(["A = 1 B", "A = 2 B"])
+    group = Group(symbols: "g", links: ["A = 1 B", "A = 2 B"])
     tab = leader().open_tab("/quantities/{group.quantity}/links/1")
     set_peer("smtp", fault)
     tab.click(css("main > header button"))
@@ -253,7 +244,7 @@ test "a retirement doesn't wait for a mail server that's down, and its mail come
 test "who is mailed is settled at the retirement, but anyone who is then shut out gets nothing"
     with scenarios {
   play(() => {
-    (group, bo, cy) = (metric_with(["A = 1 B"]), researcher("bo"), researcher("cy"))
+    (group, bo, cy) = (Group(symbols: "g", links: ["A = 1 B"]), researcher("bo"), researcher("cy"))
     comment(bo, group, 1)
     since = checkpoint()
     set_peer("smtp", :down)
@@ -273,7 +264,7 @@ test "with wrong mail settings a link is still retired, and its mail waits for b
     each(("MAIL_FROM=", "MAIL_FROM=app@example.com"), ("SITE_URL=", "SITE_URL=https://app.example"))
 
   play(() => {
-    (group, since) = (metric_with(["A = 1 B", "A = 2 B"]), checkpoint())
+    (group, since) = (Group(symbols: "g", links: ["A = 1 B", "A = 2 B"]), checkpoint())
     start([wrong])
     leader().send(retirement(group.quantity, 1))
     expect group.statuses() == "retired accepted" and mailed(since) == ""
@@ -284,7 +275,7 @@ test "with wrong mail settings a link is still retired, and its mail waits for b
 
 test "where mail is printed in place of being sent, so is this" with scenarios {
   play(() => {
-    (group, since) = (metric_with(["A = -2/4 B"]), checkpoint())
+    (group, since) = (Group(symbols: "g", links: ["A = -2/4 B"]), checkpoint())
     start(["SMTP=log"])
     leader().send(retirement(group.quantity, 1, reason: "⁴".repeat(4_000)))
     expect mailed(since) == ""
@@ -298,7 +289,7 @@ test "where mail is printed in place of being sent, so is this" with scenarios {
 
 test "a retirement that the disk has no room for mails nobody" with scenarios {
   play(() => {
-    (group, boss, since) = (metric_with(["A = 1 B"]), leader(), checkpoint())
+    (group, boss, since) = (Group(symbols: "g", links: ["A = 1 B"]), leader(), checkpoint())
     retiring_it = retirement(group.quantity, 1)
     set_disk_fault(:full)
     expect boss.post_call(retiring_it).status() == 507 and mailed(since) == ""
@@ -310,7 +301,7 @@ test "a retirement that the disk has no room for mails nobody" with scenarios {
 test "whatever fails, people are mailed exactly if the retirement was saved" with scenarios {
   set_time_limit(5m)
   play(() => {
-    (group, boss) = (metric_with(["A = 1 B"]), leader())
+    (group, boss) = (Group(symbols: "g", links: ["A = 1 B"]), leader())
     comment(researcher("bo"), group, 1)
     (retiring_it, since) = (retirement(group.quantity, 1), checkpoint())
     simulate(() => {

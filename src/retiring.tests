@@ -2,23 +2,17 @@ import calls { ExportCall }
 import test_tabs { BrowserTab, css }
 import server/scenarios { TestClient, kill, start, wait }
 import ./checking { open_convert, pairs_shown, with_failing_trace }
-import ./clashes { group_with_clash }
 import ./converted { open_in }
 import ./formulas { Shelf, new_formula, printed }
+import ./group { Group, retirement }
 import ./main { play }
 import ./people { leader, researcher }
 import ./sample
 
-// The call that retires a link, as a leader sees its quantity now.
-pub fn retirement(quantity: Str, number: Int, reason: Note = "It was misread.") -> ExportCall<()> {
-  choice = leader().send(Server.retiring.consequences(quantity, number)).choice
-  Server.retiring.retire(Seen.of(choice), reason)
-}
-
 test "the leader retires a link in the loop, and the held one takes over"
     with scenarios, test_tabs {
   play(() => {
-    (group, tab) = (group_with_clash(), leader().open_tab("/clashes"))
+    (group, tab) = (Group.with_clash(), leader().open_tab("/clashes"))
     tab.click("Retire link 2")
 
     // A, B and E are on one side of link 2, and C and D on the other.
@@ -45,7 +39,7 @@ test "the leader retires a link in the loop, and the held one takes over"
 test "the leader is told when retiring changes nothing, or cuts papers off"
     with scenarios, test_tabs {
   play(() => {
-    group = group_with_clash()
+    group = Group.with_clash()
     (number, told) = each(
       (4, "Every factor stays as it is."),
       (5, "Link 4 will still be held. 4 pairs of papers will no longer convert."),
@@ -59,7 +53,7 @@ test "the leader is told when retiring changes nothing, or cuts papers off"
 
 test "a researcher can't retire a link, even their own" with scenarios, test_tabs {
   play(() => {
-    group = group_with_clash()
+    group = Group.with_clash()
     expect not group.ann.open_tab("/clashes").is_visible("Retire link 4")
     expect group.ann.send(retirement(group.quantity, 4)) fails e
       and e.message == "Only a leader can retire a link."
@@ -69,7 +63,7 @@ test "a researcher can't retire a link, even their own" with scenarios, test_tab
 
 test "a leader is stopped once if a link arrives while they decide" with scenarios, test_tabs {
   play(() => {
-    (group, tab) = (group_with_clash(), leader().open_tab("/clashes"))
+    (group, tab) = (Group.with_clash(), leader().open_tab("/clashes"))
     tab.click("Retire link 4")
     tab.type("Why is it being retired?", "A slip.")
     group.record(["D = 5/2 A"])
@@ -84,7 +78,7 @@ test "a leader is stopped once if a link arrives while they decide" with scenari
 
 test "a link that's retired or missing can't be retired" with scenarios {
   play(() => {
-    group = group_with_clash()
+    group = Group.with_clash()
     retiring_it = retirement(group.quantity, 4)
     leader().send(retiring_it)
     expect leader().send(retiring_it) fails e and e.message == "That link has already been retired."

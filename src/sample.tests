@@ -1,7 +1,8 @@
 import test_tabs { css }
 import server/scenarios { anonymous }
 import ./account { joined }
-import ./links { Group, formulas }
+import ./group { Group }
+import ./links { formulas }
 import ./main { play }
 import ./people { leader, researcher }
 
