@@ -4,8 +4,7 @@ import server/request_search
 import server/scenarios { anonymous }
 import server/two_worlds
 import ./account { joined }
-import ./formulas { Shelf, new_formula }
-import ./group { Group, add_paper, add_quantity, citation_of, retirement }
+import ./group { Group, add_paper, add_quantity, citation_of, new_formula, retirement }
 import ./links { NewLink }
 import ./main { play }
 import ./names { renaming }
@@ -14,6 +13,7 @@ import ./people { invited, leader, researcher }
 import ./sample
 import ./conversions
 import ./quantities
+import ./formulas
 
 // The whole group shares one reference, so this tests the roles. It finds each export by itself.
 test "each route refuses those who may not use it" with scenarios {
@@ -76,18 +76,18 @@ test "someone who hasn't been let in can't tell what a link says" with scenarios
 test "someone who hasn't been let in can't tell what a formula says" with scenarios {
   set_time_limit(5m)
   two_worlds.run(play, worlds => {
-    (shelf, mal) = (Shelf(), joined("mal"))
-    shelf.record("g", "A = 2 B")
+    (group, mal) = (Group.for_formulas(), joined("mal"))
+    group.record_for("g", "A = 2 B")
     _ = worlds.secretly_either(
-      owner: shelf.ann,
+      owner: group.ann,
       outsiders: [copy mal, anonymous()],
-      () => shelf.ann.post_call(shelf.adding("Unit", "A", "1 g^2 = 1", is_ticked: true)),
-      () => shelf.ann.post_call(shelf.adding("Dust", "C", "1 T = 0")),
+      () => group.ann.post_call(group.adding_formula("Unit", "A", "1 g^2 = 1", is_ticked: true)),
+      () => group.ann.post_call(group.adding_formula("Dust", "C", "1 T = 0")),
     )
 
     // The test can't try every argument of these by itself.
-    (metric, a, b) = (shelf.quantities["g"], shelf.papers["A"], shelf.papers["B"])
-    id = copy shelf.ann.send(Server.formulas.list())[0].id
+    (metric, a, b) = (group.quantities["g"], group.papers["A"], group.papers["B"])
+    id = copy group.ann.send(Server.formulas.list())[0].id
     for outsider in [mal, anonymous()] {
       _ = outsider.post_call(Server.formulas.convert(id, b))
       _ = outsider.post_call(Server.conversions.between(a, b))

@@ -1,23 +1,11 @@
 import test_tabs { BrowserTab, css }
 import server/scenarios { becomes_true }
 import ./converted { open_in }
-import ./formulas { Shelf, printed }
-import ./group { add_paper }
+import ./formulas { printed }
+import ./group { Group, add_paper }
 import ./main { play }
 import ./people { leader, researcher }
 import ./words { ShortName }
-import ./clashes
-
-pub const trace = "1 R = 1 g^-1 P"
-
-// Trace fails from A to B, though no link is held. Returns its id.
-pub fn with_failing_trace(shelf: Shelf) -> Text {
-  id = shelf.add("Trace", "C", trace, is_ticked: true)
-  shelf.record("g R", "A = -1 B")
-  expect shelf.ann.send(Server.clashes.count()) == 0
-  _ = researcher("bo").send(shelf.group("P").recording("A = -1 B"))
-  id
-}
 
 // Each is such as "A to B".
 pub fn pairs_shown(tab: BrowserTab) -> List<Text> {
@@ -27,10 +15,10 @@ pub fn pairs_shown(tab: BrowserTab) -> List<Text> {
 test "a formula that fails is on Clashes with its multipliers and links, until it's removed"
     with scenarios, test_tabs {
   play(() => {
-    (shelf, tab) = (Shelf(), leader().open_tab("/clashes"))
-    id = with_failing_trace(shelf)
+    (group, tab) = (Group.for_formulas(), leader().open_tab("/clashes"))
+    id = group.add_failing_trace()
     expect becomes_true(15s, () => tab.texts(css("nav .badge")) == ["1"])
-    expect ["g", "R", "P"].all(it => shelf.group(it).statuses() == "accepted")
+    expect ["g", "R", "P"].all(it => group.about(it).statuses() == "accepted")
     expect tab.texts(css("article h2")) == ["Trace"] and tab.count(css(".empty")) == 0
     expect pairs_shown(tab) == ["A to B"]
     expect printed(tab, ".verdict > div") == ["Rismultipliedby−1", "g−1Pismultipliedby1"]
@@ -39,11 +27,11 @@ test "a formula that fails is on Clashes with its multipliers and links, until i
     expect tab.texts(css(".steps .byline")) == ["Link 1, by ann", "Link 1, by ann", "Link 1, by bo"]
     expect tab.count(css(".steps button")) == 3
 
-    hers = shelf.ann.open_tab("/clashes")
+    hers = group.ann.open_tab("/clashes")
     expect hers.count(css(".steps button")) == 0
     hers.click("Trace")
     expect hers.has_text(css(".alert"), "This fails between A and B")
-    shelf.ann.send(Server.formulas.remove(id))
+    group.ann.send(Server.formulas.remove(id))
     expect becomes_true(15s, () => tab.count(css("nav .badge, article")) == 0)
   })
 }
@@ -51,15 +39,15 @@ test "a formula that fails is on Clashes with its multipliers and links, until i
 test "failing formulas come once each, after the held links, and only if they're ticked"
     with scenarios, test_tabs {
   play(() => {
-    shelf = Shelf()
+    group = Group.for_formulas()
     for name in [ShortName("Zeta"), "Écart", "alpha"] {
-      _ = shelf.add(name, "A", "1 x^2 = 1", is_ticked: true)
+      _ = group.add_formula(name, "A", "1 x^2 = 1", is_ticked: true)
     }
 
-    unticked = shelf.add("Unticked", "A", "1 x^2 = 1")
-    holding = shelf.add("Holding", "A", "1 x^2 = 3 x^2", is_ticked: true)
-    for link in ["A = 2 B", "B = 2 C", "A = 5 C"] { shelf.record("x", link) }
-    tab = shelf.ann.open_tab("/clashes")
+    unticked = group.add_formula("Unticked", "A", "1 x^2 = 1")
+    holding = group.add_formula("Holding", "A", "1 x^2 = 3 x^2", is_ticked: true)
+    for link in ["A = 2 B", "B = 2 C", "A = 5 C"] { group.record_for("x", link) }
+    tab = group.ann.open_tab("/clashes")
     expect tab.texts(css("article h2")) == ["Coupling", "alpha", "Écart", "Zeta"]
     expect tab.texts(css("nav .badge")) == ["4"]
     tab.visit("/formulas/{each(unticked, holding)}")
@@ -70,14 +58,14 @@ test "failing formulas come once each, after the held links, and only if they're
 test "the pair that's shown is the alphabetically first, with its whole chain"
     with scenarios, test_tabs {
   play(() => {
-    var shelf = Shelf()
+    var group = Group.for_formulas()
     for name in [ShortName("Zee"), "Émile", "dirac"] {
-      shelf.papers[name] = add_paper(shelf.ann, name)
+      group.papers[name] = add_paper(group.ann, name)
     }
 
-    _ = shelf.add("Unit", "A", "1 x^2 = 1", is_ticked: true)
-    for link in ["Zee = 1/2 dirac", "Émile = -1 Zee"] { shelf.record("x", link) }
-    tab = shelf.ann.open_tab("/clashes")
+    _ = group.add_formula("Unit", "A", "1 x^2 = 1", is_ticked: true)
+    for link in ["Zee = 1/2 dirac", "Émile = -1 Zee"] { group.record_for("x", link) }
+    tab = group.ann.open_tab("/clashes")
     expect pairs_shown(tab) == ["dirac to Émile"] and printed(tab, ".multiplier") == ["4", "1"]
     expect printed(tab, ".steps .equation") == ["xdirac=2×xZee", "xZee=−1×xÉmile"]
   })
@@ -88,15 +76,15 @@ test "after 500 links, a formula's chains are shown when they're asked for"
     with scenarios, test_tabs {
   set_time_limit(2m)
   play(() => {
-    var shelf = Shelf()
+    var group = Group.for_formulas()
     way = ["A", "D", "E", "F", "G", "H", "I", "J", "K", "L", "B"]
-    for name in way[1..10] { shelf.papers[name] = add_paper(shelf.ann, ShortName(name)) }
-    for i in 0..10 { shelf.record("g P R T x", "{way[i]} = 2 {way[i + 1]}") }
+    for name in way[1..10] { group.papers[name] = add_paper(group.ann, ShortName(name)) }
+    for i in 0..10 { group.record_for("g P R T x", "{way[i]} = 2 {way[i + 1]}") }
     for i in 0..10 {
-      _ = shelf.add("F{i}", "A", "1 g P R T = 1 x", is_ticked: true)
+      _ = group.add_formula("F{i}", "A", "1 g P R T = 1 x", is_ticked: true)
     }
 
-    _ = shelf.add("Last", "A", "1 T = 1 x^2", is_ticked: true)
+    _ = group.add_formula("Last", "A", "1 T = 1 x^2", is_ticked: true)
     tab = leader().open_tab("/clashes")
     expect pairs_shown(tab) == List.filled(11, "A to B") and tab.count(css(".steps li")) == 500
     last = "article:last-of-type"
@@ -112,8 +100,8 @@ test "after 500 links, a formula's chains are shown when they're asked for"
 
 // ## Doubt
 
-pub fn open_convert(shelf: Shelf, from: Str, to: Str) -> BrowserTab {
-  shelf.ann.open_tab("/?from={shelf.papers[from]}&to={shelf.papers[to]}")
+pub fn open_convert(group: Group, from: Str, to: Str) -> BrowserTab {
+  group.ann.open_tab("/?from={group.papers[from]}&to={group.papers[to]}")
 }
 
 fn copied_comments(tab: BrowserTab) -> List<Text> {
@@ -124,10 +112,10 @@ fn copied_comments(tab: BrowserTab) -> List<Text> {
 test "a failing formula's quantities keep their factors, but are disputed and name it"
     with scenarios, test_tabs {
   play(() => {
-    shelf = Shelf()
-    id = with_failing_trace(shelf)
-    shelf.record("T", "A = 2 B")
-    tab = open_convert(shelf, "A", "B")
+    group = Group.for_formulas()
+    id = group.add_failing_trace()
+    group.record_for("T", "A = 2 B")
+    tab = open_convert(group, "A", "B")
     factors: List<Text> = ["gA=−1×gB", "RA=−1×RB", "PA=−1×PB", "TA=2×TB"]
     expect printed(tab, "summary .equation") == factors
     expect tab.count(css("summary .badge", text: "Disputed")) == 3
@@ -139,7 +127,7 @@ test "a failing formula's quantities keep their factors, but are disputed and na
     expect copied_comments(tab)
       == ["% Disputed: Metric", "% Disputed: Ricci scalar", "% Disputed: Ricci tensor"]
 
-    shelf.ann.send(Server.formulas.remove(id))
+    group.ann.send(Server.formulas.remove(id))
     tab.reload()
     expect printed(tab, "summary .equation") == factors and tab.count(css("summary .badge")) == 0
     expect copied_comments(tab).is_empty()
@@ -149,16 +137,16 @@ test "a failing formula's quantities keep their factors, but are disputed and na
 test "a converted formula is disputed by another that fails between the same papers"
     with scenarios, test_tabs {
   play(() => {
-    shelf = Shelf()
-    _ = with_failing_trace(shelf)
-    shelf.record("P", "B = -1 C")
-    square = shelf.add("Square", "A", "3 P^2 = 1")
-    tab = open_in(shelf, square, "B")
+    group = Group.for_formulas()
+    _ = group.add_failing_trace()
+    group.record_for("P", "B = -1 C")
+    square = group.add_formula("Square", "A", "3 P^2 = 1")
+    tab = open_in(group, square, "B")
     expect printed(tab, ".converted .formula") == ["3P2=1"] and tab.count(css("mark")) == 0
     expect tab.texts(css(".converted h2")) == ["In B Disputed"]
     expect copied_comments(tab) == ["% Disputed: Ricci tensor"]
 
     // The chain to C has a link that's in doubt, but Trace itself doesn't convert that far.
-    expect open_in(shelf, square, "C").texts(css(".converted h2")) == ["In C"]
+    expect open_in(group, square, "C").texts(css(".converted h2")) == ["In C"]
   })
 }

@@ -1,27 +1,28 @@
 // A formula in another paper's conventions.
 import test_tabs { BrowserTab, css }
 import server/scenarios { kill, start }
-import ./formulas { Shelf, einstein, printed }
+import ./formulas { printed }
+import ./group { Group, einstein }
 import ./links { pick }
 import ./main { play }
 
 // Ann's tab, with the formula shown in the paper that has this name.
-pub fn open_in(shelf: Shelf, id: Str, paper: Str) -> BrowserTab {
-  shelf.ann.open_tab("/formulas/{id}?to={shelf.papers[paper]}")
+pub fn open_in(group: Group, id: Str, paper: Str) -> BrowserTab {
+  group.ann.open_tab("/formulas/{id}?to={group.papers[paper]}")
 }
 
 // Returns the formula's id.
-fn with_einstein(shelf: Shelf) -> Text {
-  shelf.record("g T", "A = 1 B")
-  shelf.record("P R", "A = -1 B")
-  shelf.add("Einstein", "A", einstein)
+fn with_einstein(group: Group) -> Text {
+  group.record_for("g T", "A = 1 B")
+  group.record_for("P R", "A = -1 B")
+  group.add_formula("Einstein", "A", einstein)
 }
 
 test "a formula is shown in the chosen paper, also after a reload and a restart"
     with scenarios, test_tabs {
   play(() => {
-    shelf = Shelf()
-    tab = shelf.ann.open_tab("/formulas/{with_einstein(shelf)}")
+    group = Group.for_formulas()
+    tab = group.ann.open_tab("/formulas/{with_einstein(group)}")
     expect tab.count(css(".converted, .empty")) == 0
     pick(tab, "Show it in", "B")
     for round in 0..3 {
@@ -47,11 +48,11 @@ test "a formula is shown in the chosen paper, also after a reload and a restart"
 test "the quantities that don't convert are listed in place of the formula"
     with scenarios, test_tabs {
   play(() => {
-    shelf = Shelf()
-    tab = open_in(shelf, with_einstein(shelf), "C")
+    group = Group.for_formulas()
+    tab = open_in(group, with_einstein(group), "C")
     expect tab.texts(css(".unconnected a")) == ["Metric", "Ricci scalar", "Ricci tensor", "Stress"]
     expect tab.count(css(".formula")) == 1
-    shelf.record("g P R", "B = 1 C")
+    group.record_for("g P R", "B = 1 C")
     tab.reload()
     expect tab.texts(css(".unconnected a")) == ["Stress"] and tab.count(css(".formula")) == 1
     tab.click(css(".unconnected a"))
@@ -63,19 +64,19 @@ test "the quantities that don't convert are listed in place of the formula"
 test "powers and chains multiply, in the chosen paper's symbols, and convert back"
     with scenarios, test_tabs {
   play(() => {
-    shelf = Shelf()
-    shelf.record("x", "A = 1/2 B")
-    shelf.record("x", "B = 1/3 C")
-    shelf.record("x", "A = 7 C")  // This one is held.
-    shelf.set_symbol("C", "x", "h^a")
-    there = open_in(shelf, shelf.add("There", "A", "18 x^2, -3/4 x^-1, 5 = 0"), "C")
+    group = Group.for_formulas()
+    group.record_for("x", "A = 1/2 B")
+    group.record_for("x", "B = 1/3 C")
+    group.record_for("x", "A = 7 C")  // This one is held.
+    group.set_symbol("C", "x", "h^a")
+    there = open_in(group, group.add_formula("There", "A", "18 x^2, -3/4 x^-1, 5 = 0"), "C")
     expect printed(there, ".formula") == ["18x2−3/4x−1+5=0", "1/2(ha)2−9/2(ha)−1+5=0"]
     expect printed(there, "mark") == ["1/2", "−9/2"]
     expect there.texts(css("summary .byline")) == ["Through B"]
     there.click(css("summary strong"))
     expect printed(there, ".steps .equation") == ["xA=1/2×xB", "xB=1/3×haC"]
 
-    back = open_in(shelf, shelf.add("Back", "C", "1/2 x^2, -9/2 x^-1, 5 = 0"), "A")
+    back = open_in(group, group.add_formula("Back", "C", "1/2 x^2, -9/2 x^-1, 5 = 0"), "A")
     expect printed(back, ".converted .formula") == ["18x2−3/4x−1+5=0"]
   })
 }
@@ -91,9 +92,9 @@ test "a coefficient keeps all its digits, and one that becomes 1 is still highli
   )
 
   play(() => {
-    shelf = Shelf()
-    shelf.record("T", link)
-    tab = open_in(shelf, shelf.add("Power", "A", recorded), "B")
+    group = Group.for_formulas()
+    group.record_for("T", link)
+    tab = open_in(group, group.add_formula("Power", "A", recorded), "B")
     expect printed(tab, ".converted .formula") == [converted]
       and printed(tab, "mark") == [highlighted]
   })
@@ -102,16 +103,16 @@ test "a coefficient keeps all its digits, and one that becomes 1 is still highli
 test "a converted formula is copied as LaTeX, after the quantities that are disputed"
     with scenarios, test_tabs {
   play(() => {
-    shelf = Shelf()
-    tab = open_in(shelf, with_einstein(shelf), "B")
-    shelf.record("x", "A = 1 B")
-    shelf.record("x", "A = 2 B")  // This is held, but the formula has no coupling.
+    group = Group.for_formulas()
+    tab = open_in(group, with_einstein(group), "B")
+    group.record_for("x", "A = 1 B")
+    group.record_for("x", "A = 2 B")  // This is held, but the formula has no coupling.
     tab.reload()
     tab.click("Copy as LaTeX")
     copied = "\\begin\{equation*}\n  -P + \\frac\{1}\{2} g R = 8 \\pi G T\n\\end\{equation*}"
     expect tab.copied() == copied and tab.texts(css(".converted h2")) == ["In B"]
 
-    shelf.record("T P", "A = 2 B")
+    group.record_for("T P", "A = 2 B")
     tab.reload()
     tab.click("Copy as LaTeX")
     expect tab.copied() == "% Disputed: Ricci tensor\n% Disputed: Stress\n{copied}"
@@ -125,15 +126,15 @@ test "a converted formula is copied as LaTeX, after the quantities that are disp
 test "a long formula fits a phone, on every screen that shows it" with scenarios, test_tabs {
   set_time_limit(2m)
   play(() => {
-    shelf = Shelf()
-    shelf.record("g P R T", "A = 999999999999/7 B")
+    group = Group.for_formulas()
+    group.record_for("g P R T", "A = 999999999999/7 B")
     side = List.filled(6, `-1/2 \pi~G g^-9 P^2 R T`).join(", ")
-    id = shelf.add("Long", "A", "1 T^9 = {side}", is_ticked: true)
-    tab = shelf.ann.open_tab("/")
+    id = group.add_formula("Long", "A", "1 T^9 = {side}", is_ticked: true)
+    tab = group.ann.open_tab("/")
     tab.resize(390, 800)
     for address in [
       "/formulas",
-      "/formulas/{id}?to={shelf.papers["B"]}",
+      "/formulas/{id}?to={group.papers["B"]}",
       "/clashes",
       "/formulas/new",
     ] {

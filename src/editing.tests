@@ -2,7 +2,6 @@
 import calls { Edit }
 import test_tabs { css }
 import server/scenarios { Reply, TestClient, kill, start, wait }
-import ./formulas { Shelf }
 import ./group { Group, add_quantity, citation_of, retirement }
 import ./main { play }
 import ./papers { Citation, Notation }
@@ -10,6 +9,7 @@ import ./people { leader, researcher }
 import ./quantities { Definition }
 import ./words { ShortName }
 import ./links
+import ./formulas
 
 pub const locked = "Others have linked this, so only a leader can edit it."
 
@@ -114,10 +114,10 @@ pub const in_use = "Someone else's formula uses this, so only a leader can edit 
 test "a colleague's formula locks its paper and quantities until it's removed"
     with scenarios, test_tabs {
   play(() => {
-    (shelf, bo) = (Shelf(), researcher("bo"))
-    (ann, metric) = (shelf.ann, shelf.group("g"))
-    _ = shelf.add("Her own", "B", "1 x = 1 g")
-    id = bo.send(shelf.adding("Unit", "A", "1 g^2 = 1"))
+    (group, bo) = (Group.for_formulas(), researcher("bo"))
+    (ann, metric) = (group.ann, group.about("g"))
+    _ = group.add_formula("Her own", "B", "1 x = 1 g")
+    id = bo.send(group.adding_formula("Unit", "A", "1 g^2 = 1"))
     for target in ["A", "quantity"] {
       reply = rename(ann, metric, target, "Z")
       expect reply.status() == 403 and reply.contains(in_use)
@@ -127,7 +127,7 @@ test "a colleague's formula locks its paper and quantities until it's removed"
     }
 
     for it in ["B", "quantity"] {
-      expect rename(ann, shelf.group("x"), it, "Y").status() == 200
+      expect rename(ann, group.about("x"), it, "Y").status() == 200
     }
 
     bo.send(Server.formulas.remove(id))

@@ -5,12 +5,12 @@ import server/scenarios
 import ./clashes
 import ./core/failures { ModelTerm, failing_multipliers, failing_pairs, multiplier_in }
 import ./core/network { ModelLink, Power, accept_what_fits, all_pairs }
-import ./formulas { Shelf }
-import ./group { add_paper }
+import ./group { Group, add_paper }
 import ./main { play }
 import ./people { leader }
 import ./retiring
 import ./words { ShortName }
+import ./formulas
 
 // The quantities are in order of name.
 const symbols: [Str] = ["x", "g", "R"]
@@ -47,23 +47,23 @@ test "after any formulas, links and retirements, every screen agrees with the mo
 ) with scenarios {
   set_time_limit(2m)
   play(() => {
-    var shelf = Shelf(), model = Model {}
-    shelf.papers["D"] = add_paper(shelf.ann, "D")
-    for it in drawn { add_formula(shelf, it, edit model) }
+    group = Group(names: ["A", "B", "C", "D"], symbols: "g P R T x")
+    var model = Model {}
+    for it in drawn { add_formula(group, it, edit model) }
     for round in rounds {
-      record_links(shelf, round, edit model)
-      if round.retired is some((quantity, pick)) { retire(shelf, quantity, pick, edit model) }
-      check_clashes(shelf, model)
+      record_links(group, round, edit model)
+      if round.retired is some((quantity, pick)) { retire(group, quantity, pick, edit model) }
+      check_clashes(group, model)
     }
 
     for it in model.formulas {
-      for to in 0..4 { check_converted(shelf, model, it, to) }
+      for to in 0..4 { check_converted(group, model, it, to) }
     }
   })
 }
 
 // Every coefficient is 1, so a converted one is its multiplier.
-fn add_formula(shelf: Shelf, drawn: Drawn, edit model: Model) {
+fn add_formula(group: Group, drawn: Drawn, edit model: Model) {
   terms = drawn.terms.map(it => ModelTerm { exponents: [it.0, it.1, it.2] })
   if drawn.terms.all(it => it == (0, 0, 0)) { return }
   texts = terms.map(term => {
@@ -73,22 +73,22 @@ fn add_formula(shelf: Shelf, drawn: Drawn, edit model: Model) {
 
   (name, is_ticked) = (ShortName("F{model.formulas.size}"), drawn.ticks % 4 != 3)
   text = "{texts[0]} = {texts[1..].join(", ")}"
-  id = shelf.add(name, names[drawn.source], text, is_ticked: is_ticked)
+  id = group.add_formula(name, names[drawn.source], text, is_ticked: is_ticked)
   model.formulas.push(ModelFormula { id, name, source: drawn.source, terms, is_ticked })
 }
 
-fn record_links(shelf: Shelf, round: Round, edit model: Model) {
+fn record_links(group: Group, round: Round, edit model: Model) {
   right = (round.left + round.offset) % 4
   for quantity, choice in [round.factors.0, round.factors.1, round.factors.2] {
     if choice % 6 == 5 { continue }
     power = Power { is_negative: choice % 6 == 1, exponent: if choice % 6 == 2 { 1 } else { 0 } }
-    shelf.record(symbols[quantity], "{names[round.left]} = {power.text()} {names[right]}")
+    group.record_for(symbols[quantity], "{names[round.left]} = {power.text()} {names[right]}")
     model.links[quantity].push(ModelLink { left: round.left, right, power, status: :held })
     accept_what_fits(edit model.links[quantity])
   }
 }
 
-fn retire(shelf: Shelf, quantity: Int, pick: u8, edit model: Model) {
+fn retire(group: Group, quantity: Int, pick: u8, edit model: Model) {
   if model.links[quantity].is_empty() { return }
   index = Int(pick) % model.links[quantity].size
   if model.links[quantity][index].status is :retired { return }
@@ -97,7 +97,7 @@ fn retire(shelf: Shelf, quantity: Int, pick: u8, edit model: Model) {
   accept_what_fits(edit model.links[quantity])
   after = model.failing().map(it => copy it.name)
 
-  asking = Server.retiring.consequences(shelf.quantities[symbols[quantity]], index + 1)
+  asking = Server.retiring.consequences(group.quantities[symbols[quantity]], index + 1)
   choice = leader().send(asking).choice
   told = choice.formulas
   expect told.begin_failing.map(it => copy it.name) == after.filter(it => not before.has(it))
@@ -105,9 +105,9 @@ fn retire(shelf: Shelf, quantity: Int, pick: u8, edit model: Model) {
   leader().send(Server.retiring.retire(Seen.of(choice), "Wrong."))
 }
 
-fn check_clashes(shelf: Shelf, model: Model) {
+fn check_clashes(group: Group, model: Model) {
   (known, expected) = (model.known(), model.failing())
-  listed = shelf.ann.send(Server.clashes.failing())
+  listed = group.ann.send(Server.clashes.failing())
   expect listed.map(it => copy it.summary.name) == expected.map(it => copy it.name)
   for i, checked in expected {
     pair = failing_pairs(checked.terms, known)[0]
@@ -117,21 +117,21 @@ fn check_clashes(shelf: Shelf, model: Model) {
   }
 
   held = model.links.sum(links => links.count(it => it.status is :held))
-  expect shelf.ann.send(Server.clashes.count()) == held + expected.size
+  expect group.ann.send(Server.clashes.count()) == held + expected.size
   for quantity, links in model.links {
-    expect shelf.group(symbols[quantity]).statuses() == links.map(it => it.status.name).join(" ")
+    expect group.about(symbols[quantity]).statuses() == links.map(it => it.status.name).join(" ")
   }
 }
 
-fn check_converted(shelf: Shelf, model: Model, checked: ModelFormula, to: Int) {
+fn check_converted(group: Group, model: Model, checked: ModelFormula, to: Int) {
   known = model.known()
   pair = (checked.source, to)
-  asking = Server.formulas.convert(checked.id, shelf.papers[names[to]])
-  found = shelf.ann.send(asking) else panic("the paper exists")
+  asking = Server.formulas.convert(checked.id, group.papers[names[to]])
+  found = group.ann.send(asking) else panic("the paper exists")
   used = [0, 1, 2].filter(q => checked.has(q))
   unconnected = used.filter(q => not known[q].has(pair))
   expect found.dictionary.unconnected.map(it => copy it.id)
-    == unconnected.map(q => copy shelf.quantities[symbols[q]])
+    == unconnected.map(q => copy group.quantities[symbols[q]])
   expect (found.written is none) == not unconnected.is_empty()
   if found.written is some(written) {
     expect written.formula.terms().map(it => "{it.coefficient}")

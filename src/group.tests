@@ -1,12 +1,15 @@
 // Sets up the reference for a scene, and makes the calls that change it.
-import calls { ExportCall, Seen }
+import calls { Edit, ExportCall, Seen }
 import server/scenarios { TestClient }
+import /share/formula { Formula, Term, formula_of }
+import ./clashes
+import ./formulas { NewFormula, NewTerm }
 import ./links { NewLink }
-import ./papers { Citation }
+import ./papers { Citation, Notation }
 import ./people { leader, researcher }
 import ./quantities { Definition }
 import ./retiring
-import ./words { Note, ShortName }
+import ./words { Note, ShortName, Symbol }
 
 // A reference that Ann has started. `papers` has ids by letter, and `quantities` by symbol. Links
 // are recorded for `quantity`.
@@ -50,6 +53,8 @@ pub fn Group.with_clash() -> Group {
   Group(links: ["A = -1/2 B", "C = 3 B", "C = 4/5 D", "A = 2/5 D", "E = 7 A"])
 }
 
+pub fn Group.for_formulas() -> Group { Group(names: ["A", "B", "C"], symbols: "g P R T x") }
+
 // ## Papers and quantities
 
 pub fn citation_of(name: ShortName) -> Citation {
@@ -66,9 +71,27 @@ pub fn add_quantity(member: TestClient, name: ShortName, symbol: Str = "R") -> T
   member.send(Server.quantities.add(Definition { name, symbol, description: "" }))
 }
 
-// The same group, with its links going to a quantity that Ann adds.
+// The same group, with its links going to the quantity that has this symbol.
+pub fn Group.about(self, symbol: Str) -> Group { Group { ..self, quantity: @quantities[symbol] } }
+
+// Likewise, for a quantity that Ann adds.
 pub fn Group.about_new(self, name: ShortName, symbol: Str = "R") -> Group {
   Group { ..self, quantity: add_quantity(@ann, name, symbol: symbol) }
+}
+
+pub fn Group.set_symbol(self, paper: Str, usual: Str, symbol: Symbol) {
+  change = Edit.of(Notation {}, Notation { symbol })
+  _ = @ann.send(Server.papers.set_notation(@papers[paper], @quantities[usual], change))
+}
+
+// The call that removes a paper or a quantity, as it is now. `target` is its letter or its symbol.
+pub fn Group.removing(self, target: Str) -> ExportCall<()> {
+  if @papers.get(target) is some(id) {
+    Server.papers.remove(Seen.of(@ann.send(Server.papers.get(id)).paper))
+  } else {
+    id = @quantities[target]
+    Server.quantities.remove(id, Seen.of(@ann.send(Server.quantities.get(id, "")).definition))
+  }
 }
 
 // ## Links
@@ -92,6 +115,11 @@ pub fn Group.record(self, links: [Str]) {
   for text in links { _ = @ann.send(@recording(text)) }
 }
 
+// Ann records the same link for each of these symbols, as in `record_for("g R", "A = -1 B")`.
+pub fn Group.record_for(self, symbols: Str, link: Str) {
+  for symbol in symbols.words() { @about(symbol).record([link]) }
+}
+
 pub fn Group.statuses(self) -> Text {
   @ann.send(Server.quantities.get(@quantity, "")).links.map(link => link.status.name).join(" ")
 }
@@ -105,4 +133,78 @@ pub fn Group.factor(self, left: Str, right: Str) -> Text {
 pub fn retirement(quantity: Str, number: Int, reason: Note = "It was misread.") -> ExportCall<()> {
   choice = leader().send(Server.retiring.consequences(quantity, number)).choice
   Server.retiring.retire(Seen.of(choice), reason)
+}
+
+// ## Formulas
+
+pub const einstein = `1 P, -1/2 g R = 8 \pi~G T`
+
+// `text` is as formula_of reads it, with quantities' ids.
+pub fn new_formula(name: ShortName, paper: Str, text: Str, holds_everywhere: Bool) -> NewFormula {
+  Formula { left, right } = formula_of(text)
+  NewFormula {
+    name,
+    paper,
+    note: "From equation 1.",
+    left: left.map(as_typed),
+    right: right.map(as_typed),
+    holds_everywhere,
+  }
+}
+
+pub fn as_typed(term: Term) -> NewTerm {
+  NewTerm {
+    coefficient: "{term.coefficient}",
+    fixed: term.fixed.map(it => Symbol(it)),
+    powers: term.powers,
+  }
+}
+
+// `text` has symbols, as in "1 R = 1 g^-1 P".
+pub fn Group.typed_formula(
+  self,
+  name: ShortName,
+  paper: Str,
+  text: Str,
+  is_ticked: Bool,
+) -> NewFormula {
+  words = text.replace(",", " ,").words().list().map(word => {
+    symbol = word.cut('^').0
+    "{@quantities.get(symbol) else symbol}{word[symbol.size..]}"
+  })
+
+  new_formula(name, @papers.get(paper) else "missing", words.join(" "), is_ticked)
+}
+
+pub fn Group.adding_formula(
+  self,
+  name: ShortName,
+  paper: Str,
+  text: Str,
+  is_ticked: Bool = false,
+) -> ExportCall<Text> {
+  Server.formulas.add(@typed_formula(name, paper, text, is_ticked))
+}
+
+pub fn Group.add_formula(
+  self,
+  name: ShortName,
+  paper: Str,
+  text: Str,
+  is_ticked: Bool = false,
+) -> Text {
+  @ann.send(@adding_formula(name, paper, text, is_ticked: is_ticked))
+}
+
+// Trace fails from A to B, though no link is held. Returns its id.
+pub fn Group.add_failing_trace(self) -> Text {
+  id = @add_formula("Trace", "C", "1 R = 1 g^-1 P", is_ticked: true)
+  @record_for("g R", "A = -1 B")
+  expect @ann.send(Server.clashes.count()) == 0
+  _ = researcher("bo").send(@about("P").recording("A = -1 B"))
+  id
+}
+
+pub fn Group.formula_names(self) -> List<Text> {
+  @ann.send(Server.formulas.list()).map(it => copy it.name)
 }

@@ -1,7 +1,8 @@
 // The form for a new formula.
 import test_tabs { BrowserTab, css }
 import server/scenarios { wait }
-import ./formulas { Shelf, einstein, printed }
+import ./formulas { printed }
+import ./group { Group, einstein }
 import ./main { play }
 import ./links { pick }
 
@@ -19,8 +20,8 @@ fn add_power(tab: BrowserTab, term: Str, quantity: Str, exponent: Str) {
 }
 
 // Leaves the form with 1 = 1.
-fn begin(shelf: Shelf, name: Str) -> BrowserTab {
-  tab = shelf.ann.open_tab("/formulas")
+fn begin(group: Group, name: Str) -> BrowserTab {
+  tab = group.ann.open_tab("/formulas")
   tab.click("Add a formula")
   tab.type("Name", name)
   pick(tab, "From this paper", "A")
@@ -31,9 +32,9 @@ fn begin(shelf: Shelf, name: Str) -> BrowserTab {
 test "a formula is previewed in its paper's symbols, and saved as it looked"
     with scenarios, test_tabs {
   play(() => {
-    shelf = Shelf()
-    shelf.set_symbol("A", "T", `\Theta`)
-    tab = begin(shelf, "Einstein")
+    group = Group.for_formulas()
+    group.set_symbol("A", "T", `\Theta`)
+    tab = begin(group, "Einstein")
     add_power(tab, "Left side, term 1", "Ricci tensor", "1")
     for _ in 0..2 { tab.click("Left side: add a term") }
     type_in(tab, "Left side, term 3", "[name$=coefficient]", "-2/4")
@@ -56,14 +57,14 @@ test "a formula is previewed in its paper's symbols, and saved as it looked"
     wait(45s)
     expect tab.texts(css("h1")) == ["Einstein"] and printed(tab, ".formula") == ["P−1/2g−1R=8πGΘ2"]
     expect tab.is_visible("Equation 4.") and tab.is_visible("Holds in every paper") == is_ticked
-    expect shelf.names() == ["Einstein"]
+    expect group.formula_names() == ["Einstein"]
   })
 }
 
 test "a side with no terms is 0, and the form stops at six terms and four quantities"
     with scenarios, test_tabs {
   play(() => {
-    tab = begin(Shelf(), "Long")
+    tab = begin(Group.for_formulas(), "Long")
     tab.click("Right side, term 1: remove")
     for _ in 0..5 { tab.click("Left side: add a term") }
     for name in ["Metric", "Coupling", "Stress", "Ricci scalar"] {
@@ -93,9 +94,9 @@ test "a mistake in a formula is explained, and nothing is saved" with scenarios,
   )
 
   play(() => {
-    (shelf, term) = (Shelf(), "Left side, term 1")
-    _ = shelf.add("Einstein", "A", einstein)
-    tab = begin(shelf, "New")
+    (group, term) = (Group.for_formulas(), "Left side, term 1")
+    _ = group.add_formula("Einstein", "A", einstein)
+    tab = begin(group, "New")
     add_power(tab, term, "Metric", "2")
     match mistake {
       "Name" | "Note" => tab.type(mistake, text)
@@ -105,6 +106,7 @@ test "a mistake in a formula is explained, and nothing is saved" with scenarios,
     }
 
     tab.click("Add formula")
-    expect tab.has_text(css(".field-error, .form-error"), reason) and shelf.names() == ["Einstein"]
+    expect tab.has_text(css(".field-error, .form-error"), reason)
+      and group.formula_names() == ["Einstein"]
   })
 }

@@ -1,10 +1,10 @@
 // How numbers are laid out. These need a layout, so they run in a real browser.
 import test_tabs { BrowserTab, css }
 import server/scenarios
-import ./formulas { Shelf, new_formula }
-import ./group { Group, add_quantity }
+import ./group { Group, add_quantity, new_formula }
 import ./main { play }
 import ./links
+import ./formulas
 
 // Each whole number, and each half of a fraction, has to be on one line and in the window.
 fn expect_whole_numbers(tab: BrowserTab, width: Int) {
@@ -46,12 +46,12 @@ test "a formula that wraps keeps each number with its sign, also in its fixed Te
     with scenarios, test_tabs {
   set_time_limit(2m)
   play(() => {
-    shelf = Shelf()
-    shelf.record("g", "A = 999999999998 B")
+    group = Group.for_formulas()
+    group.record_for("g", "A = 999999999998 B")
     fixed = `\pi~abcdefghijklmnopq-123456789012rstuvwxyz987654321098`
-    id = shelf.add("Long", "A", "-999999999999 {fixed} R, -1 g^-9 = -1/999999999999 g")
-    shelf.record("R", "A = -1 B")
-    tab = shelf.ann.open_tab("/formulas/{id}?to={shelf.papers["B"]}")
+    id = group.add_formula("Long", "A", "-999999999999 {fixed} R, -1 g^-9 = -1/999999999999 g")
+    group.record_for("R", "A = -1 B")
+    tab = group.ann.open_tab("/formulas/{id}?to={group.papers["B"]}")
     tab.resize(390, 900)
     expect_whole_numbers(tab, 390)
     expect tab.texts(css(".recorded .unbroken")) == ["-123456789012", "987654321098"]

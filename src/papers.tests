@@ -94,13 +94,13 @@ test "whoever added a paper, or a leader, corrects it and removes it" with scena
 
 test "another researcher can't edit or remove a paper" with scenarios, test_tabs {
   play(() => {
-    (id, bo) = (Group().papers["A"], researcher("bo"))
+    (group, bo) = (Group(), researcher("bo"))
+    id = group.papers["A"]
     tab = bo.open_tab("/papers/{id}")
     expect not tab.is_visible(css("main > header button"))
     renaming = Server.papers.update(id, Edit.of(citation_of("A"), citation_of("Z")))
     expect bo.send(renaming) fails e and e.message.starts_with("Only whoever added this")
-    removing = Server.papers.remove(Seen.of(Paper { id, citation: citation_of("A") }))
-    expect bo.send(removing) fails e and e.kind is :forbidden
+    expect bo.send(group.removing("A")) fails e and e.kind is :forbidden
   })
 }
 
@@ -110,9 +110,7 @@ test "a paper stays once a link mentions it, even a retired one" with scenarios,
     group.record(["A = 2 B"])
     leader().send(retirement(group.quantity, 1))
     name = each("A", "B")
-    paper = Paper { id: group.papers[name], citation: citation_of(name) }
-    expect not group.ann.open_tab("/papers/{paper.id}").is_visible("Remove")
-    expect group.ann.send(Server.papers.remove(Seen.of(paper))) fails e
-      and e.message.contains("has to stay")
+    expect not group.ann.open_tab("/papers/{group.papers[name]}").is_visible("Remove")
+    expect group.ann.send(group.removing(name)) fails e and e.message.contains("has to stay")
   })
 }

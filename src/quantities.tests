@@ -126,7 +126,7 @@ test "a quantity isn't changed by another researcher, or removed with links"
       Server.quantities.update(group.quantity, Edit.of(saved, Definition { ..saved, name: "Z" }))
     expect bo.send(renaming) fails e and e.kind is :forbidden
 
-    removing = Server.quantities.remove(group.quantity, Seen.of(saved))
+    removing = group.removing("R")
     expect not group.ann.open_tab("/quantities/{group.quantity}").is_visible("Remove")
     expect bo.send(removing) fails e and e.kind is :forbidden
     expect group.ann.send(removing) fails e and e.message.contains("has to stay")

@@ -5,10 +5,8 @@ import random
 import sim { Seed }
 import tasks
 import server/scenarios { Reply, checkpoint, wait }
-import ./checking { with_failing_trace }
 import ./discussion
 import ./editing { in_use, is_locked_out }
-import ./formulas { Shelf }
 import ./group { Group, citation_of, retirement }
 import ./main { play }
 import ./names { renaming, taken }
@@ -19,6 +17,7 @@ import ./quantities { Definition }
 import ./overview
 import ./words { ShortName }
 import ./links
+import ./formulas
 
 // Makes `count` calls together, each starting within 2 ms.
 fn race<T: Owned, E>(seed: Seed, count: Size, call: concurrent fn(Int) -> T fails E) -> List<T>
@@ -117,17 +116,17 @@ test "another quantity's link either stops a retirement, or comes after it" (see
     with scenarios {
   set_time_limit(2m)
   play(() => {
-    (shelf, boss) = (Shelf(), leader())
-    _ = with_failing_trace(shelf)
-    shelf.record("P g", "B = -1 C")
-    retiring_it = retirement(shelf.quantities["P"], 1)
+    (group, boss) = (Group.for_formulas(), leader())
+    _ = group.add_failing_trace()
+    group.record_for("P g", "B = -1 C")
+    retiring_it = retirement(group.quantities["P"], 1)
     seen = race(seed, 2, i => {
       if i == 0 {
         return if is_stale(boss.post_call(retiring_it)) { "refused" } else { "saved" }
       }
 
-      shelf.record("R", "B = -1 C")
-      shelf.group("P").statuses()
+      group.record_for("R", "B = -1 C")
+      group.about("P").statuses()
     })
 
     // The link's sender looks just after it's saved, and a retirement can't come any later.
@@ -137,7 +136,7 @@ test "another quantity's link either stops a retirement, or comes after it" (see
       expect seen[1] == "accepted accepted"
     }
 
-    expect shelf.group("P").statuses() == seen[1]
+    expect group.about("P").statuses() == seen[1]
   })
 }
 
@@ -146,14 +145,7 @@ test "a new link either stops its paper or quantity being removed, or is refused
   set_time_limit(2m)
   play(() => {
     (group, bo) = (Group(), researcher("bo"))
-    paper = Paper { id: group.papers["B"], citation: citation_of("B") }
-    definition = bo.send(Server.quantities.get(group.quantity, "")).definition
-    removing = if each(true, false) {
-      Server.papers.remove(Seen.of(paper))
-    } else {
-      Server.quantities.remove(group.quantity, Seen.of(definition))
-    }
-
+    removing = group.removing(each("B", "R"))
     replies = race(seed, 2, i => {
       if i == 0 { group.ann.post_call(removing) } else { bo.post_call(group.recording("A = 2 B")) }
     })
@@ -214,25 +206,20 @@ test "of a formula and the removal of what it uses, exactly one is saved" (seed:
     with scenarios {
   set_time_limit(2m)
   play(() => {
-    (shelf, bo) = (Shelf(), researcher("bo"))
-    removing = if each(true, false) {
-      shelf.removing_quantity("T")
-    } else {
-      shelf.removing_paper("A")
-    }
-
+    (group, bo) = (Group.for_formulas(), researcher("bo"))
+    removing = group.removing(each("T", "A"))
     replies = race(seed, 2, i => {
       if i == 0 {
-        shelf.ann.post_call(removing)
+        group.ann.post_call(removing)
       } else {
-        bo.post_call(shelf.adding("Dust", "A", "1 T = 0"))
+        bo.post_call(group.adding_formula("Dust", "A", "1 T = 0"))
       }
     })
 
     if replies[0].status() < 300 {
-      expect replies[1].status() == 404 and shelf.names().is_empty()
+      expect replies[1].status() == 404 and group.formula_names().is_empty()
     } else {
-      expect replies[0].contains("has to stay") and shelf.names() == ["Dust"]
+      expect replies[0].contains("has to stay") and group.formula_names() == ["Dust"]
     }
   })
 }
@@ -241,16 +228,16 @@ test "an edit that's sent with a colleague's formula is saved before it, or not 
     with scenarios {
   set_time_limit(2m)
   play(() => {
-    (shelf, bo) = (Shelf(), researcher("bo"))
+    (group, bo) = (Group.for_formulas(), researcher("bo"))
     renaming_it =
-      Server.papers.update(shelf.papers["A"], Edit.of(citation_of("A"), citation_of("Z")))
+      Server.papers.update(group.papers["A"], Edit.of(citation_of("A"), citation_of("Z")))
     names = race(seed, 2, i => {
       if i == 1 {
-        _ = bo.send(shelf.adding("Dust", "A", "1 T = 0"))
+        _ = bo.send(group.adding_formula("Dust", "A", "1 T = 0"))
         return copy bo.send(Server.formulas.list())[0].recorded.paper.name
       }
 
-      reply = shelf.ann.post_call(renaming_it)
+      reply = group.ann.post_call(renaming_it)
       expect reply.status() == 200 or reply.contains(in_use)
       if reply.status() == 200 { "Z" } else { "A" }
     })
@@ -262,12 +249,12 @@ test "an edit that's sent with a colleague's formula is saved before it, or not 
 test "of two formulas that are given one name at once, one is saved" (seed: Seed) with scenarios {
   set_time_limit(2m)
   play(() => {
-    (shelf, sent) = (Shelf(), [ShortName("Dust"), ShortName("DUST")])
-    replies = race(seed, 2, i => shelf.ann.post_call(shelf.adding(sent[i], "A", "1 T = 0")))
+    (group, sent) = (Group.for_formulas(), [ShortName("Dust"), ShortName("DUST")])
+    replies = race(seed, 2, i => group.ann.post_call(group.adding_formula(sent[i], "A", "1 T = 0")))
     if replies[0].status() == 200 {
-      expect replies[1].contains("already has that name") and shelf.names() == ["Dust"]
+      expect replies[1].contains("already has that name") and group.formula_names() == ["Dust"]
     } else {
-      expect replies[0].contains("already has that name") and shelf.names() == ["DUST"]
+      expect replies[0].contains("already has that name") and group.formula_names() == ["DUST"]
     }
   })
 }

@@ -1,10 +1,10 @@
 import calls { ExportCall }
 import test_tabs { BrowserTab, css }
 import server/scenarios { TestClient, kill, start, wait }
-import ./checking { open_convert, pairs_shown, with_failing_trace }
+import ./checking { open_convert, pairs_shown }
 import ./converted { open_in }
-import ./formulas { Shelf, new_formula, printed }
-import ./group { Group, retirement }
+import ./formulas { printed }
+import ./group { Group, new_formula, retirement }
 import ./main { play }
 import ./people { leader, researcher }
 import ./sample
@@ -98,12 +98,12 @@ fn confirm(tab: BrowserTab) {
 test "the leader is told that a formula will stop failing, and then it does"
     with scenarios, test_tabs {
   play(() => {
-    shelf = Shelf()
-    _ = with_failing_trace(shelf)
-    square = shelf.add("Square", "A", "3 P^2 = 1")
-    shelf.record("P", "A = 1 B")
+    group = Group.for_formulas()
+    _ = group.add_failing_trace()
+    square = group.add_formula("Square", "A", "3 P^2 = 1")
+    group.record_for("P", "A = 1 B")
     tab = leader().open_tab("/clashes")
-    expect shelf.group("P").statuses() == "accepted held" and tab.texts(css("nav .badge")) == ["2"]
+    expect group.about("P").statuses() == "accepted held" and tab.texts(css("nav .badge")) == ["2"]
     tab.click(css(".failure [aria-label='Ricci tensor'] button"))
     expect told(tab) == [
       "Link 2 will be accepted.",
@@ -113,7 +113,7 @@ test "the leader is told that a formula will stop failing, and then it does"
 
     confirm(tab)
     expect tab.count(css(".empty")) == 1 and tab.count(css("article, nav .badge")) == 0
-    hers = open_in(shelf, square, "B")
+    hers = open_in(group, square, "B")
     expect printed(hers, ".converted .formula") == ["3P2=1"] and hers.count(css(".badge")) == 0
   })
 }
@@ -121,29 +121,29 @@ test "the leader is told that a formula will stop failing, and then it does"
 test "a retirement is refused if what was said of the formulas is no longer true"
     with scenarios, test_tabs {
   play(() => {
-    shelf = Shelf()
-    _ = with_failing_trace(shelf)
-    shelf.record("P", "B = -1 C")
+    group = Group.for_formulas()
+    _ = group.add_failing_trace()
+    group.record_for("P", "B = -1 C")
     tab = leader().open_tab("/clashes")
     tab.click(css(".failure [aria-label='Ricci tensor'] button"))
     lost = "2 pairs of papers will no longer convert."
     expect told(tab) == [lost, "The formula Trace will stop failing."]
-    stale = retirement(shelf.quantities["P"], 1)
+    stale = retirement(group.quantities["P"], 1)
 
-    shelf.record("g R", "B = 1 C")
+    group.record_for("g R", "B = 1 C")
     expect leader().send(stale) fails e and e.code == "changed_elsewhere"
     wait(each(0s, 15s))
     confirm(tab)
     expect tab.has_text(css("dialog"), "changed since")
-    expect shelf.group("P").statuses() == "accepted accepted"
-    expect open_convert(shelf, "A", "C").count(css("summary .badge")) == 0
+    expect group.about("P").statuses() == "accepted accepted"
+    expect open_convert(group, "A", "C").count(css("summary .badge")) == 0
 
     // A link that changes nothing that the leader was told doesn't stop them.
     expect told(tab) == [lost]
-    _ = researcher("cy").send(shelf.group("T").recording("A = 2 B"))
+    _ = researcher("cy").send(group.about("T").recording("A = 2 B"))
     wait(each(0s, 15s))
     tab.click("Retire for good")
-    expect shelf.group("P").statuses() == "retired accepted"
+    expect group.about("P").statuses() == "retired accepted"
     expect pairs_shown(tab) == ["B to C"] and printed(tab, ".multiplier") == ["1", "−1"]
   })
 }
@@ -151,18 +151,18 @@ test "a retirement is refused if what was said of the formulas is no longer true
 test "adding or removing a formula stops a retirement only if it changes what was said"
     with scenarios {
   play(() => {
-    shelf = Shelf()
-    id = with_failing_trace(shelf)
-    retiring_it = retirement(shelf.quantities["P"], 1)
+    group = Group.for_formulas()
+    id = group.add_failing_trace()
+    retiring_it = retirement(group.quantities["P"], 1)
     (change, is_refused) = each(("1 P^2 = 1", false), ("1 P = 1", true), ("remove", true))
     if change == "remove" {
-      shelf.ann.send(Server.formulas.remove(id))
+      group.ann.send(Server.formulas.remove(id))
     } else {
-      _ = shelf.add("New", "A", change, is_ticked: true)
+      _ = group.add_formula("New", "A", change, is_ticked: true)
     }
 
     expect leader().post_call(retiring_it).contains("would begin or stop failing") == is_refused
-    expect shelf.group("P").statuses() == if is_refused { "accepted" } else { "retired" }
+    expect group.about("P").statuses() == if is_refused { "accepted" } else { "retired" }
   })
 }
 

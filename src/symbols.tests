@@ -1,7 +1,8 @@
 // How symbols and fixed TeX look on the screen. These need a layout, so they run in a real browser.
 import test_tabs { BrowserTab, css }
 import server/scenarios
-import ./formulas { Shelf, printed }
+import ./formulas { printed }
+import ./group { Group }
 import ./main { play }
 import ./people { researcher }
 
@@ -16,16 +17,16 @@ fn previewing(symbol: Str) -> BrowserTab {
 test "a barred field and its time derivative are told apart in a formula"
     with scenarios, test_tabs {
   play(() => {
-    shelf = Shelf()
+    group = Group.for_formulas()
     for (usual, symbol) in [("g", "H"), ("P", `\bar\phi`), ("R", `\dot{\bar\phi}`)] {
-      for paper in ["A", "B"] { shelf.set_symbol(paper, usual, symbol) }
+      for paper in ["A", "B"] { group.set_symbol(paper, usual, symbol) }
     }
 
-    shelf.record("g P R", "A = 1 B")
-    var typed = shelf.typed("Slow roll", "A", "3 g R = -1 P", false)
+    group.record_for("g P R", "A = 1 B")
+    var typed = group.typed_formula("Slow roll", "A", "3 g R = -1 P", false)
     typed.right[0].fixed = "m^2"
-    id = shelf.ann.send(Server.formulas.add(typed))
-    tab = shelf.ann.open_tab("/formulas/{id}?to={shelf.papers["B"]}")
+    id = group.ann.send(Server.formulas.add(typed))
+    tab = group.ann.open_tab("/formulas/{id}?to={group.papers["B"]}")
     shown = "3Hϕ\u{304}\u{307}=−m2ϕ\u{304}"
     expect printed(tab, ".formula") == [shown, shown]
     expect printed(tab, ".legend .symbol") == ["H", "ϕ\u{304}\u{307}", "ϕ\u{304}"]
@@ -68,15 +69,15 @@ test "an outer accent is drawn above an inner one, and both over their letter"
 
 test "a script H and a plain one are told apart in a formula" with scenarios, test_tabs {
   play(() => {
-    shelf = Shelf()
+    group = Group.for_formulas()
     for (usual, symbol) in [("g", `\mathcal{H}`), ("P", "H")] {
-      shelf.set_symbol("A", usual, symbol)
+      group.set_symbol("A", usual, symbol)
     }
 
-    var typed = shelf.typed("Conformal rate", "A", "1 g = 1 P", false)
+    var typed = group.typed_formula("Conformal rate", "A", "1 g = 1 P", false)
     typed.right[0].fixed = "a"
-    id = shelf.ann.send(Server.formulas.add(typed))
-    tab = shelf.ann.open_tab("/formulas/{id}?to={shelf.papers["A"]}")
+    id = group.ann.send(Server.formulas.add(typed))
+    tab = group.ann.open_tab("/formulas/{id}?to={group.papers["A"]}")
     expect printed(tab, ".formula") == ["ℋ=aH", "ℋ=aH"]
     expect printed(tab, ".legend .symbol") == ["ℋ", "H"]
     tab.click("Copy as LaTeX")
