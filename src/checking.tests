@@ -1,16 +1,11 @@
 import test_tabs { BrowserTab, css }
 import server/scenarios { becomes_true }
-import ./converted { open_in }
-import ./formulas { printed }
 import ./group { Group, add_paper }
 import ./main { play }
 import ./people { leader, researcher }
+import ./screens { open_convert, open_in, pairs_shown, printed }
 import ./words { ShortName }
-
-// Each is such as "A to B".
-pub fn pairs_shown(tab: BrowserTab) -> List<Text> {
-  tab.texts(css(".failure hgroup p")).map(it => it.replace(".", "").split_text("from ").list()[1])
-}
+import ./formulas
 
 test "a formula that fails is on Clashes with its multipliers and links, until it's removed"
     with scenarios, test_tabs {
@@ -21,9 +16,10 @@ test "a formula that fails is on Clashes with its multipliers and links, until i
     expect ["g", "R", "P"].all(it => group.about(it).statuses() == "accepted")
     expect tab.texts(css("article h2")) == ["Trace"] and tab.count(css(".empty")) == 0
     expect pairs_shown(tab) == ["A to B"]
-    expect printed(tab, ".verdict > div") == ["Rismultipliedby−1", "g−1Pismultipliedby1"]
+    expect printed(tab, ".verdict > div") == ["R is multiplied by −1", "g−1 P is multiplied by 1"]
     expect tab.texts(css(".failure h3")) == ["Metric", "Ricci scalar", "Ricci tensor"]
-    expect printed(tab, ".steps .equation") == ["gA=−1×gB", "RA=−1×RB", "PA=−1×PB"]
+    expect printed(tab, ".steps .equation")
+      == ["g A = −1 × g B", "R A = −1 × R B", "P A = −1 × P B"]
     expect tab.texts(css(".steps .byline")) == ["Link 1, by ann", "Link 1, by ann", "Link 1, by bo"]
     expect tab.count(css(".steps button")) == 3
 
@@ -67,7 +63,7 @@ test "the pair that's shown is the alphabetically first, with its whole chain"
     for link in ["Zee = 1/2 dirac", "Émile = -1 Zee"] { group.record_for("x", link) }
     tab = group.ann.open_tab("/clashes")
     expect pairs_shown(tab) == ["dirac to Émile"] and printed(tab, ".multiplier") == ["4", "1"]
-    expect printed(tab, ".steps .equation") == ["xdirac=2×xZee", "xZee=−1×xÉmile"]
+    expect printed(tab, ".steps .equation") == ["x dirac = 2 × x Zee", "x Zee = −1 × x Émile"]
   })
 }
 
@@ -93,16 +89,12 @@ test "after 500 links, a formula's chains are shown when they're asked for"
     tab.click("Show the chains of Last")
     expect tab.texts(css("{last} h3")) == ["Coupling", "Stress"]
     expect printed(tab, "{last} .steps .equation")
-      == ["x", "T"].flat_map(it => List.filled_by(10, i => "{it}{way[i]}=2×{it}{way[i + 1]}"))
+      == ["x", "T"].flat_map(it => List.filled_by(10, i => "{it} {way[i]} = 2 × {it} {way[i + 1]}"))
     expect tab.count(css("{last} .steps button")) == 20
   })
 }
 
 // ## Doubt
-
-pub fn open_convert(group: Group, from: Str, to: Str) -> BrowserTab {
-  group.ann.open_tab("/?from={group.papers[from]}&to={group.papers[to]}")
-}
 
 fn copied_comments(tab: BrowserTab) -> List<Text> {
   tab.click("Copy as LaTeX")
@@ -116,7 +108,7 @@ test "a failing formula's quantities keep their factors, but are disputed and na
     id = group.add_failing_trace()
     group.record_for("T", "A = 2 B")
     tab = open_convert(group, "A", "B")
-    factors: List<Text> = ["gA=−1×gB", "RA=−1×RB", "PA=−1×PB", "TA=2×TB"]
+    factors: List<Text> = ["g A = −1 × g B", "R A = −1 × R B", "P A = −1 × P B", "T A = 2 × T B"]
     expect printed(tab, "summary .equation") == factors
     expect tab.count(css("summary .badge", text: "Disputed")) == 3
     for name in ["Metric", "Ricci scalar", "Ricci tensor", "Stress"] {
@@ -142,7 +134,7 @@ test "a converted formula is disputed by another that fails between the same pap
     group.record_for("P", "B = -1 C")
     square = group.add_formula("Square", "A", "3 P^2 = 1")
     tab = open_in(group, square, "B")
-    expect printed(tab, ".converted .formula") == ["3P2=1"] and tab.count(css("mark")) == 0
+    expect printed(tab, ".converted .formula") == ["3 P2 = 1"] and tab.count(css("mark")) == 0
     expect tab.texts(css(".converted h2")) == ["In B Disputed"]
     expect copied_comments(tab) == ["% Disputed: Ricci tensor"]
 

@@ -1,17 +1,17 @@
 import test_tabs { css }
 import server/scenarios { becomes_true }
 import ./group { Group, add_quantity }
-import ./links { formulas }
 import ./main { play }
 import ./people { leader }
+import ./screens { open_convert, printed }
 
 test "the leader is shown the whole loop, and what it multiplies to" with scenarios, test_tabs {
   play(() => {
     _ = Group.with_clash()
     tab = leader().open_tab("/clashes")
-    expect formulas(tab, ".verdict .equation") == ["R A = 2/5 × R D", "R A = −2/15 × R D"]
-    expect formulas(tab, ".round-trip") == ["−1/2 × 1/3 × 4/5 × 5/2 = −1/3 ≠ 1"]
-    expect formulas(tab, ".steps .equation")
+    expect printed(tab, ".verdict .equation") == ["R A = 2/5 × R D", "R A = −2/15 × R D"]
+    expect printed(tab, ".round-trip") == ["−1/2 × 1/3 × 4/5 × 5/2 = −1/3 ≠ 1"]
+    expect printed(tab, ".steps .equation")
       == ["R A = 2/5 × R D", "R A = −1/2 × R B", "R B = 1/3 × R C", "R C = 4/5 × R D"]
     expect tab.texts(css(".steps .byline"))
       == ["Link 4, by ann", "Link 1, by ann", "Link 2, by ann, read backward", "Link 3, by ann"]
@@ -35,7 +35,7 @@ test "a conversion is flagged only if it uses a link in a broken loop" with scen
   play(() => {
     group = Group.with_clash()
     (to, flags) = each(("A", 0), ("B", 1))
-    tab = group.ann.open_tab("/?from={group.papers["E"]}&to={group.papers[to]}")
+    tab = open_convert(group, "E", to)
     expect tab.count(css("summary .badge", text: "Disputed")) == flags
   })
 }
@@ -47,7 +47,7 @@ test "a conversion is flagged whichever way round a held link's papers are chose
     group = Group()
     group.record(["A = 1 B", "D = 1 C", "B = 1 C", "A = 1 D", "A = -1 C"])
     (from, to) = each(("A", "C"), ("C", "A"))
-    tab = group.ann.open_tab("/?from={group.papers[from]}&to={group.papers[to]}")
+    tab = open_convert(group, from, to)
     expect tab.count(css("summary .badge", text: "Disputed")) == 1
   })
 }

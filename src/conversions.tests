@@ -2,9 +2,9 @@ import test_tabs { css, role }
 import unicode
 import server/scenarios
 import ./group { Group, add_paper, add_quantity }
-import ./links { formulas, pick }
 import ./main { play }
 import ./people { researcher }
+import ./screens { open_convert, pick, printed }
 
 // The Ricci scalar connects A to D through B and C, with a held link from A to D. The metric
 // connects them directly, and the coupling doesn't.
@@ -24,19 +24,19 @@ test "two papers that nobody has compared are converted, there and back" with sc
     tab.click("To")
     tab.click(role(:option, "D"))
     expect tab.texts(css("summary strong")) == ["Metric", "Ricci scalar"]
-    expect formulas(tab, "summary .equation") == ["R A = −1 × R D", "R A = −2/15 × R D"]
+    expect printed(tab, "summary .equation") == ["R A = −1 × R D", "R A = −2/15 × R D"]
     expect tab.texts(css("summary .byline")) == ["Compared directly", "Through B, C"]
     expect tab.texts(css(".unconnected a")) == ["Coupling"]
       and tab.is_visible("2 quantities convert")
 
     tab.click(css("summary strong", text: "Ricci scalar"))
-    expect formulas(tab, ".steps .equation")
+    expect printed(tab, ".steps .equation")
       == ["R A = −1/2 × R B", "R B = 1/3 × R C", "R C = 4/5 × R D"]
     expect tab.texts(css(".steps .note"))[1] == "Checked C = 3 B."
 
     tab.click("Swap the papers")
     tab.reload()
-    expect formulas(tab, "summary .equation") == ["R D = −1 × R A", "R D = −15/2 × R A"]
+    expect printed(tab, "summary .equation") == ["R D = −1 × R A", "R D = −15/2 × R A"]
     expect tab.value("From") == "D" and tab.value("To") == "A"
   })
 }
@@ -44,7 +44,7 @@ test "two papers that nobody has compared are converted, there and back" with sc
 test "the conversions are copied as LaTeX" with scenarios, test_tabs {
   play(() => {
     group = three_quantities()
-    tab = group.ann.open_tab("/?from={group.papers["A"]}&to={group.papers["D"]}")
+    tab = open_convert(group, "A", "D")
     tab.click("Copy as LaTeX")
     expect (tab.copied() else "").lines() == [
       "% Disputed: Ricci scalar",
@@ -62,19 +62,19 @@ test "a factor multiplies the whole of a symbol that's a sum or begins with a nu
     (symbol, drawn) = each((`8\pi G`, "8πG"), ("n - 1", "n-1"))
     group = Group().about_new("Q", symbol: symbol)
     group.record(["A = 2 B"])
-    tab = group.ann.open_tab("/?from={group.papers["A"]}&to={group.papers["B"]}")
+    tab = open_convert(group, "A", "B")
     tab.click("Copy as LaTeX")
     expect (tab.copied() else "").contains(`&= 2\left.(` + symbol + `)\right|`)
-    expect formulas(tab, "summary .equation") == ["({drawn}) A = 2 × ({drawn}) B"]
+    expect printed(tab, "summary .equation") == ["({drawn}) A = 2 × ({drawn}) B"]
     tab.visit("/quantities/{group.quantity}")
-    expect formulas(tab, ".relation")[1] == "{drawn} = 1/2 × ({drawn}) in A"
+    expect printed(tab, ".relation")[1] == "{drawn} = 1/2 × ({drawn}) in A"
   })
 }
 
 test "a gap leads to a form that's filled in" with scenarios, test_tabs {
   play(() => {
     group = Group()
-    tab = group.ann.open_tab("/?from={group.papers["E"]}&to={group.papers["B"]}")
+    tab = open_convert(group, "E", "B")
     expect tab.is_visible("No chain of accepted links connects these two papers yet.")
     tab.click("Ricci scalar")
     expect ["Quantity", "In this paper", "times the one in"].map(it => tab.value(it))

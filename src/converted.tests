@@ -1,15 +1,9 @@
 // A formula in another paper's conventions.
 import test_tabs { BrowserTab, css }
 import server/scenarios { kill, start }
-import ./formulas { printed }
 import ./group { Group, einstein }
-import ./links { pick }
 import ./main { play }
-
-// Ann's tab, with the formula shown in the paper that has this name.
-pub fn open_in(group: Group, id: Str, paper: Str) -> BrowserTab {
-  group.ann.open_tab("/formulas/{id}?to={group.papers[paper]}")
-}
+import ./screens { open_in, pick, printed }
 
 // Returns the formula's id.
 fn with_einstein(group: Group) -> Text {
@@ -32,14 +26,16 @@ test "a formula is shown in the chosen paper, also after a reload and a restart"
       }
 
       if round > 0 { tab.reload() }
-      expect printed(tab, ".formula") == ["P−1/2gR=8πGT", "−P+1/2gR=8πGT"]
-      expect printed(tab, "mark") == ["−", "+1/2"] and tab.value("Show it in") == "B"
+      expect printed(tab, ".formula") == ["P −1/2 g R = 8 πG T", "−P + 1/2 g R = 8 πG T"]
+      expect printed(tab, "mark") == ["−", "+ 1/2"] and tab.value("Show it in") == "B"
     }
 
     expect tab.texts(css("summary strong")) == ["Metric", "Ricci scalar", "Ricci tensor", "Stress"]
-    expect printed(tab, "summary .equation") == ["gA=1×gB", "RA=−1×RB", "PA=−1×PB", "TA=1×TB"]
+    expect printed(tab, "summary .equation")
+      == ["g A = 1 × g B", "R A = −1 × R B", "P A = −1 × P B", "T A = 1 × T B"]
     pick(tab, "Show it in", "A")
-    expect printed(tab, ".converted .formula") == ["P−1/2gR=8πGT"] and tab.count(css("mark")) == 0
+    expect printed(tab, ".converted .formula") == ["P −1/2 g R = 8 πG T"]
+      and tab.count(css("mark")) == 0
     tab.visit("/clashes")
     expect tab.count(css(".empty")) == 1 and tab.count(css("nav .badge")) == 0
   })
@@ -70,14 +66,14 @@ test "powers and chains multiply, in the chosen paper's symbols, and convert bac
     group.record_for("x", "A = 7 C")  // This one is held.
     group.set_symbol("C", "x", "h^a")
     there = open_in(group, group.add_formula("There", "A", "18 x^2, -3/4 x^-1, 5 = 0"), "C")
-    expect printed(there, ".formula") == ["18x2−3/4x−1+5=0", "1/2(ha)2−9/2(ha)−1+5=0"]
+    expect printed(there, ".formula") == ["18 x2 −3/4 x−1 + 5 = 0", "1/2 (ha)2 −9/2 (ha)−1 + 5 = 0"]
     expect printed(there, "mark") == ["1/2", "−9/2"]
     expect there.texts(css("summary .byline")) == ["Through B"]
     there.click(css("summary strong"))
-    expect printed(there, ".steps .equation") == ["xA=1/2×xB", "xB=1/3×haC"]
+    expect printed(there, ".steps .equation") == ["x A = 1/2 × x B", "x B = 1/3 × ha C"]
 
     back = open_in(group, group.add_formula("Back", "C", "1/2 x^2, -9/2 x^-1, 5 = 0"), "A")
-    expect printed(back, ".converted .formula") == ["18x2−3/4x−1+5=0"]
+    expect printed(back, ".converted .formula") == ["18 x2 −3/4 x−1 + 5 = 0"]
   })
 }
 
@@ -87,8 +83,8 @@ const ninth_power = "99999999999100000000003599999999991600000000012599999999987
 test "a coefficient keeps all its digits, and one that becomes 1 is still highlighted"
     with scenarios, test_tabs {
   (link, recorded, converted, highlighted) = each(
-    ("A = 999999999999 B", "1 T^9 = 1", "{ninth_power}T9=1", ninth_power),
-    ("A = -1 B", "-1 T = 1 T^2", "+T=T2", "+"),
+    ("A = 999999999999 B", "1 T^9 = 1", "{ninth_power} T9 = 1", ninth_power),
+    ("A = -1 B", "-1 T = 1 T^2", "+T = T2", "+"),
   )
 
   play(() => {

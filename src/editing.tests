@@ -7,6 +7,7 @@ import ./main { play }
 import ./papers { Citation, Notation }
 import ./people { leader, researcher }
 import ./quantities { Definition }
+import ./screens { printed }
 import ./words { ShortName }
 import ./links
 import ./formulas
@@ -53,7 +54,7 @@ test "once a colleague has linked something, only a leader edits it" with scenar
     tab.type("Short name", "A 1973")
     tab.click("Save")
     tab.visit("/quantities/{group.quantity}/links/1")
-    expect links.formulas(tab, ".equation") == ["g A 1973 = 2 × R B"]
+    expect printed(tab, ".equation") == ["g A 1973 = 2 × R B"]
   })
 }
 

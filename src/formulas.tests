@@ -8,6 +8,7 @@ import ./papers { Notation, Paper }
 import ./people { leader, researcher }
 import ./quantities { Definition }
 import ./clashes
+import ./screens { printed }
 
 test "a formula is saved once, even if the server crashes or its disk fails" with scenarios {
   play(() => {
@@ -106,11 +107,6 @@ test "a formula's paper and quantities stay until its author or a leader removes
 
 // ## Through the page
 
-// What's drawn, without any spaces. An index or an exponent follows its symbol.
-pub fn printed(tab: BrowserTab, selector: Str) -> List<Text> {
-  tab.texts(css(selector)).map(text => text.replace(" ", ""))
-}
-
 test "formulas are listed by name, as their papers write them" with scenarios, test_tabs {
   play(() => {
     group = Group.for_formulas()
@@ -125,7 +121,7 @@ test "formulas are listed by name, as their papers write them" with scenarios, t
     tab.reload()
     expect tab.texts(css("tbody .row-link")) == ["Einstein", "Quadratic", "Trace"]
     expect printed(tab, "tbody .formula")
-      == ["P−1/2gR=8πGT", "−(ha)2−3/4(ha)−1(t-1)−1+1=0", "R=g−1P"]
+      == ["P −1/2 g R = 8 πG T", "−(ha)2 −3/4 (ha)−1 (t-1) −1 + 1 = 0", "R = g−1 P"]
     expect tab.texts(css("tbody .exponent")) == ["2", "−1", "−1"]
     expect tab.count(css("tbody .byline", text: "Holds in every paper")) == 1
   })
@@ -139,8 +135,9 @@ test "a formula's screen has its author and note, and only they or a leader can 
     theirs = researcher("bo").open_tab(address)
     expect theirs.texts(css("hgroup p")) == ["From A, added by ann"]
     expect theirs.is_visible("From equation 1.") and not theirs.is_visible("Remove")
-    expect printed(theirs, ".formula") == ["P−1/2gR=8πGT"]
-    expect printed(theirs, ".legend li") == ["gMetric", "RRicciscalar", "PRiccitensor", "TStress"]
+    expect printed(theirs, ".formula") == ["P −1/2 g R = 8 πG T"]
+    expect printed(theirs, ".legend li")
+      == ["g Metric", "R Ricci scalar", "P Ricci tensor", "T Stress"]
 
     tab = (if each(true, false) { group.ann } else { leader() }).open_tab(address)
     tab.click("Remove")

@@ -4,6 +4,7 @@ import ./account { joined }
 import ./group { Group, add_paper, add_quantity }
 import ./main { play }
 import ./people { researcher }
+import ./screens { pick, printed }
 
 test "links multiply, and one that contradicts them is held out, even after a restart"
     with scenarios {
@@ -53,16 +54,6 @@ test "a link needs two different papers, a quantity and a member" with scenarios
 
 // ## Through the page
 
-pub fn pick(tab: BrowserTab, label: Str, option: Str) {
-  tab.type(label, option)
-  tab.press("enter")
-}
-
-// Like `texts`, but with each fraction in one piece, as in "−1/2".
-pub fn formulas(tab: BrowserTab, selector: Str) -> List<Text> {
-  tab.texts(css(selector)).map(text => text.replace(" / ", "/").replace("− ", "−"))
-}
-
 fn fill_in(tab: BrowserTab, left: Str, factor: Str, right: Str) {
   pick(tab, "Quantity", "Ricci")
   pick(tab, "In this paper", left)
@@ -76,11 +67,11 @@ test "a researcher records a link, and sees it both ways first" with scenarios, 
     _ = Group()
     tab = researcher("bo").open_tab("/record")
     fill_in(tab, "A", "-2/4", "B")
-    expect formulas(tab, ".equation") == ["R A = −1/2 × R B", "R B = −2 × R A"]
+    expect printed(tab, ".equation") == ["R A = −1/2 × R B", "R B = −2 × R A"]
     expect tab.has_text(css(".alert"), "Nothing connects these two papers yet")
     tab.click("Record link")
     expect tab.texts(css("h1")) == ["Link 1 Accepted"]
-    expect formulas(tab, ".equation") == ["R A = −1/2 × R B"]
+    expect printed(tab, ".equation") == ["R A = −1/2 × R B"]
     expect tab.is_visible("Compared the definitions.") and tab.has_text(css("hgroup"), "bo")
   })
 }
@@ -94,7 +85,7 @@ test "the form says whether a link agrees with the chain or will be held"
     fill_in(tab, "A", "-2/3", "C")
     expect tab.has_text(css(".alert"), "This agrees with the chain through B")
     tab.type("equals this factor", "-3/2")
-    expect formulas(tab, ".alert")[0].starts_with("The chain through B gives −2/3")
+    expect printed(tab, ".alert")[0].starts_with("The chain through B gives −2/3")
     tab.click("Record link")
     expect tab.texts(css("h1")) == ["Link 3 Held"]
   })
@@ -154,7 +145,7 @@ test "a paper that's missing is added without leaving the form" with scenarios, 
     tab.press("tab")
     tab.click("Record link")
     expect tab.texts(css("h1")) == ["Link 1 Accepted"]
-      and formulas(tab, ".equation") == ["R A = 3 × R Fock"]
+      and printed(tab, ".equation") == ["R A = 3 × R Fock"]
   })
 }
 
@@ -176,6 +167,6 @@ test "a paper's whole name chooses it, even if another name contains it" with sc
     tab = group.ann.open_tab("/record")
     fill_in(tab, "A", "3", "Wald")
     tab.click("Record link")
-    expect formulas(tab, ".equation") == ["R A = 3 × R Wald"]
+    expect printed(tab, ".equation") == ["R A = 3 × R Wald"]
   })
 }

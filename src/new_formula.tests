@@ -1,10 +1,9 @@
 // The form for a new formula.
 import test_tabs { BrowserTab, css }
 import server/scenarios { wait }
-import ./formulas { printed }
 import ./group { Group, einstein }
 import ./main { play }
-import ./links { pick }
+import ./screens { pick, printed }
 
 // `term` is a group of fields, such as "Left side, term 1".
 fn type_in(tab: BrowserTab, term: Str, field: Str, text: Str) {
@@ -45,17 +44,18 @@ test "a formula is previewed in its paper's symbols, and saved as it looked"
     type_in(tab, "Right side, term 1", "[name$=coefficient]", "8")
     type_in(tab, "Right side, term 1", "[name$=fixed]", `\pi G`)
     add_power(tab, "Right side, term 1", "Stress", "2")
-    expect printed(tab, ".formula") == ["P+1−1/2g−1xR=8πGΘ2"]
+    expect printed(tab, ".formula") == ["P + 1 −1/2 g−1 x R = 8 πG Θ2"]
 
     tab.click("Left side, term 3: remove quantity 2")
     tab.click("Left side, term 2: remove")
-    expect printed(tab, ".formula") == ["P−1/2g−1R=8πGΘ2"]
+    expect printed(tab, ".formula") == ["P −1/2 g−1 R = 8 πG Θ2"]
     is_ticked = each(true, false)
     if is_ticked { tab.click("Holds in every paper") }
     tab.set_network(:lost_reply(1))
     tab.click("Add formula")
     wait(45s)
-    expect tab.texts(css("h1")) == ["Einstein"] and printed(tab, ".formula") == ["P−1/2g−1R=8πGΘ2"]
+    expect tab.texts(css("h1")) == ["Einstein"]
+      and printed(tab, ".formula") == ["P −1/2 g−1 R = 8 πG Θ2"]
     expect tab.is_visible("Equation 4.") and tab.is_visible("Holds in every paper") == is_ticked
     expect group.formula_names() == ["Einstein"]
   })
@@ -76,7 +76,8 @@ test "a side with no terms is 0, and the form stops at six terms and four quanti
     expect tab.is_disabled("Left side, term 6: add a quantity")
       and tab.is_visible("A term can have up to four quantities.")
     tab.click("Add formula")
-    expect tab.texts(css("h1")) == ["Long"] and printed(tab, ".formula") == ["1+1+1+1+1+gxTR=0"]
+    expect tab.texts(css("h1")) == ["Long"]
+      and printed(tab, ".formula") == ["1 + 1 + 1 + 1 + 1 + g x T R = 0"]
   })
 }
 

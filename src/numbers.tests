@@ -5,6 +5,7 @@ import ./group { Group, add_quantity, new_formula }
 import ./main { play }
 import ./links
 import ./formulas
+import ./screens { open_in, printed }
 
 // Each whole number, and each half of a fraction, has to be on one line and in the window.
 fn expect_whole_numbers(tab: BrowserTab, width: Int) {
@@ -33,7 +34,7 @@ test "a factor between long names stays on one line" with scenarios, test_tabs {
     address = "/quantities/{group.quantity}"
     tab = group.ann.open_tab(address)
     tab.resize(width, 900)
-    expect links.formulas(tab, ".links .factor") == ["−1/100000000000", "1000", "−120"]
+    expect printed(tab, ".links .factor") == ["−1/100000000000", "1000", "−120"]
     expect_whole_numbers(tab, width)
     for other in ["{address}/links/1", "{address}/links/2", "{address}/links/3", "/clashes"] {
       tab.visit(other)
@@ -51,7 +52,7 @@ test "a formula that wraps keeps each number with its sign, also in its fixed Te
     fixed = `\pi~abcdefghijklmnopq-123456789012rstuvwxyz987654321098`
     id = group.add_formula("Long", "A", "-999999999999 {fixed} R, -1 g^-9 = -1/999999999999 g")
     group.record_for("R", "A = -1 B")
-    tab = group.ann.open_tab("/formulas/{id}?to={group.papers["B"]}")
+    tab = open_in(group, id, "B")
     tab.resize(390, 900)
     expect_whole_numbers(tab, 390)
     expect tab.texts(css(".recorded .unbroken")) == ["-123456789012", "987654321098"]

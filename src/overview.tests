@@ -1,8 +1,8 @@
 import test_tabs { css }
 import server/scenarios
 import ./group { Group, add_quantity }
-import ./links { formulas }
 import ./main { play }
+import ./screens { printed }
 
 test "the first screen has the newest links of every quantity" with scenarios, test_tabs {
   play(() => {
@@ -13,7 +13,7 @@ test "the first screen has the newest links of every quantity" with scenarios, t
     metric.record(["A = 3 B"])
     group.record(["A = 4 B"])
     tab = group.ann.open_tab("/")
-    expect formulas(tab, ".recent .factor") == ["4", "3", "2"]
+    expect printed(tab, ".recent .factor") == ["4", "3", "2"]
     expect tab.texts(css(".recent strong")) == ["Ricci scalar", "Metric", "Ricci scalar"]
     expect tab.texts(css(".recent .badge")) == ["Held", "Accepted", "Accepted"]
   })

@@ -1,9 +1,9 @@
 import test_tabs { css }
 import server/scenarios { TestClient }
 import ./group { Group, add_paper, add_quantity, citation_of, retirement }
-import ./links { formulas }
 import ./main { play }
 import ./people { leader, researcher }
+import ./screens { printed }
 
 test "a researcher adds a paper, and it's listed in order of name" with scenarios, test_tabs {
   play(() => {
@@ -60,7 +60,7 @@ test "a paper's own symbol is used in its equations" with scenarios, test_tabs {
     // A's third link is held.
     expect tab.texts(css("tbody td"))[..4] == ["Ricci scalar", "ρ", "Eq. (2.4)", "2"]
     tab.visit("/quantities/{group.quantity}/links/5")
-    expect formulas(tab, ".equation") == ["R E = 7 × ρ A"]
+    expect printed(tab, ".equation") == ["R E = 7 × ρ A"]
   })
 }
 

@@ -3,9 +3,9 @@ import test_tabs { BrowserTab, css }
 import unicode
 import server/scenarios { TestClient }
 import ./group { Group, add_paper, add_quantity }
-import ./links { formulas }
 import ./main { play }
 import ./people { researcher }
+import ./screens { printed }
 import ./words { ShortName }
 
 // What the field shows afterward, with its spaces as they were saved.
@@ -57,7 +57,7 @@ test "the paper that a quantity is given in terms of is chosen by its whole name
     expect tab.value("In terms of") == "Adams"
     for (typed, name) in [("öst", "Öst"), ("ost", "Ost")] {
       expect chosen_by(tab, "In terms of", typed, key) == name
-      expect formulas(tab, ".conventions tbody tr")[0] == "{name} R is the reference 0"
+      expect printed(tab, ".conventions tbody tr")[0] == "{name} R is the reference 0"
     }
 
     expect chosen_by(tab, "In terms of", "Nobody", "tab") == "Ost"

@@ -1,9 +1,9 @@
 import test_tabs { css }
 import server/scenarios { TestClient }
 import ./group { Group, add_quantity, retirement }
-import ./links { formulas, pick }
 import ./main { play }
 import ./people { leader, researcher }
+import ./screens { pick, printed }
 
 test "a researcher adds a quantity, and its symbol is typeset" with scenarios, test_tabs {
   play(() => {
@@ -54,7 +54,7 @@ test "each paper is given in terms of the one that's chosen" with scenarios, tes
 
     tab.click("Ricci scalar")
     expect tab.has_text(css(".alert"), "1 held link contradicts")
-    expect formulas(tab, ".conventions tbody tr") == [
+    expect printed(tab, ".conventions tbody tr") == [
       "A R is the reference 0",
       "B R = −2 × R in A 1",
       "C R = −6 × R in A 2",
@@ -63,7 +63,7 @@ test "each paper is given in terms of the one that's chosen" with scenarios, tes
     ]
 
     pick(tab, "In terms of", "C")
-    expect formulas(tab, ".conventions tbody tr")[..4] == [
+    expect printed(tab, ".conventions tbody tr")[..4] == [
       "C R is the reference 0",
       "B R = 1/3 × R in C 1",
       "D R = 5/4 × R in C 1",
@@ -79,7 +79,7 @@ test "a quantity's links are listed newest first, with their statuses" with scen
     tab = group.ann.open_tab("/quantities/{group.quantity}")
     expect tab.texts(css(".links tbody .badge"))
       == ["Retired", "Held", "Accepted", "Accepted", "Accepted"]
-    expect formulas(tab, ".links .equation")[..2] == ["R E = 7 × R A", "R A = 2/5 × R D"]
+    expect printed(tab, ".links .equation")[..2] == ["R E = 7 × R A", "R A = 2/5 × R D"]
     tab.visit("/quantities/{add_quantity(group.ann, "Metric")}")
     expect tab.is_visible("Nobody has compared this between two papers yet.")
   })

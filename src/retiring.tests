@@ -1,13 +1,12 @@
 import calls { ExportCall }
 import test_tabs { BrowserTab, css }
 import server/scenarios { TestClient, kill, start, wait }
-import ./checking { open_convert, pairs_shown }
-import ./converted { open_in }
-import ./formulas { printed }
 import ./group { Group, new_formula, retirement }
 import ./main { play }
 import ./people { leader, researcher }
 import ./sample
+import ./screens { open_convert, open_in, pairs_shown, printed }
+import ./formulas
 
 test "the leader retires a link in the loop, and the held one takes over"
     with scenarios, test_tabs {
@@ -114,7 +113,7 @@ test "the leader is told that a formula will stop failing, and then it does"
     confirm(tab)
     expect tab.count(css(".empty")) == 1 and tab.count(css("article, nav .badge")) == 0
     hers = open_in(group, square, "B")
-    expect printed(hers, ".converted .formula") == ["3P2=1"] and hers.count(css(".badge")) == 0
+    expect printed(hers, ".converted .formula") == ["3 P2 = 1"] and hers.count(css(".badge")) == 0
   })
 }
 

@@ -2,9 +2,9 @@ import test_tabs { css }
 import server/scenarios { anonymous }
 import ./account { joined }
 import ./group { Group }
-import ./links { formulas }
 import ./main { play }
 import ./people { leader, researcher }
+import ./screens { printed }
 
 test "a leader loads the sample, which has one clash" with scenarios, test_tabs {
   play(() => {
@@ -13,9 +13,9 @@ test "a leader loads the sample, which has one clash" with scenarios, test_tabs 
     tab.click("Load it")
     expect tab.count(css(".recent li")) == 6 and not tab.is_visible("Try it with a sample")
     tab.visit("/clashes")
-    expect formulas(tab, ".round-trip") == ["−1 × −1 × 1 × 1 × −1 = −1 ≠ 1"]
+    expect printed(tab, ".round-trip") == ["−1 × −1 × 1 × 1 × −1 = −1 ≠ 1"]
     tab.visit("/?from=linde&to=srednicki")
-    expect formulas(tab, "summary .equation") == ["λ Linde = 1/6 × λ Srednicki"]
+    expect printed(tab, "summary .equation") == ["λ Linde = 1/6 × λ Srednicki"]
   })
 }
 

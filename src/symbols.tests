@@ -1,10 +1,11 @@
 // How symbols and fixed TeX look on the screen. These need a layout, so they run in a real browser.
 import test_tabs { BrowserTab, css }
 import server/scenarios
-import ./formulas { printed }
 import ./group { Group }
 import ./main { play }
 import ./people { researcher }
+import ./screens { open_in, printed }
+import ./formulas
 
 // A tab with the form for a new quantity, whose `output` previews this symbol.
 fn previewing(symbol: Str) -> BrowserTab {
@@ -26,8 +27,8 @@ test "a barred field and its time derivative are told apart in a formula"
     var typed = group.typed_formula("Slow roll", "A", "3 g R = -1 P", false)
     typed.right[0].fixed = "m^2"
     id = group.ann.send(Server.formulas.add(typed))
-    tab = group.ann.open_tab("/formulas/{id}?to={group.papers["B"]}")
-    shown = "3Hϕ\u{304}\u{307}=−m2ϕ\u{304}"
+    tab = open_in(group, id, "B")
+    shown = "3 H ϕ\u{304}\u{307} = −m2 ϕ\u{304}"
     expect printed(tab, ".formula") == [shown, shown]
     expect printed(tab, ".legend .symbol") == ["H", "ϕ\u{304}\u{307}", "ϕ\u{304}"]
     tab.click("Copy as LaTeX")
@@ -77,8 +78,8 @@ test "a script H and a plain one are told apart in a formula" with scenarios, te
     var typed = group.typed_formula("Conformal rate", "A", "1 g = 1 P", false)
     typed.right[0].fixed = "a"
     id = group.ann.send(Server.formulas.add(typed))
-    tab = group.ann.open_tab("/formulas/{id}?to={group.papers["A"]}")
-    expect printed(tab, ".formula") == ["ℋ=aH", "ℋ=aH"]
+    tab = open_in(group, id, "A")
+    expect printed(tab, ".formula") == ["ℋ = a H", "ℋ = a H"]
     expect printed(tab, ".legend .symbol") == ["ℋ", "H"]
     tab.click("Copy as LaTeX")
     expect (tab.copied() else "").contains(`\mathcal{H} = a H`)
