@@ -1,11 +1,11 @@
 // Sets up the reference for a scene, and makes the calls that change it.
 import calls { Edit, ExportCall, Seen }
-import server/scenarios { TestClient }
+import server/scenarios { Reply, TestClient }
 import /share/formula { Formula, Term, formula_of }
 import ./clashes
 import ./formulas { NewFormula, NewTerm }
 import ./links { NewLink }
-import ./papers { Citation, Notation }
+import ./papers { Citation, Notation, Paper }
 import ./people { leader, researcher }
 import ./quantities { Definition }
 import ./retiring
@@ -84,13 +84,33 @@ pub fn Group.set_symbol(self, paper: Str, usual: Str, symbol: Symbol) {
   _ = @ann.send(Server.papers.set_notation(@papers[paper], @quantities[usual], change))
 }
 
-// The call that removes a paper or a quantity, as it is now. `target` is its letter or its symbol.
+// The calls below are for the paper or the quantity as it is when they're made up.
+pub fn Group.renaming_paper(self, letter: Str, name: ShortName) -> ExportCall<Citation> {
+  Paper { id, citation } = @ann.send(Server.papers.get(@papers[letter])).paper
+  Server.papers.update(id, Edit.of(citation, Citation { ..citation, name }))
+}
+
+pub fn Group.renaming_quantity(self, symbol: Str, name: ShortName) -> ExportCall<Definition> {
+  id = @quantities[symbol]
+  saved = @ann.send(Server.quantities.get(id, "")).definition
+  Server.quantities.update(id, Edit.of(saved, Definition { ..saved, name }))
+}
+
+// `target` is a paper's letter or a quantity's symbol.
 pub fn Group.removing(self, target: Str) -> ExportCall<()> {
   if @papers.get(target) is some(id) {
     Server.papers.remove(Seen.of(@ann.send(Server.papers.get(id)).paper))
   } else {
     id = @quantities[target]
     Server.quantities.remove(id, Seen.of(@ann.send(Server.quantities.get(id, "")).definition))
+  }
+}
+
+pub fn Group.rename(self, editor: TestClient, target: Str, name: ShortName) -> Reply {
+  if @papers.has(target) {
+    editor.post_call(@renaming_paper(target, name))
+  } else {
+    editor.post_call(@renaming_quantity(target, name))
   }
 }
 

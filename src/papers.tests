@@ -95,10 +95,9 @@ test "whoever added a paper, or a leader, corrects it and removes it" with scena
 test "another researcher can't edit or remove a paper" with scenarios, test_tabs {
   play(() => {
     (group, bo) = (Group(), researcher("bo"))
-    id = group.papers["A"]
-    tab = bo.open_tab("/papers/{id}")
+    tab = bo.open_tab("/papers/{group.papers["A"]}")
     expect not tab.is_visible(css("main > header button"))
-    renaming = Server.papers.update(id, Edit.of(citation_of("A"), citation_of("Z")))
+    renaming = group.renaming_paper("A", "Z")
     expect bo.send(renaming) fails e and e.message.starts_with("Only whoever added this")
     expect bo.send(group.removing("A")) fails e and e.kind is :forbidden
   })

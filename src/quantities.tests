@@ -120,11 +120,8 @@ test "a quantity isn't changed by another researcher, or removed with links"
     with scenarios, test_tabs {
   play(() => {
     (group, bo) = (Group.with_clash(), researcher("bo"))
-    saved = bo.send(Server.quantities.get(group.quantity, "")).definition
     expect not bo.open_tab("/quantities/{group.quantity}").is_visible("Edit")
-    renaming =
-      Server.quantities.update(group.quantity, Edit.of(saved, Definition { ..saved, name: "Z" }))
-    expect bo.send(renaming) fails e and e.kind is :forbidden
+    expect bo.send(group.renaming_quantity("R", "Z")) fails e and e.kind is :forbidden
 
     removing = group.removing("R")
     expect not group.ann.open_tab("/quantities/{group.quantity}").is_visible("Remove")

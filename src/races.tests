@@ -163,7 +163,7 @@ test "an edit that's sent with a colleague's link is saved before it, or not at 
   set_time_limit(2m)
   play(() => {
     (group, bo) = (Group(), researcher("bo"))
-    was = bo.send(Server.quantities.get(group.quantity, "")).definition
+    (of_paper, of_quantity) = (group.renaming_paper("A", "Z"), group.renaming_quantity("R", "Z"))
     (is_paper, if_edited) = each((true, "Ricci scalar in Z"), (false, "Z in A"))
     outcomes = race(seed, 2, i => {
       if i == 1 {
@@ -172,14 +172,9 @@ test "an edit that's sent with a colleague's link is saved before it, or not at 
       }
 
       reply = if is_paper {
-        group.ann.post_call(
-          Server.papers.update(group.papers["A"], Edit.of(citation_of("A"), citation_of("Z")))
-        )
+        group.ann.post_call(of_paper)
       } else {
-        group.ann.post_call(Server.quantities.update(group.quantity, Edit.of(was, Definition {
-          ..was,
-          name: "Z",
-        })))
+        group.ann.post_call(of_quantity)
       }
 
       expect reply.status() == 200 or is_locked_out(reply)
@@ -229,8 +224,7 @@ test "an edit that's sent with a colleague's formula is saved before it, or not 
   set_time_limit(2m)
   play(() => {
     (group, bo) = (Group.for_formulas(), researcher("bo"))
-    renaming_it =
-      Server.papers.update(group.papers["A"], Edit.of(citation_of("A"), citation_of("Z")))
+    renaming_it = group.renaming_paper("A", "Z")
     names = race(seed, 2, i => {
       if i == 1 {
         _ = bo.send(group.adding_formula("Dust", "A", "1 T = 0"))

@@ -131,21 +131,14 @@ test "a refused retirement mails nobody, and one that's sent twice mails once"
   })
 }
 
-fn rename_metric(group: Group, name: ShortName) {
-  was = group.ann.send(Server.quantities.get(group.quantity, "")).definition
-  _ = leader()
-    .send(Server.quantities.update(group.quantity, Edit.of(was, Definition { ..was, name })))
-}
-
 test "names and a long reason arrive as they were typed" with scenarios {
   play(() => {
     group = Group(symbols: "g", links: ["A = 999999999999/7 B"])
-    for (was, name) in [("A", "Birrell & Davies"), ("B", "Gödel")] {
-      change = Edit.of(citation_of(was), citation_of(name))
-      _ = leader().send(Server.papers.update(group.papers[was], change))
+    for (letter, name) in [("A", "Birrell & Davies"), ("B", "Gödel")] {
+      _ = leader().send(group.renaming_paper(letter, name))
     }
 
-    rename_metric(group, "Coupling λ")
+    _ = leader().send(group.renaming_quantity("g", "Coupling λ"))
     opening = "λ < 0 & φ⁴\n\n.\n..two dots, =3D and a space \n\tFrom here: "
     (reason, since) = (opening + "φ".repeat(4_000 - opening.char_count()), checkpoint())
     leader().send(retirement(group.quantity, 1, reason: reason))
@@ -159,7 +152,7 @@ test "names and a long reason arrive as they were typed" with scenarios {
 test "a line break in a quantity's name neither stops the mail nor adds a header" with scenarios {
   play(() => {
     (group, since) = (Group(symbols: "g", links: ["A = 1 B"]), checkpoint())
-    rename_metric(group, "g\nBcc: mal@example.com")
+    _ = leader().send(group.renaming_quantity("g", "g\nBcc: mal@example.com"))
     leader().send(retirement(group.quantity, 1))
     expect only_mail(since, "ann").header("subject") == "Retired: g Bcc: mal@example.com, link 1"
   })

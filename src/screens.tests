@@ -2,6 +2,12 @@
 import test_tabs { BrowserTab, css }
 import ./group { Group }
 
+// The address of a paper, by its letter, or of a quantity, by its symbol.
+pub fn screen_of(group: Group, target: Str) -> Text {
+  if group.papers.get(target) is some(id) { return "/papers/{id}" }
+  "/quantities/{group.quantities[target]}"
+}
+
 // Ann's tab, converting between the papers that have these letters.
 pub fn open_convert(group: Group, from: Str, to: Str) -> BrowserTab {
   group.ann.open_tab("/?from={group.papers[from]}&to={group.papers[to]}")
