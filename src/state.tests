@@ -52,11 +52,19 @@ fn sample_state() -> State {
 
 // Returns the name of the rule that this edit would break, or "" if it's allowed.
 fn broken_by(user_id: Str, role: Role, make_edit: fn(edit State)) -> Text {
-  before = sample_state()
-  var after = copy before, tx = saved_state.fake_tx(user_id, Moment.epoch(), role.rank())
+  broken_from(sample_state(), tx_of(user_id, role), make_edit)
+}
+
+// The same, for an edit to any state.
+fn broken_from(before: State, take tx: saved_state.Tx, make_edit: fn(edit State)) -> Text {
+  var after = copy before
   make_edit(edit after)
   saved_state.run_rules(before, after, edit tx)
   if tx.broken_rule is some(rule) { "{rule}" } else { "" }
+}
+
+fn tx_of(user_id: Str, role: Role) -> saved_state.Tx {
+  saved_state.fake_tx(user_id, Moment.epoch(), role.rank())
 }
 
 test "only a leader can set someone else's name" {
@@ -67,18 +75,16 @@ test "only a leader can set someone else's name" {
 
 test "no member takes another's name" {
   (role, was) = (each(Role.waiting, Role.researcher, Role.leader), each("Bo", "ANN"))
-  var before = State {}, tx = saved_state.fake_tx("bo", Moment.epoch(), role.rank())
+  var before = State {}, tx = tx_of("bo", role)
   ann = members.add_account(edit tx, "ann", members.no_password(), database)
   members.set_role(edit tx, ann.id, Role.researcher.rank(), members.allowed_by_app(), database)
   before.names.put(ann.id, "Ann")
   before.names.put("bo", was)
-  var after = copy before
-  after.names.put("bo", "ann")
-  saved_state.run_rules(before, after, edit tx)
+  broken = broken_from(before, tx, db => db.names.put("bo", "ann"))
   if role is not :waiting and was == "Bo" {
-    expect tx.broken_rule is some(rule) and "{rule}".contains("takes another's name")
+    expect broken.contains("takes another's name")
   } else {
-    expect tx.broken_rule is none
+    expect broken == ""
   }
 }
 
@@ -110,19 +116,22 @@ test "only whoever added something, or a leader, changes it" {
     .contains("whoever added")
 }
 
+// Edits the paper or the quantity that has this id.
+fn force_edit(edit db: State, id: Str) {
+  _ = db.papers.update(id, it => { it.citation.year = 1973 })
+  _ = db.quantities.update(id, it => { it.definition.symbol = "-R" })
+}
+
 test "only a leader edits what others have linked" {
   var before = sample_state()
   before.quantities.insert("r", quantity_by("ann", "r"))
   force_link(edit before, "b = 2 c", "bo", "r")
   (id, role) = (each("a", "b", "c", "q", "r"), each(Role.researcher, Role.leader))
-  var after = copy before, tx = saved_state.fake_tx("ann", Moment.epoch(), role.rank())
-  _ = after.papers.update(id, it => { it.citation.year = 1973 })
-  _ = after.quantities.update(id, it => { it.definition.symbol = "-R" })
-  saved_state.run_rules(before, after, edit tx)
+  broken = broken_from(before, tx_of("ann", role), db => force_edit(edit db, id))
   if role is :researcher and id is "b" | "c" | "r" {
-    expect tx.broken_rule is some(rule) and "{rule}".contains("others have linked")
+    expect broken.contains("others have linked")
   } else {
-    expect tx.broken_rule is none
+    expect broken == ""
   }
 }
 
@@ -144,16 +153,17 @@ test "no paper or quantity is given another's name" {
 test "two papers that an earlier release gave one name stop nothing, and can be told apart" {
   var before = sample_state()
   before.papers.insert("twin", paper_by("ann", "A"))
-  var after = copy before, tx = saved_state.fake_tx("ann", Moment.epoch(), Role.researcher.rank())
-  if each(true, false) {
-    force_link(edit after, "a = 2 c", "ann")
-  } else {
-    ann = Member { id: "ann", is_leader: false }
-    after.set_citation(ann, "twin", paper_by("ann", "A, second edition").citation)
-  }
+  is_linked = each(true, false)
+  broken = broken_from(before, tx_of("ann", :researcher), db => {
+    if is_linked {
+      force_link(edit db, "a = 2 c", "ann")
+    } else {
+      ann = Member { id: "ann", is_leader: false }
+      db.set_citation(ann, "twin", paper_by("ann", "A, second edition").citation)
+    }
+  })
 
-  saved_state.run_rules(before, after, edit tx)
-  expect tx.broken_rule is none
+  expect broken == ""
 }
 
 test "only members write down notations" {
@@ -251,13 +261,10 @@ test "only a leader edits what others' formulas use" {
   var before = sample_state()
   before.formulas.insert("bo's", formula_by("bo", "bo's", paper: "c", text: "1 = 1 q"))
   (id, role) = (each("c", "q", "source", "used"), each(Role.researcher, Role.leader))
-  var after = copy before, tx = saved_state.fake_tx("ann", Moment.epoch(), role.rank())
-  _ = after.papers.update(id, it => { it.citation.year = 1973 })
-  _ = after.quantities.update(id, it => { it.definition.symbol = "-R" })
-  saved_state.run_rules(before, after, edit tx)
+  broken = broken_from(before, tx_of("ann", role), db => force_edit(edit db, id))
   if role is :researcher and id is "c" | "q" {
-    expect tx.broken_rule is some(rule) and "{rule}".contains("others' formulas")
+    expect broken.contains("others' formulas")
   } else {
-    expect tx.broken_rule is none
+    expect broken == ""
   }
 }
