@@ -81,38 +81,3 @@ test "a gap leads to a form that's filled in" with scenarios, test_tabs {
       == ["Ricci scalar", "E", "B"]
   })
 }
-
-// Names made of these contain each other, or differ only by an accent.
-table Author | spelling: Str {
-  iyer       | "Iyer"
-  wald       | "Wald"
-  muller     | "Muller"
-  mueller    | "Müller"
-}
-
-type Papers = List<(Author, Author?)> where 2 <= it.size <= 8
-
-test "every paper is chosen by its whole name, whatever the others are called" (papers: Papers)
-    with scenarios, test_tabs {
-  set_time_limit(2m)
-  play(() => {
-    ann = researcher("ann")
-    names = Set.of(papers.map(((first, second)) => {
-      if second is some(other) { "{first.spelling} & {other.spelling}" } else { "{first.spelling}" }
-    }))
-
-    for name in names { _ = add_paper(ann, name) }
-    tab = ann.open_tab("/")
-    for name in names {
-      for (typed, key) in [
-        (Text(name), "enter"),
-        (Text(name), "tab"),
-        (unicode.lower(name), "enter"),
-      ] {
-        tab.type("From", typed)
-        tab.press(key)
-        expect tab.value("From") == name
-      }
-    }
-  })
-}

@@ -4,7 +4,7 @@ import ./account { joined }
 import ./group { Group, add_paper, add_quantity }
 import ./main { play }
 import ./people { researcher }
-import ./screens { pick, printed }
+import ./screens { fill_in_link, printed }
 
 test "links multiply, and one that contradicts them is held out, even after a restart"
     with scenarios {
@@ -54,19 +54,11 @@ test "a link needs two different papers, a quantity and a member" with scenarios
 
 // ## Through the page
 
-fn fill_in(tab: BrowserTab, left: Str, factor: Str, right: Str) {
-  pick(tab, "Quantity", "Ricci")
-  pick(tab, "In this paper", left)
-  tab.type("equals this factor", factor)
-  pick(tab, "times the one in", right)
-  tab.type("How did you check it?", "Compared the definitions.")
-}
-
 test "a researcher records a link, and sees it both ways first" with scenarios, test_tabs {
   play(() => {
     _ = Group()
     tab = researcher("bo").open_tab("/record")
-    fill_in(tab, "A", "-2/4", "B")
+    fill_in_link(tab, "A", "-2/4", "B")
     expect printed(tab, ".equation") == ["R A = −1/2 × R B", "R B = −2 × R A"]
     expect tab.has_text(css(".alert"), "Nothing connects these two papers yet")
     tab.click("Record link")
@@ -82,7 +74,7 @@ test "the form says whether a link agrees with the chain or will be held"
     group = Group()
     group.record(["A = 2 B", "C = -3 B"])
     tab = group.ann.open_tab("/record")
-    fill_in(tab, "A", "-2/3", "C")
+    fill_in_link(tab, "A", "-2/3", "C")
     expect tab.has_text(css(".alert"), "This agrees with the chain through B")
     tab.type("equals this factor", "-3/2")
     expect printed(tab, ".alert")[0].starts_with("The chain through B gives −2/3")
@@ -100,7 +92,7 @@ test "a mistake in the form is explained, and nothing is saved" with scenarios, 
       ("0", "B", "Enter a fraction"),
       ("2", "A", "two different papers"),
     )
-    fill_in(tab, "A", factor, right)
+    fill_in_link(tab, "A", factor, right)
     tab.click("Record link")
     expect tab.has_text(css("form"), reason) and group.statuses() == ""
     expect tab.value("How did you check it?") == "Compared the definitions."
@@ -111,7 +103,7 @@ test "a link is recorded once, whatever the network does" with scenarios, test_t
   play(() => {
     group = Group()
     tab = group.ann.open_tab("/record")
-    fill_in(tab, "A", "2", "B")
+    fill_in_link(tab, "A", "2", "B")
     tab.set_network(each(:lost_request(1), :lost_reply(1), :repeat(5s)))
     tab.click("Record link")
     wait(45s)
@@ -123,7 +115,7 @@ test "a link that looked fine is held if a clashing one overtakes it" with scena
   play(() => {
     group = Group()
     tab = researcher("bo").open_tab("/record")
-    fill_in(tab, "A", "2", "B")
+    fill_in_link(tab, "A", "2", "B")
     tab.set_network(:late_request(2s))
     tab.click("Record link")
     group.record(["A = -2 B"])
@@ -135,7 +127,7 @@ test "a link that looked fine is held if a clashing one overtakes it" with scena
 test "a paper that's missing is added without leaving the form" with scenarios, test_tabs {
   play(() => {
     tab = Group().ann.open_tab("/record")
-    fill_in(tab, "A", "3", "B")
+    fill_in_link(tab, "A", "3", "B")
     tab.click("Add a paper")
     tab.type("Short name", "Fock")
     tab.click("Save")
@@ -146,27 +138,5 @@ test "a paper that's missing is added without leaving the form" with scenarios, 
     tab.click("Record link")
     expect tab.texts(css("h1")) == ["Link 1 Accepted"]
       and printed(tab, ".equation") == ["R A = 3 × R Fock"]
-  })
-}
-
-test "a mistyped name doesn't record the paper that was chosen before" with scenarios, test_tabs {
-  play(() => {
-    group = Group()
-    tab = group.ann.open_tab("/record")
-    fill_in(tab, "A", "3", "B")
-    tab.type("times the one in", "Nobody")
-    if each(true, false) { tab.press("enter") } else { tab.click("Record link") }
-    expect group.statuses() == "" and tab.count(css(".field-error, .form-error")) > 0
-  })
-}
-
-test "a paper's whole name chooses it, even if another name contains it" with scenarios, test_tabs {
-  play(() => {
-    group = Group()
-    for name in ["Iyer & Wald", "Wald"] { _ = add_paper(group.ann, name) }
-    tab = group.ann.open_tab("/record")
-    fill_in(tab, "A", "3", "Wald")
-    tab.click("Record link")
-    expect printed(tab, ".equation") == ["R A = 3 × R Wald"]
   })
 }

@@ -5,7 +5,7 @@ import server/scenarios { TestClient }
 import ./group { Group, add_paper, add_quantity }
 import ./main { play }
 import ./people { researcher }
-import ./screens { printed }
+import ./screens { fill_in_link, printed }
 import ./words { ShortName }
 
 // What the field shows afterward, with its spaces as they were saved.
@@ -64,7 +64,64 @@ test "the paper that a quantity is given in terms of is chosen by its whole name
   })
 }
 
+test "a mistyped name doesn't record the paper that was chosen before" with scenarios, test_tabs {
+  play(() => {
+    group = Group()
+    tab = group.ann.open_tab("/record")
+    fill_in_link(tab, "A", "3", "B")
+    tab.type("times the one in", "Nobody")
+    if each(true, false) { tab.press("enter") } else { tab.click("Record link") }
+    expect group.statuses() == "" and tab.count(css(".field-error, .form-error")) > 0
+  })
+}
+
+test "a paper's whole name chooses it, even if another name contains it" with scenarios, test_tabs {
+  play(() => {
+    group = Group()
+    for name in ["Iyer & Wald", "Wald"] { _ = add_paper(group.ann, name) }
+    tab = group.ann.open_tab("/record")
+    fill_in_link(tab, "A", "3", "Wald")
+    tab.click("Record link")
+    expect printed(tab, ".equation") == ["R A = 3 × R Wald"]
+  })
+}
+
+// ## Generated names
+
 // Names made of these contain each other, or differ only by an accent.
+table Author | spelling: Str {
+  iyer       | "Iyer"
+  wald       | "Wald"
+  muller     | "Muller"
+  mueller    | "Müller"
+}
+
+type Papers = List<(Author, Author?)> where 2 <= it.size <= 8
+
+test "every paper is chosen by its whole name, whatever the others are called" (papers: Papers)
+    with scenarios, test_tabs {
+  set_time_limit(2m)
+  play(() => {
+    ann = researcher("ann")
+    names = Set.of(papers.map(((first, second)) => {
+      if second is some(other) { "{first.spelling} & {other.spelling}" } else { "{first.spelling}" }
+    }))
+
+    for name in names { _ = add_paper(ann, name) }
+    tab = ann.open_tab("/")
+    for name in names {
+      for (typed, key) in [
+        (Text(name), "enter"),
+        (Text(name), "tab"),
+        (unicode.lower(name), "enter"),
+      ] {
+        expect chosen_by(tab, "From", typed, key) == name
+      }
+    }
+  })
+}
+
+// These do too, and one has a letter whose lower case depends on its place.
 table Word | spelling: Str {
   ost      | "Ost"
   oest     | "Öst"

@@ -23,6 +23,15 @@ pub fn pick(tab: BrowserTab, label: Str, option: Str) {
   tab.press("enter")
 }
 
+// Fills in the form for a link of the Ricci scalar.
+pub fn fill_in_link(tab: BrowserTab, left: Str, factor: Str, right: Str) {
+  pick(tab, "Quantity", "Ricci")
+  pick(tab, "In this paper", left)
+  tab.type("equals this factor", factor)
+  pick(tab, "times the one in", right)
+  tab.type("How did you check it?", "Compared the definitions.")
+}
+
 // Like `texts`, but with each fraction in one piece, as in "−1/2". An index or an exponent follows
 // its symbol.
 pub fn printed(tab: BrowserTab, selector: Str) -> List<Text> {
