@@ -29,7 +29,7 @@ pub fn mailed(since: Checkpoint) -> Text {
 }
 
 // The mail that went to this person, when nobody else got any.
-fn only_mail(since: Checkpoint, name: Str) -> OutgoingCall {
+pub fn only_mail(since: Checkpoint, name: Str) -> OutgoingCall {
   expect mailed(since) == name
   since.outgoing_calls("MAIL")[0]
 }
