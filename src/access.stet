@@ -43,9 +43,6 @@ fn Member.check_may_change(self, added_by: Str) {
   }
 }
 
-const linked_by_others = "Others have linked this, so only a leader can edit it."
-const used_by_others = "Someone else's formula uses this, so only a leader can edit it."
-
 // Returns why the member may not load the sample, or none if they may.
 pub fn State.refusal_to_load_sample(self, member: Member) -> calls.CallError? {
   if not member.is_leader { return calls.forbidden("Only a leader can load the sample.") }
@@ -64,6 +61,51 @@ pub fn State.namesakes_among(self, accounts: [members.Member]) -> Set<Text> {
   }
 
   Set.of(by_name.values().filter(ids => ids.size > 1).flat_map(ids => ids))
+}
+
+// ## Editing and removing a paper or a quantity
+
+// What its screen offers. `lock` tells whoever added it why they can no longer edit it.
+pub data Permissions { lock: Text? = none, may_edit: Bool, may_remove: Bool }
+
+pub fn State.permissions(self, member: Member, subject: Subject) -> Permissions {
+  added_by = match subject {
+    :paper(id) => @paper(member, id).added_by
+    :quantity(id) => @quantity(member, id).added_by
+  }
+
+  if not member.may_change(added_by) { return Permissions { may_edit: false, may_remove: false } }
+  if @lock_on(member, subject) is some(lock) {
+    return Permissions { lock, may_edit: false, may_remove: false }
+  }
+
+  Permissions { may_edit: true, may_remove: @use_of(subject) is none }
+}
+
+// Returns what to tell a member who added the subject, if others' use of it stops them editing it.
+fn State.lock_on(self, member: Member, subject: Subject) -> Text? {
+  if member.is_leader { return none }
+  refusal_to_edit(try @use_of(subject, except: member.id))
+}
+
+fn State.check_unlocked(self, member: Member, subject: Subject) {
+  if @lock_on(member, subject) is some(reason) { fail calls.forbidden(reason) }
+}
+
+fn State.check_unused(self, subject: Subject) {
+  if @use_of(subject) is some(use) { fail calls.invalid(refusal_to_remove(subject, use)) }
+}
+
+table refusal_to_edit(use: Use) -> Text {
+  :link    => "Others have linked this, so only a leader can edit it."
+  :formula => "Someone else's formula uses this, so only a leader can edit it."
+}
+
+table refusal_to_remove(subject: Subject, use: Use) -> Text {
+  :paper(_)    | :link    => "A link mentions this paper, so it has to stay."
+  :paper(_)    | :formula => "A formula is from this paper, so it has to stay."
+  :quantity(_) | :link    => "This quantity has links, so it has to stay."
+  :quantity(_) | :formula => "A formula uses this quantity, so it has to stay."
 }
 
 // ## Papers
@@ -90,24 +132,11 @@ pub fn State.paper_to_change(self, member: Member, id: Str) -> Paper {
   found
 }
 
-// If others' links or formulas are what stops the member editing the paper, returns what to tell
-// them.
-pub fn State.paper_lock(self, member: Member, id: Str) -> Text? {
-  if member.is_leader or @papers.get(id)?.added_by != member.id { return none }
-  if @others_have_linked_paper(member.id, id) { return linked_by_others }
-  if @others_formula_is_from(member.id, id) { used_by_others } else { none }
-}
-
 pub fn State.paper_to_edit(self, member: Member, id: Str) -> Paper {
-  if @paper_lock(member, id) is some(reason) { fail calls.forbidden(reason) }
-  @paper_to_change(member, id)
+  found = @paper_to_change(member, id)
+  @check_unlocked(member, :paper(id))
+  found
 }
-
-pub fn State.is_paper_linked(self, _member: Member, id: Str) -> Bool {
-  any_link_mentions(@networks, id)
-}
-
-pub fn State.is_paper_a_source(self, _member: Member, id: Str) -> Bool { @any_formula_is_from(id) }
 
 // ## Quantities
 
@@ -128,19 +157,11 @@ pub fn State.quantity_to_change(self, member: Member, id: Str) -> Quantity {
   found
 }
 
-// The same as paper_lock, for a quantity.
-pub fn State.quantity_lock(self, member: Member, id: Str) -> Text? {
-  if member.is_leader or @quantities.get(id)?.added_by != member.id { return none }
-  if @others_have_linked_quantity(member.id, id) { return linked_by_others }
-  if @others_formula_has(member.id, id) { used_by_others } else { none }
-}
-
 pub fn State.quantity_to_edit(self, member: Member, id: Str) -> Quantity {
-  if @quantity_lock(member, id) is some(reason) { fail calls.forbidden(reason) }
-  @quantity_to_change(member, id)
+  found = @quantity_to_change(member, id)
+  @check_unlocked(member, :quantity(id))
+  found
 }
-
-pub fn State.is_quantity_in_formula(self, _member: Member, id: Str) -> Bool { @any_formula_has(id) }
 
 pub fn State.notation(self, _member: Member, quantity_id: Str, paper_id: Str) -> Notation {
   @notations.get((quantity_id, paper_id)) else Notation {}

@@ -35,14 +35,7 @@ fn State.check_paper_name(self, id: Str, paper: Paper) {
 
 pub fn State.remove_paper(edit self, member: Member, id: Str) {
   _ = @paper_to_change(member, id)
-  if @is_paper_linked(member, id) {
-    fail calls.invalid("A link mentions this paper, so it has to stay.")
-  }
-
-  if @is_paper_a_source(member, id) {
-    fail calls.invalid("A formula is from this paper, so it has to stay.")
-  }
-
+  @check_unused(:paper(id))
   for quantity_id in @quantities.all().keys() { @notations.remove((quantity_id, id)) }
   @papers.remove(id)
 }
@@ -70,14 +63,7 @@ fn State.check_quantity_name(self, id: Str, quantity: Quantity) {
 
 pub fn State.remove_quantity(edit self, member: Member, id: Str) {
   _ = @quantity_to_change(member, id)
-  if @networks.has(id) {
-    fail calls.invalid("This quantity has links, so it has to stay.")
-  }
-
-  if @is_quantity_in_formula(member, id) {
-    fail calls.invalid("A formula uses this quantity, so it has to stay.")
-  }
-
+  @check_unused(:quantity(id))
   for key in @notations.all().under(id).keys() { @notations.remove(key) }
   @quantities.remove(id)
 }

@@ -1,9 +1,7 @@
 import test_tabs { css, role }
-import unicode
 import server/scenarios
 import ./group { Group, add_paper, add_quantity }
 import ./main { play }
-import ./people { researcher }
 import ./screens { open_convert, pick, printed }
 
 // The Ricci scalar connects A to D through B and C, with a held link from A to D. The metric

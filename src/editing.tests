@@ -6,10 +6,7 @@ import ./group { Group, add_quantity, citation_of, retirement }
 import ./main { play }
 import ./papers { Citation, Notation }
 import ./people { leader, researcher }
-import ./quantities { Definition }
 import ./screens { printed, screen_of }
-import ./words { ShortName }
-import ./links
 import ./formulas
 
 pub const locked = "Others have linked this, so only a leader can edit it."

@@ -3,7 +3,6 @@ import test_tabs { BrowserTab, css }
 import server/scenarios
 import ./group { Group, add_quantity, new_formula }
 import ./main { play }
-import ./links
 import ./formulas
 import ./screens { open_in, printed }
 

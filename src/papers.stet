@@ -3,7 +3,7 @@ import calls { Edit, Seen }
 import fields
 import server/backend { Tx, User }
 import ./entry { Entry }
-import ./state { State }
+import ./state { Permissions, State }
 import ./words { Line, Symbol }
 
 pub type Citation = state.Citation
@@ -44,16 +44,13 @@ pub data PaperPage {
 export query get(user: User, db: State, id: Text) -> PaperPage {
   member = state.member(user)
   saved = db.paper(member, id)
-  lock = db.paper_lock(member, id)
-  may_edit = member.may_change(saved.added_by) and lock is none
+  Permissions { lock, may_edit, may_remove } = db.permissions(member, :paper(id))
   PaperPage {
     paper: Paper { id, citation: saved.citation },
     usages: db.quantity_ids(member).map(it => usage(Entry(db, member, it), id)),
     lock,
     may_edit,
-    may_remove: may_edit
-      and not db.is_paper_linked(member, id)
-      and not db.is_paper_a_source(member, id),
+    may_remove,
   }
 }
 

@@ -6,7 +6,7 @@ import ./core/chains { Chain, is_mentioned }
 import ./core/scales
 import ./entry { Entry, Link, Term }
 import ./roles { Role }
-import ./state { State }
+import ./state { Permissions, State }
 
 pub type Definition = state.Definition
 
@@ -75,8 +75,7 @@ export query get(user: User, db: State, id: Text, relative_to: Text) -> Quantity
     found.network.links.first()?.comparison.left
   }
 
-  lock = db.quantity_lock(member, id)
-  may_edit = member.may_change(db.quantity(member, id).added_by) and lock is none
+  Permissions { lock, may_edit, may_remove } = db.permissions(member, :quantity(id))
   QuantityPage {
     definition: found.definition,
     reference: reference.map(paper => found.term(paper)),
@@ -84,9 +83,7 @@ export query get(user: User, db: State, id: Text, relative_to: Text) -> Quantity
     links: found.links(),
     lock,
     may_edit,
-    may_remove: may_edit
-      and found.network.links.is_empty()
-      and not db.is_quantity_in_formula(member, id),
+    may_remove,
   }
 }
 

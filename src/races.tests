@@ -10,10 +10,8 @@ import ./editing { in_use, is_locked_out }
 import ./group { Group, citation_of, retirement }
 import ./main { play }
 import ./names { renaming, taken }
-import ./papers { Paper }
 import ./people { id_of, invited, leader, researcher }
 import ./retirement_mail { mailed }
-import ./quantities { Definition }
 import ./overview
 import ./words { ShortName }
 import ./links

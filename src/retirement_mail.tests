@@ -10,10 +10,7 @@ import ./group { Group, add_paper, add_quantity, citation_of, retirement }
 import ./main { play }
 import ./names { renaming }
 import ./people { id_of, invited, leader, researcher }
-import ./quantities { Definition }
-import ./words { ShortName }
 import ./retiring
-import ./papers
 
 fn comment(person: TestClient, group: Group, number: Int) {
   person.send(Server.discussion.add(group.quantity, number, "I get the same."))

@@ -53,29 +53,12 @@ pub State is saved_state.Stored {
     kept_own = tx.keeps_rule("only whoever added something, or a leader, changes it", are_own)
     proved require kept_own
 
-    are_unlocked = is_leader
-      or (papers.all_changes(before.papers, (id, was, _) => {
-        was is none or not before.others_have_linked_paper(tx.user_id, id)
-      })
-        and quantities.all_changes(before.quantities, (id, was, _) => {
-          was is none or not before.others_have_linked_quantity(tx.user_id, id)
-        }))
-
-    kept_locked = tx.keeps_rule("only a leader edits what others have linked", are_unlocked)
+    are_unlocked = is_leader or after.keeps_what_others_use(before, tx.user_id)
+    kept_locked =
+      tx.keeps_rule("only a leader edits what others' links or formulas use", are_unlocked)
     proved require kept_locked
 
-    are_unused = is_leader
-      or (papers.all_changes(before.papers, (id, was, _) => {
-        was is none or not before.others_formula_is_from(tx.user_id, id)
-      })
-        and quantities.all_changes(before.quantities, (id, was, _) => {
-          was is none or not before.others_formula_has(tx.user_id, id)
-        }))
-
-    kept_unused = tx.keeps_rule("only a leader edits what others' formulas use", are_unused)
-    proved require kept_unused
-
-    // This is what those rules are for. It reads the rows itself, so it shares no slip with them.
+    // This is what that rule is for. It reads the rows itself, so it shares no slip with it.
     if not tx.skips_proof {
       proved require if before.is_valid() and not is_leader {
         after.keeps_others_links_of(before, tx.user_id)
@@ -148,16 +131,6 @@ pub State is saved_state.Stored {
     kept_backed = checks.keeps_rule("a link has a quantity, two papers and a note", are_backed)
     proved require kept_backed
 
-    are_needed_kept = after.papers.all_changes(before.papers, (id, _, now) => {
-      now is not none or not any_link_mentions(after.networks, id)
-    })
-      and after.quantities.all_changes(before.quantities, (id, _, now) => {
-        now is not none or not after.networks.has(id)
-      })
-
-    kept_needed = checks.keeps_rule("whatever a link mentions stays", are_needed_kept)
-    proved require kept_needed
-
     are_grounded = after.formulas.all_changes(before.formulas, (_, _, now) => {
       if now is some(added) { after.backs_formula(added) } else { true }
     })
@@ -165,17 +138,27 @@ pub State is saved_state.Stored {
     kept_grounded = checks.keeps_rule("a formula has a paper and quantities", are_grounded)
     proved require kept_grounded
 
-    are_used_kept = after.papers.all_changes(before.papers, (id, _, now) => {
-      now is not none or not after.any_formula_is_from(id)
-    })
-      and after.quantities.all_changes(before.quantities, (id, _, now) => {
-        now is not none or not after.any_formula_has(id)
-      })
-
-    kept_used = checks.keeps_rule("whatever a formula mentions stays", are_used_kept)
+    kept_used =
+      checks.keeps_rule("whatever a link or a formula uses stays", after.keeps_what_is_used(before))
     proved require kept_used
     proved require if before.is_valid() and checks.have_passed() { after.is_valid() }
   }
+}
+
+fn State.keeps_what_others_use(self, before: State, user_id: Str) -> Bool {
+  @papers.all_changes(before.papers, (id, was, _) => {
+    was is none or before.use_of(:paper(id), except: user_id) is none
+  })
+    and @quantities.all_changes(before.quantities, (id, was, _) => {
+      was is none or before.use_of(:quantity(id), except: user_id) is none
+    })
+}
+
+fn State.keeps_what_is_used(self, before: State) -> Bool {
+  @papers.all_changes(before.papers, (id, _, now) => now is not none or @use_of(:paper(id)) is none)
+    and @quantities.all_changes(before.quantities, (id, _, now) => {
+      now is not none or @use_of(:quantity(id)) is none
+    })
 }
 
 // Whether the name is a change from the user's own, and a researcher or a leader has it.
@@ -190,58 +173,6 @@ fn State.has_name(self, user_id: Str, key: Str) -> Bool {
 }
 
 fn links_in(row: Network?) -> List<Link> { row?.links else [] }
-
-fn any_link_mentions(networks: store.Table<Text, Network>, paper_id: Str) -> Bool {
-  networks.all().values().any(it => it.links.any(link => link.comparison.mentions(paper_id)))
-}
-
-fn State.any_formula_is_from(self, paper_id: Str) -> Bool {
-  @formulas.all().values().any(it => it.paper == paper_id)
-}
-
-fn State.any_formula_has(self, quantity_id: Str) -> Bool {
-  @formulas.all().values().any(it => it.formula.has_quantity(quantity_id))
-}
-
-// "Others" are all the accounts but this user's. Held and retired links count.
-fn State.others_have_linked_paper(self, user_id: Str, paper_id: Str) -> Bool {
-  claim result == any id: Text { @has_others_link_to(user_id, id, paper_id) }
-
-  ids = @networks.all().keys()
-  prove every id: Text {
-    if @has_others_link_to(user_id, id, paper_id) { ids.has(id) }
-  }
-
-  for at, id in ids {
-    invariant every i in 0..at { not @has_others_link_to(user_id, ids[i], paper_id) }
-
-    for index, link in links_in(@networks.get(id)) {
-      if link.comparison.mentions(paper_id) and @author_of(id, index) != user_id { return true }
-    }
-  }
-
-  false
-}
-
-fn State.others_have_linked_quantity(self, user_id: Str, quantity_id: Str) -> Bool {
-  any index in 0..links_in(@networks.get(quantity_id)).size {
-    @author_of(quantity_id, index) != user_id
-  }
-}
-
-fn State.others_formula_is_from(self, user_id: Str, paper_id: Str) -> Bool {
-  @formulas.all().values().any(it => it.added_by != user_id and it.paper == paper_id)
-}
-
-fn State.others_formula_has(self, user_id: Str, quantity_id: Str) -> Bool {
-  @formulas.all()
-    .values()
-    .any(it => it.added_by != user_id and it.formula.has_quantity(quantity_id))
-}
-
-fn State.author_of(self, quantity_id: Str, index: Int) -> Text? {
-  @evidence.get((quantity_id, index))?.recorded_by
-}
 
 pub fn links_only_grow(before: [Link], after: [Link]) -> Bool {
   before.size <= after.size and every i, link in before { after[i].comparison == link.comparison }

@@ -44,11 +44,11 @@ pub spec fn State.has_other_links_of(self, before: State, quantity_id: Str) -> B
   }
 }
 
-// One of the quantity's links mentions the paper, and wasn't recorded by this user.
-spec fn State.has_others_link_to(self, user_id: Str, quantity_id: Str, paper_id: Str) -> Bool {
+// One of the quantity's links mentions the paper, and wasn't recorded by the user `except`.
+spec fn State.has_link_to(self, quantity_id: Str, paper_id: Str, except: Text?) -> Bool {
   any index, link in @saved_links(quantity_id) {
     (link.comparison.left == paper_id or link.comparison.right == paper_id)
-      and @saved_evidence(quantity_id, index)?.recorded_by != user_id
+      and (except is none or @saved_evidence(quantity_id, index)?.recorded_by != except)
   }
 }
 

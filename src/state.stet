@@ -5,6 +5,7 @@ part access
 part changes
 part rules
 part saved_rows
+part uses
 
 import calls
 import text_search

@@ -129,7 +129,7 @@ test "only a leader edits what others have linked" {
   (id, role) = (each("a", "b", "c", "q", "r"), each(Role.researcher, Role.leader))
   broken = broken_from(before, tx_of("ann", role), db => force_edit(edit db, id))
   if role is :researcher and id is "b" | "c" | "r" {
-    expect broken.contains("others have linked")
+    expect broken.contains("others' links or formulas")
   } else {
     expect broken == ""
   }
@@ -253,8 +253,8 @@ test "a formula has a paper and quantities, which stay" {
   (paper, text) = each(("z", "1 q = 1"), ("a", "1 q = 1 z"), ("a", "1 = 1"))
   added = formula_by("bo", "new", paper: paper, text: text)
   expect broken_by("bo", :leader, db => db.formulas.put("new", added)).contains("has a paper")
-  expect broken_by("ann", :leader, db => db.papers.remove("source")).contains("formula mentions")
-  expect broken_by("ann", :leader, db => db.quantities.remove("used")).contains("formula mentions")
+  expect broken_by("ann", :leader, db => db.papers.remove("source")).contains("uses stays")
+  expect broken_by("ann", :leader, db => db.quantities.remove("used")).contains("uses stays")
 }
 
 test "only a leader edits what others' formulas use" {
@@ -263,7 +263,7 @@ test "only a leader edits what others' formulas use" {
   (id, role) = (each("c", "q", "source", "used"), each(Role.researcher, Role.leader))
   broken = broken_from(before, tx_of("ann", role), db => force_edit(edit db, id))
   if role is :researcher and id is "c" | "q" {
-    expect broken.contains("others' formulas")
+    expect broken.contains("others' links or formulas")
   } else {
     expect broken == ""
   }

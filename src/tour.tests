@@ -5,7 +5,6 @@ import ./group { Group, add_paper, add_quantity, retirement }
 import ./main { play }
 import ./people { leader, researcher }
 import ./retirement_mail { only_mail }
-import ./sample
 import ./screens { open_convert, open_in, pick, printed, screen_of }
 
 fn copied_lines(tab: BrowserTab) -> List<Text> {
