@@ -11,49 +11,36 @@ pub State is saved_state.Stored {
     // A new table won't compile until it's listed here.
     State {
       names,
-      papers,
-      quantities,
+      papers: _,
+      quantities: _,
       formulas,
       notations,
       networks,
-      evidence,
+      evidence: _,
       retirements,
-      comments,
+      comments: _,
     } = after
 
-    is_member = tx.role >= Role.researcher.rank()
     is_leader = tx.role >= Role.leader.rank()
+    member_id: Text? = if tx.role >= Role.researcher.rank() { tx.user_id } else { none }
 
     only_own_name = names.all_changes(before.names, (id, _, _) => id == tx.user_id)
     kept_names =
       tx.keeps_rule("only a leader can set someone else's name", only_own_name or is_leader)
     proved require kept_names
 
-    // This is about renaming, so namesakes can still be let in, and those who are saved can stay.
-    is_name_free = names.all_changes(before.names, (id, was, now) => {
-      is_renaming = is_member and id == tx.user_id and was is not none
-      not (is_renaming and now is some(name) and before.would_take_name(tx.members, id, name))
-    })
-
+    is_name_free = takes_no_name(before, after, tx.members, member_id)
     tx.guard_rule("no member takes another's name", is_name_free)
 
-    signer: Text? = if is_member { tx.user_id } else { none }
-    are_signed = papers.all_new_values(before.papers, it => it.added_by, id => id == signer)
-      and quantities.all_new_values(before.quantities, it => it.added_by, id => id == signer)
-      and evidence.all_new_values(before.evidence, it => it.recorded_by, id => id == signer)
-      and formulas.all_new_values(before.formulas, it => it.added_by, id => id == signer)
-      and retirements.all_new_values(before.retirements, it => it.retired_by, id => id == signer)
-      and comments.all_new_values(before.comments, it => it.written_by, id => id == signer)
+    are_signed = adds_only_as(before, after, member_id)
     kept_signed = tx.keeps_rule("only members add things, and in their own name", are_signed)
     proved require kept_signed
 
-    are_own = papers.all_old_rows(before.papers, it => is_leader or it.added_by == signer)
-      and quantities.all_old_rows(before.quantities, it => is_leader or it.added_by == signer)
-      and formulas.all_old_rows(before.formulas, it => is_leader or it.added_by == signer)
+    are_own = is_leader or changes_only_own(before, after, member_id)
     kept_own = tx.keeps_rule("only whoever added something, or a leader, changes it", are_own)
     proved require kept_own
 
-    are_unlocked = is_leader or after.keeps_what_others_use(before, tx.user_id)
+    are_unlocked = is_leader or spares_what_others_use(before, after, tx.user_id)
     kept_locked =
       tx.keeps_rule("only a leader edits what others' links or formulas use", are_unlocked)
     proved require kept_locked
@@ -66,42 +53,18 @@ pub State is saved_state.Stored {
       }
     }
 
-    are_names_free = papers.all_new_values(
-      before.papers,
-      it => name_key(it.citation.name),
-      key => papers.count_by(it => it.name, key) == 1,
-    )
-      and quantities.all_new_values(
-        before.quantities,
-        it => name_key(it.definition.name),
-        key => quantities.count_by(it => it.name, key) == 1,
-      )
-    tx.guard_rule("no paper or quantity is given another's name", are_names_free)
+    are_names_free = gives_only_free_names(before, after)
+    tx.guard_rule("no paper, quantity or formula is given another's name", are_names_free)
 
-    are_formula_names_free = formulas.all_new_values(
-      before.formulas,
-      it => name_key(it.name),
-      key => formulas.count_by(it => it.name, key) == 1,
-    )
-    tx.guard_rule("no formula is given another's name", are_formula_names_free)
-
-    are_formulas_fixed =
-      formulas.all_changes(before.formulas, (_, was, now) => was is none or now is none)
-    kept_formulas = tx.keeps_rule("a formula is never edited", are_formulas_fixed)
+    are_fixed = formulas.all_changes(before.formulas, (_, was, now) => was is none or now is none)
+    kept_formulas = tx.keeps_rule("a formula is never edited", are_fixed)
     proved require kept_formulas
 
-    are_notations_kept = notations.all_changes(before.notations, (_, _, _) => is_member)
-    kept_notations = tx.keeps_rule("only members write down notations", are_notations_kept)
+    are_by_member = notations.all_changes(before.notations, (_, _, _) => member_id is not none)
+    kept_notations = tx.keeps_rule("only members write down notations", are_by_member)
     proved require kept_notations
 
-    links_last = networks.all_changes(before.networks, (_, was, now) => {
-      links_only_grow(links_in(was), links_in(now))
-    })
-
-    is_history_fixed = links_last
-      and evidence.all_old_rows(before.evidence, _ => false)
-      and retirements.all_old_rows(before.retirements, _ => false)
-      and comments.all_old_rows(before.comments, _ => false)
+    is_history_fixed = only_adds_to_history(before, after)
     kept_history = tx.keeps_rule("no link or comment is ever edited or deleted", is_history_fixed)
     proved require kept_history
 
@@ -138,27 +101,79 @@ pub State is saved_state.Stored {
     kept_grounded = checks.keeps_rule("a formula has a paper and quantities", are_grounded)
     proved require kept_grounded
 
-    kept_used =
-      checks.keeps_rule("whatever a link or a formula uses stays", after.keeps_what_is_used(before))
+    are_used_kept = after.papers.all_changes(before.papers, (id, _, now) => {
+      now is not none or after.use_of(:paper(id)) is none
+    })
+      and after.quantities.all_changes(before.quantities, (id, _, now) => {
+        now is not none or after.use_of(:quantity(id)) is none
+      })
+
+    kept_used = checks.keeps_rule("whatever a link or a formula uses stays", are_used_kept)
     proved require kept_used
     proved require if before.is_valid() and checks.have_passed() { after.is_valid() }
   }
 }
 
-fn State.keeps_what_others_use(self, before: State, user_id: Str) -> Bool {
-  @papers.all_changes(before.papers, (id, was, _) => {
+// In these, `member_id` is whoever makes the change, or none if they haven't been let in.
+fn adds_only_as(before: State, after: State, member_id: Text?) -> Bool {
+  State { papers, quantities, formulas, evidence, retirements, comments, .. } = after
+  papers.all_new_values(before.papers, it => it.added_by, id => id == member_id)
+    and quantities.all_new_values(before.quantities, it => it.added_by, id => id == member_id)
+    and evidence.all_new_values(before.evidence, it => it.recorded_by, id => id == member_id)
+    and formulas.all_new_values(before.formulas, it => it.added_by, id => id == member_id)
+    and retirements.all_new_values(before.retirements, it => it.retired_by, id => id == member_id)
+    and comments.all_new_values(before.comments, it => it.written_by, id => id == member_id)
+}
+
+fn changes_only_own(before: State, after: State, member_id: Text?) -> Bool {
+  after.papers.all_old_rows(before.papers, it => it.added_by == member_id)
+    and after.quantities.all_old_rows(before.quantities, it => it.added_by == member_id)
+    and after.formulas.all_old_rows(before.formulas, it => it.added_by == member_id)
+}
+
+// This is about renaming, so namesakes can still be let in, and those who are saved can stay.
+fn takes_no_name(before: State, after: State, accounts: members.Members, member_id: Text?) -> Bool {
+  after.names.all_changes(before.names, (id, was, now) => {
+    is_renaming = id == member_id and was is not none
+    not (is_renaming and now is some(name) and before.would_take_name(accounts, id, name))
+  })
+}
+
+fn spares_what_others_use(before: State, after: State, user_id: Str) -> Bool {
+  after.papers.all_changes(before.papers, (id, was, _) => {
     was is none or before.use_of(:paper(id), except: user_id) is none
   })
-    and @quantities.all_changes(before.quantities, (id, was, _) => {
+    and after.quantities.all_changes(before.quantities, (id, was, _) => {
       was is none or before.use_of(:quantity(id), except: user_id) is none
     })
 }
 
-fn State.keeps_what_is_used(self, before: State) -> Bool {
-  @papers.all_changes(before.papers, (id, _, now) => now is not none or @use_of(:paper(id)) is none)
-    and @quantities.all_changes(before.quantities, (id, _, now) => {
-      now is not none or @use_of(:quantity(id)) is none
-    })
+fn gives_only_free_names(before: State, after: State) -> Bool {
+  State { papers, quantities, formulas, .. } = after
+  papers.all_new_values(
+    before.papers,
+    it => name_key(it.citation.name),
+    key => papers.count_by(it => it.name, key) == 1,
+  )
+    and quantities.all_new_values(
+      before.quantities,
+      it => name_key(it.definition.name),
+      key => quantities.count_by(it => it.name, key) == 1,
+    )
+    and formulas.all_new_values(
+      before.formulas,
+      it => name_key(it.name),
+      key => formulas.count_by(it => it.name, key) == 1,
+    )
+}
+
+fn only_adds_to_history(before: State, after: State) -> Bool {
+  after.networks.all_changes(before.networks, (_, was, now) => {
+    links_only_grow(links_in(was), links_in(now))
+  })
+    and after.evidence.all_old_rows(before.evidence, _ => false)
+    and after.retirements.all_old_rows(before.retirements, _ => false)
+    and after.comments.all_old_rows(before.comments, _ => false)
 }
 
 // Whether the name is a change from the user's own, and a researcher or a leader has it.
