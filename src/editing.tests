@@ -114,3 +114,21 @@ test "a colleague's formula locks its paper and quantities until it's removed"
     for it in ["A", "g"] { expect group.rename(ann, it, "Z").status() == 200 }
   })
 }
+
+test "a removal is stopped once if what it removes is changed while the person is asked"
+    with scenarios, test_tabs {
+  (target, list) = each(("A", "/papers"), ("R", "/quantities"))
+  play(() => {
+    group = Group()
+    tab = group.ann.open_tab(screen_of(group, target))
+    tab.click("Remove")
+    expect group.rename(leader(), target, "Z").status() == 200
+    wait(each(0s, 15s))
+    tab.click("Remove it")
+    expect tab.address() == screen_of(group, target) and tab.screen().contains("changed")
+    tab.click("Remove")
+    expect tab.is_visible("Remove Z?")
+    tab.click("Remove it")
+    expect tab.address() == list and not tab.is_visible("Z")
+  })
+}

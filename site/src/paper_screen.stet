@@ -1,16 +1,16 @@
 // One paper, and how it writes each quantity.
-import calls
 import icons { Icon }
 import router
 import extra/data_table { DataTable, actions_column, column }
-import widgets/dialog
-import ../../src/papers { Citation, PaperPage, Usage }
+import ../../src/papers { Citation, Usage }
+import ./change_buttons { ChangeButtons }
 import ./layout { Shell }
 import ./notation { Symbol }
 import ./paper_forms { EditPaperDialog, NotationDialog }
 
 view PaperScreen(id: Text) at "/papers/{id}" in Shell {
   live shown = await Server.papers.get(id)
+  var is_editing = false
 
   <title>{@shown.paper.citation.name}</title>
   <header>
@@ -18,7 +18,21 @@ view PaperScreen(id: Text) at "/papers/{id}" in Shell {
       <h1>{@shown.paper.citation.name}</h1>
       <CitationLine citation={@shown.paper.citation}/>
     </hgroup>
-    <ChangeButtons shown={@shown}/>
+    <ChangeButtons
+      name={@shown.paper.citation.name}
+      shown={@shown.paper}
+      lock={@shown.lock}
+      may_edit={@shown.may_edit}
+      may_remove={@shown.may_remove}
+      on.edit={@is_editing = true}
+      on.remove={
+        await Server.papers.remove(value)
+        router.push("/papers")
+      }
+    />
+    if @is_editing {
+      <EditPaperDialog paper={@shown.paper} on.close={@is_editing = false}/>
+    }
     <a class="button primary" href="/?from={id}">
       <Icon name={icons.arrow_left_right}/>"Convert from this"
     </a>
@@ -30,37 +44,6 @@ view PaperScreen(id: Text) at "/papers/{id}" in Shell {
     </p>
     <UsageTable paper={id} usages={@shown.usages}/>
   </section>
-}
-
-view ChangeButtons(shown: PaperPage) {
-  live decision = calls.deciding_on(shown.paper)
-  var is_editing = false
-
-  action remove() {
-    skip if running
-
-    if await dialog.confirm(
-      "Remove {shown.paper.citation.name}?",
-      accept: "Remove it",
-      is_destructive: true,
-    ) {
-      await Server.papers.remove(@decision.seen)
-      router.push("/papers")
-    }
-  }
-
-  if shown.may_remove {
-    <button class="ghost" on.click={remove()}>"Remove"</button>
-  }
-  if shown.may_edit {
-    <button class="ghost" on.click={@is_editing = true}>"Edit"</button>
-  }
-  if shown.lock is some(reason) {
-    <small class="muted">{reason}</small>
-  }
-  if @is_editing {
-    <EditPaperDialog paper={shown.paper} on.close={@is_editing = false}/>
-  }
 }
 
 view CitationLine(citation: Citation) {

@@ -1,11 +1,10 @@
 // One quantity: every paper's convention for it, and the links that those come from.
-import calls
 import icons { Icon }
 import router
 import extra/zoomable { Zoomable }
-import widgets/dialog
 import ../../src/entry { Link, Step }
-import ../../src/quantities { QuantityPage }
+import ../../src/quantities
+import ./change_buttons { ChangeButtons }
 import ./convention_table { ConventionTable }
 import ./layout { Shell }
 import ./link_map { LinkMap, MissingMarks }
@@ -17,6 +16,7 @@ import ./quantity_forms { EditQuantityDialog }
 view QuantityScreen(id: Text, edit relative_to: Text = "") at "/quantities/{id}" in Shell {
   live shown = await Server.quantities.get(id, @relative_to)
   live definition = @shown.definition
+  var is_editing = false
 
   <title>{@definition.name}</title>
   <header>
@@ -24,7 +24,21 @@ view QuantityScreen(id: Text, edit relative_to: Text = "") at "/quantities/{id}"
       <h1>"{@definition.name} " <Symbol source={@definition.symbol}/></h1>
       <p class="note">{@definition.description}</p>
     </hgroup>
-    <ChangeButtons id={id} shown={@shown}/>
+    <ChangeButtons
+      name={@definition.name}
+      shown={@definition}
+      lock={@shown.lock}
+      may_edit={@shown.may_edit}
+      may_remove={@shown.may_remove}
+      on.edit={@is_editing = true}
+      on.remove={
+        await Server.quantities.remove(id, value)
+        router.push("/quantities")
+      }
+    />
+    if @is_editing {
+      <EditQuantityDialog id={id} definition={@definition} on.close={@is_editing = false}/>
+    }
     <a class="button primary" href="/record?quantity={id}">
       <Icon name={icons.plus}/>"Record a link"
     </a>
@@ -65,37 +79,6 @@ view QuantityScreen(id: Text, edit relative_to: Text = "") at "/quantities/{id}"
     <h2>"Links"</h2>
     <LinkTable quantity={id} links={@shown.links}/>
   </section>
-}
-
-view ChangeButtons(id: Text, shown: QuantityPage) {
-  live decision = calls.deciding_on(shown.definition)
-  var is_editing = false
-
-  action remove() {
-    skip if running
-
-    if await dialog.confirm(
-      "Remove {shown.definition.name}?",
-      accept: "Remove it",
-      is_destructive: true,
-    ) {
-      await Server.quantities.remove(id, @decision.seen)
-      router.push("/quantities")
-    }
-  }
-
-  if shown.may_remove {
-    <button class="ghost" on.click={remove()}>"Remove"</button>
-  }
-  if shown.may_edit {
-    <button class="ghost" on.click={@is_editing = true}>"Edit"</button>
-  }
-  if shown.lock is some(reason) {
-    <small class="muted">{reason}</small>
-  }
-  if @is_editing {
-    <EditQuantityDialog id={id} definition={shown.definition} on.close={@is_editing = false}/>
-  }
 }
 
 view MapSection(quantity: Text, links: [Link]) {
