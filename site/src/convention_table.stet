@@ -3,8 +3,8 @@ import fields
 import extra/data_table { column }
 import ../../src/entry { Term }
 import ../../src/quantities { Convention }
+import ./brackets { as_one_term }
 import ./notation { Fraction, Symbol }
-import ./tex
 
 data Row { paper: Text, distance: Int?, convention: Convention }
 Row is fields.Fields
@@ -46,7 +46,7 @@ view RelationCell(convention: Convention, reference: Term) {
         " = "
         <Fraction factor={relation.factor}/>
         " × "
-        <Symbol source={tex.as_one_term(reference.symbol)}/>
+        <Symbol source={as_one_term(reference.symbol)}/>
         <small class="muted">" in {reference.paper}"</small>
       }
     }

@@ -1,7 +1,7 @@
 // Draws a whole formula as it would be printed.
 import /share/formula { Formula, Term }
+import ./brackets { in_product }
 import ./notation { Fraction, Symbol }
-import ./tex
 
 // `symbols` is by quantity id. The coefficients that aren't as in `recorded` are highlighted.
 pub view FormulaView(shown: Formula, symbols: Map<Text, Text>, recorded: Formula? = none, ...span) {
@@ -52,9 +52,9 @@ pub fn shows_number(term: Term) -> Bool {
 // The TeX and the exponent of each thing that follows the term's coefficient.
 pub fn parts_of(term: Term, symbols: Map<Text, Text>) -> List<(Text, Int)> {
   var parts = List<(Text, Int)>()
-  if term.fixed is some(fixed) { parts.push((tex.in_product(fixed, 1), 1)) }
+  if term.fixed is some(fixed) { parts.push((in_product(fixed, 1), 1)) }
   for power in term.powers {
-    parts.push((tex.in_product(symbols[power.quantity], power.exponent), power.exponent))
+    parts.push((in_product(symbols[power.quantity], power.exponent), power.exponent))
   }
 
   parts

@@ -2,8 +2,9 @@
 import /share/factor { Factor }
 import /share/formula { Formula }
 import ../../src/entry { Equation, Term }
+import ./brackets { as_one_term }
 import ./formula_view { parts_of, shows_number }
-import ./tex
+import ./tex_source { with_fonts_ended }
 
 pub fn aligned(equations: [Equation]) -> Text {
   lines = equations.map(it => "  {term(it.left)} &= {coefficient(it.factor)}{term(it.right)}")
@@ -29,7 +30,7 @@ fn side(terms: [formula.Term], symbols: Map<Text, Text>) -> Text {
     var words = List<Text>()
     if shows_number(it) { words.push(magnitude(it.coefficient)) }
     for (source, exponent) in parts_of(it, symbols) {
-      plain = tex.with_fonts_ended(source, is_followed: true).replace("$", "")
+      plain = without_dollars("{source}$")  // The extra one keeps its font from what follows.
       words.push(if exponent == 1 { plain } else { "{plain}^\{{exponent}}" })
     }
 
@@ -46,9 +47,12 @@ pub fn disputed_lines(names: [Text]) -> Text {
 
 // The paper's name goes on a bar, since the symbol may have indices of its own.
 fn term(shown: Term) -> Text {
-  symbol = tex.with_fonts_ended(tex.as_one_term(shown.symbol)).replace("$", "")
+  symbol = without_dollars(as_one_term(shown.symbol))
   "\\left.{symbol}\\right|_\{\\text\{{escaped(shown.paper)}}}"
 }
+
+// What's copied is in math mode already.
+fn without_dollars(symbol: Str) -> Text { with_fonts_ended(symbol).replace("$", "") }
 
 fn coefficient(factor: Factor) -> Text {
   sign = if factor.is_negative() { "-" } else { "" }

@@ -1,7 +1,9 @@
 // Draws symbols, factors and equations as they'd be printed.
 import /share/factor { Factor }
 import ../../src/entry { Equation, Term }
-import ./tex { Accent, Font, Piece }
+import ./brackets { as_one_term }
+import ./tex { Accent, Piece }
+import ./tex_source { Font }
 
 pub view Symbol(source: Str) {
   <span class="symbol">
@@ -120,7 +122,7 @@ fn may_wrap(number: Str) -> Bool { number.bytes.count(it => it.is_digit()) > 12 
 // A symbol, with the name of its paper underneath.
 pub view TermView(term: Term) {
   <span class="term">
-    <Symbol source={tex.as_one_term(term.symbol)}/> " " <small>{term.paper}</small>
+    <Symbol source={as_one_term(term.symbol)}/> " " <small>{term.paper}</small>
   </span>
 }
 

@@ -1,6 +1,7 @@
-// Enough TeX for a symbol, such as `R^\rho{}_{\sigma\mu\nu}`: Greek letters, accents, fonts and
-// indices.
+// Reads enough TeX to draw a symbol, such as `R^\rho{}_{\sigma\mu\nu}`: Greek letters, accents,
+// fonts and indices.
 import unicode
+import ./tex_source { Font, FontCommand, font_command, is_latin, tokens, with_fonts_ended }
 
 pub type Level = base | sub | sup
 
@@ -11,9 +12,6 @@ pub table Accent | mark: Char {
   dot            | '\u{307}'
   arrow          | '\u{20d7}'
 }
-
-// Roman looks just as a letter with no font does.
-pub type Font = roman | script | bold
 
 // In `text`, each letter is followed by its accents' marks, from the lowest up. If `stack` isn't
 // empty, the text is one letter, and the page has to draw those accents since a font may not.
@@ -36,16 +34,6 @@ table accent_named(name: Str) -> Accent? {
   "vec"                  => :arrow
   else                   => none
 }
-
-table font_named(name: Str) -> Font? {
-  "mathrm" or "text" or "rm" => :roman
-  "mathcal" or "cal"         => :script
-  "mathbf" or "bf"           => :bold
-  else                       => none
-}
-
-// These take no argument, and last until their group ends.
-fn is_switch(token: Str) -> Bool { token is `\rm` | `\cal` | `\bf` }
 
 const latin_letters = "ABCDEFGHIJKLMNOPQRSTUVWXYZabcdefghijklmnopqrstuvwxyz"
 const script_letters = "𝒜ℬ𝒞𝒟ℰℱ𝒢ℋℐ𝒥𝒦ℒℳ𝒩𝒪𝒫𝒬ℛ𝒮𝒯𝒰𝒱𝒲𝒳𝒴𝒵𝒶𝒷𝒸𝒹ℯ𝒻ℊ𝒽𝒾𝒿𝓀𝓁𝓂𝓃ℴ𝓅𝓆𝓇𝓈𝓉𝓊𝓋𝓌𝓍𝓎𝓏"
@@ -78,67 +66,11 @@ fn Piece.continues_with(self, next: Piece) -> Bool {
   @level == next.level and @font == next.font and @stack.is_empty() and next.stack.is_empty()
 }
 
-// The symbol, in brackets if a factor before it would run into it or seem to multiply only a part.
-// A command that isn't known could be a sign or a fraction, so that gets them too.
-pub fn as_one_term(symbol: Str) -> Text {
-  found = contents(symbol)
-  begins_plainly =
-    found.first() is some(first) and first.level is :base and not first.text[0].is_digit()
-  has_sign = found.any(it => it.level is :base and it.text.chars.any(c => "+-−–±∓\\".chars.has(c)))
-  if begins_plainly and not has_sign { symbol } else { "({symbol})" }
-}
-
-// The symbol as it's written in a product, before its exponent. A slash would seem to divide by
-// what follows too, and an exponent could be taken for an index, or for the last letter's alone.
-pub fn in_product(symbol: Str, exponent: Int) -> Text {
-  found = contents(symbol)
-  has_slash = found.any(it => it.level is :base and it.text.has('/'))
-  is_one_letter = found is [only]
-    and only.text.char_count() == 1
-    and only.accents.is_empty()
-    and not symbol.has('^')
-  if has_slash or (exponent != 1 and not is_one_letter) {
-    "({symbol})"
-  } else {
-    as_one_term(symbol)
-  }
-}
-
-// What decides a symbol's brackets. A command that isn't known may take no argument, so a sign in a
-// group after it may be outside its index.
-fn contents(symbol: Str) -> List<Glyph> {
-  glyphs(symbol, keeps_arguments: false).filter(it => not it.is_markup)
-}
-
-// Dollar signs aren't shown or copied, so this adds braces where one ends a script or a bold that
-// was switched on. With `is_followed`, they also keep that font from whatever comes after the
-// symbol.
-pub fn with_fonts_ended(symbol: Str, is_followed: Bool = false) -> Text {
-  parts = symbol.split('$').list()
-  List
-    .filled_by(parts.size, i => {
-      is_ended = is_followed or i < parts.size - 1
-      if is_ended and leaves_a_font_on(parts[i]) { "\{{parts[i]}}" } else { Text(parts[i]) }
-    })
-    .join("$")
-}
-
-fn leaves_a_font_on(part: Str) -> Bool {
-  var depth = 0, is_on = false
-  for token in tokens(part) {
-    if token == "\{" { depth += 1 } else if token == "}" { depth -= 1 }
-    if depth < 0 { return false }
-    if depth == 0 and token is `\cal` | `\bf` { is_on = true }
-  }
-
-  is_on and depth == 0
-}
-
 // ## Reading a symbol
 
 // A character, or a command as it was typed. It's markup if it's a known command that couldn't be
 // drawn, or one of that command's braces.
-data Glyph {
+pub data Glyph {
   level: Level,
   text: Text,
   accents: List<Accent> = [],
@@ -171,12 +103,10 @@ fn Glyph.runs_into(self, next: Glyph) -> Bool {
     and is_latin(Char(next.text[0]))
 }
 
-fn is_latin(char: Char) -> Bool { char is 'a'..='z' | 'A'..='Z' }
-
 // `at` is the next token to be read.
 type Reader { tokens: List<Text>, keeps_arguments: Bool, at: Size = 0 }
 
-fn glyphs(symbol: Str, keeps_arguments: Bool) -> List<Glyph> {
+pub fn glyphs(symbol: Str, keeps_arguments: Bool) -> List<Glyph> {
   var reader = Reader { tokens: tokens(with_fonts_ended(symbol)), keeps_arguments }
   var found = List<Glyph>()
   loop {
@@ -222,8 +152,8 @@ fn Reader.item(edit self, level: Level, is_argument: Bool = true) -> List<Glyph>
     @item(level, is_argument: is_argument)  // The symbol still reads well without its spaces.
   } else if accent_named(name) is some(accent) {
     @accented(token, accent, level)
-  } else if font_named(name) is some(font) {
-    if is_switch(token) and not is_argument {
+  } else if font_command(token) is some(FontCommand { font, is_switch }) {
+    if is_switch and not is_argument {
       @switched(token, font, level)
     } else {
       @in_font(token, font, level)
@@ -304,23 +234,6 @@ fn Reader.unknown(edit self, command: Str, level: Level) -> List<Glyph> {
     found.push(Glyph { level, text: "\{" })
     found += @rest_of_group(level)
     if @skip("}") { found.push(Glyph { level, text: "}" }) }
-  }
-
-  found
-}
-
-// A token is a command such as `\mu` or `\,`, or any other character but a space or a dollar sign.
-fn tokens(symbol: Str) -> List<Text> {
-  var found = List<Text>(), is_in_command = false
-  for char in symbol.chars {
-    is_letter = is_latin(char)
-    if is_in_command and (is_letter or found.last() == "\\") {
-      found[found.size - 1].push_char(char)
-      is_in_command = is_letter
-    } else {
-      if char is not ' ' | '$' { found.push("{char}") }
-      is_in_command = char == '\\'
-    }
   }
 
   found
