@@ -71,10 +71,9 @@ const short_letters = "acegmnopqrsuvwxyzαγϵεηικμνπρστυφχω"
 
 // Each accent has a row of its own. Their marks are only for screen readers and text that's copied.
 view Accented(piece: Piece) {
-  live letter = piece.text.chars.first() else panic("an accent is on a letter")
   live rows = piece.stack.size
 
-  <span class="accented" class.tall={not short_letters.chars.has(@letter)}>
+  <span class="accented" class.tall={not short_letters.contains(piece.text)}>
     <svg viewBox="0 0 50 {25 * @rows}" style.height="{0.25 * F64(@rows)}em" aria-hidden="true">
       for row, accent in piece.stack key row {
         <path
@@ -84,8 +83,8 @@ view Accented(piece: Piece) {
         />
       }
     </svg>
-    <InFont font={piece.font} text="{@letter}"/>
-    <span class="marks">{piece.text["{@letter}".size..]}</span>
+    <InFont font={piece.font} text={piece.text}/>
+    <span class="marks">{tex.marks_of(piece.stack)}</span>
   </span>
 }
 

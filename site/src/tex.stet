@@ -13,9 +13,16 @@ pub table Accent | mark: Char {
   arrow          | '\u{20d7}'
 }
 
-// In `text`, each letter is followed by its accents' marks, from the lowest up. If `stack` isn't
-// empty, the text is one letter, and the page has to draw those accents since a font may not.
+// An accent that a font can be trusted with is in `text`, as a mark after its letter. Otherwise the
+// text is one letter, and the page has to draw the accents in `stack` over it, from the lowest up.
 pub data Piece { level: Level, text: Text, font: Font = :roman, stack: List<Accent> = [] }
+
+// The combining characters for these accents.
+pub fn marks_of(accents: [Accent]) -> Text {
+  var marks = ""
+  for accent in accents { marks.push_char(accent.mark) }
+  marks
+}
 
 const names = """
   alpha α beta β gamma γ delta δ epsilon ϵ varepsilon ε zeta ζ eta η theta θ vartheta ϑ iota ι
@@ -80,19 +87,18 @@ pub data Glyph {
 
 fn Glyph.piece(self) -> Piece {
   script = if @font == :script { in_script(@text) } else { none }
-  var text = if script is some(letter) { "{letter}" } else { Text(@text) }
-  for accent in @accents { text.push_char(accent.mark) }
+  var piece = Piece {
+    level: @level,
+    text: if script is some(letter) { "{letter}" } else { Text(@text) },
+    font: @font else :roman,
+  }
 
   // A font may draw two accents on top of each other, put a dot in place of an i's own, or have no
   // accents for its script letters.
   needs_stack =
     @accents.size > 1 or (@accents is [:dot] and @text is "i" | "j") or script is not none
-  Piece {
-    level: @level,
-    text,
-    font: @font else :roman,
-    stack: if needs_stack { @accents } else { [] },
-  }
+  if needs_stack { piece.stack = @accents } else { piece.text.add(marks_of(@accents)) }
+  piece
 }
 
 // Whether the two would read as one longer command.
@@ -176,23 +182,23 @@ fn Reader.character(edit self, take text: Text, level: Level) -> Glyph {
 }
 
 fn Reader.accented(edit self, command: Str, accent: Accent, level: Level) -> List<Glyph> {
-  start = @at
-
-  // A bracket that as_one_term has added isn't the argument.
-  inner = if @next() == ")" { [] } else { @item(level) }
+  // At the end of the symbol, a group or a pair of brackets, there's nothing for it to be over.
+  if @next() is "" | "}" | ")" { return [markup(command, level)] }
+  inner = @item(level)
 
   // A letter that was typed with an accent of its own would have the two on top of each other.
   if inner is [only] and only.level == level and unicode.nfd(only.text).char_count() == 1 {
     [Glyph { ..only, accents: only.accents + [accent] }]
   } else {
-    as_typed(command, inner, level, has_braces: @at > start)
+    as_typed(command, inner, level)
   }
 }
 
 fn Reader.in_font(edit self, command: Str, font: Font, level: Level) -> List<Glyph> {
-  start = @at
+  has_argument = @next() is not "" | "}"
   inner = @item(level)
-  with_font(inner, font) else as_typed(command, inner, level, has_braces: @at > start)
+  if with_font(inner, font) is some(drawn) { return drawn }
+  if has_argument { as_typed(command, inner, level) } else { [markup(command, level)] }
 }
 
 fn Reader.switched(edit self, command: Str, font: Font, level: Level) -> List<Glyph> {
@@ -221,8 +227,7 @@ fn with_font(glyphs: [Glyph], font: Font) -> List<Glyph>? {
   if font is :roman or found.any(it => it.font == font) { found } else { none }
 }
 
-fn as_typed(command: Str, inner: [Glyph], level: Level, has_braces: Bool) -> List<Glyph> {
-  if not has_braces { return [markup(command, level)] }
+fn as_typed(command: Str, inner: [Glyph], level: Level) -> List<Glyph> {
   [markup("{command}\{", level)] + inner + [markup("}", level)]
 }
 

@@ -11,8 +11,11 @@ fn drawn(symbol: Str) -> Text {
 }
 
 fn starred(piece: Piece) -> Text {
-  if piece.font is :bold { "*{piece.text}*" } else { piece.text }
+  if piece.font is :bold { "*{spelled(piece)}*" } else { spelled(piece) }
 }
+
+// Each letter is followed by its accents' marks, whoever draws them.
+fn spelled(piece: Piece) -> Text { piece.text + marks_of(piece.stack) }
 
 expect drawn(`R^\rho{}_{\sigma\mu\nu}`) == "R<ρ>[σμν]"
 expect drawn(`$T^aT^b$`) == "T<a>T<b>"
@@ -33,10 +36,12 @@ test "an accent that can't be drawn over just its own letter is shown as typed" 
   expect drawn(`T_\bar{ab}c`) == `T[\bar{ab}]c`
   expect drawn("\\dot x\u{304}") == "\\dot\{x\u{304}}"
   expect drawn(as_one_term(`a+\bar`)) == `(a+\bar)`
+  expect drawn(`f(\bar)x`) == `f(\bar)x`
 }
 
 // A font is trusted with one accent, unless that would look like the letter's own dot.
 expect pieces(`\bar x\hat i\dot{\bar x}\dot i\dot j`).map(it => it.stack.size) == [0, 2, 1, 1]
+expect pieces(`\bar x\dot{\bar x}`).map(it => it.text) == ["x\u{304}", "x"]
 
 test drawn {
   `\mathcal{L}_\mathrm{int}`  => "ℒ[int]"
@@ -163,7 +168,7 @@ fn with_spaces(shown: [(Level, Char)]) -> List<(Level, Char)> {
 test "each character of a symbol is shown at its level with its accents, however it's nested" (
   parts: List<Part>,
 ) {
-  expect pieces(source_of(parts)).flat_map(it => at_level(it.level, it.text))
+  expect pieces(source_of(parts)).flat_map(it => at_level(it.level, spelled(it)))
     == with_spaces(meant(parts, :base))
 }
 
@@ -177,7 +182,7 @@ table TypedFont  | opening: Str | closing: Str {
 
 // A piece for each character, with all that decides how it looks.
 fn one_by_one(symbol: Str) -> List<Piece> {
-  pieces(symbol).flat_map(piece => piece.text.chars.map(it => Piece { ..piece, text: "{it}" }))
+  pieces(symbol).flat_map(piece => spelled(piece).chars.map(it => Piece { ..piece, text: "{it}" }))
 }
 
 test "a font changes each letter that it's on, or else is shown as typed, and changes no other" (
