@@ -108,10 +108,28 @@ pub fn Formula.converts_by(self, factors: Factors) -> Bool {
   @quantities().all(id => factors.has(id))
 }
 
-// Whether all its quantities convert, and its terms aren't all multiplied by the same number.
+// Whether all its quantities convert, and its terms aren't all multiplied by the same number. This
+// answers for one pair of papers, whose factors a conversion already has. Asking it of every pair
+// would be too slow for Clashes, so `first_pair` in src/core/failures.stet searches in its own way.
+// The two agree, since both are proved to go by `is_uneven`.
 pub fn Formula.fails_by(self, factors: Factors) -> Bool {
+  claim result == (@converts_by(factors) and @is_uneven(factors))
+
   if not @converts_by(factors) { return false }
   multipliers = @terms().map(term => term.multiplier(factors))
+  spec terms = @left + @right
+  prove every i, it in multipliers {
+    it.value().equals(multipliers[0].value())
+      == multiplier_of(terms[i].powers, factors).equals(multiplier_of(terms[0].powers, factors))
+  } by {
+    ratio.equals_compare_alike(
+      it.value(),
+      multiplier_of(terms[i].powers, factors),
+      multipliers[0].value(),
+      multiplier_of(terms[0].powers, factors),
+    )
+  }
+
   multipliers.any(it => not it.equals(multipliers[0]))
 }
 

@@ -94,8 +94,8 @@ fn explained(db: State, member: Member, failure: Failure, has_chains: Bool) -> F
   checked = db.formula(member, failure.formula_id).formula
   FailingFormula {
     summary: formulas.summary(db, member, failure.formula_id),
-    from: formulas.paper_heading(db, member, from),
-    to: formulas.paper_heading(db, member, to),
+    from: entry.paper_heading(db, member, from),
+    to: entry.paper_heading(db, member, to),
     multipliers: checked.multipliers(factors),
     chains: if has_chains { chains_of(db, member, checked, from, to) } else { none },
   }
@@ -149,8 +149,8 @@ spec fn are_chains(
 spec fn FailingFormula.is_right(self, db: State) -> Bool {
   checked = @summary.recorded.formula
   @summary.is_right(db)
-    and formulas.is_paper(@from, db)
-    and formulas.is_paper(@to, db)
+    and @from.is_paper(db)
+    and @to.is_paper(db)
     and (any factors: Factors {
       are_factors(factors, checked, db.saved_networks(), @from.id, @to.id)
         and checked.is_uneven(factors)

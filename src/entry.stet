@@ -30,7 +30,12 @@ pub data Link {
 
 pub Link is fields.Fields
 
+// Names a quantity, a paper or a formula.
 pub data Heading { id: Text, name: Text }
+
+pub fn paper_heading(db: State, member: Member, id: Str) -> Heading {
+  Heading { id, name: db.paper(member, id).citation.name }
+}
 
 // A link in a chain. `equation` is read in the chain's direction, which may not be the link's own.
 pub data Step { link: Link, equation: Equation }
@@ -89,7 +94,7 @@ pub fn Entry.term(self, paper_id: Str) -> Term {
   claim succeeds == (@db.saved_paper(paper_id) is not none)
   claim if succeeds { result.stands_for(@db, @id, paper_id) }
 
-  symbol = @notation(paper_id).symbol else @definition.symbol
+  symbol = @notation(paper_id).symbol_for(@definition)
   Term { paper_id, paper: @db.paper(@member, paper_id).citation.name, symbol }
 }
 

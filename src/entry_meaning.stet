@@ -74,6 +74,10 @@ pub spec fn Heading.stands_for(self, db: State, quantity_id: Str) -> Bool {
   @id == quantity_id and db.saved_quantity(quantity_id)?.definition.name == @name
 }
 
+pub spec fn Heading.is_paper(self, db: State) -> Bool {
+  db.saved_paper(@id)?.citation.name == @name
+}
+
 // `found` converts between the two papers, and is only none if no accepted links connect them.
 pub spec fn is_conversion(
   found: Derivation?,

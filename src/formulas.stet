@@ -82,15 +82,10 @@ fn written_in(db: State, member: Member, paper_id: Str, take sides: Formula) -> 
 
   var symbols = Map<Text, Text>()
   for id in sides.quantities() {
-    usual = db.quantity(member, id).definition.symbol
-    symbols[id] = db.notation(member, id, paper_id).symbol else usual
+    symbols[id] = db.notation(member, id, paper_id).symbol_for(db.quantity(member, id).definition)
   }
 
-  Written { paper: paper_heading(db, member, paper_id), formula: sides, symbols }
-}
-
-pub fn paper_heading(db: State, member: Member, id: Str) -> Heading {
-  Heading { id, name: db.paper(member, id).citation.name }
+  Written { paper: entry.paper_heading(db, member, paper_id), formula: sides, symbols }
 }
 
 pub data Summary {
@@ -156,8 +151,9 @@ export query get(user: User, db: State, id: Text) -> FormulaPage {
     summary: summary(db, member, id),
     note: saved.note,
     quantities: used.map(it => Heading { id: it, name: db.quantity(member, it).definition.name }),
-    fails_between: checker.failure_of(saved)
-      .map(pair => (paper_heading(db, member, pair.from), paper_heading(db, member, pair.to))),
+    fails_between: checker.failure_of(saved).map(
+      pair => (entry.paper_heading(db, member, pair.from), entry.paper_heading(db, member, pair.to))
+    ),
     may_remove: member.may_change(saved.added_by),
   }
 }

@@ -24,13 +24,9 @@ spec fn has_quantities(db: State, used: Formula) -> Bool {
   }
 }
 
-pub spec fn is_paper(heading: Heading, db: State) -> Bool {
-  db.saved_paper(heading.id)?.citation.name == heading.name
-}
-
 // Each quantity has the paper's own symbol, or else its usual one.
 spec fn Written.is_written_in(self, db: State, paper_id: Str) -> Bool {
-  @paper.id == paper_id and is_paper(@paper, db) and every id: Text {
+  @paper.id == paper_id and @paper.is_paper(db) and every id: Text {
     if @formula.has_quantity(id) {
       db.saved_quantity(id) is some(quantity)
         and @symbols.get(id)

@@ -55,6 +55,10 @@ fn alphabetical_key(name: Str) -> (Text, Text) {
 // How one paper writes a quantity. `symbol` is none if it uses the usual one.
 pub data Notation { symbol: Symbol? = none, place: Line = "" }
 
+pub fn Notation.symbol_for(self, definition: Definition) -> Symbol {
+  @symbol else definition.symbol
+}
+
 // How a link was checked.
 pub data Evidence { note: Note, recorded_by: Text, recorded_at: Moment }
 

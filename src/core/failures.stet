@@ -1,4 +1,4 @@
-// Finds two papers between which a formula fails, without trying every pair.
+// Finds two papers between which a formula fails, without trying `Formula.fails_by` on every pair.
 //
 // Papers that have the same roots make a group, inside which all the formula's quantities convert.
 // If the formula holds from a group's first paper to two others, it holds between those. So each
