@@ -20,10 +20,10 @@ pub type Powers = List<Power>
 // `fixed` is TeX that's the same in every paper.
 pub data Term { coefficient: Factor, fixed: Text?, powers: Powers }
 
-// An empty side is 0.
-pub type Side = List<Term> where it.size <= max_terms, "A side can have up to six terms."
+// An empty side is 0. A form sends one whose terms are still as they were typed.
+pub type Side<T> = List<T> where it.size <= max_terms, "A side can have up to six terms."
 
-pub data Formula { left: Side, right: Side }
+pub data Formula { left: Side<Term>, right: Side<Term> }
 
 // By quantity id. The quantity in one paper equals its factor times the quantity in another.
 pub type Factors = Map<Text, Factor>

@@ -3,7 +3,7 @@ part formulas_meaning
 
 import server/backend { Tx, User }
 import /share/factor
-import /share/formula { Factors, Formula, Powers, Term, max_terms }
+import /share/formula { Factors, Formula, Powers, Side, Term }
 import ./account
 import ./checking { Checker }
 import ./conversions { Dictionary }
@@ -18,14 +18,12 @@ import ./words { Note, ShortName, Symbol }
 
 pub data NewTerm { coefficient: TypedFactor, fixed: Symbol?, powers: Powers }
 
-pub type NewSide = List<NewTerm> where it.size <= max_terms, "A side can have up to six terms."
-
 pub data NewFormula {
   name: ShortName,
   paper: Text,
   note: Note,
-  left: NewSide,
-  right: NewSide,
+  left: Side<NewTerm>,
+  right: Side<NewTerm>,
   holds_everywhere: Bool,
 }
 

@@ -202,7 +202,7 @@ fn formula_of(left: [TypedTerm], right: [TypedTerm]) -> Formula? {
   Formula { left: try side_of(left), right: try side_of(right) }
 }
 
-fn side_of(typed: [TypedTerm]) -> Side? {
+fn side_of(typed: [TypedTerm]) -> Side<Term>? {
   var terms = List<Term>()
   for term in typed {
     var powers = List<Power>()
