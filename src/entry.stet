@@ -12,10 +12,10 @@ import ./core/scales
 import ./state { Definition, Member, Notation, State }
 
 // The quantity as one paper writes it.
-pub data Term { key paper_id: Text, paper: Text, symbol: Text }
+pub data PaperSymbol { key paper_id: Text, paper: Text, symbol: Text }
 
 // `left` equals `factor` times `right`.
-pub data Equation { left: Term, factor: Factor, right: Term }
+pub data Equation { left: PaperSymbol, factor: Factor, right: PaperSymbol }
 
 pub data Link {
   key number: Int,
@@ -90,16 +90,16 @@ pub fn Entry.heading(self) -> Heading { Heading { id: @id, name: @definition.nam
 
 pub fn Entry.notation(self, paper_id: Str) -> Notation { @db.notation(@member, @id, paper_id) }
 
-pub fn Entry.term(self, paper_id: Str) -> Term {
+pub fn Entry.paper_symbol(self, paper_id: Str) -> PaperSymbol {
   claim succeeds == (@db.saved_paper(paper_id) is not none)
   claim if succeeds { result.stands_for(@db, @id, paper_id) }
 
   symbol = @notation(paper_id).symbol_for(@definition)
-  Term { paper_id, paper: @db.paper(@member, paper_id).citation.name, symbol }
+  PaperSymbol { paper_id, paper: @db.paper(@member, paper_id).citation.name, symbol }
 }
 
 pub fn Entry.equation(self, left: Str, factor: Factor, right: Str) -> Equation {
-  Equation { left: @term(left), factor, right: @term(right) }
+  Equation { left: @paper_symbol(left), factor, right: @paper_symbol(right) }
 }
 
 pub fn Entry.link(self, index: Size) -> Link {

@@ -3,7 +3,7 @@
 part of entry
 
 // The paper's name is the saved one, and so is its own symbol, or else the quantity's usual one.
-pub spec fn Term.stands_for(self, db: State, quantity_id: Str, paper_id: Str) -> Bool {
+pub spec fn PaperSymbol.stands_for(self, db: State, quantity_id: Str, paper_id: Str) -> Bool {
   @paper_id == paper_id
     and db.saved_paper(paper_id)?.citation.name == @paper
     and db.saved_quantity(quantity_id) is some(quantity)

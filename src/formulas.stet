@@ -9,7 +9,7 @@ import ./checking { Checker }
 import ./conversions { Dictionary }
 import ./core/chains { Chain }
 import ./core/charts
-import ./core/converting { are_factors, is_conversion }
+import ./core/converting { are_factors, is_converted_formula }
 import ./entry { Heading }
 import ./links { TypedFactor }
 import ./roles { Role }

@@ -52,7 +52,7 @@ spec fn Converted.is_right(self, db: State, saved: RecordedFormula, to: Str) -> 
     and (every id: Text { @dictionary.lists(id) == saved.formula.has_quantity(id) })
     and match @written {
       some(it) => it.is_written_in(db, to)
-        and is_conversion(it.formula, saved.formula, db.saved_networks(), saved.paper, to)
+        and is_converted_formula(it.formula, saved.formula, db.saved_networks(), saved.paper, to)
       none => not @dictionary.unconnected.is_empty()
     }
 }
@@ -76,7 +76,7 @@ proof fn shown_factors_convert(
     }
   }
 
-  claim is_conversion(converted, saved.formula, db.saved_networks(), saved.paper, to)
+  claim is_converted_formula(converted, saved.formula, db.saved_networks(), saved.paper, to)
   claim every id: Text { converted.has_quantity(id) == saved.formula.has_quantity(id) }
 
   prove every id: Text {

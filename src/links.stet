@@ -5,7 +5,7 @@ import /share/factor
 import ./account
 import ./core/chains { Comparison, Status }
 import ./core/network { is_contradicted }
-import ./entry { Clash, Derivation, Entry, Heading, Link, Term }
+import ./entry { Clash, Derivation, Entry, Heading, Link, PaperSymbol }
 import ./roles { Role }
 import ./state { Evidence, State }
 import ./words { Note }
@@ -115,7 +115,7 @@ fn shown_retirement(db: State, saved: state.Retirement) -> Retirement {
 }
 
 // Two papers' symbols for a quantity, and what the accepted links already say about them.
-pub data Outlook { left: Term, right: Term, known: Derivation? }
+pub data Outlook { left: PaperSymbol, right: PaperSymbol, known: Derivation? }
 
 export query outlook(user: User, db: State, quantity: Text, left: Text, right: Text) -> Outlook {
   claim if succeeds {
@@ -126,5 +126,9 @@ export query outlook(user: User, db: State, quantity: Text, left: Text, right: T
 
   member = state.member(user)
   found = Entry(db, member, quantity)
-  Outlook { left: found.term(left), right: found.term(right), known: found.derive(left, right) }
+  Outlook {
+    left: found.paper_symbol(left),
+    right: found.paper_symbol(right),
+    known: found.derive(left, right),
+  }
 }

@@ -58,7 +58,7 @@ fn usage(found: Entry, paper_id: Str) -> Usage {
   Usage {
     quantity_id: found.id,
     quantity: found.definition.name,
-    symbol: found.term(paper_id).symbol,
+    symbol: found.paper_symbol(paper_id).symbol,
     notation: Notation(found.notation(paper_id)),
     accepted: found.network.links.count(
       it => it.status is :accepted and it.comparison.mentions(paper_id)

@@ -4,7 +4,7 @@ import server/backend { Tx, User }
 import /share/factor { Factor }
 import ./core/chains { Chain, is_mentioned }
 import ./core/scales
-import ./entry { Entry, Link, Term }
+import ./entry { Entry, Link, PaperSymbol }
 import ./roles { Role }
 import ./state { Permissions, State }
 
@@ -31,13 +31,13 @@ export query list(user: User, db: State) -> List<Summary> {
 pub data Relation { factor: Factor, distance: Int }
 
 // `relation` is none if no accepted links connect the paper to the reference.
-pub data Convention { term: Term, relation: Relation? }
+pub data Convention { term: PaperSymbol, relation: Relation? }
 
 // `reference` is none until there's a link. `lock` tells whoever added the quantity why they can no
 // longer edit it.
 pub data QuantityPage {
   definition: Definition,
-  reference: Term?,
+  reference: PaperSymbol?,
   conventions: List<Convention>,
   links: List<Link>,
   lock: Text?,
@@ -78,7 +78,7 @@ export query get(user: User, db: State, id: Text, relative_to: Text) -> Quantity
   Permissions { lock, may_edit, may_remove } = db.permissions(member, :quantity(id))
   QuantityPage {
     definition: found.definition,
-    reference: reference.map(paper => found.term(paper)),
+    reference: reference.map(paper => found.paper_symbol(paper)),
     conventions: if reference is some(paper) { conventions(found, paper) } else { [] },
     links: found.links(),
     lock,
@@ -108,7 +108,7 @@ fn conventions(found: Entry, reference: Str) -> List<Convention> {
       chains.closed_sets_are_apart(found.network.links, reached, reference, paper)
     }
 
-    row = Convention { term: found.term(paper), relation }
+    row = Convention { term: found.paper_symbol(paper), relation }
     prove row.relates_to(found.network.links, reference)
     all.push(row)
   }

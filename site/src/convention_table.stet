@@ -1,7 +1,7 @@
 // Every paper's version of a quantity, in terms of one paper's.
 import fields
 import extra/data_table { column }
-import ../../src/entry { Term }
+import ../../src/entry { PaperSymbol }
 import ../../src/quantities { Convention }
 import ./brackets { as_one_term }
 import ./notation { Fraction, Symbol }
@@ -9,7 +9,7 @@ import ./notation { Fraction, Symbol }
 data Row { paper: Text, distance: Int?, convention: Convention }
 Row is fields.Fields
 
-pub view ConventionTable(conventions: [Convention], reference: Term) {
+pub view ConventionTable(conventions: [Convention], reference: PaperSymbol) {
   live rows = conventions.map(it => Row {
     paper: it.term.paper,
     distance: it.relation?.distance,
@@ -36,7 +36,7 @@ pub view ConventionTable(conventions: [Convention], reference: Term) {
   if @table.page_count > 1 { <data_table.Footer table={@table}/> }
 }
 
-view RelationCell(convention: Convention, reference: Term) {
+view RelationCell(convention: Convention, reference: PaperSymbol) {
   <span class="relation">
     <Symbol source={convention.term.symbol}/>
     match convention.relation {

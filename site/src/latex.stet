@@ -1,13 +1,14 @@
 // Equations and formulas as LaTeX, to paste into a draft.
 import /share/factor { Factor }
-import /share/formula { Formula }
-import ../../src/entry { Equation, Term }
+import /share/formula { Formula, Term }
+import ../../src/entry { Equation, PaperSymbol }
 import ./brackets { as_one_term }
 import ./formula_view { parts_of, shows_number }
 import ./tex_source { with_fonts_ended }
 
 pub fn aligned(equations: [Equation]) -> Text {
-  lines = equations.map(it => "  {term(it.left)} &= {coefficient(it.factor)}{term(it.right)}")
+  lines =
+    equations.map(it => "  {with_paper(it.left)} &= {coefficient(it.factor)}{with_paper(it.right)}")
   "\\begin\{align*}\n{lines.join(" \\\\\n")}\n\\end\{align*}"
 }
 
@@ -16,7 +17,7 @@ pub fn displayed(shown: Formula, symbols: Map<Text, Text>) -> Text {
   "\\begin\{equation*}\n  {side(shown.left, symbols)} = {side(shown.right, symbols)}\n\\end\{equation*}"
 }
 
-fn side(terms: [formula.Term], symbols: Map<Text, Text>) -> Text {
+fn side(terms: [Term], symbols: Map<Text, Text>) -> Text {
   if terms.is_empty() { return "0" }
   var text = ""
   for i, it in terms {
@@ -46,7 +47,7 @@ pub fn disputed_lines(names: [Text]) -> Text {
 }
 
 // The paper's name goes on a bar, since the symbol may have indices of its own.
-fn term(shown: Term) -> Text {
+fn with_paper(shown: PaperSymbol) -> Text {
   symbol = without_dollars(as_one_term(shown.symbol))
   "\\left.{symbol}\\right|_\{\\text\{{escaped(shown.paper)}}}"
 }

@@ -44,7 +44,7 @@ expect [value_of("-2x+x"), value_of("23x"), value_of("-2(3x-x)"), value_of("--x"
 
 test "once it's typeset, an equation has the factor times the symbol" (times: i8, sum: Sum) {
   symbol = symbol_for(sum)
-  shown = Term { paper_id: "", paper: "P", symbol }
+  shown = PaperSymbol { paper_id: "", paper: "P", symbol }
   equation = Equation { left: shown, factor: factor.parse("{times}") else return, right: shown }
   right_side = aligned([equation]).lines()[1].cut_text("&= ").1 else panic("not an equation")
 

@@ -1,6 +1,6 @@
 // Draws symbols, factors and equations as they'd be printed.
 import /share/factor { Factor }
-import ../../src/entry { Equation, Term }
+import ../../src/entry { Equation, PaperSymbol }
 import ./brackets { as_one_term }
 import ./tex { Accent, Piece }
 import ./tex_source { Font }
@@ -119,16 +119,16 @@ pub view Fraction(factor: Factor, has_sign: Bool = true) {
 fn may_wrap(number: Str) -> Bool { number.bytes.count(it => it.is_digit()) > 12 }
 
 // A symbol, with the name of its paper underneath.
-pub view TermView(term: Term) {
+pub view PaperSymbolView(shown: PaperSymbol) {
   <span class="term">
-    <Symbol source={as_one_term(term.symbol)}/> " " <small>{term.paper}</small>
+    <Symbol source={as_one_term(shown.symbol)}/> " " <small>{shown.paper}</small>
   </span>
 }
 
 pub view EquationView(equation: Equation, ...span) {
   <span class="equation" ...>
-    <TermView term={equation.left}/>
+    <PaperSymbolView shown={equation.left}/>
     <span class="product">" = " <Fraction factor={equation.factor}/> " × "</span>
-    <TermView term={equation.right}/>
+    <PaperSymbolView shown={equation.right}/>
   </span>
 }

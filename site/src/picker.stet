@@ -2,7 +2,7 @@
 import text_search
 import widgets/combobox { Combobox, Option }
 import /share/naming { name_key }
-import ../../src/entry { Term }
+import ../../src/entry { PaperSymbol }
 import ../../src/papers { Paper }
 import ../../src/quantities { Summary }
 
@@ -86,8 +86,8 @@ pub fn paper_options(papers: [Paper]) -> List<Option> {
   by_label(papers.map(it => Option { value: it.id, label: it.citation.name }))
 }
 
-pub fn term_options(terms: [Term]) -> List<Option> {
-  by_label(terms.map(it => Option { value: it.paper_id, label: it.paper }))
+pub fn linked_paper_options(papers: [PaperSymbol]) -> List<Option> {
+  by_label(papers.map(it => Option { value: it.paper_id, label: it.paper }))
 }
 
 pub fn quantity_options(quantities: [Summary]) -> List<Option> {

@@ -10,7 +10,7 @@ import ./layout { Shell }
 import ./link_map { LinkMap, MissingMarks }
 import ./link_table { LinkTable }
 import ./notation { Symbol }
-import ./picker { Picker, term_options }
+import ./picker { Picker, linked_paper_options }
 import ./quantity_forms { EditQuantityDialog }
 
 view QuantityScreen(id: Text, edit relative_to: Text = "") at "/quantities/{id}" in Shell {
@@ -67,7 +67,7 @@ view QuantityScreen(id: Text, edit relative_to: Text = "") at "/quantities/{id}"
         <h2>"Conventions"</h2>
         <Picker
           label="In terms of"
-          options={term_options(@shown.conventions.map(it => copy it.term))}
+          options={linked_paper_options(@shown.conventions.map(it => copy it.term))}
           chosen={edit @relative_to}
           usual={reference.paper_id}
         />

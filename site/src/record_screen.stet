@@ -98,12 +98,12 @@ view Preview(quantity: Text, left: Text, typed: Factor?, right: Text) {
         />
       </div>
     </div>
-    <Forecast factor={factor} known={found.known}/>
+    <Advice factor={factor} known={found.known}/>
   }
 }
 
 // This is only advice. Another link may arrive first, so the server decides.
-view Forecast(factor: Factor, known: Derivation?) {
+view Advice(factor: Factor, known: Derivation?) {
   match known {
     none => <p class="alert" role="status">
       "Nothing connects these two papers yet, so nothing can check this link."

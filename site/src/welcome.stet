@@ -1,6 +1,6 @@
 // What a visitor sees.
 import /share/factor
-import ../../src/entry { Equation, Term }
+import ../../src/entry { Equation, PaperSymbol }
 import ./notation { EquationView }
 import ./sign_in { SignInForm }
 
@@ -19,8 +19,8 @@ pub view Welcome() {
 
 fn example() -> Equation {
   Equation {
-    left: Term { paper_id: "", paper: "their paper", symbol: `h_{\mu\nu}` },
+    left: PaperSymbol { paper_id: "", paper: "their paper", symbol: `h_{\mu\nu}` },
     factor: factor.parse("-1/2") else panic("that's a fraction"),
-    right: Term { paper_id: "", paper: "your draft", symbol: `h_{\mu\nu}` },
+    right: PaperSymbol { paper_id: "", paper: "your draft", symbol: `h_{\mu\nu}` },
   }
 }

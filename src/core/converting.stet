@@ -28,7 +28,7 @@ pub spec fn are_factors(
 }
 
 // `now` is what the accepted links make in the paper `b` of the formula that's `was` in `a`.
-pub spec fn is_conversion(
+pub spec fn is_converted_formula(
   now: Formula,
   was: Formula,
   networks: SpecMap<Text, Network>,
@@ -49,8 +49,8 @@ pub proof fn converts_back(
   a: Text,
   b: Text,
 ) {
-  require is_conversion(there, recorded, networks, a, b)
-    and is_conversion(again, there, networks, b, a)
+  require is_converted_formula(there, recorded, networks, a, b)
+    and is_converted_formula(again, there, networks, b, a)
   claim again.says_the_same(recorded)
 
   prove every out: Factors {
