@@ -74,10 +74,12 @@ fn is_ever_zero(from: F64, bend: F64, to: F64, counts: fn(F64) -> Bool) -> Bool 
 // Which way a name lies from its dot. Each is -1, 0 or 1.
 pub data Side { x: F64, y: F64 }
 
-pub data Name { side: Side, rect: Rect }
+// A paper. `place` chooses its name's side.
+pub data Dot { key id: Text, at: Point, name: Text, side: Side = Side { x: 0.0, y: 1.0 } }
 
-// There's a mark for each line that has room for one, and a name for each dot.
-pub data Labels { marks: List<Rect?>, names: List<Name> }
+// `step` is what the line stands for. `mark` is where `text` goes, and is none until `place` has
+// found room for it.
+pub data Line<T> { step: T, curve: Curve, text: Text, mark: Rect? = none }
 
 const mark_height = 22.0
 const name_height = 19.0
@@ -87,70 +89,80 @@ const dot_size = 36.0  // with the arrowheads that point at it
 // Where along its line a mark may go, best first.
 const stops = [0.5, 0.42, 0.58, 0.34, 0.66, 0.27, 0.73, 0.2, 0.8]
 
-// Each line and each dot comes with its text. A mark is centered on its own line, and is clear of
-// every other line, mark, dot and name.
-pub fn place(lines: [(Curve, Text)], dots: [(Point, Text)]) -> Labels {
-  var marks = List<Rect?>(), taken = dots.map(it => Rect.around(it.0, dot_size, dot_size))
-  for index, (curve, text) in lines {
-    width = 14.0 + 8.0 * F64(text.char_count())
+// A mark is centered on its own line, and is clear of every other line, mark, dot and name.
+pub fn place<T>(edit lines: List<Line<T>>, edit dots: List<Dot>) {
+  place_marks(edit lines, dots)
+  place_names(edit lines, edit dots)
+}
+
+fn place_marks<T>(edit lines: List<Line<T>>, dots: [Dot]) {
+  curves = lines.map(it => copy it.curve)
+  var taken = dots.map(it => Rect.around(it.at, dot_size, dot_size))
+  for index, edit line in lines {
+    width = 14.0 + 8.0 * F64(line.text.char_count())
     stop = stops.first_where(t => {
-      room = Rect.around(curve.at(t), width, mark_height).grown(clearance)
-      not taken.any(it => it.overlaps(room)) and not is_crossed(room, lines, index)
+      room = Rect.around(line.curve.at(t), width, mark_height).grown(clearance)
+      not taken.any(it => it.overlaps(room)) and not is_crossed(room, curves, index)
     })
 
-    mark = stop.map(t => Rect.around(curve.at(t), width, mark_height))
-    if mark is some(rect) { taken.push(rect) }
-    marks.push(mark)
+    line.mark = stop.map(t => Rect.around(line.curve.at(t), width, mark_height))
+    if line.mark is some(rect) { taken.push(rect) }
   }
+}
 
-  // A name makes way for the marks if it can. If it can't, those that it covers go.
-  var names = List<Name>()
-  for (dot, text) in dots {
-    choices = names_around(dot, width_of(text))
-    name = choices.first_where(it => {
-      covered(marks, it.rect) == 0 and not names.any(other => other.rect.overlaps(it.rect))
+// A name makes way for the marks if it can. If it can't, those that it covers go.
+fn place_names<T>(edit lines: List<Line<T>>, edit dots: List<Dot>) {
+  var names = List<Rect>()
+  for edit dot in dots {
+    sides = dot.sides()
+    dot.side = sides.first_where(side => {
+      rect = dot.name_on(side)
+      covered(lines, rect) == 0 and not names.any(it => it.overlaps(rect))
     })
-      else choices.min_by(it => covered(marks, it.rect))
+      else sides.min_by(side => covered(lines, dot.name_on(side)))
       else panic("a dot has sides")
-    for edit mark in marks {
-      if mark is some(rect) and rect.overlaps(name.rect) { mark = none }
+    name = dot.name_rect()
+    for edit line in lines {
+      if line.is_covered_by(name) { line.mark = none }
     }
 
     names.push(name)
   }
-
-  Labels { marks, names }
 }
 
 // A line that's wholly inside `room` isn't noticed here, but its dots are inside too.
-fn is_crossed(room: Rect, lines: [(Curve, Text)], own: Size) -> Bool {
-  for index, (curve, _) in lines {
+fn is_crossed(room: Rect, curves: [Curve], own: Size) -> Bool {
+  for index, curve in curves {
     if index != own and curve.crosses(room) { return true }
   }
 
   false
 }
 
-fn covered(marks: [Rect?], by: Rect) -> Int {
-  marks.count(mark => mark is some(rect) and rect.overlaps(by))
-}
+fn Line.is_covered_by(self, name: Rect) -> Bool { @mark is some(rect) and rect.overlaps(name) }
 
-// Where a name may go, best first. That's on the side that's away from the middle of the map.
-fn names_around(dot: Point, width: F64) -> List<Name> {
-  out = Side { x: if dot.x < 0.0 { -1.0 } else { 1.0 }, y: if dot.y < -1.0 { -1.0 } else { 1.0 } }
+fn covered<T>(lines: [Line<T>], name: Rect) -> Int { lines.count(it => it.is_covered_by(name)) }
+
+// Where its name may go, best first. That's on the side that's away from the middle of the map.
+fn Dot.sides(self) -> List<Side> {
+  out = Side { x: if @at.x < 0.0 { -1.0 } else { 1.0 }, y: if @at.y < -1.0 { -1.0 } else { 1.0 } }
   [
     (0.0, 1.0), (0.0, -1.0), (1.0, 1.0), (-1.0, 1.0), (1.0, -1.0), (-1.0, -1.0), (1.0, 0.0),
     (-1.0, 0.0),
-  ].map(((x, y)) => {
-    side = Side { x: x * out.x, y: y * out.y }
-    gap = if y == 0.0 { 10.0 } else { 0.0 }
-    shift = Point {
-      x: side.x * (width / 2.0 + gap),
-      y: side.y * (mark_height + name_height + 2.0) / 2.0,
-    }
+  ].map(((x, y)) => Side { x: x * out.x, y: y * out.y })
+}
 
-    Name { side, rect: Rect.around(dot.plus(shift), width, name_height) }
-  })
+pub fn Dot.name_rect(self) -> Rect { @name_on(@side) }
+
+fn Dot.name_on(self, side: Side) -> Rect {
+  width = width_of(@name)
+  gap = if side.y == 0.0 { 10.0 } else { 0.0 }
+  shift = Point {
+    x: side.x * (width / 2.0 + gap),
+    y: side.y * (mark_height + name_height + 2.0) / 2.0,
+  }
+
+  Rect.around(@at.plus(shift), width, name_height)
 }
 
 // The reader's font isn't known, so this allows for a wide one, at the size that style.css gives.

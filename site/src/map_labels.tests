@@ -18,20 +18,21 @@ fn passes_through(curve: Curve, rect: Rect) -> Bool {
 }
 
 test "a mark is on its own line, and nothing else touches it" (papers: Dots, links: Lines) {
-  dots = papers.map(((at, letters)) => (on_grid(at), "W".repeat(letters)))
-  lines = links.map(((left, bend, right, letters)) => {
-    (from, to) = (dots[Int(left) % dots.size].0, dots[Int(right) % dots.size].0)
+  var dots =
+    papers.map(((at, letters)) => Dot { id: "", at: on_grid(at), name: "W".repeat(letters) })
+  var lines = links.map(((left, bend, right, letters)) => {
+    (from, to) = (dots[Int(left) % dots.size].at, dots[Int(right) % dots.size].at)
     curve = Curve { from, bend: bend.map(on_grid) else from.plus(to).scaled(0.5), to }
-    (curve, "1".repeat(letters / 2 + 1))
+    Line { step: (), curve, text: "1".repeat(letters / 2 + 1) }
   })
 
-  Labels { marks, names } = place(lines, dots)
-  expect marks.size == lines.size and names.size == dots.size
-  for i, placed in marks {
-    mark = placed else continue
-    for j, (curve, _) in lines { expect passes_through(curve, mark) == (i == j) }
-    others = marks[..i].filter_map(it => it) + names.map(it => it.rect)
-    for other in others + dots.map(it => Rect.around(it.0, 14.0, 14.0)) {
+  place(edit lines, edit dots)
+  expect lines.size == links.size and dots.size == papers.size
+  for i, marked in lines {
+    mark = marked.mark else continue
+    for j, line in lines { expect passes_through(line.curve, mark) == (i == j) }
+    others = lines[..i].filter_map(it => copy it.mark) + dots.map(it => it.name_rect())
+    for other in others + dots.map(it => Rect.around(it.at, 14.0, 14.0)) {
       expect other.right <= mark.left
         or mark.right <= other.left
         or other.bottom <= mark.top
@@ -48,10 +49,12 @@ test "a loop has room for all its marks, however long its names are" (
 ) {
   ends = List.filled_by(count, i => (Int(i), (i + 1) % count))
   points = map_layout.place(count, ends).map(it => Point { x: 150.0 * it.x, y: 115.0 * it.y })
-  lines = ends.map(((a, b)) => {
+  var lines = ends.map(((a, b)) => {
     bend = points[a].plus(points[b]).scaled(0.5)
-    (Curve { from: points[a], bend, to: points[b] }, Text("−1/2"))
+    Line { step: (), curve: Curve { from: points[a], bend, to: points[b] }, text: "−1/2" }
   })
 
-  expect place(lines, points.map(it => (it, "n".repeat(letters)))).marks.all(it => it is not none)
+  var dots = points.map(at => Dot { id: "", at, name: "n".repeat(letters) })
+  place(edit lines, edit dots)
+  expect lines.all(it => it.mark is not none)
 }
