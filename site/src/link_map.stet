@@ -1,10 +1,11 @@
 // Draws papers as points, and links as lines between them.
+import extra/zoomable { Zoomable }
 import /share/factor { Factor }
 import ../../src/entry { Step }
 import ./map_labels { Curve, Dot, Line, Rect }
 import ./map_layout { Point }
 
-pub type Drawing { dots: List<Dot>, lines: List<Line<Step>> }
+type Drawing { dots: List<Dot>, lines: List<Line<Step>> }
 
 // In pixels. Names are wider than they're tall, so the map is stretched sideways.
 const unit = Point { x: 150.0, y: 115.0 }
@@ -17,8 +18,25 @@ const stretches = [1.25, 1.5, 2.0]
 const most_links_to_stretch = 60
 const readable_width = 800.0
 
-// Draw `MissingMarks` beside it.
-pub view LinkMap(quantity: Text, drawing: Drawing, label: Str) {
+// Each line goes in the direction of its step's equation.
+pub view LinkMap(quantity: Text, steps: [Step], label: Str, is_zoomable: Bool = false) {
+  live drawing = draw(steps)
+
+  if is_zoomable {
+    <Zoomable label="Map of the links" class="map-frame">
+      <DrawingView quantity={quantity} drawing={@drawing} label={label}/>
+    </Zoomable>
+  } else {
+    <DrawingView quantity={quantity} drawing={@drawing} label={label}/>
+  }
+  if @drawing.missing_marks() > 0 {
+    <small class="byline">
+      "Some marks are left out, since there's no room for them. Click a line to open its link."
+    </small>
+  }
+}
+
+view DrawingView(quantity: Text, drawing: Drawing, label: Str) {
   live frame = drawing.frame()
 
   <svg
@@ -61,13 +79,6 @@ pub view LinkMap(quantity: Text, drawing: Drawing, label: Str) {
   </svg>
 }
 
-pub view MissingMarks(drawing: Drawing) {
-  if drawing.missing_marks() == 0 { return }
-  <small class="byline">
-    "Some marks are left out, since there's no room for them. Click a line to open its link."
-  </small>
-}
-
 view LineView(quantity: Text, line: Line<Step>) {
   live equation = line.step.equation
   live link = line.step.link
@@ -103,7 +114,7 @@ view Arrowhead(from: Point, to: Point) {
   <polygon points="-7,0 -19,-5 -19,5" transform="translate({to.x} {to.y}) rotate({@degrees})"/>
 }
 
-pub fn draw(steps: [Step]) -> Drawing {
+fn draw(steps: [Step]) -> Drawing {
   bare = laid_out(steps)
   var best = bare.labeled(1.0)
   for stretch in stretches {
@@ -118,7 +129,7 @@ pub fn draw(steps: [Step]) -> Drawing {
   best
 }
 
-// Its marks and names aren't placed yet. Each line goes in the direction of its step's equation.
+// Its marks and names aren't placed yet.
 fn laid_out(steps: [Step]) -> Drawing {
   names = Map.of(
     steps.flat_map(it => [it.equation.left, it.equation.right]),

@@ -1,6 +1,6 @@
 // A held link beside the chain that contradicts it, which together make a loop.
 import ../../src/entry { Clash, Step }
-import ./link_map { LinkMap, MissingMarks }
+import ./link_map { LinkMap }
 import ./link_parts { StepRow, chain_name }
 import ./notation { EquationView, Fraction }
 import ./retire_dialog { RetireButton }
@@ -8,7 +8,7 @@ import ./retire_dialog { RetireButton }
 pub view LoopView(clash: Clash) {
   live quantity = clash.quantity.id
   live held = Step { link: clash.held, equation: clash.held.equation }
-  live drawing = link_map.draw(clash.chain.steps + [@held])
+  live steps = clash.chain.steps + [@held]
 
   <div class="loop">
     <div class="blackboard verdict">
@@ -23,8 +23,7 @@ pub view LoopView(clash: Clash) {
       <RoundTrip clash={clash}/>
     </div>
     <div class="loop-map">
-      <LinkMap quantity={@quantity} drawing={@drawing} label="The loop"/>
-      <MissingMarks drawing={@drawing}/>
+      <LinkMap quantity={@quantity} steps={@steps} label="The loop"/>
     </div>
     <div class="loop-links">
       <h3>"Held"</h3>

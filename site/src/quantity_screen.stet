@@ -1,13 +1,12 @@
 // One quantity: every paper's convention for it, and the links that those come from.
 import icons { Icon }
 import router
-import extra/zoomable { Zoomable }
 import ../../src/entry { Link, Step }
 import ../../src/quantities
 import ./change_buttons { ChangeButtons }
 import ./convention_table { ConventionTable }
 import ./layout { Shell }
-import ./link_map { LinkMap, MissingMarks }
+import ./link_map { LinkMap }
 import ./link_table { LinkTable }
 import ./notation { Symbol }
 import ./picker { Picker, linked_paper_options }
@@ -85,15 +84,16 @@ view MapSection(quantity: Text, links: [Link]) {
   live steps = links
     .filter(it => it.status is not :retired)
     .map(link => Step { link, equation: link.equation })
-  live drawing = link_map.draw(@steps)
 
   if @steps.is_empty() { return }
   <section>
     <h2>"Map"</h2>
-    <Zoomable label="Map of the links" class="map-frame">
-      <LinkMap quantity={quantity} drawing={@drawing} label="The accepted and held links"/>
-    </Zoomable>
-    <MissingMarks drawing={@drawing}/>
+    <LinkMap
+      quantity={quantity}
+      steps={@steps}
+      label="The accepted and held links"
+      is_zoomable={true}
+    />
     <small class="muted">
       "An arrow from A to B marked 2 says that A = 2 × B. A dashed red line is held."
     </small>
