@@ -60,26 +60,29 @@ fn offered(options: [Option], typed: Str) -> List<Option> {
   key = name_key(typed)
   options
     .filter(it => text_search.contains(it.label, typed) or name_key(it.label) == key)
-    .sorted_by(it => distance(it, typed))
+    .sorted_by(it => Int(fit_of(it, typed)))
 }
 
 // The first of the matches, if it's closer than all the others.
 fn closest(matches: [Option], typed: Str) -> Option? {
   first = try matches.first()
-  if matches.get(1) is some(second) and distance(second, typed) == distance(first, typed) {
+  if matches.get(1) is some(second) and fit_of(second, typed) == fit_of(first, typed) {
     none
   } else {
     first
   }
 }
 
-// Up to 2, `typed` is the option's whole name, and only old data has two such options.
-fn distance(option: Option, typed: Str) -> Int {
-  if option.label == typed { return 0 }
+// How well what's typed fits an option's name, from the best to the worst. With the first three,
+// it's the whole name, and only old data has two such options.
+type Fit = exact | but_for_ascii_case | same_name | but_for_accents | partial
+
+fn fit_of(option: Option, typed: Str) -> Fit {
+  if option.label == typed { return :exact }
   (label, name) = (option.label.trim(), typed.trim())
-  if label.equals_no_case_ascii(name) { return 1 }
-  if name_key(label) == name_key(name) { return 2 }
-  if text_search.fold(label) == text_search.fold(name) { 3 } else { 4 }
+  if label.equals_no_case_ascii(name) { return :but_for_ascii_case }
+  if name_key(label) == name_key(name) { return :same_name }
+  if text_search.fold(label) == text_search.fold(name) { :but_for_accents } else { :partial }
 }
 
 pub fn paper_options(papers: [Paper]) -> List<Option> {
