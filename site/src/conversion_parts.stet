@@ -2,6 +2,7 @@
 import icons { Icon }
 import widgets/toasts
 import ../../src/conversions { Conversion, Dictionary }
+import ./addresses { link_address }
 import ./latex
 import ./link_parts { StepList, papers_between }
 import ./notation { EquationView }
@@ -60,7 +61,7 @@ view ConversionRow(conversion: Conversion) {
       <p class="alert warning">
         <span>
           "Part of this chain is in a loop that "
-          <a href="/quantities/{conversion.quantity.id}/links/{number}">"held link {number}"</a>
+          <a href={link_address(conversion.quantity.id, number)}>"held link {number}"</a>
           " fails to close. The factor may change when that's settled."
         </span>
       </p>

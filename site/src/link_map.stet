@@ -2,6 +2,7 @@
 import extra/zoomable { Zoomable }
 import /share/factor { Factor }
 import ../../src/entry { Step }
+import ./addresses { link_address }
 import ./map_labels { Curve, Dot, Line, Rect }
 import ./map_layout { Point }
 
@@ -51,7 +52,7 @@ view DrawingView(quantity: Text, drawing: Drawing, label: Str) {
       if line.mark is not none { continue }
       <a
         class="band"
-        href="/quantities/{quantity}/links/{line.step.link.number}"
+        href={link_address(quantity, line.step.link.number)}
         tabindex="-1"
         aria-hidden="true"
         aria-label="Link {line.step.link.number}"
@@ -88,7 +89,7 @@ view LineView(quantity: Text, line: Line<Step>) {
     <a
       class="edge"
       class.held={@link.status is :held}
-      href="/quantities/{quantity}/links/{@link.number}"
+      href={link_address(quantity, @link.number)}
       aria-label="Link {@link.number}, {@link.status.name}: {@equation.left.paper} = {plain(@equation.factor)} × {@equation.right.paper}"
     >
       <path d={line.curve.path()}/>

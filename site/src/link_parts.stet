@@ -1,6 +1,7 @@
 // The parts of a link that several screens show.
 import ../../src/core/chains { Status }
 import ../../src/entry { Derivation, Step }
+import ./addresses { link_address }
 import ./notation { EquationView }
 
 pub view StatusBadge(status: Status) {
@@ -25,7 +26,7 @@ pub view StepRow(quantity: Str, step: Step, children: view()) {
     <div>
       <p class="note">{@link.note}</p>
       <small class="byline">
-        <a href="/quantities/{quantity}/links/{@link.number}">"Link {@link.number}"</a>
+        <a href={link_address(quantity, @link.number)}>"Link {@link.number}"</a>
         ", by {@link.author}"
         if step.equation != @link.equation { ", read backward" }
         if @link.comment_count > 0 { ", {@link.comment_count.with_noun("comment", "comments")}" }

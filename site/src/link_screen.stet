@@ -2,6 +2,7 @@
 import locale
 import ../../src/discussion
 import ../../src/links { LinkPage }
+import ./addresses { link_address }
 import ./discussion_view { Discussion }
 import ./layout { Shell }
 import ./link_parts { StatusBadge }
@@ -58,7 +59,7 @@ view History(shown: LinkPage) {
     <p class="alert">
       <span>
         "This was held until "
-        <a href="/quantities/{shown.quantity.id}/links/{number}">"link {number}"</a>
+        <a href={link_address(shown.quantity.id, number)}>"link {number}"</a>
         " was retired."
       </span>
     </p>

@@ -1,6 +1,7 @@
 // All the links of a quantity, newest first.
 import extra/data_table { DataTable, FilterOption, column }
 import ../../src/entry { Link }
+import ./addresses { link_address }
 import ./link_parts { StatusBadge }
 import ./notation { EquationView }
 
@@ -18,7 +19,7 @@ pub view LinkTable(quantity: Text, links: List<Link>) {
   <DataTable table={@table} label="Links">
     view cell(link, field) {
       match field {
-        "number" => <a class="row-link" href="/quantities/{quantity}/links/{link.number}">
+        "number" => <a class="row-link" href={link_address(quantity, link.number)}>
           "Link {link.number}"
         </a>
         "status" => <StatusBadge status={link.status}/>

@@ -3,6 +3,7 @@ import widgets/dialog
 import widgets/relative_time { RelativeTime }
 import ../../src/overview { Overview, RecentLink }
 import ../../src/sample
+import ./addresses { link_address }
 import ./link_parts { StatusBadge }
 import ./notation { EquationView }
 
@@ -25,7 +26,7 @@ view RecentCard(recent: RecentLink) {
   live link = recent.link
 
   <li>
-    <a class="card stack" href="/quantities/{recent.quantity.id}/links/{@link.number}">
+    <a class="card stack" href={link_address(recent.quantity.id, @link.number)}>
       <span class="row">
         <strong>{recent.quantity.name}</strong>
         <span class="end"><StatusBadge status={@link.status}/></span>

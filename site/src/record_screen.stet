@@ -4,6 +4,7 @@ import /share/factor { Factor }
 import ../../src/entry { Derivation, Equation }
 import ../../src/links { NewLink, TypedFactor }
 import ../../src/words { Note }
+import ./addresses { link_address }
 import ./layout { Field, Shell }
 import ./link_parts { chain_name }
 import ./notation { EquationView, Fraction }
@@ -30,7 +31,7 @@ view RecordScreen(
 
     link = NewLink { quantity: @quantity, left: @left, factor, right: @right, note }
     number = await Server.links.record(link)
-    router.push("/quantities/{link.quantity}/links/{number}")
+    router.push(link_address(link.quantity, number))
   }
 
   <title>"Record a link"</title>
