@@ -4,7 +4,7 @@
 Who may do what:
 - Only people who have been let in read or change the reference, since notes can describe unpublished work. Nothing of it is shown or mailed to a visitor, or to someone who is waiting or disabled, and no reply to them depends on the members' names.
 - A researcher reads all of it, and adds papers, quantities, links, comments and formulas, always under their own account. Any member may change any paper's notation.
-- Only a leader retires a link, lets people in, gives roles or sees email addresses.
+- Only a leader retires a link, lets people in, gives roles or sees email addresses. A leader can demote or disable another, but not themselves.
 - Only whoever added a paper, a quantity or a formula, or a leader, edits or removes it. While someone else's link or formula mentions a paper or a quantity, only a leader edits it, and while anyone's does, nobody removes it. Held and retired links count. An edit or a removal that races such a link or formula is saved before it, or not at all, and after a removal the link or formula is refused.
 - No link, comment or formula is ever edited, and no link or comment is deleted.
 
@@ -23,7 +23,7 @@ Formulas:
 - No formula changes a link's status or a quantity's factor.
 
 Names and what's shown:
-- No two papers, quantities or formulas are given the same name. No researcher or leader changes their name to another's, even one who's disabled or only invited. Saved data that already has namesakes still opens.
+- No paper, quantity or formula is given the name of another of its kind. No researcher or leader changes their name to another's, even one who's disabled or only invited. Saved data that already has namesakes still opens.
 - Typing a whole name never chooses a paper or a quantity that has a different name.
 - Every equation has its papers the right way round, and a factor on the screen never reads as another number.
 - No accent, and no script or bold font, vanishes from a symbol or moves to another letter.
@@ -47,7 +47,7 @@ Links and conversions:
 Retiring:
 - A retirement is refused if the quantity's links have changed since the leader saw them, or if the formulas that would begin or stop failing aren't those that they were told of. One that would only fail between other papers than before neither begins nor stops.
 - Retiring a link, accepted or held, mails its author and everyone who had commented on it by then, once each, but not the leader who retired it. Nothing else that happens to a link mails anyone. Someone who is disabled or waiting when their mail is tried never gets it, even if they're let in again.
-- That mail's subject is `Retired: QUANTITY, link NUMBER`. It's plain text, with the link as it was recorded (`PAPER = FACTOR × PAPER`, in lowest terms), the leader's name, their whole reason and the address of the link's screen. Its names are those at the time of sending. Retiring doesn't wait for it, and it's printed wherever other mails are.
+- That mail's subject is `Retired: QUANTITY, link NUMBER`. It's plain text, with the link as it was recorded (`PAPER = FACTOR × PAPER`, in lowest terms), the leader's name, their whole reason and the address of the link's screen. Its names are those at the time of sending. Retiring doesn't wait for it, and it outlasts a restart. Where other mails are printed in place of being sent, so is this one.
 
 Formulas:
 - A formula has a name, a paper, a note and two sides of up to six terms, with at least one quantity among them. An empty side is 0, and has no term to be multiplied.
@@ -58,7 +58,7 @@ Formulas:
 Drawing:
 - A symbol such as `n - 1` or `8\pi G` is put in brackets, so that a factor is read as multiplying all of it. In a formula that goes for fixed TeX too, and a slash also calls for them, as does a power on anything but a single letter. An accent or a font that's shown as typed doesn't.
 - A TeX command that the page doesn't know is shown as typed, with the braces of each group that directly follows it, also when it's nested or in an index. What's inside them is shown as usual, as in `\frac{λ}{4!}`, and a space keeps it apart from a Latin letter after it, as in `\ddot a`. The only other braces that are shown are those of an accent or a font that can't be drawn.
-- An accent is drawn if it's over one letter, and an outer one goes above an inner one. Over anything else, such as several letters, a letter with an index or one that was typed as "ā", it's shown as typed.
+- An accent is drawn if it's over one letter, and an outer one goes above an inner one. Over anything else, such as several letters, a letter with an index or one that was typed as "ā", it's shown as its command, with braces round what it's over.
 - `\mathcal` and `\cal` are drawn as script, and `\mathbf` and `\bf` as upright bold. As in TeX, an inner font wins, even `\mathrm`, and `\cal` and `\bf` last until their group or their dollar signs end. The copied LaTeX has braces added where they'd otherwise run on. Script over a digit or a Greek letter is shown as typed, as is a font that would show on no letter.
 - In a window from 390 pixels wide, a number of up to 12 digits stays on one line, with its sign beside it. That goes for each half of a fraction, and for a number in a symbol or fixed TeX. Names wrap to make room, and a longer number may wrap too.
 - On every map, a mark is whole and centered on its own line, and no other line, mark or name touches it. A mark that has no such place is left out, the map says so, and the line still opens its link. A long factor or name ends in "…".
