@@ -2,7 +2,7 @@ import test_tabs { BrowserTab, css }
 import server/scenarios { becomes_true }
 import ./group { Group, add_paper }
 import ./main { play }
-import ./people { leader, researcher }
+import ./people { leader }
 import ./screens { open_convert, open_in, pairs_shown, printed }
 import ./words { ShortName }
 import ./formulas

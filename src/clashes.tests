@@ -1,6 +1,6 @@
 import test_tabs { css }
 import server/scenarios { becomes_true }
-import ./group { Group, add_quantity }
+import ./group { Group }
 import ./main { play }
 import ./people { leader }
 import ./screens { open_convert, printed }

@@ -1,6 +1,6 @@
 import test_tabs { css, role }
 import server/scenarios
-import ./group { Group, add_paper, add_quantity }
+import ./group { Group }
 import ./main { play }
 import ./screens { open_convert, pick, printed }
 

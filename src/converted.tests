@@ -1,5 +1,5 @@
 // A formula in another paper's conventions.
-import test_tabs { BrowserTab, css }
+import test_tabs { css }
 import server/scenarios { kill, start }
 import ./group { Group, einstein }
 import ./main { play }

@@ -1,8 +1,8 @@
 // Editing a paper or a quantity that links or formulas mention.
 import calls { Edit }
 import test_tabs { css }
-import server/scenarios { Reply, TestClient, kill, start, wait }
-import ./group { Group, add_quantity, citation_of, retirement }
+import server/scenarios { Reply, kill, start, wait }
+import ./group { Group, citation_of, retirement }
 import ./main { play }
 import ./papers { Citation, Notation }
 import ./people { leader, researcher }

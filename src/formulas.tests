@@ -1,8 +1,8 @@
-import calls { Edit, ExportCall, Seen }
-import test_tabs { BrowserTab, css }
-import server/scenarios { TestClient, anonymous, kill, start }
+import calls { Seen }
+import test_tabs { css }
+import server/scenarios { anonymous, kill, start }
 import ./account { joined }
-import ./group { Group, add_paper, as_typed, citation_of, einstein }
+import ./group { Group, as_typed, einstein }
 import ./main { play }
 import ./papers { Notation, Paper }
 import ./people { leader, researcher }

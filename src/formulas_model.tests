@@ -5,7 +5,7 @@ import server/scenarios
 import ./clashes
 import ./core/failures { ModelTerm, failing_multipliers, failing_pairs, multiplier_in }
 import ./core/network { ModelLink, Power, accept_what_fits, all_pairs }
-import ./group { Group, add_paper }
+import ./group { Group }
 import ./main { play }
 import ./people { leader }
 import ./retiring

@@ -1,7 +1,7 @@
-import test_tabs { BrowserTab, css }
-import server/scenarios { TestClient, anonymous, kill, start, wait }
+import test_tabs { css }
+import server/scenarios { anonymous, kill, start, wait }
 import ./account { joined }
-import ./group { Group, add_paper, add_quantity }
+import ./group { Group }
 import ./main { play }
 import ./people { researcher }
 import ./screens { fill_in_link, printed }

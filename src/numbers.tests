@@ -1,7 +1,7 @@
 // How numbers are laid out. These need a layout, so they run in a real browser.
 import test_tabs { BrowserTab, css }
 import server/scenarios
-import ./group { Group, add_quantity, new_formula }
+import ./group { Group, new_formula }
 import ./main { play }
 import ./formulas
 import ./screens { open_in, printed }

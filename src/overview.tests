@@ -1,6 +1,6 @@
 import test_tabs { css }
 import server/scenarios
-import ./group { Group, add_quantity }
+import ./group { Group }
 import ./main { play }
 import ./screens { printed }
 

@@ -1,6 +1,6 @@
 import test_tabs { css }
 import server/scenarios { TestClient }
-import ./group { Group, add_paper, add_quantity, citation_of, retirement }
+import ./group { Group, add_paper, add_quantity, retirement }
 import ./main { play }
 import ./people { leader, researcher }
 import ./screens { printed }

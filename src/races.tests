@@ -7,7 +7,7 @@ import tasks
 import server/scenarios { Reply, checkpoint, wait }
 import ./discussion
 import ./editing { in_use, is_locked_out }
-import ./group { Group, citation_of, retirement }
+import ./group { Group, retirement }
 import ./main { play }
 import ./names { renaming, taken }
 import ./people { id_of, invited, leader, researcher }

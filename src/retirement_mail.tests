@@ -6,7 +6,7 @@ import server/scenarios {
 }
 import ./account { sign_in_by_form }
 import ./discussion
-import ./group { Group, add_paper, add_quantity, citation_of, retirement }
+import ./group { Group, retirement }
 import ./main { play }
 import ./names { renaming }
 import ./people { id_of, invited, leader, researcher }

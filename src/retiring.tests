@@ -1,6 +1,6 @@
 import calls { ExportCall }
 import test_tabs { BrowserTab, css }
-import server/scenarios { TestClient, kill, start, wait }
+import server/scenarios { kill, start, wait }
 import ./group { Group, new_formula, retirement }
 import ./main { play }
 import ./people { leader, researcher }

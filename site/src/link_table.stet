@@ -1,5 +1,5 @@
 // All the links of a quantity, newest first.
-import extra/data_table { DataTable, FilterOption, column }
+import extra/data_table { DataTable, column }
 import ../../src/entry { Link }
 import ./addresses { link_address }
 import ./link_parts { StatusBadge }
