@@ -291,7 +291,8 @@ test "a retirement that the disk has no room for mails nobody" with scenarios {
 test "whatever fails, people are mailed exactly if the retirement was saved" with scenarios {
   set_time_limit(5m)
   play(() => {
-    (group, boss) = (Group(symbols: "g", links: ["A = 1 B"]), leader())
+    // Each paper adds to the faults that there are to try.
+    (group, boss) = (Group(names: ["A", "B"], symbols: "g", links: ["A = 1 B"]), leader())
     comment(researcher("bo"), group, 1)
     (retiring_it, since) = (retirement(group.quantity, 1), checkpoint())
     simulate(() => {
